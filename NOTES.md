@@ -1,0 +1,19 @@
+# Notes
+
+## Open questions
+- **Should edges and corners be worked out from the faces?** They aren't. Where three or five blocks
+  meet at an edge, the ways around it disagree, and a guess would be silent. An edge or a corner is
+  filled only if a connection reaches it.
+- **Is a connection that's listed twice "two sources"?** It's taken to be, and is refused. A
+  connection works both ways, so that includes listing it once from each end.
+- **May a border be deeper than its neighbor is thick?** No. Its outer cells would mirror no interior
+  cell of that neighbor, so the connection is refused. A thin axis with no connection is fine.
+
+## Rules that must always hold
+1. After an exchange, every connected border cell holds exactly the bits of the interior cell that it
+   mirrors, in every field, however the neighbor is turned and whichever method copied it.
+2. My interior cells are never overwritten, and nor is a border cell that I didn't connect.
+3. If the two sides of a connection differ in size, I'm told when I plan.
+4. If a border cell would have two sources, I'm told when I plan.
+5. A block sends each neighbor one message, which holds only the values that the neighbor needs.
+6. A call that refuses my data has changed none of it.

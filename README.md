@@ -1,0 +1,3 @@
+# halo
+
+A Stet package that exchanges the borders of the blocks of a three-dimensional grid.
