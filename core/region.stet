@@ -1,0 +1,83 @@
+// Boxes of cells, and how they look from a neighboring block.
+
+import ./orientation { Direction, Orientation }
+
+// A cell's x, y and z. A block's interior starts at [0, 0, 0], so its low borders are negative.
+pub type Cell = [Int; 3]
+
+// The cells from `start` up to `end`, which is left out.
+pub data Region { start: Cell, end: Cell }
+
+pub fn Region.size(self) -> [Int; 3] {
+  [@end[0] - @start[0], @end[1] - @start[1], @end[2] - @start[2]]
+}
+
+pub fn Region.is_empty(self) -> Bool { not @has(@start) }
+
+pub fn Region.has(self, cell: Cell) -> Bool {
+  @start[0] <= cell[0] < @end[0]
+    and @start[1] <= cell[1] < @end[1]
+    and @start[2] <= cell[2] < @end[2]
+}
+
+// Returns the cells that are in both regions.
+pub fn Region.overlap(self, other: Region) -> Region {
+  claim every cell: Cell { result.has(cell) == (@has(cell) and other.has(cell)) }
+
+  Region {
+    start: [
+      max(@start[0], other.start[0]),
+      max(@start[1], other.start[1]),
+      max(@start[2], other.start[2]),
+    ],
+    end: [min(@end[0], other.end[0]), min(@end[1], other.end[1]), min(@end[2], other.end[2])],
+  }
+}
+
+// Where a neighbor's interior lies in a block's coordinates, and how it's turned.
+pub data Placement { extent: Region, orientation: Orientation }
+
+// Returns the neighbor's coordinates for one of the block's cells. This defines "mirrors".
+pub spec fn Placement.mirror(self, cell: Cell) -> [Int] {
+  [
+    @distance(cell, @orientation.x),
+    @distance(cell, @orientation.y),
+    @distance(cell, @orientation.z),
+  ]
+}
+
+spec fn Placement.distance(self, cell: Cell, along: Direction) -> Int {
+  axis = along.axis
+  if along.is_backward {
+    @extent.end[axis] - 1 - cell[axis]
+  } else {
+    cell[axis] - @extent.start[axis]
+  }
+}
+
+// Takes a region in the block's coordinates, and returns the same cells in the neighbor's.
+pub fn Placement.to_neighbor(self, region: Region) -> Region {
+  claim every cell: Cell {
+    region.has(cell)
+      == every axis in 0..3 { result.start[axis] <= @mirror(cell)[axis] < result.end[axis] }
+  }
+
+  (x, y, z) =
+    (@span(region, @orientation.x), @span(region, @orientation.y), @span(region, @orientation.z))
+  Region { start: [x.0, y.0, z.0], end: [x.1, y.1, z.1] }
+}
+
+// Returns where a region starts and ends on the neighbor's axis that points in this direction.
+fn Placement.span(self, region: Region, along: Direction) -> (Int, Int) {
+  axis = along.axis
+  if along.is_backward {
+    (@extent.end[axis] - region.end[axis], @extent.end[axis] - region.start[axis])
+  } else {
+    (region.start[axis] - @extent.start[axis], region.end[axis] - @extent.start[axis])
+  }
+}
+
+// Returns where the block, which has this interior, lies in the neighbor's coordinates.
+pub fn Placement.inverse(self, interior: Region) -> Placement {
+  Placement { extent: @to_neighbor(interior), orientation: @orientation.inverse() }
+}
