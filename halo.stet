@@ -2,6 +2,7 @@
 
 pub module
 
+import ./core/layout
 import ./core/orientation
 import ./core/region
 
@@ -9,5 +10,6 @@ pub type Axis = orientation.Axis
 
 pub type Cell = region.Cell
 pub type Direction = orientation.Direction
+pub type Layout = layout.Layout
 pub type Orientation = orientation.Orientation
 pub type Region = region.Region

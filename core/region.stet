@@ -20,6 +20,25 @@ pub fn Region.has(self, cell: Cell) -> Bool {
     and @start[2] <= cell[2] < @end[2]
 }
 
+pub fn Region.cell_count(self) -> Size {
+  if @is_empty() { return 0 }
+  size = @size()
+  size[0] * size[1] * size[2]
+}
+
+// Lists the cells, with x changing fastest. It's meant for setting a block up, and not for a hot
+// loop.
+pub fn Region.cells(self) -> List<Cell> {
+  var cells = List<Cell>()
+  for z in @start[2]..@end[2] {
+    for y in @start[1]..@end[1] {
+      for x in @start[0]..@end[0] { cells.push([x, y, z]) }
+    }
+  }
+
+  cells
+}
+
 // Returns the cells that are in both regions.
 pub fn Region.overlap(self, other: Region) -> Region {
   claim every cell: Cell { result.has(cell) == (@has(cell) and other.has(cell)) }
