@@ -32,6 +32,11 @@ pub fn Layout.bounds(self) -> Region {
   Region { start: [-@depth; 3], end: [@size[0] + @depth, @size[1] + @depth, @size[2] + @depth] }
 }
 
+pub spec fn Layout.is_border(self, cell: Cell) -> Bool {
+  is_outside = any axis in 0..3 { cell[axis] < 0 or cell[axis] >= @size[axis] }
+  is_outside and every axis in 0..3 { -@depth <= cell[axis] < @size[axis] + @depth }
+}
+
 // How far apart two values are if they're one cell apart in x, in y or in z.
 pub fn Layout.strides(self) -> [Int; 3] {
   widths = @bounds().size()

@@ -100,3 +100,15 @@ fn Placement.span(self, region: Region, along: Direction) -> (Int, Int) {
 pub fn Placement.inverse(self, interior: Region) -> Placement {
   Placement { extent: @to_neighbor(interior), orientation: @orientation.inverse() }
 }
+
+// Whether the extent is the neighbor's size, and is clear of the block's interior.
+pub spec fn Placement.fits_beside(self, block_size: [Int; 3], neighbor_size: [Int; 3]) -> Bool {
+  is_clear = any axis in 0..3 {
+    @extent.end[axis] <= 0 or @extent.start[axis] >= block_size[axis]
+  }
+
+  is_clear and every own_axis in 0..3 {
+    axis = @orientation.direction(own_axis).axis
+    @extent.end[axis] - @extent.start[axis] == neighbor_size[own_axis]
+  }
+}
