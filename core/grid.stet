@@ -1,6 +1,7 @@
 // How a caller describes a grid, and why a description may be refused.
 
 import ./orientation { Axis, Orientation }
+import ./region { Cell }
 
 pub data Grid {
   // Each block's interior size, along its own x, y and z. A block's number is its position here.
@@ -43,6 +44,7 @@ pub type PlanError =
   | invalid_offset(connection: Int, axis: Axis)
   | too_thin(connection: Int, block: Int)
   | mismatched_sizes(connection: Int, axis: Axis, block_cells: Int, neighbor_cells: Int)
+  | two_sources(block: Int, cell: Cell, first_connection: Int, second_connection: Int)
 
 const axis_names: List<Text> = ["x", "y", "z"]
 
@@ -60,6 +62,8 @@ pub PlanError is Shown {
       :too_thin(connection, block) =>
         "connection {connection} needs more layers of cells than block {block} has"
       :mismatched_sizes(connection, axis, block_cells, neighbor_cells) => "connection {connection} joins {block_cells} cells along {axis_names[axis]} to the neighbor's {neighbor_cells}"
+      :two_sources(block, cell, first, second) =>
+        "connections {first} and {second} both fill cell {cell} of block {block}"
     }
   }
 }
