@@ -1,0 +1,110 @@
+// All that one block sends to one neighbor.
+
+import ./pairing { Pairing }
+import ./plain
+import ./region { Region }
+import ./transfer { Transfer }
+
+// Describes a message. The message itself is just `size` values, with no header and no padding.
+pub type Message {
+  pub readonly sender: Int,
+  pub readonly receiver: Int,
+  pub readonly size: Size,
+  pub readonly parts: List<Part>,
+  sender_values: Size,
+  receiver_values: Size,
+}
+
+// One face, edge or corner in a message.
+pub type Part {
+  pub readonly connection: Int,
+
+  // The sender's cells and the receiver's, each in its own block's coordinates.
+  pub readonly source: Region,
+  pub readonly target: Region,
+
+  // Where its values are in the message.
+  start: Size,
+  end: Size,
+  packing: Pairing,
+  unpacking: Pairing,
+}
+
+// A list wasn't the size that the plan calls for.
+pub type SizeError =
+  | block_size(block: Int, expected: Int, found: Int)
+  | buffer_size(sender: Int, receiver: Int, expected: Int, found: Int)
+
+pub SizeError is Shown {
+  fn text(self) -> Text {
+    match self {
+      :block_size(block, expected, found) =>
+        "block {block} needs {expected} values, but has {found}"
+      :buffer_size(sender, receiver, expected, found) => "the message from block {sender} to block {receiver} needs {expected} values, but has {found}"
+    }
+  }
+}
+
+// Joins transfers that all have the same sender and the same receiver.
+internal fn Message.new(transfers: [Transfer]) -> Message {
+  require transfers.size > 0
+
+  var parts = List<Part>(), size: Size = 0
+  for transfer in transfers {
+    part = Part(transfer, size)
+    size = part.end
+    parts.push(part)
+  }
+
+  first = transfers[0]
+  Message {
+    sender: first.sender,
+    receiver: first.receiver,
+    size,
+    parts,
+    sender_values: first.sender_layout.value_count(),
+    receiver_values: first.receiver_layout.value_count(),
+  }
+}
+
+fn Part.new(transfer: Transfer, start: Size) -> Part {
+  Transfer { connection, source, target, placement, .. } = transfer
+  sent = Pairing.sending(transfer.sender_layout, source)
+  received = Pairing.receiving(transfer.receiver_layout, target, placement.orientation, sent)
+  end = start + sent.cell_count() * sent.fields
+  Part { connection, source, target, start, end, packing: sent, unpacking: received }
+}
+
+// Gathers the sender's outer cells into a buffer of exactly `size` values.
+pub fn Message.pack<T: Plain>(self, block: [T], edit buffer: [T]) fails SizeError {
+  claim fails == (block.size != @sender_values or buffer.size != @size)
+  claim if fails { identical(buffer, old buffer) }
+  claim never allocates
+
+  check_block(@sender, @sender_values, block.size)
+  @check_buffer(buffer.size)
+  for part in @parts {
+    plain.pack(part.packing, block, edit buffer[part.start..part.end])
+  }
+}
+
+// Fills the receiver's border from what `pack` wrote.
+pub fn Message.unpack<T: Plain>(self, buffer: [T], edit block: [T]) fails SizeError {
+  claim fails == (block.size != @receiver_values or buffer.size != @size)
+  claim if fails { identical(block, old block) }
+  claim never allocates
+
+  check_block(@receiver, @receiver_values, block.size)
+  @check_buffer(buffer.size)
+  for part in @parts {
+    plain.unpack(part.unpacking, buffer[part.start..part.end], edit block)
+  }
+}
+
+internal fn check_block(block: Int, expected: Size, found: Size) fails SizeError {
+  if found != expected { fail :block_size(block, expected, found) }
+}
+
+internal fn Message.check_buffer(self, found: Size) fails SizeError {
+  if found != @size { fail :buffer_size(@sender, @receiver, @size, found) }
+}

@@ -1,0 +1,32 @@
+// The plain copy, one value at a time.
+
+import ./pairing { Pairing, group_size }
+
+pub fn pack<T: Plain>(pairing: Pairing, block: [T], edit message: [T]) {
+  each_value(pairing, (block_at, message_at) => { message[message_at] = block[block_at] })
+}
+
+pub fn unpack<T: Plain>(pairing: Pairing, message: [T], edit block: [T]) {
+  each_value(pairing, (block_at, message_at) => { block[block_at] = message[message_at] })
+}
+
+// Visits each value's position in the block and in the message.
+inline fn each_value(pairing: Pairing, visit: fn(Int, Int)) {
+  Pairing { size, block_steps, message_steps, .. } = pairing
+  for field in 0..pairing.fields {
+    first_field = field - field % group_size
+    group = min(group_size, pairing.fields - first_field)
+    block_start = pairing.block_start + field * pairing.field_step
+    message_start = first_field * pairing.cell_count() + field % group_size
+
+    for z in 0..size[2] {
+      for y in 0..size[1] {
+        block_row = block_start + y * block_steps[1] + z * block_steps[2]
+        message_row = pairing.message_start + y * message_steps[1] + z * message_steps[2]
+        for x in 0..size[0] {
+          visit(block_row + x, message_start + (message_row + x * message_steps[0]) * group)
+        }
+      }
+    }
+  }
+}
