@@ -1,15 +1,33 @@
 // Exchanges the borders of the blocks of a three-dimensional grid.
+//
+// Describe the blocks and their connections in a `Grid`, and make a `Plan` of it once. Before each
+// step of the simulation, call the plan's `exchange`. If the blocks are in different processes,
+// call `pack` and `unpack` on each of its `messages` instead, and carry the buffers yourself.
 
 pub module
 
+import ./core/grid
 import ./core/layout
+import ./core/message
 import ./core/orientation
+import ./core/plan
 import ./core/region
 
+// Describing a grid.
+pub type Grid = grid.Grid
+pub type Connection = grid.Connection
+pub type Orientation = orientation.Orientation
+pub type Direction = orientation.Direction
 pub type Axis = orientation.Axis
 
-pub type Cell = region.Cell
-pub type Direction = orientation.Direction
+// Planning and exchanging.
+pub type Plan = plan.Plan
+pub type PlanError = grid.PlanError
+pub type Message = message.Message
+pub type Part = message.Part
+pub type SizeError = message.SizeError
+
+// Finding a block's values.
 pub type Layout = layout.Layout
-pub type Orientation = orientation.Orientation
 pub type Region = region.Region
+pub type Cell = region.Cell

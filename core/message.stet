@@ -32,12 +32,16 @@ pub type Part {
 
 // A list wasn't the size that the plan calls for.
 pub type SizeError =
+  | block_count(expected: Int, found: Int)
+  | buffer_count(expected: Int, found: Int)
   | block_size(block: Int, expected: Int, found: Int)
   | buffer_size(sender: Int, receiver: Int, expected: Int, found: Int)
 
 pub SizeError is Shown {
   fn text(self) -> Text {
     match self {
+      :block_count(expected, found) => "the plan needs {expected} blocks, but was given {found}"
+      :buffer_count(expected, found) => "the plan needs {expected} buffers, but was given {found}"
       :block_size(block, expected, found) =>
         "block {block} needs {expected} values, but has {found}"
       :buffer_size(sender, receiver, expected, found) => "the message from block {sender} to block {receiver} needs {expected} values, but has {found}"
@@ -83,9 +87,7 @@ pub fn Message.pack<T: Plain>(self, block: [T], edit buffer: [T]) fails SizeErro
 
   check_block(@sender, @sender_values, block.size)
   @check_buffer(buffer.size)
-  for part in @parts {
-    plain.pack(part.packing, block, edit buffer[part.start..part.end])
-  }
+  @pack_parts(block, edit buffer)
 }
 
 // Fills the receiver's border from what `pack` wrote.
@@ -96,6 +98,17 @@ pub fn Message.unpack<T: Plain>(self, buffer: [T], edit block: [T]) fails SizeEr
 
   check_block(@receiver, @receiver_values, block.size)
   @check_buffer(buffer.size)
+  @unpack_parts(buffer, edit block)
+}
+
+// These two are for a caller that has already checked the sizes.
+internal fn Message.pack_parts<T: Plain>(self, block: [T], edit buffer: [T]) {
+  for part in @parts {
+    plain.pack(part.packing, block, edit buffer[part.start..part.end])
+  }
+}
+
+internal fn Message.unpack_parts<T: Plain>(self, buffer: [T], edit block: [T]) {
   for part in @parts {
     plain.unpack(part.unpacking, buffer[part.start..part.end], edit block)
   }

@@ -29,6 +29,11 @@ pub type Transfer {
 
 // Returns each block's layout.
 pub fn lay_out(grid: Grid) -> List<Layout> {
+  claim if succeeds {
+    result.size == grid.blocks.size
+      and every block, layout in result { layout.size == grid.blocks[block] }
+  }
+
   if grid.depth < 1 { fail PlanError.invalid_depth }
   if grid.fields < 1 { fail PlanError.invalid_fields }
 

@@ -1,0 +1,83 @@
+// Plans a whole grid's messages, and exchanges them between blocks that are all in one process.
+
+import ./border { Border, connect }
+import ./grid { Grid, PlanError }
+import ./layout { Layout }
+import ./message { Message, SizeError, check_block }
+import ./transfer { has_mismatch, lay_out }
+
+// A plan holds no values and never changes, so one serves every step, thread and type of value.
+pub type Plan {
+  // One for each block.
+  pub readonly layouts: List<Layout>,
+
+  // One for each sender and receiver that are connected, in order of receiver and then of sender.
+  pub readonly messages: List<Message>,
+}
+
+// Checks a grid, and plans its messages.
+pub fn Plan.new(grid: Grid) -> Plan fails PlanError {
+  claim if succeeds {
+    every connection in grid.connections {
+      not has_mismatch(connection, grid.blocks[connection.block], grid.blocks[connection.neighbor])
+    }
+  }
+
+  layouts = lay_out(grid)
+  messages = connect(grid.connections, layouts).flat_map(messages_into)
+  Plan { layouts, messages }
+}
+
+fn messages_into(border: Border) -> List<Message> {
+  transfers = border.transfers.sorted_by(transfer => transfer.sender)
+  transfers.chunks_by(transfer => transfer.sender).map(from_one => Message(from_one))
+}
+
+// Makes a list of the right size for each block.
+pub fn Plan.new_blocks<T: Plain>(self, fill: T) -> List<List<T>> {
+  @layouts.map(layout => List.filled(layout.value_count(), fill))
+}
+
+// Makes a list of the right size for each message. Keep them from one exchange to the next.
+pub fn Plan.new_buffers<T: Plain>(self, fill: T) -> List<List<T>> {
+  @messages.map(message => List.filled(message.size, fill))
+}
+
+// Packs every message and then unpacks every message, on all the cores that are free.
+pub fn Plan.exchange<T: Plain>(self, edit blocks: [List<T>], edit buffers: [List<T>])
+    fails SizeError {
+  claim fails == not @fits(old blocks, old buffers)
+  claim if fails {
+    identical(blocks, old blocks) and identical(buffers, old buffers)
+  }
+
+  if blocks.size != @layouts.size { fail :block_count(@layouts.size, blocks.size) }
+  if buffers.size != @messages.size { fail :buffer_count(@messages.size, buffers.size) }
+  for number, layout in @layouts {
+    check_block(number, layout.value_count(), blocks[number].size)
+  }
+
+  for number, message in @messages {
+    invariant every done in 0..number { buffers[done].size == @messages[done].size }
+
+    message.check_buffer(buffers[number].size)
+  }
+
+  buffers.parallel_each((number, edit buffer) => {
+    message = @messages[number]
+    message.pack_parts(blocks[message.sender], edit buffer)
+  })
+
+  blocks.parallel_each((receiver, edit block) => {
+    first = @messages.partition_point(message => message.receiver < receiver)
+    end = @messages.partition_point(message => message.receiver <= receiver)
+    for number in first..end { @messages[number].unpack_parts(buffers[number], edit block) }
+  })
+}
+
+spec fn Plan.fits<T: Exact>(self, blocks: [List<T>], buffers: [List<T>]) -> Bool {
+  blocks.size == @layouts.size
+    and buffers.size == @messages.size
+    and every number, layout in @layouts { blocks[number].size == layout.value_count() }
+    and every number, message in @messages { buffers[number].size == message.size }
+}

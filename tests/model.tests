@@ -1,0 +1,105 @@
+// A slow model of an exchange, which copies each cell straight from block to block. It only reads
+// the package's descriptions, and mustn't call its code.
+
+import halo { Connection, Direction, Grid, Orientation, Plan }
+
+pub data Link { to_block: Int, to_cell: [Int; 3], from_block: Int, from_cell: [Int; 3] }
+
+table vector(direction: Direction) -> [Int; 3] {
+  :plus_x  => [1, 0, 0]
+  :minus_x => [-1, 0, 0]
+  :plus_y  => [0, 1, 0]
+  :minus_y => [0, -1, 0]
+  :plus_z  => [0, 0, 1]
+  :minus_z => [0, 0, -1]
+}
+
+// Returns how far a turned block's cell is from that block's low corner, in the viewer's axes.
+pub fn seen_at(cell: [Int; 3], size: [Int; 3], orientation: Orientation) -> [Int; 3] {
+  var seen = [0; 3]
+  for own, direction in [orientation.x, orientation.y, orientation.z] {
+    for axis, sign in vector(direction) {
+      if sign == 1 { seen[axis] = cell[own] }
+      if sign == -1 { seen[axis] = size[own] - 1 - cell[own] }
+    }
+  }
+
+  seen
+}
+
+// Lists a block's cells, border and all, in the order that they're stored.
+pub fn all_cells(size: [Int; 3], depth: Int) -> List<[Int; 3]> {
+  var cells = List<[Int; 3]>()
+  for z in -depth..size[2] + depth {
+    for y in -depth..size[1] + depth {
+      for x in -depth..size[0] + depth { cells.push([x, y, z]) }
+    }
+  }
+
+  cells
+}
+
+pub fn is_within(cell: [Int; 3], size: [Int; 3], margin: Int) -> Bool {
+  every axis in 0..3 { -margin <= cell[axis] < size[axis] + margin }
+}
+
+pub fn position(grid: Grid, block: Int, field: Int, cell: [Int; 3]) -> Int {
+  var at = field
+  for axis in reverse 0..3 {
+    at = at * (grid.blocks[block][axis] + 2 * grid.depth) + cell[axis] + grid.depth
+  }
+
+  at
+}
+
+// Lays the neighbor against the block, and links each border cell to the interior cell that's in
+// the same place.
+pub fn links(grid: Grid, connection: Connection) -> List<Link> {
+  Connection { block, neighbor, side, orientation, offset } = connection
+  (near, far) = (grid.blocks[block], grid.blocks[neighbor])
+  first = seen_at([0, 0, 0], far, orientation)
+  last = seen_at([far[0] - 1, far[1] - 1, far[2] - 1], far, orientation)
+
+  var corner = offset else [0; 3]
+  for axis in 0..3 {
+    if side[axis] == 1 { corner[axis] = near[axis] }
+    if side[axis] == -1 { corner[axis] = -1 - max(first[axis], last[axis]) }
+  }
+
+  var found = Set<Link>()
+  for theirs in all_cells(far, grid.depth) {
+    seen = seen_at(theirs, far, orientation)
+    ours = [corner[0] + seen[0], corner[1] + seen[1], corner[2] + seen[2]]
+    if is_within(ours, near, 0) {
+      found.add(Link { to_block: neighbor, to_cell: theirs, from_block: block, from_cell: ours })
+    } else if is_within(ours, near, grid.depth) and is_within(theirs, far, 0) {
+      found.add(Link { to_block: block, to_cell: ours, from_block: neighbor, from_cell: theirs })
+    }
+  }
+
+  found.keys()
+}
+
+// Gives every value a different number, exchanges, and compares every value with the model's. Also
+// expects one message for each pair of blocks, with no value to spare.
+pub fn expect_exchange_matches(grid: Grid) {
+  plan = Plan(grid)
+  var blocks = plan.new_blocks(0), buffers = plan.new_buffers(-1)
+  for number, edit block in blocks {
+    for at, edit value in block { value = at * grid.blocks.size + number }
+  }
+
+  var expected = copy blocks, sizes = Map<(Int, Int), Int>()
+  for link in grid.connections.flat_map(connection => links(grid, connection)) {
+    sizes.get_or_insert((link.to_block, link.from_block), 0) += grid.fields
+    for field in 0..grid.fields {
+      value = blocks[link.from_block][position(grid, link.from_block, field, link.from_cell)]
+      expected[link.to_block][position(grid, link.to_block, field, link.to_cell)] = value
+    }
+  }
+
+  plan.exchange(edit blocks, edit buffers)
+  expect blocks == expected
+  expect plan.messages.map(message => ((message.receiver, message.sender), Int(message.size)))
+    == sizes.map((pair, size) => (pair, size)).sorted()
+}
