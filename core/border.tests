@@ -42,3 +42,9 @@ test "a face that meets itself after a quarter turn has two sources" {
   orientation = Orientation { x: :minus_x, y: :plus_z, z: :minus_y }
   expect counts([Connection { ..east, neighbor: 0, orientation }]) fails :two_sources(0, _, 0, 0)
 }
+
+test "a quarter turn about a face's corner cell is refused, as both directions would fill it" {
+  orientation = Orientation { x: :minus_x, y: :plus_z, z: :minus_y }
+  pivot = Connection { ..east, neighbor: 0, orientation, offset: [0, -3, 0] }
+  expect counts([pivot]) fails :two_sources(0, [4, 0, 0], 0, 0)
+}

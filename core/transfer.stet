@@ -53,12 +53,18 @@ pub fn resolve(number: Int, connection: Connection, layouts: [Layout]) -> List<T
   far = layouts.get(neighbor) else fail PlanError.unknown_block(number, neighbor)
 
   there = place(number, connection, near, far)
-  back = there.inverse(near.interior())
   inward = Transfer(number, neighbor, block, far, near, there)
+  outward = Transfer(number, block, neighbor, near, far, there.inverse(near.interior()))
 
   // A side that's folded onto itself, such as a mirror wall, is its own way back.
-  if block == neighbor and back == there { return [inward] }
-  [inward, Transfer(number, block, neighbor, near, far, back)]
+  if block == neighbor and pairs_same_cells(inward, outward) { [inward] } else { [inward, outward] }
+}
+
+// An axis that's one cell long has no direction to speak of, so two orientations may differ there.
+fn pairs_same_cells(a: Transfer, b: Transfer) -> Bool {
+  a.source == b.source and a.target == b.target and every axis, cells in a.source.size() {
+    cells == 1 or a.placement.orientation.direction(axis) == b.placement.orientation.direction(axis)
+  }
 }
 
 fn Transfer.new(

@@ -59,3 +59,13 @@ test "an exchange refuses lists that don't fit the plan" {
   blocks[1].clear()
   expect plan.exchange(edit blocks, edit buffers) fails :block_size(1, 504, 0)
 }
+
+test "a face of one cell may be folded onto itself with a quarter turn" {
+  fold = Connection {
+    ..east,
+    neighbor: 0,
+    orientation: Orientation { x: :minus_x, y: :plus_z, z: :minus_y },
+  }
+
+  expect_exchange_matches(Grid { blocks: [[1, 1, 1]], connections: [fold], depth: 1 })
+}

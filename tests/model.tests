@@ -1,5 +1,5 @@
-// A slow model of an exchange, which copies each cell straight from block to block. It only reads
-// the package's descriptions, and mustn't call its code.
+// A slow model of an exchange, which copies each cell straight from block to block. It mustn't call
+// the package's code, apart from the comparison at the end of this file.
 
 import halo { Connection, Direction, Grid, Orientation, Plan }
 
@@ -22,6 +22,15 @@ pub fn seen_at(cell: [Int; 3], size: [Int; 3], orientation: Orientation) -> [Int
       if sign == 1 { seen[axis] = cell[own] }
       if sign == -1 { seen[axis] = size[own] - 1 - cell[own] }
     }
+  }
+
+  seen
+}
+
+pub fn seen_size(size: [Int; 3], orientation: Orientation) -> [Int; 3] {
+  var seen = [0; 3]
+  for own, direction in [orientation.x, orientation.y, orientation.z] {
+    for axis, sign in vector(direction) { seen[axis] += sign.abs() * size[own] }
   }
 
   seen
@@ -57,27 +66,25 @@ pub fn position(grid: Grid, block: Int, field: Int, cell: [Int; 3]) -> Int {
 pub fn links(grid: Grid, connection: Connection) -> List<Link> {
   Connection { block, neighbor, side, orientation, offset } = connection
   (near, far) = (grid.blocks[block], grid.blocks[neighbor])
-  first = seen_at([0, 0, 0], far, orientation)
-  last = seen_at([far[0] - 1, far[1] - 1, far[2] - 1], far, orientation)
-
   var corner = offset else [0; 3]
   for axis in 0..3 {
     if side[axis] == 1 { corner[axis] = near[axis] }
-    if side[axis] == -1 { corner[axis] = -1 - max(first[axis], last[axis]) }
+    if side[axis] == -1 { corner[axis] = -seen_size(far, orientation)[axis] }
   }
 
-  var found = Set<Link>()
+  var inward = Set<Link>(), outward = Set<Link>()
   for theirs in all_cells(far, grid.depth) {
     seen = seen_at(theirs, far, orientation)
     ours = [corner[0] + seen[0], corner[1] + seen[1], corner[2] + seen[2]]
     if is_within(ours, near, 0) {
-      found.add(Link { to_block: neighbor, to_cell: theirs, from_block: block, from_cell: ours })
+      outward.add(Link { to_block: neighbor, to_cell: theirs, from_block: block, from_cell: ours })
     } else if is_within(ours, near, grid.depth) and is_within(theirs, far, 0) {
-      found.add(Link { to_block: block, to_cell: ours, from_block: neighbor, from_cell: theirs })
+      inward.add(Link { to_block: block, to_cell: ours, from_block: neighbor, from_cell: theirs })
     }
   }
 
-  found.keys()
+  // A fold is one copy, and not two.
+  if inward == outward { inward.keys() } else { inward.keys() + outward.keys() }
 }
 
 // Gives every value a different number, exchanges, and compares every value with the model's. Also

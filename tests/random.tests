@@ -1,0 +1,90 @@
+// Grids that are connected at random, which the package and the model have to accept, refuse and
+// exchange alike.
+
+import halo { Connection, Grid, Orientation, Plan }
+import sim
+import ./model
+
+type Verdict = accepted | misfit | two_sources
+
+fn planned(grid: Grid) -> Verdict {
+  _ = Plan(grid) catch error {
+    return match error {
+      :two_sources(_, _, _, _) => :two_sources
+      :mismatched_sizes(_, _, _, _) | :too_thin(_, _) | :invalid_offset(_, _) => :misfit
+      else => panic("{error}")
+    }
+  }
+
+  :accepted
+}
+
+// Judges one more connection, given the border cells that already have a source.
+fn modeled(grid: Grid, connection: Connection, edit filled: Set<(Int, [Int; 3])>) -> Verdict {
+  near = grid.blocks[connection.block]
+  far = model.seen_size(grid.blocks[connection.neighbor], connection.orientation)
+  for axis, step in connection.side {
+    if step != 0 and min(near[axis], far[axis]) < grid.depth { return :misfit }
+    if step == 0 and connection.offset is none and near[axis] != far[axis] { return :misfit }
+  }
+
+  cells = model.links(grid, connection).map(link => (link.to_block, link.to_cell))
+  if cells.is_empty() { return :misfit }
+  if Set.of(cells).size < cells.size or cells.any(cell => filled.has(cell)) { return :two_sources }
+  filled.extend(cells)
+  :accepted
+}
+
+fn any_connection(block_count: Int) -> Connection {
+  var side = [0; 3], offset = [0; 3]
+  for _ in 0..=Sim.below(3) { side[Sim.below(3)] = sim.one_of([-1, 1]) }
+  for axis in 0..3 {
+    if side[axis] == 0 { offset[axis] = Sim.below(13) - 6 }
+  }
+
+  Connection {
+    block: Sim.below(block_count),
+    side,
+    neighbor: Sim.below(block_count),
+    orientation: sim.one_of(Orientation.all()),
+    offset: if Sim.below(2) == 0 { none } else { offset },
+  }
+}
+
+test "random grids" (_seed: u64) {
+  // With only two widths in a grid, sides often match.
+  widths = [1 + Sim.below(6), 1 + Sim.below(11)]
+  blocks = List.filled_by(1 + Sim.below(3), _ => [
+    sim.one_of(widths),
+    sim.one_of(widths),
+    sim.one_of(widths),
+  ])
+  var grid = Grid { blocks, connections: [], depth: 1 + Sim.below(4), fields: 1 + Sim.below(6) }
+  var filled = Set<(Int, [Int; 3])>()
+  for _ in 0..10 {
+    connection = any_connection(blocks.size)
+    grid.connections.push(connection)
+    verdict = modeled(grid, connection, edit filled)
+    expect planned(grid) == verdict
+    if verdict != :accepted { _ = grid.connections.pop() }
+  }
+
+  model.expect_exchange_matches(grid)
+}
+
+test "planning doesn't panic, whatever the numbers" (grid: Grid) {
+  _ = Plan(grid) catch error { expect not "{error}".is_empty() }
+}
+
+test "the largest blocks that a list could hold are planned" {
+  long = (1 << 56) / 9 - 2
+  connection = Connection {
+    block: 0,
+    side: [0, 1, 0],
+    neighbor: 1,
+    orientation: Orientation { x: :minus_z, z: :minus_x },
+  }
+
+  plan = Plan(Grid { blocks: [[long, 1, 1], [1, 1, long]], connections: [connection], depth: 1 })
+  expect plan.messages.map(message => Int(message.size)) == [long, long]
+}
