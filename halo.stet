@@ -7,6 +7,7 @@
 pub module
 
 import ./core/grid
+import ./core/lattice
 import ./core/layout
 import ./core/message
 import ./core/orientation
@@ -16,6 +17,7 @@ import ./core/region
 // Describing a grid.
 pub type Grid = grid.Grid
 pub type Connection = grid.Connection
+pub type Lattice = lattice.Lattice
 pub type Orientation = orientation.Orientation
 pub type Direction = orientation.Direction
 pub type Axis = orientation.Axis

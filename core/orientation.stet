@@ -54,7 +54,12 @@ pub fn Orientation.inverse(self) -> Orientation {
     result.direction(@direction(axis).axis) == direction_along(axis, @direction(axis).is_backward)
   }
 
-  Orientation { x: @own_direction(:plus_x), y: @own_direction(:plus_y), z: @own_direction(:plus_z) }
+  @own_orientation(Orientation {})
+}
+
+// Takes how the viewer sees a second block turned, and returns how this one sees it.
+pub fn Orientation.own_orientation(self, seen: Orientation) -> Orientation {
+  Orientation { x: @own_direction(seen.x), y: @own_direction(seen.y), z: @own_direction(seen.z) }
 }
 
 // Returns the turned block's name for one of the viewer's directions.
@@ -66,4 +71,13 @@ fn Orientation.own_direction(self, seen: Direction) -> Direction {
 // Takes a size along the viewer's axes, and returns it along the turned block's.
 pub fn Orientation.own_size(self, size: [Int; 3]) -> [Int; 3] {
   [size[@x.axis], size[@y.axis], size[@z.axis]]
+}
+
+// Takes a side or a vector in the viewer's axes, and returns it in the turned block's.
+pub fn Orientation.own_vector(self, vector: [Int; 3]) -> [Int; 3] {
+  [@x.component(vector), @y.component(vector), @z.component(vector)]
+}
+
+fn Direction.component(self, vector: [Int; 3]) -> Int {
+  if @is_backward { -vector[@axis] } else { vector[@axis] }
 }
