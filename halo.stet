@@ -13,6 +13,7 @@ import ./core/message
 import ./core/orientation
 import ./core/plan
 import ./core/region
+import ./core/walk
 
 // Describing a grid.
 pub type Grid = grid.Grid
@@ -27,6 +28,7 @@ pub type Plan = plan.Plan
 pub type PlanError = grid.PlanError
 pub type Message = message.Message
 pub type Part = message.Part
+pub type Method = walk.Method
 pub type SizeError = message.SizeError
 
 // Finding a block's values.

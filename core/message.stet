@@ -1,9 +1,10 @@
 // All that one block sends to one neighbor.
 
+import ./kernels
 import ./pairing { Pairing }
-import ./plain
 import ./region { Region }
 import ./transfer { Transfer }
+import ./walk { Method, Walk }
 
 // Describes a message. The message itself is just `size` values, with no header and no padding.
 pub type Message {
@@ -26,9 +27,12 @@ pub type Part {
   // Where its values are in the message.
   start: Size,
   end: Size,
-  packing: Pairing,
-  unpacking: Pairing,
+  packing: Walk,
+  unpacking: Walk,
 }
+
+pub fn Part.pack_method(self) -> Method { @packing.method }
+pub fn Part.unpack_method(self) -> Method { @unpacking.method }
 
 // A list wasn't the size that the plan calls for.
 pub type SizeError =
@@ -76,7 +80,7 @@ fn Part.new(transfer: Transfer, start: Size) -> Part {
   sent = Pairing.sending(transfer.sender_layout, source)
   received = Pairing.receiving(transfer.receiver_layout, target, placement.orientation, sent)
   end = start + sent.cell_count() * sent.fields
-  Part { connection, source, target, start, end, packing: sent, unpacking: received }
+  Part { connection, source, target, start, end, packing: Walk(sent), unpacking: Walk(received) }
 }
 
 // Gathers the sender's outer cells into a buffer of exactly `size` values.
@@ -104,13 +108,13 @@ pub fn Message.unpack<T: Plain>(self, buffer: [T], edit block: [T]) fails SizeEr
 // These two are for a caller that has already checked the sizes.
 internal fn Message.pack_parts<T: Plain>(self, block: [T], edit buffer: [T]) {
   for part in @parts {
-    plain.pack(part.packing, block, edit buffer[part.start..part.end])
+    kernels.pack(part.packing, block, edit buffer[part.start..part.end])
   }
 }
 
 internal fn Message.unpack_parts<T: Plain>(self, buffer: [T], edit block: [T]) {
   for part in @parts {
-    plain.unpack(part.unpacking, buffer[part.start..part.end], edit block)
+    kernels.unpack(part.unpacking, buffer[part.start..part.end], edit block)
   }
 }
 

@@ -1,0 +1,40 @@
+import ./layout { Layout }
+import ./orientation { Orientation }
+import ./pairing { Pairing }
+import ./region { Region }
+
+// Sends a region of this size with the kernels and with the plain copy, and compares all that they
+// write. The region has a layer of cells around it, which would show a stray write.
+fn expect_same_as_plain(size: [Int; 3], orientation: Orientation, fields: Int) {
+  sender = Layout.checked(orientation.own_size(size), 1, fields) else panic("the size is valid")
+  receiver = Layout.checked(size, 1, fields) else panic("the size is valid")
+  sent = Pairing.sending(sender, sender.interior())
+  received = Pairing.receiving(receiver, receiver.interior(), orientation, sent)
+
+  values = List.filled_by(sender.value_count(), at => Int(at))
+  var message = List.filled(sent.cell_count() * fields, -1), plain_message = copy message
+  pack(Walk(sent), values, edit message)
+  plain.pack(sent, values, edit plain_message)
+  expect message == plain_message
+
+  var block = List.filled(receiver.value_count(), -1), plain_block = copy block
+  unpack(Walk(received), message, edit block)
+  plain.unpack(received, message, edit plain_block)
+  expect block == plain_block
+}
+
+test "every region of up to 5 x 5 x 5, in every orientation" {
+  orientation = each(Orientation.all())
+  for size in Region { start: [1; 3], end: [6; 3] }.cells() {
+    expect_same_as_plain(size, orientation, 2)
+  }
+}
+
+test "faces of every depth, with every size of group" {
+  (depth, fields) = (each(1..=4), each(1, 2, 3, 4, 7, 9))
+  for orientation in Orientation.all() {
+    for size in [[depth, 5, 6], [9, depth, 4], [6, 5, depth]] {
+      expect_same_as_plain(size, orientation, fields)
+    }
+  }
+}

@@ -1,0 +1,87 @@
+// Chooses how a region is copied, and works out the loops in advance.
+//
+// A region is covered by tiles, each of which is a few cells along x in one or more rows. Where the
+// tiles don't divide the region, the last one moves back to overlap the one before, so a few cells
+// are copied twice and nothing outside the region is touched.
+
+import ./orientation { Axis }
+import ./pairing { Pairing }
+
+// How many cells are in a vector. Four F64s fill one of AVX2's.
+pub const lanes = 4
+
+// How a face, an edge or a corner is copied. All but `cells` use vectors.
+pub type Method =
+  // One value at a time, for a region that's too small for the others.
+  | cells
+  // Along rows that are at least a vector long.
+  | rows
+  | reversed_rows
+
+// One of the three loops over the tiles. `last` is the cell at which the last tile starts.
+pub data Loop { tile: Int, last: Int, block_step: Int, message_step: Int }
+
+pub data Walk {
+  pairing: Pairing,
+  method: Method,
+
+  // Where the first tile starts.
+  block_start: Int,
+  message_start: Int,
+
+  // The innermost comes first.
+  loops: [Loop; 3],
+}
+
+// A tile has `height` rows of `width` cells, and its rows follow each other along `across`.
+data Tile { method: Method, width: Int, height: Int = 1, across: Axis = 1 }
+
+fn choose_tile(pairing: Pairing) -> Tile {
+  Pairing { size, message_steps: steps, .. } = pairing
+  is_reversed = steps[0] < 0
+  if size[0] >= lanes and steps[0].abs() == 1 {
+    return Tile { method: if is_reversed { :reversed_rows } else { :rows }, width: lanes }
+  }
+
+  Tile { method: :cells, width: 1 }
+}
+
+pub fn Walk.new(pairing: Pairing) -> Walk {
+  Pairing { size, block_steps, message_steps, .. } = pairing
+  Tile { method, width, height, across } = choose_tile(pairing)
+
+  var loops = List.filled_by(3, axis => {
+    tile = if axis == 0 { width } else if axis == across { height } else { 1 }
+    Loop {
+      tile,
+      last: size[axis] - tile,
+      block_step: block_steps[axis],
+      message_step: message_steps[axis],
+    }
+  })
+
+  // The block is visited in the order that it's stored, but a loop of one pass goes outside.
+  loops.sort_by(each => each.last == 0)
+
+  // A tile is read from its low end in the message, which is its far end along a reversed axis.
+  var message_start = pairing.message_start
+  if message_steps[0] < 0 { message_start += (width - 1) * message_steps[0] }
+
+  Walk {
+    pairing,
+    method,
+    block_start: pairing.block_start,
+    message_start,
+    loops: [loops[0], loops[1], loops[2]],
+  }
+}
+
+// Visits each of the loop's positions in the block and in the message.
+pub inline fn Loop.each(self, block_start: Int, message_start: Int, visit: fn(Int, Int)) {
+  var cell = 0
+  loop {
+    visit(block_start + cell * @block_step, message_start + cell * @message_step)
+    if cell == @last { break }
+    cell = min(cell + @tile, @last)
+  }
+}
