@@ -5,6 +5,10 @@ import ./pairing { group_size }
 import ./plain
 import ./walk { Loop, Walk, lanes }
 
+// The order of a row's cells. These are numbers so that they can be type parameters too.
+const forward = 0
+const backward = 1
+
 pub fn pack<T: Plain>(walk: Walk, block: [T], edit message: [T]) {
   if walk.method is :cells { return plain.pack(walk.pairing, block, edit message) }
   for field in 0..walk.pairing.fields by group_size {
@@ -34,48 +38,63 @@ pub fn unpack<T: Plain>(walk: Walk, message: [T], edit block: [T]) {
 }
 
 fn pack_group<T: Plain, fields>(walk: Walk, block: [T], edit message: [T]) {
-  gather<T, fields, lanes>(walk, block, edit message)
-}
-
-fn unpack_group<T: Plain, fields>(walk: Walk, message: [T], edit block: [T]) {
-  match walk.method {
-    :rows => scatter<T, fields, lanes, 0>(walk, message, edit block)
-    :reversed_rows => scatter<T, fields, lanes, 1>(walk, message, edit block)
-    :cells => panic("single cells have no kernel")
+  match (walk.method, walk.width) {
+    (:rows, _) => gather<T, fields, lanes, 1>(walk, block, edit message)
+    (:strips, 1) => gather<T, fields, 1, lanes>(walk, block, edit message)
+    (:strips, 2) => gather<T, fields, 2, lanes>(walk, block, edit message)
+    (:strips, 3) => gather<T, fields, 3, lanes>(walk, block, edit message)
+    else => panic("no kernel packs this tile")
   }
 }
 
-// Interleaves a tile's fields into one run of the message.
-simd fn gather<T: Plain, fields, width>(walk: Walk, block: [T], edit message: [T]) {
-  field_step = walk.pairing.field_step
+fn unpack_group<T: Plain, fields>(walk: Walk, message: [T], edit block: [T]) {
+  match (walk.method, walk.width) {
+    (:rows, _) => scatter<T, fields, lanes, 1, forward>(walk, message, edit block)
+    (:strips, 1) => scatter<T, fields, 1, lanes, forward>(walk, message, edit block)
+    (:strips, 2) => scatter<T, fields, 2, lanes, forward>(walk, message, edit block)
+    (:strips, 3) => scatter<T, fields, 3, lanes, forward>(walk, message, edit block)
+    (:reversed_rows, _) => scatter<T, fields, lanes, 1, backward>(walk, message, edit block)
+    (:reversed_strips, 2) => scatter<T, fields, 2, lanes, backward>(walk, message, edit block)
+    (:reversed_strips, 3) => scatter<T, fields, 3, lanes, backward>(walk, message, edit block)
+    else => panic("no kernel unpacks this tile")
+  }
+}
+
+// Joins a tile's rows, and interleaves its fields into one run of the message.
+simd fn gather<T: Plain, fields, width, height>(walk: Walk, block: [T], edit message: [T]) {
+  (field_step, row_step) = (walk.pairing.field_step, walk.row_step)
   each_tile(walk, (block_at, message_at) => {
-    var tile = [[block[block_at]; width]; fields]
+    var tile = [[block[block_at]; width * height]; fields]
     for field in 0..fields {
-      row = block[block_at + field * field_step..][..width]
-      for x in 0..width { tile[field][x] = row[x] }
+      for y in 0..height {
+        row = block[block_at + field * field_step + y * row_step..][..width]
+        for x in 0..width { tile[field][y * width + x] = row[x] }
+      }
     }
 
-    edit run = message[message_at * fields..][..width * fields]
-    for x in 0..width {
-      for field in 0..fields { run[x * fields + field] = tile[field][x] }
+    edit run = message[message_at * fields..][..width * height * fields]
+    for cell in 0..width * height {
+      for field in 0..fields { run[cell * fields + field] = tile[field][cell] }
     }
   })
 }
 
-// Undoes `gather`. If `reversed` is 1, it also reverses each row.
-simd fn scatter<T: Plain, fields, width, reversed>(walk: Walk, message: [T], edit block: [T]) {
-  field_step = walk.pairing.field_step
+// Undoes `gather`, and reverses each row if `order` is `backward`.
+simd fn scatter<T: Plain, fields, width, height, order>(walk: Walk, message: [T], edit block: [T]) {
+  (field_step, row_step) = (walk.pairing.field_step, walk.row_step)
   each_tile(walk, (block_at, message_at) => {
-    run = message[message_at * fields..][..width * fields]
-    var tile = [[run[0]; width]; fields]
+    run = message[message_at * fields..][..width * height * fields]
+    var tile = [[run[0]; width * height]; fields]
     for field in 0..fields {
-      for x in 0..width { tile[field][x] = run[x * fields + field] }
+      for cell in 0..width * height { tile[field][cell] = run[cell * fields + field] }
     }
 
     for field in 0..fields {
-      edit row = block[block_at + field * field_step..][..width]
-      for x in 0..width {
-        row[x] = tile[field][if reversed == 1 { width - 1 - x } else { x }]
+      for y in 0..height {
+        edit row = block[block_at + field * field_step + y * row_step..][..width]
+        for x in 0..width {
+          row[x] = tile[field][y * width + if order == backward { width - 1 - x } else { x }]
+        }
       }
     }
   })

@@ -20,10 +20,20 @@ pub data Pairing {
   message_steps: [Int; 3],
 }
 
-// Pairs the sender's cells. A message has them in the sender's own order.
+// Pairs the sender's cells. A message has them along the sender's own axes, with x changing
+// fastest.
 pub fn Pairing.sending(layout: Layout, source: Region) -> Pairing {
   size = source.size()
-  Pairing(layout, source, 0, [1, size[0], size[0] * size[1]])
+
+  // An edge along z has z before y, so that it's a few long strips and not many tiny ones.
+  runs_along_z = size[0] <= layout.depth and size[1] <= layout.depth
+  steps = if runs_along_z {
+    [1, size[0] * size[2], size[0]]
+  } else {
+    [1, size[0], size[0] * size[1]]
+  }
+
+  Pairing(layout, source, 0, steps)
 }
 
 // Pairs the receiver's cells with the message of a sender that's turned in this way.

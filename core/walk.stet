@@ -17,6 +17,9 @@ pub type Method =
   // Along rows that are at least a vector long.
   | rows
   | reversed_rows
+  // Across rows that are shorter than a vector, several at a time.
+  | strips
+  | reversed_strips
 
 // One of the three loops over the tiles. `last` is the cell at which the last tile starts.
 pub data Loop { tile: Int, last: Int, block_step: Int, message_step: Int }
@@ -28,6 +31,10 @@ pub data Walk {
   // Where the first tile starts.
   block_start: Int,
   message_start: Int,
+
+  // A tile's cells along x, and the step in the block from one of its rows to the next.
+  width: Int,
+  row_step: Int,
 
   // The innermost comes first.
   loops: [Loop; 3],
@@ -41,6 +48,15 @@ fn choose_tile(pairing: Pairing) -> Tile {
   is_reversed = steps[0] < 0
   if size[0] >= lanes and steps[0].abs() == 1 {
     return Tile { method: if is_reversed { :reversed_rows } else { :rows }, width: lanes }
+  }
+
+  for across in 1..3 {
+    // A strip's rows have to be next to each other in the message.
+    is_one_run = steps[across].abs() == size[0] and (size[0] == 1 or steps[0].abs() == 1)
+    if is_one_run and size[across] >= lanes {
+      method: Method = if is_reversed and size[0] > 1 { :reversed_strips } else { :strips }
+      return Tile { method, width: size[0], height: lanes, across }
+    }
   }
 
   Tile { method: :cells, width: 1 }
@@ -65,13 +81,21 @@ pub fn Walk.new(pairing: Pairing) -> Walk {
 
   // A tile is read from its low end in the message, which is its far end along a reversed axis.
   var message_start = pairing.message_start
+  var block_start = pairing.block_start, row_step = block_steps[across]
   if message_steps[0] < 0 { message_start += (width - 1) * message_steps[0] }
+  if message_steps[across] < 0 {
+    message_start += (height - 1) * message_steps[across]
+    block_start += (height - 1) * row_step
+    row_step = -row_step
+  }
 
   Walk {
     pairing,
     method,
-    block_start: pairing.block_start,
+    block_start,
     message_start,
+    width,
+    row_step,
     loops: [loops[0], loops[1], loops[2]],
   }
 }

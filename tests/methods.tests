@@ -21,3 +21,8 @@ expect methods([0, 1, -1], 1) == (:rows, :rows)
 expect methods([1, 0, 0], 4) == (:rows, :rows)
 expect methods([0, 0, 1], 2, mirrored) == (:rows, :reversed_rows)
 expect methods([1, 1, 1], 2) == (:cells, :cells)
+
+expect methods([1, 0, 0], each(1..=3)) == (:strips, :strips)
+expect methods(each([1, 1, 0], [-1, 0, 1]), each(1..=3)) == (:strips, :strips)
+expect methods([1, 0, 0], 3, mirrored) == (:strips, :reversed_strips)
+expect methods([1, 0, 0], 2, Orientation { y: :minus_z, z: :plus_y }) == (:strips, :strips)
