@@ -56,6 +56,10 @@ fn unpack_group<T: Plain, fields>(walk: Walk, message: [T], edit block: [T]) {
     (:reversed_rows, _) => scatter<T, fields, lanes, 1, backward>(walk, message, edit block)
     (:reversed_strips, 2) => scatter<T, fields, 2, lanes, backward>(walk, message, edit block)
     (:reversed_strips, 3) => scatter<T, fields, 3, lanes, backward>(walk, message, edit block)
+    (:transposed, 2) => transpose<T, fields, 2, lanes>(walk, message, edit block)
+    (:transposed, _) if walk.height == 2 =>
+      transpose<T, fields, lanes, 2>(walk, message, edit block)
+    (:transposed, _) => transpose<T, fields, lanes, lanes>(walk, message, edit block)
     else => panic("no kernel unpacks this tile")
   }
 }
@@ -94,6 +98,30 @@ simd fn scatter<T: Plain, fields, width, height, order>(walk: Walk, message: [T]
         edit row = block[block_at + field * field_step + y * row_step..][..width]
         for x in 0..width {
           row[x] = tile[field][y * width + if order == backward { width - 1 - x } else { x }]
+        }
+      }
+    }
+  })
+}
+
+// Reads one run of the message for each column of a tile, and writes the tile by rows.
+simd fn transpose<T: Plain, fields, width, height>(walk: Walk, message: [T], edit block: [T]) {
+  (field_step, row_step) = (walk.pairing.field_step, walk.row_step)
+  column_step = walk.pairing.message_steps[0]
+  each_tile(walk, (block_at, message_at) => {
+    var columns = [[[message[0]; height]; fields]; width]
+    for x in 0..width {
+      run = message[(message_at + x * column_step) * fields..][..height * fields]
+      for piece in 0..fields {
+        for k in 0..height { columns[x][piece][k] = run[piece * height + k] }
+      }
+    }
+
+    for field in 0..fields {
+      for y in 0..height {
+        edit row = block[block_at + field * field_step + y * row_step..][..width]
+        for x in 0..width {
+          row[x] = columns[x][(y * fields + field) / height][(y * fields + field) % height]
         }
       }
     }

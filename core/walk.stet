@@ -20,6 +20,8 @@ pub type Method =
   // Across rows that are shorter than a vector, several at a time.
   | strips
   | reversed_strips
+  // In small tiles, where the message runs along the receiver's y or z.
+  | transposed
 
 // One of the three loops over the tiles. `last` is the cell at which the last tile starts.
 pub data Loop { tile: Int, last: Int, block_step: Int, message_step: Int }
@@ -32,8 +34,9 @@ pub data Walk {
   block_start: Int,
   message_start: Int,
 
-  // A tile's cells along x, and the step in the block from one of its rows to the next.
+  // A tile's size, and the step in the block from one of its rows to the next.
   width: Int,
+  height: Int,
   row_step: Int,
 
   // The innermost comes first.
@@ -57,9 +60,19 @@ fn choose_tile(pairing: Pairing) -> Tile {
       method: Method = if is_reversed and size[0] > 1 { :reversed_strips } else { :strips }
       return Tile { method, width: size[0], height: lanes, across }
     }
+
+    if size[0] >= 2 and size[across] >= 2 and steps[across].abs() == 1 {
+      (width, height) = (tile_side(size[0]), tile_side(size[across]))
+      if max(width, height) == lanes { return Tile { method: :transposed, width, height, across } }
+    }
   }
 
   Tile { method: :cells, width: 1 }
+}
+
+// Each side of a transposed tile is a whole vector or half of one.
+fn tile_side(cells: Int) -> Int {
+  if cells >= lanes { lanes } else { 2 }
 }
 
 pub fn Walk.new(pairing: Pairing) -> Walk {
@@ -79,10 +92,10 @@ pub fn Walk.new(pairing: Pairing) -> Walk {
   // The block is visited in the order that it's stored, but a loop of one pass goes outside.
   loops.sort_by(each => each.last == 0)
 
-  // A tile is read from its low end in the message, which is its far end along a reversed axis.
+  // A run of the message is read from its low end, which is a tile's far end along a reversed axis.
   var message_start = pairing.message_start
   var block_start = pairing.block_start, row_step = block_steps[across]
-  if message_steps[0] < 0 { message_start += (width - 1) * message_steps[0] }
+  if method is :reversed_rows | :reversed_strips { message_start += (width - 1) * message_steps[0] }
   if message_steps[across] < 0 {
     message_start += (height - 1) * message_steps[across]
     block_start += (height - 1) * row_step
@@ -95,6 +108,7 @@ pub fn Walk.new(pairing: Pairing) -> Walk {
     block_start,
     message_start,
     width,
+    height,
     row_step,
     loops: [loops[0], loops[1], loops[2]],
   }

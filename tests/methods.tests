@@ -26,3 +26,12 @@ expect methods([1, 0, 0], each(1..=3)) == (:strips, :strips)
 expect methods(each([1, 1, 0], [-1, 0, 1]), each(1..=3)) == (:strips, :strips)
 expect methods([1, 0, 0], 3, mirrored) == (:strips, :reversed_strips)
 expect methods([1, 0, 0], 2, Orientation { y: :minus_z, z: :plus_y }) == (:strips, :strips)
+
+const quarter_turn = Orientation { x: :plus_y, y: :minus_x }
+
+expect methods([0, 0, 1], each(1..=4), quarter_turn) == (:rows, :transposed)
+expect methods([1, 0, 0], each(2, 3), quarter_turn) == (:rows, :transposed)
+expect methods([0, 1, 0], each(2, 3), quarter_turn) == (:strips, :transposed)
+
+// A face that's one cell deep is flat, so this turn leaves it nothing to transpose.
+expect methods([1, 0, 0], 1, quarter_turn) == (:rows, :strips)
