@@ -1,7 +1,7 @@
 // The vector copies. Each loads a tile of up to four fields, rearranges it in registers and stores
 // it. The sizes of a tile are type parameters, so its loops unroll into shuffles.
 
-import ./pairing { group_size }
+import ./pairing { Step, group_size }
 import ./plain
 import ./walk { Loop, Walk, lanes }
 
@@ -71,12 +71,12 @@ simd fn gather<T: Plain, fields, width, height>(walk: Walk, block: [T], edit mes
     var tile = [[block[block_at]; width * height]; fields]
     for field in 0..fields {
       for y in 0..height {
-        row = block[block_at + field * field_step + y * row_step..][..width]
+        row = run_at(block, block_at + field * field_step + y * row_step, width)
         for x in 0..width { tile[field][y * width + x] = row[x] }
       }
     }
 
-    edit run = message[message_at * fields..][..width * height * fields]
+    edit run = run_at(edit message, message_at * fields, width * height * fields)
     for cell in 0..width * height {
       for field in 0..fields { run[cell * fields + field] = tile[field][cell] }
     }
@@ -87,7 +87,7 @@ simd fn gather<T: Plain, fields, width, height>(walk: Walk, block: [T], edit mes
 simd fn scatter<T: Plain, fields, width, height, order>(walk: Walk, message: [T], edit block: [T]) {
   (field_step, row_step) = (walk.pairing.field_step, walk.row_step)
   each_tile(walk, (block_at, message_at) => {
-    run = message[message_at * fields..][..width * height * fields]
+    run = run_at(message, message_at * fields, width * height * fields)
     var tile = [[run[0]; width * height]; fields]
     for field in 0..fields {
       for cell in 0..width * height { tile[field][cell] = run[cell * fields + field] }
@@ -95,7 +95,7 @@ simd fn scatter<T: Plain, fields, width, height, order>(walk: Walk, message: [T]
 
     for field in 0..fields {
       for y in 0..height {
-        edit row = block[block_at + field * field_step + y * row_step..][..width]
+        edit row = run_at(edit block, block_at + field * field_step + y * row_step, width)
         for x in 0..width {
           row[x] = tile[field][y * width + if order == backward { width - 1 - x } else { x }]
         }
@@ -107,11 +107,11 @@ simd fn scatter<T: Plain, fields, width, height, order>(walk: Walk, message: [T]
 // Reads one run of the message for each column of a tile, and writes the tile by rows.
 simd fn transpose<T: Plain, fields, width, height>(walk: Walk, message: [T], edit block: [T]) {
   (field_step, row_step) = (walk.pairing.field_step, walk.row_step)
-  column_step = walk.pairing.message_steps[0]
+  column_step: Step = walk.pairing.message_steps[0]
   each_tile(walk, (block_at, message_at) => {
     var columns = [[[message[0]; height]; fields]; width]
     for x in 0..width {
-      run = message[(message_at + x * column_step) * fields..][..height * fields]
+      run = run_at(message, (message_at + x * column_step) * fields, height * fields)
       for piece in 0..fields {
         for k in 0..height { columns[x][piece][k] = run[piece * height + k] }
       }
@@ -119,7 +119,7 @@ simd fn transpose<T: Plain, fields, width, height>(walk: Walk, message: [T], edi
 
     for field in 0..fields {
       for y in 0..height {
-        edit row = block[block_at + field * field_step + y * row_step..][..width]
+        edit row = run_at(edit block, block_at + field * field_step + y * row_step, width)
         for x in 0..width {
           row[x] = columns[x][(y * fields + field) / height][(y * fields + field) % height]
         }
@@ -129,7 +129,7 @@ simd fn transpose<T: Plain, fields, width, height>(walk: Walk, message: [T], edi
 }
 
 // Visits where each tile starts in the block and in the message.
-inline fn each_tile(walk: Walk, visit: fn(Int, Int)) {
+inline fn each_tile(walk: Walk, visit: fn(Size, Size)) {
   [inner, middle, outer] = walk.loops
   outer.each(walk.block_start, walk.message_start, (block_plane, message_plane) => {
     middle.each(block_plane, message_plane, (block_line, message_line) => {
@@ -137,3 +137,5 @@ inline fn each_tile(walk: Walk, visit: fn(Int, Int)) {
     })
   })
 }
+
+fn run_at<T: Plain>(values: [T], at: Int, size: Size) -> edit [T] { values[at..][..size] }

@@ -4,6 +4,10 @@ import ./layout { Layout }
 import ./orientation { Orientation }
 import ./region { Region }
 
+// The distance between two positions in a list, either way. Its range lets the kernels add up
+// positions without testing for overflow.
+pub type Step = Int where -(1 << 56) <= it <= 1 << 56
+
 // Pairs each cell of a region with its position in a message. It's all in the block's own axes, so
 // the code that copies doesn't have to know about orientations.
 pub data Pairing {
@@ -11,12 +15,12 @@ pub data Pairing {
   fields: Int,
 
   // In the block's list: the region's lowest cell, and the steps to the next cell and field.
-  block_start: Int,
+  block_start: Size,
   block_steps: [Int; 3],
-  field_step: Int,
+  field_step: Size,
 
   // The same in the message, counted in cells. A step is negative along an axis that's reversed.
-  message_start: Int,
+  message_start: Size,
   message_steps: [Int; 3],
 }
 

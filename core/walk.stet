@@ -5,7 +5,7 @@
 // are copied twice and nothing outside the region is touched.
 
 import ./orientation { Axis }
-import ./pairing { Pairing }
+import ./pairing { Pairing, Step }
 
 // How many cells are in a vector. Four F64s fill one of AVX2's.
 pub const lanes = 4
@@ -23,21 +23,22 @@ pub type Method =
   // In small tiles, where the message runs along the receiver's y or z.
   | transposed
 
-// One of the three loops over the tiles. `last` is the cell at which the last tile starts.
-pub data Loop { tile: Int, last: Int, block_step: Int, message_step: Int }
+// One of the three loops over the tiles. Its last move is short if the tiles overlap.
+pub data Loop { moves: Size, move: Move, last_move: Move }
+pub data Move { block: Step, message: Step }
 
 pub data Walk {
   pairing: Pairing,
   method: Method,
 
   // Where the first tile starts.
-  block_start: Int,
-  message_start: Int,
+  block_start: Size,
+  message_start: Size,
 
   // A tile's size, and the step in the block from one of its rows to the next.
   width: Int,
   height: Int,
-  row_step: Int,
+  row_step: Step,
 
   // The innermost comes first.
   loops: [Loop; 3],
@@ -81,16 +82,11 @@ pub fn Walk.new(pairing: Pairing) -> Walk {
 
   var loops = List.filled_by(3, axis => {
     tile = if axis == 0 { width } else if axis == across { height } else { 1 }
-    Loop {
-      tile,
-      last: size[axis] - tile,
-      block_step: block_steps[axis],
-      message_step: message_steps[axis],
-    }
+    Loop(size[axis], tile, Move { block: block_steps[axis], message: message_steps[axis] })
   })
 
   // The block is visited in the order that it's stored, but a loop of one pass goes outside.
-  loops.sort_by(each => each.last == 0)
+  loops.sort_by(each => each.moves == 0)
 
   // A run of the message is read from its low end, which is a tile's far end along a reversed axis.
   var message_start = pairing.message_start
@@ -114,12 +110,31 @@ pub fn Walk.new(pairing: Pairing) -> Walk {
   }
 }
 
-// Visits each of the loop's positions in the block and in the message.
-pub inline fn Loop.each(self, block_start: Int, message_start: Int, visit: fn(Int, Int)) {
-  var cell = 0
-  loop {
-    visit(block_start + cell * @block_step, message_start + cell * @message_step)
-    if cell == @last { break }
-    cell = min(cell + @tile, @last)
+fn Loop.new(cells: Int, tile: Int, one_cell: Move) -> Loop {
+  Loop {
+    moves: (cells - 1) / tile,
+    move: one_cell.times(tile),
+    last_move: one_cell.times((cells - 1) % tile + 1),
   }
 }
+
+fn Move.times(self, cells: Int) -> Move {
+  Move { block: @block * cells, message: @message * cells }
+}
+
+// Visits each of the loop's positions in the block and in the message.
+pub inline fn Loop.each(self, block_start: Size, message_start: Size, visit: fn(Size, Size)) {
+  var block_at: Size = block_start, message_at: Size = message_start
+  var move = @move
+  for moves_left in reverse 0..=@moves {
+    visit(block_at, message_at)
+    if moves_left <= 1 {
+      if moves_left == 0 { break }
+      move = @last_move
+    }
+
+    (block_at, message_at) = (advance(block_at, move.block), advance(message_at, move.message))
+  }
+}
+
+fn advance(at: Size, step: Step) -> Size { at + step }
