@@ -1,9 +1,9 @@
 // The vector copies. Each loads a tile of up to four fields, rearranges it in registers and stores
 // it. The sizes of a tile are type parameters, so its loops unroll into shuffles.
 
-import ./pairing { Step, group_size }
+import ./pairing { group_size }
 import ./plain
-import ./walk { Loop, Walk, lanes }
+import ./walk { TileSteps, Walk, lanes }
 
 // The order of a row's cells. These are numbers so that they can be type parameters too.
 const forward = 0
@@ -39,10 +39,10 @@ pub fn unpack<T: Plain>(walk: Walk, message: [T], edit block: [T]) {
 
 fn pack_group<T: Plain, fields>(walk: Walk, block: [T], edit message: [T]) {
   match (walk.method, walk.width) {
-    (:rows, _) => gather<T, fields, lanes, 1>(walk, block, edit message)
-    (:strips, 1) => gather<T, fields, 1, lanes>(walk, block, edit message)
-    (:strips, 2) => gather<T, fields, 2, lanes>(walk, block, edit message)
-    (:strips, 3) => gather<T, fields, 3, lanes>(walk, block, edit message)
+    (:rows, _) => gather<T, fields, lanes, 1, lanes>(walk, block, edit message)
+    (:strips, 1) => gather<T, fields, 1, lanes, 1>(walk, block, edit message)
+    (:strips, 2) => gather<T, fields, 2, lanes, 2>(walk, block, edit message)
+    (:strips, 3) => gather<T, fields, 3, lanes, lanes>(walk, block, edit message)
     else => panic("no kernel packs this tile")
   }
 }
@@ -65,39 +65,57 @@ fn unpack_group<T: Plain, fields>(walk: Walk, message: [T], edit block: [T]) {
 }
 
 // Joins a tile's rows, and interleaves its fields into one run of the message.
-simd fn gather<T: Plain, fields, width, height>(walk: Walk, block: [T], edit message: [T]) {
-  (field_step, row_step) = (walk.pairing.field_step, walk.row_step)
-  each_tile(walk, (block_at, message_at) => {
-    var tile = [[block[block_at]; width * height]; fields]
+//
+// It loads `loaded` cells of each row and keeps `width` of them. A row of three is loaded as one
+// whole vector, which is always in the block, since at least a border cell comes after it.
+simd fn gather<T: Plain, fields, width, height, loaded>(walk: Walk, block: [T], edit message: [T]) {
+  steps = walk.tile_steps
+  count = fields * width * height
+  walk.each_tile(fields, (block_at, message_at) => {
+    check_tile<fields, loaded, height>(steps, block_at, block.size)
+    check_run(message_at, count, message.size)
+
+    var tile = [[[block[block_at]; loaded]; height]; fields]
     for field in 0..fields {
       for y in 0..height {
-        row = run_at(block, block_at + field * field_step + y * row_step, width)
-        for x in 0..width { tile[field][y * width + x] = row[x] }
+        at = block_at + field * steps.field + y * steps.row
+        row = block[at..at + loaded]
+        for x in 0..loaded { tile[field][y][x] = row[x] }
       }
     }
 
-    edit run = run_at(edit message, message_at * fields, width * height * fields)
-    for cell in 0..width * height {
-      for field in 0..fields { run[cell * fields + field] = tile[field][cell] }
+    edit run = message[message_at..message_at + count]
+    for vector in 0..count / lanes {
+      for lane in 0..lanes {
+        i = vector * lanes + lane
+        cell = i / fields
+        run[i] = tile[i % fields][cell / width][cell % width]
+      }
     }
   })
 }
 
 // Undoes `gather`, and reverses each row if `order` is `backward`.
 simd fn scatter<T: Plain, fields, width, height, order>(walk: Walk, message: [T], edit block: [T]) {
-  (field_step, row_step) = (walk.pairing.field_step, walk.row_step)
-  each_tile(walk, (block_at, message_at) => {
-    run = run_at(message, message_at * fields, width * height * fields)
-    var tile = [[run[0]; width * height]; fields]
-    for field in 0..fields {
-      for cell in 0..width * height { tile[field][cell] = run[cell * fields + field] }
+  steps = walk.tile_steps
+  count = fields * width * height
+  walk.each_tile(fields, (block_at, message_at) => {
+    check_tile<fields, width, height>(steps, block_at, block.size)
+    check_run(message_at, count, message.size)
+
+    run = message[message_at..message_at + count]
+    var tile = [[run[0]; lanes]; fields * width * height / lanes]
+    for vector in 0..count / lanes {
+      for lane in 0..lanes { tile[vector][lane] = run[vector * lanes + lane] }
     }
 
     for field in 0..fields {
       for y in 0..height {
-        edit row = run_at(edit block, block_at + field * field_step + y * row_step, width)
+        at = block_at + field * steps.field + y * steps.row
+        edit row = block[at..at + width]
         for x in 0..width {
-          row[x] = tile[field][y * width + if order == backward { width - 1 - x } else { x }]
+          i = (y * width + if order == backward { width - 1 - x } else { x }) * fields + field
+          row[x] = tile[i / lanes][i % lanes]
         }
       }
     }
@@ -106,36 +124,41 @@ simd fn scatter<T: Plain, fields, width, height, order>(walk: Walk, message: [T]
 
 // Reads one run of the message for each column of a tile, and writes the tile by rows.
 simd fn transpose<T: Plain, fields, width, height>(walk: Walk, message: [T], edit block: [T]) {
-  (field_step, row_step) = (walk.pairing.field_step, walk.row_step)
-  column_step: Step = walk.pairing.message_steps[0]
-  each_tile(walk, (block_at, message_at) => {
-    var columns = [[[message[0]; height]; fields]; width]
+  steps = walk.tile_steps
+  runs = TileSteps { field: 0, row: walk.pairing.message_steps[0] * fields }
+  walk.each_tile(fields, (block_at, message_at) => {
+    check_tile<fields, width, height>(steps, block_at, block.size)
+    check_tile<1, height * fields, width>(runs, message_at, message.size)
+
+    var columns = [[[message[message_at]; height]; fields]; width]
     for x in 0..width {
-      run = run_at(message, (message_at + x * column_step) * fields, height * fields)
-      for piece in 0..fields {
-        for k in 0..height { columns[x][piece][k] = run[piece * height + k] }
+      at = message_at + x * runs.row
+      run = message[at..at + height * fields]
+      for vector in 0..fields {
+        for lane in 0..height { columns[x][vector][lane] = run[vector * height + lane] }
       }
     }
 
     for field in 0..fields {
       for y in 0..height {
-        edit row = run_at(edit block, block_at + field * field_step + y * row_step, width)
-        for x in 0..width {
-          row[x] = columns[x][(y * fields + field) / height][(y * fields + field) % height]
-        }
+        at = block_at + field * steps.field + y * steps.row
+        edit row = block[at..at + width]
+        i = y * fields + field
+        for x in 0..width { row[x] = columns[x][i / height][i % height] }
       }
     }
   })
 }
 
-// Visits where each tile starts in the block and in the message.
-inline fn each_tile(walk: Walk, visit: fn(Size, Size)) {
-  [inner, middle, outer] = walk.loops
-  outer.each(walk.block_start, walk.message_start, (block_plane, message_plane) => {
-    middle.each(block_plane, message_plane, (block_line, message_line) => {
-      inner.each(block_line, message_line, visit)
-    })
-  })
+// One test for a whole tile lets the compiler drop the guard on each of its rows. Only a bug in
+// the planning could make these two panic.
+inline fn check_tile<fields, width, height>(steps: TileSteps, at: Int, size: Size) {
+  reach = (height - 1) * steps.row
+  lowest = -min(reach, 0)
+  highest = size - width - (fields - 1) * steps.field - max(reach, 0)
+  if not lowest <= at <= highest { panic("a tile is outside its list") }
 }
 
-fn run_at<T: Plain>(values: [T], at: Int, size: Size) -> edit [T] { values[at..][..size] }
+inline fn check_run(at: Int, count: Size, size: Size) {
+  if not 0 <= at <= size - count { panic("a run is outside its message") }
+}

@@ -4,10 +4,6 @@ import ./layout { Layout }
 import ./orientation { Orientation }
 import ./region { Region }
 
-// The distance between two positions in a list, either way. Its range lets the kernels add up
-// positions without testing for overflow.
-pub type Step = Int where -(1 << 56) <= it <= 1 << 56
-
 // Pairs each cell of a region with its position in a message. It's all in the block's own axes, so
 // the code that copies doesn't have to know about orientations.
 pub data Pairing {

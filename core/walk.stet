@@ -5,7 +5,7 @@
 // are copied twice and nothing outside the region is touched.
 
 import ./orientation { Axis }
-import ./pairing { Pairing, Step }
+import ./pairing { Pairing }
 
 // How many cells are in a vector. Four F64s fill one of AVX2's.
 pub const lanes = 4
@@ -25,7 +25,12 @@ pub type Method =
 
 // One of the three loops over the tiles. Its last move is short if the tiles overlap.
 pub data Loop { moves: Size, move: Move, last_move: Move }
-pub data Move { block: Step, message: Step }
+pub data Move { block: Int, message: Int }
+
+// The steps in a list from one of a tile's fields to the next, and from one of its rows to the
+// next. Their ranges let the kernels add them up without testing for overflow.
+pub data TileSteps { field: Size, row: Step }
+pub type Step = Int where -(1 << 56) <= it <= 1 << 56
 
 pub data Walk {
   pairing: Pairing,
@@ -35,10 +40,10 @@ pub data Walk {
   block_start: Size,
   message_start: Size,
 
-  // A tile's size, and the step in the block from one of its rows to the next.
+  // A tile's cells along x, and its rows.
   width: Int,
   height: Int,
-  row_step: Step,
+  tile_steps: TileSteps,
 
   // The innermost comes first.
   loops: [Loop; 3],
@@ -105,7 +110,7 @@ pub fn Walk.new(pairing: Pairing) -> Walk {
     message_start,
     width,
     height,
-    row_step,
+    tile_steps: TileSteps { field: pairing.field_step, row: row_step },
     loops: [loops[0], loops[1], loops[2]],
   }
 }
@@ -122,9 +127,29 @@ fn Move.times(self, cells: Int) -> Move {
   Move { block: @block * cells, message: @message * cells }
 }
 
-// Visits each of the loop's positions in the block and in the message.
-pub inline fn Loop.each(self, block_start: Size, message_start: Size, visit: fn(Size, Size)) {
-  var block_at: Size = block_start, message_at: Size = message_start
+// Visits where each tile starts in the block, and in a message that interleaves this many fields.
+pub inline fn Walk.each_tile(self, fields: Int, visit: fn(Int, Int)) {
+  inner = @loops[0].interleaved(fields)
+  middle = @loops[1].interleaved(fields)
+  outer = @loops[2].interleaved(fields)
+  outer.each(@block_start, @message_start * fields, (block_plane, message_plane) => {
+    middle.each(block_plane, message_plane, (block_line, message_line) => {
+      inner.each(block_line, message_line, visit)
+    })
+  })
+}
+
+// Counts the loop's moves through the message in values instead of cells.
+fn Loop.interleaved(self, fields: Int) -> Loop {
+  Loop {
+    moves: @moves,
+    move: Move { ..@move, message: @move.message * fields },
+    last_move: Move { ..@last_move, message: @last_move.message * fields },
+  }
+}
+
+inline fn Loop.each(self, block_start: Int, message_start: Int, visit: fn(Int, Int)) {
+  var block_at: Int = block_start, message_at: Int = message_start
   var move = @move
   for moves_left in reverse 0..=@moves {
     visit(block_at, message_at)
@@ -137,4 +162,5 @@ pub inline fn Loop.each(self, block_start: Size, message_start: Size, visit: fn(
   }
 }
 
-fn advance(at: Size, step: Step) -> Size { at + step }
+// This is a function so that a build considers its guard once, and not in every kernel.
+fn advance(at: Int, step: Int) -> Int { at + step }
