@@ -11,8 +11,11 @@ pub type Plan {
   // One for each block.
   pub readonly layouts: List<Layout>,
 
-  // One for each sender and receiver that are connected, in order of receiver and then of sender.
+  // One for each sender and receiver that are connected, in order of sender and then of receiver.
   pub readonly messages: List<Message>,
+
+  // The numbers of the messages that each block receives.
+  incoming: List<List<Int>>,
 }
 
 // Checks a grid, and plans its messages.
@@ -24,8 +27,14 @@ pub fn Plan.new(grid: Grid) -> Plan fails PlanError {
   }
 
   layouts = lay_out(grid)
-  messages = connect(grid.connections, layouts).flat_map(messages_into)
-  Plan { layouts, messages }
+  var messages = connect(grid.connections, layouts).flat_map(messages_into)
+
+  // A block's faces share cache lines, so its messages are packed one after another.
+  messages.sort_by(message => message.sender)
+
+  var incoming = List.filled(layouts.size, List<Int>())
+  for number, message in messages { incoming[message.receiver].push(number) }
+  Plan { layouts, messages, incoming }
 }
 
 fn messages_into(border: Border) -> List<Message> {
@@ -69,9 +78,9 @@ pub fn Plan.exchange<T: Plain>(self, edit blocks: [List<T>], edit buffers: [List
   })
 
   blocks.parallel_each((receiver, edit block) => {
-    first = @messages.partition_point(message => message.receiver < receiver)
-    end = @messages.partition_point(message => message.receiver <= receiver)
-    for number in first..end { @messages[number].unpack_parts(buffers[number], edit block) }
+    for number in @incoming[receiver] {
+      @messages[number].unpack_parts(buffers[number], edit block)
+    }
   })
 }
 

@@ -34,7 +34,7 @@ test "each of the 26 sides, alone, in each of the 48 orientations" {
 
 test "blocks that meet twice still send each other one message" {
   expect Plan(ring).messages.map(message => (message.sender, Int(message.parts.size)))
-    == [(1, 2), (0, 2)]
+    == [(0, 2), (1, 2)]
   expect_exchange_matches(ring)
 }
 
@@ -54,7 +54,7 @@ test "an exchange refuses lists that don't fit the plan" {
   expect plan.exchange(edit blocks, edit buffers[..1]) fails :buffer_count(2, 1)
 
   buffers[1].push(7)
-  expect plan.exchange(edit blocks, edit buffers) fails :buffer_size(0, 1, 80, 81)
+  expect plan.exchange(edit blocks, edit buffers) fails :buffer_size(1, 0, 80, 81)
 
   blocks[1].clear()
   expect plan.exchange(edit blocks, edit buffers) fails :block_size(1, 504, 0)

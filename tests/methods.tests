@@ -10,7 +10,7 @@ fn methods(
 ) -> (Method, Method) {
   connection = Connection { block: 0, side, neighbor: 1, orientation }
   plan = Plan(Grid { blocks: [[9; 3], [9; 3]], connections: [connection], depth })
-  part = plan.messages[0].parts[0]
+  part = plan.messages[1].parts[0]
   (part.pack_method(), part.unpack_method())
 }
 

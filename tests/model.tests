@@ -98,7 +98,7 @@ pub fn expect_exchange_matches(grid: Grid) {
 
   var expected = copy blocks, sizes = Map<(Int, Int), Int>()
   for link in grid.connections.flat_map(connection => links(grid, connection)) {
-    sizes.get_or_insert((link.to_block, link.from_block), 0) += grid.fields
+    sizes.get_or_insert((link.from_block, link.to_block), 0) += grid.fields
     for field in 0..grid.fields {
       value = blocks[link.from_block][position(grid, link.from_block, field, link.from_cell)]
       expected[link.to_block][position(grid, link.to_block, field, link.to_cell)] = value
@@ -107,6 +107,6 @@ pub fn expect_exchange_matches(grid: Grid) {
 
   plan.exchange(edit blocks, edit buffers)
   expect blocks == expected
-  expect plan.messages.map(message => ((message.receiver, message.sender), Int(message.size)))
+  expect plan.messages.map(message => ((message.sender, message.receiver), Int(message.size)))
     == sizes.map((pair, size) => (pair, size)).sorted()
 }
