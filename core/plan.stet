@@ -6,6 +6,9 @@ import ./layout { Layout }
 import ./message { Message, SizeError, check_block }
 import ./transfer { has_mismatch, lay_out }
 
+// An exchange of fewer values is over in about the time that it takes to wake other threads.
+const min_values_for_threads = 100_000
+
 // A plan holds no values and never changes, so one serves every step, thread and type of value.
 pub type Plan {
   // One for each block.
@@ -16,6 +19,7 @@ pub type Plan {
 
   // The numbers of the messages that each block receives.
   incoming: List<List<Int>>,
+  is_worth_threads: Bool,
 }
 
 // Checks a grid, and plans its messages.
@@ -34,7 +38,9 @@ pub fn Plan.new(grid: Grid) -> Plan fails PlanError {
 
   var incoming = List.filled(layouts.size, List<Int>())
   for number, message in messages { incoming[message.receiver].push(number) }
-  Plan { layouts, messages, incoming }
+
+  is_worth_threads = messages.sum(message => i128(message.size)) >= min_values_for_threads
+  Plan { layouts, messages, incoming, is_worth_threads }
 }
 
 fn messages_into(border: Border) -> List<Message> {
@@ -52,7 +58,7 @@ pub fn Plan.new_buffers<T: Plain>(self, fill: T) -> List<List<T>> {
   @messages.map(message => List.filled(message.size, fill))
 }
 
-// Packs every message and then unpacks every message, on all the cores that are free.
+// Packs every message and then unpacks every message. A large exchange uses all the free cores.
 pub fn Plan.exchange<T: Plain>(self, edit blocks: [List<T>], edit buffers: [List<T>])
     fails SizeError {
   claim fails == not @fits(old blocks, old buffers)
@@ -72,16 +78,24 @@ pub fn Plan.exchange<T: Plain>(self, edit blocks: [List<T>], edit buffers: [List
     message.check_buffer(buffers[number].size)
   }
 
-  buffers.parallel_each((number, edit buffer) => {
+  @each_list(edit buffers, (number, edit buffer) => {
     message = @messages[number]
     message.pack_parts(blocks[message.sender], edit buffer)
   })
 
-  blocks.parallel_each((receiver, edit block) => {
+  @each_list(edit blocks, (receiver, edit block) => {
     for number in @incoming[receiver] {
       @messages[number].unpack_parts(buffers[number], edit block)
     }
   })
+}
+
+inline fn Plan.each_list<T: Plain>(self, edit lists: [List<T>], visit: pure fn(Int, edit List<T>)) {
+  if @is_worth_threads {
+    lists.parallel_each(visit)
+  } else {
+    for number, edit list in lists { visit(number, edit list) }
+  }
 }
 
 spec fn Plan.fits<T: Exact>(self, blocks: [List<T>], buffers: [List<T>]) -> Bool {
