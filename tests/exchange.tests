@@ -1,4 +1,5 @@
-import halo { Connection, Grid, Orientation, Plan }
+import halo { Connection, Grid, Lattice, Orientation, Plan }
+import random
 import ./model { expect_exchange_matches }
 
 const east = Connection { block: 0, side: [1, 0, 0], neighbor: 1 }
@@ -9,26 +10,19 @@ const ring = Grid {
   depth: 2,
 }
 
-// Two blocks that look the same size to each other, and meet at each of these sides.
-fn pair(
-  size: [Int; 3],
-  sides: [[Int; 3]],
-  orientation: Orientation,
-  depth: Int,
-  fields: Int,
-) -> Grid {
-  connections = sides.map(side => Connection { block: 0, side, neighbor: 1, orientation })
-  Grid { blocks: [size, orientation.own_size(size)], connections, depth, fields }
-}
-
 fn all_sides() -> List<[Int; 3]> {
   model.all_cells([1, 1, 1], 1).filter(side => side != [0, 0, 0])
 }
 
 test "each of the 26 sides, alone, in each of the 48 orientations" {
   orientation = each(Orientation.all())
+  blocks: List<[Int; 3]> = [[2, 3, 4], orientation.own_size([2, 3, 4])]
   for side in all_sides() {
-    expect_exchange_matches(pair([2, 3, 4], [side], orientation, 2, 1))
+    expect_exchange_matches(Grid {
+      blocks,
+      connections: [Connection { ..east, side, orientation }],
+      depth: 2,
+    })
   }
 }
 
@@ -68,4 +62,23 @@ test "a face of one cell may be folded onto itself with a quarter turn" {
   }
 
   expect_exchange_matches(Grid { blocks: [[1, 1, 1]], connections: [fold], depth: 1 })
+}
+
+test "messages may be carried one at a time, in any order" (seed: u64) {
+  turns = Orientation.all()
+  lattice = Lattice { widths: [[3, 5], [4, 3], [5]], wraps: [true; 3] }
+  var rng = random.new(seed)
+  plan = Plan(lattice.turned_grid(3, 2, _ => turns[rng.below(turns.size)]))
+  var expected = plan.layouts.map(layout => List.filled_by(layout.value_count(), _ => rng.next()))
+  var blocks = copy expected, buffers = plan.new_buffers(u64(0)), messages = copy plan.messages
+  plan.exchange(edit expected, edit buffers)
+
+  rng.shuffle(edit messages)
+  for message in messages {
+    var buffer = List.filled(message.size, u64(0))
+    message.pack(blocks[message.sender], edit buffer)
+    message.unpack(buffer, edit blocks[message.receiver])
+  }
+
+  expect blocks == expected
 }
