@@ -39,6 +39,10 @@ fn Border.add(edit self, transfer: Transfer) fails PlanError {
 // Returns each block's border.
 pub fn connect(connections: [Connection], layouts: [Layout]) -> List<Border> {
   claim if succeeds {
+    every block, border in result { border.block == block }
+  }
+
+  claim if succeeds {
     every connection in connections {
       not has_mismatch(
         connection,
