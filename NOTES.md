@@ -17,3 +17,13 @@
 4. If a border cell would have two sources, I'm told when I plan.
 5. A block sends each neighbor one message, which holds only the values that the neighbor needs.
 6. A call that refuses my data has changed none of it.
+
+## Other rules
+- "One message for each neighboring pair" means one in each direction. A block that wraps onto itself
+  sends itself one.
+- A side may be folded onto itself if both directions of the connection are the same copy. If they
+  overlap in any other way, they count as two sources.
+- The depth and the number of fields are the same for every block, and are at least 1.
+- An offset that leaves the neighbor out of the border's reach is refused.
+- If a grid has several faults, the one that's reported is in its depth, its fields or its blocks, or
+  else in the earliest connection that can't be added.

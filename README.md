@@ -1,3 +1,131 @@
 # halo
 
-A Stet package that exchanges the borders of the blocks of a three-dimensional grid.
+A Stet package that gives each block of a three-dimensional grid a fresh copy of its neighbors'
+outer cells. It gathers faces, edges and corners into one compact message for each neighbor, and
+unpacks them in that neighbor's own axes. Neighbors may be turned, be mirrored or wrap around.
+
+Add it with `stet add PATH/TO/halo grid/halo`.
+
+```stet
+import grid/halo { Lattice, Plan }
+
+fn main() {
+  // Two blocks of 32 x 32 x 32 cells, in a ring along x.
+  ring = Lattice { widths: [[32, 32], [32], [32]], wraps: [true, false, false] }
+  plan = Plan(ring.grid(depth: 2, fields: 3))
+  var blocks = plan.new_blocks(0.0), buffers = plan.new_buffers(0.0)
+
+  // Set field 2 in the last cell of block 1, and read it from the border of block 0.
+  blocks[1][plan.layouts[1].index(2, [31, 5, 5])] = 1.5
+  plan.exchange(edit blocks, edit buffers)
+  Console.print("{blocks[0][plan.layouts[0].index(2, [-1, 5, 5])]}")  // 1.5
+}
+```
+
+Plan once, and exchange before each step. [demo/main.stet](demo/main.stet) is a small simulation on
+a Möbius strip: `stet build demo/main.stet -o tmp/demo && tmp/demo`.
+
+## Blocks
+
+A block is one flat list of any plain type, such as F64 or F32. It holds one field after another,
+each with its border, and x changes fastest. The interior starts at cell `[0, 0, 0]`, so the low
+borders are negative. A block's `Layout` has `index` for one value, and `strides` and `field_stride`
+for your own loops.
+
+Values are copied as they are. If three fields are a vector's components, turning that vector is up
+to you.
+
+## Connections
+
+`Lattice` connects all 26 sides of each block in a box, and its `turned_grid` lets each block have
+its own axes. For any other shape, list the connections in a `Grid`. Each works both ways, so list it
+once. Edges and corners need connections of their own.
+
+| To join | Write |
+|-|-|
+| Two faces | `Connection { block: 0, side: [1, 0, 0], neighbor: 1 }` |
+| Two edges, or two corners | `side: [1, -1, 0]`, or `side: [1, -1, 1]` |
+| A block to its own far side | `neighbor: 0` |
+| A neighbor whose x runs along the block's y | `orientation: Orientation { x: :plus_y, y: :minus_x }` |
+| A face to its own mirror image | `neighbor: 0, orientation: Orientation { x: :minus_x }` |
+| A neighbor of any size, which starts 8 cells along y | `offset: [0, 8, 0]`. Each then fills all of the other's border that it covers, edges included. |
+
+`Plan(grid)` fails with a `PlanError` if two sides differ in size and there's no offset, if a border
+cell would have two sources, if a block is thinner than the border that it has to fill, or if a
+number is out of range. [core/grid.stet](core/grid.stet) has the details.
+
+## Carrying the messages yourself
+
+If the blocks are in different processes, have each make the same plan, `pack` the messages that it
+sends and `unpack` those that it receives, in any order. Neither call allocates.
+
+```stet
+import grid/halo { Connection, Grid, Orientation, Plan }
+
+fn main() {
+  quarter_turn = Orientation { x: :plus_y, y: :minus_x }
+  plan = Plan(Grid {
+    blocks: [[8, 16, 4], [16, 10, 4]],
+    connections: [Connection { block: 0, side: [1, 0, 0], neighbor: 1, orientation: quarter_turn }],
+    depth: 2,
+  })
+
+  var blocks = plan.new_blocks(0.0)
+  for message in plan.messages {
+    var buffer = List.filled(message.size, 0.0)
+    message.pack(blocks[message.sender], edit buffer)
+
+    // Send the buffer here.
+    message.unpack(buffer, edit blocks[message.receiver])
+    for part in message.parts {
+      Console.print("{part.pack_method()}, then {part.unpack_method()}")
+    }
+  }
+}
+```
+
+This prints `strips, then transposed` and `rows, then transposed`. A message is only values, with
+fields interleaved four at a time. It has no header, so your transport has to say which one it is.
+
+## Speed
+
+The plan chooses a method for each side of each block.
+
+| Method | Used for |
+|-|-|
+| `rows`, `reversed_rows` | Rows of four cells or more |
+| `strips`, `reversed_strips` | Rows of one to three cells, four rows at a time |
+| `transposed` | Cells that arrive along the receiver's y or z |
+| `cells` | Corners, and whatever else is too small for a vector |
+
+These are whole exchanges of F64s, with all 26 sides connected and the blocks turned, on a shared
+Xeon whose timings vary by about a fifth. The plain copy moves one value at a time through the same
+messages. To time your machine, run `stet build bench/main.stet -o tmp/bench && tmp/bench`.
+
+| Grid | Plain copy, one core | One core | Four cores |
+|-|-:|-:|-:|
+| 8 blocks of 12³, depth 1, 4 fields | 0.18 ms | 0.08 ms | stays on one |
+| 64 blocks of 32³, depth 2, 5 fields | 101 ms | 36 ms | 20 ms |
+| 4,096 blocks of 16³, depth 2, 4 fields | 1,317 ms | 570 ms | 224 ms |
+| 8 blocks of 256³, depth 1, 1 field | 88 ms | 54 ms | 27 ms |
+| 125 blocks of 64³, depth 3, 5 fields | 760 ms | 430 ms | 173 ms |
+
+## What's proved, and what's tested
+
+Proved, for calls that return:
+- No plan is made if a connection without an offset joins sides of different sizes.
+- The regions that planning picks to send are interior cells, and those that it picks to fill are
+  border cells. No two that it picks to fill in one block share a cell.
+- `pack`, `unpack` and `exchange` fail exactly when a list isn't the size that the plan calls for,
+  and then they've changed nothing.
+
+Only tested:
+- The copying itself: that each connected border cell gets the cell that it mirrors, and that no
+  other cell changes, interior ones included. It's compared with a plain copy and with a separate
+  model, in all 48 orientations and on random grids. The optimized build is checked on F64, F32, u64
+  and u8, and on 16 million cells.
+- That valid grids are accepted, that the other refusals are right, and that planning doesn't panic.
+- That each neighbor gets one message with no value to spare, and that `Lattice` connects the right
+  blocks.
+
+That a copy stays inside its lists is checked as it runs.
