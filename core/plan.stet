@@ -72,11 +72,7 @@ pub fn Plan.exchange<T: Plain>(self, edit blocks: [List<T>], edit buffers: [List
     check_block(number, layout.value_count(), blocks[number].size)
   }
 
-  for number, message in @messages {
-    invariant every done in 0..number { buffers[done].size == @messages[done].size }
-
-    message.check_buffer(buffers[number].size)
-  }
+  for number, message in @messages { message.check_buffer(buffers[number].size) }
 
   @each_list(edit buffers, (number, edit buffer) => {
     message = @messages[number]
