@@ -50,12 +50,19 @@ fn messages_into(border: Border) -> List<Message> {
 
 // Makes a list of the right size for each block.
 pub fn Plan.new_blocks<T: Plain>(self, fill: T) -> List<List<T>> {
-  @layouts.map(layout => List.filled(layout.value_count(), fill))
+  @new_lists(@layouts.map(layout => layout.value_count()), fill)
 }
 
 // Makes a list of the right size for each message. Keep them from one exchange to the next.
 pub fn Plan.new_buffers<T: Plain>(self, fill: T) -> List<List<T>> {
-  @messages.map(message => List.filled(message.size, fill))
+  @new_lists(@messages.map(message => message.size), fill)
+}
+
+// Writes every value, even a zero, so that the cores share the cost of first touching the memory.
+fn Plan.new_lists<T: Plain>(self, sizes: [Size], fill: T) -> List<List<T>> {
+  var lists = List.filled(sizes.size, List<T>())
+  @each_list(edit lists, (number, edit list) => { list = List.filled_by(sizes[number], _ => fill) })
+  lists
 }
 
 // Packs every message and then unpacks every message. A large exchange uses all the free cores.

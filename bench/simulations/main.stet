@@ -54,7 +54,7 @@ fn run<T: Plain>(
   plan = simulation.plan()
   watch.lap("plan")
 
-  var blocks = plan.new_blocks(value_of(1)), buffers = plan.new_buffers(value_of(0))
+  var blocks = plan.new_blocks(value_of(0)), buffers = plan.new_buffers(value_of(0))
   watch.lap("allocate")
 
   for number, edit block in blocks {
