@@ -4,6 +4,7 @@ import ./border { Border, connect }
 import ./grid { Grid, PlanError }
 import ./layout { Layout }
 import ./message { Message, SizeError, check_block }
+import ./route { Routes }
 import ./transfer { has_mismatch, lay_out }
 
 // An exchange of fewer values is over in about the time that it takes to wake other threads.
@@ -31,7 +32,9 @@ pub fn Plan.new(grid: Grid) -> Plan fails PlanError {
   }
 
   layouts = lay_out(grid)
-  var messages = connect(grid.connections, layouts).flat_map(messages_into)
+  var routes = Routes {}
+  var messages =
+    connect(grid.connections, layouts).flat_map(border => messages_into(border, edit routes))
 
   // A block's faces share cache lines, so its messages are packed one after another.
   messages.sort_by(message => message.sender)
@@ -43,9 +46,9 @@ pub fn Plan.new(grid: Grid) -> Plan fails PlanError {
   Plan { layouts, messages, incoming, is_worth_threads }
 }
 
-fn messages_into(border: Border) -> List<Message> {
+fn messages_into(border: Border, edit routes: Routes) -> List<Message> {
   transfers = border.transfers.sorted_by(transfer => transfer.sender)
-  transfers.chunks_by(transfer => transfer.sender).map(from_one => Message(from_one))
+  transfers.chunks_by(transfer => transfer.sender).map(from_one => Message(from_one, edit routes))
 }
 
 // Makes a list of the right size for each block.
