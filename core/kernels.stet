@@ -2,7 +2,6 @@
 // it. The sizes of a tile are type parameters, so its loops unroll into shuffles.
 
 import ./pairing { group_size }
-import ./plain
 import ./walk { TileSteps, Walk, lanes }
 
 // The order of a row's cells. These are numbers so that they can be type parameters too.
@@ -10,31 +9,48 @@ const forward = 0
 const backward = 1
 
 pub fn pack<T: Plain>(walk: Walk, block: [T], edit message: [T]) {
-  if walk.method is :cells { return plain.pack(walk.pairing, block, edit message) }
-  for field in 0..walk.pairing.fields by group_size {
-    from = block[field * walk.pairing.field_step..]
-    edit to = message[field * walk.pairing.cell_count()..]
-    match walk.pairing.fields - field {
+  each_group(walk, (fields, block_at, message_at) => {
+    from = block[block_at..]
+    edit to = message[message_at..]
+    match fields {
       1 => pack_group<T, 1>(walk, from, edit to)
       2 => pack_group<T, 2>(walk, from, edit to)
       3 => pack_group<T, 3>(walk, from, edit to)
       else => pack_group<T, group_size>(walk, from, edit to)
     }
-  }
+  })
 }
 
 pub fn unpack<T: Plain>(walk: Walk, message: [T], edit block: [T]) {
-  if walk.method is :cells { return plain.unpack(walk.pairing, message, edit block) }
-  for field in 0..walk.pairing.fields by group_size {
-    from = message[field * walk.pairing.cell_count()..]
-    edit to = block[field * walk.pairing.field_step..]
-    match walk.pairing.fields - field {
+  each_group(walk, (fields, block_at, message_at) => {
+    from = message[message_at..]
+    edit to = block[block_at..]
+    match fields {
       1 => unpack_group<T, 1>(walk, from, edit to)
       2 => unpack_group<T, 2>(walk, from, edit to)
       3 => unpack_group<T, 3>(walk, from, edit to)
       else => unpack_group<T, group_size>(walk, from, edit to)
     }
+  })
+}
+
+// Visits each group of fields in each patch, with its size and where its values start.
+inline fn each_group(walk: Walk, visit: fn(Int, Int, Int)) {
+  for field in 0..walk.fields by group_size {
+    fields = min(group_size, walk.fields - field)
+    walk.patches.each((block_at, cell) => {
+      visit(
+        fields,
+        field * walk.tile_steps.field + block_at,
+        field * walk.cell_count + cell * fields,
+      )
+    })
   }
+}
+
+// Visits where each tile's values start, in the block and in the message.
+inline fn each_tile<fields>(walk: Walk, visit: fn(Int, Int)) {
+  for tile in walk.tiles { visit(tile.block, tile.message * fields) }
 }
 
 fn pack_group<T: Plain, fields>(walk: Walk, block: [T], edit message: [T]) {
@@ -43,6 +59,9 @@ fn pack_group<T: Plain, fields>(walk: Walk, block: [T], edit message: [T]) {
     (:strips, 1) => gather<T, fields, 1, lanes, 1>(walk, block, edit message)
     (:strips, 2) => gather<T, fields, 2, lanes, 2>(walk, block, edit message)
     (:strips, 3) => gather<T, fields, 3, lanes, lanes>(walk, block, edit message)
+    (:cells, 1) => gather<T, fields, 1, 1, 1>(walk, block, edit message)
+    (:cells, 2) => gather<T, fields, 2, 1, 2>(walk, block, edit message)
+    (:cells, 3) => gather<T, fields, 3, 1, lanes>(walk, block, edit message)
     else => panic("no kernel packs this tile")
   }
 }
@@ -60,6 +79,9 @@ fn unpack_group<T: Plain, fields>(walk: Walk, message: [T], edit block: [T]) {
     (:transposed, _) if walk.height == 2 =>
       transpose<T, fields, lanes, 2>(walk, message, edit block)
     (:transposed, _) => transpose<T, fields, lanes, lanes>(walk, message, edit block)
+    (:cells, 1) => transpose<T, fields, 1, 1>(walk, message, edit block)
+    (:cells, 2) => transpose<T, fields, 2, 1>(walk, message, edit block)
+    (:cells, 3) => transpose<T, fields, 3, 1>(walk, message, edit block)
     else => panic("no kernel unpacks this tile")
   }
 }
@@ -71,7 +93,7 @@ fn unpack_group<T: Plain, fields>(walk: Walk, message: [T], edit block: [T]) {
 simd fn gather<T: Plain, fields, width, height, loaded>(walk: Walk, block: [T], edit message: [T]) {
   steps = walk.tile_steps
   count = fields * width * height
-  walk.each_tile(fields, (block_at, message_at) => {
+  each_tile<fields>(walk, (block_at, message_at) => {
     check_tile<fields, loaded, height>(steps, block_at, block.size)
     check_run(message_at, count, message.size)
 
@@ -88,9 +110,12 @@ simd fn gather<T: Plain, fields, width, height, loaded>(walk: Walk, block: [T], 
     for vector in 0..count / lanes {
       for lane in 0..lanes {
         i = vector * lanes + lane
-        cell = i / fields
-        run[i] = tile[i % fields][cell / width][cell % width]
+        run[i] = tile[i % fields][i / fields / width][i / fields % width]
       }
+    }
+
+    for i in count / lanes * lanes..count {
+      run[i] = tile[i % fields][i / fields / width][i / fields % width]
     }
   })
 }
@@ -99,7 +124,7 @@ simd fn gather<T: Plain, fields, width, height, loaded>(walk: Walk, block: [T], 
 simd fn scatter<T: Plain, fields, width, height, order>(walk: Walk, message: [T], edit block: [T]) {
   steps = walk.tile_steps
   count = fields * width * height
-  walk.each_tile(fields, (block_at, message_at) => {
+  each_tile<fields>(walk, (block_at, message_at) => {
     check_tile<fields, width, height>(steps, block_at, block.size)
     check_run(message_at, count, message.size)
 
@@ -125,8 +150,8 @@ simd fn scatter<T: Plain, fields, width, height, order>(walk: Walk, message: [T]
 // Reads one run of the message for each column of a tile, and writes the tile by rows.
 simd fn transpose<T: Plain, fields, width, height>(walk: Walk, message: [T], edit block: [T]) {
   steps = walk.tile_steps
-  runs = TileSteps { field: 0, row: walk.pairing.message_steps[0] * fields }
-  walk.each_tile(fields, (block_at, message_at) => {
+  runs = column_steps(walk, fields)
+  each_tile<fields>(walk, (block_at, message_at) => {
     check_tile<fields, width, height>(steps, block_at, block.size)
     check_tile<1, height * fields, width>(runs, message_at, message.size)
 
@@ -148,6 +173,11 @@ simd fn transpose<T: Plain, fields, width, height>(walk: Walk, message: [T], edi
       }
     }
   })
+}
+
+// This is a function so that a build considers its guard once, and not in every kernel.
+fn column_steps(walk: Walk, fields: Int) -> TileSteps {
+  TileSteps { field: 0, row: walk.column_step * fields }
 }
 
 // One test for a whole tile lets the compiler drop the guard on each of its rows. Only a bug in

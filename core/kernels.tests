@@ -1,11 +1,18 @@
+import sim
 import ./layout { Layout }
 import ./orientation { Orientation }
 import ./pairing { Pairing }
+import ./plain
 import ./region { Region }
 
 // Sends a region of this size with the kernels and with the plain copy, and compares all that they
 // write. The region has a layer of cells around it, which would show a stray write.
-fn expect_same_as_plain(size: [Int; 3], orientation: Orientation, fields: Int) {
+fn expect_same_as_plain(
+  size: [Int; 3],
+  orientation: Orientation,
+  fields: Int,
+  max_tiles: Int = 256,
+) {
   sender = Layout.checked(orientation.own_size(size), 1, fields) else panic("the size is valid")
   receiver = Layout.checked(size, 1, fields) else panic("the size is valid")
   sent = Pairing.sending(sender, sender.interior())
@@ -13,12 +20,12 @@ fn expect_same_as_plain(size: [Int; 3], orientation: Orientation, fields: Int) {
 
   values = List.filled_by(sender.value_count(), at => Int(at))
   var message = List.filled(sent.cell_count() * fields, -1), plain_message = copy message
-  pack(Walk(sent), values, edit message)
+  pack(Walk(sent, max_tiles), values, edit message)
   plain.pack(sent, values, edit plain_message)
   expect message == plain_message
 
   var block = List.filled(receiver.value_count(), -1), plain_block = copy block
-  unpack(Walk(received), message, edit block)
+  unpack(Walk(received, max_tiles), message, edit block)
   plain.unpack(received, message, edit plain_block)
   expect block == plain_block
 }
@@ -35,6 +42,20 @@ test "faces of every depth, with every size of group" {
   for orientation in Orientation.all() {
     for size in [[depth, 5, 6], [9, depth, 4], [6, 5, depth]] {
       expect_same_as_plain(size, orientation, fields)
+    }
+  }
+}
+
+test "regions that are cut into patches" (orientation: Orientation) {
+  size = [1 + Sim.below(20), 1 + Sim.below(11), 1 + Sim.below(11)]
+  expect_same_as_plain(size, orientation, 1 + Sim.below(6), sim.one_of([1, 2, 3, 7, 30]))
+}
+
+test "faces that are cut into patches, in every orientation" {
+  (depth, max_tiles) = (each(1..=3), each(1, 2, 5))
+  for orientation in Orientation.all() {
+    for size in [[depth, 9, 5], [17, depth, 5], [5, 9, depth]] {
+      expect_same_as_plain(size, orientation, 1, max_tiles)
     }
   }
 }

@@ -15,8 +15,7 @@ pub data Pairing {
   block_steps: [Int; 3],
   field_step: Size,
 
-  // The same in the message, counted in cells. A step is negative along an axis that's reversed.
-  message_start: Size,
+  // The steps in the message, counted in cells. One is negative along an axis that's reversed.
   message_steps: [Int; 3],
 }
 
@@ -33,7 +32,7 @@ pub fn Pairing.sending(layout: Layout, source: Region) -> Pairing {
     [1, size[0], size[0] * size[1]]
   }
 
-  Pairing(layout, source, 0, steps)
+  Pairing(layout, source, steps)
 }
 
 // Pairs the receiver's cells with the message of a sender that's turned in this way.
@@ -43,29 +42,22 @@ pub fn Pairing.receiving(
   orientation: Orientation,
   sent: Pairing,
 ) -> Pairing {
-  var start = 0, steps = [0; 3]
+  var steps = [0; 3]
   for sender_axis, step in sent.message_steps {
     direction = orientation.direction(sender_axis)
     steps[direction.axis] = if direction.is_backward { -step } else { step }
-    if direction.is_backward { start += (sent.size[sender_axis] - 1) * step }
   }
 
-  Pairing(layout, target, start, steps)
+  Pairing(layout, target, steps)
 }
 
-fn Pairing.new(
-  layout: Layout,
-  region: Region,
-  message_start: Int,
-  message_steps: [Int; 3],
-) -> Pairing {
+fn Pairing.new(layout: Layout, region: Region, message_steps: [Int; 3]) -> Pairing {
   Pairing {
     size: region.size(),
     fields: layout.fields,
     block_start: layout.index(0, region.start),
     block_steps: layout.strides(),
     field_step: layout.field_stride(),
-    message_start,
     message_steps,
   }
 }

@@ -32,7 +32,7 @@ pub fn Route.unpack<T: Plain>(self, buffer: [T], edit block: [T]) {
 inline fn Route.each_part(self, visit: fn(Walk, Size, Size)) {
   var start: Size = 0
   for walk in @walks {
-    end: Size = start + walk.pairing.value_count()
+    end: Size = start + walk.fields * walk.cell_count
     visit(walk, start, end)
     start = end
   }

@@ -3,16 +3,22 @@
 // A region is covered by tiles, each of which is a few cells along x in one or more rows. Where the
 // tiles don't divide the region, the last one moves back to overlap the one before, so a few cells
 // are copied twice and nothing outside the region is touched.
+//
+// The tiles are listed, so that a kernel is one flat loop. To keep the list short, a large region
+// is first covered in the same way by equal patches, and one list serves them all.
 
+import arrays
 import ./orientation { Axis }
 import ./pairing { Pairing }
 
 // How many cells are in a vector. Four F64s fill one of AVX2's.
 pub const lanes = 4
 
-// How a face, an edge or a corner is copied. All but `cells` use vectors.
+const max_patch_tiles = 256
+
+// How a face, an edge or a corner is copied.
 pub type Method =
-  // One value at a time, for a region that's too small for the others.
+  // One short row at a time, for a region that's too small for the others.
   | cells
   // Along rows that are at least a vector long.
   | rows
@@ -23,31 +29,38 @@ pub type Method =
   // In small tiles, where the message runs along the receiver's y or z.
   | transposed
 
-// One of the three loops over the tiles. Its last move is short if the tiles overlap.
-pub data Loop { moves: Size, move: Move, last_move: Move }
-pub data Move { block: Int, message: Int }
-
 // The steps in a list from one of a tile's fields to the next, and from one of its rows to the
 // next. Their ranges let the kernels add them up without testing for overflow.
 pub data TileSteps { field: Size, row: Step }
 pub type Step = Int where -(1 << 56) <= it <= 1 << 56
 
-pub data Walk {
-  pairing: Pairing,
-  method: Method,
+// Where a tile starts in its patch, counted in the block's values and in the message's cells.
+pub data Position { block: Size, message: Size }
 
-  // Where the first tile starts.
-  block_start: Size,
-  message_start: Size,
+pub data Walk {
+  method: Method,
 
   // A tile's cells along x, and its rows.
   width: Int,
   height: Int,
   tile_steps: TileSteps,
 
-  // The innermost comes first.
-  loops: [Loop; 3],
+  // The step in the message's cells from one of a tile's columns to the next.
+  column_step: Step,
+
+  // One patch's tiles, in the order that the block is stored.
+  tiles: List<Position>,
+  patches: Cover,
+  fields: Size,
+  cell_count: Size,
 }
+
+// Covers a box with smaller ones, by a loop along each axis.
+pub data Cover { first: Move, loops: [Loop; 3] }
+
+// A loop's last move is short if the boxes overlap.
+pub data Loop { moves: Size, move: Move, last_move: Move }
+pub data Move { block: Int, message: Int }
 
 // A tile has `height` rows of `width` cells, and its rows follow each other along `across`.
 data Tile { method: Method, width: Int, height: Int = 1, across: Axis = 1 }
@@ -73,7 +86,7 @@ fn choose_tile(pairing: Pairing) -> Tile {
     }
   }
 
-  Tile { method: :cells, width: 1 }
+  Tile { method: :cells, width: size[0] }
 }
 
 // Each side of a transposed tile is a whole vector or half of one.
@@ -81,45 +94,77 @@ fn tile_side(cells: Int) -> Int {
   if cells >= lanes { lanes } else { 2 }
 }
 
-pub fn Walk.new(pairing: Pairing) -> Walk {
-  Pairing { size, block_steps, message_steps, .. } = pairing
-  Tile { method, width, height, across } = choose_tile(pairing)
+fn Tile.size(self) -> [Int; 3] {
+  [@width, if @across == 1 { @height } else { 1 }, if @across == 2 { @height } else { 1 }]
+}
 
-  var loops = List.filled_by(3, axis => {
-    tile = if axis == 0 { width } else if axis == across { height } else { 1 }
-    Loop(size[axis], tile, Move { block: block_steps[axis], message: message_steps[axis] })
-  })
+// Cuts each axis into as few equal lengths as will keep a patch within `max_tiles`.
+fn patch_size(region: [Int; 3], tile: [Int; 3], max_tiles: Int) -> [Int; 3] {
+  var patch = [0; 3], room = max_tiles
+  for axis, cells in region {
+    patch[axis] = cells.ceil_div(cells.ceil_div(room * tile[axis]))
+    patch[axis] = max(patch[axis], tile[axis])
+    room /= patch[axis].ceil_div(tile[axis])
+  }
 
-  // The block is visited in the order that it's stored, but a loop of one pass goes outside.
-  loops.sort_by(each => each.moves == 0)
+  patch
+}
 
-  // A run of the message is read from its low end, which is a tile's far end along a reversed axis.
-  var message_start = pairing.message_start
-  var block_start = pairing.block_start, row_step = block_steps[across]
-  if method is :reversed_rows | :reversed_strips { message_start += (width - 1) * message_steps[0] }
-  if message_steps[across] < 0 {
-    message_start += (height - 1) * message_steps[across]
-    block_start += (height - 1) * row_step
+pub fn Walk.new(pairing: Pairing, max_tiles: Int = max_patch_tiles) -> Walk {
+  tile = choose_tile(pairing)
+  patch = patch_size(pairing.size, tile.size(), max_tiles)
+
+  // A tile's rows are taken in the message's order, which may start from the last.
+  var first_row = 0, row_step = pairing.block_steps[tile.across]
+  if pairing.message_steps[tile.across] < 0 {
+    first_row = (tile.height - 1) * row_step
     row_step = -row_step
   }
 
+  // A tile that's read by columns starts from its first, which may be the message's last.
+  column_step = pairing.message_steps[0]
+  is_by_columns = tile.method is :transposed | :cells
+  first_column = if is_by_columns { (tile.width - 1) * max(-column_step, 0) } else { 0 }
+
+  var tiles = List<Position>()
+  Cover(pairing, patch, tile.size(), first_row).each((block, message) => {
+    tiles.push(Position { block, message: message + first_column })
+  })
+
+  tiles.shrink_to_fit()
   Walk {
-    pairing,
-    method,
-    block_start,
-    message_start,
-    width,
-    height,
+    method: tile.method,
+    width: tile.width,
+    height: tile.height,
     tile_steps: TileSteps { field: pairing.field_step, row: row_step },
-    loops: [loops[0], loops[1], loops[2]],
+    column_step,
+    tiles,
+    patches: Cover(pairing, pairing.size, patch, pairing.block_start),
+    fields: pairing.fields,
+    cell_count: pairing.cell_count(),
   }
 }
 
-fn Loop.new(cells: Int, tile: Int, one_cell: Move) -> Loop {
+// A box starts in the message at its lowest cell there, which is its far end along a reversed axis.
+fn Cover.new(pairing: Pairing, whole: [Int; 3], piece: [Int; 3], block_start: Int) -> Cover {
+  var first = Move { block: block_start, message: 0 }
+  for axis, step in pairing.message_steps {
+    if step < 0 { first.message -= (whole[axis] - piece[axis]) * step }
+  }
+
+  loops = arrays.map([0, 1, 2], axis => {
+    one_cell = Move { block: pairing.block_steps[axis], message: pairing.message_steps[axis] }
+    Loop(whole[axis], piece[axis], one_cell)
+  })
+
+  Cover { first, loops }
+}
+
+fn Loop.new(cells: Int, piece: Int, one_cell: Move) -> Loop {
   Loop {
-    moves: (cells - 1) / tile,
-    move: one_cell.times(tile),
-    last_move: one_cell.times((cells - 1) % tile + 1),
+    moves: (cells - 1) / piece,
+    move: one_cell.times(piece),
+    last_move: one_cell.times((cells - 1) % piece + 1),
   }
 }
 
@@ -127,40 +172,22 @@ fn Move.times(self, cells: Int) -> Move {
   Move { block: @block * cells, message: @message * cells }
 }
 
-// Visits where each tile starts in the block, and in a message that interleaves this many fields.
-pub inline fn Walk.each_tile(self, fields: Int, visit: fn(Int, Int)) {
-  inner = @loops[0].interleaved(fields)
-  middle = @loops[1].interleaved(fields)
-  outer = @loops[2].interleaved(fields)
-  outer.each(@block_start, @message_start * fields, (block_plane, message_plane) => {
-    middle.each(block_plane, message_plane, (block_line, message_line) => {
-      inner.each(block_line, message_line, visit)
+// Visits where each of the smaller boxes starts, in the block and in the message.
+pub inline fn Cover.each(self, visit: fn(Int, Int)) {
+  @loops[2].each(@first.block, @first.message, (block_plane, message_plane) => {
+    @loops[1].each(block_plane, message_plane, (block_line, message_line) => {
+      @loops[0].each(block_line, message_line, visit)
     })
   })
 }
 
-// Counts the loop's moves through the message in values instead of cells.
-fn Loop.interleaved(self, fields: Int) -> Loop {
-  Loop {
-    moves: @moves,
-    move: Move { ..@move, message: @move.message * fields },
-    last_move: Move { ..@last_move, message: @last_move.message * fields },
-  }
-}
-
 inline fn Loop.each(self, block_start: Int, message_start: Int, visit: fn(Int, Int)) {
-  var block_at: Int = block_start, message_at: Int = message_start
-  var move = @move
+  var block_at = block_start, message_at = message_start
   for moves_left in reverse 0..=@moves {
     visit(block_at, message_at)
-    if moves_left <= 1 {
-      if moves_left == 0 { break }
-      move = @last_move
-    }
-
-    (block_at, message_at) = (advance(block_at, move.block), advance(message_at, move.message))
+    if moves_left == 0 { break }
+    move = if moves_left == 1 { @last_move } else { @move }
+    block_at += move.block
+    message_at += move.message
   }
 }
-
-// This is a function so that a build considers its guard once, and not in every kernel.
-fn advance(at: Int, step: Int) -> Int { at + step }

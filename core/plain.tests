@@ -1,4 +1,4 @@
-// The plain copy, one value at a time.
+// The plain copy, one value at a time, which the kernels are compared with.
 
 import ./pairing { Pairing, group_size }
 
@@ -13,6 +13,11 @@ pub fn unpack<T: Plain>(pairing: Pairing, message: [T], edit block: [T]) {
 // Visits each value's position in the block and in the message.
 inline fn each_value(pairing: Pairing, visit: fn(Int, Int)) {
   Pairing { size, block_steps, message_steps, .. } = pairing
+  var first_cell = 0
+  for axis, step in message_steps {
+    if step < 0 { first_cell -= (size[axis] - 1) * step }
+  }
+
   for field in 0..pairing.fields {
     first_field = field - field % group_size
     group = min(group_size, pairing.fields - first_field)
@@ -22,7 +27,7 @@ inline fn each_value(pairing: Pairing, visit: fn(Int, Int)) {
     for z in 0..size[2] {
       for y in 0..size[1] {
         block_row = block_start + y * block_steps[1] + z * block_steps[2]
-        message_row = pairing.message_start + y * message_steps[1] + z * message_steps[2]
+        message_row = first_cell + y * message_steps[1] + z * message_steps[2]
         for x in 0..size[0] {
           visit(block_row + x, message_start + (message_row + x * message_steps[0]) * group)
         }
