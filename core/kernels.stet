@@ -8,6 +8,13 @@ import ./walk { TileSteps, Walk, lanes }
 const forward = 0
 const backward = 1
 
+// How many rows the prefetching runs ahead of the copying. It matters most for stores, since a
+// processor waits for only a few of those at once.
+const lead_rows = 128
+
+// How many F64s are in a cache line. Smaller values are prefetched more often than they need.
+const line_values = 8
+
 pub fn pack<T: Plain>(walk: Walk, block: [T], edit message: [T]) {
   each_group(walk, (fields, block_at, message_at) => {
     from = block[block_at..]
@@ -48,9 +55,21 @@ inline fn each_group(walk: Walk, visit: fn(Int, Int, Int)) {
   }
 }
 
-// Visits where each tile's values start, in the block and in the message.
-inline fn each_tile<fields>(walk: Walk, visit: fn(Int, Int)) {
-  for tile in walk.tiles { visit(tile.block, tile.message * fields) }
+type Action = prefetch | move
+
+// Visits where each tile's values start, in the block and in the message. A tile is visited once to
+// prefetch it, and again a little later to move it.
+inline fn each_tile<fields, height>(walk: Walk, visit: fn(Action, Int, Int)) {
+  tiles = walk.tiles[..]
+  lead = lead_rows / (fields * height)
+  for tile in tiles.first_items(lead) { visit(:prefetch, tile.block, tile.message * fields) }
+  for number, tile in tiles {
+    if tiles.get(number + lead) is some(later) {
+      visit(:prefetch, later.block, later.message * fields)
+    }
+
+    visit(:move, tile.block, tile.message * fields)
+  }
 }
 
 fn pack_group<T: Plain, fields>(walk: Walk, block: [T], edit message: [T]) {
@@ -93,7 +112,12 @@ fn unpack_group<T: Plain, fields>(walk: Walk, message: [T], edit block: [T]) {
 simd fn gather<T: Plain, fields, width, height, loaded>(walk: Walk, block: [T], edit message: [T]) {
   steps = walk.tile_steps
   count = fields * width * height
-  each_tile<fields>(walk, (block_at, message_at) => {
+  each_tile<fields, height>(walk, (action, block_at, message_at) => {
+    if action is :prefetch {
+      prefetch_tile<T, fields, width, height>(steps, block, block_at)
+      return prefetch_run<T, fields * width * height>(message, message_at)
+    }
+
     check_tile<fields, loaded, height>(steps, block_at, block.size)
     check_run(message_at, count, message.size)
 
@@ -124,7 +148,12 @@ simd fn gather<T: Plain, fields, width, height, loaded>(walk: Walk, block: [T], 
 simd fn scatter<T: Plain, fields, width, height, order>(walk: Walk, message: [T], edit block: [T]) {
   steps = walk.tile_steps
   count = fields * width * height
-  each_tile<fields>(walk, (block_at, message_at) => {
+  each_tile<fields, height>(walk, (action, block_at, message_at) => {
+    if action is :prefetch {
+      prefetch_tile<T, fields, width, height>(steps, block, block_at)
+      return prefetch_run<T, fields * width * height>(message, message_at)
+    }
+
     check_tile<fields, width, height>(steps, block_at, block.size)
     check_run(message_at, count, message.size)
 
@@ -151,7 +180,12 @@ simd fn scatter<T: Plain, fields, width, height, order>(walk: Walk, message: [T]
 simd fn transpose<T: Plain, fields, width, height>(walk: Walk, message: [T], edit block: [T]) {
   steps = walk.tile_steps
   runs = column_steps(walk, fields)
-  each_tile<fields>(walk, (block_at, message_at) => {
+  each_tile<fields, height>(walk, (action, block_at, message_at) => {
+    if action is :prefetch {
+      prefetch_tile<T, fields, width, height>(steps, block, block_at)
+      return prefetch_tile<T, 1, fields * height, width>(runs, message, message_at)
+    }
+
     check_tile<fields, width, height>(steps, block_at, block.size)
     check_tile<1, height * fields, width>(runs, message_at, message.size)
 
@@ -178,6 +212,19 @@ simd fn transpose<T: Plain, fields, width, height>(walk: Walk, message: [T], edi
 // This is a function so that a build considers its guard once, and not in every kernel.
 fn column_steps(walk: Walk, fields: Int) -> TileSteps {
   TileSteps { field: 0, row: walk.column_step * fields }
+}
+
+inline fn prefetch_tile<T: Plain, fields, width, height>(steps: TileSteps, list: [T], at: Int) {
+  for field in 0..fields {
+    for y in 0..height {
+      prefetch_run<T, width>(list, at + field * steps.field + y * steps.row)
+    }
+  }
+}
+
+inline fn prefetch_run<T: Plain, count>(list: [T], at: Int) {
+  for line in 0..(count + line_values - 2) / line_values { list.prefetch(at + line * line_values) }
+  list.prefetch(at + count - 1)
 }
 
 // One test for a whole tile lets the compiler drop the guard on each of its rows. Only a bug in
