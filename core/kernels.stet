@@ -74,6 +74,7 @@ inline fn each_tile<fields, height>(walk: Walk, visit: fn(Action, Int, Int)) {
 
 fn pack_group<T: Plain, fields>(walk: Walk, block: [T], edit message: [T]) {
   match (walk.method, walk.width) {
+    (:rows, 8) => gather<T, fields, 8, 1, 8>(walk, block, edit message)
     (:rows, _) => gather<T, fields, lanes, 1, lanes>(walk, block, edit message)
     (:strips, 1) => gather<T, fields, 1, lanes, 1>(walk, block, edit message)
     (:strips, 2) => gather<T, fields, 2, lanes, 2>(walk, block, edit message)
@@ -87,16 +88,21 @@ fn pack_group<T: Plain, fields>(walk: Walk, block: [T], edit message: [T]) {
 
 fn unpack_group<T: Plain, fields>(walk: Walk, message: [T], edit block: [T]) {
   match (walk.method, walk.width) {
+    (:rows, 8) => scatter<T, fields, 8, 1, forward>(walk, message, edit block)
     (:rows, _) => scatter<T, fields, lanes, 1, forward>(walk, message, edit block)
     (:strips, 1) => scatter<T, fields, 1, lanes, forward>(walk, message, edit block)
     (:strips, 2) => scatter<T, fields, 2, lanes, forward>(walk, message, edit block)
     (:strips, 3) => scatter<T, fields, 3, lanes, forward>(walk, message, edit block)
+    (:reversed_rows, 8) => scatter<T, fields, 8, 1, backward>(walk, message, edit block)
     (:reversed_rows, _) => scatter<T, fields, lanes, 1, backward>(walk, message, edit block)
     (:reversed_strips, 2) => scatter<T, fields, 2, lanes, backward>(walk, message, edit block)
     (:reversed_strips, 3) => scatter<T, fields, 3, lanes, backward>(walk, message, edit block)
     (:transposed, 2) => transpose<T, fields, 2, lanes>(walk, message, edit block)
+    (:transposed, 3) => transpose<T, fields, 3, lanes>(walk, message, edit block)
     (:transposed, _) if walk.height == 2 =>
       transpose<T, fields, lanes, 2>(walk, message, edit block)
+    (:transposed, _) if walk.height == 3 =>
+      transpose<T, fields, lanes, 3>(walk, message, edit block)
     (:transposed, _) => transpose<T, fields, lanes, lanes>(walk, message, edit block)
     (:cells, 1) => transpose<T, fields, 1, 1>(walk, message, edit block)
     (:cells, 2) => transpose<T, fields, 2, 1>(walk, message, edit block)

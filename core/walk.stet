@@ -69,7 +69,8 @@ fn choose_tile(pairing: Pairing) -> Tile {
   Pairing { size, message_steps: steps, .. } = pairing
   is_reversed = steps[0] < 0
   if size[0] >= lanes and steps[0].abs() == 1 {
-    return Tile { method: if is_reversed { :reversed_rows } else { :rows }, width: lanes }
+    width = if size[0] >= 2 * lanes { 2 * lanes } else { lanes }
+    return Tile { method: if is_reversed { :reversed_rows } else { :rows }, width }
   }
 
   for across in 1..3 {
@@ -81,17 +82,12 @@ fn choose_tile(pairing: Pairing) -> Tile {
     }
 
     if size[0] >= 2 and size[across] >= 2 and steps[across].abs() == 1 {
-      (width, height) = (tile_side(size[0]), tile_side(size[across]))
+      (width, height) = (min(size[0], lanes), min(size[across], lanes))
       if max(width, height) == lanes { return Tile { method: :transposed, width, height, across } }
     }
   }
 
   Tile { method: :cells, width: size[0] }
-}
-
-// Each side of a transposed tile is a whole vector or half of one.
-fn tile_side(cells: Int) -> Int {
-  if cells >= lanes { lanes } else { 2 }
 }
 
 fn Tile.size(self) -> [Int; 3] {
