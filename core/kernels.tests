@@ -11,7 +11,7 @@ fn expect_same_as_plain(
   size: [Int; 3],
   orientation: Orientation,
   fields: Int,
-  max_tiles: Int = 256,
+  max_tiles: Int = 128,
 ) {
   sender = Layout.checked(orientation.own_size(size), 1, fields) else panic("the size is valid")
   receiver = Layout.checked(size, 1, fields) else panic("the size is valid")

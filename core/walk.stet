@@ -14,7 +14,8 @@ import ./pairing { Pairing }
 // How many cells are in a vector. Four F64s fill one of AVX2's.
 pub const lanes = 4
 
-const max_patch_tiles = 256
+// Longer lists are no faster, and take more memory in a grid that has many shapes.
+const max_patch_tiles = 128
 
 // How a face, an edge or a corner is copied.
 pub type Method =
