@@ -2,7 +2,7 @@
 // it. The sizes of a tile are type parameters, so its loops unroll into shuffles.
 
 import ./pairing { group_size }
-import ./walk { TileSteps, Walk, lanes }
+import ./walk { Position, TileSteps, Walk, lanes }
 
 // The order of a row's cells. These are numbers so that they can be type parameters too.
 const forward = 0
@@ -16,51 +16,47 @@ const lead_rows = 128
 const line_values = 8
 
 pub fn pack<T: Plain>(walk: Walk, block: [T], edit message: [T]) {
-  each_group(walk, (fields, block_at, message_at) => {
+  each_group(walk, (tiles, fields, block_at, message_at) => {
     from = block[block_at..]
     edit to = message[message_at..]
     match fields {
-      1 => pack_group<T, 1>(walk, from, edit to)
-      2 => pack_group<T, 2>(walk, from, edit to)
-      3 => pack_group<T, 3>(walk, from, edit to)
-      else => pack_group<T, group_size>(walk, from, edit to)
+      1 => pack_group<T, 1>(walk, tiles, from, edit to)
+      2 => pack_group<T, 2>(walk, tiles, from, edit to)
+      3 => pack_group<T, 3>(walk, tiles, from, edit to)
+      else => pack_group<T, group_size>(walk, tiles, from, edit to)
     }
   })
 }
 
 pub fn unpack<T: Plain>(walk: Walk, message: [T], edit block: [T]) {
-  each_group(walk, (fields, block_at, message_at) => {
+  each_group(walk, (tiles, fields, block_at, message_at) => {
     from = message[message_at..]
     edit to = block[block_at..]
     match fields {
-      1 => unpack_group<T, 1>(walk, from, edit to)
-      2 => unpack_group<T, 2>(walk, from, edit to)
-      3 => unpack_group<T, 3>(walk, from, edit to)
-      else => unpack_group<T, group_size>(walk, from, edit to)
+      1 => unpack_group<T, 1>(walk, tiles, from, edit to)
+      2 => unpack_group<T, 2>(walk, tiles, from, edit to)
+      3 => unpack_group<T, 3>(walk, tiles, from, edit to)
+      else => unpack_group<T, group_size>(walk, tiles, from, edit to)
     }
   })
 }
 
 // Visits each group of fields in each patch, with its size and where its values start.
-inline fn each_group(walk: Walk, visit: fn(Int, Int, Int)) {
-  for field in 0..walk.fields by group_size {
-    fields = min(group_size, walk.fields - field)
-    walk.patches.each((block_at, cell) => {
-      visit(
-        fields,
-        field * walk.tile_steps.field + block_at,
-        field * walk.cell_count + cell * fields,
-      )
-    })
-  }
+inline fn each_group(walk: Walk, visit: fn([Position], Int, Int, Int)) {
+  walk.each_patch((tiles, block_at, cell) => {
+    for field in 0..walk.fields by group_size {
+      fields = min(group_size, walk.fields - field)
+      message_at = field * walk.cell_count + cell * fields
+      visit(tiles, fields, field * walk.tile_steps.field + block_at, message_at)
+    }
+  })
 }
 
 type Action = prefetch | move
 
 // Visits where each tile's values start, in the block and in the message. A tile is visited once to
 // prefetch it, and again a little later to move it.
-inline fn each_tile<fields, height>(walk: Walk, visit: fn(Action, Int, Int)) {
-  tiles = walk.tiles[..]
+inline fn each_tile<fields, height>(tiles: [Position], visit: fn(Action, Int, Int)) {
   lead = lead_rows / (fields * height)
   for tile in tiles.first_items(lead) { visit(:prefetch, tile.block, tile.message * fields) }
   for number, tile in tiles {
@@ -72,41 +68,43 @@ inline fn each_tile<fields, height>(walk: Walk, visit: fn(Action, Int, Int)) {
   }
 }
 
-fn pack_group<T: Plain, fields>(walk: Walk, block: [T], edit message: [T]) {
+fn pack_group<T: Plain, fields>(walk: Walk, tiles: [Position], block: [T], edit message: [T]) {
   match (walk.method, walk.width) {
-    (:rows, 8) => gather<T, fields, 8, 1, 8>(walk, block, edit message)
-    (:rows, _) => gather<T, fields, lanes, 1, lanes>(walk, block, edit message)
-    (:strips, 1) => gather<T, fields, 1, lanes, 1>(walk, block, edit message)
-    (:strips, 2) => gather<T, fields, 2, lanes, 2>(walk, block, edit message)
-    (:strips, 3) => gather<T, fields, 3, lanes, lanes>(walk, block, edit message)
-    (:cells, 1) => gather<T, fields, 1, 1, 1>(walk, block, edit message)
-    (:cells, 2) => gather<T, fields, 2, 1, 2>(walk, block, edit message)
-    (:cells, 3) => gather<T, fields, 3, 1, lanes>(walk, block, edit message)
+    (:rows, 8) => gather<T, fields, 8, 1, 8>(walk, tiles, block, edit message)
+    (:rows, _) => gather<T, fields, lanes, 1, lanes>(walk, tiles, block, edit message)
+    (:strips, 1) => gather<T, fields, 1, lanes, 1>(walk, tiles, block, edit message)
+    (:strips, 2) => gather<T, fields, 2, lanes, 2>(walk, tiles, block, edit message)
+    (:strips, 3) => gather<T, fields, 3, lanes, lanes>(walk, tiles, block, edit message)
+    (:cells, 1) => gather<T, fields, 1, 1, 1>(walk, tiles, block, edit message)
+    (:cells, 2) => gather<T, fields, 2, 1, 2>(walk, tiles, block, edit message)
+    (:cells, 3) => gather<T, fields, 3, 1, lanes>(walk, tiles, block, edit message)
     else => panic("no kernel packs this tile")
   }
 }
 
-fn unpack_group<T: Plain, fields>(walk: Walk, message: [T], edit block: [T]) {
+fn unpack_group<T: Plain, fields>(walk: Walk, tiles: [Position], message: [T], edit block: [T]) {
   match (walk.method, walk.width) {
-    (:rows, 8) => scatter<T, fields, 8, 1, forward>(walk, message, edit block)
-    (:rows, _) => scatter<T, fields, lanes, 1, forward>(walk, message, edit block)
-    (:strips, 1) => scatter<T, fields, 1, lanes, forward>(walk, message, edit block)
-    (:strips, 2) => scatter<T, fields, 2, lanes, forward>(walk, message, edit block)
-    (:strips, 3) => scatter<T, fields, 3, lanes, forward>(walk, message, edit block)
-    (:reversed_rows, 8) => scatter<T, fields, 8, 1, backward>(walk, message, edit block)
-    (:reversed_rows, _) => scatter<T, fields, lanes, 1, backward>(walk, message, edit block)
-    (:reversed_strips, 2) => scatter<T, fields, 2, lanes, backward>(walk, message, edit block)
-    (:reversed_strips, 3) => scatter<T, fields, 3, lanes, backward>(walk, message, edit block)
-    (:transposed, 2) => transpose<T, fields, 2, lanes>(walk, message, edit block)
-    (:transposed, 3) => transpose<T, fields, 3, lanes>(walk, message, edit block)
+    (:rows, 8) => scatter<T, fields, 8, 1, forward>(walk, tiles, message, edit block)
+    (:rows, _) => scatter<T, fields, lanes, 1, forward>(walk, tiles, message, edit block)
+    (:strips, 1) => scatter<T, fields, 1, lanes, forward>(walk, tiles, message, edit block)
+    (:strips, 2) => scatter<T, fields, 2, lanes, forward>(walk, tiles, message, edit block)
+    (:strips, 3) => scatter<T, fields, 3, lanes, forward>(walk, tiles, message, edit block)
+    (:reversed_rows, 8) => scatter<T, fields, 8, 1, backward>(walk, tiles, message, edit block)
+    (:reversed_rows, _) => scatter<T, fields, lanes, 1, backward>(walk, tiles, message, edit block)
+    (:reversed_strips, 2) =>
+      scatter<T, fields, 2, lanes, backward>(walk, tiles, message, edit block)
+    (:reversed_strips, 3) =>
+      scatter<T, fields, 3, lanes, backward>(walk, tiles, message, edit block)
+    (:transposed, 2) => transpose<T, fields, 2, lanes>(walk, tiles, message, edit block)
+    (:transposed, 3) => transpose<T, fields, 3, lanes>(walk, tiles, message, edit block)
     (:transposed, _) if walk.height == 2 =>
-      transpose<T, fields, lanes, 2>(walk, message, edit block)
+      transpose<T, fields, lanes, 2>(walk, tiles, message, edit block)
     (:transposed, _) if walk.height == 3 =>
-      transpose<T, fields, lanes, 3>(walk, message, edit block)
-    (:transposed, _) => transpose<T, fields, lanes, lanes>(walk, message, edit block)
-    (:cells, 1) => transpose<T, fields, 1, 1>(walk, message, edit block)
-    (:cells, 2) => transpose<T, fields, 2, 1>(walk, message, edit block)
-    (:cells, 3) => transpose<T, fields, 3, 1>(walk, message, edit block)
+      transpose<T, fields, lanes, 3>(walk, tiles, message, edit block)
+    (:transposed, _) => transpose<T, fields, lanes, lanes>(walk, tiles, message, edit block)
+    (:cells, 1) => transpose<T, fields, 1, 1>(walk, tiles, message, edit block)
+    (:cells, 2) => transpose<T, fields, 2, 1>(walk, tiles, message, edit block)
+    (:cells, 3) => transpose<T, fields, 3, 1>(walk, tiles, message, edit block)
     else => panic("no kernel unpacks this tile")
   }
 }
@@ -115,10 +113,15 @@ fn unpack_group<T: Plain, fields>(walk: Walk, message: [T], edit block: [T]) {
 //
 // It loads `loaded` cells of each row and keeps `width` of them. A row of three is loaded as one
 // whole vector, which is always in the block, since at least a border cell comes after it.
-simd fn gather<T: Plain, fields, width, height, loaded>(walk: Walk, block: [T], edit message: [T]) {
+simd fn gather<T: Plain, fields, width, height, loaded>(
+  walk: Walk,
+  tiles: [Position],
+  block: [T],
+  edit message: [T],
+) {
   steps = walk.tile_steps
   count = fields * width * height
-  each_tile<fields, height>(walk, (action, block_at, message_at) => {
+  each_tile<fields, height>(tiles, (action, block_at, message_at) => {
     if action is :prefetch {
       prefetch_tile<T, fields, width, height>(steps, block, block_at)
       return prefetch_run<T, fields * width * height>(message, message_at)
@@ -151,10 +154,15 @@ simd fn gather<T: Plain, fields, width, height, loaded>(walk: Walk, block: [T], 
 }
 
 // Undoes `gather`, and reverses each row if `order` is `backward`.
-simd fn scatter<T: Plain, fields, width, height, order>(walk: Walk, message: [T], edit block: [T]) {
+simd fn scatter<T: Plain, fields, width, height, order>(
+  walk: Walk,
+  tiles: [Position],
+  message: [T],
+  edit block: [T],
+) {
   steps = walk.tile_steps
   count = fields * width * height
-  each_tile<fields, height>(walk, (action, block_at, message_at) => {
+  each_tile<fields, height>(tiles, (action, block_at, message_at) => {
     if action is :prefetch {
       prefetch_tile<T, fields, width, height>(steps, block, block_at)
       return prefetch_run<T, fields * width * height>(message, message_at)
@@ -183,10 +191,15 @@ simd fn scatter<T: Plain, fields, width, height, order>(walk: Walk, message: [T]
 }
 
 // Reads one run of the message for each column of a tile, and writes the tile by rows.
-simd fn transpose<T: Plain, fields, width, height>(walk: Walk, message: [T], edit block: [T]) {
+simd fn transpose<T: Plain, fields, width, height>(
+  walk: Walk,
+  tiles: [Position],
+  message: [T],
+  edit block: [T],
+) {
   steps = walk.tile_steps
   runs = column_steps(walk, fields)
-  each_tile<fields, height>(walk, (action, block_at, message_at) => {
+  each_tile<fields, height>(tiles, (action, block_at, message_at) => {
     if action is :prefetch {
       prefetch_tile<T, fields, width, height>(steps, block, block_at)
       return prefetch_tile<T, 1, fields * height, width>(runs, message, message_at)
@@ -217,7 +230,7 @@ simd fn transpose<T: Plain, fields, width, height>(walk: Walk, message: [T], edi
 
 // This is a function so that a build considers its guard once, and not in every kernel.
 fn column_steps(walk: Walk, fields: Int) -> TileSteps {
-  TileSteps { field: 0, row: walk.column_step * fields }
+  TileSteps { field: 0, row: walk.spans[0].message_step * fields }
 }
 
 inline fn prefetch_tile<T: Plain, fields, width, height>(steps: TileSteps, list: [T], at: Int) {

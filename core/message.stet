@@ -1,10 +1,10 @@
 // All that one block sends to one neighbor.
 
+import ./kernels
 import ./pairing { Pairing }
 import ./region { Region }
-import ./route { Route, Routes }
 import ./transfer { Transfer }
-import ./walk { Method }
+import ./walk { Method, Walk }
 
 // Describes a message. The message itself is just `size` values, with no header and no padding.
 pub type Message {
@@ -12,8 +12,8 @@ pub type Message {
   pub readonly receiver: Int,
   pub readonly size: Size,
   pub readonly parts: List<Part>,
-  packing: Frozen<Route>,
-  unpacking: Frozen<Route>,
+  sender_values: Size,
+  receiver_values: Size,
 }
 
 // One face, edge or corner in a message.
@@ -23,12 +23,12 @@ pub type Part {
   // The sender's cells and the receiver's, each in its own block's coordinates.
   pub readonly source: Region,
   pub readonly target: Region,
-  packing: Method,
-  unpacking: Method,
+  packing: Walk,
+  unpacking: Walk,
 }
 
-pub fn Part.pack_method(self) -> Method { @packing }
-pub fn Part.unpack_method(self) -> Method { @unpacking }
+pub fn Part.pack_method(self) -> Method { @packing.method }
+pub fn Part.unpack_method(self) -> Method { @unpacking.method }
 
 // A list wasn't the size that the plan calls for.
 pub type SizeError =
@@ -50,58 +50,79 @@ pub SizeError is Shown {
 }
 
 // Joins transfers that all have the same sender and the same receiver.
-internal fn Message.new(transfers: [Transfer], edit routes: Routes) -> Message {
+internal fn Message.new(transfers: [Transfer]) -> Message {
   require transfers.size > 0
 
-  sent = transfers.map(transfer => Pairing.sending(transfer.sender_layout, transfer.source))
-  received = List.filled_by(transfers.size, number => {
-    Transfer { receiver_layout, target, placement, .. } = transfers[number]
-    Pairing.receiving(receiver_layout, target, placement.orientation, sent[number])
-  })
-
-  (packing, unpacking) = (routes.get(sent), routes.get(received))
-  parts = List.filled_by(transfers.size, number => Part {
-    connection: transfers[number].connection,
-    source: transfers[number].source,
-    target: transfers[number].target,
-    packing: packing.walks[number].method,
-    unpacking: unpacking.walks[number].method,
-  })
-
-  Transfer { sender, receiver, .. } = transfers[0]
-  size = sent.sum(pairing => Int(pairing.value_count()))
-  Message { sender, receiver, size, parts, packing, unpacking }
+  parts = transfers.map(transfer => Part(transfer))
+  first = transfers[0]
+  Message {
+    sender: first.sender,
+    receiver: first.receiver,
+    size: parts.sum(part => Int(part.size())),
+    parts,
+    sender_values: first.sender_layout.value_count(),
+    receiver_values: first.receiver_layout.value_count(),
+  }
 }
+
+fn Part.new(transfer: Transfer) -> Part {
+  Transfer { connection, source, target, placement, .. } = transfer
+  sent = Pairing.sending(transfer.sender_layout, source)
+  received = Pairing.receiving(transfer.receiver_layout, target, placement.orientation, sent)
+  Part { connection, source, target, packing: Walk(sent), unpacking: Walk(received) }
+}
+
+fn Part.size(self) -> Size { @packing.fields * @packing.cell_count }
 
 // Gathers the sender's outer cells into a buffer of exactly `size` values.
 pub fn Message.pack<T: Plain>(self, block: [T], edit buffer: [T]) fails SizeError {
-  claim fails == (block.size != @packing.block_values or buffer.size != @size)
+  claim fails == (block.size != @sender_values or buffer.size != @size)
   claim if fails { identical(buffer, old buffer) }
   claim never allocates
 
-  check_block(@sender, @packing.block_values, block.size)
+  check_block(@sender, @sender_values, block.size)
   @check_buffer(buffer.size)
   @pack_parts(block, edit buffer)
 }
 
 // Fills the receiver's border from what `pack` wrote.
 pub fn Message.unpack<T: Plain>(self, buffer: [T], edit block: [T]) fails SizeError {
-  claim fails == (block.size != @unpacking.block_values or buffer.size != @size)
+  claim fails == (block.size != @receiver_values or buffer.size != @size)
   claim if fails { identical(block, old block) }
   claim never allocates
 
-  check_block(@receiver, @unpacking.block_values, block.size)
+  check_block(@receiver, @receiver_values, block.size)
   @check_buffer(buffer.size)
   @unpack_parts(buffer, edit block)
 }
 
 // These two are for a caller that has already checked the sizes.
 internal fn Message.pack_parts<T: Plain>(self, block: [T], edit buffer: [T]) {
-  @packing.pack(block, edit buffer)
+  @prefetch_with_next()
+  @each_part((part, start, end) => kernels.pack(part.packing, block, edit buffer[start..end]))
 }
 
 internal fn Message.unpack_parts<T: Plain>(self, buffer: [T], edit block: [T]) {
-  @unpacking.unpack(buffer, edit block)
+  @prefetch_with_next()
+  @each_part((part, start, end) => kernels.unpack(part.unpacking, buffer[start..end], edit block))
+}
+
+internal fn Message.prefetch(self) { @parts.prefetch(0) }
+
+// Messages are made in the order that they're usually used, so the next two's parts tend to lie
+// just past the end of this list. A prefetch may be out of range, and a wrong guess is harmless.
+fn Message.prefetch_with_next(self) {
+  for ahead in 0..3 { @parts.prefetch(ahead) }
+}
+
+// Visits each part, and where its values start and end in the message.
+inline fn Message.each_part(self, visit: fn(Part, Size, Size)) {
+  var start: Size = 0
+  for part in @parts {
+    end: Size = start + part.size()
+    visit(part, start, end)
+    start = end
+  }
 }
 
 internal fn check_block(block: Int, expected: Size, found: Size) fails SizeError {

@@ -6,9 +6,9 @@ import ./transfer { lay_out, resolve }
 // borders they have 4 x 3 x 3 values in a field, and their interiors are at 17 and 18.
 fn row_message(fields: Int, orientation: Orientation = Orientation {}) -> Message {
   layouts = lay_out(Grid { blocks: [[2, 1, 1], [2, 1, 1]], connections: [], depth: 1, fields })
-  connection = Connection { block: 0, side: [0, 1, 0], neighbor: 1, orientation }
-  var routes = Routes {}
-  Message(resolve(0, connection, layouts)[..1], edit routes)
+  Message(
+    resolve(0, Connection { block: 0, side: [0, 1, 0], neighbor: 1, orientation }, layouts)[..1]
+  )
 }
 
 test "fields are interleaved in groups of four" {

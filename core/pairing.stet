@@ -63,7 +63,6 @@ fn Pairing.new(layout: Layout, region: Region, message_steps: [Int; 3]) -> Pairi
 }
 
 pub fn Pairing.cell_count(self) -> Size { @size[0] * @size[1] * @size[2] }
-pub fn Pairing.value_count(self) -> Size { @cell_count() * @fields }
 
 // Fields are interleaved in groups of this many. With six fields, a message has the first four of
 // every cell, and then the last two of every cell. So a few fixed shuffles serve any count.

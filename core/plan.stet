@@ -4,7 +4,6 @@ import ./border { Border, connect }
 import ./grid { Grid, PlanError }
 import ./layout { Layout }
 import ./message { Message, SizeError, check_block }
-import ./route { Routes }
 import ./transfer { has_mismatch, lay_out }
 
 // An exchange of fewer values is over in about the time that it takes to wake other threads.
@@ -32,12 +31,7 @@ pub fn Plan.new(grid: Grid) -> Plan fails PlanError {
   }
 
   layouts = lay_out(grid)
-  var routes = Routes {}
-  var messages =
-    connect(grid.connections, layouts).flat_map(border => messages_into(border, edit routes))
-
-  // A block's faces share cache lines, so its messages are packed one after another.
-  messages.sort_by(message => message.sender)
+  messages = plan_messages(connect(grid.connections, layouts))
 
   var incoming = List.filled(layouts.size, List<Int>())
   for number, message in messages { incoming[message.receiver].push(number) }
@@ -46,9 +40,18 @@ pub fn Plan.new(grid: Grid) -> Plan fails PlanError {
   Plan { layouts, messages, incoming, is_worth_threads }
 }
 
-fn messages_into(border: Border, edit routes: Routes) -> List<Message> {
-  transfers = border.transfers.sorted_by(transfer => transfer.sender)
-  transfers.chunks_by(transfer => transfer.sender).map(from_one => Message(from_one, edit routes))
+// A block's faces share cache lines, so its messages are packed one after another. They're made in
+// that order too, so that their parts are read in the order that they're stored.
+fn plan_messages(borders: [Border]) -> List<Message> {
+  var outgoing = List.filled(borders.size, List<(Int, Int)>())
+  for receiver, border in borders {
+    for number, transfer in border.transfers { outgoing[transfer.sender].push((receiver, number)) }
+  }
+
+  outgoing.flat_map(from_one => {
+    transfers = from_one.map(((receiver, number)) => borders[receiver].transfers[number])
+    transfers.chunks_by(transfer => transfer.receiver).map(to_one => Message(to_one))
+  })
 }
 
 // Makes a list of the right size for each block.
@@ -90,6 +93,12 @@ pub fn Plan.exchange<T: Plain>(self, edit blocks: [List<T>], edit buffers: [List
   })
 
   @each_list(edit blocks, (receiver, edit block) => {
+    // A receiver's messages are far apart in these lists.
+    for number in @incoming[receiver] {
+      @messages[number].prefetch()
+      buffers.prefetch(number)
+    }
+
     for number in @incoming[receiver] {
       @messages[number].unpack_parts(buffers[number], edit block)
     }

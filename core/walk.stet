@@ -4,8 +4,9 @@
 // tiles don't divide the region, the last one moves back to overlap the one before, so a few cells
 // are copied twice and nothing outside the region is touched.
 //
-// The tiles are listed, so that a kernel is one flat loop. To keep the list short, a large region
-// is first covered in the same way by equal patches, and one list serves them all.
+// A copy first lists the tiles, so that its kernel is one flat loop that can look ahead. To keep
+// the list short, a large region is covered in the same way by equal patches, and one list serves
+// them all.
 
 import arrays
 import ./orientation { Axis }
@@ -14,8 +15,11 @@ import ./pairing { Pairing }
 // How many cells are in a vector. Four F64s fill one of AVX2's.
 pub const lanes = 4
 
-// Longer lists are no faster, and take more memory in a grid that has many shapes.
+// Longer lists are no faster.
 const max_patch_tiles = 128
+
+// Enough for a corner, or for an edge of a small block.
+const few_tiles = 20
 
 // How a face, an edge or a corner is copied.
 pub type Method =
@@ -35,33 +39,38 @@ pub type Method =
 pub data TileSteps { field: Size, row: Step }
 pub type Step = Int where -(1 << 56) <= it <= 1 << 56
 
-// Where a tile starts in its patch, counted in the block's values and in the message's cells.
+// A place, counted in the block's values and in the message's cells.
 pub data Position { block: Size, message: Size }
 
 pub data Walk {
   method: Method,
 
   // A tile's cells along x, and its rows.
-  width: Int,
-  height: Int,
+  width: u8,
+  height: u8,
   tile_steps: TileSteps,
-
-  // The step in the message's cells from one of a tile's columns to the next.
-  column_step: Step,
-
-  // One patch's tiles, in the order that the block is stored.
-  tiles: List<Position>,
-  patches: Cover,
   fields: Size,
   cell_count: Size,
+
+  // Where the first patch starts in the lists, and where the first tile starts in a patch.
+  first_patch: Position,
+  first_tile: Position,
+  patch_tiles: u8,
+  spans: [Span; 3],
 }
 
-// Covers a box with smaller ones, by a loop along each axis.
-pub data Cover { first: Move, loops: [Loop; 3] }
+// How a region is covered along one axis.
+pub data Span {
+  // The steps from one cell to the next.
+  block_step: Size,
+  message_step: Step,
 
-// A loop's last move is short if the boxes overlap.
-pub data Loop { moves: Size, move: Move, last_move: Move }
-pub data Move { block: Int, message: Int }
+  // The cell at which the last patch starts.
+  last_patch: Size,
+  patch_cells: u16,
+  patch_tiles: u8,
+  tile_cells: u8,
+}
 
 // A tile has `height` rows of `width` cells, and its rows follow each other along `across`.
 data Tile { method: Method, width: Int, height: Int = 1, across: Axis = 1 }
@@ -99,8 +108,8 @@ fn Tile.size(self) -> [Int; 3] {
 fn patch_size(region: [Int; 3], tile: [Int; 3], max_tiles: Int) -> [Int; 3] {
   var patch = [0; 3], room = max_tiles
   for axis, cells in region {
-    patch[axis] = cells.ceil_div(cells.ceil_div(room * tile[axis]))
-    patch[axis] = max(patch[axis], tile[axis])
+    patches = cells.ceil_div(room * tile[axis])
+    patch[axis] = max(cells.ceil_div(patches), tile[axis])
     room /= patch[axis].ceil_div(tile[axis])
   }
 
@@ -108,83 +117,112 @@ fn patch_size(region: [Int; 3], tile: [Int; 3], max_tiles: Int) -> [Int; 3] {
 }
 
 pub fn Walk.new(pairing: Pairing, max_tiles: Int = max_patch_tiles) -> Walk {
-  tile = choose_tile(pairing)
-  patch = patch_size(pairing.size, tile.size(), max_tiles)
+  require 1 <= max_tiles <= max_patch_tiles
 
-  // A tile's rows are taken in the message's order, which may start from the last.
-  var first_row = 0, row_step = pairing.block_steps[tile.across]
-  if pairing.message_steps[tile.across] < 0 {
-    first_row = (tile.height - 1) * row_step
+  Pairing { size, block_steps, message_steps, .. } = pairing
+  tile = choose_tile(pairing)
+  tile_size = tile.size()
+  patch = patch_size(size, tile_size, max_tiles)
+
+  // A run of the message is read from its low end, which is the far end along a reversed axis.
+  var first_patch = Position { block: pairing.block_start, message: 0 }
+  var first_tile = Position { block: 0, message: 0 }
+  for axis, step in message_steps {
+    first_patch.message += (size[axis] - patch[axis]) * max(-step, 0)
+    first_tile.message += (patch[axis] - tile_size[axis]) * max(-step, 0)
+  }
+
+  // So a tile's rows may start from the last. If it's read by columns, those start from the first.
+  var row_step = block_steps[tile.across]
+  if message_steps[tile.across] < 0 {
+    first_tile.block += (tile.height - 1) * row_step
     row_step = -row_step
   }
 
-  // A tile that's read by columns starts from its first, which may be the message's last.
-  column_step = pairing.message_steps[0]
-  is_by_columns = tile.method is :transposed | :cells
-  first_column = if is_by_columns { (tile.width - 1) * max(-column_step, 0) } else { 0 }
+  if tile.method is :transposed | :cells {
+    first_tile.message += (tile.width - 1) * max(-message_steps[0], 0)
+  }
 
-  var tiles = List<Position>()
-  Cover(pairing, patch, tile.size(), first_row).each((block, message) => {
-    tiles.push(Position { block, message: message + first_column })
+  spans = arrays.map([0, 1, 2], axis => Span {
+    block_step: block_steps[axis],
+    message_step: message_steps[axis],
+    last_patch: size[axis] - patch[axis],
+    patch_cells: u16(patch[axis]),
+    patch_tiles: u8(patch[axis].ceil_div(tile_size[axis])),
+    tile_cells: u8(tile_size[axis]),
   })
 
-  tiles.shrink_to_fit()
   Walk {
     method: tile.method,
-    width: tile.width,
-    height: tile.height,
+    width: u8(tile.width),
+    height: u8(tile.height),
     tile_steps: TileSteps { field: pairing.field_step, row: row_step },
-    column_step,
-    tiles,
-    patches: Cover(pairing, pairing.size, patch, pairing.block_start),
     fields: pairing.fields,
     cell_count: pairing.cell_count(),
+    first_patch,
+    first_tile,
+    patch_tiles: spans[0].patch_tiles * spans[1].patch_tiles * spans[2].patch_tiles,
+    spans,
   }
 }
 
-// A box starts in the message at its lowest cell there, which is its far end along a reversed axis.
-fn Cover.new(pairing: Pairing, whole: [Int; 3], piece: [Int; 3], block_start: Int) -> Cover {
-  var first = Move { block: block_start, message: 0 }
-  for axis, step in pairing.message_steps {
-    if step < 0 { first.message -= (whole[axis] - piece[axis]) * step }
-  }
-
-  loops = arrays.map([0, 1, 2], axis => {
-    one_cell = Move { block: pairing.block_steps[axis], message: pairing.message_steps[axis] }
-    Loop(whole[axis], piece[axis], one_cell)
-  })
-
-  Cover { first, loops }
-}
-
-fn Loop.new(cells: Int, piece: Int, one_cell: Move) -> Loop {
-  Loop {
-    moves: (cells - 1) / piece,
-    move: one_cell.times(piece),
-    last_move: one_cell.times((cells - 1) % piece + 1),
+// Visits each patch, with its tiles and where it starts in the block and in the message's cells.
+pub inline fn Walk.each_patch(self, visit: fn([Position], Int, Int)) {
+  // An array is cleared where it's declared, so edges and corners get a small one.
+  if @patch_tiles <= few_tiles {
+    @each_patch_within<few_tiles>(visit)
+  } else {
+    @each_patch_within<max_patch_tiles>(visit)
   }
 }
 
-fn Move.times(self, cells: Int) -> Move {
-  Move { block: @block * cells, message: @message * cells }
-}
-
-// Visits where each of the smaller boxes starts, in the block and in the message.
-pub inline fn Cover.each(self, visit: fn(Int, Int)) {
-  @loops[2].each(@first.block, @first.message, (block_plane, message_plane) => {
-    @loops[1].each(block_plane, message_plane, (block_line, message_line) => {
-      @loops[0].each(block_line, message_line, visit)
+inline fn Walk.each_patch_within<capacity>(self, visit: fn([Position], Int, Int)) {
+  var room = [Position { block: 0, message: 0 }; capacity]
+  edit tiles = room[..@patch_tiles]
+  @list_tiles(edit tiles)
+  @spans[2].each_patch(@first_patch.block, @first_patch.message, (block_plane, message_plane) => {
+    @spans[1].each_patch(block_plane, message_plane, (block_line, message_line) => {
+      @spans[0].each_patch(
+        block_line,
+        message_line,
+        (block, message) => visit(tiles, block, message),
+      )
     })
   })
 }
 
-inline fn Loop.each(self, block_start: Int, message_start: Int, visit: fn(Int, Int)) {
-  var block_at = block_start, message_at = message_start
-  for moves_left in reverse 0..=@moves {
+inline fn Span.each_patch(self, block_start: Int, message_start: Int, visit: fn(Int, Int)) {
+  var cell = 0, block_at = block_start, message_at = message_start
+  loop {
     visit(block_at, message_at)
-    if moves_left == 0 { break }
-    move = if moves_left == 1 { @last_move } else { @move }
-    block_at += move.block
-    message_at += move.message
+    if cell == @last_patch { break }
+    cells = min(Int(@patch_cells), @last_patch - cell)
+    cell += cells
+    block_at += cells * @block_step
+    message_at += cells * @message_step
+  }
+}
+
+// Lists a patch's tiles in the order that the block is stored. One tile is repeated to make a line,
+// the line to make a plane, and the plane to make the patch.
+fn Walk.list_tiles(self, edit tiles: [Position]) {
+  tiles[0] = @first_tile
+  var listed: Size = 1
+  for span in @spans {
+    if span.patch_tiles == 1 { continue }
+    last: Size = listed * (Int(span.patch_tiles) - 1)
+    span.shift(Int(span.tile_cells), listed, edit tiles[..last])
+    span.shift(Int(span.patch_cells) - Int(span.tile_cells), last, edit tiles[..last + listed])
+    listed += last
+  }
+}
+
+// Puts each tile this many cells past the one that's `distance` before it in the list.
+fn Span.shift(self, cells: Int, distance: Size, edit tiles: [Position]) {
+  block_move: Size = cells * @block_step
+  message_move: Step = cells * @message_step
+  for at in distance..tiles.size {
+    Position { block, message } = tiles[at - distance]
+    tiles[at] = Position { block: block + block_move, message: message + message_move }
   }
 }

@@ -32,6 +32,16 @@ test "blocks that meet twice still send each other one message" {
   expect_exchange_matches(ring)
 }
 
+const ring_plan = Plan(ring)
+
+test "a plan may be a constant" {
+  var blocks = ring_plan.layouts.map(layout => List.filled_by(layout.value_count(), at => Int(at)))
+  var expected = copy blocks, buffers = ring_plan.new_buffers(0)
+  ring_plan.exchange(edit blocks, edit buffers)
+  Plan(ring).exchange(edit expected, edit buffers)
+  expect blocks == expected
+}
+
 test "a block wraps around onto itself" {
   expect_exchange_matches(Grid { ..ring, connections: [Connection { ..east, neighbor: 0 }] })
 }
