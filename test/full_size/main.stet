@@ -76,6 +76,12 @@ fn main() {
     }
   }
 
+  // Faces that take several patches, which overlap.
+  for depth in 1..=3 {
+    case = Case { widths: [3, 47, 9, 70], depth, fields: depth }
+    check(case, bits => F32.from_bits(u32.wrap(bits)), value => u64(value.bits()))
+  }
+
   // 16 million cells, in 880 MB.
   check_f64(Case { widths: [64, 61, 66, 65], depth: 3, fields: 5 })
 }
