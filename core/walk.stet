@@ -180,6 +180,12 @@ inline fn Walk.each_patch_within<capacity>(self, visit: fn([Position], Int, Int)
   var room = [Position { block: 0, message: 0 }; capacity]
   edit tiles = room[..@patch_tiles]
   @list_tiles(edit tiles)
+
+  // Setting the loops up would be much of a small region's time.
+  if @spans.all(span => span.last_patch == 0) {
+    return visit(tiles, @first_patch.block, @first_patch.message)
+  }
+
   @spans[2].each_patch(@first_patch.block, @first_patch.message, (block_plane, message_plane) => {
     @spans[1].each_patch(block_plane, message_plane, (block_line, message_line) => {
       @spans[0].each_patch(
@@ -192,20 +198,16 @@ inline fn Walk.each_patch_within<capacity>(self, visit: fn([Position], Int, Int)
 }
 
 inline fn Span.each_patch(self, block_start: Int, message_start: Int, visit: fn(Int, Int)) {
-  var cell = 0, block_at = block_start, message_at = message_start
-  loop {
-    visit(block_at, message_at)
-    if cell == @last_patch { break }
-    cells = min(Int(@patch_cells), @last_patch - cell)
-    cell += cells
-    block_at += cells * @block_step
-    message_at += cells * @message_step
+  cells = Int(@patch_cells)
+  for unmoved in 0..@last_patch + cells by cells {
+    cell = min(unmoved, @last_patch)
+    visit(block_start + cell * @block_step, message_start + cell * @message_step)
   }
 }
 
 // Lists a patch's tiles in the order that the block is stored. One tile is repeated to make a line,
 // the line to make a plane, and the plane to make the patch.
-fn Walk.list_tiles(self, edit tiles: [Position]) {
+inline fn Walk.list_tiles(self, edit tiles: [Position]) {
   tiles[0] = @first_tile
   var listed: Size = 1
   for span in @spans {
