@@ -65,9 +65,11 @@ pub fn Plan.new_buffers<T: Plain>(self, fill: T) -> List<List<T>> {
 }
 
 // Writes every value, even a zero, so that the cores share the cost of first touching the memory.
+// This thread allocates it, since other threads would hold on to some after the lists were freed.
 fn Plan.new_lists<T: Plain>(self, sizes: [Size], fill: T) -> List<List<T>> {
   var lists = List.filled(sizes.size, List<T>())
-  @each_list(edit lists, (number, edit list) => { list = List.filled_by(sizes[number], _ => fill) })
+  for number, edit list in lists { list.reserve_exact(sizes[number]) }
+  @each_list(edit lists, (number, edit list) => list.grow_by(sizes[number], fill))
   lists
 }
 
