@@ -57,7 +57,9 @@ number is out of range. [core/grid.stet](core/grid.stet) has the details.
 ## Carrying the messages yourself
 
 If the blocks are in different processes, have each make the same plan, `pack` the messages that it
-sends and `unpack` those that it receives, in any order. Neither call allocates.
+sends and `unpack` those that it receives, in any order. Neither call allocates, so each stays on
+the calling thread. `new_blocks` and `new_buffers` write all of the grid's memory, so a process that
+holds only a few blocks should make its own lists, from `value_count()` and `size`.
 
 ```stet
 import grid/halo { Connection, Grid, Orientation, Plan }
@@ -93,22 +95,25 @@ The plan chooses a method for each side of each block.
 
 | Method | Used for |
 |-|-|
-| `rows`, `reversed_rows` | Rows of four cells or more |
+| `rows`, `reversed_rows` | Rows of four cells or more, four or eight cells at a time |
 | `strips`, `reversed_strips` | Rows of one to three cells, four rows at a time |
 | `transposed` | Cells that arrive along the receiver's y or z |
 | `cells` | Corners, and whatever else is too small for a vector |
 
-These are whole exchanges of F64s, with all 26 sides connected and the blocks turned, on a shared
-Xeon whose timings vary by about a fifth. The plain copy moves one value at a time through the same
-messages. To time your machine, run `stet build bench/main.stet -o tmp/bench && tmp/bench`.
+A large grid mostly waits for memory, so every copy prefetches a little ahead of itself.
 
-| Grid | Plain copy, one core | One core | Four cores |
+These are the times for one step, with all 26 sides connected and half the blocks turned, on a shared
+Xeon whose timings vary by about a fifth. To time your machine, run
+`stet build bench/simulations/main.stet -o tmp/bench && tmp/bench`. bench/main.stet has more shapes.
+
+| Grid | `exchange`, four cores | `pack` and `unpack`, one core | Peak memory |
 |-|-:|-:|-:|
-| 8 blocks of 12³, depth 1, 4 fields | 0.18 ms | 0.08 ms | stays on one |
-| 64 blocks of 32³, depth 2, 5 fields | 101 ms | 36 ms | 20 ms |
-| 4,096 blocks of 16³, depth 2, 4 fields | 1,317 ms | 570 ms | 224 ms |
-| 8 blocks of 256³, depth 1, 1 field | 88 ms | 54 ms | 27 ms |
-| 125 blocks of 64³, depth 3, 5 fields | 760 ms | 430 ms | 173 ms |
+| 512 blocks of 32³, depth 2, 5 F64 fields | 78 ms | 245 ms | 1,239 MB |
+| 4,096 blocks of 16³, depth 3, 3 F32 fields | 96 ms | 290 ms | 952 MB |
+| 64 blocks of 128³, depth 1, 1 F64 field | 19 ms | 63 ms | 1,153 MB |
+
+Most of that memory is the blocks and buffers. A plan takes about 550 bytes for each side of a block.
+An exchange of fewer than 100,000 values stays on one core.
 
 ## What's proved, and what's tested
 
@@ -123,7 +128,7 @@ Only tested:
 - The copying itself: that each connected border cell gets the cell that it mirrors, and that no
   other cell changes, interior ones included. It's compared with a plain copy and with a separate
   model, in all 48 orientations and on random grids. The optimized build is checked on F64, F32, u64
-  and u8, and on 16 million cells.
+  and u8, and on 16 million cells. `sh slow/no_avx512.sh` repeats that without AVX-512.
 - That valid grids are accepted, that the other refusals are right, and that planning doesn't panic.
 - That each neighbor gets one message with no value to spare, and that `Lattice` connects the right
   blocks.
