@@ -8,7 +8,6 @@
 // the list short, a large region is covered in the same way by equal patches, and one list serves
 // them all.
 
-import arrays
 import ./orientation { Axis }
 import ./pairing { Pairing }
 
@@ -143,7 +142,7 @@ pub fn Walk.new(pairing: Pairing, max_tiles: Int = max_patch_tiles) -> Walk {
     first_tile.message += (tile.width - 1) * max(-message_steps[0], 0)
   }
 
-  spans = arrays.map([0, 1, 2], axis => Span {
+  spans = List.filled_by(3, axis => Span {
     block_step: block_steps[axis],
     message_step: message_steps[axis],
     last_patch: size[axis] - patch[axis],
@@ -162,7 +161,7 @@ pub fn Walk.new(pairing: Pairing, max_tiles: Int = max_patch_tiles) -> Walk {
     first_patch,
     first_tile,
     patch_tiles: spans[0].patch_tiles * spans[1].patch_tiles * spans[2].patch_tiles,
-    spans,
+    spans: [spans[0], spans[1], spans[2]],
   }
 }
 
