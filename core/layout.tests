@@ -18,3 +18,8 @@ test "a number that's too small or too large gives no layout" {
   expect Layout.checked([4, 4, 4], bad, 1) is none
   expect Layout.checked([4, 4, 4], 1, bad) is none
 }
+
+test "a block may have exactly as many values as a Size can count" {
+  expect Layout.checked([(1 << 51) - 2, 2, 2], 1, 2)?.value_count() == 1 << 56
+  expect Layout.checked([(1 << 51) - 1, 2, 2], 1, 2) is none
+}
