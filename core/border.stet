@@ -3,7 +3,7 @@
 import ./grid { Connection, PlanError }
 import ./layout { Layout }
 import ./region { Cell }
-import ./transfer { Transfer, has_mismatch, resolve }
+import ./transfer { Transfer, are_alike, has_mismatch, resolve }
 
 // All the transfers into one block.
 pub type Border { pub readonly block: Int, pub readonly transfers: List<Transfer> }
@@ -38,6 +38,7 @@ fn Border.add(edit self, transfer: Transfer) fails PlanError {
 
 // Returns each block's border.
 pub fn connect(connections: [Connection], layouts: [Layout]) -> List<Border> {
+  proved require are_alike(layouts)
   claim if succeeds {
     every block, border in result { border.block == block }
   }

@@ -1,6 +1,6 @@
 // Boxes of cells, and how they look from a neighboring block.
 
-import ./orientation { Direction, Orientation }
+import ./orientation { Axis, Direction, Orientation }
 
 // A cell's x, y and z. A block's interior starts at [0, 0, 0], so its low borders are negative.
 pub type Cell = [Int; 3]
@@ -18,6 +18,15 @@ pub fn Region.has(self, cell: Cell) -> Bool {
   @start[0] <= cell[0] < @end[0]
     and @start[1] <= cell[1] < @end[1]
     and @start[2] <= cell[2] < @end[2]
+}
+
+pub spec fn Region.length(self, axis: Axis) -> Int { @end[axis] - @start[axis] }
+
+// Whether it has some cells, and all of them are in `outer`.
+pub spec fn Region.is_inside(self, outer: Region) -> Bool {
+  every axis in 0..3 {
+    outer.start[axis] <= @start[axis] < @end[axis] <= outer.end[axis]
+  }
 }
 
 pub fn Region.cell_count(self) -> Size {
@@ -74,8 +83,23 @@ spec fn Placement.distance(self, cell: Cell, along: Direction) -> Int {
   }
 }
 
+// Whether a region of the block's and one of the neighbor's are the same cells.
+pub spec fn Placement.matches(self, ours: Region, theirs: Region) -> Bool {
+  every own_axis in 0..3 {
+    along = @orientation.direction(own_axis)
+    start = if along.is_backward {
+      @distance(ours.end, along) + 1
+    } else {
+      @distance(ours.start, along)
+    }
+
+    theirs.start[own_axis] == start and theirs.length(own_axis) == ours.length(along.axis)
+  }
+}
+
 // Takes a region in the block's coordinates, and returns the same cells in the neighbor's.
 pub fn Placement.to_neighbor(self, region: Region) -> Region {
+  claim @matches(region, result)
   claim every cell: Cell {
     region.has(cell)
       == every axis in 0..3 { result.start[axis] <= @mirror(cell)[axis] < result.end[axis] }
