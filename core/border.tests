@@ -1,4 +1,4 @@
-import ./grid { Grid }
+import ./grid { Connection }
 import ./orientation { Orientation }
 import ./transfer { lay_out }
 
@@ -6,8 +6,8 @@ const east = Connection { block: 0, side: [1, 0, 0], neighbor: 1 }
 
 // Returns how many transfers go into each of three cubes.
 fn counts(connections: [Connection]) -> List<Int> {
-  layouts = lay_out(Grid { blocks: List.filled(3, [4, 4, 4]), connections: [], depth: 1 })
-  connect(connections, layouts).map(border => Int(border.transfers.size))
+  grid = Grid { blocks: List.filled(3, [4, 4, 4]), connections, depth: 1 }
+  connect(grid, lay_out(grid)).map(border => Int(border.transfers.size))
 }
 
 expect counts([]) == [0, 0, 0]

@@ -1,7 +1,8 @@
 // What a grid means: which cell mirrors which, and which grids are valid. The plan's claims are
 // stated in these words. They mustn't call the code that plans, or they'd share its mistakes.
 
-import ./grid { Connection }
+import ./grid { Connection, Grid }
+import ./layout { is_valid_block }
 import ./orientation { Axis }
 import ./region { Cell }
 
@@ -94,4 +95,63 @@ pub spec fn Joint.fits_along(self, axis: Axis) -> Bool {
 pub spec fn Joint.is_fold(self) -> Bool {
   opaque
   every link: Link { @links_inward(link) == @links_outward(link) }
+}
+
+// Whether its two directions fill some cell twice.
+pub spec fn Joint.overlaps_itself(self) -> Bool {
+  opaque
+  any one: Link {
+    any other: Link {
+      @links_inward(one) and @links_outward(other) and one.fills_same_cell(other)
+    }
+  }
+}
+
+// Returns none if there's no such connection, or it names a block that doesn't exist.
+pub spec fn joint_in(grid: Grid, number: Int) -> Joint? {
+  connection = try grid.connections.get(number)
+  (near, far) = (try grid.blocks.get(connection.block), try grid.blocks.get(connection.neighbor))
+  Joint { connection, near, far, depth: grid.depth }
+}
+
+// Whether the connection that has this number makes the link.
+pub spec fn makes_link(grid: Grid, number: Int, link: Link) -> Bool {
+  opaque
+  joint_in(grid, number) is some(joint) and joint.links(link)
+}
+
+// Whether any connection makes the link.
+pub spec fn has_link(grid: Grid, link: Link) -> Bool {
+  opaque
+  any number in 0..grid.connections.size { makes_link(grid, number, link) }
+}
+
+pub spec fn is_valid(grid: Grid) -> Bool {
+  has_valid_blocks(grid) and every number in 0..grid.connections.size { can_add(grid, number) }
+}
+
+pub spec fn has_valid_blocks(grid: Grid) -> Bool {
+  grid.depth >= 1
+    and grid.fields >= 1
+    and every size in grid.blocks { is_valid_block(size, grid.depth, grid.fields) }
+}
+
+// Whether a connection fits its blocks, and gives no border cell a second source.
+pub spec fn can_add(grid: Grid, number: Int) -> Bool {
+  opaque
+  joint_in(grid, number) is some(joint)
+    and joint.fits()
+    and (joint.is_fold() or not joint.overlaps_itself())
+    and every earlier in 0..number { not fill_same_cell(grid, earlier, number) }
+}
+
+pub spec fn fill_same_cell(grid: Grid, first: Int, second: Int) -> Bool {
+  opaque
+  any one: Link {
+    any other: Link {
+      makes_link(grid, first, one)
+        and makes_link(grid, second, other)
+        and one.fills_same_cell(other)
+    }
+  }
 }

@@ -3,6 +3,7 @@
 import ./border { Border, connect }
 import ./grid { Grid, PlanError }
 import ./layout { Layout }
+import ./meaning { is_valid }
 import ./message { Message, SizeError, check_block }
 import ./transfer { has_mismatch, lay_out }
 
@@ -24,6 +25,7 @@ pub type Plan {
 
 // Checks a grid, and plans its messages.
 pub fn Plan.new(grid: Grid) -> Plan fails PlanError {
+  claim succeeds == is_valid(grid)
   claim if succeeds {
     every connection in grid.connections {
       not has_mismatch(connection, grid.blocks[connection.block], grid.blocks[connection.neighbor])
@@ -31,7 +33,7 @@ pub fn Plan.new(grid: Grid) -> Plan fails PlanError {
   }
 
   layouts = lay_out(grid)
-  messages = plan_messages(connect(grid.connections, layouts))
+  messages = plan_messages(connect(grid, layouts))
 
   var incoming = List.filled(layouts.size, List<Int>())
   for number, message in messages { incoming[message.receiver].push(number) }

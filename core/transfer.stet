@@ -3,8 +3,8 @@
 part proofs/transfer
 
 import ./grid { Connection, Grid, PlanError }
-import ./layout { Layout, is_valid_block }
-import ./meaning { Joint, Link }
+import ./layout { Layout }
+import ./meaning { Joint, Link, has_valid_blocks }
 import ./orientation { Axis }
 import ./region { Cell, Placement, Region }
 
@@ -86,10 +86,7 @@ pub spec fn are_alike(layouts: [Layout]) -> Bool {
 
 // Returns each block's layout.
 pub fn lay_out(grid: Grid) -> List<Layout> {
-  claim succeeds
-    == (grid.depth >= 1
-      and grid.fields >= 1
-      and every size in grid.blocks { is_valid_block(size, grid.depth, grid.fields) })
+  claim succeeds == has_valid_blocks(grid)
   claim if succeeds { are_layouts_of(grid, result) }
   claim never panics
 
