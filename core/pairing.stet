@@ -1,27 +1,35 @@
 // The order of the values in a message.
 
-import ./layout { Layout }
-import ./orientation { Orientation }
-import ./region { Region }
+part proofs/pairing
+
+import ./layout { Layout, counts_fit, max_values, position_is_in_list }
+import ./orientation { Axis, Direction, Orientation }
+import ./region { Cell, Placement, Region }
 
 // Pairs each cell of a region with its position in a message. It's all in the block's own axes, so
 // the code that copies doesn't have to know about orientations.
-pub data Pairing {
-  size: [Int; 3],
-  fields: Int,
+pub type Pairing {
+  pub readonly size: [Int; 3],
+  pub readonly fields: Int,
 
   // In the block's list: the region's lowest cell, and the steps to the next cell and field.
-  block_start: Size,
-  block_steps: [Int; 3],
-  field_step: Size,
+  pub readonly block_start: Size,
+  pub readonly block_steps: [Int; 3],
+  pub readonly field_step: Size,
 
   // The steps in the message, counted in cells. One is negative along an axis that's reversed.
-  message_steps: [Int; 3],
+  pub readonly message_steps: [Int; 3],
 }
+  claim @is_in_a_block() and @is_dense()
 
 // Pairs the sender's cells. A message has them along the sender's own axes, with x changing
 // fastest.
 pub fn Pairing.sending(layout: Layout, source: Region) -> Pairing {
+  proved require source.is_inside(layout.bounds())
+  claim result.covers(layout, source) and result.is_outgoing()
+  claim never panics
+
+  proof region_is_small(layout, source)
   size = source.size()
 
   // An edge along z has z before y, so that it's a few long strips and not many tiny ones.
@@ -42,6 +50,15 @@ pub fn Pairing.receiving(
   orientation: Orientation,
   sent: Pairing,
 ) -> Pairing {
+  proved require target.is_inside(layout.bounds()), sent.fields == layout.fields
+  proved require every axis in 0..3 {
+    sent.size[axis] == target.length(orientation.direction(axis).axis)
+  }
+
+  claim result.covers(layout, target) and result.receives(sent, orientation)
+  claim never panics
+
+  proof steps_are_small(sent)
   var steps = [0; 3]
   for sender_axis, step in sent.message_steps {
     direction = orientation.direction(sender_axis)
@@ -52,6 +69,12 @@ pub fn Pairing.receiving(
 }
 
 fn Pairing.new(layout: Layout, region: Region, message_steps: [Int; 3]) -> Pairing {
+  proved require region.is_inside(layout.bounds())
+  proved require are_dense([region.length(0), region.length(1), region.length(2)], message_steps)
+  claim result.covers(layout, region) and result.message_steps == message_steps
+  claim never panics
+
+  proof region_is_small(layout, region)
   Pairing {
     size: region.size(),
     fields: layout.fields,
@@ -62,8 +85,146 @@ fn Pairing.new(layout: Layout, region: Region, message_steps: [Int; 3]) -> Pairi
   }
 }
 
-pub fn Pairing.cell_count(self) -> Size { @size[0] * @size[1] * @size[2] }
+pub fn Pairing.cell_count(self) -> Size {
+  claim result == @cells()
+  claim never panics
+
+  proof steps_are_small(self)
+  @size[0] * @size[1] * @size[2]
+}
 
 // Fields are interleaved in groups of this many. With six fields, a message has the first four of
 // every cell, and then the last two of every cell. So a few fixed shuffles serve any count.
 pub const group_size = 4
+
+// How far a cell is from a region's lowest one.
+pub spec data Offset { x: Int, y: Int, z: Int }
+
+pub spec fn Offset.along(self, axis: Axis) -> Int {
+  if axis == 0 { @x } else if axis == 1 { @y } else { @z }
+}
+
+pub spec fn Offset.times(self, steps: [Int; 3]) -> Int {
+  @x * steps[0] + @y * steps[1] + @z * steps[2]
+}
+
+// One field of one cell.
+pub spec data Value { field: Int, cell: Offset }
+
+pub spec fn value_in(region: Region, field: Int, cell: Cell) -> Value {
+  start = region.start
+  Value {
+    field,
+    cell: Offset { x: cell[0] - start[0], y: cell[1] - start[1], z: cell[2] - start[2] },
+  }
+}
+
+pub spec fn Pairing.has(self, value: Value) -> Bool {
+  0 <= value.field < @fields and every axis in 0..3 { 0 <= value.cell.along(axis) < @size[axis] }
+}
+
+// Where a value is in the block's list.
+pub spec fn Pairing.in_block(self, value: Value) -> Int {
+  opaque
+  @block_start + value.field * @field_step + value.cell.times(@block_steps)
+}
+
+// Where a value is in the message.
+pub spec fn Pairing.in_message(self, value: Value) -> Int {
+  opaque
+  first = value.field - value.field % group_size
+  first * @cells()
+    + @cell_number(value.cell) * min(group_size, @fields - first)
+    + value.field % group_size
+}
+
+// How many cells come before this one in the message.
+pub spec fn Pairing.cell_number(self, cell: Offset) -> Int {
+  opaque
+  cell.times(@message_steps) + @reversed_reach(@last_cell())
+}
+
+// How far the message runs backward from a cell to the one at this offset from it.
+pub spec fn Pairing.reversed_reach(self, offset: Offset) -> Int {
+  offset.x * max(-@message_steps[0], 0)
+    + offset.y * max(-@message_steps[1], 0)
+    + offset.z * max(-@message_steps[2], 0)
+}
+
+pub spec fn Pairing.last_cell(self) -> Offset {
+  Offset { x: @size[0] - 1, y: @size[1] - 1, z: @size[2] - 1 }
+}
+
+pub spec fn Pairing.cells(self) -> Int {
+  opaque
+  @size[0] * @size[1] * @size[2]
+}
+
+pub spec fn Pairing.message_size(self) -> Int {
+  opaque
+  @fields * @cells()
+}
+
+// The position just after the region's last value in the block's list.
+pub spec fn Pairing.block_end(self) -> Int {
+  opaque
+  @in_block(Value { field: @fields - 1, cell: @last_cell() }) + 1
+}
+
+// Whether it's a pairing of this region of such a block.
+pub spec fn Pairing.covers(self, layout: Layout, region: Region) -> Bool {
+  opaque
+  region.is_inside(layout.bounds())
+    and @size == [region.length(0), region.length(1), region.length(2)]
+    and @fields == layout.fields
+    and @block_start == layout.position(0, region.start)
+    and @block_steps == [1, layout.width(0), layout.width(0) * layout.width(1)]
+    and @field_step == layout.width(0) * layout.width(1) * layout.width(2)
+}
+
+// Whether the message is in one of the two orders that a sender uses.
+pub spec fn Pairing.is_outgoing(self) -> Bool {
+  opaque
+  @message_steps == [1, @size[0], @size[0] * @size[1]]
+    or @message_steps == [1, @size[0] * @size[2], @size[0]]
+}
+
+pub spec fn Pairing.receives(self, sent: Pairing, orientation: Orientation) -> Bool {
+  opaque
+  @fields == sent.fields and every axis in 0..3 {
+    (direction, step) = (orientation.direction(axis), sent.message_steps[axis])
+    @size[direction.axis] == sent.size[axis]
+      and @message_steps[direction.axis] == (if direction.is_backward { -step } else { step })
+  }
+}
+
+// Whether each row, plane and field ends before the next one starts, in a list that could exist.
+pub spec fn Pairing.is_in_a_block(self) -> Bool {
+  opaque
+  @size.all(cells => cells >= 1)
+    and @fields >= 1
+    and @block_steps[0] == 1
+    and @size[0] <= @block_steps[1]
+    and @size[1] * @block_steps[1] <= @block_steps[2]
+    and @size[2] * @block_steps[2] <= @field_step
+    and @fields * @field_step <= max_values
+    and @block_end() <= max_values
+}
+
+pub spec fn Pairing.is_dense(self) -> Bool { are_dense(@size, @message_steps) }
+
+// Whether the steps number the cells with no gaps, for some order of the axes.
+spec fn are_dense(size: [Int], steps: [Int; 3]) -> Bool {
+  opaque
+
+  require size.size == 3
+
+  any fast in 0..3 {
+    any slow in 0..3 {
+      fast != slow
+        and max(steps[fast], -steps[fast]) == 1
+        and max(steps[3 - fast - slow], -steps[3 - fast - slow]) == size[fast]
+        and max(steps[slow], -steps[slow]) == size[fast] * size[3 - fast - slow]
+    }
+  }
+}

@@ -1,0 +1,137 @@
+part of pairing
+
+proof fn region_is_small(layout: Layout, region: Region) {
+  require region.is_inside(layout.bounds())
+
+  spec (x, y, z) = (region.length(0), region.length(1), region.length(2))
+  spec row = layout.width(0)
+  spec plane = row * layout.width(1)
+  spec field = plane * layout.width(2)
+  claim x * y <= max_values, x * z <= max_values
+  claim y * row <= plane, z * plane <= field, layout.fields * field <= max_values
+  spec end = layout.position(0, region.start)
+    + (layout.fields - 1) * field
+    + (z - 1) * plane
+    + (y - 1) * row
+    + x
+  claim end <= layout.list_size() <= max_values
+  claim if region.is_inside(layout.interior()) { end < layout.list_size() }
+
+  counts_fit(layout)
+  product_grows(x, y, row, layout.width(1))
+  product_grows(x, z, plane, layout.width(2))
+
+  // The region ends no later than its last row does.
+  position_is_in_list(layout, layout.fields - 1, [
+    layout.size[0] + layout.depth - 1,
+    region.end[1] - 1,
+    region.end[2] - 1,
+  ])
+}
+
+// An interior region has at least a border cell after it.
+pub proof fn ends_in_list(pairing: Pairing, layout: Layout, region: Region) {
+  require pairing.covers(layout, region)
+  claim pairing.block_end() <= layout.list_size()
+  claim if region.is_inside(layout.interior()) { pairing.block_end() < layout.list_size() }
+
+  region_is_small(layout, region)
+}
+
+pub proof fn steps_are_small(pairing: Pairing) {
+  spec (size, steps) = (pairing.size, pairing.message_steps)
+  claim 1 <= size[0] * size[1] <= pairing.cells() <= pairing.message_size() <= max_values
+  claim 1 <= pairing.fields <= max_values and pairing.block_steps[0] == 1
+  claim every axis in 0..3 {
+    1 <= size[axis] <= pairing.cells()
+      and 1 <= max(steps[axis], -steps[axis]) <= pairing.cells()
+      and 1 <= pairing.block_steps[axis] <= pairing.field_step
+  }
+
+  mul_monotonic(size[0], pairing.block_steps[1], size[1])
+  mul_monotonic(size[0] * size[1], pairing.block_steps[2], size[2])
+  mul_monotonic(pairing.cells(), pairing.field_step, pairing.fields)
+  prove size[0] <= size[0] * size[1] <= pairing.cells()
+  prove size[1] <= size[1] * size[2] <= pairing.cells()
+  prove size[2] <= size[2] * size[0] <= pairing.cells()
+}
+
+pub proof fn value_is_at_position(
+  pairing: Pairing,
+  layout: Layout,
+  region: Region,
+  field: Int,
+  cell: Cell,
+) {
+  require pairing.covers(layout, region), 0 <= field < layout.fields, region.has(cell)
+  claim pairing.has(value_in(region, field, cell)), layout.has(field, cell)
+  claim pairing.in_block(value_in(region, field, cell)) == layout.position(field, cell)
+}
+
+// A cell and the one that it mirrors have the same place in the message.
+pub proof fn mirrored_cells_meet(
+  sent: Pairing,
+  source: Region,
+  received: Pairing,
+  target: Region,
+  placement: Placement,
+  field: Int,
+  from: Cell,
+  to: Cell,
+) {
+  require received.receives(sent, placement.orientation),
+    placement.matches(target, source),
+    placement.mirror(to) == from
+  require every axis in 0..3 { sent.size[axis] == source.length(axis) }
+
+  spec (theirs, ours) = (value_in(source, field, from), value_in(target, field, to))
+  claim received.in_message(ours) == sent.in_message(theirs)
+
+  same_cells_arrive(sent, received, placement.orientation)
+  prove every axis in 0..3 {
+    cells_along(sent, theirs.cell, axis)
+      == cells_along(received, ours.cell, placement.orientation.direction(axis).axis)
+  } by {
+    axes_agree(sent, theirs.cell, axis, received, ours.cell, placement.orientation.direction(axis))
+  }
+
+  prove received.cell_number(ours.cell) == sent.cell_number(theirs.cell) by {
+    cell_number_by_axes(received, ours.cell)
+    cell_number_by_axes(sent, theirs.cell)
+  }
+}
+
+pub proof fn same_cells_arrive(sent: Pairing, received: Pairing, orientation: Orientation) {
+  require received.receives(sent, orientation)
+  claim received.cells() == sent.cells(), received.message_size() == sent.message_size()
+}
+
+// What one axis adds to a cell's number.
+spec fn cells_along(pairing: Pairing, cell: Offset, axis: Axis) -> Int {
+  opaque
+  step = pairing.message_steps[axis]
+  cell.along(axis) * step + (pairing.size[axis] - 1) * max(-step, 0)
+}
+
+proof fn cell_number_by_axes(pairing: Pairing, cell: Offset) {
+  claim pairing.cell_number(cell)
+    == cells_along(pairing, cell, 0) + cells_along(pairing, cell, 1) + cells_along(pairing, cell, 2)
+}
+
+proof fn axes_agree(
+  sent: Pairing,
+  theirs: Offset,
+  axis: Axis,
+  received: Pairing,
+  ours: Offset,
+  direction: Direction,
+) {
+  spec (size, step, at) = (sent.size[axis], sent.message_steps[axis], theirs.along(axis))
+
+  require received.size[direction.axis] == size
+  require received.message_steps[direction.axis]
+    == (if direction.is_backward { -step } else { step })
+  require ours.along(direction.axis) == (if direction.is_backward { size - 1 - at } else { at })
+
+  claim cells_along(sent, theirs, axis) == cells_along(received, ours, direction.axis)
+}
