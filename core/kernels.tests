@@ -59,3 +59,13 @@ test "faces that are cut into patches, in every orientation" {
     }
   }
 }
+
+// A list of tiles has room for 20 or for 128, and a patch is at most 1,024 cells long.
+test "regions at the limits of a walk's counts" {
+  long = each(80, 81, 160, 161, 512, 513, 1024, 1025)
+  orientation =
+    each(Orientation {}, Orientation { x: :minus_x }, Orientation { x: :minus_y, y: :minus_x })
+  for size in [[long, 1, 1], [3, long, 1], [long, 2, 1]] {
+    expect_same_as_plain(size, orientation, 1)
+  }
+}

@@ -120,7 +120,11 @@ pub spec fn value_in(region: Region, field: Int, cell: Cell) -> Value {
 }
 
 pub spec fn Pairing.has(self, value: Value) -> Bool {
-  0 <= value.field < @fields and every axis in 0..3 { 0 <= value.cell.along(axis) < @size[axis] }
+  0 <= value.field < @fields and @has_cell(value.cell)
+}
+
+pub spec fn Pairing.has_cell(self, cell: Offset) -> Bool {
+  0 <= cell.x < @size[0] and 0 <= cell.y < @size[1] and 0 <= cell.z < @size[2]
 }
 
 // Where a value is in the block's list.

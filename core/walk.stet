@@ -8,8 +8,11 @@
 // the list short, a large region is covered in the same way by equal patches, and one list serves
 // them all.
 
+part proofs/walk
+
+import ./layout { max_values }
 import ./orientation { Axis }
-import ./pairing { Pairing }
+import ./pairing { Offset, Pairing, Value, cell_is_in_lists, some_axis_is_fastest, steps_are_small }
 
 // How many cells are in a vector. Four F64s fill one of AVX2's.
 pub const lanes = 4
@@ -41,21 +44,44 @@ pub type Step = Int where -(1 << 56) <= it <= 1 << 56
 // A place, counted in the block's values and in the message's cells.
 pub data Position { block: Size, message: Size }
 
-pub data Walk {
-  method: Method,
+pub type Walk {
+  pub readonly method: Method,
 
   // A tile's cells along x, and its rows.
-  width: u8,
-  height: u8,
-  tile_steps: TileSteps,
-  fields: Size,
-  cell_count: Size,
+  pub readonly width: u8,
+  pub readonly height: u8,
+  pub readonly tile_steps: TileSteps,
+  pub readonly fields: Size,
+  pub readonly cell_count: Size,
 
   // Where the first patch starts in the lists, and where the first tile starts in a patch.
   first_patch: Position,
   first_tile: Position,
   patch_tiles: u8,
-  spans: [Span; 3],
+  pub readonly spans: [Span; 3],
+
+  // What it was worked out from.
+  pub readonly pairing: ProofOnly<Pairing>,
+  tile: ProofOnly<Tile>,
+}
+  claim @is_sound()
+
+// Whether the walk's tiles and patches cover its pairing, and start in the right places.
+spec fn Walk.is_sound(self) -> Bool {
+  opaque
+  @tile.suits(@pairing)
+    and @method == @tile.method
+    and @width == @tile.width
+    and @height == @tile.height
+    and @fields == @pairing.fields
+    and @cell_count == @pairing.cells()
+    and @tile_steps.field == @pairing.field_step
+    and @tile_steps.row == @tile.row_step(@pairing)
+    and (every axis in 0..3 { @spans[axis].covers(@pairing, axis, @tile.size()[axis]) })
+    and @patch_tiles == @spans[0].patch_tiles * @spans[1].patch_tiles * @spans[2].patch_tiles
+    and @patch_tiles <= max_patch_tiles
+    and is_first_patch(@first_patch, @pairing, @spans)
+    and is_first_tile(@first_tile, @pairing, @tile, @spans)
 }
 
 // How a region is covered along one axis.
@@ -71,10 +97,50 @@ pub data Span {
   tile_cells: u8,
 }
 
+spec fn Span.covers(self, pairing: Pairing, axis: Axis, tile_cells: Int) -> Bool {
+  @block_step == pairing.block_steps[axis]
+    and @message_step == pairing.message_steps[axis]
+    and @last_patch + @patch_cells == pairing.size[axis]
+    and @tile_cells == tile_cells
+    and @has_right_tiles()
+}
+
+// Whether a patch has just enough tiles.
+spec fn Span.has_right_tiles(self) -> Bool {
+  1 <= @tile_cells <= @patch_cells
+    and 1 <= @patch_tiles
+    and (@patch_tiles - 1) * @tile_cells < @patch_cells <= @patch_tiles * @tile_cells
+}
+
 // A tile has `height` rows of `width` cells, and its rows follow each other along `across`.
-data Tile { method: Method, width: Int, height: Int = 1, across: Axis = 1 }
+data Tile { method: Method, width: Size, height: Size = 1, across: Axis = 1 }
+
+// Whether the tile fits in the region, and a kernel can copy it in the message's order.
+spec fn Tile.suits(self, pairing: Pairing) -> Bool {
+  opaque
+  (along, down) = (pairing.message_steps[0], pairing.message_steps[@across])
+  is_strip = @width <= 3 and @height == lanes and max(down, -down) == @width
+  @across != 0
+    and 1 <= @width <= pairing.size[0]
+    and 1 <= @height <= pairing.size[@across]
+    and (@method is :rows | :strips | :cells or not pairing.is_outgoing())
+    and match @method {
+      :cells => @width <= 3 and @height == 1
+      :rows => @width is 4 | 8 and @height == 1 and along == 1
+      :reversed_rows => @width is 4 | 8 and @height == 1 and along == -1
+      :strips => is_strip and (@width == 1 or along == 1)
+      :reversed_strips => is_strip and @width > 1 and along == -1
+      :transposed =>
+        min(@width, @height) >= 2 and max(@width, @height) == lanes and max(down, -down) == 1
+    }
+}
 
 fn choose_tile(pairing: Pairing) -> Tile {
+  claim result.suits(pairing)
+  claim never panics
+
+  proof steps_are_small(pairing)
+  proof some_axis_is_fastest(pairing)
   Pairing { size, message_steps: steps, .. } = pairing
   is_reversed = steps[0] < 0
   if size[0] >= lanes and steps[0].abs() == 1 {
@@ -103,67 +169,108 @@ fn Tile.size(self) -> [Int; 3] {
   [@width, if @across == 1 { @height } else { 1 }, if @across == 2 { @height } else { 1 }]
 }
 
-// Cuts each axis into as few equal lengths as will keep a patch within `max_tiles`.
-fn patch_size(region: [Int; 3], tile: [Int; 3], max_tiles: Int) -> [Int; 3] {
-  var patch = [0; 3], room = max_tiles
-  for axis, cells in region {
-    patches = cells.ceil_div(room * tile[axis])
-    patch[axis] = max(cells.ceil_div(patches), tile[axis])
-    room /= patch[axis].ceil_div(tile[axis])
-  }
+// A run of the message is read from its low end, which is the far end along a reversed axis. So a
+// tile's rows may start from the last.
+fn Tile.row_step(self, pairing: Pairing) -> Step {
+  claim never panics
 
-  patch
+  proof steps_are_small(pairing)
+  step = pairing.block_steps[@across]
+  if pairing.message_steps[@across] < 0 { -step } else { step }
+}
+
+// Cuts an axis into as few equal lengths as will keep each within `max_tiles`.
+fn Span.new(pairing: Pairing, axis: Axis, tile_cells: Int, max_tiles: Int) -> Span {
+  proved require 1 <= tile_cells <= min(2 * lanes, pairing.size[axis]),
+    1 <= max_tiles <= max_patch_tiles
+  claim result.covers(pairing, axis, tile_cells) and result.patch_tiles <= max_tiles
+  claim never panics
+
+  proof steps_are_small(pairing)
+  cells = pairing.size[axis]
+  patches = cells.ceil_div(max_tiles * tile_cells)
+  patch_cells = max(cells.ceil_div(patches), tile_cells)
+  prove patch_cells <= max_tiles * tile_cells
+  Span {
+    block_step: pairing.block_steps[axis],
+    message_step: pairing.message_steps[axis],
+    last_patch: cells - patch_cells,
+    patch_cells: u16(patch_cells),
+    patch_tiles: u8(patch_cells.ceil_div(tile_cells)),
+    tile_cells: u8(tile_cells),
+  }
 }
 
 pub fn Walk.new(pairing: Pairing, max_tiles: Int = max_patch_tiles) -> Walk {
   require 1 <= max_tiles <= max_patch_tiles
+  claim result.pairing == pairing
+  claim never panics
 
-  Pairing { size, block_steps, message_steps, .. } = pairing
   tile = choose_tile(pairing)
-  tile_size = tile.size()
-  patch = patch_size(size, tile_size, max_tiles)
+  proof tile_fits(tile, pairing)
+  x = Span(pairing, 0, tile.size()[0], max_tiles)
+  max_lines = max_tiles / x.patch_tiles
+  y = Span(pairing, 1, tile.size()[1], max_lines)
+  z = Span(pairing, 2, tile.size()[2], max_lines / y.patch_tiles)
+  proof shares_multiply(max_tiles, x.patch_tiles, y.patch_tiles, z.patch_tiles)
 
-  // A run of the message is read from its low end, which is the far end along a reversed axis.
-  var first_patch = Position { block: pairing.block_start, message: 0 }
-  var first_tile = Position { block: 0, message: 0 }
-  for axis, step in message_steps {
-    first_patch.message += (size[axis] - patch[axis]) * max(-step, 0)
-    first_tile.message += (patch[axis] - tile_size[axis]) * max(-step, 0)
-  }
-
-  // So a tile's rows may start from the last. If it's read by columns, those start from the first.
-  var row_step = block_steps[tile.across]
-  if message_steps[tile.across] < 0 {
-    first_tile.block += (tile.height - 1) * row_step
-    row_step = -row_step
-  }
-
-  if tile.method is :transposed | :cells {
-    first_tile.message += (tile.width - 1) * max(-message_steps[0], 0)
-  }
-
-  spans = List.filled_by(3, axis => Span {
-    block_step: block_steps[axis],
-    message_step: message_steps[axis],
-    last_patch: size[axis] - patch[axis],
-    patch_cells: u16(patch[axis]),
-    patch_tiles: u8(patch[axis].ceil_div(tile_size[axis])),
-    tile_cells: u8(tile_size[axis]),
-  })
-
+  spans = [x, y, z]
   Walk {
     method: tile.method,
     width: u8(tile.width),
     height: u8(tile.height),
-    tile_steps: TileSteps { field: pairing.field_step, row: row_step },
+    tile_steps: TileSteps { field: pairing.field_step, row: tile.row_step(pairing) },
     fields: pairing.fields,
     cell_count: pairing.cell_count(),
-    first_patch,
-    first_tile,
-    patch_tiles: spans[0].patch_tiles * spans[1].patch_tiles * spans[2].patch_tiles,
-    spans: [spans[0], spans[1], spans[2]],
+    first_patch: first_patch(pairing, spans),
+    first_tile: first_tile(pairing, tile, spans),
+    patch_tiles: x.patch_tiles * y.patch_tiles * z.patch_tiles,
+    spans,
+    pairing: proof_only(pairing),
+    tile: proof_only(tile),
   }
 }
+
+// Along a reversed axis, the first patch comes last in the message.
+fn first_patch(pairing: Pairing, spans: [Span; 3]) -> Position {
+  proved require pairing.has_cell(last_patch(spans))
+  proved require every axis, span in spans { span.message_step == pairing.message_steps[axis] }
+  claim is_first_patch(result, pairing, spans)
+  claim never panics
+
+  proof cell_is_in_lists(pairing, last_patch(spans))
+  [x, y, z] = spans
+  message = x.behind(x.last_patch) + y.behind(y.last_patch) + z.behind(z.last_patch)
+  Position { block: pairing.block_start, message }
+}
+
+// Along a reversed axis, the first tile comes last in its patch.
+fn first_tile(pairing: Pairing, tile: Tile, spans: [Span; 3]) -> Position {
+  proved require tile.suits(pairing),
+    every axis in 0..3 { spans[axis].covers(pairing, axis, tile.size()[axis]) }
+  claim is_first_tile(result, pairing, tile, spans)
+  claim never panics
+
+  proof tile_fits(tile, pairing)
+  proof cell_is_in_lists(pairing, cells_before(tile, spans))
+  proof cell_is_in_lists(pairing, tile.offset(tile.height - 1, 0))
+  [x, y, z] = spans
+  message = x.behind(x.last_tile() + tile.columns_before())
+    + y.behind(y.last_tile())
+    + z.behind(z.last_tile())
+  Position { block: (tile.height - 1) * max(-tile.row_step(pairing), 0), message }
+}
+
+// If a tile is read by columns, those start from the first, even if it's the last in the message.
+fn Tile.columns_before(self) -> Int {
+  if @method is :transposed | :cells { @width - 1 } else { 0 }
+}
+
+// The cell of a patch at which its last tile starts.
+fn Span.last_tile(self) -> Int { Int(@patch_cells) - Int(@tile_cells) }
+
+// How far the message runs backward over this many cells.
+fn Span.behind(self, cells: Int) -> Int { cells * max(-@message_step, 0) }
 
 // Visits each patch, with its tiles and where it starts in the block and in the message's cells.
 pub inline fn Walk.each_patch(self, visit: fn([Position], Int, Int)) {

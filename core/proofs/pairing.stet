@@ -135,3 +135,51 @@ proof fn axes_agree(
 
   claim cells_along(sent, theirs, axis) == cells_along(received, ours, direction.axis)
 }
+
+pub proof fn some_axis_is_fastest(pairing: Pairing) {
+  spec (size, steps) = (pairing.size, pairing.message_steps)
+  claim size[0] == 1 or any axis in 0..3 { size[axis] > 1 and max(steps[axis], -steps[axis]) == 1 }
+  claim if pairing.is_outgoing() {
+    steps[0] == 1 and steps[1] >= size[0] and steps[2] >= size[0]
+  }
+}
+
+pub proof fn cell_is_in_lists(pairing: Pairing, cell: Offset) {
+  require pairing.has_cell(cell)
+
+  spec last = pairing.last_cell()
+  claim 0 <= pairing.cell_number(cell) < pairing.cells()
+  claim 0 <= pairing.reversed_reach(cell) < pairing.cells() <= max_values
+  claim 0 <= cell.times(pairing.block_steps) <= last.times(pairing.block_steps) < pairing.field_step
+
+  steps_are_small(pairing)
+  steps_reach_last_cell(pairing)
+  cell_number_by_axes(pairing, cell)
+  axis_is_in_lists(pairing, cell, 0)
+  axis_is_in_lists(pairing, cell, 1)
+  axis_is_in_lists(pairing, cell, 2)
+}
+
+// How far apart an axis's two ends are in the message.
+spec fn reach_along(pairing: Pairing, axis: Axis) -> Int {
+  opaque
+  (pairing.size[axis] - 1) * max(pairing.message_steps[axis], -pairing.message_steps[axis])
+}
+
+proof fn steps_reach_last_cell(pairing: Pairing) {
+  claim reach_along(pairing, 0) + reach_along(pairing, 1) + reach_along(pairing, 2)
+    == pairing.cells() - 1
+}
+
+proof fn axis_is_in_lists(pairing: Pairing, cell: Offset, axis: Axis) {
+  spec (at, last) = (cell.along(axis), pairing.size[axis] - 1)
+  spec (step, block_step) = (pairing.message_steps[axis], pairing.block_steps[axis])
+
+  require 0 <= at <= last, block_step >= 0
+
+  claim 0 <= cells_along(pairing, cell, axis) <= reach_along(pairing, axis)
+  claim 0 <= at * max(-step, 0) <= reach_along(pairing, axis)
+  claim 0 <= at * block_step <= last * block_step
+
+  mul_monotonic(at, last, max(step, -step))
+}

@@ -1,0 +1,48 @@
+part of walk
+
+// The cell that's in this row and column of a tile.
+spec fn Tile.offset(self, row: Int, x: Int) -> Offset {
+  Offset { x, y: if @across == 1 { row } else { 0 }, z: if @across == 2 { row } else { 0 } }
+}
+
+spec fn last_patch(spans: [Span; 3]) -> Offset {
+  Offset { x: spans[0].last_patch, y: spans[1].last_patch, z: spans[2].last_patch }
+}
+
+// How many of a patch's cells come before its first tile's start, along each axis that's reversed.
+spec fn cells_before(tile: Tile, spans: [Span; 3]) -> Offset {
+  Offset {
+    x: spans[0].last_tile() + tile.columns_before(),
+    y: spans[1].last_tile(),
+    z: spans[2].last_tile(),
+  }
+}
+
+spec fn is_first_patch(start: Position, pairing: Pairing, spans: [Span; 3]) -> Bool {
+  opaque
+  start.block == pairing.block_start and start.message == pairing.reversed_reach(last_patch(spans))
+}
+
+spec fn is_first_tile(start: Position, pairing: Pairing, tile: Tile, spans: [Span; 3]) -> Bool {
+  opaque
+  start.block == (tile.height - 1) * max(-tile.row_step(pairing), 0)
+    and start.message == pairing.reversed_reach(cells_before(tile, spans))
+}
+
+proof fn tile_fits(tile: Tile, pairing: Pairing) {
+  require tile.suits(pairing)
+  claim every axis in 0..3 { 1 <= tile.size()[axis] <= min(2 * lanes, pairing.size[axis]) }
+  claim 1 <= tile.height <= lanes, tile.across != 0, 1 <= pairing.fields <= max_values
+  claim pairing.block_steps[tile.across] >= 1
+
+  steps_are_small(pairing)
+}
+
+proof fn shares_multiply(most: Int, x: Int, y: Int, z: Int) {
+  require 1 <= x <= most, 1 <= y <= most / x, 1 <= z <= most / x / y
+  claim x * y <= x * y * z <= most
+
+  prove y * z <= most / x
+
+  mul_monotonic(y * z, most / x, x)
+}
