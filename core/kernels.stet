@@ -43,11 +43,14 @@ pub fn unpack<T: Plain>(walk: Walk, message: [T], edit block: [T]) {
 
 // Visits each group of fields in each patch, with its size and where its values start.
 inline fn each_group(walk: Walk, visit: fn([Position], Int, Int, Int)) {
-  walk.each_patch((tiles, block_at, cell) => {
-    for field in 0..walk.fields by group_size {
-      fields = min(group_size, walk.fields - field)
-      message_at = field * walk.cell_count + cell * fields
-      visit(tiles, fields, field * walk.tile_steps.field + block_at, message_at)
+  walk.with_tiles(tiles => {
+    for patch in 0..walk.patch_count() {
+      start = walk.patch_start(patch)
+      for field in 0..walk.fields by group_size {
+        fields = min(group_size, walk.fields - field)
+        message_at = field * walk.cell_count + start.message * fields
+        visit(tiles, fields, field * walk.tile_steps.field + start.block, message_at)
+      }
     }
   })
 }

@@ -104,6 +104,10 @@ pub spec fn Offset.along(self, axis: Axis) -> Int {
   if axis == 0 { @x } else if axis == 1 { @y } else { @z }
 }
 
+pub spec fn Offset.plus(self, other: Offset) -> Offset {
+  Offset { x: @x + other.x, y: @y + other.y, z: @z + other.z }
+}
+
 pub spec fn Offset.times(self, steps: [Int; 3]) -> Int {
   @x * steps[0] + @y * steps[1] + @z * steps[2]
 }

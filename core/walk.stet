@@ -8,11 +8,15 @@
 // the list short, a large region is covered in the same way by equal patches, and one list serves
 // them all.
 
-part proofs/walk
+part proofs/walk, proofs/tiles
 
 import ./layout { max_values }
 import ./orientation { Axis }
-import ./pairing { Offset, Pairing, Value, cell_is_in_lists, some_axis_is_fastest, steps_are_small }
+import ./pairing {
+  Offset, Pairing, Value, cell_is_in_lists, move_is_small, piece_starts_in_message,
+  value_is_in_lists, some_axis_is_fastest, steps_are_small,
+}
+import ./proofs/cover { Cover, Cuts }
 
 // How many cells are in a vector. Four F64s fill one of AVX2's.
 pub const lanes = 4
@@ -64,7 +68,7 @@ pub type Walk {
   pub readonly pairing: ProofOnly<Pairing>,
   tile: ProofOnly<Tile>,
 }
-  claim @is_sound()
+  claim @patch_tiles <= max_patch_tiles and @is_sound()
 
 // Whether the walk's tiles and patches cover its pairing, and start in the right places.
 spec fn Walk.is_sound(self) -> Bool {
@@ -79,7 +83,6 @@ spec fn Walk.is_sound(self) -> Bool {
     and @tile_steps.row == @tile.row_step(@pairing)
     and (every axis in 0..3 { @spans[axis].covers(@pairing, axis, @tile.size()[axis]) })
     and @patch_tiles == @spans[0].patch_tiles * @spans[1].patch_tiles * @spans[2].patch_tiles
-    and @patch_tiles <= max_patch_tiles
     and is_first_patch(@first_patch, @pairing, @spans)
     and is_first_tile(@first_tile, @pairing, @tile, @spans)
 }
@@ -272,64 +275,123 @@ fn Span.last_tile(self) -> Int { Int(@patch_cells) - Int(@tile_cells) }
 // How far the message runs backward over this many cells.
 fn Span.behind(self, cells: Int) -> Int { cells * max(-@message_step, 0) }
 
-// Visits each patch, with its tiles and where it starts in the block and in the message's cells.
-pub inline fn Walk.each_patch(self, visit: fn([Position], Int, Int)) {
-  // An array is cleared where it's declared, so edges and corners get a small one.
-  if @patch_tiles <= few_tiles {
-    @each_patch_within<few_tiles>(visit)
-  } else {
-    @each_patch_within<max_patch_tiles>(visit)
+pub inline fn Walk.patch_count(self) -> Size {
+  claim result == @patches().count()
+  claim never panics
+
+  proof covers_are_valid(self)
+
+  // Dividing would be much of a small region's time.
+  if @spans.all(span => span.last_patch == 0) { return 1 }
+  @spans[0].patch_count() * @spans[1].patch_count() * @spans[2].patch_count()
+}
+
+fn Span.patch_count(self) -> Int {
+  proved require @patch_cells >= 1
+  claim result == @patches().count
+  claim never panics
+
+  @last_patch.ceil_div(Int(@patch_cells)) + 1
+}
+
+// Returns where a patch starts. They're numbered in the order that the block is stored.
+pub inline fn Walk.patch_start(self, number: Int) -> Position {
+  proved require 0 <= number < @patches().count()
+  claim @is_patch(number, result)
+  claim never panics
+
+  proof patch_is_in_lists(self, number)
+  if number == 0 { return @first_patch }
+
+  [x, y, z] = @patch_corner(number)
+  [along, down, up] = @spans
+  Position {
+    block: @first_patch.block + x * along.block_step + y * down.block_step + z * up.block_step,
+    message: @first_patch.message
+      + x * along.message_step
+      + y * down.message_step
+      + z * up.message_step,
   }
 }
 
-inline fn Walk.each_patch_within<capacity>(self, visit: fn([Position], Int, Int)) {
+fn Walk.patch_corner(self, number: Int) -> [Int; 3] {
+  proved require 0 <= number < @patches().count()
+  claim every axis in 0..3 { result[axis] == @patches().corner(number).along(axis) }
+  claim never panics
+
+  proof covers_are_valid(self)
+  [x, y, z] = @spans
+  line = x.patch_count()
+  plane = line * y.patch_count()
+  [
+    x.patch_cell(number % plane % line),
+    y.patch_cell(number % plane / line),
+    z.patch_cell(number / plane),
+  ]
+}
+
+fn Span.patch_cell(self, number: Int) -> Int {
+  proved require @patches().is_valid(), 0 <= number < @patches().count
+  claim result == @patches().start(number)
+  claim never panics
+
+  min(number * Int(@patch_cells), @last_patch)
+}
+
+// Lends the list of tiles that every patch has.
+pub inline fn Walk.with_tiles(self, visit: fn([Position])) {
+  // An array is cleared where it's declared, so edges and corners get a small one.
+  if @patch_tiles <= few_tiles {
+    @with_tiles_within<few_tiles>(visit)
+  } else {
+    @with_tiles_within<max_patch_tiles>(visit)
+  }
+}
+
+inline fn Walk.with_tiles_within<capacity>(self, visit: fn([Position])) {
   var room = [Position { block: 0, message: 0 }; capacity]
   edit tiles = room[..@patch_tiles]
   @list_tiles(edit tiles)
-
-  // Setting the loops up would be much of a small region's time.
-  if @spans.all(span => span.last_patch == 0) {
-    return visit(tiles, @first_patch.block, @first_patch.message)
-  }
-
-  @spans[2].each_patch(@first_patch.block, @first_patch.message, (block_plane, message_plane) => {
-    @spans[1].each_patch(block_plane, message_plane, (block_line, message_line) => {
-      @spans[0].each_patch(
-        block_line,
-        message_line,
-        (block, message) => visit(tiles, block, message),
-      )
-    })
-  })
-}
-
-inline fn Span.each_patch(self, block_start: Int, message_start: Int, visit: fn(Int, Int)) {
-  cells = Int(@patch_cells)
-  for unmoved in 0..@last_patch + cells by cells {
-    cell = min(unmoved, @last_patch)
-    visit(block_start + cell * @block_step, message_start + cell * @message_step)
-  }
+  visit(tiles)
 }
 
 // Lists a patch's tiles in the order that the block is stored. One tile is repeated to make a line,
 // the line to make a plane, and the plane to make the patch.
 inline fn Walk.list_tiles(self, edit tiles: [Position]) {
+  proved require tiles.size == @patch_tiles
+  claim @has_tiles(tiles)
+  claim never panics
+
+  proof covers_are_valid(self)
+  proof tile_is_in_lists(self, 0)
   tiles[0] = @first_tile
   var listed: Size = 1
-  for span in @spans {
+  for axis, span in @spans {
+    invariant listed == @tiles().count_over(axis)
+      and listed <= tiles.size
+      and @starts_with(tiles, listed)
+
+    proof tiles_repeat(self, axis)
     if span.patch_tiles == 1 { continue }
     last: Size = listed * (Int(span.patch_tiles) - 1)
-    span.shift(Int(span.tile_cells), listed, edit tiles[..last])
-    span.shift(Int(span.patch_cells) - Int(span.tile_cells), last, edit tiles[..last + listed])
+    @shift(span, Int(span.tile_cells), listed, edit tiles[..last])
+    @shift(span, span.last_tile(), last, edit tiles[..last + listed])
     listed += last
   }
 }
 
 // Puts each tile this many cells past the one that's `distance` before it in the list.
-fn Span.shift(self, cells: Int, distance: Size, edit tiles: [Position]) {
-  block_move: Size = cells * @block_step
-  message_move: Step = cells * @message_step
+fn Walk.shift(self, span: Span, cells: Int, distance: Size, edit tiles: [Position]) {
+  proved require 1 <= distance <= tiles.size, @starts_with(tiles, distance)
+  proved require @repeats(span, cells, distance, tiles.size)
+  claim @starts_with(tiles, tiles.size)
+  claim never panics
+
+  block_move: Size = cells * span.block_step
+  message_move: Step = cells * span.message_step
   for at in distance..tiles.size {
+    invariant @starts_with(tiles, at)
+
     Position { block, message } = tiles[at - distance]
     tiles[at] = Position { block: block + block_move, message: message + message_move }
   }

@@ -183,3 +183,43 @@ proof fn axis_is_in_lists(pairing: Pairing, cell: Offset, axis: Axis) {
 
   mul_monotonic(at, last, max(step, -step))
 }
+
+pub proof fn move_is_small(pairing: Pairing, axis: Axis, cells: Int) {
+  require 0 <= cells < pairing.size[axis]
+  claim 0 <= cells * pairing.block_steps[axis] <= max_values
+  claim -max_values <= cells * pairing.message_steps[axis] <= max_values
+
+  cell_is_in_lists(pairing, Offset { x: 0, y: 0, z: 0 })
+  if axis == 0 { cell_is_in_lists(pairing, Offset { x: cells, y: 0, z: 0 }) }
+  if axis == 1 { cell_is_in_lists(pairing, Offset { x: 0, y: cells, z: 0 }) }
+  if axis == 2 { cell_is_in_lists(pairing, Offset { x: 0, y: 0, z: cells }) }
+}
+
+// A patch or a tile starts at a corner, and the last of them starts at `last`.
+pub proof fn piece_starts_in_message(pairing: Pairing, corner: Offset, last: Offset) {
+  require pairing.has_cell(last), every axis in 0..3 { 0 <= corner.along(axis) <= last.along(axis) }
+  claim 0 <= pairing.reversed_reach(last) + corner.times(pairing.message_steps) < pairing.cells()
+
+  // That's the number of a cell, which is further along each reversed axis.
+  (steps, end) = (pairing.message_steps, pairing.last_cell())
+  further = Offset {
+    x: if steps[0] < 0 { end.x - last.x } else { 0 },
+    y: if steps[1] < 0 { end.y - last.y } else { 0 },
+    z: if steps[2] < 0 { end.z - last.z } else { 0 },
+  }
+
+  cell_is_in_lists(pairing, corner.plus(further))
+}
+
+pub proof fn value_is_in_lists(pairing: Pairing, value: Value) {
+  require pairing.has(value)
+  claim 0 <= pairing.in_block(value) < pairing.block_end() <= max_values
+  claim 0 <= pairing.in_message(value) < pairing.message_size()
+
+  first = value.field - value.field % group_size
+  group = min(group_size, pairing.fields - first)
+  cell_is_in_lists(pairing, value.cell)
+  mul_monotonic(value.field, pairing.fields - 1, pairing.field_step)
+  mul_monotonic(pairing.cell_number(value.cell) + 1, pairing.cells(), group)
+  mul_monotonic(first + group, pairing.fields, pairing.cells())
+}
