@@ -4,6 +4,7 @@ part proofs/pairing
 
 import ./layout { Layout, counts_fit, max_values, position_is_in_list }
 import ./orientation { Axis, Direction, Orientation }
+import ./proofs/copying { Source }
 import ./region { Cell, Placement, Region }
 
 // Pairs each cell of a region with its position in a message. It's all in the block's own axes, so
@@ -108,6 +109,10 @@ pub spec fn Offset.plus(self, other: Offset) -> Offset {
   Offset { x: @x + other.x, y: @y + other.y, z: @z + other.z }
 }
 
+pub spec fn Offset.minus(self, other: Offset) -> Offset {
+  Offset { x: @x - other.x, y: @y - other.y, z: @z - other.z }
+}
+
 pub spec fn Offset.times(self, steps: [Int; 3]) -> Int {
   @x * steps[0] + @y * steps[1] + @z * steps[2]
 }
@@ -144,6 +149,19 @@ pub spec fn Pairing.in_message(self, value: Value) -> Int {
   first * @cells()
     + @cell_number(value.cell) * min(group_size, @fields - first)
     + value.field % group_size
+}
+
+// Whether `to` has all that the plain copy would put in it.
+pub spec fn Pairing.agrees<T: Exact>(self, source: Source<T>, to: [T]) -> Bool {
+  opaque
+  every value: Value {
+    if @has(value) { @agrees_at(value, source, to) }
+  }
+}
+
+pub spec fn Pairing.agrees_at<T: Exact>(self, value: Value, source: Source<T>, to: [T]) -> Bool {
+  opaque
+  source.agrees(to, @in_block(value), @in_message(value))
 }
 
 // How many cells come before this one in the message.

@@ -8,15 +8,17 @@
 // the list short, a large region is covered in the same way by equal patches, and one list serves
 // them all.
 
-part proofs/walk, proofs/tiles
+part proofs/walk, proofs/tiles, proofs/coverage
 
 import ./layout { max_values }
 import ./orientation { Axis }
 import ./pairing {
-  Offset, Pairing, Value, cell_is_in_lists, move_is_small, piece_starts_in_message,
+  Offset, Pairing, Value, cell_is_in_lists, group_size, move_is_small, piece_starts_in_message,
   value_is_in_lists, some_axis_is_fastest, steps_are_small,
 }
+import ./proofs/copying { Source, nears }
 import ./proofs/cover { Cover, Cuts }
+import ./proofs/tile_map { Spot, TileMap }
 
 // How many cells are in a vector. Four F64s fill one of AVX2's.
 pub const lanes = 4
