@@ -1,10 +1,10 @@
 // The order of the values in a message.
 
-part proofs/pairing
+part proofs/pairing, proofs/goals
 
 import ./layout { Layout, counts_fit, max_values, position_is_in_list }
 import ./orientation { Axis, Direction, Orientation }
-import ./proofs/copying { Source }
+import ./proofs/copying { Source, from_block, from_message }
 import ./region { Cell, Placement, Region }
 
 // Pairs each cell of a region with its position in a message. It's all in the block's own axes, so
@@ -162,6 +162,12 @@ pub spec fn Pairing.agrees<T: Exact>(self, source: Source<T>, to: [T]) -> Bool {
 pub spec fn Pairing.agrees_at<T: Exact>(self, value: Value, source: Source<T>, to: [T]) -> Bool {
   opaque
   source.agrees(to, @in_block(value), @in_message(value))
+}
+
+// Whether this place in the block's list is one of the region's.
+pub spec fn Pairing.owns(self, at: Int) -> Bool {
+  opaque
+  any value: Value { @has(value) and @in_block(value) == at }
 }
 
 // How many cells come before this one in the message.

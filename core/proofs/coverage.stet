@@ -16,6 +16,25 @@ pub spec fn Walk.tile_map(self, fields: Int) -> TileMap {
   }
 }
 
+pub proof fn has_a_kernel(walk: Walk, fields: Int) {
+  spec (width, height, column) = (walk.width, walk.height, walk.spans[0].message_step)
+  claim if 1 <= fields <= walk.fields { -max_values <= column * fields <= max_values }
+  claim if walk.pairing.is_outgoing() { walk.method is :rows | :strips | :cells and column == 1 }
+  claim match walk.method {
+    :cells => 1 <= width <= 3 and height == 1
+    :rows | :reversed_rows => width is 4 | 8 and height == 1
+    :strips => 1 <= width <= 3 and height == lanes
+    :reversed_strips => 2 <= width <= 3 and height == lanes
+    :transposed => min(width, height) >= 2 and max(width, height) == lanes
+  }
+
+  prove walk.tile.suits(walk.pairing) and walk.fields == walk.pairing.fields
+  spans_cover_axes(walk)
+  steps_are_small(walk.pairing)
+  some_axis_is_fastest(walk.pairing)
+  product_grows(fields, max(column, -column), walk.fields, walk.pairing.cells())
+}
+
 // One patch's group of fields, which one call of a kernel copies.
 pub spec data Group { walk: Walk, tiles: List<Position>, patch: Int, start: Position, field: Int }
 

@@ -1,7 +1,9 @@
 // Where each of a tile's values is, in the block and in the message. It's only for proofs.
 
+part tile_copies
+
 import ../walk { Position, TileSteps }
-import ./copying { Source }
+import ./copying { Source, from_block, from_message, nears }
 
 // The last three count the message's cells: to the first cell of the first row, from one column to
 // the next, and from one row to the next.
