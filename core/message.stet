@@ -1,8 +1,11 @@
 // All that one block sends to one neighbor.
 
+part proofs/message
+
 import ./kernels
+import ./layout { Layout, counts_fit, max_values }
 import ./pairing { Pairing }
-import ./region { Region }
+import ./region { Region, volumes_add_up }
 import ./transfer { Transfer }
 import ./walk { Method, Walk }
 
@@ -14,7 +17,23 @@ pub type Message {
   pub readonly parts: List<Part>,
   sender_values: Size,
   receiver_values: Size,
+  internal readonly sender_layout: ProofOnly<Layout>,
+  internal readonly receiver_layout: ProofOnly<Layout>,
 }
+  claim @sender_values == @sender_layout.list_size()
+    and @receiver_values == @receiver_layout.list_size()
+  claim @parts.size > 0 and every part in @parts {
+    part.transfer.sender == @sender
+      and part.transfer.sender_layout == @sender_layout
+      and part.transfer.receiver == @receiver
+      and part.transfer.receiver_layout == @receiver_layout
+  }
+
+  // It has no value to spare: just one for each field of each cell that it fills.
+  claim @size == @parts.sum(part => part.value_count())
+  claim every second in 0..@parts.size {
+    every first in 0..second { @parts[first].target.is_apart_from(@parts[second].target) }
+  }
 
 // One face, edge or corner in a message.
 pub type Part {
@@ -25,6 +44,16 @@ pub type Part {
   pub readonly target: Region,
   packing: Walk,
   unpacking: Walk,
+  internal readonly transfer: ProofOnly<Transfer>,
+}
+  claim @connection == @transfer.connection
+    and @source == @transfer.source
+    and @target == @transfer.target
+  claim are_pairings_of(@transfer, @packing.pairing, @unpacking.pairing)
+
+spec fn Part.value_count(self) -> Int {
+  opaque
+  @transfer.receiver_layout.fields * @target.volume()
 }
 
 pub fn Part.pack_method(self) -> Method { @packing.method }
@@ -52,27 +81,67 @@ pub SizeError is Shown {
 // Joins transfers that all have the same sender and the same receiver.
 internal fn Message.new(transfers: [Transfer]) -> Message {
   require transfers.size > 0
+  proved require are_one_message(transfers)
+  claim result.parts.size == transfers.size
+    and every number, part in result.parts { part.transfer == transfers[number] }
+  claim never panics
 
   parts = transfers.map(transfer => Part(transfer))
   first = transfers[0]
+  prove every number, part in parts { part.transfer == transfers[number] }
+  proof parts_fit_in_block(parts, first.receiver_layout)
   Message {
     sender: first.sender,
     receiver: first.receiver,
-    size: parts.sum(part => Int(part.size())),
+    size: total_size(parts),
     parts,
     sender_values: first.sender_layout.value_count(),
     receiver_values: first.receiver_layout.value_count(),
+    sender_layout: proof_only(first.sender_layout),
+    receiver_layout: proof_only(first.receiver_layout),
   }
 }
 
+fn total_size(parts: [Part]) -> Size {
+  proved require start_of(parts, parts.size) <= max_values
+  claim result == start_of(parts, parts.size)
+  claim never panics
+
+  var total: Size = 0
+  for number, part in parts {
+    invariant total == start_of(parts, number)
+
+    proof part_ends_before(parts, number, parts.size)
+    total += part.size()
+  }
+
+  total
+}
+
 fn Part.new(transfer: Transfer) -> Part {
+  claim result.transfer == transfer
+  claim never panics
+
   Transfer { connection, source, target, placement, .. } = transfer
   sent = Pairing.sending(transfer.sender_layout, source)
   received = Pairing.receiving(transfer.receiver_layout, target, placement.orientation, sent)
-  Part { connection, source, target, packing: Walk(sent), unpacking: Walk(received) }
+  Part {
+    connection,
+    source,
+    target,
+    packing: Walk(sent),
+    unpacking: Walk(received),
+    transfer: proof_only(transfer),
+  }
 }
 
-fn Part.size(self) -> Size { @packing.fields * @packing.cell_count }
+fn Part.size(self) -> Size {
+  claim result == @value_count()
+  claim never panics
+
+  proof part_has_its_size(self)
+  @packing.fields * @packing.cell_count
+}
 
 // Gathers the sender's outer cells into a buffer of exactly `size` values.
 pub fn Message.pack<T: Plain>(self, block: [T], edit buffer: [T]) fails SizeError {

@@ -1,5 +1,7 @@
 // Boxes of cells, and how they look from a neighboring block.
 
+part proofs/region
+
 import ./orientation { Axis, Direction, Orientation }
 
 // A cell's x, y and z. A block's interior starts at [0, 0, 0], so its low borders are negative.
@@ -21,6 +23,15 @@ pub fn Region.has(self, cell: Cell) -> Bool {
 }
 
 pub spec fn Region.length(self, axis: Axis) -> Int { @end[axis] - @start[axis] }
+
+pub spec fn Region.volume(self) -> Int {
+  opaque
+  @length(0) * @length(1) * @length(2)
+}
+
+pub spec fn Region.is_apart_from(self, other: Region) -> Bool {
+  every cell: Cell { not (@has(cell) and other.has(cell)) }
+}
 
 // Whether it has some cells, and all of them are in `outer`.
 pub spec fn Region.is_inside(self, outer: Region) -> Bool {

@@ -46,3 +46,7 @@ proof fn shares_multiply(most: Int, x: Int, y: Int, z: Int) {
 
   mul_monotonic(y * z, most / x, x)
 }
+
+pub proof fn has_its_pairings_size(walk: Walk) {
+  claim walk.fields * walk.cell_count == walk.pairing.message_size()
+}
