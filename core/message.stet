@@ -1,11 +1,13 @@
 // All that one block sends to one neighbor.
 
-part proofs/message
+part proofs/message, proofs/parts
 
 import ./kernels
-import ./layout { Layout, counts_fit, max_values }
-import ./pairing { Pairing }
-import ./region { Region, volumes_add_up }
+import ./layout { Layout, counts_fit, max_values, position_is_in_list, positions_differ }
+import ./meaning { Link }
+import ./pairing { Pairing, Value, value_in }
+import ./proofs/copying { from_block, from_message, same_at }
+import ./region { Cell, Region, volumes_add_up }
 import ./transfer { Transfer }
 import ./walk { Method, Walk }
 
@@ -147,6 +149,8 @@ fn Part.size(self) -> Size {
 pub fn Message.pack<T: Plain>(self, block: [T], edit buffer: [T]) fails SizeError {
   claim fails == (block.size != @sender_values or buffer.size != @size)
   claim if fails { identical(buffer, old buffer) }
+  claim if succeeds { @is_packed(block, buffer) }
+  claim never panics
   claim never allocates
 
   check_block(@sender, @sender_values, block.size)
@@ -158,6 +162,8 @@ pub fn Message.pack<T: Plain>(self, block: [T], edit buffer: [T]) fails SizeErro
 pub fn Message.unpack<T: Plain>(self, buffer: [T], edit block: [T]) fails SizeError {
   claim fails == (block.size != @receiver_values or buffer.size != @size)
   claim if fails { identical(block, old block) }
+  claim if succeeds { @is_unpacked(buffer, old block, block) }
+  claim never panics
   claim never allocates
 
   check_block(@receiver, @receiver_values, block.size)
@@ -165,15 +171,88 @@ pub fn Message.unpack<T: Plain>(self, buffer: [T], edit block: [T]) fails SizeEr
   @unpack_parts(buffer, edit block)
 }
 
+// Whether the buffer has the source of each of the message's links, in every field.
+internal spec fn Message.is_packed<T: Exact>(self, block: [T], buffer: [T]) -> Bool {
+  opaque
+  every link: Link {
+    every field in 0..@receiver_layout.fields {
+      if @carries(link) {
+        same_at(
+          buffer,
+          @slot(field, link.target),
+          block,
+          @sender_layout.position(field, link.source),
+        )
+      }
+    }
+  }
+}
+
+// Whether the cells that the message fills have the buffer's values, and the others are unchanged.
+internal spec fn Message.is_unpacked<T: Exact>(self, buffer: [T], before: [T], after: [T]) -> Bool {
+  opaque
+  every cell: Cell {
+    every field in 0..@receiver_layout.fields {
+      at = @receiver_layout.position(field, cell)
+      if @fills(cell) {
+        same_at(after, at, buffer, @slot(field, cell))
+      } else if @receiver_layout.has(field, cell) {
+        same_at(after, at, before, at)
+      }
+    }
+  }
+}
+
+internal spec fn Message.carries(self, link: Link) -> Bool {
+  opaque
+  any part in @parts { part.transfer.carries(link) }
+}
+
+internal spec fn Message.fills(self, cell: Cell) -> Bool {
+  opaque
+  any part in @parts { part.target.has(cell) }
+}
+
 // These two are for a caller that has already checked the sizes.
 internal fn Message.pack_parts<T: Plain>(self, block: [T], edit buffer: [T]) {
+  proved require block.size == @sender_layout.list_size(), buffer.size == @size
+  claim @is_packed(block, buffer)
+  claim never panics
+
   @prefetch_with_next()
-  @each_part((part, start, end) => kernels.pack(part.packing, block, edit buffer[start..end]))
+  var start: Size = 0
+  for number, part in @parts {
+    invariant start == start_of(@parts, number) and @has_packed(number, block, buffer)
+
+    spec before = buffer
+    proof part_fits_lists(self, number)
+    end: Size = start + part.size()
+    kernels.pack(part.packing, block, edit buffer[start..end])
+    proof one_more_packed(self, number, block, before, buffer)
+    start = end
+  }
 }
 
 internal fn Message.unpack_parts<T: Plain>(self, buffer: [T], edit block: [T]) {
+  proved require block.size == @receiver_layout.list_size(), buffer.size == @size
+  claim @is_unpacked(buffer, old block, block)
+  claim never panics
+
   @prefetch_with_next()
-  @each_part((part, start, end) => kernels.unpack(part.unpacking, buffer[start..end], edit block))
+  proof unpacked_parts_add_up(self, buffer, block, block)
+  var start: Size = 0
+  for number, part in @parts {
+    invariant start == start_of(@parts, number) and @has_unpacked(number, buffer, old block, block)
+
+    spec before = block
+    proof part_fits_lists(self, number)
+    end: Size = start + part.size()
+    kernels.unpack(part.unpacking, buffer[start..end], edit block)
+    proof one_more_unpacked(self, number, buffer, old block, before, block)
+    start = end
+  }
+
+  proof unpacked_parts_add_up(self, buffer, old block, block)
 }
 
 internal fn Message.prefetch(self) { @parts.prefetch(0) }
@@ -182,16 +261,6 @@ internal fn Message.prefetch(self) { @parts.prefetch(0) }
 // just past the end of this list. A prefetch may be out of range, and a wrong guess is harmless.
 fn Message.prefetch_with_next(self) {
   for ahead in 0..3 { @parts.prefetch(ahead) }
-}
-
-// Visits each part, and where its values start and end in the message.
-inline fn Message.each_part(self, visit: fn(Part, Size, Size)) {
-  var start: Size = 0
-  for part in @parts {
-    end: Size = start + part.size()
-    visit(part, start, end)
-    start = end
-  }
 }
 
 internal fn check_block(block: Int, expected: Size, found: Size) fails SizeError {

@@ -4,6 +4,11 @@
 // claims name a goal instead, which is the list as the plain copy would leave it. If every write
 // puts the goal's value in its place, then no write undoes another, and none strays.
 
+// Whether both places are in their lists, and hold the same value.
+pub spec fn same_at<T: Exact>(a: [T], a_at: Int, b: [T], b_at: Int) -> Bool {
+  0 <= a_at < a.size and 0 <= b_at < b.size and identical(a[a_at], b[b_at])
+}
+
 // The list that's read, which is a block when packing and a message when unpacking.
 pub spec data Source<T: Exact> { values: List<T>, is_block: Bool }
 
