@@ -1,11 +1,12 @@
 // Plans a whole grid's messages, and exchanges them between blocks that are all in one process.
 
-import ./border { Border, connect }
+import ./border { connect }
 import ./grid { Grid, PlanError }
 import ./layout { Layout }
-import ./meaning { is_valid }
+import ./meaning { Link, has_link, is_valid }
 import ./message { Message, SizeError, check_block }
-import ./transfer { has_mismatch, lay_out }
+import ./routing { are_among, are_in_order, carry, have_no_second_source, plan_messages }
+import ./transfer { are_layouts_of, has_mismatch, lay_out }
 
 // An exchange of fewer values is over in about the time that it takes to wake other threads.
 const min_values_for_threads = 100_000
@@ -21,11 +22,21 @@ pub type Plan {
   // The numbers of the messages that each block receives.
   incoming: List<List<Int>>,
   is_worth_threads: Bool,
+  grid: ProofOnly<Grid>,
 }
+  // The messages carry every link that a connection makes, and no other.
+  claim every link: Link { carry(@messages, link) == has_link(@grid, link) }
+
+  // A block sends each neighbor one message, and no two messages fill the same cell.
+  claim are_in_order(@messages) and have_no_second_source(@messages)
+  claim are_layouts_of(@grid, @layouts) and are_among(@messages, @layouts)
+  claim @incoming.size == @layouts.size and are_incoming(@incoming, @messages)
 
 // Checks a grid, and plans its messages.
 pub fn Plan.new(grid: Grid) -> Plan fails PlanError {
   claim succeeds == is_valid(grid)
+  claim if succeeds { result.grid == grid }
+  claim never panics
   claim if succeeds {
     every connection in grid.connections {
       not has_mismatch(connection, grid.blocks[connection.block], grid.blocks[connection.neighbor])
@@ -33,27 +44,35 @@ pub fn Plan.new(grid: Grid) -> Plan fails PlanError {
   }
 
   layouts = lay_out(grid)
-  messages = plan_messages(connect(grid, layouts))
-
-  var incoming = List.filled(layouts.size, List<Int>())
-  for number, message in messages { incoming[message.receiver].push(number) }
-
+  messages = plan_messages(connect(grid, layouts), proof_only(layouts))
+  incoming = list_incoming(messages, layouts.size)
   is_worth_threads = messages.sum(message => i128(message.size)) >= min_values_for_threads
-  Plan { layouts, messages, incoming, is_worth_threads }
+  Plan { layouts, messages, incoming, is_worth_threads, grid: proof_only(grid) }
 }
 
-// A block's faces share cache lines, so its messages are packed one after another. They're made in
-// that order too, so that their parts are read in the order that they're stored.
-fn plan_messages(borders: [Border]) -> List<Message> {
-  var outgoing = List.filled(borders.size, List<(Int, Int)>())
-  for receiver, border in borders {
-    for number, transfer in border.transfers { outgoing[transfer.sender].push((receiver, number)) }
+fn list_incoming(messages: [Message], block_count: Size) -> List<List<Int>> {
+  proved require every message in messages { 0 <= message.receiver < block_count }
+  claim result.size == block_count and are_incoming(result, messages)
+
+  var incoming = List.filled(block_count, List<Int>())
+  for number, message in messages {
+    invariant incoming.size == block_count and are_incoming(incoming, messages[..number])
+
+    incoming[message.receiver].push(number)
   }
 
-  outgoing.flat_map(from_one => {
-    transfers = from_one.map(((receiver, number)) => borders[receiver].transfers[number])
-    transfers.chunks_by(transfer => transfer.receiver).map(to_one => Message(to_one))
+  incoming
+}
+
+spec fn are_incoming(incoming: [List<Int>], messages: [Message]) -> Bool {
+  (every receiver, numbers in incoming {
+    every number in numbers {
+      0 <= number < messages.size and messages[number].receiver == receiver
+    }
   })
+    and every number, message in messages {
+      0 <= message.receiver < incoming.size and incoming[message.receiver].has(number)
+    }
 }
 
 // Makes a list of the right size for each block.
