@@ -126,6 +126,13 @@ pub spec fn has_link(grid: Grid, link: Link) -> Bool {
   any number in 0..grid.connections.size { makes_link(grid, number, link) }
 }
 
+// Whether any connection fills this cell of this block.
+pub spec fn is_connected(grid: Grid, block: Int, cell: Cell) -> Bool {
+  any link: Link {
+    has_link(grid, link) and link.receiver == block and link.target == cell
+  }
+}
+
 pub spec fn is_valid(grid: Grid) -> Bool {
   has_valid_blocks(grid) and every number in 0..grid.connections.size { can_add(grid, number) }
 }

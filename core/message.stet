@@ -88,9 +88,16 @@ internal fn Message.new(transfers: [Transfer]) -> Message {
     and every number, part in result.parts { part.transfer == transfers[number] }
   claim never panics
 
-  parts = transfers.map(transfer => Part(transfer))
+  var parts = List<Part>()
+  parts.reserve_exact(transfers.size)
+  for done, transfer in transfers {
+    invariant parts.size == done
+      and every number, part in parts { part.transfer == transfers[number] }
+
+    parts.push(Part(transfer))
+  }
+
   first = transfers[0]
-  prove every number, part in parts { part.transfer == transfers[number] }
   proof parts_fit_in_block(parts, first.receiver_layout)
   Message {
     sender: first.sender,
@@ -152,6 +159,7 @@ pub fn Message.pack<T: Plain>(self, block: [T], edit buffer: [T]) fails SizeErro
   claim if succeeds { @is_packed(block, buffer) }
   claim never panics
   claim never allocates
+  claim terminates
 
   check_block(@sender, @sender_values, block.size)
   @check_buffer(buffer.size)
@@ -165,6 +173,7 @@ pub fn Message.unpack<T: Plain>(self, buffer: [T], edit block: [T]) fails SizeEr
   claim if succeeds { @is_unpacked(buffer, old block, block) }
   claim never panics
   claim never allocates
+  claim terminates
 
   check_block(@receiver, @receiver_values, block.size)
   @check_buffer(buffer.size)
@@ -200,6 +209,29 @@ internal spec fn Message.is_unpacked<T: Exact>(self, buffer: [T], before: [T], a
         same_at(after, at, before, at)
       }
     }
+  }
+}
+
+// A message's links start in its sender's interior.
+internal proof fn link_fills_its_target(message: Message, link: Link) {
+  claim if message.carries(link) {
+    link.sender == message.sender
+      and message.sender_layout.interior().has(link.source)
+      and link.receiver == message.receiver
+      and message.fills(link.target)
+  }
+}
+
+// A message fills only border cells, and each of them from a source.
+internal proof fn filled_cell_has_a_link(message: Message, cell: Cell) {
+  claim if message.fills(cell) {
+    message.receiver_layout.is_border(cell) and any other: Link {
+      message.carries(other) and other.receiver == message.receiver and other.target == cell
+    }
+  }
+
+  if message.parts.first_where(each => each.target.has(cell)) is some(part) {
+    prove message.carries(part.transfer.link_to(cell))
   }
 }
 

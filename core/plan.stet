@@ -1,10 +1,14 @@
 // Plans a whole grid's messages, and exchanges them between blocks that are all in one process.
 
+part proofs/plan
+
 import ./border { connect }
 import ./grid { Grid, PlanError }
-import ./layout { Layout }
-import ./meaning { Link, has_link, is_valid }
-import ./message { Message, SizeError, check_block }
+import ./layout { Layout, position_is_in_list }
+import ./meaning { Link, has_link, is_connected, is_valid }
+import ./message { Message, SizeError, check_block, filled_cell_has_a_link, link_fills_its_target }
+import ./proofs/copying { same_at }
+import ./region { Cell }
 import ./routing { are_among, are_in_order, carry, have_no_second_source, plan_messages }
 import ./transfer { are_layouts_of, has_mismatch, lay_out }
 
@@ -37,6 +41,7 @@ pub fn Plan.new(grid: Grid) -> Plan fails PlanError {
   claim succeeds == is_valid(grid)
   claim if succeeds { result.grid == grid }
   claim never panics
+  claim terminates
   claim if succeeds {
     every connection in grid.connections {
       not has_mismatch(connection, grid.blocks[connection.block], grid.blocks[connection.neighbor])
@@ -77,17 +82,23 @@ spec fn are_incoming(incoming: [List<Int>], messages: [Message]) -> Bool {
 
 // Makes a list of the right size for each block.
 pub fn Plan.new_blocks<T: Plain>(self, fill: T) -> List<List<T>> {
+  claim @fits_blocks(result)
+
   @new_lists(@layouts.map(layout => layout.value_count()), fill)
 }
 
 // Makes a list of the right size for each message. Keep them from one exchange to the next.
 pub fn Plan.new_buffers<T: Plain>(self, fill: T) -> List<List<T>> {
+  claim @fits_buffers(result)
+
   @new_lists(@messages.map(message => message.size), fill)
 }
 
 // Writes every value, even a zero, so that the cores share the cost of first touching the memory.
 // This thread allocates it, since other threads would hold on to some after the lists were freed.
 fn Plan.new_lists<T: Plain>(self, sizes: [Size], fill: T) -> List<List<T>> {
+  claim result.size == sizes.size and every number, list in result { list.size == sizes[number] }
+
   var lists = List.filled(sizes.size, List<T>())
   for number, edit list in lists { list.reserve_exact(sizes[number]) }
   @each_list(edit lists, (number, edit list) => list.grow_by(sizes[number], fill))
@@ -102,6 +113,15 @@ pub fn Plan.exchange<T: Plain>(self, edit blocks: [List<T>], edit buffers: [List
     identical(blocks, old blocks) and identical(buffers, old buffers)
   }
 
+  claim if succeeds { @are_borders_fresh(old blocks, blocks) }
+  claim if succeeds {
+    @is_the_rest_kept(old blocks, blocks) and @are_interiors_kept(old blocks, blocks)
+  }
+
+  claim if succeeds { @fits(blocks, buffers) }
+  claim never panics
+  claim terminates
+
   if blocks.size != @layouts.size { fail :block_count(@layouts.size, blocks.size) }
   if buffers.size != @messages.size { fail :buffer_count(@messages.size, buffers.size) }
   for number, layout in @layouts {
@@ -110,22 +130,109 @@ pub fn Plan.exchange<T: Plain>(self, edit blocks: [List<T>], edit buffers: [List
 
   for number, message in @messages { message.check_buffer(buffers[number].size) }
 
+  @pack_all(blocks, edit buffers)
+  @unpack_all(buffers, edit blocks)
+  proof messages_make_an_exchange(self, buffers, old blocks, blocks)
+}
+
+// Every connected border cell has what the interior cell that it mirrors had, in every field.
+spec fn Plan.are_borders_fresh<T: Exact>(self, before: [List<T>], after: [List<T>]) -> Bool {
+  opaque
+  every link: Link {
+    if has_link(@grid, link) {
+      @same_cell(after, link.receiver, link.target, before, link.sender, link.source)
+    }
+  }
+}
+
+// No other cell has changed.
+spec fn Plan.is_the_rest_kept<T: Exact>(self, before: [List<T>], after: [List<T>]) -> Bool {
+  opaque
+  every block, layout in @layouts {
+    every cell: Cell {
+      if layout.bounds().has(cell) and not is_connected(@grid, block, cell) {
+        @same_cell(after, block, cell, before, block, cell)
+      }
+    }
+  }
+}
+
+// Whatever the connections are taken to mean, no interior cell has changed.
+spec fn Plan.are_interiors_kept<T: Exact>(self, before: [List<T>], after: [List<T>]) -> Bool {
+  opaque
+  every block, layout in @layouts {
+    every cell: Cell {
+      if layout.interior().has(cell) { @same_cell(after, block, cell, before, block, cell) }
+    }
+  }
+}
+
+// Whether a cell of one block in `a` has the same fields as a cell of one in `b`.
+spec fn Plan.same_cell<T: Exact>(
+  self,
+  a: [List<T>],
+  a_block: Int,
+  a_cell: Cell,
+  b: [List<T>],
+  b_block: Int,
+  b_cell: Cell,
+) -> Bool {
+  opaque
+  0 <= a_block < min(a.size, @layouts.size)
+    and 0 <= b_block < min(b.size, @layouts.size)
+    and every field in 0..@grid.fields {
+      (a_at, b_at) =
+        (@layouts[a_block].position(field, a_cell), @layouts[b_block].position(field, b_cell))
+      same_at(a[a_block], a_at, b[b_block], b_at)
+    }
+}
+
+fn Plan.pack_all<T: Plain>(self, blocks: [List<T>], edit buffers: [List<T>]) {
+  proved require @fits(blocks, buffers)
+  claim @fits(blocks, buffers) and @are_packed(@messages.size, blocks, buffers)
+  claim never panics
+
   @each_list(edit buffers, (number, edit buffer) => {
+    invariant @fits(blocks, buffers) and @are_packed(number, blocks, buffers)
+
     message = @messages[number]
     message.pack_parts(blocks[message.sender], edit buffer)
   })
+}
+
+fn Plan.unpack_all<T: Plain>(self, buffers: [List<T>], edit blocks: [List<T>]) {
+  proved require @fits(blocks, buffers)
+  claim @fits(blocks, buffers) and @have_received(blocks.size, buffers, old blocks, blocks)
+  claim never panics
 
   @each_list(edit blocks, (receiver, edit block) => {
-    // A receiver's messages are far apart in these lists.
-    for number in @incoming[receiver] {
-      @messages[number].prefetch()
-      buffers.prefetch(number)
-    }
+    invariant @fits(blocks, buffers) and @have_received(receiver, buffers, old blocks, blocks)
 
-    for number in @incoming[receiver] {
-      @messages[number].unpack_parts(buffers[number], edit block)
-    }
+    @receive(receiver, buffers, edit block)
   })
+}
+
+inline fn Plan.receive<T: Plain>(self, receiver: Int, buffers: [List<T>], edit block: [T]) {
+  proved require @layouts.get(receiver) is some(layout) and block.size == layout.list_size(),
+    @fits_buffers(buffers)
+  claim @has_received(receiver, @incoming[receiver], buffers, old block, block)
+  claim never panics
+
+  // A receiver's messages are far apart in these lists.
+  numbers = @incoming[receiver]
+  for number in numbers {
+    @messages[number].prefetch()
+    buffers.prefetch(number)
+  }
+
+  proof nothing_is_received(self, receiver, buffers, block)
+  for done, number in numbers {
+    invariant @has_received(receiver, numbers[..done], buffers, old block, block)
+
+    spec before = block
+    @messages[number].unpack_parts(buffers[number], edit block)
+    proof one_more_received(self, receiver, done, buffers, old block, before, block)
+  }
 }
 
 inline fn Plan.each_list<T: Plain>(self, edit lists: [List<T>], visit: pure fn(Int, edit List<T>)) {
@@ -137,8 +244,15 @@ inline fn Plan.each_list<T: Plain>(self, edit lists: [List<T>], visit: pure fn(I
 }
 
 spec fn Plan.fits<T: Exact>(self, blocks: [List<T>], buffers: [List<T>]) -> Bool {
+  @fits_blocks(blocks) and @fits_buffers(buffers)
+}
+
+spec fn Plan.fits_blocks<T: Exact>(self, blocks: [List<T>]) -> Bool {
   blocks.size == @layouts.size
-    and buffers.size == @messages.size
-    and every number, layout in @layouts { blocks[number].size == layout.value_count() }
+    and every number, layout in @layouts { blocks[number].size == layout.list_size() }
+}
+
+spec fn Plan.fits_buffers<T: Exact>(self, buffers: [List<T>]) -> Bool {
+  buffers.size == @messages.size
     and every number, message in @messages { buffers[number].size == message.size }
 }
