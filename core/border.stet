@@ -42,7 +42,7 @@ fn Border.add(edit self, transfer: Transfer) fails PlanError {
 }
 
 // Returns each block's border.
-pub fn connect(grid: Grid, layouts: [Layout]) -> List<Border> {
+internal fn connect(grid: Grid, layouts: [Layout]) -> List<Border> {
   proved require are_layouts_of(grid, layouts)
   claim succeeds == every number in 0..grid.connections.size { can_add(grid, number) }
   claim if succeeds {

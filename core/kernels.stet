@@ -30,7 +30,7 @@ const line_values = 8
 // The list that's being written, as the plain copy would leave it. See proofs/copying.stet.
 type Goal<T> = ProofOnly<List<T>>
 
-pub fn pack<T: Plain>(walk: Walk, block: [T], edit message: [T]) {
+internal fn pack<T: Plain>(walk: Walk, block: [T], edit message: [T]) {
   spec pairing = walk.pairing
   proved require pairing.is_outgoing(), 0 < pairing.block_end() < block.size
   proved require message.size == pairing.message_size()
@@ -40,7 +40,7 @@ pub fn pack<T: Plain>(walk: Walk, block: [T], edit message: [T]) {
   copy_region<T, packing>(walk, block, edit message, proof_only(pairing.packed(block)))
 }
 
-pub fn unpack<T: Plain>(walk: Walk, message: [T], edit block: [T]) {
+internal fn unpack<T: Plain>(walk: Walk, message: [T], edit block: [T]) {
   spec pairing = walk.pairing
   proved require pairing.block_end() <= block.size, message.size == pairing.message_size()
   claim pairing.agrees(from_message(message), block)

@@ -104,15 +104,15 @@ pub fn Layout.index(self, field: Int, cell: Cell) -> Size {
   row * widths[0] + (cell[0] + @depth)
 }
 
-pub spec fn Layout.width(self, axis: Axis) -> Int { @size[axis] + 2 * @depth }
-pub spec fn Layout.list_size(self) -> Int { values_in(@size, @depth, @fields) }
+internal spec fn Layout.width(self, axis: Axis) -> Int { @size[axis] + 2 * @depth }
+internal spec fn Layout.list_size(self) -> Int { values_in(@size, @depth, @fields) }
 
-pub spec fn Layout.has(self, field: Int, cell: Cell) -> Bool {
+internal spec fn Layout.has(self, field: Int, cell: Cell) -> Bool {
   0 <= field < @fields and @bounds().has(cell)
 }
 
 // What `index` returns.
-pub spec fn Layout.position(self, field: Int, cell: Cell) -> Int {
+internal spec fn Layout.position(self, field: Int, cell: Cell) -> Int {
   opaque
   plane = field * @width(2) + cell[2] + @depth
   row = plane * @width(1) + cell[1] + @depth

@@ -25,7 +25,7 @@ pub type Pairing {
 
 // Pairs the sender's cells. A message has them along the sender's own axes, with x changing
 // fastest.
-pub fn Pairing.sending(layout: Layout, source: Region) -> Pairing {
+internal fn Pairing.sending(layout: Layout, source: Region) -> Pairing {
   proved require source.is_inside(layout.bounds())
   claim result.covers(layout, source) and result.is_outgoing()
   claim never panics
@@ -45,7 +45,7 @@ pub fn Pairing.sending(layout: Layout, source: Region) -> Pairing {
 }
 
 // Pairs the receiver's cells with the message of a sender that's turned in this way.
-pub fn Pairing.receiving(
+internal fn Pairing.receiving(
   layout: Layout,
   target: Region,
   orientation: Orientation,

@@ -22,19 +22,19 @@ pub fn Region.has(self, cell: Cell) -> Bool {
     and @start[2] <= cell[2] < @end[2]
 }
 
-pub spec fn Region.length(self, axis: Axis) -> Int { @end[axis] - @start[axis] }
+internal spec fn Region.length(self, axis: Axis) -> Int { @end[axis] - @start[axis] }
 
-pub spec fn Region.volume(self) -> Int {
+internal spec fn Region.volume(self) -> Int {
   opaque
   @length(0) * @length(1) * @length(2)
 }
 
-pub spec fn Region.is_apart_from(self, other: Region) -> Bool {
+internal spec fn Region.is_apart_from(self, other: Region) -> Bool {
   every cell: Cell { not (@has(cell) and other.has(cell)) }
 }
 
 // Whether it has some cells, and all of them are in `outer`.
-pub spec fn Region.is_inside(self, outer: Region) -> Bool {
+internal spec fn Region.is_inside(self, outer: Region) -> Bool {
   every axis in 0..3 {
     outer.start[axis] <= @start[axis] < @end[axis] <= outer.end[axis]
   }

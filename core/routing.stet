@@ -11,7 +11,7 @@ import ./transfer { Transfer }
 
 // A block's faces share cache lines, so its messages are packed one after another. They're made in
 // that order too, so that their parts are read in the order that they're stored.
-pub fn plan_messages(borders: [Border], layouts: ProofOnly<List<Layout>>) -> List<Message> {
+internal fn plan_messages(borders: [Border], layouts: ProofOnly<List<Layout>>) -> List<Message> {
   proved require are_borders_of(layouts, borders)
   claim are_among(result, layouts), are_in_order(result), have_no_second_source(result)
   claim every link: Link { carry(result, link) == is_carried(borders, link) }

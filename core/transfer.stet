@@ -103,7 +103,7 @@ pub fn lay_out(grid: Grid) -> List<Layout> {
 }
 
 // Returns the two directions of the connection that has this number.
-pub fn resolve(number: Int, connection: Connection, layouts: [Layout]) -> List<Transfer> {
+internal fn resolve(number: Int, connection: Connection, layouts: [Layout]) -> List<Transfer> {
   proved require are_alike(layouts)
   claim succeeds
     == (layouts.get(connection.block) is some(ours)

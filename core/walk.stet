@@ -297,7 +297,7 @@ fn Span.patch_count(self) -> Int {
 }
 
 // Returns where a patch starts. They're numbered in the order that the block is stored.
-pub inline fn Walk.patch_start(self, number: Int) -> Position {
+internal inline fn Walk.patch_start(self, number: Int) -> Position {
   proved require 0 <= number < @patches().count()
   claim @is_patch(number, result)
   claim never panics
