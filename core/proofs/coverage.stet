@@ -283,6 +283,33 @@ proof fn spot_is_in_block(group: Group, number: Int, spot: Spot) {
   prove group.tiles[number].block == walk.tile_in_block(number)
   prove walk.first_tile.block + spot.y * walk.tile_steps.row
     == walk.own_row(spot.y) * pairing.block_steps[walk.tile.across]
+
+  (patch, tile) = (walk.patches().corner(group.patch), walk.tiles().corner(number))
+  in_tile = walk.tile.offset(walk.own_row(spot.y), spot.x)
+  prove group.start.block == pairing.block_start + patch.times(pairing.block_steps)
+  prove walk.tile_in_block(number) == walk.first_tile.block + tile.times(pairing.block_steps)
+  prove in_tile.times(pairing.block_steps)
+    == walk.own_row(spot.y) * pairing.block_steps[walk.tile.across] + spot.x
+  prove group.map().steps == walk.tile_steps
+  offsets_add_in_block(pairing, group.field, spot.field, patch, tile, in_tile)
+}
+
+proof fn offsets_add_in_block(
+  pairing: Pairing,
+  first: Int,
+  field: Int,
+  a: Offset,
+  b: Offset,
+  c: Offset,
+) {
+  spec steps = pairing.block_steps
+  claim pairing.in_block(Value { field: first + field, cell: a.plus(b).plus(c) })
+    == pairing.block_start
+      + first * pairing.field_step
+      + field * pairing.field_step
+      + a.times(steps)
+      + b.times(steps)
+      + c.times(steps)
 }
 
 proof fn spot_is_in_message(group: Group, number: Int, spot: Spot) {
