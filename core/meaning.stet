@@ -162,3 +162,88 @@ pub spec fn fill_same_cell(grid: Grid, first: Int, second: Int) -> Bool {
     }
   }
 }
+
+pub spec fn has_two_sources(grid: Grid) -> Bool {
+  opaque
+  any one: Link {
+    any other: Link {
+      has_link(grid, one) and has_link(grid, other) and one.fills_same_cell(other) and one != other
+    }
+  }
+}
+
+// The exception for folds doesn't let a cell have two different sources.
+pub proof fn valid_grids_have_one_source(grid: Grid) {
+  claim not (is_valid(grid) and has_two_sources(grid))
+
+  prove every number in 0..grid.connections.size {
+    every one: Link {
+      every other: Link {
+        if can_add(grid, number)
+            and makes_link(grid, number, one)
+            and makes_link(grid, number, other)
+            and one.fills_same_cell(other) {
+          one == other
+        }
+      }
+    }
+  } by {
+    if joint_in(grid, number) is some(joint) { joints_have_one_source(joint, one, other) }
+  }
+}
+
+proof fn joints_have_one_source(joint: Joint, one: Link, other: Link) {
+  require joint.is_fold() or not joint.overlaps_itself()
+  require joint.links(one), joint.links(other), one.fills_same_cell(other)
+  claim one == other
+
+  prove (joint.links_inward(one) and joint.links_inward(other))
+    or (joint.links_outward(one) and joint.links_outward(other))
+}
+
+// A connection without an offset leaves no cell of its side stale, and fills no other side.
+pub proof fn whole_sides_are_filled(joint: Joint, cell: Cell) {
+  require joint.fits(), joint.connection.offset is none, is_border(cell, joint.near, joint.depth)
+  require joint.near.all(cells => cells >= 1)
+
+  spec is_on_side = every axis in 0..3 {
+    joint.connection.side[axis] == side_of(cell[axis], joint.near[axis])
+  }
+
+  claim is_on_side == any link: Link { joint.links_inward(link) and link.target == cell }
+
+  if is_on_side {
+    Connection { block, neighbor, .. } = joint.connection
+    source: Cell = [joint.far_name(cell, 0), joint.far_name(cell, 1), joint.far_name(cell, 2)]
+    prove joint.links_inward(Link { receiver: block, target: cell, sender: neighbor, source })
+  }
+}
+
+// No connection is accepted and then ignored, however far its offset moves the neighbor.
+pub proof fn every_joint_links_something(joint: Joint) {
+  require joint.fits(),
+    joint.depth >= 1,
+    every axis in 0..3 { min(joint.near[axis], joint.far[axis]) >= 1 }
+  claim any link: Link { joint.links_inward(link) }
+
+  Connection { block, neighbor, .. } = joint.connection
+  low = -joint.depth
+  cell: Cell = [
+    max(joint.far_start(0), low),
+    max(joint.far_start(1), low),
+    max(joint.far_start(2), low),
+  ]
+  source: Cell = [joint.far_name(cell, 0), joint.far_name(cell, 1), joint.far_name(cell, 2)]
+  prove joint.links_inward(Link { receiver: block, target: cell, sender: neighbor, source })
+}
+
+spec fn side_of(at: Int, cells: Int) -> Int {
+  if at < 0 { -1 } else if at < cells { 0 } else { 1 }
+}
+
+// Where one of the block's cells is along one of the neighbor's axes.
+spec fn Joint.far_name(self, cell: Cell, own_axis: Axis) -> Int {
+  direction = @connection.orientation.direction(own_axis)
+  distance = cell[direction.axis] - @far_start(direction.axis)
+  if direction.is_backward { @far[own_axis] - 1 - distance } else { distance }
+}

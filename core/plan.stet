@@ -5,7 +5,9 @@ part proofs/plan
 import ./border { connect }
 import ./grid { Grid, PlanError }
 import ./layout { Layout, position_is_in_list }
-import ./meaning { Link, has_link, is_connected, is_valid }
+import ./meaning {
+  Link, has_link, has_two_sources, is_connected, is_valid, valid_grids_have_one_source,
+}
 import ./message { Message, SizeError, check_block, filled_cell_has_a_link, link_fills_its_target }
 import ./proofs/copying { same_at }
 import ./region { Cell }
@@ -39,7 +41,7 @@ pub type Plan {
 // Checks a grid, and plans its messages.
 pub fn Plan.new(grid: Grid) -> Plan fails PlanError {
   claim succeeds == is_valid(grid)
-  claim if succeeds { result.grid == grid }
+  claim if succeeds { result.grid == grid and not has_two_sources(grid) }
   claim never panics
   claim terminates
   claim if succeeds {
@@ -48,6 +50,7 @@ pub fn Plan.new(grid: Grid) -> Plan fails PlanError {
     }
   }
 
+  proof valid_grids_have_one_source(grid)
   layouts = lay_out(grid)
   messages = plan_messages(connect(grid, layouts), proof_only(layouts))
   incoming = list_incoming(messages, layouts.size)
