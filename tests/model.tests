@@ -1,5 +1,5 @@
 // A slow model of an exchange, which copies each cell straight from block to block. It mustn't call
-// the package's code, apart from the comparison at the end of this file.
+// the package's code, apart from the comparisons at the end of this file.
 
 import halo { Connection, Direction, Grid, Orientation, Plan }
 
@@ -109,4 +109,27 @@ pub fn expect_exchange_matches(grid: Grid) {
   expect blocks == expected
   expect plan.messages.map(message => ((message.sender, message.receiver), Int(message.size)))
     == sizes.map((pair, size) => (pair, size)).sorted()
+  expect_parts_match(grid, plan)
+}
+
+// Expects each part to name the cells that it carries, and the connection that it's from.
+fn expect_parts_match(grid: Grid, plan: Plan) {
+  var filled = Set<(Int, Int, [Int; 3])>(), sent = Set<(Int, Int, [Int; 3])>()
+  for message in plan.messages {
+    for part in message.parts {
+      filled.extend(part.target.cells().map(cell => (part.connection, message.receiver, cell)))
+      sent.extend(part.source.cells().map(cell => (part.connection, message.sender, cell)))
+    }
+  }
+
+  var expected_filled = Set<(Int, Int, [Int; 3])>(), expected_sent = Set<(Int, Int, [Int; 3])>()
+  for number, connection in grid.connections {
+    for link in links(grid, connection) {
+      expected_filled.add((number, link.to_block, link.to_cell))
+      expected_sent.add((number, link.from_block, link.from_cell))
+    }
+  }
+
+  expect filled == expected_filled
+  expect sent == expected_sent
 }

@@ -63,7 +63,34 @@ fn check_f64(case: Case) {
   check(case, bits => F64.from_bits(bits), value => value.bits())
 }
 
+// Eight runs use one plan at once, each on its own blocks. Half of them carry the messages.
+fn check_shared_plan() {
+  lattice = Lattice { widths: [[24, 21], [23, 24], [24, 22]], wraps: [true; 3] }
+  plan = Plan(lattice.turned_grid(2, 3, turn_of))
+  var runs = List.filled(8, plan.new_blocks(u64(0))), next = u64(0)
+  for edit blocks in runs {
+    for edit block in blocks {
+      for edit value in block { (value, next) = (next, next + 1) }
+    }
+  }
+
+  var expected = copy runs, shared_buffers = plan.new_buffers(u64(0))
+  for edit blocks in expected { plan.exchange(edit blocks, edit shared_buffers) }
+
+  runs.parallel_each((number, edit blocks) => {
+    var buffers = plan.new_buffers(u64(0))
+    if number % 2 == 0 { return plan.exchange(edit blocks, edit buffers) }
+    for at, message in plan.messages {
+      message.pack(blocks[message.sender], edit buffers[at])
+      message.unpack(buffers[at], edit blocks[message.receiver])
+    }
+  })
+
+  if runs != expected { panic("threads that share a plan got other values") }
+}
+
 fn main() {
+  check_shared_plan()
   for depth in 1..=4 {
     for fields in 1..=5 {
       case = Case { widths: [4, 5, 8, 11], depth, fields }
