@@ -53,12 +53,7 @@ internal fn connect(grid: Grid, layouts: [Layout]) -> List<Border> {
   claim never panics
 
   var borders = List.filled_by(layouts.size, block => Border { block, transfers: [] })
-  for number in 0..grid.connections.size {
-    invariant are_borders_of(layouts, borders) and carry_first(borders, grid, number)
-    invariant every earlier in 0..number { can_add(grid, earlier) }
-
-    add_connection(edit borders, grid, number, layouts)
-  }
+  for number in 0..grid.connections.size { add_connection(edit borders, grid, number, layouts) }
 
   borders
 }

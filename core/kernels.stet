@@ -4,8 +4,8 @@
 import ./pairing { group_size }
 import ./proofs/copying { Source, from_block, from_message, nears }
 import ./proofs/tile_map {
-  Job, Spot, TileMap, holds, next_tile_has_goal, one_more_row, one_more_tile, rows_add_up,
-  run_is_the_tile, tile_is_in_lists,
+  Job, Spot, TileMap, holds, one_more_row, one_more_tile, rows_add_up, run_is_the_tile,
+  tile_is_in_lists,
 }
 import ./walk {
   Group, Position, Step, TileSteps, Walk, group_is_inside, has_a_kernel, lanes, one_more_group,
@@ -69,13 +69,16 @@ inline fn copy_patches<T: Plain, way>(
 
   proof patches_add_up(walk, 0, source, to)
   for patch in 0..walk.patch_count() {
+    // No write has strayed, and the earlier patches are done.
     invariant nears(old to, to, goal), walk.is_done_before(patch, 0, source, to)
 
     start = walk.patch_start(patch)
     var field: Size = 0
     while field < walk.fields {
-      invariant field <= walk.fields, field == walk.fields or field % group_size == 0
-      invariant nears(old to, to, goal), walk.is_done_before(patch, field, source, to)
+      // So are this patch's earlier groups of fields.
+      invariant field == walk.fields or (field < walk.fields and field % group_size == 0),
+        nears(old to, to, goal),
+        walk.is_done_before(patch, field, source, to)
 
       spec (group, before) = (Group { walk, tiles, patch, start, field }, to)
       proof group_is_inside(group, source, goal)
@@ -86,8 +89,6 @@ inline fn copy_patches<T: Plain, way>(
 
     proof patches_add_up(walk, patch, source, to)
   }
-
-  proof patches_add_up(walk, 0, source, to)
 }
 
 // Copies one patch's values for the group that begins with this field.
@@ -248,7 +249,6 @@ simd fn gather<T: Plain, fields, width, height, loaded>(
     }
 
     spec before = message
-    proof next_tile_has_goal(job, moved, message)
     gather_tile<T, fields, width, height, loaded>(steps, tile, block, edit message, goal)
     proof one_more_tile(job, moved, before, message)
   })
@@ -330,7 +330,6 @@ simd fn scatter<T: Plain, fields, width, height, order>(
     }
 
     spec before = block
-    proof next_tile_has_goal(job, moved, block)
     scatter_tile<T, fields, width, height, order>(steps, tile, message, edit block, goal)
     proof one_more_tile(job, moved, before, block)
   })
@@ -360,13 +359,11 @@ inline fn scatter_tile<T: Plain, fields, width, height, order>(
   }
 
   prove every i in 0..count { identical(tile[i / lanes][i % lanes], run[i]) }
-  proof rows_add_up(map, start, message, block, block, goal)
   for field in 0..fields {
+    // The earlier fields' rows are in place.
     invariant map.has_rows(start, field * height, message, old block, block, goal)
 
     for y in 0..height {
-      invariant map.has_rows(start, field * height + y, message, old block, block, goal)
-
       spec before = block
       at = start.block + field * steps.field + y * steps.row
       edit row = block[at..at + width]
@@ -408,7 +405,6 @@ simd fn transpose<T: Plain, fields, width, height>(
     }
 
     spec before = block
-    proof next_tile_has_goal(job, moved, block)
     transpose_tile<T, fields, width, height>(steps, runs, tile, message, edit block, goal)
     proof one_more_tile(job, moved, before, block)
   })
@@ -448,8 +444,8 @@ inline fn transpose_tile<T: Plain, fields, width, height>(
     }
   }
 
-  proof rows_add_up(map, start, message, block, block, goal)
   for field in 0..fields {
+    // The earlier fields' rows are in place.
     invariant map.has_rows(start, field * height, message, old block, block, goal)
 
     for y in 0..height {
@@ -485,8 +481,8 @@ inline fn prefetch_run<T: Plain, count>(list: [T], at: Int) {
   list.prefetch(at + count - 1)
 }
 
-// One test for a whole tile lets the compiler drop the guard on each of its rows. Only a bug in
-// the planning could make these two panic.
+// One test for a whole tile lets a build drop the guard on each of its rows. These two are proved
+// never to panic, but a build doesn't use those proofs.
 inline fn check_tile<fields, width, height>(steps: TileSteps, at: Int, size: Size) {
   reach = (height - 1) * steps.row
   lowest = -min(reach, 0)

@@ -187,18 +187,7 @@ pub proof fn valid_grids_have_one_source(grid: Grid) {
         }
       }
     }
-  } by {
-    if joint_in(grid, number) is some(joint) { joints_have_one_source(joint, one, other) }
   }
-}
-
-proof fn joints_have_one_source(joint: Joint, one: Link, other: Link) {
-  require joint.is_fold() or not joint.overlaps_itself()
-  require joint.links(one), joint.links(other), one.fills_same_cell(other)
-  claim one == other
-
-  prove (joint.links_inward(one) and joint.links_inward(other))
-    or (joint.links_outward(one) and joint.links_outward(other))
 }
 
 // A connection without an offset leaves no cell of its side stale, and fills no other side.

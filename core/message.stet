@@ -271,7 +271,6 @@ internal fn Message.unpack_parts<T: Plain>(self, buffer: [T], edit block: [T]) {
   claim never panics
 
   @prefetch_with_next()
-  proof unpacked_parts_add_up(self, buffer, block, block)
   var start: Size = 0
   for number, part in @parts {
     invariant start == start_of(@parts, number) and @has_unpacked(number, buffer, old block, block)

@@ -90,7 +90,6 @@ pub fn Pairing.cell_count(self) -> Size {
   claim result == @cells()
   claim never panics
 
-  proof steps_are_small(self)
   @size[0] * @size[1] * @size[2]
 }
 

@@ -63,11 +63,7 @@ fn list_incoming(messages: [Message], block_count: Size) -> List<List<Int>> {
   claim result.size == block_count and are_incoming(result, messages)
 
   var incoming = List.filled(block_count, List<Int>())
-  for number, message in messages {
-    invariant incoming.size == block_count and are_incoming(incoming, messages[..number])
-
-    incoming[message.receiver].push(number)
-  }
+  for number, message in messages { incoming[message.receiver].push(number) }
 
   incoming
 }
@@ -208,11 +204,7 @@ fn Plan.unpack_all<T: Plain>(self, buffers: [List<T>], edit blocks: [List<T>]) {
   claim @fits(blocks, buffers) and @have_received(blocks.size, buffers, old blocks, blocks)
   claim never panics
 
-  @each_list(edit blocks, (receiver, edit block) => {
-    invariant @fits(blocks, buffers) and @have_received(receiver, buffers, old blocks, blocks)
-
-    @receive(receiver, buffers, edit block)
-  })
+  @each_list(edit blocks, (receiver, edit block) => @receive(receiver, buffers, edit block))
 }
 
 inline fn Plan.receive<T: Plain>(self, receiver: Int, buffers: [List<T>], edit block: [T]) {
@@ -230,6 +222,7 @@ inline fn Plan.receive<T: Plain>(self, receiver: Int, buffers: [List<T>], edit b
 
   proof nothing_is_received(self, receiver, buffers, block)
   for done, number in numbers {
+    // No message undoes an earlier one.
     invariant @has_received(receiver, numbers[..done], buffers, old block, block)
 
     spec before = block

@@ -20,8 +20,6 @@ internal fn plan_messages(borders: [Border], layouts: ProofOnly<List<Layout>>) -
   outgoing = receivers_of_each(borders)
   var messages = List<Message>()
   for sender, receivers in outgoing {
-    invariant has_routed(messages, borders, sender, 0)
-
     add_messages(edit messages, borders, sender, receivers, layouts)
   }
 
@@ -81,14 +79,12 @@ fn receivers_of_each(borders: [Border]) -> List<List<Int>> {
 
   var outgoing = List.filled(borders.size, List<Int>())
   for receiver, border in borders {
-    invariant outgoing.size == borders.size
     invariant every sender, receivers in outgoing {
       are_receivers(receivers, borders, sender, receiver)
     }
 
     spec before = outgoing
     for number, transfer in border.transfers {
-      invariant outgoing.size == borders.size
       invariant every sender, receivers in outgoing {
         is_seen = any earlier in 0..number { border.transfers[earlier].sender == sender }
         receivers == if is_seen { before[sender] + [receiver] } else { before[sender] }
@@ -118,13 +114,8 @@ fn add_messages(
   for number, receiver in receivers {
     invariant has_routed(messages, borders, sender, after_first(receivers, number))
 
-    spec before = messages
-    message = message_from(borders[receiver], sender, layouts)
-    proof one_more_routed(before, borders, sender, receivers, number, message)
-    messages.push(message)
+    messages.push(message_from(borders[receiver], sender, layouts))
   }
-
-  proof sender_is_routed(messages, borders, sender, receivers)
 }
 
 fn message_from(border: Border, sender: Int, layouts: ProofOnly<List<Layout>>) -> Message {

@@ -145,7 +145,6 @@ fn choose_tile(pairing: Pairing) -> Tile {
   claim never panics
 
   proof steps_are_small(pairing)
-  proof some_axis_is_fastest(pairing)
   Pairing { size, message_steps: steps, .. } = pairing
   is_reversed = steps[0] < 0
   if size[0] >= lanes and steps[0].abs() == 1 {
@@ -212,12 +211,10 @@ pub fn Walk.new(pairing: Pairing, max_tiles: Int = max_patch_tiles) -> Walk {
   claim never panics
 
   tile = choose_tile(pairing)
-  proof tile_fits(tile, pairing)
   x = Span(pairing, 0, tile.size()[0], max_tiles)
   max_lines = max_tiles / x.patch_tiles
   y = Span(pairing, 1, tile.size()[1], max_lines)
   z = Span(pairing, 2, tile.size()[2], max_lines / y.patch_tiles)
-  proof shares_multiply(max_tiles, x.patch_tiles, y.patch_tiles, z.patch_tiles)
 
   spans = [x, y, z]
   Walk {
@@ -364,7 +361,6 @@ inline fn Walk.list_tiles(self, edit tiles: [Position]) {
   claim @has_tiles(tiles)
   claim never panics
 
-  proof covers_are_valid(self)
   proof tile_is_in_lists(self, 0)
   tiles[0] = @first_tile
   var listed: Size = 1

@@ -78,17 +78,7 @@ pub proof fn cell_is_covered(cover: Cover, cell: Offset) {
   }
 
   (x, y, z) = (cell.x / cover.x.length, cell.y / cover.y.length, cell.z / cover.z.length)
-  axis_is_covered(cover.x, cell.x)
-  axis_is_covered(cover.y, cell.y)
-  axis_is_covered(cover.z, cell.z)
   corner_by_axes(cover, x, y, z)
-}
-
-proof fn axis_is_covered(cuts: Cuts, at: Int) {
-  require cuts.is_valid(), 0 <= at < cuts.last + cuts.length
-
-  spec number = at / cuts.length
-  claim 0 <= number < cuts.count, 0 <= at - cuts.start(number) < cuts.length
 }
 
 proof fn corner_by_axes(cover: Cover, x: Int, y: Int, z: Int) {
@@ -99,10 +89,7 @@ proof fn corner_by_axes(cover: Cover, x: Int, y: Int, z: Int) {
   claim cover.corner(number)
     == Offset { x: cover.x.start(x), y: cover.y.start(y), z: cover.z.start(z) }
 
-  index_splits(y, x, cover.count_over(1))
-  mul_monotonic(y + 1, cover.y.count, cover.count_over(1))
   index_splits(z, y * cover.count_over(1) + x, cover.count_over(2))
-  mul_monotonic(z + 1, cover.z.count, cover.count_over(2))
 }
 
 // The first piece, line or plane is repeated along the next axis.
@@ -114,10 +101,7 @@ pub proof fn pieces_repeat(cover: Cover, axis: Axis, repeat: Int, first: Int, st
     == cover.corner(first).times(steps) + cover.along(axis).start(repeat) * steps[axis]
 
   (x, y) = (first % cover.x.count, first / cover.x.count)
-  if axis == 0 {
-    corner_by_axes(cover, 0, 0, 0)
-    corner_by_axes(cover, repeat, 0, 0)
-  }
+  if axis == 0 { corner_by_axes(cover, repeat, 0, 0) }
 
   if axis == 1 {
     corner_by_axes(cover, first, 0, 0)

@@ -28,10 +28,7 @@ pub proof fn has_a_kernel(walk: Walk, fields: Int) {
     :transposed => min(width, height) >= 2 and max(width, height) == lanes
   }
 
-  prove walk.tile.suits(walk.pairing) and walk.fields == walk.pairing.fields
-  spans_cover_axes(walk)
   steps_are_small(walk.pairing)
-  some_axis_is_fastest(walk.pairing)
   product_grows(fields, max(column, -column), walk.fields, walk.pairing.cells())
 }
 
@@ -105,13 +102,11 @@ pub proof fn patches_add_up<T: Exact>(walk: Walk, patch: Int, source: Source<T>,
     walk.pairing.agrees(source, to)
   }
 
-  prove walk.fields == walk.pairing.fields
   prove every value: Value {
     if walk.pairing.has(value) {
       0 <= walk.patches().piece_with(value.cell) < walk.patches().count()
     }
   } by {
-    spans_cover_axes(walk)
     covers_are_valid(walk)
     cover.cell_is_covered(walk.patches(), value.cell)
   }
@@ -265,9 +260,6 @@ proof fn spot_is_in_region(group: Group, number: Int, spot: Spot) {
   claim group.walk.pairing.has(group.value_at(number, spot))
 
   spans_cover_axes(group.walk)
-  covers_are_valid(group.walk)
-  cover.piece_is_inside(group.walk.patches(), group.patch)
-  cover.piece_is_inside(group.walk.tiles(), number)
 }
 
 proof fn spot_is_in_block(group: Group, number: Int, spot: Spot) {
@@ -362,8 +354,6 @@ proof fn group_starts_in_lists<T: Exact>(group: Group, source: Source<T>, goal: 
   claim group.is_in_lists(source, goal)
 
   first = Spot { field: 0, y: 0, x: 0 }
-  covers_are_valid(group.walk)
-  tile_fits(group.walk.tile, group.walk.pairing)
   spot_is_in_region(group, 0, first)
   spot_is_in_block(group, 0, first)
   spot_is_in_message(group, 0, first)

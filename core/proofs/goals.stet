@@ -86,11 +86,7 @@ proof fn value_is_found_in_block(pairing: Pairing, value: Value) {
   claim pairing.value_in_block(pairing.in_block(value)) == value
 
   (cell, steps) = (value.cell, pairing.block_steps)
-  cell_is_in_lists(pairing, cell)
   index_splits(cell.y, cell.x, steps[1])
-  mul_monotonic(cell.y + 1, pairing.size[1], steps[1])
-  index_splits(cell.z, cell.y * steps[1] + cell.x, steps[2])
-  index_splits(value.field, cell.times(steps), pairing.field_step)
 }
 
 proof fn value_is_found_in_message(pairing: Pairing, value: Value) {
@@ -102,13 +98,6 @@ proof fn value_is_found_in_message(pairing: Pairing, value: Value) {
   cell_is_in_lists(pairing, value.cell)
   cell_is_found(pairing, value.cell)
   index_splits(number, lane, group)
-  mul_monotonic(group, group_size, number)
-  division_is_unique(
-    pairing.in_message(value),
-    group_size * pairing.cells(),
-    value.field / group_size,
-    number * group + lane,
-  )
 }
 
 proof fn cell_is_found(pairing: Pairing, cell: Offset) {
@@ -118,9 +107,7 @@ proof fn cell_is_found(pairing: Pairing, cell: Offset) {
   (size, number) = (pairing.size, pairing.cell_number(cell))
   if pairing.message_steps == [1, size[0], size[0] * size[1]] {
     division_is_unique(number, size[0], cell.z * size[1] + cell.y, cell.x)
-    index_splits(cell.z, cell.y, size[1])
   } else {
     division_is_unique(number, size[0], cell.y * size[2] + cell.z, cell.x)
-    index_splits(cell.y, cell.z, size[2])
   }
 }

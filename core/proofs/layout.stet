@@ -13,8 +13,6 @@ pub proof fn position_is_in_list(layout: Layout, field: Int, cell: Cell) {
   spec row = plane * layout.width(1) + cell[1] + layout.depth
   claim 0 <= plane <= row <= layout.position(field, cell) < layout.list_size()
 
-  mul_monotonic(field + 1, layout.fields, layout.width(2))
-  mul_monotonic(plane + 1, layout.fields * layout.width(2), layout.width(1))
   mul_monotonic(row + 1, layout.fields * layout.width(2) * layout.width(1), layout.width(0))
 }
 
@@ -30,7 +28,6 @@ proof fn position_splits(layout: Layout, field: Int, cell: Cell) {
 
   planes = field * layout.width(2) + cell[2] + layout.depth
   rows = planes * layout.width(1) + cell[1] + layout.depth
-  index_splits(field, cell[2] + layout.depth, layout.width(2))
   index_splits(planes, cell[1] + layout.depth, layout.width(1))
   index_splits(rows, cell[0] + layout.depth, layout.width(0))
 }

@@ -39,14 +39,11 @@ proof fn parts_fit_in_block(parts: [Part], layout: Layout) {
 
   claim parts.sum(part => part.value_count()) <= max_values
 
-  prove every part in parts { part.target.is_inside(layout.bounds()) }
-
   cells = parts.sum(part => part.target.volume())
   volumes_add_up(parts.map(part => part.target), layout.bounds())
   sum_same(parts, part => part.value_count(), part => layout.fields * part.target.volume())
   prove parts.sum(part => layout.fields * part.target.volume()) == layout.fields * cells
   mul_monotonic(cells, layout.bounds().volume(), layout.fields)
-  counts_fit(layout)
 }
 
 // Where a part's values start in its message.

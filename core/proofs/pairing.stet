@@ -18,7 +18,6 @@ proof fn region_is_small(layout: Layout, region: Region) {
   claim if region.is_inside(layout.interior()) { end < layout.list_size() }
 
   counts_fit(layout)
-  product_grows(x, y, row, layout.width(1))
   product_grows(x, z, plane, layout.width(2))
 
   // The region ends no later than its last row does.
@@ -51,8 +50,6 @@ pub proof fn steps_are_small(pairing: Pairing) {
   mul_monotonic(size[0], pairing.block_steps[1], size[1])
   mul_monotonic(size[0] * size[1], pairing.block_steps[2], size[2])
   mul_monotonic(pairing.cells(), pairing.field_step, pairing.fields)
-  prove size[0] <= size[0] * size[1] <= pairing.cells()
-  prove size[1] <= size[1] * size[2] <= pairing.cells()
   prove size[2] <= size[2] * size[0] <= pairing.cells()
 }
 
@@ -97,7 +94,6 @@ pub proof fn mirrored_cells_meet(
 
   prove received.cell_number(ours.cell) == sent.cell_number(theirs.cell) by {
     cell_number_by_axes(received, ours.cell)
-    cell_number_by_axes(sent, theirs.cell)
   }
 }
 
@@ -154,7 +150,6 @@ pub proof fn cell_is_in_lists(pairing: Pairing, cell: Offset) {
 
   steps_are_small(pairing)
   steps_reach_last_cell(pairing)
-  cell_number_by_axes(pairing, cell)
   axis_is_in_lists(pairing, cell, 0)
   axis_is_in_lists(pairing, cell, 1)
   axis_is_in_lists(pairing, cell, 2)
@@ -180,8 +175,6 @@ proof fn axis_is_in_lists(pairing: Pairing, cell: Offset, axis: Axis) {
   claim 0 <= cells_along(pairing, cell, axis) <= reach_along(pairing, axis)
   claim 0 <= at * max(-step, 0) <= reach_along(pairing, axis)
   claim 0 <= at * block_step <= last * block_step
-
-  mul_monotonic(at, last, max(step, -step))
 }
 
 pub proof fn move_is_small(pairing: Pairing, axis: Axis, cells: Int) {
@@ -216,10 +209,5 @@ pub proof fn value_is_in_lists(pairing: Pairing, value: Value) {
   claim 0 <= pairing.in_block(value) < pairing.block_end() <= max_values
   claim 0 <= pairing.in_message(value) < pairing.message_size()
 
-  first = value.field - value.field % group_size
-  group = min(group_size, pairing.fields - first)
   cell_is_in_lists(pairing, value.cell)
-  mul_monotonic(value.field, pairing.fields - 1, pairing.field_step)
-  mul_monotonic(pairing.cell_number(value.cell) + 1, pairing.cells(), group)
-  mul_monotonic(first + group, pairing.fields, pairing.cells())
 }

@@ -78,7 +78,6 @@ proof fn part_fits_lists(message: Message, number: Int) {
 
   part_has_its_size(part)
   part_ends_before(message.parts, number, message.parts.size)
-  prove are_pairings_of(part.transfer, sent, received) and part.transfer.is_whole()
   pairing.ends_in_list(sent, message.sender_layout, part.source)
   pairing.ends_in_list(received, message.receiver_layout, part.target)
   pairing.value_is_in_lists(sent, Value { field: 0, cell: sent.last_cell() })
@@ -96,8 +95,6 @@ proof fn slot_is_in_part(message: Message, number: Int, field: Int, cell: Cell) 
   claim slot == start_of(message.parts, number) + received.in_message(value),
     slot < start_of(message.parts, number + 1)
 
-  prove message.parts.find_where(each => each.target.has(cell)) == number
-  prove are_pairings_of(part.transfer, part.packing.pairing, received)
   part_fits_lists(message, number)
   pairing.value_is_at_position(received, message.receiver_layout, part.target, field, cell)
   pairing.value_is_in_lists(received, value)
@@ -180,7 +177,6 @@ proof fn one_more_unpacked<T: Exact>(
 
   claim message.has_unpacked(number + 1, buffer, original, after)
 
-  prove are_pairings_of(part.transfer, part.packing.pairing, received)
   prove every cell: Cell {
     every field in 0..layout.fields {
       if layout.has(field, cell) {
@@ -197,7 +193,6 @@ proof fn one_more_unpacked<T: Exact>(
       )
     } else {
       other_cells_are_not_owned(received, layout, part.target, field, cell)
-      prove message.has_unpacked_value(number, field, cell, buffer, original, before)
     }
   }
 }
@@ -220,7 +215,6 @@ proof fn other_cells_are_not_owned(
       target.start[1] + value.cell.y,
       target.start[2] + value.cell.z,
     ]
-    pairing.value_is_at_position(received, layout, target, value.field, other)
     positions_differ(layout, field, cell, value.field, other)
   }
 }

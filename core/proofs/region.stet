@@ -67,7 +67,6 @@ proof fn cut_shares_add_up(region: Region, outer: Region, axis: Axis) {
 
   prove shared_length(region, outer, axis)
     == shared_length(region, low, axis) + shared_length(region, high, axis)
-  cases axis
 }
 
 proof fn one_cell_is_shared_once(regions: [Region], cell: Region) {
@@ -76,8 +75,5 @@ proof fn one_cell_is_shared_once(regions: [Region], cell: Region) {
   spec is_held = any region in regions { region.has(cell.start) }
   claim regions.sum(region => shared_cells(region, cell)) == (if is_held { 1 } else { 0 })
 
-  if regions.last() is some(last) {
-    one_cell_is_shared_once(regions[..regions.size - 1], cell)
-    prove shared_cells(last, cell) == (if last.has(cell.start) { 1 } else { 0 })
-  }
+  if regions.last() is some(last) { one_cell_is_shared_once(regions[..regions.size - 1], cell) }
 }

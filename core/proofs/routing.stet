@@ -56,38 +56,6 @@ spec fn has_route(messages: [Message], sender: Int, receiver: Int) -> Bool {
 // The block just after the first `count` receivers.
 spec fn after_first(receivers: [Int], count: Int) -> Int { (receivers.get(count - 1) else -1) + 1 }
 
-proof fn one_more_routed(
-  messages: [Message],
-  borders: [Border],
-  sender: Int,
-  receivers: [Int],
-  number: Int,
-  message: Message,
-) {
-  require are_receivers(receivers, borders, sender, borders.size), 0 <= number < receivers.size
-  require has_routed(messages, borders, sender, after_first(receivers, number))
-  require message.sender == sender,
-    message.receiver == receivers[number],
-    is_message_of(message, borders[message.receiver])
-  claim has_routed(messages + [message], borders, sender, after_first(receivers, number + 1))
-
-  prove are_in_order(messages + [message])
-  prove has_route(messages + [message], sender, message.receiver)
-  prove every block in after_first(receivers, number)..message.receiver {
-    not has_sender(borders[block], sender)
-  }
-}
-
-proof fn sender_is_routed(messages: [Message], borders: [Border], sender: Int, receivers: [Int]) {
-  require are_receivers(receivers, borders, sender, borders.size)
-  require has_routed(messages, borders, sender, after_first(receivers, receivers.size))
-  claim has_routed(messages, borders, sender + 1, 0)
-
-  prove every block in after_first(receivers, receivers.size)..borders.size {
-    not has_sender(borders[block], sender)
-  }
-}
-
 proof fn all_are_routed(messages: [Message], borders: [Border], layouts: [Layout]) {
   require are_borders_of(layouts, borders), has_routed(messages, borders, borders.size, 0)
   claim are_among(messages, layouts), are_in_order(messages), have_no_second_source(messages)

@@ -26,11 +26,6 @@ pub spec fn Job.has_copied(self, count: Int, now: [T]) -> Bool {
     }
 }
 
-pub proof fn next_tile_has_goal<T: Exact>(job: Job<T>, number: Int, now: [T]) {
-  require 0 <= number < job.tiles.size, job.has_copied(number, now)
-  claim job.goal.size == now.size, job.map.agrees(job.tiles[number], job.source, job.goal)
-}
-
 pub proof fn one_more_tile<T: Exact>(job: Job<T>, number: Int, before: [T], after: [T]) {
   spec (map, tiles, source) = (job.map, job.tiles, job.source)
 
@@ -39,10 +34,7 @@ pub proof fn one_more_tile<T: Exact>(job: Job<T>, number: Int, before: [T], afte
 
   claim job.has_copied(number + 1, after)
 
-  prove every earlier in 0..number { map.agrees(tiles[earlier], source, after) } by {
-    prove map.agrees(tiles[earlier], source, before)
-      and map.agrees(tiles[earlier], source, job.goal)
-  }
+  prove every earlier in 0..number { map.agrees(tiles[earlier], source, after) }
 }
 
 // These corners are all that `check_tile` and `check_run` look at.
@@ -61,12 +53,6 @@ pub proof fn tile_is_in_lists<T: Exact>(
   claim max(map.in_block(tile, Spot { ..last, y: 0 }), map.in_block(tile, last)) < block_end
   claim 0 <= map.in_message(tile, Spot { ..last, field: 0, y: 0 })
   claim max(map.in_message(tile, Spot { ..last, x: 0 }), map.in_message(tile, last)) < message_end
-
-  prove map.agrees_at(tile, Spot { ..last, field: 0, x: 0 }, source, goal)
-  prove map.agrees_at(tile, Spot { ..last, field: 0, y: 0 }, source, goal)
-  prove map.agrees_at(tile, Spot { ..last, y: 0 }, source, goal)
-  prove map.agrees_at(tile, Spot { ..last, x: 0 }, source, goal)
-  prove map.agrees_at(tile, last, source, goal)
 }
 
 // Whether the first `count` rows have been unpacked since the block was `start`. Each field's rows
@@ -129,24 +115,12 @@ pub proof fn one_more_row<T: Exact>(
 
   claim map.has_rows(tile, row + 1, message, start, after, goal)
 
-  prove before.size == goal.size
   prove every at in 0..after.size {
     identical(after[at], before[at]) or identical(after[at], goal[at])
   } by {
     if first <= at < first + map.width {
       prove map.agrees_at(tile, Spot { field, y, x: at - first }, source, goal)
     }
-  }
-
-  prove every spot: Spot {
-    if map.has(spot) and spot.field * map.height + spot.y <= row {
-      map.agrees_at(tile, spot, source, after)
-    }
-  } by {
-    index_splits(spot.field, spot.y, map.height)
-    index_splits(field, y, map.height)
-    prove map.agrees_at(tile, spot, source, goal)
-    if spot.field * map.height + spot.y < row { prove map.agrees_at(tile, spot, source, before) }
   }
 }
 
@@ -182,17 +156,13 @@ pub proof fn run_is_the_tile<T: Exact>(
   prove every at in 0..after.size {
     identical(after[at], before[at]) or identical(after[at], goal[at])
   } by {
-    if first <= at < first + count {
-      place_has_spot(map, tile, at - first)
-      prove map.agrees_at(tile, map.spot_at(at - first), source, goal)
-    }
+    if first <= at < first + count { place_has_spot(map, tile, at - first) }
   }
 
   prove every spot: Spot {
     if map.has(spot) { map.agrees_at(tile, spot, source, after) }
   } by {
     spot_has_place(map, tile, spot)
-    prove map.agrees_at(tile, spot, source, goal)
   }
 }
 
@@ -204,9 +174,6 @@ proof fn place_has_spot(map: TileMap, tile: Position, at: Int) {
   require map.is_one_run(), 0 <= at < map.fields * map.width * map.height
   claim map.has(map.spot_at(at)),
     map.in_message(tile, map.spot_at(at)) == tile.message * map.fields + at
-
-  quotient_bound(at, map.fields, map.width * map.height)
-  quotient_bound(at / map.fields, map.width, map.height)
 }
 
 proof fn spot_has_place(map: TileMap, tile: Position, spot: Spot) {
@@ -217,8 +184,5 @@ proof fn spot_has_place(map: TileMap, tile: Position, spot: Spot) {
   claim 0 <= at < map.fields * map.width * map.height, map.spot_at(at) == spot
 
   cell = spot.y * map.width + spot.x
-  index_splits(spot.y, spot.x, map.width)
   division_is_unique(at, map.fields, cell, spot.field)
-  mul_monotonic(spot.y + 1, map.height, map.width)
-  mul_monotonic(cell + 1, map.height * map.width, map.fields)
 }

@@ -145,9 +145,7 @@ proof fn tiles_repeat(walk: Walk, axis: Axis) {
   }
 
   spans_cover_axes(walk)
-  covers_are_valid(walk)
   if span.patch_tiles > 1 {
-    prove span.tile_cells < span.patch_cells
     move_is_small(walk.pairing, axis, span.tile_cells)
     move_is_small(walk.pairing, axis, span.last_tile())
     prove every number in listed..last {
@@ -172,7 +170,6 @@ proof fn middle_tile_repeats(walk: Walk, axis: Axis, number: Int) {
   claim walk.is_past(number, number - listed, span, span.tile_cells)
 
   repeat = number / listed
-  prove 1 <= repeat <= span.patch_tiles - 2
   mul_monotonic(repeat, span.patch_tiles - 2, span.tile_cells)
   tile_repeats(walk, axis, repeat, number % listed)
   tile_repeats(walk, axis, repeat - 1, number % listed)
@@ -186,7 +183,6 @@ proof fn tile_repeats(walk: Walk, axis: Axis, repeat: Int, first: Int) {
   claim walk.is_past(repeat * listed + first, first, span, span.tiles().start(repeat))
 
   spans_cover_axes(walk)
-  covers_are_valid(walk)
   tile_is_in_lists(walk, repeat * listed + first)
   cover.pieces_repeat(walk.tiles(), axis, repeat, first, walk.pairing.block_steps)
   cover.pieces_repeat(walk.tiles(), axis, repeat, first, walk.pairing.message_steps)

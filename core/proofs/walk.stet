@@ -34,17 +34,6 @@ proof fn tile_fits(tile: Tile, pairing: Pairing) {
   claim every axis in 0..3 { 1 <= tile.size()[axis] <= min(2 * lanes, pairing.size[axis]) }
   claim 1 <= tile.height <= lanes, tile.across != 0, 1 <= pairing.fields <= max_values
   claim pairing.block_steps[tile.across] >= 1
-
-  steps_are_small(pairing)
-}
-
-proof fn shares_multiply(most: Int, x: Int, y: Int, z: Int) {
-  require 1 <= x <= most, 1 <= y <= most / x, 1 <= z <= most / x / y
-  claim x * y <= x * y * z <= most
-
-  prove y * z <= most / x
-
-  mul_monotonic(y * z, most / x, x)
 }
 
 pub proof fn has_its_pairings_size(walk: Walk) {
