@@ -281,7 +281,11 @@ pub inline fn Walk.patch_count(self) -> Size {
   proof covers_are_valid(self)
 
   // Dividing would be much of a small region's time.
-  if @spans.all(span => span.last_patch == 0) { return 1 }
+  if @spans.all(span => span.last_patch == 0) { 1 } else { @count_patches() }
+}
+
+// This and `find_patch` aren't inline, so that a build considers their guards only once.
+fn Walk.count_patches(self) -> Size {
   @spans[0].patch_count() * @spans[1].patch_count() * @spans[2].patch_count()
 }
 
@@ -300,9 +304,11 @@ internal inline fn Walk.patch_start(self, number: Int) -> Position {
   claim never panics
 
   proof patch_is_in_lists(self, number)
-  if number == 0 { return @first_patch }
+  if number == 0 { @first_patch } else { @find_patch(@patch_corner(number)) }
+}
 
-  [x, y, z] = @patch_corner(number)
+fn Walk.find_patch(self, corner: [Int; 3]) -> Position {
+  [x, y, z] = corner
   [along, down, up] = @spans
   Position {
     block: @first_patch.block + x * along.block_step + y * down.block_step + z * up.block_step,
