@@ -117,20 +117,40 @@ An exchange of fewer than 100,000 values stays on one core.
 
 ## What's proved, and what's tested
 
-Proved, for calls that return:
-- No plan is made if a connection without an offset joins sides of different sizes.
-- The regions that planning picks to send are interior cells, and those that it picks to fill are
-  border cells. No two that it picks to fill in one block share a cell.
+[core/meaning.stet](core/meaning.stet) says which cell mirrors which, and which grids are valid,
+without calling the code that plans. In those terms, these are proved for every grid:
+
+- **A grid is accepted exactly when it's valid.** So sides of different sizes are refused unless
+  there's an offset, and so are two sources for one border cell.
+- **After `exchange`, every connected border cell equals the interior cell that it mirrors,** in
+  every field, whatever the orientation and the method. A connection without an offset fills all of
+  the side that it names.
+- **No other cell changes,** whether it's in the interior or in a border that isn't connected.
+- **A block sends each neighbor one message,** which has just one value for each field of each cell
+  that it fills. The messages carry all that the connections call for and nothing else, and no two
+  messages or parts fill the same cell.
+- `pack` puts each cell where `unpack` will look for it, and `unpack` changes only the border cells
+  that its message fills.
 - `pack`, `unpack` and `exchange` fail exactly when a list isn't the size that the plan calls for,
-  and then they've changed nothing.
+  and then they've changed nothing. `new_blocks` and `new_buffers` make lists of those sizes.
+- `Plan(grid)`, `pack`, `unpack` and `exchange` always finish, and never panic.
+
+Where the proofs stop:
+- They cover the types that this project copies, which are F64, F32, Int, u64 and u8. Other types run
+  the same code.
+- They're about the source. They trust the compiler's vector instructions, and that a parallel loop
+  gives a plain loop's result. They don't cover running out of memory.
+- The claims and the code share the table of directions in
+  [core/orientation.stet](core/orientation.stet), so only tests would show a slip there.
 
 Only tested:
-- The copying itself: that each connected border cell gets the cell that it mirrors, and that no
-  other cell changes, interior ones included. It's compared with a plain copy and with a separate
-  model, in all 48 orientations and on random grids. The optimized build is checked on F64, F32, u64
-  and u8, and on 16 million cells. `sh slow/no_avx512.sh` repeats that without AVX-512.
-- That valid grids are accepted, that the other refusals are right, and that planning doesn't panic.
-- That each neighbor gets one message with no value to spare, and that `Lattice` connects the right
-  blocks.
+- That meaning.stet means what this page says. Exchanges are compared with a separate model, in all
+  48 orientations and on random grids.
+- The optimized build: on F64, F32, u64 and u8, on 16 million cells, and with several threads that
+  share a plan. `sh slow/no_avx512.sh` repeats that without AVX-512.
+- That carrying all the messages yourself, in any order, does what `exchange` does.
+- Which fault an error names, a part's `connection`, and which method is chosen.
+- That `Lattice` connects the right blocks.
 
-That a copy stays inside its lists is checked as it runs.
+Your build doesn't repeat these proofs, and nor does your `stet prove`, unless you put a claim on a
+function that calls the package. Then its first run may take a minute for each type of value.
