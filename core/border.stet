@@ -2,15 +2,22 @@
 
 part proofs/border
 
-import ./grid { Grid, PlanError }
+import ./grid { Connection, Grid, PlanError }
 import ./layout { Layout }
 import ./meaning { Link, can_add, fill_same_cell, has_link, joint_in, makes_link }
 import ./region { Cell }
+import ./region_list { RegionList }
 import ./transfer { Transfer, are_directions_of, are_layouts_of, resolve }
 
 // All the transfers into one block.
-pub type Border { pub readonly block: Int, pub readonly transfers: List<Transfer> }
+pub type Border {
+  pub readonly block: Int,
+  pub readonly transfers: List<Transfer>,
+  targets: RegionList,
+}
   claim every transfer in @transfers { transfer.receiver == @block }
+  claim @targets.regions.size == @transfers.size
+    and every number, transfer in @transfers { @targets.regions[number] == transfer.target }
 
   // No cell has two sources.
   claim every second in 0..@transfers.size {
@@ -20,6 +27,22 @@ pub type Border { pub readonly block: Int, pub readonly transfers: List<Transfer
       }
     }
   }
+
+// A cube that has this many targets is still quick to search.
+const targets_in_a_cube = 32
+
+// Sizes the cubes so that a few transfers come into each, if they're spread over the whole border.
+// If they're bunched together, a cube still has no more of them than it has border cells.
+fn Border.new(block: Int, layout: Layout, connection_count: Size) -> Border {
+  claim result.block == block and result.transfers == []
+  claim never panics
+
+  [x, y, z] = layout.bounds().size()
+  (longest_edge, largest_face) = (max(x, max(y, z)), layout.field_stride() / min(x, min(y, z)))
+  cubes = connection_count / targets_in_a_cube + 1
+  cube_width = max(layout.depth, max(longest_edge / cubes, (largest_face / cubes).isqrt()))
+  Border { block, transfers: [], targets: RegionList(cube_width) }
+}
 
 fn Border.add(edit self, transfer: Transfer) fails PlanError {
   require transfer.receiver == @block
@@ -31,13 +54,13 @@ fn Border.add(edit self, transfer: Transfer) fails PlanError {
 
   claim if succeeds { @transfers == old @transfers + [transfer] }
 
-  for earlier in @transfers {
-    both = earlier.target.overlap(transfer.target)
-    if not both.is_empty() {
-      fail :two_sources(@block, both.start, earlier.connection, transfer.connection)
-    }
+  if @targets.find_overlap(transfer.target) is some(number) {
+    earlier = @transfers[number]
+    cell = earlier.target.overlap(transfer.target).start
+    fail :two_sources(@block, cell, earlier.connection, transfer.connection)
   }
 
+  @targets.push(transfer.target)
   @transfers.push(transfer)
 }
 
@@ -52,10 +75,27 @@ internal fn connect(grid: Grid, layouts: [Layout]) -> List<Border> {
 
   claim never panics
 
-  var borders = List.filled_by(layouts.size, block => Border { block, transfers: [] })
+  counts = count_connections(grid)
+  var borders = List.filled_by(layouts.size, block => Border(block, layouts[block], counts[block]))
   for number in 0..grid.connections.size { add_connection(edit borders, grid, number, layouts) }
 
   borders
+}
+
+// Returns how many connections name each block. They haven't been checked yet.
+fn count_connections(grid: Grid) -> List<Size> {
+  claim result.size == grid.blocks.size
+  claim never panics
+
+  var counts = List<Size>.filled(grid.blocks.size, 0)
+  for number, Connection { block, neighbor, .. } in grid.connections {
+    invariant every count in counts { count <= number }
+
+    if edit counts.get(block) is some(count) { count += 1 }
+    if neighbor != block and edit counts.get(neighbor) is some(count) { count += 1 }
+  }
+
+  counts
 }
 
 fn add_connection(edit borders: List<Border>, grid: Grid, number: Int, layouts: [Layout]) {

@@ -49,10 +49,20 @@ pub fn Region.cell_count(self) -> Size {
 // Lists the cells, with x changing fastest. It's meant for setting a block up, and not for a hot
 // loop.
 pub fn Region.cells(self) -> List<Cell> {
+  claim every cell: Cell { result.has(cell) == @has(cell) }
+
   var cells = List<Cell>()
   for z in @start[2]..@end[2] {
+    invariant @are_cells_before(cells, @start[0], @start[1], z)
+
     for y in @start[1]..@end[1] {
-      for x in @start[0]..@end[0] { cells.push([x, y, z]) }
+      invariant @are_cells_before(cells, @start[0], y, z)
+
+      for x in @start[0]..@end[0] {
+        invariant @are_cells_before(cells, x, y, z)
+
+        cells.push([x, y, z])
+      }
     }
   }
 

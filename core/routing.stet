@@ -17,10 +17,10 @@ internal fn plan_messages(borders: [Border], layouts: ProofOnly<List<Layout>>) -
   claim every link: Link { carry(result, link) == is_carried(borders, link) }
   claim never panics
 
-  outgoing = receivers_of_each(borders)
+  outgoing = routes_of_each(borders)
   var messages = List<Message>()
-  for sender, receivers in outgoing {
-    add_messages(edit messages, borders, sender, receivers, layouts)
+  for sender, routes in outgoing {
+    add_messages(edit messages, borders, sender, routes, layouts)
   }
 
   proof all_are_routed(messages, borders, layouts)
@@ -66,32 +66,35 @@ pub spec fn carry(messages: [Message], link: Link) -> Bool {
   any message in messages { message.carries(link) }
 }
 
-fn receivers_of_each(borders: [Border]) -> List<List<Int>> {
+// What a block sends to one receiver, as the transfers' numbers in that receiver's border.
+data Route { receiver: Int, numbers: List<Int> }
+
+// Returns each sender's routes, in order of receiver.
+fn routes_of_each(borders: [Border]) -> List<List<Route>> {
   proved require every border in borders {
     every transfer in border.transfers { 0 <= transfer.sender < borders.size }
   }
 
-  claim result.size == borders.size and every sender, receivers in result {
-    are_receivers(receivers, borders, sender, borders.size)
-  }
+  claim result.size == borders.size
+    and every sender, routes in result { are_routes(routes, borders, sender, borders.size, 0) }
 
   claim never panics
 
-  var outgoing = List.filled(borders.size, List<Int>())
+  var outgoing = List.filled(borders.size, List<Route>())
   for receiver, border in borders {
-    invariant every sender, receivers in outgoing {
-      are_receivers(receivers, borders, sender, receiver)
-    }
+    invariant every sender, routes in outgoing { are_routes(routes, borders, sender, receiver, 0) }
 
-    spec before = outgoing
     for number, transfer in border.transfers {
-      invariant every sender, receivers in outgoing {
-        is_seen = any earlier in 0..number { border.transfers[earlier].sender == sender }
-        receivers == if is_seen { before[sender] + [receiver] } else { before[sender] }
+      invariant every sender, routes in outgoing {
+        are_routes(routes, borders, sender, receiver, number)
       }
 
-      edit receivers = outgoing[transfer.sender]
-      if receivers.last() != receiver { receivers.push(receiver) }
+      edit routes = outgoing[transfer.sender]
+      if routes.last()?.receiver == receiver {
+        routes[routes.size - 1].numbers.push(number)
+      } else {
+        routes.push(Route { receiver, numbers: [number] })
+      }
     }
   }
 
@@ -102,43 +105,32 @@ fn add_messages(
   edit messages: List<Message>,
   borders: [Border],
   sender: Int,
-  receivers: [Int],
+  routes: [Route],
   layouts: ProofOnly<List<Layout>>,
 ) {
   proved require are_borders_of(layouts, borders),
-    are_receivers(receivers, borders, sender, borders.size)
+    are_routes(routes, borders, sender, borders.size, 0)
   proved require has_routed(messages, borders, sender, 0)
   claim has_routed(messages, borders, sender + 1, 0)
   claim never panics
 
-  for number, receiver in receivers {
-    invariant has_routed(messages, borders, sender, after_first(receivers, number))
+  for done, route in routes {
+    invariant has_routed(messages, borders, sender, after_first(routes, done))
 
-    messages.push(message_from(borders[receiver], sender, layouts))
+    messages.push(message_from(borders[route.receiver], route.numbers, proof_only(sender), layouts))
   }
 }
 
-fn message_from(border: Border, sender: Int, layouts: ProofOnly<List<Layout>>) -> Message {
-  proved require has_sender(border, sender),
+fn message_from(
+  border: Border,
+  numbers: [Int],
+  sender: ProofOnly<Int>,
+  layouts: ProofOnly<List<Layout>>,
+) -> Message {
+  proved require are_sent_by(numbers, border, sender, border.transfers.size),
     every transfer in border.transfers { transfer.is_among(layouts) }
   claim result.sender == sender and is_message_of(result, border)
   claim never panics
 
-  var transfers = List<Transfer>()
-  for number, transfer in border.transfers {
-    invariant transfers.size <= number, are_one_message(transfers)
-    invariant every kept in transfers {
-      kept.sender == sender and any earlier in 0..number { border.transfers[earlier] == kept }
-    }
-
-    invariant every earlier in 0..number {
-      if border.transfers[earlier].sender == sender {
-        any kept in transfers { border.transfers[earlier] == kept }
-      }
-    }
-
-    if transfer.sender == sender { transfers.push(transfer) }
-  }
-
-  Message(transfers)
+  Message(numbers.map(number => border.transfers[number]))
 }

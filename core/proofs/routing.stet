@@ -1,19 +1,48 @@
 part of routing
 
-spec fn has_sender(border: Border, sender: Int) -> Bool {
-  any transfer in border.transfers { transfer.sender == sender }
+// Whether these number the sender's transfers among the border's first `count`, in order.
+spec fn are_sent_by(numbers: [Int], border: Border, sender: Int, count: Int) -> Bool {
+  opaque
+  numbers.size > 0
+    and count <= border.transfers.size
+    and (every at, number in numbers {
+      0 <= number < count
+        and border.transfers[number].sender == sender
+        and every earlier in 0..at { numbers[earlier] < number }
+    })
+    and every number in 0..count {
+      if border.transfers[number].sender == sender { numbers.has(number) }
+    }
 }
 
-// Whether these are the sender's receivers among the first `count` blocks, in order.
-spec fn are_receivers(receivers: [Int], borders: [Border], sender: Int, count: Int) -> Bool {
-  count <= borders.size
-    and (every number, receiver in receivers {
-      0 <= receiver < count
-        and has_sender(borders[receiver], sender)
-        and every earlier in 0..number { receivers[earlier] < receiver }
-    })
-    and every block in 0..count {
-      if has_sender(borders[block], sender) { receivers.has(block) }
+// Whether these are the sender's routes, in order, to the blocks before `receiver` and for the
+// first `number` of the receiver's own transfers.
+spec fn are_routes(
+  routes: [Route],
+  borders: [Border],
+  sender: Int,
+  receiver: Int,
+  number: Int,
+) -> Bool {
+  opaque
+  (every at, route in routes {
+    route.receiver <= receiver
+      and borders.get(route.receiver) is some(border)
+      and are_sent_by(
+        route.numbers,
+        border,
+        sender,
+        if route.receiver == receiver { number } else { border.transfers.size },
+      )
+      and every earlier in 0..at { routes[earlier].receiver < route.receiver }
+  })
+    and every block, border in borders {
+      every at, transfer in border.transfers {
+        is_done = block < receiver or (block == receiver and at < number)
+        if transfer.sender == sender and is_done {
+          any route in routes { route.receiver == block }
+        }
+      }
     }
 }
 
@@ -53,8 +82,10 @@ spec fn has_route(messages: [Message], sender: Int, receiver: Int) -> Bool {
   any message in messages { message.sender == sender and message.receiver == receiver }
 }
 
-// The block just after the first `count` receivers.
-spec fn after_first(receivers: [Int], count: Int) -> Int { (receivers.get(count - 1) else -1) + 1 }
+// The block just after the receivers of the first `count` routes.
+spec fn after_first(routes: [Route], count: Int) -> Int {
+  (routes.get(count - 1)?.receiver else -1) + 1
+}
 
 proof fn all_are_routed(messages: [Message], borders: [Border], layouts: [Layout]) {
   require are_borders_of(layouts, borders), has_routed(messages, borders, borders.size, 0)
