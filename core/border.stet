@@ -88,9 +88,7 @@ fn count_connections(grid: Grid) -> List<Size> {
   claim never panics
 
   var counts = List<Size>.filled(grid.blocks.size, 0)
-  for number, Connection { block, neighbor, .. } in grid.connections {
-    invariant every count in counts { count <= number }
-
+  for Connection { block, neighbor, .. } in grid.connections {
     if edit counts.get(block) is some(count) { count += 1 }
     if neighbor != block and edit counts.get(neighbor) is some(count) { count += 1 }
   }

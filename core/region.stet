@@ -53,16 +53,10 @@ pub fn Region.cells(self) -> List<Cell> {
 
   var cells = List<Cell>()
   for z in @start[2]..@end[2] {
-    invariant @are_cells_before(cells, @start[0], @start[1], z)
+    invariant every cell: Cell { cells.has(cell) == (@has(cell) and cell[2] < z) }
 
     for y in @start[1]..@end[1] {
-      invariant @are_cells_before(cells, @start[0], y, z)
-
-      for x in @start[0]..@end[0] {
-        invariant @are_cells_before(cells, x, y, z)
-
-        cells.push([x, y, z])
-      }
+      for x in @start[0]..@end[0] { cells.push([x, y, z]) }
     }
   }
 

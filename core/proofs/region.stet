@@ -77,11 +77,3 @@ proof fn one_cell_is_shared_once(regions: [Region], cell: Region) {
 
   if regions.last() is some(last) { one_cell_is_shared_once(regions[..regions.size - 1], cell) }
 }
-
-// Whether these are the region's cells that come before [x, y, z], when x changes fastest.
-spec fn Region.are_cells_before(self, cells: [Cell], x: Int, y: Int, z: Int) -> Bool {
-  every cell: Cell {
-    is_before = cell[2] < z or (cell[2] == z and (cell[1] < y or (cell[1] == y and cell[0] < x)))
-    cells.has(cell) == (@has(cell) and is_before)
-  }
-}

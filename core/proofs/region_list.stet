@@ -8,6 +8,7 @@ proof fn cell_is_in_its_cube(region: Region, cell: Cell, width: Width) {
   require region.has(cell)
   claim in_cubes(region, width).has(cube_of(cell, width))
 
+  // Each axis is a matter of rounding.
   division_keeps_order(region.start[0], cell[0], region.end[0], width)
   division_keeps_order(region.start[1], cell[1], region.end[1], width)
   division_keeps_order(region.start[2], cell[2], region.end[2], width)
