@@ -124,7 +124,7 @@ without calling the code that plans. In those terms, these are proved for every 
   there's an offset, and so are two sources for one border cell.
 - **After `exchange`, every connected border cell equals the interior cell that it mirrors,** in
   every field, whatever the orientation and the method. A connection without an offset fills all of
-  the side that it names.
+  both sides that it joins.
 - **No other cell changes,** whether it's in the interior or in a border that isn't connected.
 - **A block sends each neighbor one message,** which has just one value for each field of each cell
   that it fills. The messages carry all that the connections call for and nothing else, and no two

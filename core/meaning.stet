@@ -208,6 +208,27 @@ pub proof fn whole_sides_are_filled(joint: Joint, cell: Cell) {
   }
 }
 
+// The same goes for the side of the neighbor that faces the block.
+pub proof fn facing_sides_are_filled(joint: Joint, cell: Cell) {
+  require joint.fits(), joint.connection.offset is none, is_border(cell, joint.far, joint.depth)
+  require joint.far.all(cells => cells >= 1)
+
+  spec is_on_side = every own_axis in 0..3 {
+    direction = joint.connection.orientation.direction(own_axis)
+    step = joint.connection.side[direction.axis]
+    (if direction.is_backward { step } else { -step })
+      == side_of(cell[own_axis], joint.far[own_axis])
+  }
+
+  claim is_on_side == any link: Link { joint.links_outward(link) and link.target == cell }
+
+  if is_on_side {
+    Connection { block, neighbor, .. } = joint.connection
+    source: Cell = [joint.near_name(cell, 0), joint.near_name(cell, 1), joint.near_name(cell, 2)]
+    prove joint.links_outward(Link { receiver: neighbor, target: cell, sender: block, source })
+  }
+}
+
 // No connection is accepted and then ignored, however far its offset moves the neighbor.
 pub proof fn every_joint_links_something(joint: Joint) {
   require joint.fits(),
@@ -235,4 +256,12 @@ spec fn Joint.far_name(self, cell: Cell, own_axis: Axis) -> Int {
   direction = @connection.orientation.direction(own_axis)
   distance = cell[direction.axis] - @far_start(direction.axis)
   if direction.is_backward { @far[own_axis] - 1 - distance } else { distance }
+}
+
+// Where one of the neighbor's cells is along one of the block's axes.
+spec fn Joint.near_name(self, cell: Cell, axis: Axis) -> Int {
+  turn = @connection.orientation
+  own_axis: Axis = if turn.x.axis == axis { 0 } else if turn.y.axis == axis { 1 } else { 2 }
+  at = cell[own_axis]
+  @far_start(axis) + if turn.direction(own_axis).is_backward { @far[own_axis] - 1 - at } else { at }
 }
