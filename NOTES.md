@@ -1,19 +1,28 @@
 # Notes
 
 ## Open questions
+- **May an offset excuse sides of different sizes?** SPEC.md says that mismatched sizes are refused,
+  but any offset, even `[0, 0, 0]`, turns that check off, so that one face can have several neighbors.
+  A mistyped size or offset then leaves border cells stale, with no error. The alternative is to
+  refuse a face that's only partly covered, unless the caller says that it's meant.
+- **Should a message depend on the order of the connections?** It does: its parts are in that order.
+  If two processes list the same connections differently, and two blocks meet more than once, their
+  borders can be swapped with no error. The alternative is to sort the parts by where they go.
 - **Should edges and corners be worked out from the faces?** They aren't. Where three or five blocks
   meet at an edge, the ways around it disagree, and a guess would be silent. An edge or a corner is
   filled only if a connection reaches it.
 - **Is a connection that's listed twice "two sources"?** It's taken to be, and is refused. A
   connection works both ways, so that includes listing it once from each end.
 - **May a border be deeper than its neighbor is thick?** No. Its outer cells would mirror no interior
-  cell of that neighbor, so the connection is refused. A thin axis with no connection is fine.
+  cell of that neighbor, so the connection is refused. That includes wrapping a flat grid's thin axis
+  onto itself. A thin axis with no connection is fine, and a thin neighbor that an offset slides into
+  an edge of the border fills just the layers that it has.
 
 ## Rules that must always hold
 1. After an exchange, every connected border cell holds exactly the bits of the interior cell that it
    mirrors, in every field, however the neighbor is turned and whichever method copied it.
 2. My interior cells are never overwritten, and nor is a border cell that I didn't connect.
-3. If the two sides of a connection differ in size, I'm told when I plan.
+3. If the two sides of a connection differ in size, and I gave no offset, I'm told when I plan.
 4. If a border cell would have two sources, I'm told when I plan.
 5. A block sends each neighbor one message, which holds only the values that the neighbor needs.
 6. A call that refuses my data has changed none of it.

@@ -50,6 +50,9 @@ once. Edges and corners need connections of their own.
 | A face to its own mirror image | `neighbor: 0, orientation: Orientation { x: :minus_x }` |
 | A neighbor of any size, which starts 8 cells along y | `offset: [0, 8, 0]`. Each then fills all of the other's border that it covers, edges included. |
 
+With an offset, even `[0, 0, 0]`, the sizes aren't compared, and you aren't told if part of a side is
+left unfilled.
+
 `Plan(grid)` fails with a `PlanError` if two sides differ in size and there's no offset, if a border
 cell would have two sources, if a block is thinner than the border that it has to fill, or if a
 number is out of range. [core/grid.stet](core/grid.stet) has the details.
@@ -60,6 +63,9 @@ If the blocks are in different processes, have each make the same plan, `pack` t
 sends and `unpack` those that it receives, in any order. Neither call allocates, so each stays on
 the calling thread. `new_blocks` and `new_buffers` write all of the grid's memory, so a process that
 holds only a few blocks should make its own lists, from `value_count()` and `size`.
+
+Every process has to list the connections in the same order. Otherwise a message can be the right size
+and still be unpacked into the wrong cells.
 
 ```stet
 import grid/halo { Connection, Grid, Orientation, Plan }
@@ -137,7 +143,7 @@ without calling the code that plans. In those terms, these are proved for every 
 
 Where the proofs stop:
 - They cover the types that this project copies, which are F64, F32, Int, u64 and u8. Other types run
-  the same code.
+  the same code. They count all NaNs as one value.
 - They're about the source. They trust the compiler's vector instructions, and that a parallel loop
   gives a plain loop's result. They don't cover running out of memory.
 - The claims and the code share the table of directions in
@@ -151,6 +157,7 @@ Only tested:
 - That carrying all the messages yourself, in any order, does what `exchange` does.
 - Which fault an error names, a part's `connection`, and which method is chosen.
 - That `Lattice` connects the right blocks.
+- That planning stays quick when one block has tens of thousands of neighbors.
 
 Your build doesn't repeat these proofs, and nor does your `stet prove`, unless you put a claim on a
-function that calls the package. Then its first run may take a minute for each type of value.
+function that calls the package. Then its first run may take a few minutes for each type of value.
