@@ -32,6 +32,10 @@ pub data Connection {
   // neighbor's low end is this many cells past the block's, along the block's axes, and each fills
   // all of the other's border that it covers. It must be 0 wherever `side` isn't.
   offset: [Int; 3]? = none,
+
+  // Every border cell of the two sides that it joins has to be filled, by this connection or by
+  // others. Set this where a gap is meant, as at a step in a duct. It changes nothing else.
+  is_partial: Bool = false,
 }
 
 // Blocks and connections are numbered by their positions in the Grid.

@@ -22,6 +22,12 @@ spec fn is_border(cell: Cell, size: [Int; 3], depth: Int) -> Bool {
   is_within(cell, size, depth) and not is_within(cell, size, 0)
 }
 
+// Whether a cell is on one face, edge or corner of such a block's border.
+pub spec fn is_on_side(cell: Cell, size: [Int; 3], depth: Int, side: [Int]) -> Bool {
+  is_within(cell, size, depth)
+    and side == [side_of(cell[0], size[0]), side_of(cell[1], size[1]), side_of(cell[2], size[2])]
+}
+
 // A connection, with the sizes of its block (near) and its neighbor (far).
 pub data Joint { connection: Connection, near: [Int; 3], far: [Int; 3], depth: Int }
 
@@ -36,6 +42,15 @@ pub spec fn Joint.far_start(self, axis: Axis) -> Int {
   if @connection.side[axis] > 0 { return @near[axis] }
   if @connection.side[axis] < 0 { return -@far_cells(axis) }
   if @connection.offset is some(offset) { offset[axis] } else { 0 }
+}
+
+// The neighbor's side that faces the block, in the neighbor's own axes.
+pub spec fn Joint.far_side(self) -> [Int] { [@far_step(0), @far_step(1), @far_step(2)] }
+
+spec fn Joint.far_step(self, own_axis: Axis) -> Int {
+  direction = @connection.orientation.direction(own_axis)
+  step = @connection.side[direction.axis]
+  if direction.is_backward { step } else { -step }
 }
 
 // Whether the block's name for a cell and the neighbor's name for one mean the same place.
@@ -131,6 +146,21 @@ pub spec fn is_connected(grid: Grid, block: Int, cell: Cell) -> Bool {
   any link: Link {
     has_link(grid, link) and link.receiver == block and link.target == cell
   }
+}
+
+// Whether every cell on this side of this block is filled, by one connection or by several.
+pub spec fn is_side_filled(grid: Grid, block: Int, side: [Int]) -> Bool {
+  opaque
+  grid.blocks.get(block) is some(size) and every cell: Cell {
+    if is_on_side(cell, size, grid.depth, side) { is_connected(grid, block, cell) }
+  }
+}
+
+// Whether both of the sides that a connection joins are wholly filled.
+pub spec fn has_full_sides(grid: Grid, number: Int) -> Bool {
+  joint_in(grid, number) is some(joint)
+    and is_side_filled(grid, joint.connection.block, joint.connection.side)
+    and is_side_filled(grid, joint.connection.neighbor, joint.far_side())
 }
 
 pub spec fn is_valid(grid: Grid) -> Bool {

@@ -6,7 +6,8 @@ import ./border { connect }
 import ./grid { Grid, PlanError }
 import ./layout { Layout, position_is_in_list }
 import ./meaning {
-  Link, has_link, has_two_sources, is_connected, is_valid, valid_grids_have_one_source,
+  Link, has_full_sides, has_link, has_two_sources, is_connected, is_valid,
+  valid_grids_have_one_source,
 }
 import ./message { Message, SizeError, check_block, filled_cell_has_a_link, link_fills_its_target }
 import ./proofs/copying { same_at }
@@ -44,6 +45,14 @@ pub fn Plan.new(grid: Grid) -> Plan fails PlanError {
   claim if succeeds { result.grid == grid and not has_two_sources(grid) }
   claim never panics
   claim terminates
+
+  // Nothing but the caller's mark lets a side go stale, with an offset or without.
+  claim if succeeds {
+    every number, connection in grid.connections {
+      connection.is_partial or has_full_sides(grid, number)
+    }
+  }
+
   claim if succeeds {
     every connection in grid.connections {
       not has_mismatch(connection, grid.blocks[connection.block], grid.blocks[connection.neighbor])

@@ -1,6 +1,7 @@
 // A slow model of an exchange, which copies each cell straight from block to block. It mustn't call
 // the package's code, apart from the comparisons at the end of this file.
 
+import arrays
 import halo { Connection, Direction, Grid, Orientation, Plan }
 
 pub data Link { to_block: Int, to_cell: [Int; 3], from_block: Int, from_cell: [Int; 3] }
@@ -64,7 +65,7 @@ pub fn position(grid: Grid, block: Int, field: Int, cell: [Int; 3]) -> Int {
 // Lays the neighbor against the block, and links each border cell to the interior cell that's in
 // the same place.
 pub fn links(grid: Grid, connection: Connection) -> List<Link> {
-  Connection { block, neighbor, side, orientation, offset } = connection
+  Connection { block, neighbor, side, orientation, offset, .. } = connection
   (near, far) = (grid.blocks[block], grid.blocks[neighbor])
   var corner = offset else [0; 3]
   for axis in 0..3 {
@@ -85,6 +86,47 @@ pub fn links(grid: Grid, connection: Connection) -> List<Link> {
 
   // A fold is one copy, and not two.
   if inward == outward { inward.keys() } else { inward.keys() + outward.keys() }
+}
+
+// A side that a connection joins, and how many of its cells nothing fills.
+pub data Gap { connection: Int, block: Int, side: [Int; 3], cells: Int }
+
+// Lists the gaps that the caller hasn't allowed, with each connection's block before its neighbor.
+pub fn gaps(grid: Grid) -> List<Gap> {
+  all_links = grid.connections.flat_map(connection => links(grid, connection))
+  filled = Set.of(all_links.map(link => (link.to_block, link.to_cell)))
+  var found = List<Gap>()
+  for number, connection in grid.connections {
+    if connection.is_partial { continue }
+    for (block, side) in [
+      (connection.block, connection.side),
+      (connection.neighbor, facing(connection)),
+    ] {
+      size = grid.blocks[block]
+      cells = all_cells(size, grid.depth)
+        .count(cell => side_of(cell, size) == side and not filled.has((block, cell)))
+      if cells > 0 { found.push(Gap { connection: number, block, side, cells }) }
+    }
+  }
+
+  found
+}
+
+// Returns the neighbor's side that points back at the block.
+fn facing(connection: Connection) -> [Int; 3] {
+  back = arrays.map(connection.side, step => -step)
+  all_cells([1; 3], 1).first_where(side => seen_at(side, [1; 3], connection.orientation) == back)
+    else panic("it's not a side")
+}
+
+fn side_of(cell: [Int; 3], size: [Int; 3]) -> [Int; 3] {
+  var side = [0; 3]
+  for axis, at in cell {
+    if at < 0 { side[axis] = -1 }
+    if at >= size[axis] { side[axis] = 1 }
+  }
+
+  side
 }
 
 // Gives every value a different number, exchanges, and compares every value with the model's. Also

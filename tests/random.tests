@@ -48,10 +48,12 @@ fn any_connection(block_count: Int) -> Connection {
     neighbor: Sim.below(block_count),
     orientation: sim.one_of(Orientation.all()),
     offset: if Sim.below(2) == 0 { none } else { offset },
+    is_partial: true,
   }
 }
 
-test "random grids" (_seed: u64) {
+// Keeps those of ten connections that can be added. All are marked, so a gap isn't a fault.
+fn any_grid() -> Grid {
   // With only two widths in a grid, sides often match.
   widths = [1 + Sim.below(6), 1 + Sim.below(11)]
   blocks = List.filled_by(1 + Sim.below(3), _ => [
@@ -67,6 +69,59 @@ test "random grids" (_seed: u64) {
     verdict = modeled(grid, connection, edit filled)
     expect planned(grid) == verdict
     if verdict != :accepted { _ = grid.connections.pop() }
+  }
+
+  grid
+}
+
+test "random grids" (_seed: u64) { model.expect_exchange_matches(any_grid()) }
+
+// Cuts a face into uneven tiles, each of them a turned block. A few are missing or a cell too
+// narrow, and those at the ends may hang over.
+fn any_tiled_face() -> Grid {
+  (depth, normal) = (1 + Sim.below(2), Sim.below(3))
+  (across, down) = ((normal + 1) % 3, (normal + 2) % 3)
+  (columns, rows) = (any_cuts(), any_cuts())
+  var side = [0; 3], size = [depth; 3]
+  side[normal] = sim.one_of([-1, 1])
+  size[across] = columns[columns.size - 1] - Sim.below(2)
+  size[down] = rows[rows.size - 1]
+
+  var grid = Grid { blocks: [size], connections: [], depth, fields: 1 + Sim.below(3) }
+  for column in 1..columns.size {
+    for row in 1..rows.size {
+      if Sim.below(10) == 0 { continue }
+      var offset = [0; 3], tile = [depth; 3]
+      (offset[across], offset[down]) = (columns[column - 1], rows[row - 1])
+      tile[across] = columns[column] - offset[across]
+      tile[down] = rows[row] - offset[down] - (if Sim.below(10) == 0 { 1 } else { 0 })
+      (neighbor, orientation) = (grid.blocks.size, sim.one_of(Orientation.all()))
+      grid.blocks.push(orientation.own_size(tile))
+      grid.connections.push(Connection { block: 0, side, neighbor, orientation, offset })
+    }
+  }
+
+  grid
+}
+
+fn any_cuts() -> List<Int> {
+  var cuts: List<Int> = [0]
+  for last in 0..=Sim.below(3) { cuts.push(cuts[last] + 2 + Sim.below(3)) }
+  cuts
+}
+
+test "a grid is refused just when an unmarked connection has a gap in a side" (
+  is_tiled: Bool,
+  _seed: u64,
+) {
+  var grid = if is_tiled { any_tiled_face() } else { any_grid() }
+  for edit connection in grid.connections { connection.is_partial = Sim.below(4) == 0 }
+
+  // Marking one connection brings up the next.
+  for gap in model.gaps(grid) {
+    if grid.connections[gap.connection].is_partial { continue }
+    expect Plan(grid) fails _
+    grid.connections[gap.connection].is_partial = true
   }
 
   model.expect_exchange_matches(grid)
