@@ -1,10 +1,6 @@
 # Notes
 
 ## Open questions
-- **May an offset excuse sides of different sizes?** SPEC.md says that mismatched sizes are refused,
-  but any offset, even `[0, 0, 0]`, turns that check off, so that one face can have several neighbors.
-  A mistyped size or offset then leaves border cells stale, with no error. The alternative is to
-  refuse a face that's only partly covered, unless the caller says that it's meant.
 - **Should a message depend on the order of the connections?** It does: its parts are in that order.
   If two processes list the same connections differently, and two blocks meet more than once, their
   borders can be swapped with no error. The alternative is to sort the parts by where they go.
@@ -22,7 +18,8 @@
 1. After an exchange, every connected border cell holds exactly the bits of the interior cell that it
    mirrors, in every field, however the neighbor is turned and whichever method copied it.
 2. My interior cells are never overwritten, and nor is a border cell that I didn't connect.
-3. If the two sides of a connection differ in size, and I gave no offset, I'm told when I plan.
+3. Unless I mark a connection as partial, either both of the sides that it joins are wholly filled,
+   or I'm told when I plan. If I gave no offset, I'm told if their sizes differ, marked or not.
 4. If a border cell would have two sources, I'm told when I plan.
 5. A block sends each neighbor one message, which holds only the values that the neighbor needs.
 6. A call that refuses my data has changed none of it.
@@ -35,4 +32,5 @@
 - The depth and the number of fields are the same for every block, and are at least 1.
 - An offset that leaves the neighbor out of the border's reach is refused.
 - If a grid has several faults, the one that's reported is in its depth, its fields or its blocks, or
-  else in the earliest connection that can't be added.
+  else in the earliest connection that can't be added. A gap comes after all of those. It names the
+  earliest unmarked connection that has one, and that connection's block before its neighbor.

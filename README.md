@@ -50,12 +50,17 @@ once. Edges and corners need connections of their own.
 | A face to its own mirror image | `neighbor: 0, orientation: Orientation { x: :minus_x }` |
 | A neighbor of any size, which starts 8 cells along y | `offset: [0, 8, 0]`. Each then fills all of the other's border that it covers, edges included. |
 
-With an offset, even `[0, 0, 0]`, the sizes aren't compared, and you aren't told if part of a side is
-left unfilled.
+A connection joins two sides: the one that it names, and the neighbor's that faces it. With an offset
+their sizes may differ, but every border cell of both has to be filled, by that connection or by
+others. Any other edges and corners that it reaches may be partly filled.
 
-`Plan(grid)` fails with a `PlanError` if two sides differ in size and there's no offset, if a border
-cell would have two sources, if a block is thinner than the border that it has to fill, or if a
-number is out of range. [core/grid.stet](core/grid.stet) has the details.
+Where a gap is meant, as at a step in a duct, add `is_partial: true` to each connection that joins
+that side. The gap's cells keep what they had, and the mark changes nothing else.
+
+`Plan(grid)` fails with a `PlanError` if two sides differ in size and there's no offset, if an
+unmarked connection has a gap in a side, if a border cell would have two sources, if a block is
+thinner than the border that it has to fill, or if a number is out of range.
+[core/grid.stet](core/grid.stet) has the details.
 
 ## Carrying the messages yourself
 
@@ -128,9 +133,10 @@ without calling the code that plans. In those terms, these are proved for every 
 
 - **A grid is accepted exactly when it's valid.** So sides of different sizes are refused unless
   there's an offset, and so are two sources for one border cell.
+- **In a grid that's accepted, both sides of every connection are wholly filled,** unless it has an
+  offset and is marked as partial.
 - **After `exchange`, every connected border cell equals the interior cell that it mirrors,** in
-  every field, whatever the orientation and the method. A connection without an offset fills all of
-  both sides that it joins.
+  every field, whatever the orientation and the method.
 - **No other cell changes,** whether it's in the interior or in a border that isn't connected.
 - **A block sends each neighbor one message,** which has just one value for each field of each cell
   that it fills. The messages carry all that the connections call for and nothing else, and no two
@@ -155,7 +161,8 @@ Only tested:
 - The optimized build: on F64, F32, u64 and u8, on 16 million cells, and with several threads that
   share a plan. `sh slow/no_avx512.sh` repeats that without AVX-512.
 - That carrying all the messages yourself, in any order, does what `exchange` does.
-- Which fault an error names, a part's `connection`, and which method is chosen.
+- Which fault an error names, how many cells it says are unfilled, a part's `connection`, and which
+  method is chosen.
 - That `Lattice` connects the right blocks.
 - That planning stays quick when one block has tens of thousands of neighbors.
 

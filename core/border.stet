@@ -5,7 +5,7 @@ part proofs/border
 import ./grid { Connection, Grid, PlanError }
 import ./layout { Layout }
 import ./meaning { Link, can_add, fill_same_cell, has_link, joint_in, makes_link }
-import ./region { Cell }
+import ./region { Cell, Region }
 import ./region_list { RegionList }
 import ./transfer { Transfer, are_directions_of, are_layouts_of, resolve }
 
@@ -62,6 +62,18 @@ fn Border.add(edit self, transfer: Transfer) fails PlanError {
 
   @targets.push(transfer.target)
   @transfers.push(transfer)
+}
+
+// Returns how many of a region's cells have no source. It goes through the whole border.
+internal fn Border.count_unfilled(self, region: Region) -> Size {
+  proved require region.is_inside(region), region.volume() <= Size.largest()
+  claim (result == 0) == every cell: Cell {
+    if region.has(cell) { @fills(cell) }
+  }
+
+  claim never panics
+
+  region.count_outside(@targets.regions)
 }
 
 // Returns each block's border.
@@ -127,6 +139,10 @@ fn add_transfer(edit borders: List<Border>, transfer: Transfer, layouts: ProofOn
 
   proof overlap_is_second_source(borders, transfer)
   borders[transfer.receiver].add(transfer)
+}
+
+pub spec fn Border.fills(self, cell: Cell) -> Bool {
+  any transfer in @transfers { transfer.target.has(cell) }
 }
 
 pub spec fn are_borders_of(layouts: [Layout], borders: [Border]) -> Bool {

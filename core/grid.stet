@@ -49,6 +49,8 @@ pub type PlanError =
   | too_thin(connection: Int, block: Int)
   | mismatched_sizes(connection: Int, axis: Axis, block_cells: Int, neighbor_cells: Int)
   | two_sources(block: Int, cell: Cell, first_connection: Int, second_connection: Int)
+  // `side` is in that block's own axes, and `cells` is how many of its cells have no source.
+  | unfilled_side(connection: Int, block: Int, side: [Int; 3], cells: Int)
 
 const axis_names: List<Text> = ["x", "y", "z"]
 
@@ -68,6 +70,7 @@ pub PlanError is Shown {
       :mismatched_sizes(connection, axis, block_cells, neighbor_cells) => "connection {connection} joins {block_cells} cells along {axis_names[axis]} to the neighbor's {neighbor_cells}"
       :two_sources(block, cell, first, second) =>
         "connections {first} and {second} both fill cell {cell} of block {block}"
+      :unfilled_side(connection, block, side, cells) => "connection {connection} leaves {cells.with_noun("cell", "cells")} unfilled on side {side} of block {block}, and isn't marked as partial"
     }
   }
 }

@@ -58,6 +58,21 @@ pub fn Layout.bounds(self) -> Region {
   Region { start: [-@depth; 3], end: [@size[0] + @depth, @size[1] + @depth, @size[2] + @depth] }
 }
 
+// The border's cells on one face, edge or corner.
+internal fn Layout.side(self, side: [Int; 3]) -> Region {
+  claim result.is_inside(@bounds())
+  claim never panics
+
+  (x, y, z) = (@span(0, side[0]), @span(1, side[1]), @span(2, side[2]))
+  Region { start: [x.0, y.0, z.0], end: [x.1, y.1, z.1] }
+}
+
+// Returns where the cells before the interior, in it or after it start and end along one axis.
+fn Layout.span(self, axis: Axis, step: Int) -> (Int, Int) {
+  cells = @size[axis]
+  if step < 0 { (-@depth, 0) } else if step == 0 { (0, cells) } else { (cells, cells + @depth) }
+}
+
 pub spec fn Layout.is_border(self, cell: Cell) -> Bool {
   is_outside = any axis in 0..3 { cell[axis] < 0 or cell[axis] >= @size[axis] }
   is_outside and every axis in 0..3 { -@depth <= cell[axis] < @size[axis] + @depth }

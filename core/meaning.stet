@@ -163,8 +163,17 @@ pub spec fn has_full_sides(grid: Grid, number: Int) -> Bool {
     and is_side_filled(grid, joint.connection.neighbor, joint.far_side())
 }
 
+// An offset lets the sizes differ, but a gap needs the caller's mark.
+pub spec fn has_allowed_sides(grid: Grid, number: Int) -> Bool {
+  opaque
+  grid.connections.get(number) is some(connection)
+    and (connection.offset is none or connection.is_partial or has_full_sides(grid, number))
+}
+
 pub spec fn is_valid(grid: Grid) -> Bool {
-  has_valid_blocks(grid) and every number in 0..grid.connections.size { can_add(grid, number) }
+  has_valid_blocks(grid) and every number in 0..grid.connections.size {
+    can_add(grid, number) and has_allowed_sides(grid, number)
+  }
 }
 
 pub spec fn has_valid_blocks(grid: Grid) -> Bool {
@@ -256,6 +265,34 @@ pub proof fn facing_sides_are_filled(joint: Joint, cell: Cell) {
     Connection { block, neighbor, .. } = joint.connection
     source: Cell = [joint.near_name(cell, 0), joint.near_name(cell, 1), joint.near_name(cell, 2)]
     prove joint.links_outward(Link { receiver: neighbor, target: cell, sender: block, source })
+  }
+}
+
+// So only a connection with an offset has to be checked for gaps.
+pub proof fn unmarked_sides_are_filled(grid: Grid, number: Int) {
+  require is_valid(grid), 0 <= number < grid.connections.size
+  claim grid.connections[number].is_partial or has_full_sides(grid, number)
+
+  if joint_in(grid, number) is some(joint) and joint.connection.offset is none {
+    Connection { block, neighbor, side, .. } = joint.connection
+    prove joint.fits()
+    prove every link: Link {
+      if joint.links(link) { makes_link(grid, number, link) and has_link(grid, link) }
+    }
+
+    prove every cell: Cell {
+      if is_on_side(cell, joint.near, grid.depth, side) { is_connected(grid, block, cell) }
+    } by {
+      whole_sides_are_filled(joint, cell)
+    }
+
+    prove every cell: Cell {
+      if is_on_side(cell, joint.far, grid.depth, joint.far_side()) {
+        is_connected(grid, neighbor, cell)
+      }
+    } by {
+      facing_sides_are_filled(joint, cell)
+    }
   }
 }
 

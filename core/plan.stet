@@ -7,12 +7,13 @@ import ./grid { Grid, PlanError }
 import ./layout { Layout, position_is_in_list }
 import ./meaning {
   Link, has_full_sides, has_link, has_two_sources, is_connected, is_valid,
-  valid_grids_have_one_source,
+  unmarked_sides_are_filled, valid_grids_have_one_source,
 }
 import ./message { Message, SizeError, check_block, filled_cell_has_a_link, link_fills_its_target }
 import ./proofs/copying { same_at }
 import ./region { Cell }
 import ./routing { are_among, are_in_order, carry, have_no_second_source, plan_messages }
+import ./sides { check_sides }
 import ./transfer { are_layouts_of, has_mismatch, lay_out }
 
 // An exchange of fewer values is over in about the time that it takes to wake other threads.
@@ -61,7 +62,15 @@ pub fn Plan.new(grid: Grid) -> Plan fails PlanError {
 
   proof valid_grids_have_one_source(grid)
   layouts = lay_out(grid)
-  messages = plan_messages(connect(grid, layouts), proof_only(layouts))
+  borders = connect(grid, layouts)
+  check_sides(grid, layouts, borders)
+  prove every number, connection in grid.connections {
+    connection.is_partial or has_full_sides(grid, number)
+  } by {
+    unmarked_sides_are_filled(grid, number)
+  }
+
+  messages = plan_messages(borders, proof_only(layouts))
   incoming = list_incoming(messages, layouts.size)
   is_worth_threads = messages.sum(message => i128(message.size)) >= min_values_for_threads
   Plan { layouts, messages, incoming, is_worth_threads, grid: proof_only(grid) }

@@ -77,6 +77,47 @@ pub fn Region.overlap(self, other: Region) -> Region {
   }
 }
 
+// Returns how many of its cells are in none of the others.
+internal fn Region.count_outside(self, others: [Region]) -> Size {
+  proved require @is_inside(self), @volume() <= Size.largest(), are_apart(others)
+  claim (result == 0) == @is_covered_by(others)
+  claim never panics
+
+  var left = @count_shared(self)
+  for done, other in others {
+    invariant left == @volume() - others[..done].sum(each => shared_cells(each, self))
+
+    proof shares_add_up(others[..done + 1], self)
+    left -= @count_shared(other)
+  }
+
+  proof shares_add_up(others, self)
+  left
+}
+
+fn Region.count_shared(self, other: Region) -> Size {
+  proved require @is_inside(self), @volume() <= Size.largest()
+  claim result == shared_cells(other, self)
+  claim never panics
+
+  proof overlap_fits(other, self)
+  shared = other.overlap(self)
+  prove if not shared.is_empty() {
+    every axis in 0..3 { shared.length(axis) == shared_length(other, self, axis) }
+  }
+
+  shared.cell_count()
+}
+
+internal spec fn Region.is_covered_by(self, others: [Region]) -> Bool {
+  opaque
+  every cell: Cell {
+    if @has(cell) {
+      any other in others { other.has(cell) }
+    }
+  }
+}
+
 // Where a neighbor's interior lies in a block's coordinates, and how it's turned.
 pub data Placement { extent: Region, orientation: Orientation }
 

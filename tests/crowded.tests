@@ -61,3 +61,9 @@ test "a neighbor that covers a whole crowd is refused over the earliest of them"
   grid.connections.push(Connection { block: 0, side: [0, 0, 1], neighbor: 145 })
   expect Plan(grid) fails :two_sources(0, [88, 88, 8], 0, 144)
 }
+
+test "one missing neighbor is found in a crowd of 65,536" {
+  var grid = slab_under_cubes(256)
+  _ = grid.connections.remove(40_000)
+  expect Plan(grid) fails :unfilled_side(0, 0, [0, 0, 1], 128)
+}

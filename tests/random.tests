@@ -120,7 +120,8 @@ test "a grid is refused just when an unmarked connection has a gap in a side" (
   // Marking one connection brings up the next.
   for gap in model.gaps(grid) {
     if grid.connections[gap.connection].is_partial { continue }
-    expect Plan(grid) fails _
+    expect Plan(grid) fails :unfilled_side(connection, block, side, cells)
+      and model.Gap { connection, block, side, cells } == gap
     grid.connections[gap.connection].is_partial = true
   }
 

@@ -38,3 +38,13 @@ test "a fault in the depth, the fields or a block comes before any connection's"
   expect refusal(Grid { ..grid, fields: 0 }) == "there must be at least 1 field"
   expect refusal(grid) == "block 4 has no cells, or more values than a list can hold"
 }
+
+test "a gap comes after every other fault, even in a later connection" {
+  gap = Connection { ..east, offset: [0, 1, 0] }
+  expect refusal(Grid { blocks, connections: [gap], depth: 2 })
+    == "connection 0 leaves 8 cells unfilled on side [1, 0, 0] of block 0, and isn't marked as partial"
+
+  (fault, reason) = each(faults[..5])
+  expect refusal(Grid { blocks, connections: [gap, fault], depth: 2 }) == reason
+  expect Plan(Grid { blocks, connections: [gap, east], depth: 2 }) fails :two_sources(0, _, 0, 1)
+}

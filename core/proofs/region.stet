@@ -30,7 +30,9 @@ spec fn shared_cells(a: Region, b: Region) -> Int {
 proof fn shares_add_up(regions: [Region], outer: Region) {
   require outer.is_inside(outer), are_apart(regions)
   decreases outer.length(0) + outer.length(1) + outer.length(2)
-  claim regions.sum(region => shared_cells(region, outer)) <= outer.volume()
+
+  spec shared = regions.sum(region => shared_cells(region, outer))
+  claim shared <= outer.volume(), (shared == outer.volume()) == outer.is_covered_by(regions)
 
   axis = if outer.length(0) > 1 { 0 } else if outer.length(1) > 1 { 1 } else { 2 }
   if outer.length(axis) > 1 {
@@ -46,6 +48,24 @@ proof fn shares_add_up(regions: [Region], outer: Region) {
   } else {
     one_cell_is_shared_once(regions, outer)
   }
+}
+
+proof fn overlap_fits(region: Region, outer: Region) {
+  require outer.is_inside(outer)
+
+  spec (x, y, z) = (
+    shared_length(region, outer, 0),
+    shared_length(region, outer, 1),
+    shared_length(region, outer, 2),
+  )
+  claim if min(x, min(y, z)) >= 1 {
+    max(x, max(y, z)) <= outer.volume() and x * y <= x * y * z <= outer.volume()
+  }
+
+  mul_monotonic(x, outer.length(0), y)
+  mul_monotonic(y, outer.length(1), outer.length(0))
+  mul_monotonic(x * y, outer.length(0) * outer.length(1), z)
+  mul_monotonic(z, outer.length(2), outer.length(0) * outer.length(1))
 }
 
 // Cuts off the first layer of cells.

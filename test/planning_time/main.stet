@@ -54,6 +54,7 @@ fn Crowd.grid(self, turn: Orientation) -> Grid {
         neighbor,
         orientation: turn,
         offset,
+        is_partial: @bare_cells > 0,
       })
     }
   }
