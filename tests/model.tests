@@ -112,6 +112,29 @@ pub fn gaps(grid: Grid) -> List<Gap> {
   found
 }
 
+// Returns the same connection, as its neighbor would list it.
+pub fn from_other_end(grid: Grid, connection: Connection) -> Connection {
+  Connection { block, neighbor, orientation, .. } = connection
+  (near, far, side) = (grid.blocks[block], grid.blocks[neighbor], facing(connection))
+  offset = connection.offset.map(ours => {
+    var theirs = [0; 3]
+    for own, direction in [orientation.x, orientation.y, orientation.z] {
+      for axis, sign in vector(direction) {
+        if side[own] == 0 and sign == 1 { theirs[own] = -ours[axis] }
+        if side[own] == 0 and sign == -1 { theirs[own] = ours[axis] + far[own] - near[axis] }
+      }
+    }
+
+    theirs
+  })
+
+  undone = Orientation.all().first_where(back => {
+    seen_at(seen_at([1, 2, 3], [1; 3], orientation), [1; 3], back) == [1, 2, 3]
+  }) else panic("every turn can be undone")
+
+  Connection { ..connection, block: neighbor, side, neighbor: block, orientation: undone, offset }
+}
+
 // Returns the neighbor's side that points back at the block.
 fn facing(connection: Connection) -> [Int; 3] {
   back = arrays.map(connection.side, step => -step)
@@ -129,15 +152,21 @@ fn side_of(cell: [Int; 3], size: [Int; 3]) -> [Int; 3] {
   side
 }
 
-// Gives every value a different number, exchanges, and compares every value with the model's. Also
-// expects one message for each pair of blocks, with no value to spare.
-pub fn expect_exchange_matches(grid: Grid) {
-  plan = Plan(grid)
-  var blocks = plan.new_blocks(0), buffers = plan.new_buffers(-1)
+// Makes blocks in which every value is a different number.
+pub fn numbered_blocks(plan: Plan) -> List<List<Int>> {
+  var blocks = plan.new_blocks(0)
   for number, edit block in blocks {
-    for at, edit value in block { value = at * grid.blocks.size + number }
+    for at, edit value in block { value = at * plan.layouts.size + number }
   }
 
+  blocks
+}
+
+// Exchanges, and compares every value with the model's. Also expects one message for each pair of
+// blocks, with no value to spare.
+pub fn expect_exchange_matches(grid: Grid) {
+  plan = Plan(grid)
+  var blocks = numbered_blocks(plan), buffers = plan.new_buffers(-1)
   var expected = copy blocks, sizes = Map<(Int, Int), Int>()
   for link in grid.connections.flat_map(connection => links(grid, connection)) {
     sizes.get_or_insert((link.from_block, link.to_block), 0) += grid.fields

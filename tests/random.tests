@@ -1,7 +1,8 @@
 // Grids that are connected at random, which the package and the model have to accept, refuse and
 // exchange alike.
 
-import halo { Connection, Grid, Orientation, Plan }
+import arrays
+import halo { Connection, Grid, Lattice, Orientation, Plan }
 import sim
 import ./model
 
@@ -126,6 +127,47 @@ test "a grid is refused just when an unmarked connection has a gap in a side" (
   }
 
   model.expect_exchange_matches(grid)
+}
+
+// A wrapped box of so few blocks that each message has many parts.
+fn any_small_lattice() -> Grid {
+  widths = arrays.map([0; 3], _ => List.filled_by(1 + Sim.below(2), _ => 2 + Sim.below(3)))
+  Lattice { widths, wraps: [true; 3] }.turned_grid(
+    1 + Sim.below(2),
+    1 + Sim.below(5),
+    _ => sim.one_of(Orientation.all()),
+  )
+}
+
+// Lists the connections in any order and from either end, and may spell out an offset of zero.
+fn relisted(grid: Grid) -> Grid {
+  var connections = List<Connection>()
+  for connection in grid.connections {
+    var again = if Sim.below(2) == 0 { connection } else { model.from_other_end(grid, connection) }
+    if again.offset is none and Sim.below(2) == 0 { again.offset = [0; 3] }
+    expect Set.of(model.links(grid, again)) == Set.of(model.links(grid, connection))
+    connections.insert(Sim.below(connections.size + 1), again)
+  }
+
+  Grid { ..grid, connections }
+}
+
+test "a message doesn't depend on how the connections are listed" (is_lattice: Bool, _seed: u64) {
+  grid = if is_lattice { any_small_lattice() } else { any_grid() }
+  other = relisted(grid)
+  model.expect_exchange_matches(other)
+
+  (ours, theirs) = (Plan(grid), Plan(other))
+  var blocks = model.numbered_blocks(ours), buffers = ours.new_buffers(-1)
+  var expected = copy blocks, their_buffers = theirs.new_buffers(-1)
+  theirs.exchange(edit expected, edit their_buffers)
+  for number, message in ours.messages {
+    message.pack(blocks[message.sender], edit buffers[number])
+    theirs.messages[number].unpack(buffers[number], edit blocks[message.receiver])
+  }
+
+  expect blocks == expected
+  expect buffers == their_buffers
 }
 
 test "planning doesn't panic, whatever the numbers" (grid: Grid) {
