@@ -1,9 +1,6 @@
 # Notes
 
 ## Open questions
-- **Should a message depend on the order of the connections?** It does: its parts are in that order.
-  If two processes list the same connections differently, and two blocks meet more than once, their
-  borders can be swapped with no error. The alternative is to sort the parts by where they go.
 - **Should edges and corners be worked out from the faces?** They aren't. Where three or five blocks
   meet at an edge, the ways around it disagree, and a guess would be silent. An edge or a corner is
   filled only if a connection reaches it.
@@ -23,6 +20,8 @@
 4. If a border cell would have two sources, I'm told when I plan.
 5. A block sends each neighbor one message, which holds only the values that the neighbor needs.
 6. A call that refuses my data has changed none of it.
+7. If two plans differ only in the order of the connections, or in the ends that they're listed from,
+   a message packed by one and unpacked by the other fills every cell correctly.
 
 ## Other rules
 - "One message for each neighboring pair" means one in each direction. A block that wraps onto itself

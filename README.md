@@ -69,8 +69,9 @@ sends and `unpack` those that it receives, in any order. Neither call allocates,
 the calling thread. `new_blocks` and `new_buffers` write all of the grid's memory, so a process that
 holds only a few blocks should make its own lists, from `value_count()` and `size`.
 
-Every process has to list the connections in the same order. Otherwise a message can be the right size
-and still be unpacked into the wrong cells.
+The processes may list the connections in any order, and each from either end. A message's parts are
+in the order of their first cells in the receiver's list, so its values are the same either way. Only
+a part's `connection` differs, which is its number in that process's own list.
 
 ```stet
 import grid/halo { Connection, Grid, Orientation, Plan }
@@ -160,6 +161,7 @@ Only tested:
   48 orientations and on random grids.
 - The optimized build: on F64, F32, u64 and u8, on 16 million cells, and with several threads that
   share a plan. `sh slow/no_avx512.sh` repeats that without AVX-512.
+- That a message doesn't depend on how the connections are listed.
 - That carrying all the messages yourself, in any order, does what `exchange` does.
 - Which fault an error names, how many cells it says are unfilled, a part's `connection`, and which
   method is chosen.

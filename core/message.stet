@@ -37,6 +37,11 @@ pub type Message {
     every first in 0..second { @parts[first].target.is_apart_from(@parts[second].target) }
   }
 
+  // The parts are in the order of the cells that they fill, however the connections were listed.
+  claim every second in 0..@parts.size {
+    every first in 0..second { @parts[first].target.starts_before(@parts[second].target) }
+  }
+
 // One face, edge or corner in a message.
 pub type Part {
   pub readonly connection: Int,
@@ -81,13 +86,21 @@ pub SizeError is Shown {
 }
 
 // Joins transfers that all have the same sender and the same receiver.
-internal fn Message.new(transfers: [Transfer]) -> Message {
+internal fn Message.new(take transfers: List<Transfer>) -> Message {
   require transfers.size > 0
   proved require are_one_message(transfers)
-  claim result.parts.size == transfers.size
-    and every number, part in result.parts { part.transfer == transfers[number] }
+  claim result.parts.size == old transfers.size
+  claim every part in result.parts {
+    any transfer in old transfers { part.transfer == transfer }
+  }
+
+  claim every transfer in old transfers {
+    any part in result.parts { part.transfer == transfer }
+  }
+
   claim never panics
 
+  sort_by_target(edit transfers)
   var parts = List<Part>()
   parts.reserve_exact(transfers.size)
   for done, transfer in transfers {
@@ -109,6 +122,37 @@ internal fn Message.new(transfers: [Transfer]) -> Message {
     sender_layout: proof_only(first.sender_layout),
     receiver_layout: proof_only(first.receiver_layout),
   }
+}
+
+// No two targets share a cell, so there are no ties for the caller's order to settle.
+fn sort_by_target(edit transfers: [Transfer]) {
+  proved require are_one_message(transfers)
+  claim transfers.size == old transfers.size, are_one_message(transfers)
+  claim every transfer in transfers {
+    any other in old transfers { transfer == other }
+  }
+
+  claim every other in old transfers {
+    any transfer in transfers { transfer == other }
+  }
+
+  claim every second in 0..transfers.size {
+    every first in 0..second {
+      transfers[first].target.starts_before(transfers[second].target)
+    }
+  }
+
+  claim never panics
+
+  transfers.sort_with((a, b) => a.target.starts_before(b.target))
+  proof permutation_all_pairs(transfers, old transfers, (a, b) => a.target.is_apart_from(b.target))
+  prove every second in 0..transfers.size {
+    every first in 0..second {
+      transfers[first].target.is_apart_from(transfers[second].target)
+    }
+  }
+
+  prove every transfer in transfers { transfer.target.has(transfer.target.start) }
 }
 
 fn total_size(parts: [Part]) -> Size {

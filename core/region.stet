@@ -22,6 +22,11 @@ pub fn Region.has(self, cell: Cell) -> Bool {
     and @start[2] <= cell[2] < @end[2]
 }
 
+// Whether its first cell comes before the other's in a block's list.
+internal fn Region.starts_before(self, other: Region) -> Bool {
+  (@start[2], @start[1], @start[0]) < (other.start[2], other.start[1], other.start[0])
+}
+
 internal spec fn Region.length(self, axis: Axis) -> Int { @end[axis] - @start[axis] }
 
 internal spec fn Region.volume(self) -> Int {
