@@ -141,7 +141,7 @@ without calling the code that plans. In those terms, these are proved for every 
 - **No other cell changes,** whether it's in the interior or in a border that isn't connected.
 - **A block sends each neighbor one message,** which has just one value for each field of each cell
   that it fills. The messages carry all that the connections call for and nothing else, and no two
-  messages or parts fill the same cell.
+  messages or parts fill the same cell. Each part is one whole direction of the connection that it names.
 - `pack` puts each cell where `unpack` will look for it, and `unpack` changes only the border cells
   that its message fills.
 - `pack`, `unpack` and `exchange` fail exactly when a list isn't the size that the plan calls for,
@@ -163,8 +163,7 @@ Only tested:
   share a plan. `sh slow/no_avx512.sh` repeats that without AVX-512.
 - That a message doesn't depend on how the connections are listed.
 - That carrying all the messages yourself, in any order, does what `exchange` does.
-- Which fault an error names, how many cells it says are unfilled, a part's `connection`, and which
-  method is chosen.
+- Which fault an error names, how many cells it says are unfilled, and which method is chosen.
 - That `Lattice` connects the right blocks.
 - That planning stays quick when one block has tens of thousands of neighbors.
 

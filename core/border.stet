@@ -82,6 +82,7 @@ internal fn connect(grid: Grid, layouts: [Layout]) -> List<Border> {
   claim succeeds == every number in 0..grid.connections.size { can_add(grid, number) }
   claim if succeeds {
     are_borders_of(layouts, result)
+      and have_directions_of(result, grid)
       and every link: Link { is_carried(result, link) == has_link(grid, link) }
   }
 
@@ -111,24 +112,34 @@ fn count_connections(grid: Grid) -> List<Size> {
 fn add_connection(edit borders: List<Border>, grid: Grid, number: Int, layouts: [Layout]) {
   proved require 0 <= number < grid.connections.size, are_layouts_of(grid, layouts)
   proved require are_borders_of(layouts, borders), carry_first(borders, grid, number)
+  proved require have_directions_of(borders, grid)
   claim succeeds == can_add(grid, number)
   claim if succeeds {
-    are_borders_of(layouts, borders) and carry_first(borders, grid, number + 1)
+    are_borders_of(layouts, borders)
+      and carry_first(borders, grid, number + 1)
+      and have_directions_of(borders, grid)
   }
 
   claim never panics
 
   transfers = resolve(number, grid.connections[number], layouts)
   proof directions_settle_it(borders, grid, number, transfers)
-  add_transfer(edit borders, transfers[0], proof_only(layouts))
+  add_transfer(edit borders, transfers[0], proof_only(grid), proof_only(layouts))
   if transfers.get(1) is some(way_back) {
-    add_transfer(edit borders, way_back, proof_only(layouts))
+    add_transfer(edit borders, way_back, proof_only(grid), proof_only(layouts))
   }
 }
 
-fn add_transfer(edit borders: List<Border>, transfer: Transfer, layouts: ProofOnly<List<Layout>>) {
+fn add_transfer(
+  edit borders: List<Border>,
+  transfer: Transfer,
+  grid: ProofOnly<Grid>,
+  layouts: ProofOnly<List<Layout>>,
+) {
   proved require are_borders_of(layouts, borders), transfer.is_among(layouts)
+  proved require have_directions_of(borders, grid), transfer.is_direction_in(grid)
   claim fails == is_second_source(old borders, transfer)
+  claim if succeeds { have_directions_of(borders, grid) }
   claim if succeeds {
     are_borders_of(layouts, borders) and every link: Link {
       is_carried(borders, link) == (is_carried(old borders, link) or transfer.carries(link))
@@ -148,6 +159,13 @@ pub spec fn Border.fills(self, cell: Cell) -> Bool {
 pub spec fn are_borders_of(layouts: [Layout], borders: [Border]) -> Bool {
   borders.size == layouts.size and every block, border in borders {
     border.block == block and every transfer in border.transfers { transfer.is_among(layouts) }
+  }
+}
+
+pub spec fn have_directions_of(borders: [Border], grid: Grid) -> Bool {
+  opaque
+  every border in borders {
+    every transfer in border.transfers { transfer.is_direction_in(grid) }
   }
 }
 

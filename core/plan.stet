@@ -12,7 +12,9 @@ import ./meaning {
 import ./message { Message, SizeError, check_block, filled_cell_has_a_link, link_fills_its_target }
 import ./proofs/copying { same_at }
 import ./region { Cell }
-import ./routing { are_among, are_in_order, carry, have_no_second_source, plan_messages }
+import ./routing {
+  are_among, are_in_order, are_parts_of, carry, have_no_second_source, plan_messages,
+}
 import ./sides { check_sides }
 import ./transfer { are_layouts_of, has_mismatch, lay_out }
 
@@ -34,6 +36,9 @@ pub type Plan {
 }
   // The messages carry every link that a connection makes, and no other.
   claim every link: Link { carry(@messages, link) == has_link(@grid, link) }
+
+  // Each part is one whole direction of the connection that has its number in the caller's list.
+  claim are_parts_of(@messages, @grid)
 
   // A block sends each neighbor one message, and no two messages fill the same cell.
   claim are_in_order(@messages) and have_no_second_source(@messages)

@@ -3,6 +3,7 @@
 part proofs/routing
 
 import ./border { Border, are_borders_of, is_carried }
+import ./grid { Grid }
 import ./layout { Layout }
 import ./meaning { Link }
 import ./message { Message, are_one_message }
@@ -15,6 +16,10 @@ internal fn plan_messages(borders: [Border], layouts: ProofOnly<List<Layout>>) -
   proved require are_borders_of(layouts, borders)
   claim are_among(result, layouts), are_in_order(result), have_no_second_source(result)
   claim every link: Link { carry(result, link) == is_carried(borders, link) }
+  claim every message in result {
+    borders.get(message.receiver) is some(border) and is_message_of(message, border)
+  }
+
   claim never panics
 
   outgoing = routes_of_each(borders)
@@ -58,6 +63,14 @@ pub spec fn have_no_second_source(messages: [Message]) -> Bool {
           and message.fills(cell))
       }
     }
+  }
+}
+
+// Whether each part is one whole direction of the connection that it names.
+pub spec fn are_parts_of(messages: [Message], grid: Grid) -> Bool {
+  opaque
+  every message in messages {
+    every part in message.parts { part.transfer.is_direction_in(grid) }
   }
 }
 

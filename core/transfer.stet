@@ -4,7 +4,7 @@ part proofs/transfer
 
 import ./grid { Connection, Grid, PlanError }
 import ./layout { Layout }
-import ./meaning { Joint, Link, has_valid_blocks }
+import ./meaning { Joint, Link, has_valid_blocks, joint_in }
 import ./orientation { Axis }
 import ./region { Cell, Placement, Region }
 
@@ -63,6 +63,14 @@ pub spec fn Transfer.link_to(self, cell: Cell) -> Link {
     sender: @sender,
     source: [source[0], source[1], source[2]],
   }
+}
+
+// Whether it carries all of one direction of the connection that it names, and nothing else.
+pub spec fn Transfer.is_direction_in(self, grid: Grid) -> Bool {
+  opaque
+  joint_in(grid, @connection) is some(joint)
+    and ((every link: Link { @carries(link) == joint.links_inward(link) })
+      or every link: Link { @carries(link) == joint.links_outward(link) })
 }
 
 // Whether it runs between two of these blocks.
