@@ -1,6 +1,6 @@
 // All that one block sends to one neighbor.
 
-part proofs/message, proofs/parts
+part proofs/message, proofs/parts, proofs/order
 
 import ./kernels
 import ./layout { Layout, counts_fit, max_values, position_is_in_list, positions_differ }
@@ -8,7 +8,7 @@ import ./meaning { Link }
 import ./pairing { Pairing, Value, value_in }
 import ./proofs/copying { from_block, from_message, same_at }
 import ./region { Cell, Region, volumes_add_up }
-import ./transfer { Transfer }
+import ./transfer { Transfer, carry_same_links, regions_are_covered }
 import ./walk { Method, Walk }
 
 // Describes a message. The message itself is just `size` values, with no header and no padding.
@@ -57,6 +57,9 @@ pub type Part {
     and @source == @transfer.source
     and @target == @transfer.target
   claim are_pairings_of(@transfer, @packing.pairing, @unpacking.pairing)
+
+  // The order of its values depends on nothing but the sender's layout and the cells that are sent.
+  claim is_sending_of(@transfer, @packing.pairing)
 
 spec fn Part.value_count(self) -> Int {
   opaque
@@ -254,6 +257,23 @@ internal spec fn Message.is_unpacked<T: Exact>(self, buffer: [T], before: [T], a
       }
     }
   }
+}
+
+// Whether both carry the same links between the same blocks, and put each value in the same place.
+internal spec fn Message.matches(self, other: Message) -> Bool {
+  opaque
+  @joins_same_blocks(other) and @size == other.size and every link: Link {
+    @carries(link) == other.carries(link) and every field in 0..@receiver_layout.fields {
+      if @carries(link) { @slot(field, link.target) == other.slot(field, link.target) }
+    }
+  }
+}
+
+internal spec fn Message.joins_same_blocks(self, other: Message) -> Bool {
+  @sender == other.sender
+    and @receiver == other.receiver
+    and @sender_layout == other.sender_layout
+    and @receiver_layout == other.receiver_layout
 }
 
 // A message's links start in its sender's interior.

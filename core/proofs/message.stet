@@ -8,6 +8,12 @@ spec fn are_pairings_of(transfer: Transfer, sent: Pairing, received: Pairing) ->
     and received.receives(sent, transfer.placement.orientation)
 }
 
+spec fn is_sending_of(transfer: Transfer, sent: Pairing) -> Bool {
+  opaque
+  transfer.source.is_inside(transfer.sender_layout.bounds())
+    and sent == Pairing.sending(transfer.sender_layout, transfer.source)
+}
+
 pub spec fn are_one_message(transfers: [Transfer]) -> Bool {
   every number, transfer in transfers {
     first = transfers[0]

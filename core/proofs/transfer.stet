@@ -1,6 +1,6 @@
 part of transfer
 
-spec fn carry_same_links(a: Transfer, b: Transfer) -> Bool {
+pub spec fn carry_same_links(a: Transfer, b: Transfer) -> Bool {
   every link: Link { a.carries(link) == b.carries(link) }
 }
 
@@ -25,7 +25,7 @@ proof fn same_links_mean_same_shape(a: Transfer, b: Transfer) {
 }
 
 // A box is settled by its first cell and its last.
-proof fn regions_are_covered(a: Transfer, b: Transfer) {
+pub proof fn regions_are_covered(a: Transfer, b: Transfer) {
   require carry_same_links(a, b)
   claim a.target.is_inside(b.target) and a.source.is_inside(b.source)
 
