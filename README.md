@@ -144,6 +144,9 @@ without calling the code that plans. In those terms, these are proved for every 
   messages or parts fill the same cell. Each part is one whole direction of the connection that it names.
 - `pack` puts each cell where `unpack` will look for it, and `unpack` changes only the border cells
   that its message fills.
+- **The order of the connections, and the ends that they're listed from, don't matter.** Two such
+  plans have the same messages in the same order, with each value in the same place. So a message
+  that one packs and the other unpacks fills every cell from the one that it mirrors.
 - `pack`, `unpack` and `exchange` fail exactly when a list isn't the size that the plan calls for,
   and then they've changed nothing. `new_blocks` and `new_buffers` make lists of those sizes.
 - `Plan(grid)`, `pack`, `unpack` and `exchange` always finish, and never panic.
@@ -161,7 +164,6 @@ Only tested:
   48 orientations and on random grids.
 - The optimized build: on F64, F32, u64 and u8, on 16 million cells, and with several threads that
   share a plan. `sh slow/no_avx512.sh` repeats that without AVX-512.
-- That a message doesn't depend on how the connections are listed.
 - That carrying all the messages yourself, in any order, does what `exchange` does.
 - Which fault an error names, how many cells it says are unfilled, and which method is chosen.
 - That `Lattice` connects the right blocks.

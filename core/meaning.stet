@@ -211,6 +211,70 @@ pub spec fn has_two_sources(grid: Grid) -> Bool {
   }
 }
 
+// Whether two grids differ only in how their connections are listed.
+pub spec fn is_relisting(a: Grid, b: Grid) -> Bool {
+  a.blocks == b.blocks
+    and a.depth == b.depth
+    and a.fields == b.fields
+    and (every number in 0..a.connections.size { is_listed_in(b, a, number) })
+    and every number in 0..b.connections.size { is_listed_in(a, b, number) }
+}
+
+// Whether a grid has one of another grid's connections, under any number and from either end.
+pub spec fn is_listed_in(grid: Grid, other: Grid, number: Int) -> Bool {
+  opaque
+  joint_in(other, number) is some(joint) and any again in 0..grid.connections.size {
+    joint_in(grid, again) is some(listed) and listed.is_same_joint(joint)
+  }
+}
+
+// Whether two joints have the same two directions, whichever they call inward.
+pub spec fn Joint.is_same_joint(self, other: Joint) -> Bool {
+  opaque
+  (every link: Link {
+    @links_inward(link) == other.links_inward(link)
+      and @links_outward(link) == other.links_outward(link)
+  })
+    or every link: Link {
+      @links_inward(link) == other.links_outward(link)
+        and @links_outward(link) == other.links_inward(link)
+    }
+}
+
+// Whether this is the other joint, written down from its neighbor's end.
+spec fn Joint.is_other_end_of(self, other: Joint) -> Bool {
+  (ours, theirs) = (@connection, other.connection)
+  (ours.block, @near, ours.neighbor, @far) == (theirs.neighbor, other.far, theirs.block, other.near)
+    and @depth == other.depth
+    and ours.side == other.far_side()
+    and every own_axis in 0..3 {
+      direction = theirs.orientation.direction(own_axis)
+      (axis, back) = (direction.axis, ours.orientation.direction(direction.axis))
+      theirs_starts = other.far_start(axis)
+      ours_starts = if direction.is_backward {
+        theirs_starts + @near[own_axis] - @far[axis]
+      } else {
+        -theirs_starts
+      }
+
+      back.axis == own_axis
+        and back.is_backward == direction.is_backward
+        and (ours.side[own_axis] != 0 or @far_start(own_axis) == ours_starts)
+    }
+}
+
+// A connection that's listed from its other end is the same connection.
+pub proof fn either_end_will_do(joint: Joint, other: Joint) {
+  require joint.is_other_end_of(other)
+  claim joint.is_same_joint(other) and other.is_same_joint(joint)
+
+  prove every ours: Cell {
+    every theirs: Cell {
+      joint.is_same_place(ours, theirs) == other.is_same_place(theirs, ours)
+    }
+  }
+}
+
 // The exception for folds doesn't let a cell have two different sources.
 pub proof fn valid_grids_have_one_source(grid: Grid) {
   claim not (is_valid(grid) and has_two_sources(grid))

@@ -1,22 +1,26 @@
 // Plans a whole grid's messages, and exchanges them between blocks that are all in one process.
 
-part proofs/plan
+part proofs/plan, proofs/relisting
 
 import ./border { connect }
 import ./grid { Grid, PlanError }
 import ./layout { Layout, position_is_in_list }
 import ./meaning {
-  Link, has_full_sides, has_link, has_two_sources, is_connected, is_valid,
-  unmarked_sides_are_filled, valid_grids_have_one_source,
+  Link, has_full_sides, has_link, has_two_sources, is_connected, is_listed_in, is_relisting,
+  joint_in, makes_link, can_add, fill_same_cell, is_valid, unmarked_sides_are_filled,
+  valid_grids_have_one_source,
 }
-import ./message { Message, SizeError, check_block, filled_cell_has_a_link, link_fills_its_target }
+import ./message {
+  Message, Part, SizeError, are_alike, same_parts_match, check_block, filled_cell_has_a_link,
+  link_fills_its_target,
+}
 import ./proofs/copying { same_at }
 import ./region { Cell }
 import ./routing {
   are_among, are_in_order, are_parts_of, carry, have_no_second_source, plan_messages,
 }
 import ./sides { check_sides }
-import ./transfer { are_layouts_of, has_mismatch, lay_out }
+import ./transfer { Transfer, are_layouts_of, carry_same_links, has_mismatch, lay_out }
 
 // An exchange of fewer values is over in about the time that it takes to wake other threads.
 const min_values_for_threads = 100_000
@@ -34,6 +38,8 @@ pub type Plan {
   is_worth_threads: Bool,
   grid: ProofOnly<Grid>,
 }
+  claim is_valid(@grid)
+
   // The messages carry every link that a connection makes, and no other.
   claim every link: Link { carry(@messages, link) == has_link(@grid, link) }
 
@@ -79,6 +85,58 @@ pub fn Plan.new(grid: Grid) -> Plan fails PlanError {
   incoming = list_incoming(messages, layouts.size)
   is_worth_threads = messages.sum(message => i128(message.size)) >= min_values_for_threads
   Plan { layouts, messages, incoming, is_worth_threads, grid: proof_only(grid) }
+}
+
+// However two processes list their connections, they plan the same messages in the same order.
+pub proof fn relisted_plans_match(ours: Plan, theirs: Plan) {
+  require is_relisting(ours.grid, theirs.grid)
+  claim ours.messages.size == theirs.messages.size
+  claim every number, message in ours.messages { message.matches(theirs.messages[number]) }
+
+  same_pairs_have_messages(ours, theirs)
+  prove every number, message in ours.messages { message.matches(theirs.messages[number]) } by {
+    same_pair_has_same_parts(ours, number, theirs, number)
+    same_pair_has_same_parts(theirs, number, ours, number)
+    same_parts_match(message, theirs.messages[number])
+  }
+}
+
+// So if one plan packs a message and the other unpacks it, each cell gets the one that it mirrors.
+pub proof fn either_plan_may_unpack<T: Exact>(
+  ours: Plan,
+  theirs: Plan,
+  number: Int,
+  sender: [T],
+  buffer: [T],
+  before: [T],
+  after: [T],
+) {
+  require is_relisting(ours.grid, theirs.grid),
+    0 <= number < min(ours.messages.size, theirs.messages.size)
+
+  spec message = ours.messages[number]
+
+  require message.is_packed(sender, buffer),
+    theirs.messages[number].is_unpacked(buffer, before, after)
+
+  claim every link: Link {
+    every field in 0..ours.grid.fields {
+      if has_link(ours.grid, link)
+          and link.sender == message.sender
+          and link.receiver == message.receiver {
+        same_at(
+          after,
+          ours.layouts[link.receiver].position(field, link.target),
+          sender,
+          ours.layouts[link.sender].position(field, link.source),
+        )
+      }
+    }
+  } by {
+    relisted_plans_match(ours, theirs)
+    message_has_its_links(ours, number, link)
+    link_fills_its_target(theirs.messages[number], link)
+  }
 }
 
 fn list_incoming(messages: [Message], block_count: Size) -> List<List<Int>> {

@@ -1,0 +1,133 @@
+// Two listings of one grid give messages whose parts carry the same links.
+
+part of plan
+
+spec fn pair_of(message: Message) -> (Int, Int) { (message.sender, message.receiver) }
+
+proof fn message_has_its_links(plan: Plan, number: Int, link: Link) {
+  require 0 <= number < plan.messages.size
+
+  spec message = plan.messages[number]
+  claim message.carries(link)
+    == (has_link(plan.grid, link) and pair_of(message) == (link.sender, link.receiver))
+
+  prove every other in plan.messages {
+    if other.carries(link) { pair_of(other) == (link.sender, link.receiver) }
+  } by {
+    link_fills_its_target(other, link)
+  }
+
+  prove carry(plan.messages, link) == has_link(plan.grid, link)
+}
+
+proof fn relisting_keeps_links(a: Grid, b: Grid, link: Link) {
+  require is_relisting(a, b), has_link(a, link)
+  claim has_link(b, link)
+
+  prove every number in 0..a.connections.size {
+    if makes_link(a, number, link) { has_link(b, link) }
+  } by {
+    prove is_listed_in(b, a, number)
+    prove any again in 0..b.connections.size { makes_link(b, again, link) }
+  }
+}
+
+proof fn pair_has_a_message(ours: Plan, number: Int, theirs: Plan) {
+  require is_relisting(ours.grid, theirs.grid), 0 <= number < ours.messages.size
+  claim any other in theirs.messages { pair_of(other) == pair_of(ours.messages[number]) }
+
+  transfer = ours.messages[number].parts[0].transfer
+  link = transfer.link_to(transfer.target.start)
+  message_has_its_links(ours, number, link)
+  relisting_keeps_links(ours.grid, theirs.grid, link)
+  prove carry(theirs.messages, link)
+  if theirs.messages.first_where(each => each.carries(link)) is some(other) {
+    link_fills_its_target(other, link)
+  }
+}
+
+proof fn same_pairs_have_messages(ours: Plan, theirs: Plan) {
+  require is_relisting(ours.grid, theirs.grid)
+  claim ours.messages.size == theirs.messages.size
+  claim every number, message in ours.messages {
+    pair_of(message) == pair_of(theirs.messages[number])
+  }
+
+  (a, b) = (ours.messages.map(pair_of), theirs.messages.map(pair_of))
+  prove every number in 0..a.size {
+    any pair in b { pair == a[number] }
+  } by {
+    pair_has_a_message(ours, number, theirs)
+  }
+
+  prove every number in 0..b.size {
+    any pair in a { pair == b[number] }
+  } by {
+    pair_has_a_message(theirs, number, ours)
+  }
+
+  same_members_sorted(
+    a,
+    b,
+    (first, second) => first.0 < second.0 or (first.0 == second.0 and first.1 < second.1),
+  )
+}
+
+// In a valid grid, only one direction of one connection makes each link.
+proof fn one_link_settles_a_transfer(
+  ours: Transfer,
+  a: Grid,
+  theirs: Transfer,
+  b: Grid,
+  link: Link,
+) {
+  require ours.is_direction_in(a),
+    theirs.is_direction_in(b),
+    is_listed_in(b, a, ours.connection),
+    is_valid(b)
+  require ours.carries(link), theirs.carries(link)
+  claim carry_same_links(ours, theirs)
+
+  if joint_in(a, ours.connection) is some(joint)
+      and joint_in(b, theirs.connection) is some(listed) {
+    prove makes_link(b, theirs.connection, link) and can_add(b, theirs.connection)
+    prove every again in 0..b.connections.size {
+      if joint_in(b, again) is some(other) and other.is_same_joint(joint) {
+        again == theirs.connection
+      }
+    } by {
+      prove makes_link(b, again, link) and can_add(b, again)
+      prove fill_same_cell(b, again, theirs.connection)
+        and fill_same_cell(b, theirs.connection, again)
+    }
+
+    prove listed.is_same_joint(joint)
+    prove if listed.links_inward(link) and listed.links_outward(link) { listed.is_fold() }
+  }
+}
+
+proof fn same_pair_has_same_parts(ours: Plan, our_number: Int, theirs: Plan, their_number: Int) {
+  require is_relisting(ours.grid, theirs.grid)
+  require 0 <= our_number < ours.messages.size, 0 <= their_number < theirs.messages.size
+
+  spec (message, other) = (ours.messages[our_number], theirs.messages[their_number])
+
+  require pair_of(message) == pair_of(other)
+
+  claim other.has_parts_of(message), message.joins_same_blocks(other)
+
+  prove every part in message.parts {
+    any again in other.parts { are_alike(again, part) }
+  } by {
+    link = part.transfer.link_to(part.target.start)
+    message_has_its_links(ours, our_number, link)
+    relisting_keeps_links(ours.grid, theirs.grid, link)
+    message_has_its_links(theirs, their_number, link)
+    prove other.carries(link)
+    if other.parts.first_where(each => each.transfer.carries(link)) is some(again) {
+      prove part.transfer.is_direction_in(ours.grid) and again.transfer.is_direction_in(theirs.grid)
+      one_link_settles_a_transfer(part.transfer, ours.grid, again.transfer, theirs.grid, link)
+      prove are_alike(again, part)
+    }
+  }
+}
