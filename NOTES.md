@@ -1,15 +1,7 @@
 # Notes
 
 ## Open questions
-- **Should edges and corners be worked out from the faces?** They aren't. Where three or five blocks
-  meet at an edge, the ways around it disagree, and a guess would be silent. An edge or a corner is
-  filled only if a connection reaches it.
-- **Is a connection that's listed twice "two sources"?** It's taken to be, and is refused. A
-  connection works both ways, so that includes listing it once from each end.
-- **May a border be deeper than its neighbor is thick?** No. Its outer cells would mirror no interior
-  cell of that neighbor, so the connection is refused. That includes wrapping a flat grid's thin axis
-  onto itself. A thin axis with no connection is fine, and a thin neighbor that an offset slides into
-  an edge of the border fills just the layers that it has.
+None.
 
 ## Rules that must always hold
 1. After an exchange, every connected border cell holds exactly the bits of the interior cell that it
@@ -26,6 +18,11 @@
 ## Other rules
 - "One message for each neighboring pair" means one in each direction. A block that wraps onto itself
   sends itself one.
+- Edges and corners aren't worked out from the faces. One is filled only if a connection reaches it.
+- A connection that's listed twice is refused as two sources, even if it's listed once from each end.
+- A neighbor that's thinner than the border is refused, and so is wrapping a flat grid's thin axis onto
+  itself. A thin axis with no connection is fine, and a thin neighbor that an offset slides into an
+  edge of the border fills just the layers that it has.
 - A side may be folded onto itself if both directions of the connection are the same copy. If they
   overlap in any other way, they count as two sources.
 - The depth and the number of fields are the same for every block, and are at least 1.
