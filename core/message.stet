@@ -148,7 +148,6 @@ fn sort_by_target(edit transfers: [Transfer]) {
   claim never panics
 
   transfers.sort_with((a, b) => a.target.starts_before(b.target))
-  proof permutation_all_pairs(transfers, old transfers, (a, b) => a.target.is_apart_from(b.target))
   prove every second in 0..transfers.size {
     every first in 0..second {
       transfers[first].target.is_apart_from(transfers[second].target)

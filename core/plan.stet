@@ -6,13 +6,13 @@ import ./border { connect }
 import ./grid { Grid, PlanError }
 import ./layout { Layout, position_is_in_list }
 import ./meaning {
-  Link, has_full_sides, has_link, has_two_sources, is_connected, is_listed_in, is_relisting,
-  joint_in, makes_link, can_add, fill_same_cell, is_valid, unmarked_sides_are_filled,
+  Link, can_add, fill_same_cell, has_full_sides, has_link, has_two_sources, is_connected,
+  is_listed_in, is_relisting, is_valid, joint_in, makes_link, unmarked_sides_are_filled,
   valid_grids_have_one_source,
 }
 import ./message {
-  Message, Part, SizeError, are_alike, same_parts_match, check_block, filled_cell_has_a_link,
-  link_fills_its_target,
+  Message, SizeError, are_alike, check_block, filled_cell_has_a_link, link_fills_its_target,
+  same_parts_match,
 }
 import ./proofs/copying { same_at }
 import ./region { Cell }
@@ -94,6 +94,8 @@ pub proof fn relisted_plans_match(ours: Plan, theirs: Plan) {
   claim every number, message in ours.messages { message.matches(theirs.messages[number]) }
 
   same_pairs_have_messages(ours, theirs)
+
+  // Each message has all of the other's parts, and the parts settle the layout.
   prove every number, message in ours.messages { message.matches(theirs.messages[number]) } by {
     same_pair_has_same_parts(ours, number, theirs, number)
     same_pair_has_same_parts(theirs, number, ours, number)

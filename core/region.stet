@@ -96,7 +96,6 @@ internal fn Region.count_outside(self, others: [Region]) -> Size {
     left -= @count_shared(other)
   }
 
-  proof shares_add_up(others, self)
   left
 }
 

@@ -22,10 +22,7 @@ internal proof fn same_parts_match(a: Message, b: Message) {
   parts_line_up(a, b, min(a.parts.size, b.parts.size))
   prove a.parts.size == b.parts.size by {
     if a.parts.size < b.parts.size { next_parts_are_alike(a, b, a.parts.size) }
-    if b.parts.size < a.parts.size {
-      prove are_lined_up(b, a, b.parts.size)
-      next_parts_are_alike(b, a, b.parts.size)
-    }
+    if b.parts.size < a.parts.size { next_parts_are_alike(b, a, b.parts.size) }
   }
 
   prove every number, part in a.parts {
@@ -76,10 +73,8 @@ proof fn next_parts_are_alike(a: Message, b: Message, number: Int) {
 
   if a.parts.find_where(part => are_alike(part, b.parts[number])) is some(in_a) {
     alike_parts_have_same_cells(a.parts[in_a], b.parts[number])
-    prove in_a >= number
     if b.parts.find_where(part => are_alike(part, a.parts[number])) is some(in_b) {
       alike_parts_have_same_cells(b.parts[in_b], a.parts[number])
-      prove in_b >= number
       prove in_a == number
     }
   }

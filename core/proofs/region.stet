@@ -62,6 +62,7 @@ proof fn overlap_fits(region: Region, outer: Region) {
     max(x, max(y, z)) <= outer.volume() and x * y <= x * y * z <= outer.volume()
   }
 
+  // Grow one factor at a time.
   mul_monotonic(x, outer.length(0), y)
   mul_monotonic(y, outer.length(1), outer.length(0))
   mul_monotonic(x * y, outer.length(0) * outer.length(1), z)

@@ -13,8 +13,6 @@ proof fn message_has_its_links(plan: Plan, number: Int, link: Link) {
 
   prove every other in plan.messages {
     if other.carries(link) { pair_of(other) == (link.sender, link.receiver) }
-  } by {
-    link_fills_its_target(other, link)
   }
 
   prove carry(plan.messages, link) == has_link(plan.grid, link)
@@ -23,13 +21,6 @@ proof fn message_has_its_links(plan: Plan, number: Int, link: Link) {
 proof fn relisting_keeps_links(a: Grid, b: Grid, link: Link) {
   require is_relisting(a, b), has_link(a, link)
   claim has_link(b, link)
-
-  prove every number in 0..a.connections.size {
-    if makes_link(a, number, link) { has_link(b, link) }
-  } by {
-    prove is_listed_in(b, a, number)
-    prove any again in 0..b.connections.size { makes_link(b, again, link) }
-  }
 }
 
 proof fn pair_has_a_message(ours: Plan, number: Int, theirs: Plan) {
@@ -40,10 +31,6 @@ proof fn pair_has_a_message(ours: Plan, number: Int, theirs: Plan) {
   link = transfer.link_to(transfer.target.start)
   message_has_its_links(ours, number, link)
   relisting_keeps_links(ours.grid, theirs.grid, link)
-  prove carry(theirs.messages, link)
-  if theirs.messages.first_where(each => each.carries(link)) is some(other) {
-    link_fills_its_target(other, link)
-  }
 }
 
 proof fn same_pairs_have_messages(ours: Plan, theirs: Plan) {
@@ -102,6 +89,8 @@ proof fn one_link_settles_a_transfer(
     }
 
     prove listed.is_same_joint(joint)
+
+    // Only a fold makes one link in both directions, and then they're the same.
     prove if listed.links_inward(link) and listed.links_outward(link) { listed.is_fold() }
   }
 }
@@ -122,7 +111,6 @@ proof fn same_pair_has_same_parts(ours: Plan, our_number: Int, theirs: Plan, the
     link = part.transfer.link_to(part.target.start)
     message_has_its_links(ours, our_number, link)
     relisting_keeps_links(ours.grid, theirs.grid, link)
-    message_has_its_links(theirs, their_number, link)
     prove other.carries(link)
     if other.parts.first_where(each => each.transfer.carries(link)) is some(again) {
       prove part.transfer.is_direction_in(ours.grid) and again.transfer.is_direction_in(theirs.grid)
