@@ -1,7 +1,6 @@
 // A slow model of an exchange, which copies each cell straight from block to block. It mustn't call
 // the package's code, apart from the comparisons at the end of this file.
 
-import arrays
 import halo { Connection, Direction, Grid, Orientation, Plan }
 
 pub data Link { to_block: Int, to_cell: [Int; 3], from_block: Int, from_cell: [Int; 3] }
@@ -137,7 +136,8 @@ pub fn from_other_end(grid: Grid, connection: Connection) -> Connection {
 
 // Returns the neighbor's side that points back at the block.
 fn facing(connection: Connection) -> [Int; 3] {
-  back = arrays.map(connection.side, step => -step)
+  [x, y, z] = connection.side
+  back = [-x, -y, -z]
   all_cells([1; 3], 1).first_where(side => seen_at(side, [1; 3], connection.orientation) == back)
     else panic("it's not a side")
 }

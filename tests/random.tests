@@ -1,7 +1,6 @@
 // Grids that are connected at random, which the package and the model have to accept, refuse and
 // exchange alike.
 
-import arrays
 import halo { Connection, Grid, Lattice, Orientation, Plan }
 import sim
 import ./model
@@ -129,10 +128,11 @@ test "a grid is refused just when an unmarked connection has a gap in a side" (
   model.expect_exchange_matches(grid)
 }
 
+fn any_widths() -> List<Int> { List.filled_by(1 + Sim.below(2), _ => 2 + Sim.below(3)) }
+
 // A wrapped box of so few blocks that each message has many parts.
 fn any_small_lattice() -> Grid {
-  widths = arrays.map([0; 3], _ => List.filled_by(1 + Sim.below(2), _ => 2 + Sim.below(3)))
-  Lattice { widths, wraps: [true; 3] }.turned_grid(
+  Lattice { widths: [any_widths(), any_widths(), any_widths()], wraps: [true; 3] }.turned_grid(
     1 + Sim.below(2),
     1 + Sim.below(5),
     _ => sim.one_of(Orientation.all()),
