@@ -134,19 +134,20 @@ without calling the code that plans. In those terms, these are proved for every 
 
 - **A grid is accepted exactly when it's valid.** So sides of different sizes are refused unless
   there's an offset, and so are two sources for one border cell.
-- **In a grid that's accepted, both sides of every connection are wholly filled,** unless it has an
-  offset and is marked as partial.
+- **In a grid that's accepted, both sides of every connection are wholly filled,** unless it's marked
+  as partial. A connection without an offset fills both by itself.
 - **After `exchange`, every connected border cell equals the interior cell that it mirrors,** in
   every field, whatever the orientation and the method.
 - **No other cell changes,** whether it's in the interior or in a border that isn't connected.
 - **A block sends each neighbor one message,** which has just one value for each field of each cell
   that it fills. The messages carry all that the connections call for and nothing else, and no two
-  messages or parts fill the same cell. Each part is one whole direction of the connection that it names.
+  messages or parts fill the same cell. Each part is one whole direction of the connection that it
+  names.
 - `pack` puts each cell where `unpack` will look for it, and `unpack` changes only the border cells
   that its message fills.
-- **The order of the connections, and the ends that they're listed from, don't matter.** Two such
-  plans have the same messages in the same order, with each value in the same place. So a message
-  that one packs and the other unpacks fills every cell from the one that it mirrors.
+- **Two plans have the same messages, with each value in the same place,** if they differ only in the
+  order of their connections, or in the ends that those are listed from. So a message that one packs
+  and the other unpacks fills every cell from the one that it mirrors.
 - `pack`, `unpack` and `exchange` fail exactly when a list isn't the size that the plan calls for,
   and then they've changed nothing. `new_blocks` and `new_buffers` make lists of those sizes.
 - `Plan(grid)`, `pack`, `unpack` and `exchange` always finish, and never panic.
@@ -164,6 +165,7 @@ Only tested:
   48 orientations and on random grids.
 - The optimized build: on F64, F32, u64 and u8, on 16 million cells, and with several threads that
   share a plan. `sh slow/no_avx512.sh` repeats that without AVX-512.
+- That a grid that's accepted is still accepted when it's listed in another way.
 - That carrying all the messages yourself, in any order, does what `exchange` does.
 - Which fault an error names, how many cells it says are unfilled, and which method is chosen.
 - That `Lattice` connects the right blocks.
