@@ -1,7 +1,9 @@
 # Notes
 
 ## Open questions
-None.
+1. Should `start` refuse a step number that it has had before? The ticket lets the caller choose, and
+   has each start begin afresh, so it doesn't. But then a bundle from the earlier start has the same
+   label as a new one, and is taken. README.md tells callers to use a new number each time.
 
 ## Rules that must always hold
 1. After an exchange, every connected border cell holds exactly the bits of the interior cell that it
@@ -14,6 +16,16 @@ None.
 6. A call that refuses my data has changed none of it.
 7. If two plans differ only in the order of the connections, or in the ends that they're listed from,
    a message packed by one and unpacked by the other fills every cell correctly.
+8. However the blocks are shared and whatever order the bundles arrive in, a ready block's border is
+   exactly what one whole-grid exchange would have given it, from the interiors as they were at each
+   process's start.
+9. A bundle that's repeated, misdirected or from another step is refused, and changes nothing.
+10. A process sends one bundle to each other process that needs its cells, which holds only the
+    needed values. It sends none to itself.
+11. Every process refuses a faulty grid with the error that a plan gives, whoever owns the fault.
+12. Neither a fingerprint nor a bundle's values depend on the connections' order, ends or marks.
+13. Once it's made, a share's memory follows its own blocks and their neighbors, plus a few numbers
+    at most for every other block.
 
 ## Other rules
 - "One message for each neighboring pair" means one in each direction. A block that wraps onto itself
@@ -30,3 +42,13 @@ None.
 - If a grid has several faults, the one that's reported is in its depth, its fields or its blocks, or
   else in the earliest connection that can't be added. A gap comes after all of those. It names the
   earliest unmarked connection that has one, and that connection's block before its neighbor.
+- Before a share's first start, no block is ready, every process that sends to it is awaited, and a
+  bundle is refused as being from another step.
+- A step lasts until the next start, which may come before it has finished. After `finish`, its
+  blocks are still ready and its bundles are still refused as repeats.
+- `start` checks the number of blocks, their sizes, the number of bundles, their sizes and the
+  scratch list, in that order. `receive` checks the values and then all of the share's blocks.
+- Two connections count as the same in a fingerprint if they mirror the same cells, as when a corner
+  is turned about its own diagonal, or an offset of zero is spelled out.
+- A share is refused if one of its bundles, or the copies between its own blocks, would have more
+  values than a list can hold. That comes after every other fault.
