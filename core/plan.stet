@@ -5,6 +5,7 @@ part proofs/plan, proofs/relisting
 import ./border { connect }
 import ./grid { Grid, PlanError }
 import ./layout { Layout, position_is_in_list }
+import ./lists { each_list, min_values_for_threads, new_lists }
 import ./meaning {
   Link, can_add, fill_same_cell, has_full_sides, has_link, has_two_sources, is_connected,
   is_listed_in, is_relisting, is_valid, joint_in, makes_link, unmarked_sides_are_filled,
@@ -21,9 +22,6 @@ import ./routing {
 }
 import ./sides { check_sides }
 import ./transfer { Transfer, are_layouts_of, carry_same_links, has_mismatch, lay_out }
-
-// An exchange of fewer values is over in about the time that it takes to wake other threads.
-const min_values_for_threads = 100_000
 
 // A plan holds no values and never changes, so one serves every step, thread and type of value.
 pub type Plan {
@@ -166,25 +164,14 @@ spec fn are_incoming(incoming: [List<Int>], messages: [Message]) -> Bool {
 pub fn Plan.new_blocks<T: Plain>(self, fill: T) -> List<List<T>> {
   claim @fits_blocks(result)
 
-  @new_lists(@layouts.map(layout => layout.value_count()), fill)
+  new_lists(@layouts.map(layout => layout.value_count()), fill, @is_worth_threads)
 }
 
 // Makes a list of the right size for each message. Keep them from one exchange to the next.
 pub fn Plan.new_buffers<T: Plain>(self, fill: T) -> List<List<T>> {
   claim @fits_buffers(result)
 
-  @new_lists(@messages.map(message => message.size), fill)
-}
-
-// Writes every value, even a zero, so that the cores share the cost of first touching the memory.
-// This thread allocates it, since other threads would hold on to some after the lists were freed.
-fn Plan.new_lists<T: Plain>(self, sizes: [Size], fill: T) -> List<List<T>> {
-  claim result.size == sizes.size and every number, list in result { list.size == sizes[number] }
-
-  var lists = List.filled(sizes.size, List<T>())
-  for number, edit list in lists { list.reserve_exact(sizes[number]) }
-  @each_list(edit lists, (number, edit list) => list.grow_by(sizes[number], fill))
-  lists
+  new_lists(@messages.map(message => message.size), fill, @is_worth_threads)
 }
 
 // Packs every message and then unpacks every message. A large exchange uses all the free cores.
@@ -274,7 +261,7 @@ fn Plan.pack_all<T: Plain>(self, blocks: [List<T>], edit buffers: [List<T>]) {
   claim @fits(blocks, buffers) and @are_packed(@messages.size, blocks, buffers)
   claim never panics
 
-  @each_list(edit buffers, (number, edit buffer) => {
+  each_list(edit buffers, @is_worth_threads, (number, edit buffer) => {
     invariant @fits(blocks, buffers) and @are_packed(number, blocks, buffers)
 
     message = @messages[number]
@@ -287,7 +274,11 @@ fn Plan.unpack_all<T: Plain>(self, buffers: [List<T>], edit blocks: [List<T>]) {
   claim @fits(blocks, buffers) and @have_received(blocks.size, buffers, old blocks, blocks)
   claim never panics
 
-  @each_list(edit blocks, (receiver, edit block) => @receive(receiver, buffers, edit block))
+  each_list(
+    edit blocks,
+    @is_worth_threads,
+    (receiver, edit block) => @receive(receiver, buffers, edit block),
+  )
 }
 
 inline fn Plan.receive<T: Plain>(self, receiver: Int, buffers: [List<T>], edit block: [T]) {
@@ -311,14 +302,6 @@ inline fn Plan.receive<T: Plain>(self, receiver: Int, buffers: [List<T>], edit b
     spec before = block
     @messages[number].unpack_parts(buffers[number], edit block)
     proof one_more_received(self, receiver, done, buffers, old block, before, block)
-  }
-}
-
-inline fn Plan.each_list<T: Plain>(self, edit lists: [List<T>], visit: pure fn(Int, edit List<T>)) {
-  if @is_worth_threads {
-    lists.parallel_each(visit)
-  } else {
-    for number, edit list in lists { visit(number, edit list) }
   }
 }
 
