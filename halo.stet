@@ -11,8 +11,10 @@ import ./core/lattice
 import ./core/layout
 import ./core/message
 import ./core/orientation
+import ./core/owners
 import ./core/plan
 import ./core/region
+import ./core/share
 import ./core/walk
 
 // Describing a grid.
@@ -30,6 +32,10 @@ pub type Message = message.Message
 pub type Part = message.Part
 pub type Method = walk.Method
 pub type SizeError = message.SizeError
+
+// Sharing a grid among processes.
+pub type Share = share.Share
+pub type ShareError = owners.ShareError
 
 // Finding a block's values.
 pub type Layout = layout.Layout
