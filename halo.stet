@@ -6,6 +6,7 @@
 
 pub module
 
+import ./core/bundle
 import ./core/grid
 import ./core/lattice
 import ./core/layout
@@ -36,6 +37,8 @@ pub type SizeError = message.SizeError
 // Sharing a grid among processes.
 pub type Share = share.Share
 pub type ShareError = owners.ShareError
+pub type Bundle = bundle.Bundle
+pub type Outbox<T: Plain> = share.Outbox<T>
 
 // Finding a block's values.
 pub type Layout = layout.Layout

@@ -6,6 +6,8 @@ pub type ShareError =
   | owner_count(expected: Int, found: Int)
   | unknown_owner(block: Int, owner: Int)
   | unknown_process(process: Int)
+  // No list could hold all that these processes' blocks send in a step. They may be the same one.
+  | too_many_values(sender: Int, receiver: Int)
 
 pub ShareError is Shown {
   fn text(self) -> Text {
@@ -16,6 +18,8 @@ pub ShareError is Shown {
       :unknown_owner(block, owner) =>
         "block {block} belongs to process {owner}, which doesn't exist"
       :unknown_process(process) => "the share is for process {process}, which doesn't exist"
+      :too_many_values(sender, receiver) =>
+        "process {sender} has more values for process {receiver} than a list can hold"
     }
   }
 }

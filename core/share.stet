@@ -1,5 +1,6 @@
 // One process's part of a grid whose blocks are shared among several.
 
+import ./bundle { Bundle, Traffic }
 import ./grid { Grid, PlanError }
 import ./layout { Layout }
 import ./lists { min_values_for_threads, new_lists }
@@ -13,6 +14,14 @@ pub type Share {
   // The grid's numbers for its blocks, in ascending order, and a layout for each.
   pub readonly blocks: List<Int>,
   pub readonly layouts: List<Layout>,
+
+  // One bundle for each other process that needs its cells, and one from each whose cells it needs.
+  // Both are in ascending order of the other process.
+  pub readonly sends: List<Bundle>,
+  pub readonly receives: List<Bundle>,
+
+  // What its own blocks send each other.
+  local: Bundle,
 
   // One for each block of the grid.
   places: List<Int>,
@@ -30,8 +39,9 @@ pub fn Share.new(grid: Grid, processes: Int, owners: [Int], process: Int) -> Sha
 
   (blocks, places) = place_blocks(owners, process)
   layouts = blocks.map(block => plan.layouts[block])
-  values = layouts.sum(layout => i128(layout.value_count()))
-  Share { process, blocks, layouts, places, is_worth_threads: values >= min_values_for_threads }
+  Traffic { sends, receives, local } = Traffic(plan.messages, owners, process)
+  is_worth_threads = local.size + sends.sum(bundle => i128(bundle.size)) >= min_values_for_threads
+  Share { process, blocks, layouts, sends, receives, local, places, is_worth_threads }
 }
 
 // Returns the process's blocks, and every block's place.
@@ -56,4 +66,23 @@ pub fn Share.place_of(self, block: Int) -> Int? {
 // Makes a list of the right size for each of its blocks.
 pub fn Share.new_blocks<T: Plain>(self, fill: T) -> List<List<T>> {
   new_lists(@layouts.map(layout => layout.value_count()), fill, @is_worth_threads)
+}
+
+// The lists that `start` packs. Keep them from one step to the next.
+pub data Outbox<T: Plain> {
+  // The values of each of a share's `sends`.
+  bundles: List<List<T>>,
+
+  // The cells that go between the share's own blocks pass through here. It's never sent.
+  scratch: List<T>,
+}
+
+pub fn Share.new_outbox<T: Plain>(self, fill: T) -> Outbox<T> {
+  bundles = new_lists(@sends.map(bundle => bundle.size), fill, @is_worth_threads)
+  Outbox { bundles, scratch: List.filled(@local.size, fill) }
+}
+
+// Makes a list of the right size for each of its `receives`, for a transport to fill.
+pub fn Share.new_inbox<T: Plain>(self, fill: T) -> List<List<T>> {
+  new_lists(@receives.map(bundle => bundle.size), fill, @is_worth_threads)
 }
