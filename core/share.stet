@@ -1,6 +1,7 @@
 // One process's part of a grid whose blocks are shared among several.
 
 import ./bundle { Bundle, Traffic }
+import ./fingerprint { fingerprint_of }
 import ./grid { Grid, PlanError }
 import ./layout { Layout }
 import ./lists { min_values_for_threads, new_lists }
@@ -10,6 +11,9 @@ import ./plan { Plan }
 // A process holds only its own blocks, in a list. A block's *place* is its position in that list.
 pub type Share {
   pub readonly process: Int,
+
+  // The same in every process that was given the same grid, number of processes and owners.
+  pub readonly fingerprint: Int,
 
   // The grid's numbers for its blocks, in ascending order, and a layout for each.
   pub readonly blocks: List<Int>,
@@ -41,7 +45,8 @@ pub fn Share.new(grid: Grid, processes: Int, owners: [Int], process: Int) -> Sha
   layouts = blocks.map(block => plan.layouts[block])
   Traffic { sends, receives, local } = Traffic(plan.messages, owners, process)
   is_worth_threads = local.size + sends.sum(bundle => i128(bundle.size)) >= min_values_for_threads
-  Share { process, blocks, layouts, sends, receives, local, places, is_worth_threads }
+  fingerprint = fingerprint_of(grid, plan.layouts, processes, owners)
+  Share { process, fingerprint, blocks, layouts, sends, receives, local, places, is_worth_threads }
 }
 
 // Returns the process's blocks, and every block's place.

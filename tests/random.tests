@@ -53,7 +53,7 @@ fn any_connection(block_count: Int) -> Connection {
 }
 
 // Keeps those of ten connections that can be added. All are marked, so a gap isn't a fault.
-fn any_grid() -> Grid {
+pub fn any_grid() -> Grid {
   // With only two widths in a grid, sides often match.
   widths = [1 + Sim.below(6), 1 + Sim.below(11)]
   blocks = List.filled_by(1 + Sim.below(3), _ => [
@@ -78,7 +78,7 @@ test "random grids" (_seed: u64) { model.expect_exchange_matches(any_grid()) }
 
 // Cuts a face into uneven tiles, each of them a turned block. A few are missing or a cell too
 // narrow, and those at the ends may hang over.
-fn any_tiled_face() -> Grid {
+pub fn any_tiled_face() -> Grid {
   (depth, normal) = (1 + Sim.below(2), Sim.below(3))
   (across, down) = ((normal + 1) % 3, (normal + 2) % 3)
   (columns, rows) = (any_cuts(), any_cuts())
@@ -131,7 +131,7 @@ test "a grid is refused just when an unmarked connection has a gap in a side" (
 fn any_widths() -> List<Int> { List.filled_by(1 + Sim.below(2), _ => 2 + Sim.below(3)) }
 
 // A wrapped box of so few blocks that each message has many parts.
-fn any_small_lattice() -> Grid {
+pub fn any_small_lattice() -> Grid {
   Lattice { widths: [any_widths(), any_widths(), any_widths()], wraps: [true; 3] }.turned_grid(
     1 + Sim.below(2),
     1 + Sim.below(5),
@@ -140,7 +140,7 @@ fn any_small_lattice() -> Grid {
 }
 
 // Lists the connections in any order and from either end, and may spell out an offset of zero.
-fn relisted(grid: Grid) -> Grid {
+pub fn relisted(grid: Grid) -> Grid {
   var connections = List<Connection>()
   for connection in grid.connections {
     var again = if Sim.below(2) == 0 { connection } else { model.from_other_end(grid, connection) }
