@@ -16,6 +16,7 @@ import ./core/owners
 import ./core/plan
 import ./core/region
 import ./core/share
+import ./core/step
 import ./core/walk
 
 // Describing a grid.
@@ -39,6 +40,8 @@ pub type Share = share.Share
 pub type ShareError = owners.ShareError
 pub type Bundle = bundle.Bundle
 pub type Outbox<T: Plain> = share.Outbox<T>
+pub type Label = step.Label
+pub type StepError = step.StepError
 
 // Finding a block's values.
 pub type Layout = layout.Layout

@@ -4,9 +4,10 @@ import ./bundle { Bundle, Traffic }
 import ./fingerprint { fingerprint_of }
 import ./grid { Grid, PlanError }
 import ./layout { Layout }
-import ./lists { min_values_for_threads, new_lists }
+import ./lists { each_list, min_values_for_threads, new_lists }
 import ./owners { ShareError, check_owners }
 import ./plan { Plan }
+import ./step { Label, StepError }
 
 // A process holds only its own blocks, in a list. A block's *place* is its position in that list.
 pub type Share {
@@ -30,6 +31,10 @@ pub type Share {
   // One for each block of the grid.
   places: List<Int>,
   is_worth_threads: Bool,
+
+  // The step that it last started, and whether each of `receives` has yet to arrive in that step.
+  pub readonly step: Int?,
+  is_awaited: List<Bool>,
 }
 
 // The place of a block that another process owns.
@@ -45,8 +50,21 @@ pub fn Share.new(grid: Grid, processes: Int, owners: [Int], process: Int) -> Sha
   layouts = blocks.map(block => plan.layouts[block])
   Traffic { sends, receives, local } = Traffic(plan.messages, owners, process)
   is_worth_threads = local.size + sends.sum(bundle => i128(bundle.size)) >= min_values_for_threads
+  is_awaited = List.filled(receives.size, true)
   fingerprint = fingerprint_of(grid, plan.layouts, processes, owners)
-  Share { process, fingerprint, blocks, layouts, sends, receives, local, places, is_worth_threads }
+  Share {
+    process,
+    fingerprint,
+    blocks,
+    layouts,
+    sends,
+    receives,
+    local,
+    places,
+    is_worth_threads,
+    step: none,
+    is_awaited,
+  }
 }
 
 // Returns the process's blocks, and every block's place.
@@ -90,4 +108,77 @@ pub fn Share.new_outbox<T: Plain>(self, fill: T) -> Outbox<T> {
 // Makes a list of the right size for each of its `receives`, for a transport to fill.
 pub fn Share.new_inbox<T: Plain>(self, fill: T) -> List<List<T>> {
   new_lists(@receives.map(bundle => bundle.size), fill, @is_worth_threads)
+}
+
+// Begins a step afresh: packs the outbox, and fills the borders between the share's own blocks.
+// Returns a label for each of the outbox's bundles. The interiors may then be changed.
+pub fn Share.start<T: Plain>(
+  edit self,
+  step: Int,
+  edit blocks: [List<T>],
+  edit outbox: Outbox<T>,
+) -> List<Label> fails StepError {
+  @check_blocks(blocks)
+  @check_outbox(outbox)
+
+  @pack_sends(blocks, edit outbox.bundles)
+  @local.pack(blocks, @places, edit outbox.scratch)
+  @local.unpack(outbox.scratch, @blocks, edit blocks)
+
+  @step = step
+  @is_awaited.fill(true)
+  @sends.map(bundle => Label {
+    sender: @process,
+    receiver: bundle.receiver,
+    step,
+    fingerprint: @fingerprint,
+  })
+}
+
+fn Share.pack_sends<T: Plain>(self, blocks: [List<T>], edit bundles: [List<T>]) {
+  each_list(edit bundles, @is_worth_threads, (number, edit values) => {
+    @sends[number].pack(blocks, @places, edit values)
+  })
+}
+
+// Lists the processes whose bundles have yet to arrive in this step, in ascending order.
+pub fn Share.awaited(self) -> List<Int> {
+  var senders = List<Int>()
+  for number, bundle in @receives {
+    if @is_awaited[number] { senders.push(bundle.sender) }
+  }
+
+  senders
+}
+
+// Lists the blocks whose connected borders are wholly filled in this step, in ascending order.
+pub fn Share.ready(self) -> List<Int> {
+  if @step is none { return [] }
+
+  var is_ready = List.filled(@blocks.size, true)
+  for number, bundle in @receives {
+    if not @is_awaited[number] { continue }
+    for block, _ in bundle.incoming { is_ready[@places[block]] = false }
+  }
+
+  @blocks.filter(block => is_ready[@places[block]])
+}
+
+// Fails if a bundle is still awaited. It changes nothing, so the step can then go on.
+pub fn Share.finish(self) fails StepError {
+  if @is_awaited.find(true) is some(number) { fail :still_awaited(@receives[number].sender) }
+}
+
+fn Share.check_blocks<T: Plain>(self, blocks: [List<T>]) fails StepError {
+  if blocks.size != @blocks.size { fail :block_count(@blocks.size, blocks.size) }
+  for place, layout in @layouts {
+    (expected, found) = (layout.value_count(), blocks[place].size)
+    if found != expected { fail :block_size(@blocks[place], expected, found) }
+  }
+}
+
+fn Share.check_outbox<T: Plain>(self, outbox: Outbox<T>) fails StepError {
+  if outbox.bundles.size != @sends.size { fail :bundle_count(@sends.size, outbox.bundles.size) }
+  for number, bundle in @sends { bundle.check_size(outbox.bundles[number].size) }
+  if outbox.scratch.size != @local.size { fail :scratch_size(@local.size, outbox.scratch.size) }
 }

@@ -1,0 +1,31 @@
+// What travels beside a bundle's values, and why a call in a step may be refused.
+
+// A transport may carry these numbers in any way, and build the label again from them.
+pub data Label { sender: Int, receiver: Int, step: Int, fingerprint: Int }
+
+// A sender, a receiver or a process is a process's number. A block has its number in the grid.
+pub type StepError =
+  // A list wasn't the size that the share calls for.
+  | block_count(expected: Int, found: Int)
+  | block_size(block: Int, expected: Int, found: Int)
+  | bundle_count(expected: Int, found: Int)
+  | bundle_size(sender: Int, receiver: Int, expected: Int, found: Int)
+  | scratch_size(expected: Int, found: Int)
+  // The step can't finish yet. This is the lowest process that's awaited.
+  | still_awaited(process: Int)
+
+pub StepError is Shown {
+  fn text(self) -> Text {
+    match self {
+      :block_count(expected, found) =>
+        "the share needs {expected.with_noun("block", "blocks")}, but was given {found}"
+      :block_size(block, expected, found) =>
+        "block {block} needs {expected} values, but has {found}"
+      :bundle_count(expected, found) =>
+        "the share sends {expected.with_noun("bundle", "bundles")}, but the outbox has {found}"
+      :bundle_size(sender, receiver, expected, found) => "the bundle from process {sender} to process {receiver} needs {expected} values, but has {found}"
+      :scratch_size(expected, found) => "the scratch list needs {expected} values, but has {found}"
+      :still_awaited(process) => "the bundle from process {process} is still awaited"
+    }
+  }
+}
