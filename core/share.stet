@@ -141,6 +141,31 @@ fn Share.pack_sends<T: Plain>(self, blocks: [List<T>], edit bundles: [List<T>]) 
   })
 }
 
+// Fills the borders that one bundle is for. A refusal changes nothing, so a bundle that came early
+// can be offered again once its step has started.
+pub fn Share.receive<T: Plain>(edit self, label: Label, values: [T], edit blocks: [List<T>])
+    fails StepError {
+  number = @check_label(label)
+  @receives[number].check_size(values.size)
+  @check_blocks(blocks)
+
+  @receives[number].unpack(values, @blocks, edit blocks)
+  @is_awaited[number] = false
+}
+
+// Returns which of `receives` the label is for.
+fn Share.check_label(self, label: Label) -> Int fails StepError {
+  Label { sender, receiver, step, fingerprint } = label
+  if fingerprint != @fingerprint { fail :other_fingerprint(@fingerprint, fingerprint) }
+  if receiver != @process { fail :other_receiver(@process, receiver) }
+
+  number = @receives.partition_point(bundle => bundle.sender < sender)
+  if @receives.get(number)?.sender != sender { fail :unknown_sender(sender) }
+  if @step != step { fail :other_step(@step, step) }
+  if not @is_awaited[number] { fail :already_received(sender, step) }
+  number
+}
+
 // Lists the processes whose bundles have yet to arrive in this step, in ascending order.
 pub fn Share.awaited(self) -> List<Int> {
   var senders = List<Int>()

@@ -5,6 +5,13 @@ pub data Label { sender: Int, receiver: Int, step: Int, fingerprint: Int }
 
 // A sender, a receiver or a process is a process's number. A block has its number in the grid.
 pub type StepError =
+  // A label was refused. They're checked in this order, and before the lists.
+  | other_fingerprint(expected: Int, found: Int)
+  | other_receiver(expected: Int, found: Int)
+  | unknown_sender(sender: Int)
+  // `expected` is none before the first start.
+  | other_step(expected: Int?, found: Int)
+  | already_received(sender: Int, step: Int)
   // A list wasn't the size that the share calls for.
   | block_count(expected: Int, found: Int)
   | block_size(block: Int, expected: Int, found: Int)
@@ -17,6 +24,13 @@ pub type StepError =
 pub StepError is Shown {
   fn text(self) -> Text {
     match self {
+      :other_fingerprint(expected, found) => "the bundle has the fingerprint {found} and not {expected}, so its grid or its owners differ"
+      :other_receiver(expected, found) => "the bundle is for process {found}, and not {expected}"
+      :unknown_sender(sender) => "process {sender} has nothing for this share"
+      :other_step(some(expected), found) => "the bundle is for step {found}, and not {expected}"
+      :other_step(none, found) => "the bundle is for step {found}, but no step has started"
+      :already_received(sender, step) =>
+        "the bundle from process {sender} has already been received in step {step}"
       :block_count(expected, found) =>
         "the share needs {expected.with_noun("block", "blocks")}, but was given {found}"
       :block_size(block, expected, found) =>

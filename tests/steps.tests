@@ -1,7 +1,8 @@
 // The ticket's cases of a step, from start to finish.
 
-import halo { Cell, Grid, Label, Outbox, Share, StepError }
+import halo { Cell, Connection, Grid, Label, Orientation, Outbox, Share, StepError }
 import ./grids { line, line_owners, ring, ring_owners }
+import ./model
 
 data Process { share: Share, blocks: List<List<Int>>, outbox: Outbox<Int> }
 data Parcel { label: Label, values: List<Int> }
@@ -33,6 +34,10 @@ fn Process.at(self, block: Int, cell: Cell) -> Int {
 fn Process.start(edit self, step: Int) -> List<Parcel> {
   labels = @share.start(step, edit @blocks, edit @outbox)
   List.filled_by(labels.size, at => Parcel { label: labels[at], values: @outbox.bundles[at] })
+}
+
+fn Process.receive(edit self, parcel: Parcel) {
+  @share.receive(parcel.label, parcel.values, edit @blocks)
 }
 
 // All that a caller can see.
@@ -74,10 +79,10 @@ test "before the first start, nothing is ready and everything is awaited" {
   expect share.finish() fails :still_awaited(1)
 }
 
-fn Process.expect_start_refused(edit self, error: StepError, words: Str) {
+fn Process.expect_start_refused(edit self, error: StepError, text: Str) {
   before = @state()
   expect @start(8) fails found and found == error
-  expect @state() == before and "{error}" == words
+  expect @state() == before and "{error}" == text
 }
 
 test "a start refuses lists of the wrong size, and changes nothing" {
@@ -104,4 +109,162 @@ test "a start refuses lists of the wrong size, and changes nothing" {
   process.expect_start_refused(:block_size(3, 216, 217), "block 3 needs 216 values, but has 217")
   _ = process.blocks.pop()
   process.expect_start_refused(:block_count(3, 2), "the share needs 3 blocks, but was given 2")
+}
+
+fn relisted_ring() -> Grid {
+  turned = ring.connections.reversed().map(connection => model.from_other_end(ring, connection))
+  Grid {
+    ..ring,
+    connections: turned.map(connection => Connection { ..connection, is_partial: true }),
+  }
+}
+
+test "a border gets what the interior had at the start, however the sender lists the ring" {
+  var ours = on_ring(0), theirs = Process(each(ring, relisted_ring()), 2, ring_owners, 1)
+  expect ours.share.fingerprint == theirs.share.fingerprint
+  (sent, parcels) = (ours.start(7), theirs.start(7))
+  expect sent[0].values.size == 32 and parcels[0].values.size == 32
+  ours.set_interiors(_ => 99)
+  theirs.set_interiors(_ => 99)
+
+  ours.receive(parcels[0])
+  expect ours.at(0, [-1, 0, 0]) == 13 and ours.at(0, [4, 0, 0]) == 11
+  expect ours.at(1, [-1, 0, 0]) == 10 and ours.at(1, [4, 0, 0]) == 12
+  expect ours.share.ready() == [0, 1] and ours.share.awaited() == []
+  expect ours.share.layouts[0].interior()
+    .cells()
+    .all(cell => ours.at(0, cell) == 99 and ours.at(1, cell) == 99)
+  ours.share.finish()
+
+  theirs.receive(sent[0])
+  expect theirs.at(2, [-1, 0, 0]) == 11 and theirs.at(3, [4, 0, 0]) == 10
+}
+
+test "blocks become ready as their bundles arrive, and a step goes on after a failed finish" {
+  var process = on_line(0), first = on_line(1), second = on_line(2)
+  _ = process.start(7)
+  expect process.share.ready() == [2] and process.share.awaited() == [1, 2]
+  expect process.share.finish() fails :still_awaited(1)
+
+  process.receive(second.start(7)[0])
+  expect process.share.ready() == [2, 3] and process.share.awaited() == [1]
+  expect process.share.finish() fails :still_awaited(1)
+
+  process.receive(first.start(7)[0])
+  expect process.share.ready() == [1, 2, 3] and process.share.awaited() == []
+  process.share.finish()
+  expect process.at(1, [-1, 0, 0]) == 10 and process.at(3, [4, 0, 0]) == 14
+}
+
+fn Process.expect_refused(edit self, parcel: Parcel, error: StepError) {
+  before = @state()
+  expect @receive(parcel) fails found and found == error
+  expect @state() == before
+}
+
+test "a bundle that's misdirected, early, repeated or cut short is refused, and changes nothing" {
+  var process = on_line(0), first = on_line(1), second = on_line(2)
+  (own, from_first, from_second) = (process.start(7)[0], first.start(7)[0], second.start(7)[0])
+  first.set_interiors(_ => 80)
+  early = first.start(8)[0]
+  process.receive(from_second)
+
+  process.expect_refused(own, :other_receiver(0, 1))
+  process.expect_refused(
+    Parcel { ..from_first, label: Label { ..from_first.label, sender: 3 } },
+    :unknown_sender(3),
+  )
+  process.expect_refused(early, :other_step(7, 8))
+  process.expect_refused(
+    Parcel { ..from_second, values: List.filled(16, 5) },
+    :already_received(2, 7),
+  )
+  process.expect_refused(from_second, :already_received(2, 7))
+  process.expect_refused(
+    Parcel { ..from_first, values: from_first.values[..15] },
+    :bundle_size(1, 0, 16, 15),
+  )
+  process.receive(from_first)
+  process.share.finish()
+  process.expect_refused(from_first, :already_received(1, 7))
+  expect process.at(1, [-1, 0, 0]) == 10
+
+  _ = process.start(8)
+  expect process.share.awaited() == [1, 2] and process.share.ready() == [2]
+  process.expect_refused(from_second, :other_step(8, 7))
+  process.receive(early)
+  expect process.at(1, [-1, 0, 0]) == 80 and process.share.ready() == [1, 2]
+}
+
+test "a bundle with every fault is refused for the first of them" {
+  var process = on_line(0), second = on_line(2)
+  _ = process.start(7)
+  process.receive(second.start(7)[0])
+  _ = process.blocks[2].pop()
+
+  fingerprint = process.share.fingerprint
+  stranger = each(Int.min_value(), -1, 0, 3, 4)
+  var parcel = Parcel {
+    label: Label { sender: stranger, receiver: 1, step: 6, fingerprint: -1 },
+    values: [],
+  }
+
+  process.expect_refused(parcel, :other_fingerprint(fingerprint, -1))
+  parcel.label.fingerprint = fingerprint
+  process.expect_refused(parcel, :other_receiver(0, 1))
+  parcel.label.receiver = 0
+  process.expect_refused(parcel, :unknown_sender(stranger))
+  parcel.label.sender = 2
+  process.expect_refused(parcel, :other_step(7, 6))
+  parcel.label.step = 7
+  process.expect_refused(parcel, :already_received(2, 7))
+  parcel.label.sender = 1
+  process.expect_refused(parcel, :bundle_size(1, 0, 16, 0))
+  parcel.values = List.filled(16, 5)
+  process.expect_refused(parcel, :block_size(3, 216, 215))
+  process.blocks.clear()
+  process.expect_refused(parcel, :block_count(3, 0))
+}
+
+test "a bundle is refused before the first start" {
+  var ours = on_ring(0), theirs = on_ring(1)
+  ours.expect_refused(theirs.start(0)[0], :other_step(none, 0))
+}
+
+test "a start begins afresh, even if the last step hadn't finished" {
+  var process = on_line(0), second = on_line(2)
+  _ = process.start(7)
+  process.receive(second.start(7)[0])
+  _ = process.start(each(7, 8, -3))
+  expect process.share.awaited() == [1, 2] and process.share.ready() == [2]
+}
+
+test "processes with other owners or another turn refuse each other's bundles" {
+  var twisted = copy ring
+  twisted.connections[3].orientation = Orientation { y: :minus_y, z: :minus_z }
+  var ours = on_ring(0)
+  var theirs = each(Process(ring, 2, [0, 1, 1, 0], 1), Process(twisted, 2, ring_owners, 1))
+  (sent, parcels) = (ours.start(7), theirs.start(7))
+  expect sent[0].values.size == 32 and parcels[0].values.size == 32
+
+  (our_print, their_print) = (ours.share.fingerprint, theirs.share.fingerprint)
+  ours.expect_refused(parcels[0], :other_fingerprint(our_print, their_print))
+  theirs.expect_refused(sent[0], :other_fingerprint(their_print, our_print))
+}
+
+const words: List<(StepError, Text)> = [
+  (
+    :other_fingerprint(5, 6),
+    "the bundle has the fingerprint 6 and not 5, so its grid or its owners differ",
+  ),
+  (:other_receiver(0, 1), "the bundle is for process 1, and not 0"),
+  (:unknown_sender(3), "process 3 has nothing for this share"),
+  (:other_step(7, 8), "the bundle is for step 8, and not 7"),
+  (:other_step(none, 8), "the bundle is for step 8, but no step has started"),
+  (:already_received(2, 7), "the bundle from process 2 has already been received in step 7"),
+  (:still_awaited(1), "the bundle from process 1 is still awaited"),
+]
+
+test "a refusal is put into words" {
+  for (error, text) in words { expect "{error}" == text }
 }
