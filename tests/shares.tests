@@ -1,6 +1,7 @@
 // What a share has, and when one is refused.
 
-import halo { Connection, Grid, PlanError, Share, ShareError }
+import bytes
+import halo { Connection, Grid, Lattice, PlanError, Share, ShareError }
 import ./grids { fork, line, line_owners, ring, ring_owners }
 
 // These list the other process and the size of each bundle.
@@ -55,6 +56,19 @@ test "a process may send more than it receives" {
 test "a process sends itself no bundle" {
   share = Share(ring, 1, [0, 0, 0, 0], 0)
   expect sends(share) == [] and receives(share) == []
+}
+
+// The share has one block of a wrapped box, and each of the others has its own process.
+fn memory_of_one_block(count: Int) -> Int {
+  widths = List.filled(count, 4)
+  grid = Lattice { widths: [widths, widths, widths], wraps: [true; 3] }.grid(1)
+  owners = List.filled_by(grid.blocks.size, block => Int(block))
+  bytes.memory_size(Share(grid, owners.size, owners, 0)) else panic("it's only numbers and lists")
+}
+
+test "a share keeps just one number for a block that isn't its own or a neighbor" {
+  // The estimate rounds a list's size up, so this has room for less than two numbers.
+  expect memory_of_one_block(6) - memory_of_one_block(3) < 16 * (6 * 6 * 6 - 3 * 3 * 3)
 }
 
 test "a share is refused if no list could hold a bundle" {

@@ -1,7 +1,7 @@
 // Checks exchanges in the built program, since ordinary tests use neither vector instructions nor
 // threads. Every value is judged by where its cell is in the whole box.
 
-import halo { Cell, Lattice, Layout, Orientation, Plan }
+import halo { Cell, Grid, Label, Lattice, Layout, Orientation, Plan, Share }
 
 // A wrapped box of 4 x 4 x 4 blocks, which between them are turned in all 48 ways.
 data Case { widths: [Int; 4], depth: Int, fields: Int }
@@ -89,8 +89,75 @@ fn check_shared_plan() {
   if runs != expected { panic("threads that share a plan got other values") }
 }
 
+// Runs a step in every process, and compares their blocks with one exchange of the whole grid.
+fn check_shares(grid: Grid, processes: Int, owners: [Int]) {
+  plan = Plan(grid)
+  var whole = plan.new_blocks(u64(0)), buffers = plan.new_buffers(u64(0)), next = u64(0)
+  for edit block in whole {
+    for edit value in block { (value, next) = (next, next + 1) }
+  }
+
+  var shares = List.filled_by(processes, process => Share(grid, processes, owners, process))
+  var held = shares.map(share => share.blocks.map(block => whole[block]))
+  var parcels = List<(Label, List<u64>)>()
+  for process, edit share in shares {
+    var outbox = share.new_outbox(u64(0))
+    labels = share.start(7, edit held[process], edit outbox)
+    for number, label in labels { parcels.push((label, outbox.bundles[number])) }
+  }
+
+  for (label, values) in reverse parcels {
+    shares[label.receiver].receive(label, values, edit held[label.receiver])
+  }
+
+  plan.exchange(edit whole, edit buffers)
+  for process, share in shares {
+    share.finish()
+    if share.ready() != share.blocks { panic("process {process} has a block that isn't ready") }
+    for place, block in share.blocks {
+      if held[process][place] != whole[block] { panic("block {block} differs from an exchange's") }
+    }
+  }
+}
+
+// 4,096 blocks on 8 processes, each of which has one corner of the box.
+fn check_eight_corners() {
+  widths = List.filled(16, 16)
+  grid = Lattice { widths: [widths, widths, widths], wraps: [true; 3] }.grid(3, 3)
+  owners = List.filled_by(
+    4096,
+    block => block % 16 / 8 + 2 * (block / 16 % 16 / 8) + 4 * (block / 256 / 8),
+  )
+  var share = Share(grid, 8, owners, 0)
+  var blocks = share.new_blocks(u8(0)), outbox = share.new_outbox(u8(0))
+  _ = share.start(7, edit blocks, edit outbox)
+
+  sends = share.sends.map(bundle => (bundle.receiver, Int(bundle.size)))
+  (face, edge, corner) = (520_200, 18_360, 648)
+  if sends != [(1, face), (2, face), (3, edge), (4, face), (5, edge), (6, edge), (7, corner)] {
+    panic("process 0 sends {sends}")
+  }
+
+  if share.blocks.size != 512 or share.ready().size != 216 {
+    panic("{share.ready().size} of {share.blocks.size} blocks are ready")
+  }
+
+  check_shares(grid, 8, owners)
+}
+
+// Every bundle is large enough for threads, and has messages of many sizes and turns.
+fn check_scattered_shares() {
+  widths: List<Int> = [24, 21, 9, 40]
+  grid = Lattice { widths: [widths, widths, widths], wraps: [true; 3] }.turned_grid(3, 5, turn_of)
+  for processes in 1..=3 {
+    check_shares(grid, processes, List.filled_by(64, block => block * 7 / 3 % processes))
+  }
+}
+
 fn main() {
   check_shared_plan()
+  check_eight_corners()
+  check_scattered_shares()
   for depth in 1..=4 {
     for fields in 1..=5 {
       case = Case { widths: [4, 5, 8, 11], depth, fields }
