@@ -123,7 +123,7 @@ pub fn Share.start<T: Plain>(
 
   @pack_sends(blocks, edit outbox.bundles)
   @local.pack(blocks, @places, edit outbox.scratch)
-  @local.unpack(outbox.scratch, @blocks, edit blocks)
+  @local.unpack(outbox.scratch, @blocks, proof_only(@layouts), edit blocks)
 
   @step = step
   @is_awaited.fill(true)
@@ -149,7 +149,7 @@ pub fn Share.receive<T: Plain>(edit self, label: Label, values: [T], edit blocks
   @receives[number].check_size(values.size)
   @check_blocks(blocks)
 
-  @receives[number].unpack(values, @blocks, edit blocks)
+  @receives[number].unpack(values, @blocks, proof_only(@layouts), edit blocks)
   @is_awaited[number] = false
 }
 
