@@ -175,39 +175,3 @@ inline fn Bundle.unpack_into<T: Plain>(
     proof one_more_unpacked(self, number, values, old block, before, block)
   }
 }
-
-// What one process sends and receives, each in order of the other process.
-pub data Traffic {
-  sends: List<Bundle>,
-  receives: List<Bundle>,
-
-  // The messages between its own blocks, which never leave it.
-  local: Bundle,
-}
-
-pub fn Traffic.new(messages: [Message], owners: [Int], process: Int) -> Traffic fails ShareError {
-  groups = group_messages(messages, owners, process)
-  pairs = groups.keys().sorted()
-  var sends = List<Bundle>(), receives = List<Bundle>()
-  for (sender, receiver) in pairs {
-    if sender == receiver { continue }
-    bundle = Bundle(sender, receiver, messages, groups[(sender, receiver)])
-    if sender == process { sends.push(bundle) } else { receives.push(bundle) }
-  }
-
-  local = Bundle(process, process, messages, groups.get((process, process)) else [])
-  Traffic { sends, receives, local }
-}
-
-// Returns the numbers of the process's messages, by the owners of their sender and their receiver.
-fn group_messages(messages: [Message], owners: [Int], process: Int) -> Map<(Int, Int), List<Int>> {
-  var groups = Map<(Int, Int), List<Int>>()
-  for number, message in messages {
-    (sender, receiver) = (owners[message.sender], owners[message.receiver])
-    if sender == process or receiver == process {
-      groups.get_or_insert((sender, receiver), []).push(number)
-    }
-  }
-
-  groups
-}

@@ -1,6 +1,6 @@
 // One process's part of a grid whose blocks are shared among several.
 
-import ./bundle { Bundle, Traffic }
+import ./bundle { Bundle }
 import ./fingerprint { fingerprint_of }
 import ./grid { Grid, PlanError }
 import ./layout { Layout }
@@ -8,6 +8,7 @@ import ./lists { each_list, min_values_for_threads, new_lists }
 import ./owners { ShareError, check_owners }
 import ./plan { Plan }
 import ./step { Label, StepError }
+import ./traffic { Traffic }
 
 // A process holds only its own blocks, in a list. A block's *place* is its position in that list.
 pub type Share {
