@@ -3,11 +3,16 @@
 import splitmix
 import ./grid { Grid, PlanError }
 import ./layout { Layout }
-import ./transfer { Transfer, resolve }
+import ./meaning { is_valid }
+import ./transfer { Transfer, are_layouts_of, resolve }
 
 // It has 63 bits and isn't negative, so a signed or an unsigned integer can carry it.
 internal fn fingerprint_of(grid: Grid, layouts: [Layout], processes: Int, owners: [Int]) -> Int
     fails PlanError {
+  proved require is_valid(grid), are_layouts_of(grid, layouts)
+  claim succeeds
+  claim never panics
+
   var hash = Hash {}
   hash.add([grid.depth, grid.fields, processes, grid.blocks.size])
   for size in grid.blocks { hash.add(size) }

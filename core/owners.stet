@@ -26,6 +26,8 @@ pub ShareError is Shown {
 
 pub fn check_owners(block_count: Int, processes: Int, owners: [Int], process: Int)
     fails ShareError {
+  claim succeeds == are_valid_owners(block_count, processes, owners, process)
+
   if processes < 1 { fail :no_processes(processes) }
   if owners.size != block_count { fail :owner_count(block_count, owners.size) }
   for block, owner in owners {
@@ -33,4 +35,15 @@ pub fn check_owners(block_count: Int, processes: Int, owners: [Int], process: In
   }
 
   if not (0 <= process < processes) { fail :unknown_process(process) }
+}
+
+pub spec fn are_valid_owners(
+  block_count: Int,
+  processes: Int,
+  owners: [Int],
+  process: Int,
+) -> Bool {
+  0 <= process < processes
+    and owners.size == block_count
+    and every owner in owners { 0 <= owner < processes }
 }

@@ -34,7 +34,7 @@ pub type Plan {
   // The numbers of the messages that each block receives.
   incoming: List<List<Int>>,
   is_worth_threads: Bool,
-  grid: ProofOnly<Grid>,
+  internal readonly grid: ProofOnly<Grid>,
 }
   claim is_valid(@grid)
 

@@ -1,14 +1,19 @@
 // One process's part of a grid whose blocks are shared among several.
 
+part proofs/share
+
 import ./bundle { Bundle }
 import ./fingerprint { fingerprint_of }
 import ./grid { Grid, PlanError }
 import ./layout { Layout }
 import ./lists { each_list, min_values_for_threads, new_lists }
-import ./owners { ShareError, check_owners }
+import ./meaning { Link, has_link }
+import ./message { link_fills_its_target }
+import ./owners { ShareError, are_valid_owners, check_owners }
 import ./plan { Plan }
+import ./routing { carry }
 import ./step { Label, StepError }
-import ./traffic { Traffic }
+import ./traffic { Traffic, are_receives, are_sends, fit_in_lists, has_its_messages, is_bundle_of }
 
 // A process holds only its own blocks, in a list. A block's *place* is its position in that list.
 pub type Share {
@@ -36,7 +41,22 @@ pub type Share {
   // The step that it last started, and whether each of `receives` has yet to arrive in that step.
   pub readonly step: Int?,
   is_awaited: List<Bool>,
+
+  // What it was made from.
+  plan: ProofOnly<Plan>,
+  owners: ProofOnly<List<Int>>,
 }
+  // It has just the blocks that its process owns.
+  claim @owners.size == @plan.layouts.size and are_places(@blocks, @places, @owners, @process)
+  claim @layouts.size == @blocks.size
+    and every place, block in @blocks { @layouts[place] == @plan.layouts[block] }
+
+  // Each bundle has just the plan's messages between its two processes, and none is empty or
+  // missing.
+  claim are_sends(@sends, @plan.messages, @owners, @process)
+  claim are_receives(@receives, @plan.messages, @owners, @process)
+  claim is_bundle_of(@local, @plan.messages, @owners, @process, @process)
+  claim @is_awaited.size == @receives.size
 
 // The place of a block that another process owns.
 const elsewhere = -1
@@ -44,13 +64,31 @@ const elsewhere = -1
 // Checks the whole grid, and keeps what `process` needs. `owners` has a process for each block.
 pub fn Share.new(grid: Grid, processes: Int, owners: [Int], process: Int) -> Share
     fails PlanError | ShareError {
+  claim if Plan(grid) fails error { fails PlanError(found) and found == error }
+  claim if Plan(grid) returns whole {
+    succeeds
+      == (are_valid_owners(grid.blocks.size, processes, owners, process)
+        and fit_in_lists(whole.messages, owners, process))
+  }
+
+  claim if succeeds {
+    result.plan.grid == grid
+      and result.owners == owners
+      and result.process == process
+      and result.step is none
+  }
+
+  claim never panics
+  claim terminates
+
   plan = Plan(grid)
   check_owners(grid.blocks.size, processes, owners, process)
 
   (blocks, places) = place_blocks(owners, process)
+  prove every block in blocks { 0 <= block < plan.layouts.size }
   layouts = blocks.map(block => plan.layouts[block])
   Traffic { sends, receives, local } = Traffic(plan.messages, owners, process)
-  is_worth_threads = local.size + sends.sum(bundle => i128(bundle.size)) >= min_values_for_threads
+  is_worth_threads = sends.sum(bundle => i128(bundle.size)) >= min_values_for_threads - local.size
   is_awaited = List.filled(receives.size, true)
   fingerprint = fingerprint_of(grid, plan.layouts, processes, owners)
   Share {
@@ -65,13 +103,20 @@ pub fn Share.new(grid: Grid, processes: Int, owners: [Int], process: Int) -> Sha
     is_worth_threads,
     step: none,
     is_awaited,
+    plan: proof_only(plan),
+    owners: proof_only(owners),
   }
 }
 
 // Returns the process's blocks, and every block's place.
 fn place_blocks(owners: [Int], process: Int) -> (List<Int>, List<Int>) {
+  claim are_places(result.0, result.1, owners, process)
+
   var blocks = List<Int>(), places = List.filled(owners.size, elsewhere)
   for block, owner in owners {
+    invariant are_places(blocks, places[..block], owners[..block], process)
+      and every later in block..owners.size { places[later] == elsewhere }
+
     if owner == process {
       places[block] = blocks.size
       blocks.push(block)
@@ -83,12 +128,16 @@ fn place_blocks(owners: [Int], process: Int) -> (List<Int>, List<Int>) {
 
 // Returns where a block is in `blocks`, `layouts` and the caller's own list, if it's in this share.
 pub fn Share.place_of(self, block: Int) -> Int? {
+  claim result == @blocks.find(block)
+
   place = try @places.get(block)
   if place == elsewhere { none } else { place }
 }
 
 // Makes a list of the right size for each of its blocks.
 pub fn Share.new_blocks<T: Plain>(self, fill: T) -> List<List<T>> {
+  claim @fits_blocks(result)
+
   new_lists(@layouts.map(layout => layout.value_count()), fill, @is_worth_threads)
 }
 
@@ -102,12 +151,17 @@ pub data Outbox<T: Plain> {
 }
 
 pub fn Share.new_outbox<T: Plain>(self, fill: T) -> Outbox<T> {
+  claim @fits_outbox(result)
+
   bundles = new_lists(@sends.map(bundle => bundle.size), fill, @is_worth_threads)
   Outbox { bundles, scratch: List.filled(@local.size, fill) }
 }
 
 // Makes a list of the right size for each of its `receives`, for a transport to fill.
 pub fn Share.new_inbox<T: Plain>(self, fill: T) -> List<List<T>> {
+  claim result.size == @receives.size
+    and every number, bundle in @receives { result[number].size == bundle.size }
+
   new_lists(@receives.map(bundle => bundle.size), fill, @is_worth_threads)
 }
 
@@ -196,6 +250,9 @@ pub fn Share.finish(self) fails StepError {
 }
 
 fn Share.check_blocks<T: Plain>(self, blocks: [List<T>]) fails StepError {
+  claim succeeds == @fits_blocks(blocks)
+  claim never panics
+
   if blocks.size != @blocks.size { fail :block_count(@blocks.size, blocks.size) }
   for place, layout in @layouts {
     (expected, found) = (layout.value_count(), blocks[place].size)
@@ -204,7 +261,75 @@ fn Share.check_blocks<T: Plain>(self, blocks: [List<T>]) fails StepError {
 }
 
 fn Share.check_outbox<T: Plain>(self, outbox: Outbox<T>) fails StepError {
+  claim succeeds == @fits_outbox(outbox)
+  claim never panics
+
   if outbox.bundles.size != @sends.size { fail :bundle_count(@sends.size, outbox.bundles.size) }
   for number, bundle in @sends { bundle.check_size(outbox.bundles[number].size) }
   if outbox.scratch.size != @local.size { fail :scratch_size(@local.size, outbox.scratch.size) }
+}
+
+spec fn Share.fits_blocks<T: Exact>(self, blocks: [List<T>]) -> Bool {
+  blocks.size == @layouts.size
+    and every place, layout in @layouts { blocks[place].size == layout.list_size() }
+}
+
+spec fn Share.fits_outbox<T: Plain>(self, outbox: Outbox<T>) -> Bool {
+  @fits_bundles(outbox.bundles) and outbox.scratch.size == @local.size
+}
+
+spec fn Share.fits_bundles<T: Exact>(self, bundles: [List<T>]) -> Bool {
+  bundles.size == @sends.size
+    and every number, bundle in @sends { bundles[number].size == bundle.size }
+}
+
+// Whether the grid has this link, from a block of one process to a block of another, or of the
+// same.
+spec fn Share.crosses(self, link: Link, sender: Int, receiver: Int) -> Bool {
+  has_link(@plan.grid, link)
+    and @owners.get(link.sender) == sender
+    and @owners.get(link.receiver) == receiver
+}
+
+// In the grid's own terms, a process has one bundle for each other that needs its cells, and one
+// from each whose cells it needs. Each carries just those cells.
+pub proof fn bundles_carry_what_is_needed(share: Share, other: Int, link: Link) {
+  claim every bundle in share.sends {
+    carry(bundle.messages, link) == share.crosses(link, share.process, bundle.receiver)
+  } by {
+    bundle_has_its_links(share, bundle, link)
+  }
+
+  claim every bundle in share.receives {
+    carry(bundle.messages, link) == share.crosses(link, bundle.sender, share.process)
+  } by {
+    bundle_has_its_links(share, bundle, link)
+  }
+
+  claim share.sends.any(bundle => bundle.receiver == other)
+    == (other != share.process and any each: Link { share.crosses(each, share.process, other) })
+  claim share.receives.any(bundle => bundle.sender == other)
+    == (other != share.process and any each: Link { share.crosses(each, other, share.process) })
+
+  prove every bundle in share.sends {
+    any each: Link { share.crosses(each, bundle.sender, bundle.receiver) }
+  } by {
+    message_has_a_link(share, bundle, 0)
+  }
+
+  prove every bundle in share.receives {
+    any each: Link { share.crosses(each, bundle.sender, bundle.receiver) }
+  } by {
+    message_has_a_link(share, bundle, 0)
+  }
+
+  prove every each: Link {
+    if has_link(share.plan.grid, each) {
+      any message in share.plan.messages {
+        message.sender == each.sender and message.receiver == each.receiver
+      }
+    }
+  } by {
+    link_has_a_message(share.plan, each)
+  }
 }
