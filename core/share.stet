@@ -2,13 +2,13 @@
 
 part proofs/share
 
-import ./bundle { Bundle }
+import ./bundle { Bundle, are_ascending }
 import ./fingerprint { fingerprint_of }
 import ./grid { Grid, PlanError }
 import ./layout { Layout }
 import ./lists { each_list, min_values_for_threads, new_lists }
 import ./meaning { Link, has_link }
-import ./message { link_fills_its_target }
+import ./message { Message, link_fills_its_target }
 import ./owners { ShareError, are_valid_owners, check_owners }
 import ./plan { Plan }
 import ./routing { carry }
@@ -173,9 +173,33 @@ pub fn Share.start<T: Plain>(
   edit blocks: [List<T>],
   edit outbox: Outbox<T>,
 ) -> List<Label> fails StepError {
+  claim succeeds == (@fits_blocks(old blocks) and @fits_outbox(old outbox))
+  claim if fails {
+    identical(self, old self) and identical(blocks, old blocks) and identical(outbox, old outbox)
+  }
+
+  claim @is_made_like(old self)
+  claim if succeeds { @fits_blocks(blocks) and @fits_outbox(outbox) }
+  claim if succeeds {
+    @step == step and every bundle in @receives { @awaits(bundle.sender) }
+  }
+
+  claim if succeeds {
+    result.size == @sends.size and every number, label in result {
+      label.sender == @process
+        and label.receiver == @sends[number].receiver
+        and label.step == step
+        and label.fingerprint == @fingerprint
+    }
+  }
+
+  claim never panics
+  claim terminates
+
   @check_blocks(blocks)
   @check_outbox(outbox)
 
+  proof bundle_suits_blocks(self, @local, blocks)
   @pack_sends(blocks, edit outbox.bundles)
   @local.pack(blocks, @places, edit outbox.scratch)
   @local.unpack(outbox.scratch, @blocks, proof_only(@layouts), edit blocks)
@@ -191,6 +215,19 @@ pub fn Share.start<T: Plain>(
 }
 
 fn Share.pack_sends<T: Plain>(self, blocks: [List<T>], edit bundles: [List<T>]) {
+  proved require @fits_blocks(blocks), @fits_bundles(bundles)
+  claim @fits_bundles(bundles)
+  claim every number, bundle in @sends {
+    bundle.has_senders_in(blocks, @places)
+      and bundle.has_packed(bundle.messages.size, blocks, @places, bundles[number])
+  }
+
+  claim never panics
+
+  prove every bundle in @sends { bundle.has_senders_in(blocks, @places) } by {
+    bundle_suits_blocks(self, bundle, blocks)
+  }
+
   each_list(edit bundles, @is_worth_threads, (number, edit values) => {
     @sends[number].pack(blocks, @places, edit values)
   })
@@ -200,16 +237,49 @@ fn Share.pack_sends<T: Plain>(self, blocks: [List<T>], edit bundles: [List<T>]) 
 // can be offered again once its step has started.
 pub fn Share.receive<T: Plain>(edit self, label: Label, values: [T], edit blocks: [List<T>])
     fails StepError {
+  claim succeeds
+    == (label.fingerprint == @fingerprint
+      and label.receiver == @process
+      and label.step == old @step
+      and (old self).awaits(label.sender)
+      and (any bundle in @receives { bundle.sender == label.sender and bundle.size == values.size })
+      and @fits_blocks(old blocks))
+  claim if fails { identical(self, old self) and identical(blocks, old blocks) }
+  claim @is_made_like(old self) and @step == old @step
+  claim if succeeds { @fits_blocks(blocks) }
+
+  // So the same bundle is refused from now on, until the next start.
+  claim if succeeds {
+    every sender: Int {
+      @awaits(sender) == ((old self).awaits(sender) and sender != label.sender)
+    }
+  }
+
+  claim never panics
+  claim terminates
+
   number = @check_label(label)
   @receives[number].check_size(values.size)
   @check_blocks(blocks)
 
+  proof bundle_suits_blocks(self, @receives[number], blocks)
   @receives[number].unpack(values, @blocks, proof_only(@layouts), edit blocks)
   @is_awaited[number] = false
 }
 
 // Returns which of `receives` the label is for.
 fn Share.check_label(self, label: Label) -> Int fails StepError {
+  claim succeeds
+    == (label.fingerprint == @fingerprint
+      and label.receiver == @process
+      and label.step == @step
+      and @awaits(label.sender))
+  claim if succeeds {
+    0 <= result < @receives.size and @receives[result].sender == label.sender
+  }
+
+  claim never panics
+
   Label { sender, receiver, step, fingerprint } = label
   if fingerprint != @fingerprint { fail :other_fingerprint(@fingerprint, fingerprint) }
   if receiver != @process { fail :other_receiver(@process, receiver) }
@@ -223,8 +293,16 @@ fn Share.check_label(self, label: Label) -> Int fails StepError {
 
 // Lists the processes whose bundles have yet to arrive in this step, in ascending order.
 pub fn Share.awaited(self) -> List<Int> {
+  claim are_ascending(result) and every sender: Int { result.has(sender) == @awaits(sender) }
+  claim never panics
+
   var senders = List<Int>()
   for number, bundle in @receives {
+    invariant are_ascending(senders) and every sender: Int {
+      senders.has(sender)
+        == any earlier in 0..number { @receives[earlier].sender == sender and @is_awaited[earlier] }
+    }
+
     if @is_awaited[number] { senders.push(bundle.sender) }
   }
 
@@ -233,20 +311,55 @@ pub fn Share.awaited(self) -> List<Int> {
 
 // Lists the blocks whose connected borders are wholly filled in this step, in ascending order.
 pub fn Share.ready(self) -> List<Int> {
+  claim are_ascending(result) and every block: Int { result.has(block) == @is_ready(block) }
+  claim never panics
+
   if @step is none { return [] }
 
-  var is_ready = List.filled(@blocks.size, true)
-  for number, bundle in @receives {
-    if not @is_awaited[number] { continue }
-    for block, _ in bundle.incoming { is_ready[@places[block]] = false }
+  prove every number in 0..@receives.size {
+    every block, _ in @receives[number].incoming { @owners.get(block) == @process }
+  } by {
+    filled_blocks_are_linked(self, @receives[number], block)
   }
 
-  @blocks.filter(block => is_ready[@places[block]])
+  var is_waiting = List.filled(@blocks.size, false)
+  for number, bundle in @receives {
+    invariant every place, block in @blocks { is_waiting[place] == @waits_for_first(number, block) }
+
+    if not @is_awaited[number] { continue }
+    for filled, _ in bundle.incoming {
+      invariant every place, block in @blocks {
+        is_waiting[place]
+          == (@waits_for_first(number, block)
+            or (bundle.incoming.has(block) and not _rest.has(block)))
+      }
+
+      is_waiting[@places[filled]] = true
+    }
+  }
+
+  prove every block in @blocks { @is_ready(block) == not is_waiting[@places[block]] } by {
+    waiting_blocks_are_not_ready(self, block)
+  }
+
+  @blocks.filter(block => not is_waiting[@places[block]])
 }
 
 // Fails if a bundle is still awaited. It changes nothing, so the step can then go on.
 pub fn Share.finish(self) fails StepError {
-  if @is_awaited.find(true) is some(number) { fail :still_awaited(@receives[number].sender) }
+  claim fails == any sender: Int { @awaits(sender) }
+  claim if fails :still_awaited(lowest) {
+    @awaits(lowest) and every sender: Int {
+      if @awaits(sender) { lowest <= sender }
+    }
+  }
+
+  claim never panics
+
+  if @is_awaited.find(true) is some(number) {
+    prove @awaits(@receives[number].sender)
+    fail :still_awaited(@receives[number].sender)
+  }
 }
 
 fn Share.check_blocks<T: Plain>(self, blocks: [List<T>]) fails StepError {
@@ -289,6 +402,40 @@ spec fn Share.crosses(self, link: Link, sender: Int, receiver: Int) -> Bool {
   has_link(@plan.grid, link)
     and @owners.get(link.sender) == sender
     and @owners.get(link.receiver) == receiver
+}
+
+// Whether this process has a bundle for the share that hasn't been received since the last start.
+spec fn Share.awaits(self, sender: Int) -> Bool {
+  any number, bundle in @receives { bundle.sender == sender and @is_awaited[number] }
+}
+
+// Whether a step has started, and none of the block's border cells comes from an awaited process.
+spec fn Share.is_ready(self, block: Int) -> Bool {
+  opaque
+  @step is not none and @owners.get(block) == @process and every link: Link {
+    if has_link(@plan.grid, link) and link.receiver == block {
+      not (@owners.get(link.sender) is some(sender) and @awaits(sender))
+    }
+  }
+}
+
+// Whether the two differ in nothing but how far their steps have got.
+spec fn Share.is_made_like(self, other: Share) -> Bool {
+  identical(
+    (@process, @fingerprint, @blocks, @layouts, @sends, @receives, @local, @places, @plan, @owners),
+    (
+      other.process,
+      other.fingerprint,
+      other.blocks,
+      other.layouts,
+      other.sends,
+      other.receives,
+      other.local,
+      other.places,
+      other.plan,
+      other.owners,
+    ),
+  )
 }
 
 // In the grid's own terms, a process has one bundle for each other that needs its cells, and one

@@ -56,3 +56,62 @@ proof fn message_has_a_link(share: Share, bundle: Bundle, number: Int) {
   prove message.carries(link) and carry(bundle.messages, link)
   bundle_has_its_links(share, bundle, link)
 }
+
+proof fn bundle_suits_blocks<T: Exact>(share: Share, bundle: Bundle, blocks: [List<T>]) {
+  require has_its_messages(bundle, share.plan.messages, share.owners), share.fits_blocks(blocks)
+  claim if bundle.sender == share.process { bundle.has_senders_in(blocks, share.places) }
+  claim every place, layout in share.layouts { bundle.suits(share.blocks[place], layout) }
+
+  prove every message in bundle.messages { share.is_planned(message, bundle) } by {
+    message_is_planned(share, bundle, message)
+  }
+}
+
+spec fn Share.is_planned(self, message: Message, bundle: Bundle) -> Bool {
+  @owners.get(message.sender) == bundle.sender
+    and @owners.get(message.receiver) == bundle.receiver
+    and @plan.layouts.get(message.sender) == message.sender_layout
+    and @plan.layouts.get(message.receiver) == message.receiver_layout
+}
+
+proof fn message_is_planned(share: Share, bundle: Bundle, message: Message) {
+  require has_its_messages(bundle, share.plan.messages, share.owners), bundle.messages.has(message)
+  claim share.is_planned(message, bundle)
+}
+
+// Whether one of the first `count` bundles is awaited, and is for this block.
+spec fn Share.waits_for_first(self, count: Int, block: Int) -> Bool {
+  any number, bundle in @receives {
+    number < count and @is_awaited[number] and bundle.incoming.has(block)
+  }
+}
+
+proof fn filled_blocks_are_linked(share: Share, bundle: Bundle, block: Int) {
+  require has_its_messages(bundle, share.plan.messages, share.owners)
+  claim bundle.incoming.has(block) == any link: Link {
+    share.crosses(link, bundle.sender, bundle.receiver) and link.receiver == block
+  }
+
+  if bundle.incoming.get(block) is some(numbers) { message_has_a_link(share, bundle, numbers[0]) }
+  prove every link: Link {
+    if share.crosses(link, bundle.sender, bundle.receiver) { bundle.incoming.has(link.receiver) }
+  } by {
+    bundle_has_its_links(share, bundle, link)
+    if bundle.messages.first_where(each => each.carries(link)) is some(message) {
+      link_fills_its_target(message, link)
+    }
+  }
+}
+
+proof fn waiting_blocks_are_not_ready(share: Share, block: Int) {
+  require share.step is not none, share.owners.get(block) == share.process
+  claim share.is_ready(block) == not share.waits_for_first(share.receives.size, block)
+
+  prove every bundle in share.receives {
+    bundle.incoming.has(block) == any link: Link {
+      share.crosses(link, bundle.sender, share.process) and link.receiver == block
+    }
+  } by {
+    filled_blocks_are_linked(share, bundle, block)
+  }
+}
