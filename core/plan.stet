@@ -205,7 +205,11 @@ pub fn Plan.exchange<T: Plain>(self, edit blocks: [List<T>], edit buffers: [List
 }
 
 // Every connected border cell has what the interior cell that it mirrors had, in every field.
-spec fn Plan.are_borders_fresh<T: Exact>(self, before: [List<T>], after: [List<T>]) -> Bool {
+internal spec fn Plan.are_borders_fresh<T: Exact>(
+  self,
+  before: [List<T>],
+  after: [List<T>],
+) -> Bool {
   opaque
   every link: Link {
     if has_link(@grid, link) {
@@ -237,7 +241,7 @@ spec fn Plan.are_interiors_kept<T: Exact>(self, before: [List<T>], after: [List<
 }
 
 // Whether a cell of one block in `a` has the same fields as a cell of one in `b`.
-spec fn Plan.same_cell<T: Exact>(
+internal spec fn Plan.same_cell<T: Exact>(
   self,
   a: [List<T>],
   a_block: Int,

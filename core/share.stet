@@ -1,16 +1,18 @@
 // One process's part of a grid whose blocks are shared among several.
 
-part proofs/share
+part freshness, proofs/share, proofs/freshness
 
-import ./bundle { Bundle, are_ascending }
+import ./bundle { Bundle, are_ascending, is_filled }
 import ./fingerprint { fingerprint_of }
 import ./grid { Grid, PlanError }
 import ./layout { Layout }
 import ./lists { each_list, min_values_for_threads, new_lists }
-import ./meaning { Link, has_link }
-import ./message { Message, link_fills_its_target }
+import ./meaning { Link, has_link, is_connected, valid_grids_have_one_source }
+import ./message { Message, filled_cell_has_a_link, link_fills_its_target }
 import ./owners { ShareError, are_valid_owners, check_owners }
 import ./plan { Plan }
+import ./proofs/copying { same_at }
+import ./region { Cell, Region }
 import ./routing { carry }
 import ./step { Label, StepError }
 import ./traffic { Traffic, are_receives, are_sends, fit_in_lists, has_its_messages, is_bundle_of }
@@ -193,6 +195,17 @@ pub fn Share.start<T: Plain>(
     }
   }
 
+  // freshness.stet explains these.
+  claim if succeeds { @has_filled_only(@process, old blocks, blocks) }
+  claim if succeeds {
+    every whole: List<List<T>> {
+      if @has_interiors_of(whole, old blocks) {
+        @is_fresh(whole, blocks)
+          and every number, bundle in @sends { bundle.has_values_of(whole, outbox.bundles[number]) }
+      }
+    }
+  }
+
   claim never panics
   claim terminates
 
@@ -206,6 +219,7 @@ pub fn Share.start<T: Plain>(
 
   @step = step
   @is_awaited.fill(true)
+  proof start_is_done(self, outbox.bundles, outbox.scratch, old blocks, blocks)
   @sends.map(bundle => Label {
     sender: @process,
     receiver: bundle.receiver,
@@ -217,11 +231,7 @@ pub fn Share.start<T: Plain>(
 fn Share.pack_sends<T: Plain>(self, blocks: [List<T>], edit bundles: [List<T>]) {
   proved require @fits_blocks(blocks), @fits_bundles(bundles)
   claim @fits_bundles(bundles)
-  claim every number, bundle in @sends {
-    bundle.has_senders_in(blocks, @places)
-      and bundle.has_packed(bundle.messages.size, blocks, @places, bundles[number])
-  }
-
+  claim every number, bundle in @sends { @has_packed(bundle, blocks, bundles[number]) }
   claim never panics
 
   prove every bundle in @sends { bundle.has_senders_in(blocks, @places) } by {
@@ -255,6 +265,18 @@ pub fn Share.receive<T: Plain>(edit self, label: Label, values: [T], edit blocks
     }
   }
 
+  // freshness.stet explains these.
+  claim if succeeds { @has_filled_only(label.sender, old blocks, blocks) }
+  claim if succeeds {
+    every whole: List<List<T>> {
+      if (old self).is_fresh(whole, old blocks) and any bundle in @receives {
+        bundle.sender == label.sender and bundle.has_values_of(whole, values)
+      } {
+        @is_fresh(whole, blocks)
+      }
+    }
+  }
+
   claim never panics
   claim terminates
 
@@ -265,6 +287,14 @@ pub fn Share.receive<T: Plain>(edit self, label: Label, values: [T], edit blocks
   proof bundle_suits_blocks(self, @receives[number], blocks)
   @receives[number].unpack(values, @blocks, proof_only(@layouts), edit blocks)
   @is_awaited[number] = false
+  proof nothing_else_is_filled(self, @receives[number], values, old blocks, blocks)
+  prove every whole: List<List<T>> {
+    if (old self).is_fresh(whole, old blocks) and @receives[number].has_values_of(whole, values) {
+      @is_fresh(whole, blocks)
+    }
+  } by {
+    one_more_is_fresh(old self, self, @receives[number], whole, values, old blocks, blocks)
+  }
 }
 
 // Returns which of `receives` the label is for.

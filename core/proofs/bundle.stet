@@ -60,6 +60,15 @@ internal spec fn Bundle.has_packed<T: Exact>(
   }
 }
 
+// Whether these are the values that it would pack from a list of all the grid's blocks.
+internal spec fn Bundle.has_values_of<T: Exact>(self, whole: [List<T>], values: [T]) -> Bool {
+  opaque
+  values.size == @size and every number, message in @messages {
+    0 <= message.sender < whole.size
+      and message.is_packed(whole[message.sender], @piece(number, values))
+  }
+}
+
 // Whether its messages for this block expect this layout.
 internal spec fn Bundle.suits(self, block: Int, layout: Layout) -> Bool {
   every message in @messages {

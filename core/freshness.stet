@@ -1,0 +1,139 @@
+// Why a ready block's border is what one exchange of the whole grid would have given it.
+//
+// `whole` stands for all of the grid's blocks, each as it was at its own process's start. No
+// process holds it. `start` makes a share's borders fresh for it, and packs bundles that have its
+// values. `receive` keeps them fresh, and so does a change to the interiors.
+
+part of share
+
+// Whether the share's blocks have the same interiors as theirs in `whole`.
+spec fn Share.has_interiors_of<T: Exact>(self, whole: [List<T>], blocks: [List<T>]) -> Bool {
+  opaque
+  whole.size == @owners.size and blocks.size == @layouts.size and every place, layout in @layouts {
+    have_same_cells(layout, layout.interior(), whole[@blocks[place]], blocks[place])
+  }
+}
+
+spec fn have_same_cells<T: Exact>(layout: Layout, region: Region, a: [T], b: [T]) -> Bool {
+  opaque
+  every cell: Cell {
+    if region.has(cell) { have_same_cell(layout, cell, a, b) }
+  }
+}
+
+spec fn have_same_cell<T: Exact>(layout: Layout, cell: Cell, a: [T], b: [T]) -> Bool {
+  every field in 0..layout.fields {
+    same_at(a, layout.position(field, cell), b, layout.position(field, cell))
+  }
+}
+
+// Whether every connected border cell has the one that it mirrors, unless that's still awaited.
+spec fn Share.is_fresh<T: Exact>(self, whole: [List<T>], blocks: [List<T>]) -> Bool {
+  opaque
+  every link: Link {
+    if @owners.get(link.sender) is some(sender)
+        and @crosses(link, sender, @process)
+        and not @awaits(sender) {
+      @has_copy(link, whole, blocks)
+    }
+  }
+}
+
+spec fn Share.has_copy<T: Exact>(self, link: Link, whole: [List<T>], blocks: [List<T>]) -> Bool {
+  opaque
+  0 <= link.sender < min(whole.size, @plan.layouts.size)
+    and @places.get(link.receiver) is some(place)
+    and 0 <= place < min(blocks.size, @layouts.size)
+    and every field in 0..@plan.grid.fields {
+      same_at(
+        blocks[place],
+        @layouts[place].position(field, link.target),
+        whole[link.sender],
+        @plan.layouts[link.sender].position(field, link.source),
+      )
+    }
+}
+
+// Whether the only cells that have changed are border cells that mirror this process's.
+spec fn Share.has_filled_only<T: Exact>(
+  self,
+  sender: Int,
+  before: [List<T>],
+  after: [List<T>],
+) -> Bool {
+  opaque
+  @fits_blocks(before) and @fits_blocks(after) and every place, layout in @layouts {
+    every cell: Cell {
+      if layout.interior().has(cell)
+          or (layout.bounds().has(cell) and not @is_filled_by(sender, @blocks[place], cell)) {
+        have_same_cell(layout, cell, before[place], after[place])
+      }
+    }
+  }
+}
+
+spec fn Share.is_filled_by(self, sender: Int, block: Int, cell: Cell) -> Bool {
+  any link: Link {
+    @crosses(link, sender, @process) and link.receiver == block and link.target == cell
+  }
+}
+
+// The caller may compute while the bundles travel.
+pub proof fn interiors_may_change<T: Exact>(
+  share: Share,
+  whole: [List<T>],
+  before: [List<T>],
+  after: [List<T>],
+) {
+  require share.is_fresh(whole, before), share.fits_blocks(before), share.fits_blocks(after)
+  require every place, layout in share.layouts {
+    every cell: Cell {
+      if layout.is_border(cell) { have_same_cell(layout, cell, before[place], after[place]) }
+    }
+  }
+
+  claim share.is_fresh(whole, after)
+
+  prove every link: Link {
+    if has_link(share.plan.grid, link) and share.has_copy(link, whole, before) {
+      share.has_copy(link, whole, after)
+    }
+  } by {
+    link_ends_in_border(share.plan, link)
+    copy_is_kept(share, link, whole, before, after)
+  }
+}
+
+// `exchanged` is what `Plan.exchange` makes of `whole`.
+pub proof fn ready_borders_are_as_exchanged<T: Exact>(
+  share: Share,
+  whole: [List<T>],
+  exchanged: [List<T>],
+  blocks: [List<T>],
+  place: Int,
+  cell: Cell,
+) {
+  require share.is_fresh(whole, blocks),
+    share.plan.are_borders_fresh(whole, exchanged),
+    0 <= place < share.blocks.size
+
+  spec block = share.blocks[place]
+
+  require share.is_ready(block), is_connected(share.plan.grid, block, cell)
+
+  claim place < blocks.size
+    and block < exchanged.size
+    and have_same_cell(share.layouts[place], cell, blocks[place], exchanged[block])
+
+  prove every link: Link {
+    if has_link(share.plan.grid, link) and link.receiver == block and link.target == cell {
+      place < blocks.size
+        and block < exchanged.size
+        and have_same_cell(share.layouts[place], cell, blocks[place], exchanged[block])
+    }
+  } by {
+    link_ends_in_border(share.plan, link)
+    prove share.has_copy(link, whole, blocks)
+    prove share.plan.same_cell(exchanged, block, cell, whole, link.sender, link.source)
+  }
+}
