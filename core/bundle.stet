@@ -5,6 +5,7 @@ part proofs/bundle
 import parallel
 import ./layout { Layout, max_values, position_is_in_list }
 import ./lists { each_list, min_values_for_threads }
+import ./meaning { Link }
 import ./message { Message, filled_cell_has_a_link }
 import ./owners { ShareError }
 import ./proofs/copying { same_at }

@@ -78,6 +78,43 @@ spec fn Share.is_filled_by(self, sender: Int, block: Int, cell: Cell) -> Bool {
   }
 }
 
+// A bundle that one process sends is one that the other expects, with each value in the same place,
+// however the two have listed their connections.
+pub proof fn bundles_agree<T: Exact>(
+  ours: Share,
+  theirs: Share,
+  number: Int,
+  whole: [List<T>],
+  values: [T],
+) {
+  require is_relisting(theirs.plan.grid, ours.plan.grid),
+    ours.owners == theirs.owners,
+    0 <= number < theirs.sends.size
+
+  spec sent = theirs.sends[number]
+
+  require sent.receiver == ours.process
+
+  claim any bundle in ours.receives {
+    bundle.sender == theirs.process
+      and bundle.size == sent.size
+      and (bundle.has_values_of(whole, values) or not sent.has_values_of(whole, values))
+  }
+
+  (a, b) = (theirs.plan.messages, ours.plan.messages)
+  relisted_plans_match(theirs.plan, ours.plan)
+  chosen_messages_match(a, b, a.size, ours.owners, theirs.process, ours.process)
+  prove any message in b {
+    goes_between(message, ours.owners, theirs.process, ours.process)
+  } by {
+    prove messages_between(b, ours.owners, theirs.process, ours.process).size > 0
+  }
+
+  if ours.receives.first_where(each => each.sender == theirs.process) is some(bundle) {
+    matching_bundles_agree(sent, bundle, whole, values)
+  }
+}
+
 // The caller may compute while the bundles travel.
 pub proof fn interiors_may_change<T: Exact>(
   share: Share,

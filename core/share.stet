@@ -2,20 +2,23 @@
 
 part freshness, proofs/share, proofs/freshness
 
-import ./bundle { Bundle, are_ascending, is_filled }
+import ./bundle { Bundle, are_ascending, is_filled, matching_bundles_agree }
 import ./fingerprint { fingerprint_of }
 import ./grid { Grid, PlanError }
 import ./layout { Layout }
 import ./lists { each_list, min_values_for_threads, new_lists }
-import ./meaning { Link, has_link, is_connected, valid_grids_have_one_source }
+import ./meaning { Link, has_link, is_connected, is_relisting, valid_grids_have_one_source }
 import ./message { Message, filled_cell_has_a_link, link_fills_its_target }
 import ./owners { ShareError, are_valid_owners, check_owners }
-import ./plan { Plan }
+import ./plan { Plan, relisted_plans_match }
 import ./proofs/copying { same_at }
 import ./region { Cell, Region }
 import ./routing { carry }
 import ./step { Label, StepError }
-import ./traffic { Traffic, are_receives, are_sends, fit_in_lists, has_its_messages, is_bundle_of }
+import ./traffic {
+  Traffic, are_receives, are_sends, chosen_messages_match, fit_in_lists, goes_between,
+  has_its_messages, is_bundle_of, messages_between,
+}
 
 // A process holds only its own blocks, in a list. A block's *place* is its position in that list.
 pub type Share {

@@ -2,7 +2,7 @@
 
 part proofs/traffic
 
-import ./bundle { Bundle, are_ascending }
+import ./bundle { Bundle, all_match, are_ascending }
 import ./layout { max_values }
 import ./message { Message }
 import ./owners { ShareError }

@@ -190,3 +190,45 @@ proof fn filled_cells_stay<T: Exact>(
     filled_cell_has_a_link(other, cell)
   }
 }
+
+pub spec fn all_match(a: [Message], b: [Message]) -> Bool {
+  a.size == b.size and every number, message in a { message.matches(b[number]) }
+}
+
+internal proof fn matching_bundles_agree<T: Exact>(
+  a: Bundle,
+  b: Bundle,
+  whole: [List<T>],
+  values: [T],
+) {
+  require all_match(a.messages, b.messages)
+  claim a.size == b.size and (b.has_values_of(whole, values) or not a.has_values_of(whole, values))
+
+  starts_agree(a, b, a.messages.size)
+  if a.has_values_of(whole, values) {
+    prove every number, message in b.messages {
+      0 <= message.sender < whole.size
+        and message.is_packed(whole[message.sender], b.piece(number, values))
+    } by {
+      matching_messages_pack_alike(
+        a.messages[number],
+        message,
+        whole[message.sender],
+        a.piece(number, values),
+      )
+    }
+  }
+}
+
+proof fn starts_agree(a: Bundle, b: Bundle, count: Int) {
+  require all_match(a.messages, b.messages), 0 <= count <= a.messages.size
+  decreases count
+  claim every number in 0..=count { a.starts[number] == b.starts[number] }
+
+  if count > 0 { starts_agree(a, b, count - 1) }
+}
+
+proof fn matching_messages_pack_alike<T: Exact>(a: Message, b: Message, block: [T], buffer: [T]) {
+  require a.matches(b), a.is_packed(block, buffer)
+  claim b.is_packed(block, buffer)
+}

@@ -70,3 +70,24 @@ proof fn every_pair_fits(
     }
   }
 }
+
+pub proof fn chosen_messages_match(
+  a: [Message],
+  b: [Message],
+  count: Int,
+  owners: [Int],
+  sender: Int,
+  receiver: Int,
+) {
+  require all_match(a, b), 0 <= count <= a.size
+  decreases count
+  claim all_match(
+    messages_between(a[..count], owners, sender, receiver),
+    messages_between(b[..count], owners, sender, receiver),
+  )
+
+  if count > 0 {
+    chosen_messages_match(a, b, count - 1, owners, sender, receiver)
+    prove a[count - 1].joins_same_blocks(b[count - 1])
+  }
+}
