@@ -9,12 +9,14 @@ trap 'rm -rf "$caller"' EXIT
 
 mkdir "$caller/src"
 cp package.stet "$caller"
-sed 's#^import halo#import grid/halo#' demo/main.stet > "$caller/src/main.stet"
 cd "$caller"
 stet add "$package" grid/halo
 
-status=0
-stet prove --time-limit 60 > report.txt 2>&1 || status=$?
-cat report.txt
-test "$status" = 0
-if grep -q '^Proved' report.txt; then exit 1; fi
+for demo in demo/main.stet demo/shares/main.stet; do
+  sed 's#^import halo#import grid/halo#' "$package/$demo" > src/main.stet
+  status=0
+  stet prove --time-limit 60 > report.txt 2>&1 || status=$?
+  cat report.txt
+  test "$status" = 0
+  if grep -q '^Proved' report.txt; then exit 1; fi
+done

@@ -142,6 +142,16 @@ fn check_eight_corners() {
     panic("{share.ready().size} of {share.blocks.size} blocks are ready")
   }
 
+  for number, values in share.new_inbox(u8(0)) {
+    sender = share.receives[number].sender
+    share.receive(
+      Label { sender, receiver: 0, step: 7, fingerprint: share.fingerprint },
+      values,
+      edit blocks,
+    )
+  }
+
+  share.finish()
   check_shares(grid, 8, owners)
 }
 
