@@ -106,8 +106,6 @@ pub proof fn bundles_agree<T: Exact>(
   chosen_messages_match(a, b, a.size, ours.owners, theirs.process, ours.process)
   prove any message in b {
     goes_between(message, ours.owners, theirs.process, ours.process)
-  } by {
-    prove messages_between(b, ours.owners, theirs.process, ours.process).size > 0
   }
 
   if ours.receives.first_where(each => each.sender == theirs.process) is some(bundle) {

@@ -90,7 +90,6 @@ pub fn Share.new(grid: Grid, processes: Int, owners: [Int], process: Int) -> Sha
   check_owners(grid.blocks.size, processes, owners, process)
 
   (blocks, places) = place_blocks(owners, process)
-  prove every block in blocks { 0 <= block < plan.layouts.size }
   layouts = blocks.map(block => plan.layouts[block])
   Traffic { sends, receives, local } = Traffic(plan.messages, owners, process)
   is_worth_threads = sends.sum(bundle => i128(bundle.size)) >= min_values_for_threads - local.size
@@ -119,9 +118,6 @@ fn place_blocks(owners: [Int], process: Int) -> (List<Int>, List<Int>) {
 
   var blocks = List<Int>(), places = List.filled(owners.size, elsewhere)
   for block, owner in owners {
-    invariant are_places(blocks, places[..block], owners[..block], process)
-      and every later in block..owners.size { places[later] == elsewhere }
-
     if owner == process {
       places[block] = blocks.size
       blocks.push(block)
@@ -482,8 +478,6 @@ pub proof fn bundles_carry_what_is_needed(share: Share, other: Int, link: Link) 
 
   claim every bundle in share.receives {
     carry(bundle.messages, link) == share.crosses(link, bundle.sender, share.process)
-  } by {
-    bundle_has_its_links(share, bundle, link)
   }
 
   claim share.sends.any(bundle => bundle.receiver == other)

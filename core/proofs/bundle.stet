@@ -186,8 +186,6 @@ proof fn filled_cells_stay<T: Exact>(
 
   prove every cell: Cell {
     if other.fills(cell) { other.receiver_layout.is_border(cell) }
-  } by {
-    filled_cell_has_a_link(other, cell)
   }
 }
 

@@ -7,7 +7,6 @@ proof fn link_ends_in_border(plan: Plan, link: Link) {
   claim 0 <= link.sender < plan.layouts.size and 0 <= link.receiver < plan.layouts.size
   claim plan.layouts[link.receiver].is_border(link.target)
 
-  link_has_a_message(plan, link)
   if plan.messages.first_where(each => each.carries(link)) is some(message) {
     link_fills_its_target(message, link)
     filled_cell_has_a_link(message, link.target)
@@ -194,9 +193,6 @@ proof fn other_copies_stay<T: Exact>(
 
   valid_grids_have_one_source(share.plan.grid)
   link_ends_in_border(share.plan, link)
-  prove every other: Link {
-    if has_link(share.plan.grid, other) and link.fills_same_cell(other) { link == other }
-  }
 
   prove not share.is_filled_by(sender, link.receiver, link.target)
   copy_is_kept(share, link, whole, before, after)
@@ -282,6 +278,8 @@ proof fn start_is_done<T: Plain>(
   } by {
     bundle_has_values_of_whole(share, share.local, whole, before, scratch)
     start_is_fresh(share, whole, scratch, before, after)
+
+    // The bundles that leave were packed from the same interiors.
     prove every number, bundle in share.sends { bundle.has_values_of(whole, bundles[number]) } by {
       bundle_has_values_of_whole(share, bundle, whole, before, bundles[number])
     }

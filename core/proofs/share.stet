@@ -22,10 +22,6 @@ proof fn link_has_a_message(plan: Plan, link: Link) {
   }
 
   prove carry(plan.messages, link)
-
-  if plan.messages.first_where(each => each.carries(link)) is some(message) {
-    link_fills_its_target(message, link)
-  }
 }
 
 proof fn bundle_has_its_links(share: Share, bundle: Bundle, link: Link) {
@@ -37,8 +33,6 @@ proof fn bundle_has_its_links(share: Share, bundle: Bundle, link: Link) {
     if message.carries(link) {
       message.sender == link.sender and message.receiver == link.receiver
     }
-  } by {
-    link_fills_its_target(message, link)
   }
 }
 
