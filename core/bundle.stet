@@ -4,7 +4,7 @@ part proofs/bundle
 
 import parallel
 import ./layout { Layout, max_values, position_is_in_list }
-import ./lists { each_list, min_values_for_threads }
+import ./lists { min_values_for_threads }
 import ./meaning { Link }
 import ./message { Message, filled_cell_has_a_link }
 import ./owners { ShareError }
@@ -114,15 +114,18 @@ inline fn Bundle.each_piece<T: Plain>(self, edit values: [T], visit: pure fn(Int
   }
 }
 
-// Fills the borders of the receiver's blocks. `names` has the grid's number for each of them.
+// Fills the borders of the receiver's blocks. `names` has the grid's number for each of them, and
+// `places` leads back from that number.
 internal fn Bundle.unpack<T: Plain>(
   self,
   values: [T],
   names: [Int],
+  places: [Int],
   layouts: ProofOnly<List<Layout>>,
   edit blocks: [List<T>],
 ) {
   proved require values.size == @size, names.size == blocks.size, layouts.size == blocks.size
+  proved require @has_receivers_in(names, places)
   proved require every place, layout in layouts {
     blocks[place].size == layout.list_size() and @suits(names[place], layout)
   }
@@ -135,9 +138,32 @@ internal fn Bundle.unpack<T: Plain>(
 
   claim never panics
 
-  each_list(edit blocks, @size >= min_values_for_threads, (place, edit block) => {
-    @unpack_into(place, names, layouts, values, edit block)
-  })
+  if @size >= min_values_for_threads {
+    return blocks.parallel_each(
+      (place, edit block) => @unpack_into(place, names, layouts, values, edit block)
+    )
+  }
+
+  // A process may get a great many small bundles, so each visits only the blocks that it fills.
+  prove every place, layout in layouts {
+    @has_kept(names[place], layout, blocks[place], blocks[place])
+  } by {
+    nothing_has_changed(self, names[place], layout, blocks[place])
+  }
+
+  for name, _ in @incoming {
+    invariant every place, layout in layouts {
+      if @incoming.has(names[place]) and not _rest.has(names[place]) {
+        blocks[place].size == layout.list_size()
+          and @has_filled(names[place], values, blocks[place])
+          and @has_kept(names[place], layout, (old blocks)[place], blocks[place])
+      } else {
+        identical(blocks[place], (old blocks)[place])
+      }
+    }
+
+    @unpack_into(places[name], names, layouts, values, edit blocks[places[name]])
+  }
 }
 
 inline fn Bundle.unpack_into<T: Plain>(

@@ -39,6 +39,9 @@ pub type Share {
   // What its own blocks send each other.
   local: Bundle,
 
+  // How long each of its blocks' lists is. Every `receive` checks them all, so it has to be quick.
+  sizes: List<Size>,
+
   // One for each block of the grid.
   places: List<Int>,
   is_worth_threads: Bool,
@@ -56,8 +59,10 @@ pub type Share {
   claim @layouts.size == @blocks.size
     and every place, block in @blocks { @layouts[place] == @plan.layouts[block] }
 
-  // Each bundle has just the plan's messages between its two processes, and none is empty or
-  // missing.
+  claim @sizes.size == @layouts.size
+    and every place, layout in @layouts { @sizes[place] == layout.list_size() }
+
+  // Each bundle has just the plan's messages between its processes. None is empty or missing.
   claim are_sends(@sends, @plan.messages, @owners, @process)
   claim are_receives(@receives, @plan.messages, @owners, @process)
   claim is_bundle_of(@local, @plan.messages, @owners, @process, @process)
@@ -91,6 +96,7 @@ pub fn Share.new(grid: Grid, processes: Int, owners: [Int], process: Int) -> Sha
 
   (blocks, places) = place_blocks(owners, process)
   layouts = blocks.map(block => plan.layouts[block])
+  sizes = layouts.map(layout => layout.value_count())
   Traffic { sends, receives, local } = Traffic(plan.messages, owners, process)
   is_worth_threads = sends.sum(bundle => i128(bundle.size)) >= min_values_for_threads - local.size
   is_awaited = List.filled(receives.size, true)
@@ -103,6 +109,7 @@ pub fn Share.new(grid: Grid, processes: Int, owners: [Int], process: Int) -> Sha
     sends,
     receives,
     local,
+    sizes,
     places,
     is_worth_threads,
     step: none,
@@ -139,7 +146,7 @@ pub fn Share.place_of(self, block: Int) -> Int? {
 pub fn Share.new_blocks<T: Plain>(self, fill: T) -> List<List<T>> {
   claim @fits_blocks(result)
 
-  new_lists(@layouts.map(layout => layout.value_count()), fill, @is_worth_threads)
+  new_lists(@sizes, fill, @is_worth_threads)
 }
 
 // The lists that `start` packs. Keep them from one step to the next.
@@ -214,7 +221,7 @@ pub fn Share.start<T: Plain>(
   proof bundle_suits_blocks(self, @local, blocks)
   @pack_sends(blocks, edit outbox.bundles)
   @local.pack(blocks, @places, edit outbox.scratch)
-  @local.unpack(outbox.scratch, @blocks, proof_only(@layouts), edit blocks)
+  @local.unpack(outbox.scratch, @blocks, @places, proof_only(@layouts), edit blocks)
 
   @step = step
   @is_awaited.fill(true)
@@ -284,7 +291,7 @@ pub fn Share.receive<T: Plain>(edit self, label: Label, values: [T], edit blocks
   @check_blocks(blocks)
 
   proof bundle_suits_blocks(self, @receives[number], blocks)
-  @receives[number].unpack(values, @blocks, proof_only(@layouts), edit blocks)
+  @receives[number].unpack(values, @blocks, @places, proof_only(@layouts), edit blocks)
   @is_awaited[number] = false
   proof nothing_else_is_filled(self, @receives[number], values, old blocks, blocks)
   prove every whole: List<List<T>> {
@@ -396,8 +403,8 @@ fn Share.check_blocks<T: Plain>(self, blocks: [List<T>]) fails StepError {
   claim never panics
 
   if blocks.size != @blocks.size { fail :block_count(@blocks.size, blocks.size) }
-  for place, layout in @layouts {
-    (expected, found) = (layout.value_count(), blocks[place].size)
+  for place, expected in @sizes {
+    found = blocks[place].size
     if found != expected { fail :block_size(@blocks[place], expected, found) }
   }
 }
@@ -425,8 +432,7 @@ spec fn Share.fits_bundles<T: Exact>(self, bundles: [List<T>]) -> Bool {
     and every number, bundle in @sends { bundles[number].size == bundle.size }
 }
 
-// Whether the grid has this link, from a block of one process to a block of another, or of the
-// same.
+// Whether the grid has this link, from a block that `sender` owns to one that `receiver` owns.
 spec fn Share.crosses(self, link: Link, sender: Int, receiver: Int) -> Bool {
   has_link(@plan.grid, link)
     and @owners.get(link.sender) == sender

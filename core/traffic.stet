@@ -150,8 +150,7 @@ pub spec fn has_its_messages(bundle: Bundle, messages: [Message], owners: [Int])
   bundle.messages == messages_between(messages, owners, bundle.sender, bundle.receiver)
 }
 
-// Whether there's just one bundle for each other process that has a message from this one, in
-// order.
+// Whether there's one bundle, in order, for each other process that this one has a message for.
 pub spec fn are_sends(sends: [Bundle], messages: [Message], owners: [Int], process: Int) -> Bool {
   (every second, bundle in sends {
     bundle.sender == process

@@ -43,6 +43,12 @@ internal spec fn Bundle.has_senders_in<T: Exact>(self, blocks: [List<T>], places
   }
 }
 
+internal spec fn Bundle.has_receivers_in(self, names: [Int], places: [Int]) -> Bool {
+  (every place, name in names { places.get(name) == place }) and every message in @messages {
+    places.get(message.receiver) is some(place) and names.get(place) == message.receiver
+  }
+}
+
 // Whether the first `count` messages have been packed.
 internal spec fn Bundle.has_packed<T: Exact>(
   self,

@@ -54,6 +54,7 @@ proof fn message_has_a_link(share: Share, bundle: Bundle, number: Int) {
 proof fn bundle_suits_blocks<T: Exact>(share: Share, bundle: Bundle, blocks: [List<T>]) {
   require has_its_messages(bundle, share.plan.messages, share.owners), share.fits_blocks(blocks)
   claim if bundle.sender == share.process { bundle.has_senders_in(blocks, share.places) }
+  claim if bundle.receiver == share.process { bundle.has_receivers_in(share.blocks, share.places) }
   claim every place, layout in share.layouts { bundle.suits(share.blocks[place], layout) }
 
   prove every message in bundle.messages { share.is_planned(message, bundle) } by {
