@@ -62,9 +62,87 @@ unmarked connection has a gap in a side, if a border cell would have two sources
 thinner than the border that it has to fill, or if a number is out of range.
 [core/grid.stet](core/grid.stet) has the details.
 
+## Sharing a grid among processes
+
+Each process makes its `Share` from the same grid, number of processes and list of owners, and its
+own number. In a step it sends one *bundle* to each other process that needs its cells, and you carry
+those. This is one whole step, from [demo/shares/main.stet](demo/shares/main.stet):
+
+```stet
+import grid/halo { Label, Lattice, Outbox, Share }
+
+data Process { share: Share, blocks: List<List<F64>>, outbox: Outbox<F64> }
+
+fn main() {
+  // Six blocks in a ring along x. Process 0 owns the first three, and process 1 the rest.
+  ring = Lattice { widths: [List.filled(6, 32), [32], [32]], wraps: [true, false, false] }
+  var processes = List.filled_by(2, number => {
+    share = Share(ring.grid(depth: 2), processes: 2, owners: [0, 0, 0, 1, 1, 1], process: number)
+    Process { share, blocks: share.new_blocks(F64(10 + number)), outbox: share.new_outbox(0.0) }
+  })
+
+  // Each starts step 7, and sends its bundles.
+  var network = List<(Label, List<F64>)>()
+  for edit process in processes {
+    labels = process.share.start(7, edit process.blocks, edit process.outbox)
+    for number, label in labels { network.push((label, process.outbox.bundles[number])) }
+  }
+
+  // Process 0 can compute on its middle block while the bundles travel.
+  edit ours = processes[0]
+  Console.print("ready {ours.share.ready()}, awaiting {ours.share.awaited()}")  // [1], [1]
+
+  for (label, values) in network {
+    edit receiver = processes[label.receiver]
+    receiver.share.receive(label, values, edit receiver.blocks)
+  }
+
+  for process in processes { process.share.finish() }
+
+  // Block 2's border now has block 3's cells.
+  Process { share, blocks, .. } = processes[0]
+  place = share.place_of(2) else panic("process 0 owns block 2")
+  Console.print("{blocks[place][share.layouts[place].index(0, [32, 0, 0])]}")  // 11
+}
+```
+
+A share's `blocks` has the grid's numbers for its own blocks, in ascending order. `layouts` and the
+lists from `new_blocks` are in that order too, and `place_of` finds a block in them. `sends` and
+`receives` give each bundle's `sender`, `receiver` and `size`, in order of the other process.
+`new_outbox` and `new_inbox` make lists for those. An outbox also has a scratch list, which is never
+sent, for the cells that go between the share's own blocks.
+
+| Call | What it does |
+|-|-|
+| `start(step, edit blocks, edit outbox)` | Packs the bundles, returns a `Label` for each, and fills the borders between your own blocks. You may then change any interior. |
+| `receive(label, values, edit blocks)` | Fills the borders that one bundle is for. Senders may come in any order. |
+| `awaited()` | Lists the processes whose bundles haven't been received in this step. |
+| `ready()` | Lists the blocks whose connected borders are wholly filled in this step. |
+| `finish()` | Fails if a bundle is still awaited, and names the lowest such process. The step can go on. |
+
+A label is four `Int`s: the sender, the receiver, the step and a fingerprint. Carry them beside the
+values in any way, and build it again on arrival. `receive` fails with a `StepError` for, in this
+order, another fingerprint, another receiver, a sender that has nothing for this share, another step,
+a sender that was already received, and a list of the wrong size. A refusal changes nothing. So if a
+neighbor runs a step ahead, keep its bundle and offer it again after your next `start`.
+
+Each `start` begins afresh, and overwrites the outbox. **Give each step a new number,** since a late
+bundle from an earlier step with the same number can't be told from a new one. A share keeps track of
+one step at a time, so use a copy of it, and other step numbers, for a second set of blocks.
+
+Every process refuses a faulty grid with the `PlanError` that a plan gives. After that comes a
+`ShareError`, for the number of processes, the owners or your own number.
+
+The fingerprint covers the blocks, depth, fields, processes, owners and which cells each connection
+mirrors. It's the same on every run. Neither it nor a bundle's values depend on the connections'
+order, ends or partial marks. **It only guards against mistakes.** It's a 63-bit hash, so two setups
+that differ have about one chance in 10¹⁹ of matching, and anyone who wants to can forge one. It
+doesn't cover the values or their type, so it won't notice a damaged bundle, or one from another run
+of the same setup.
+
 ## Carrying the messages yourself
 
-If the blocks are in different processes, have each make the same plan, `pack` the messages that it
+To move single messages between blocks instead, have each process make the same plan, `pack` the messages that it
 sends and `unpack` those that it receives, in any order. Neither call allocates, so each stays on
 the calling thread. `new_blocks` and `new_buffers` write all of the grid's memory, so a process that
 holds only a few blocks should make its own lists, from `value_count()` and `size`.
@@ -127,6 +205,16 @@ Xeon whose timings vary by about a fifth. To time your machine, run
 Most of that memory is the blocks and buffers. A plan takes about 550 bytes for each side of a block.
 An exchange of fewer than 100,000 values stays on one core.
 
+With one process, a share's step takes about as long as `exchange`. With eight, each one's takes about
+a tenth of that, apart from the transport. bench/shares/main.stet times both. `start` spreads its
+messages over the cores, and `receive` its blocks, if there are 100,000 values to copy. `receive` also
+checks the size of each of the share's blocks, which takes about a nanosecond each.
+
+A share keeps the messages of its own blocks, and one number for each other block. For the second
+grid above on eight processes, that's 10 MB. **Making one makes the whole plan first, and then frees
+it,** which there takes 115 MB and 0.15 s. A program that has threads keeps that memory for its
+later lists, rather than giving it back to the system, so make the share before the blocks.
+
 ## What's proved, and what's tested
 
 [core/meaning.stet](core/meaning.stet) says which cell mirrors which, and which grids are valid,
@@ -152,6 +240,26 @@ without calling the code that plans. In those terms, these are proved for every 
   and then they've changed nothing. `new_blocks` and `new_buffers` make lists of those sizes.
 - `Plan(grid)`, `pack`, `unpack` and `exchange` always finish, and never panic.
 
+And these are proved for every share:
+
+- **A ready block's connected border is what one whole-grid exchange would give it,** from the
+  interiors as they were at each process's start, in any order of arrival and whatever you've written
+  to the interiors since. That takes for granted that the processes have the same grid and owners,
+  however they list the connections, and that a bundle arrives with the values that were packed for
+  that step. [core/freshness.stet](core/freshness.stet) has the argument, call by call.
+- `start` and `receive` change no interior cell, and no border cell but those that they're to fill.
+- **`receive` takes a bundle exactly when** it has the share's fingerprint, process and step, its
+  sender is still awaited and the lists are the right size. That sender is then no longer awaited,
+  until the next start. `start` fails exactly when a list is the wrong size. A refusal changes nothing.
+- A block is ready exactly when a step has started, and none of its border comes from a process
+  that's awaited. `finish` fails exactly when one is awaited, and names the lowest.
+- **A process sends one bundle to each other process that needs its cells,** with just one value for
+  each field of each of those cells, and none to itself.
+- A faulty grid gets the error that a plan gives. Otherwise a share is refused exactly when the
+  processes or the owners are out of range, there isn't one owner for each block, or no list could
+  hold a bundle or the scratch. It has just the blocks that its process owns.
+- `Share(…)`, `start`, `receive`, `awaited`, `ready` and `finish` never panic.
+
 Where the proofs stop:
 - They cover the types that this project copies, which are F64, F32, Int, u64 and u8. Other types run
   the same code. They count all NaNs as one value.
@@ -168,6 +276,10 @@ Only tested:
 - That a grid that's accepted is still accepted when it's listed in another way.
 - That carrying all the messages yourself, in any order, does what `exchange` does.
 - Which fault an error names, how many cells it says are unfilled, and which method is chosen.
+- What a fingerprint covers, and that it's the same however the connections are listed or marked.
+- Whole steps among several processes, against the model on random grids, and against `exchange` on
+  4,096 blocks in the optimized build.
+- That a share keeps just one number for a block that isn't its own or a neighbor.
 - That `Lattice` connects the right blocks.
 - That planning stays quick when one block has tens of thousands of neighbors.
 

@@ -2,7 +2,8 @@
 //
 // Describe the blocks and their connections in a `Grid`, and make a `Plan` of it once. Before each
 // step of the simulation, call the plan's `exchange`. If the blocks are in different processes,
-// call `pack` and `unpack` on each of its `messages` instead, and carry the buffers yourself.
+// have each make its `Share` instead, and carry the bundles that it packs. To carry single
+// messages, call `pack` and `unpack` on each of a plan's `messages`.
 
 pub module
 
