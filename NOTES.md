@@ -1,9 +1,11 @@
 # Notes
 
 ## Open questions
-1. Should `start` refuse a step number that it has had before? The ticket lets the caller choose, and
-   has each start begin afresh, so it doesn't. But then a bundle from the earlier start has the same
-   label as a new one, and is taken. README.md tells callers to use a new number each time.
+1. May a label have a fifth number? The ticket doesn't say what happens if two processes choose
+   different fields in one step. With as many fields on each side, the bundle has the right size, and
+   would put one field's values in another's border, against rule 8. So a label now has the first
+   chosen field, and `receive` refuses another. It's 0 if it's left out, so a transport that carries
+   just the old four numbers still works for steps with no choice.
 
 ## Rules that must always hold
 1. After an exchange, every connected border cell holds exactly the bits of the interior cell that it
@@ -17,15 +19,17 @@
 7. If two plans differ only in the order of the connections, or in the ends that they're listed from,
    a message packed by one and unpacked by the other fills every cell correctly.
 8. However the blocks are shared and whatever order the bundles arrive in, a ready block's border is
-   exactly what one whole-grid exchange would have given it, from the interiors as they were at each
-   process's start.
+   exactly what one whole-grid exchange would have given it in the step's chosen fields, from the
+   interiors as they were at each process's start.
 9. A bundle that's repeated, misdirected or from another step is refused, and changes nothing.
-10. A process sends one bundle to each other process that needs its cells, which holds only the
-    needed values. It sends none to itself.
+10. A process sends one bundle to each other process that needs its cells, and none to itself. A
+    bundle has one value for each chosen field of each needed cell, and no more.
 11. Every process refuses a faulty grid with the error that a plan gives, whoever owns the fault.
 12. Neither a fingerprint nor a bundle's values depend on the connections' order, ends or marks.
 13. Once it's made, a share's memory follows its own blocks and their neighbors, plus a few numbers
     at most for every other block.
+14. A step never changes a field that it didn't choose.
+15. A share never starts the same step number twice.
 
 ## Other rules
 - "One message for each neighboring pair" means one in each direction. A block that wraps onto itself
@@ -46,8 +50,13 @@
   bundle is refused as being from another step.
 - A step lasts until the next start, which may come before it has finished. After `finish`, its
   blocks are still ready and its bundles are still refused as repeats.
-- `start` checks the number of blocks, their sizes, the number of bundles, their sizes and the
-  scratch list, in that order. `receive` checks the values and then all of the share's blocks.
+- `start` checks the step number, the choice, the number of blocks, their sizes, the number of
+  bundles, their sizes and the scratch list, in that order. `receive` checks the values and then all
+  of the share's blocks.
+- Choosing every field is the same as making no choice, so one process may do each in the same step.
+- An outbox suits every choice that has the same number of fields, and no other. That goes for its
+  scratch list too.
+- Asking for sizes or storage with a faulty choice fails with the error that `start` would give.
 - Two connections count as the same in a fingerprint if they mirror the same cells, as when a corner
   is turned about its own diagonal, or an offset of zero is spelled out.
 - A share is refused if one of its bundles, or the copies between its own blocks, would have more
