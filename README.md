@@ -126,9 +126,10 @@ order, another fingerprint, another receiver, a sender that has nothing for this
 a sender that was already received, and a list of the wrong size. A refusal changes nothing. So if a
 neighbor runs a step ahead, keep its bundle and offer it again after your next `start`.
 
-Each `start` begins afresh, and overwrites the outbox. **Give each step a new number,** since a late
-bundle from an earlier step with the same number can't be told from a new one. A share keeps track of
-one step at a time, so use a copy of it, and other step numbers, for a second set of blocks.
+Each `start` begins afresh, and overwrites the outbox. The first may have any number. After that,
+`start` refuses one that isn't higher than the last, so a late bundle can't pass for a new one. A
+refused start doesn't use up its number. A share keeps track of one step at a time, so use a copy of
+it, and other step numbers, for a second set of blocks.
 
 Every process refuses a faulty grid with the `PlanError` that a plan gives. After that comes a
 `ShareError`, for the number of processes, the owners or your own number.

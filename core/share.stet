@@ -50,6 +50,9 @@ pub type Share {
   pub readonly step: Int?,
   is_awaited: List<Bool>,
 
+  // The number of every step that it has started.
+  started: ProofOnly<List<Int>>,
+
   // What it was made from.
   plan: ProofOnly<Plan>,
   owners: ProofOnly<List<Int>>,
@@ -67,6 +70,9 @@ pub type Share {
   claim are_receives(@receives, @plan.messages, @owners, @process)
   claim is_bundle_of(@local, @plan.messages, @owners, @process, @process)
   claim @is_awaited.size == @receives.size
+
+  // It never starts the same step number twice.
+  claim are_ascending(@started) and @step == @started.last()
 
 // The place of a block that another process owns.
 const elsewhere = -1
@@ -114,6 +120,7 @@ pub fn Share.new(grid: Grid, processes: Int, owners: [Int], process: Int) -> Sha
     is_worth_threads,
     step: none,
     is_awaited,
+    started: proof_only([]),
     plan: proof_only(plan),
     owners: proof_only(owners),
   }
@@ -175,13 +182,19 @@ pub fn Share.new_inbox<T: Plain>(self, fill: T) -> List<List<T>> {
 
 // Begins a step afresh: packs the outbox, and fills the borders between the share's own blocks.
 // Returns a label for each of the outbox's bundles. The interiors may then be changed.
+// `step` has to be higher than the last start's.
 pub fn Share.start<T: Plain>(
   edit self,
   step: Int,
   edit blocks: [List<T>],
   edit outbox: Outbox<T>,
 ) -> List<Label> fails StepError {
-  claim succeeds == (@fits_blocks(old blocks) and @fits_outbox(old outbox))
+  claim succeeds
+    == ((old self).may_start(step) and @fits_blocks(old blocks) and @fits_outbox(old outbox))
+  claim if succeeds {
+    not (old @started).has(step) and @started == old @started + [step]
+  }
+
   claim if fails {
     identical(self, old self) and identical(blocks, old blocks) and identical(outbox, old outbox)
   }
@@ -215,6 +228,7 @@ pub fn Share.start<T: Plain>(
   claim never panics
   claim terminates
 
+  if @step is some(last) and step <= last { fail :step_not_higher(last, step) }
   @check_blocks(blocks)
   @check_outbox(outbox)
 
@@ -224,6 +238,7 @@ pub fn Share.start<T: Plain>(
   @local.unpack(outbox.scratch, @blocks, @places, proof_only(@layouts), edit blocks)
 
   @step = step
+  @started = proof_only(@started + [step])
   @is_awaited.fill(true)
   proof start_is_done(self, outbox.bundles, outbox.scratch, old blocks, blocks)
   @sends.map(bundle => Label {
@@ -261,7 +276,7 @@ pub fn Share.receive<T: Plain>(edit self, label: Label, values: [T], edit blocks
       and (any bundle in @receives { bundle.sender == label.sender and bundle.size == values.size })
       and @fits_blocks(old blocks))
   claim if fails { identical(self, old self) and identical(blocks, old blocks) }
-  claim @is_made_like(old self) and @step == old @step
+  claim @is_made_like(old self) and @step == old @step and @started == old @started
   claim if succeeds { @fits_blocks(blocks) }
 
   // So the same bundle is refused from now on, until the next start.
@@ -416,6 +431,10 @@ fn Share.check_outbox<T: Plain>(self, outbox: Outbox<T>) fails StepError {
   if outbox.bundles.size != @sends.size { fail :bundle_count(@sends.size, outbox.bundles.size) }
   for number, bundle in @sends { bundle.check_size(outbox.bundles[number].size) }
   if outbox.scratch.size != @local.size { fail :scratch_size(@local.size, outbox.scratch.size) }
+}
+
+spec fn Share.may_start(self, step: Int) -> Bool {
+  every earlier in @started { earlier < step }
 }
 
 spec fn Share.fits_blocks<T: Exact>(self, blocks: [List<T>]) -> Bool {

@@ -5,6 +5,8 @@ pub data Label { sender: Int, receiver: Int, step: Int, fingerprint: Int }
 
 // A sender, a receiver or a process is a process's number. A block has its number in the grid.
 pub type StepError =
+  // A start was refused, before its lists were looked at.
+  | step_not_higher(last: Int, found: Int)
   // A label was refused. They're checked in this order, and before the lists.
   | other_fingerprint(expected: Int, found: Int)
   | other_receiver(expected: Int, found: Int)
@@ -24,6 +26,8 @@ pub type StepError =
 pub StepError is Shown {
   fn text(self) -> Text {
     match self {
+      :step_not_higher(last, found) =>
+        "the step's number has to be higher than {last}, but is {found}"
       :other_fingerprint(expected, found) => "the bundle has the fingerprint {found} and not {expected}, so its grid or its owners differ"
       :other_receiver(expected, found) => "the bundle is for process {found}, and not {expected}"
       :unknown_sender(sender) => "process {sender} has nothing for this share"

@@ -79,9 +79,9 @@ test "before the first start, nothing is ready and everything is awaited" {
   expect share.finish() fails :still_awaited(1)
 }
 
-fn Process.expect_start_refused(edit self, error: StepError, text: Str) {
+fn Process.expect_start_refused(edit self, error: StepError, text: Str, step: Int = 8) {
   before = @state()
-  expect @start(8) fails found and found == error
+  expect @start(step) fails found and found == error
   expect @state() == before and "{error}" == text
 }
 
@@ -109,6 +109,37 @@ test "a start refuses lists of the wrong size, and changes nothing" {
   process.expect_start_refused(:block_size(3, 216, 217), "block 3 needs 216 values, but has 217")
   _ = process.blocks.pop()
   process.expect_start_refused(:block_count(3, 2), "the share needs 3 blocks, but was given 2")
+}
+
+test "a start's number has to be higher than the last one's, and is checked before the lists" {
+  var ours = on_ring(0), theirs = on_ring(1)
+  _ = ours.start(7)
+  ours.receive(theirs.start(7)[0])
+  ours.set_interiors(_ => 99)
+  if each(false, true) { ours.blocks.clear() }
+
+  step = each(7, 6, -3, Int.min_value())
+  ours.expect_start_refused(
+    :step_not_higher(7, step),
+    "the step's number has to be higher than 7, but is {step}",
+    step,
+  )
+}
+
+test "the first start may have any number, and later ones may skip some" {
+  var process = on_ring(0)
+  _ = process.start(each(Int.min_value(), -5, 0, 19))
+  _ = process.start(20)
+  _ = process.start(Int.max_value())
+  expect process.start(Int.min_value()) fails :step_not_higher(_, _)
+}
+
+test "a start that's refused for its lists doesn't use up its number" {
+  var process = on_ring(0)
+  process.outbox.scratch.push(0)
+  expect process.start(7) fails :scratch_size(32, 33)
+  _ = process.outbox.scratch.pop()
+  expect process.start(7)[0].label.step == 7
 }
 
 fn relisted_ring() -> Grid {
@@ -235,7 +266,7 @@ test "a start begins afresh, even if the last step hadn't finished" {
   var process = on_line(0), second = on_line(2)
   _ = process.start(7)
   process.receive(second.start(7)[0])
-  _ = process.start(each(7, 8, -3))
+  _ = process.start(each(8, 20))
   expect process.share.awaited() == [1, 2] and process.share.ready() == [2]
 }
 
