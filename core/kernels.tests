@@ -1,4 +1,5 @@
 import sim
+import ./choice { Choice }
 import ./layout { Layout }
 import ./orientation { Orientation }
 import ./pairing { Pairing }
@@ -12,21 +13,24 @@ fn expect_same_as_plain(
   orientation: Orientation,
   fields: Int,
   max_tiles: Int = 128,
+  choice: Choice? = none,
 ) {
   sender = Layout.checked(orientation.own_size(size), 1, fields) else panic("the size is valid")
   receiver = Layout.checked(size, 1, fields) else panic("the size is valid")
   sent = Pairing.sending(sender, sender.interior())
   received = Pairing.receiving(receiver, receiver.interior(), orientation, sent)
+  (out, back) = (Walk(sent, max_tiles), Walk(received, max_tiles))
+  chosen = choice else Choice.all(fields)
 
   values = List.filled_by(sender.value_count(), at => Int(at))
-  var message = List.filled(sent.cell_count() * fields, -1), plain_message = copy message
-  pack(Walk(sent, max_tiles), values, edit message)
-  plain.pack(sent, values, edit plain_message)
+  var message = List.filled(sent.cell_count() * chosen.count, -1), plain_message = copy message
+  pack(choice.map(only => out.narrowed(only)) else out, values, edit message)
+  plain.pack(sent, chosen, values, edit plain_message)
   expect message == plain_message
 
   var block = List.filled(receiver.value_count(), -1), plain_block = copy block
-  unpack(Walk(received, max_tiles), message, edit block)
-  plain.unpack(received, message, edit plain_block)
+  unpack(choice.map(only => back.narrowed(only)) else back, message, edit block)
+  plain.unpack(received, chosen, message, edit plain_block)
   expect block == plain_block
 }
 
@@ -58,6 +62,23 @@ test "faces that are cut into patches, in every orientation" {
       expect_same_as_plain(size, orientation, 1, max_tiles)
     }
   }
+}
+
+test "every choice of six fields, in every orientation" {
+  first = each(0..6)
+  choice = Choice { first, count: each(1..=6 - first) }
+  for orientation in Orientation.all() {
+    for size in [[2, 5, 4], [9, 1, 4], [3, 3, 3]] {
+      expect_same_as_plain(size, orientation, 6, choice: choice)
+    }
+  }
+}
+
+test "a choice of fields in a region that's cut into patches" (orientation: Orientation) {
+  size = [1 + Sim.below(20), 1 + Sim.below(11), 1 + Sim.below(11)]
+  first = Sim.below(9)
+  choice = Choice { first, count: 1 + Sim.below(9 - first) }
+  expect_same_as_plain(size, orientation, 9, sim.one_of([1, 2, 3, 7, 30]), choice)
 }
 
 // A list of tiles has room for 20 or for 128, and a patch is at most 1,024 cells long.

@@ -2,6 +2,7 @@
 
 part proofs/pairing, proofs/goals
 
+import ./choice { Choice }
 import ./layout { Layout, counts_fit, max_values, position_is_in_list }
 import ./orientation { Axis, Direction, Orientation }
 import ./proofs/copying { Source, from_block, from_message }
@@ -84,6 +85,13 @@ fn Pairing.new(layout: Layout, region: Region, message_steps: [Int; 3]) -> Pairi
     field_step: layout.field_stride(),
     message_steps,
   }
+}
+
+// Pairs just the chosen fields, as if the block had no others. The first of them is its field 0.
+pub spec fn Pairing.narrowed(self, choice: Choice) -> Pairing {
+  require choice.is_within(@fields)
+
+  Pairing { ..self, fields: choice.count, block_start: @block_start + choice.first * @field_step }
 }
 
 pub fn Pairing.cell_count(self) -> Size {

@@ -10,6 +10,7 @@
 
 part proofs/walk, proofs/tiles, proofs/coverage
 
+import ./choice { Choice }
 import ./layout { max_values }
 import ./orientation { Axis }
 import ./pairing {
@@ -230,6 +231,21 @@ pub fn Walk.new(pairing: Pairing, max_tiles: Int = max_patch_tiles) -> Walk {
     spans,
     pairing: proof_only(pairing),
     tile: proof_only(tile),
+  }
+}
+
+// Returns the walk for just the chosen fields. It has the same tiles and patches.
+internal inline fn Walk.narrowed(self, choice: Choice) -> Walk {
+  proved require choice.is_within(@pairing.fields)
+  claim result.pairing == @pairing.narrowed(choice)
+  claim never panics
+
+  block = @first_patch.block + choice.first * @tile_steps.field
+  Walk {
+    ..self,
+    fields: choice.count,
+    first_patch: Position { ..@first_patch, block },
+    pairing: proof_only(@pairing.narrowed(choice)),
   }
 }
 
