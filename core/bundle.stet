@@ -100,7 +100,7 @@ internal fn Bundle.pack<T: Plain>(self, blocks: [List<T>], places: [Int], edit v
     invariant @has_packed(number, blocks, places, values)
 
     message = @messages[number]
-    message.pack_parts(blocks[places[message.sender]], edit piece)
+    message.pack_parts(message.all_fields(), blocks[places[message.sender]], edit piece)
   })
 }
 
@@ -198,7 +198,11 @@ inline fn Bundle.unpack_into<T: Plain>(
     }
 
     spec before = block
-    @messages[number].unpack_parts(values[@starts[number]..@starts[number + 1]], edit block)
+    @messages[number].unpack_parts(
+      @messages[number].all_fields(),
+      values[@starts[number]..@starts[number + 1]],
+      edit block,
+    )
     proof one_more_unpacked(self, number, values, old block, before, block)
   }
 }

@@ -2,6 +2,7 @@
 
 part proofs/message, proofs/parts, proofs/order
 
+import ./choice { Choice }
 import ./kernels
 import ./layout { Layout, counts_fit, max_values, position_is_in_list, positions_differ }
 import ./meaning { Link }
@@ -17,6 +18,7 @@ pub type Message {
   pub readonly receiver: Int,
   pub readonly size: Size,
   pub readonly parts: List<Part>,
+  internal readonly cell_count: Size,
   sender_values: Size,
   receiver_values: Size,
   internal readonly sender_layout: ProofOnly<Layout>,
@@ -32,7 +34,8 @@ pub type Message {
   }
 
   // It has no value to spare: just one for each field of each cell that it fills.
-  claim @size == @parts.sum(part => part.value_count())
+  claim @size == @receiver_layout.fields * @cell_count
+    and @cell_count == @parts.sum(part => part.target.volume())
   claim every second in 0..@parts.size {
     every first in 0..second { @parts[first].target.is_apart_from(@parts[second].target) }
   }
@@ -60,11 +63,6 @@ pub type Part {
 
   // The order of its values depends on nothing but the sender's layout and the cells that are sent.
   claim is_sending_of(@transfer, @packing.pairing)
-
-spec fn Part.value_count(self) -> Int {
-  opaque
-  @transfer.receiver_layout.fields * @target.volume()
-}
 
 pub fn Part.pack_method(self) -> Method { @packing.method }
 pub fn Part.unpack_method(self) -> Method { @unpacking.method }
@@ -115,11 +113,13 @@ internal fn Message.new(take transfers: List<Transfer>) -> Message {
 
   first = transfers[0]
   proof parts_fit_in_block(parts, first.receiver_layout)
+  cell_count = count_cells(parts)
   Message {
     sender: first.sender,
     receiver: first.receiver,
-    size: total_size(parts),
+    size: first.receiver_layout.fields * cell_count,
     parts,
+    cell_count,
     sender_values: first.sender_layout.value_count(),
     receiver_values: first.receiver_layout.value_count(),
     sender_layout: proof_only(first.sender_layout),
@@ -157,17 +157,17 @@ fn sort_by_target(edit transfers: [Transfer]) {
   prove every transfer in transfers { transfer.target.has(transfer.target.start) }
 }
 
-fn total_size(parts: [Part]) -> Size {
-  proved require start_of(parts, parts.size) <= max_values
-  claim result == start_of(parts, parts.size)
+fn count_cells(parts: [Part]) -> Size {
+  proved require cells_before(parts, parts.size) <= max_values
+  claim result == cells_before(parts, parts.size)
   claim never panics
 
   var total: Size = 0
   for number, part in parts {
-    invariant total == start_of(parts, number)
+    invariant total == cells_before(parts, number)
 
     proof part_ends_before(parts, number, parts.size)
-    total += part.size()
+    total += part.packing.cell_count
   }
 
   total
@@ -190,51 +190,56 @@ fn Part.new(transfer: Transfer) -> Part {
   }
 }
 
-fn Part.size(self) -> Size {
-  claim result == @value_count()
+internal fn Message.all_fields(self) -> Choice {
+  claim result.first == 0 and result.count == @receiver_layout.fields
   claim never panics
 
-  proof part_has_its_size(self)
-  @packing.fields * @packing.cell_count
+  proof part_has_its_size(@parts[0])
+  Choice.all(@parts[0].packing.fields)
 }
 
 // Gathers the sender's outer cells into a buffer of exactly `size` values.
 pub fn Message.pack<T: Plain>(self, block: [T], edit buffer: [T]) fails SizeError {
   claim fails == (block.size != @sender_values or buffer.size != @size)
   claim if fails { identical(buffer, old buffer) }
-  claim if succeeds { @is_packed(block, buffer) }
+  claim if succeeds { @is_packed(@all_fields(), block, buffer) }
   claim never panics
   claim never allocates
   claim terminates
 
   check_block(@sender, @sender_values, block.size)
   @check_buffer(buffer.size)
-  @pack_parts(block, edit buffer)
+  @pack_parts(@all_fields(), block, edit buffer)
 }
 
 // Fills the receiver's border from what `pack` wrote.
 pub fn Message.unpack<T: Plain>(self, buffer: [T], edit block: [T]) fails SizeError {
   claim fails == (block.size != @receiver_values or buffer.size != @size)
   claim if fails { identical(block, old block) }
-  claim if succeeds { @is_unpacked(buffer, old block, block) }
+  claim if succeeds { @is_unpacked(@all_fields(), buffer, old block, block) }
   claim never panics
   claim never allocates
   claim terminates
 
   check_block(@receiver, @receiver_values, block.size)
   @check_buffer(buffer.size)
-  @unpack_parts(buffer, edit block)
+  @unpack_parts(@all_fields(), buffer, edit block)
 }
 
-// Whether the buffer has the source of each of the message's links, in every field.
-internal spec fn Message.is_packed<T: Exact>(self, block: [T], buffer: [T]) -> Bool {
+// Whether the buffer has the source of each of the message's links, in every chosen field.
+internal spec fn Message.is_packed<T: Exact>(
+  self,
+  choice: Choice,
+  block: [T],
+  buffer: [T],
+) -> Bool {
   opaque
   every link: Link {
-    every field in 0..@receiver_layout.fields {
+    every field in choice.first..choice.end() {
       if @carries(link) {
         same_at(
           buffer,
-          @slot(field, link.target),
+          @slot(choice, field, link.target),
           block,
           @sender_layout.position(field, link.source),
         )
@@ -243,14 +248,21 @@ internal spec fn Message.is_packed<T: Exact>(self, block: [T], buffer: [T]) -> B
   }
 }
 
-// Whether the cells that the message fills have the buffer's values, and the others are unchanged.
-internal spec fn Message.is_unpacked<T: Exact>(self, buffer: [T], before: [T], after: [T]) -> Bool {
+// Whether the chosen fields of the cells that the message fills have the buffer's values, and all
+// other values are unchanged.
+internal spec fn Message.is_unpacked<T: Exact>(
+  self,
+  choice: Choice,
+  buffer: [T],
+  before: [T],
+  after: [T],
+) -> Bool {
   opaque
   every cell: Cell {
     every field in 0..@receiver_layout.fields {
       at = @receiver_layout.position(field, cell)
-      if @fills(cell) {
-        same_at(after, at, buffer, @slot(field, cell))
+      if @fills(cell) and choice.has(field) {
+        same_at(after, at, buffer, @slot(choice, field, cell))
       } else if @receiver_layout.has(field, cell) {
         same_at(after, at, before, at)
       }
@@ -261,11 +273,27 @@ internal spec fn Message.is_unpacked<T: Exact>(self, buffer: [T], before: [T], a
 // Whether both carry the same links between the same blocks, and put each value in the same place.
 internal spec fn Message.matches(self, other: Message) -> Bool {
   opaque
-  @joins_same_blocks(other) and @size == other.size and every link: Link {
-    @carries(link) == other.carries(link) and every field in 0..@receiver_layout.fields {
-      if @carries(link) { @slot(field, link.target) == other.slot(field, link.target) }
+  @joins_same_blocks(other)
+    and @size == other.size
+    and @cell_count == other.cell_count
+    and (every link: Link { @carries(link) == other.carries(link) })
+    and every choice: Choice {
+      if @allows(choice) { @has_slots_of(other, choice) }
+    }
+}
+
+internal spec fn Message.has_slots_of(self, other: Message, choice: Choice) -> Bool {
+  every link: Link {
+    every field in choice.first..choice.end() {
+      if @carries(link) {
+        @slot(choice, field, link.target) == other.slot(choice, field, link.target)
+      }
     }
   }
+}
+
+internal spec fn Message.allows(self, choice: Choice) -> Bool {
+  choice.is_within(@receiver_layout.fields)
 }
 
 internal spec fn Message.joins_same_blocks(self, other: Message) -> Bool {
@@ -308,45 +336,49 @@ internal spec fn Message.fills(self, cell: Cell) -> Bool {
   any part in @parts { part.target.has(cell) }
 }
 
-// These two are for a caller that has already checked the sizes.
-internal fn Message.pack_parts<T: Plain>(self, block: [T], edit buffer: [T]) {
-  proved require block.size == @sender_layout.list_size(), buffer.size == @size
-  claim @is_packed(block, buffer)
+// These two are for a caller that has already checked the choice and the sizes. The buffer is laid
+// out as if the blocks had only the chosen fields.
+internal fn Message.pack_parts<T: Plain>(self, choice: Choice, block: [T], edit buffer: [T]) {
+  proved require @allows(choice), block.size == @sender_layout.list_size()
+  proved require buffer.size == choice.count * @cell_count
+  claim @is_packed(choice, block, buffer)
   claim never panics
 
   @prefetch_with_next()
   var start: Size = 0
   for number, part in @parts {
-    invariant start == start_of(@parts, number) and @has_packed(number, block, buffer)
+    invariant start == @start_of(choice, number) and @has_packed(choice, number, block, buffer)
 
     spec before = buffer
-    proof part_fits_lists(self, number)
-    end: Size = start + part.size()
-    kernels.pack(part.packing, block, edit buffer[start..end])
-    proof one_more_packed(self, number, block, before, buffer)
+    proof part_fits_lists(self, choice, number)
+    end: Size = start + choice.count * part.packing.cell_count
+    kernels.pack(part.packing.narrowed(choice), block, edit buffer[start..end])
+    proof one_more_packed(self, choice, number, block, before, buffer)
     start = end
   }
 }
 
-internal fn Message.unpack_parts<T: Plain>(self, buffer: [T], edit block: [T]) {
-  proved require block.size == @receiver_layout.list_size(), buffer.size == @size
-  claim @is_unpacked(buffer, old block, block)
+internal fn Message.unpack_parts<T: Plain>(self, choice: Choice, buffer: [T], edit block: [T]) {
+  proved require @allows(choice), block.size == @receiver_layout.list_size()
+  proved require buffer.size == choice.count * @cell_count
+  claim @is_unpacked(choice, buffer, old block, block)
   claim never panics
 
   @prefetch_with_next()
   var start: Size = 0
   for number, part in @parts {
-    invariant start == start_of(@parts, number) and @has_unpacked(number, buffer, old block, block)
+    invariant start == @start_of(choice, number)
+      and @has_unpacked(choice, number, buffer, old block, block)
 
     spec before = block
-    proof part_fits_lists(self, number)
-    end: Size = start + part.size()
-    kernels.unpack(part.unpacking, buffer[start..end], edit block)
-    proof one_more_unpacked(self, number, buffer, old block, before, block)
+    proof part_fits_lists(self, choice, number)
+    end: Size = start + choice.count * part.unpacking.cell_count
+    kernels.unpack(part.unpacking.narrowed(choice), buffer[start..end], edit block)
+    proof one_more_unpacked(self, choice, number, buffer, old block, before, block)
     start = end
   }
 
-  proof unpacked_parts_add_up(self, buffer, old block, block)
+  proof unpacked_parts_add_up(self, choice, buffer, old block, block)
 }
 
 internal fn Message.prefetch(self) { @parts.prefetch(0) }

@@ -1,3 +1,4 @@
+import ./choice { Choice }
 import ./grid { Connection, Grid }
 import ./orientation { Orientation }
 import ./transfer { lay_out, resolve }
@@ -17,6 +18,17 @@ test "fields are interleaved in groups of four" {
   var buffer = [0; 12]
   row_message(6).pack(block, edit buffer)
   expect buffer == [17, 117, 217, 317, 18, 118, 218, 318, 417, 517, 418, 518]
+}
+
+test "chosen fields are grouped from the first of them, and no others are filled" {
+  (message, choice) = (row_message(7), Choice { first: 1, count: 5 })
+  var buffer = [0; 10], block = [0; 7 * 36]
+  message.pack_parts(choice, List.filled_by(7 * 36, at => at / 36 * 100 + at % 36), edit buffer)
+  expect buffer == [117, 217, 317, 417, 118, 218, 318, 418, 517, 518]
+
+  message.unpack_parts(choice, buffer, edit block)
+  expect List.filled_by(7, field => block[field * 36 + 22]) == [0, 118, 218, 318, 418, 518, 0]
+  expect block.sum() == buffer.sum()
 }
 
 test "a mirrored neighbor's row is reversed on arrival" {

@@ -116,8 +116,8 @@ pub proof fn either_plan_may_unpack<T: Exact>(
 
   spec message = ours.messages[number]
 
-  require message.is_packed(sender, buffer),
-    theirs.messages[number].is_unpacked(buffer, before, after)
+  require message.is_packed(message.all_fields(), sender, buffer),
+    theirs.messages[number].is_unpacked(message.all_fields(), buffer, before, after)
 
   claim every link: Link {
     every field in 0..ours.grid.fields {
@@ -269,7 +269,7 @@ fn Plan.pack_all<T: Plain>(self, blocks: [List<T>], edit buffers: [List<T>]) {
     invariant @fits(blocks, buffers) and @are_packed(number, blocks, buffers)
 
     message = @messages[number]
-    message.pack_parts(blocks[message.sender], edit buffer)
+    message.pack_parts(message.all_fields(), blocks[message.sender], edit buffer)
   })
 }
 
@@ -304,7 +304,8 @@ inline fn Plan.receive<T: Plain>(self, receiver: Int, buffers: [List<T>], edit b
     invariant @has_received(receiver, numbers[..done], buffers, old block, block)
 
     spec before = block
-    @messages[number].unpack_parts(buffers[number], edit block)
+    message = @messages[number]
+    message.unpack_parts(message.all_fields(), buffers[number], edit block)
     proof one_more_received(self, receiver, done, buffers, old block, before, block)
   }
 }

@@ -61,7 +61,11 @@ internal spec fn Bundle.has_packed<T: Exact>(
 
   every number, message in @messages {
     if number < count {
-      message.is_packed(blocks[places[message.sender]], @piece(number, values))
+      message.is_packed(
+        message.all_fields(),
+        blocks[places[message.sender]],
+        @piece(number, values),
+      )
     }
   }
 }
@@ -71,7 +75,7 @@ internal spec fn Bundle.has_values_of<T: Exact>(self, whole: [List<T>], values: 
   opaque
   values.size == @size and every number, message in @messages {
     0 <= message.sender < whole.size
-      and message.is_packed(whole[message.sender], @piece(number, values))
+      and message.is_packed(message.all_fields(), whole[message.sender], @piece(number, values))
   }
 }
 
@@ -96,7 +100,7 @@ internal spec fn is_filled<T: Exact>(message: Message, buffer: [T], block: [T]) 
           block,
           message.receiver_layout.position(field, cell),
           buffer,
-          message.slot(field, cell),
+          message.slot(message.all_fields(), field, cell),
         )
       }
     }
@@ -155,7 +159,7 @@ proof fn one_more_unpacked<T: Exact>(
   spec (name, layout) = (message.receiver, message.receiver_layout)
 
   require bundle.suits(name, layout), bundle.has_kept(name, layout, start, before)
-  require message.is_unpacked(bundle.piece(number, values), before, after)
+  require message.is_unpacked(message.all_fields(), bundle.piece(number, values), before, after)
 
   claim bundle.has_kept(name, layout, start, after)
   claim is_filled(message, bundle.piece(number, values), after)
@@ -187,7 +191,8 @@ proof fn filled_cells_stay<T: Exact>(
 ) {
   require other.receiver_layout == message.receiver_layout,
     every cell: Cell { not (message.fills(cell) and other.fills(cell)) }
-  require is_filled(other, others, before), message.is_unpacked(buffer, before, after)
+  require is_filled(other, others, before),
+    message.is_unpacked(message.all_fields(), buffer, before, after)
   claim is_filled(other, others, after)
 
   prove every cell: Cell {
@@ -212,7 +217,7 @@ internal proof fn matching_bundles_agree<T: Exact>(
   if a.has_values_of(whole, values) {
     prove every number, message in b.messages {
       0 <= message.sender < whole.size
-        and message.is_packed(whole[message.sender], b.piece(number, values))
+        and message.is_packed(message.all_fields(), whole[message.sender], b.piece(number, values))
     } by {
       matching_messages_pack_alike(
         a.messages[number],
@@ -233,6 +238,6 @@ proof fn starts_agree(a: Bundle, b: Bundle, count: Int) {
 }
 
 proof fn matching_messages_pack_alike<T: Exact>(a: Message, b: Message, block: [T], buffer: [T]) {
-  require a.matches(b), a.is_packed(block, buffer)
-  claim b.is_packed(block, buffer)
+  require a.matches(b), a.is_packed(a.all_fields(), block, buffer)
+  claim b.is_packed(b.all_fields(), block, buffer)
 }

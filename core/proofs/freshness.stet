@@ -51,7 +51,11 @@ proof fn bundle_has_values_of_whole<T: Exact>(
 
   prove every number, message in bundle.messages {
     0 <= message.sender < whole.size
-      and message.is_packed(whole[message.sender], bundle.piece(number, values))
+      and message.is_packed(
+        message.all_fields(),
+        whole[message.sender],
+        bundle.piece(number, values),
+      )
   } by {
     message_is_planned(share, bundle, message)
     same_interiors_pack_alike(
@@ -71,9 +75,10 @@ proof fn same_interiors_pack_alike<T: Exact>(
 ) {
   spec layout = message.sender_layout
 
-  require message.is_packed(block, buffer), have_same_cells(layout, layout.interior(), other, block)
+  require message.is_packed(message.all_fields(), block, buffer),
+    have_same_cells(layout, layout.interior(), other, block)
 
-  claim message.is_packed(other, buffer)
+  claim message.is_packed(message.all_fields(), other, buffer)
 
   prove message.parts[0].transfer.is_whole()
   prove every link: Link {
@@ -120,7 +125,8 @@ proof fn link_is_copied<T: Exact>(
     link_fills_its_target(message, link)
     message_is_planned(share, bundle, message)
     block = after[share.places[link.receiver]]
-    prove is_filled(message, piece, block) and message.is_packed(whole[link.sender], piece)
+    prove is_filled(message, piece, block)
+      and message.is_packed(message.all_fields(), whole[link.sender], piece)
     prove every field in 0..message.receiver_layout.fields {
       same_at(
         block,

@@ -26,12 +26,16 @@ pub spec fn are_one_message(transfers: [Transfer]) -> Bool {
 }
 
 proof fn part_has_its_size(part: Part) {
-  spec (sent, received, count) = (part.packing.pairing, part.unpacking.pairing, part.value_count())
-  claim 1 <= count <= max_values, count == part.packing.fields * part.packing.cell_count
-  claim count == sent.message_size(), count == received.message_size()
+  spec (sent, received, cells) =
+    (part.packing.pairing, part.unpacking.pairing, part.target.volume())
+  spec fields = part.transfer.receiver_layout.fields
+  claim cells >= 1, sent.cells() == cells, received.cells() == cells
+  claim part.packing.cell_count == cells, part.unpacking.cell_count == cells
+  claim sent.fields == fields, received.fields == fields, part.packing.fields == fields
 
   prove are_pairings_of(part.transfer, sent, received)
   walk.has_its_pairings_size(part.packing)
+  walk.has_its_pairings_size(part.unpacking)
   pairing.steps_are_small(sent)
   pairing.same_cells_arrive(sent, received, part.transfer.placement.orientation)
 }
@@ -43,28 +47,53 @@ proof fn parts_fit_in_block(parts: [Part], layout: Layout) {
     every first in 0..second { parts[first].target.is_apart_from(parts[second].target) }
   }
 
-  claim parts.sum(part => part.value_count()) <= max_values
+  spec cells = parts.sum(part => part.target.volume())
+  claim 0 <= cells <= layout.fields * cells <= max_values
 
-  cells = parts.sum(part => part.target.volume())
+  counts_fit(layout)
   volumes_add_up(parts.map(part => part.target), layout.bounds())
-  sum_same(parts, part => part.value_count(), part => layout.fields * part.target.volume())
-  prove parts.sum(part => layout.fields * part.target.volume()) == layout.fields * cells
   mul_monotonic(cells, layout.bounds().volume(), layout.fields)
 }
 
-// Where a part's values start in its message.
-spec fn start_of(parts: [Part], number: Int) -> Int {
+spec fn cells_before(parts: [Part], number: Int) -> Int {
   opaque
 
   require 0 <= number <= parts.size
 
-  parts[..number].sum(part => part.value_count())
+  parts[..number].sum(part => part.target.volume())
 }
 
 proof fn part_ends_before(parts: [Part], number: Int, later: Int) {
   require 0 <= number < later <= parts.size
-  claim start_of(parts, number + 1) == start_of(parts, number) + parts[number].value_count()
-  claim 0 <= start_of(parts, number) < start_of(parts, number + 1) <= start_of(parts, later)
+  claim cells_before(parts, number + 1)
+    == cells_before(parts, number) + parts[number].packing.cell_count
+  claim 0
+    <= cells_before(parts, number)
+    < cells_before(parts, number + 1)
+    <= cells_before(parts, later)
 
-  prove every part in parts { part.value_count() >= 1 } by { part_has_its_size(part) }
+  prove every part in parts { part.target.volume() >= 1 } by { part_has_its_size(part) }
+
+  part_has_its_size(parts[number])
+}
+
+// Where a part's values start in its message.
+spec fn Message.start_of(self, choice: Choice, number: Int) -> Int {
+  opaque
+
+  require 0 <= number <= @parts.size
+
+  choice.count * cells_before(@parts, number)
+}
+
+proof fn values_end_before(message: Message, choice: Choice, number: Int, later: Int) {
+  require choice.count >= 1, 0 <= number < later <= message.parts.size
+
+  spec (start, end) = (message.start_of(choice, number), message.start_of(choice, number + 1))
+  claim end == start + choice.count * message.parts[number].packing.cell_count
+  claim 0 <= start < end <= message.start_of(choice, later)
+
+  parts = message.parts
+  part_ends_before(parts, number, later)
+  mul_monotonic(cells_before(parts, number + 1), cells_before(parts, later), choice.count)
 }

@@ -25,14 +25,20 @@ internal proof fn same_parts_match(a: Message, b: Message) {
     if b.parts.size < a.parts.size { next_parts_are_alike(b, a, b.parts.size) }
   }
 
-  prove every number, part in a.parts {
-    every link: Link {
-      every field in 0..a.receiver_layout.fields {
-        if part.transfer.carries(link) { a.slot(field, link.target) == b.slot(field, link.target) }
-      }
-    }
+  prove every choice: Choice {
+    if a.allows(choice) { a.has_slots_of(b, choice) }
   } by {
-    slots_agree(a, b, number, field, link)
+    prove every number, part in a.parts {
+      every link: Link {
+        every field in choice.first..choice.end() {
+          if part.transfer.carries(link) {
+            a.slot(choice, field, link.target) == b.slot(choice, field, link.target)
+          }
+        }
+      }
+    } by {
+      slots_agree(a, b, choice, number, field, link)
+    }
   }
 
   prove every link: Link { a.carries(link) == b.carries(link) }
@@ -43,7 +49,9 @@ spec fn are_lined_up(a: Message, b: Message, count: Int) -> Bool {
   opaque
   0 <= count <= min(a.parts.size, b.parts.size)
     and (every number in 0..count { are_alike(a.parts[number], b.parts[number]) })
-    and every number in 0..=count { start_of(a.parts, number) == start_of(b.parts, number) }
+    and every number in 0..=count {
+      cells_before(a.parts, number) == cells_before(b.parts, number)
+    }
 }
 
 proof fn parts_line_up(a: Message, b: Message, count: Int) {
@@ -88,16 +96,16 @@ proof fn alike_parts_have_same_cells(a: Part, b: Part) {
   regions_are_covered(b.transfer, a.transfer)
 }
 
-proof fn slots_agree(a: Message, b: Message, number: Int, field: Int, link: Link) {
+proof fn slots_agree(a: Message, b: Message, choice: Choice, number: Int, field: Int, link: Link) {
   require a.joins_same_blocks(b), are_lined_up(a, b, a.parts.size), 0 <= number < a.parts.size
-  require a.parts[number].transfer.carries(link), 0 <= field < a.receiver_layout.fields
-  claim a.slot(field, link.target) == b.slot(field, link.target)
+  require a.parts[number].transfer.carries(link), a.allows(choice), choice.has(field)
+  claim a.slot(choice, field, link.target) == b.slot(choice, field, link.target)
 
   (ours, theirs) = (a.parts[number], b.parts[number])
   alike_parts_have_same_cells(ours, theirs)
   prove ours.packing.pairing == theirs.packing.pairing
-  slot_is_in_part(a, number, field, link.target)
-  slot_is_in_part(b, number, field, link.target)
-  source_is_in_slot(ours, field, link)
-  source_is_in_slot(theirs, field, link)
+  slot_is_in_part(a, choice, number, field, link.target)
+  slot_is_in_part(b, choice, number, field, link.target)
+  source_is_in_slot(ours, choice, field, link)
+  source_is_in_slot(theirs, choice, field, link)
 }

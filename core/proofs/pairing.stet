@@ -53,16 +53,29 @@ pub proof fn steps_are_small(pairing: Pairing) {
   prove size[2] <= size[2] * size[0] <= pairing.cells()
 }
 
+pub proof fn narrowing_keeps_cells(pairing: Pairing, choice: Choice) {
+  require choice.is_within(pairing.fields)
+
+  spec narrowed = pairing.narrowed(choice)
+  claim narrowed.cells() == pairing.cells(), narrowed.is_outgoing() == pairing.is_outgoing()
+  claim narrowed.message_size() == choice.count * pairing.cells()
+  claim narrowed.block_end() <= pairing.block_end()
+}
+
 pub proof fn value_is_at_position(
   pairing: Pairing,
+  choice: Choice,
   layout: Layout,
   region: Region,
   field: Int,
   cell: Cell,
 ) {
-  require pairing.covers(layout, region), 0 <= field < layout.fields, region.has(cell)
-  claim pairing.has(value_in(region, field, cell)), layout.has(field, cell)
-  claim pairing.in_block(value_in(region, field, cell)) == layout.position(field, cell)
+  require pairing.covers(layout, region), choice.is_within(pairing.fields)
+  require choice.has(field), region.has(cell)
+
+  spec (narrowed, value) = (pairing.narrowed(choice), value_in(region, field - choice.first, cell))
+  claim narrowed.has(value), layout.has(field, cell)
+  claim narrowed.in_block(value) == layout.position(field, cell)
 }
 
 // A cell and the one that it mirrors have the same place in the message.

@@ -6,7 +6,9 @@ spec fn Plan.are_packed<T: Exact>(self, count: Int, blocks: [List<T>], buffers: 
   require @fits(blocks, buffers)
 
   every number, message in @messages {
-    if number < count { message.is_packed(blocks[message.sender], buffers[number]) }
+    if number < count {
+      message.is_packed(message.all_fields(), blocks[message.sender], buffers[number])
+    }
   }
 }
 
@@ -65,7 +67,12 @@ spec fn Plan.has_value<T: Exact>(
     and every number in numbers {
       if @fills(number, cell) {
         number < buffers.size
-          and same_at(now, at, buffers[number], @messages[number].slot(field, cell))
+          and same_at(
+            now,
+            at,
+            buffers[number],
+            @messages[number].slot(@messages[number].all_fields(), field, cell),
+          )
       }
     }
 }
@@ -105,11 +112,14 @@ proof fn one_more_received<T: Exact>(
 
   require 0 <= done < numbers.size,
     plan.has_received(receiver, numbers[..done], buffers, start, before)
-  require plan.messages[numbers[done]].is_unpacked(buffers[numbers[done]], before, after)
+
+  spec message = plan.messages[numbers[done]]
+
+  require message.is_unpacked(message.all_fields(), buffers[numbers[done]], before, after)
 
   claim plan.has_received(receiver, numbers[..done + 1], buffers, start, after)
 
-  prove plan.messages[numbers[done]].receiver_layout == layout
+  prove message.receiver_layout == layout
   prove every cell: Cell {
     every field in 0..layout.fields {
       if layout.has(field, cell) {
@@ -201,7 +211,7 @@ proof fn link_is_delivered<T: Exact>(
       before[receiver],
       after[receiver],
     )
-    prove message.is_packed(before[link.sender], buffers[number])
+    prove message.is_packed(message.all_fields(), before[link.sender], buffers[number])
   }
 }
 

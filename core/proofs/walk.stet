@@ -37,5 +37,5 @@ proof fn tile_fits(tile: Tile, pairing: Pairing) {
 }
 
 pub proof fn has_its_pairings_size(walk: Walk) {
-  claim walk.fields * walk.cell_count == walk.pairing.message_size()
+  claim walk.fields == walk.pairing.fields, walk.cell_count == walk.pairing.cells()
 }
