@@ -3,6 +3,7 @@
 part proofs/bundle
 
 import parallel
+import ./choice { Choice }
 import ./layout { Layout, max_values, position_is_in_list }
 import ./lists { min_values_for_threads }
 import ./meaning { Link }
@@ -19,10 +20,13 @@ pub type Bundle {
   // These are processes, and not blocks.
   pub readonly sender: Int,
   pub readonly receiver: Int,
+
+  // How many values it has in a step with every field.
   pub readonly size: Size,
+  internal readonly cell_count: Size,
   internal readonly messages: List<Message>,
 
-  // Where each message starts among the values, and then where the last one ends.
+  // Where each message starts among the cells, and then where the last one ends.
   starts: List<Int>,
 
   // For each block that it fills, the numbers of that block's messages.
@@ -30,7 +34,8 @@ pub type Bundle {
 }
   // It has no value to spare.
   claim @size == @messages.sum(message => message.size)
-  claim are_starts(@starts, @messages) and @starts[@messages.size] == @size
+  claim @cell_count == @messages.sum(message => message.cell_count)
+  claim are_starts(@starts, @messages) and @starts[@messages.size] == @cell_count
   claim have_no_second_source(@messages) and are_incoming(@incoming, @messages)
 
 // Copies the messages that have these numbers, so that the rest of the plan can be freed.
@@ -48,26 +53,25 @@ internal fn Bundle.new(sender: Int, receiver: Int, all: [Message], numbers: [Int
   claim never panics
 
   messages = numbers.map(number => all[number])
-  starts = starts_of(messages) else fail :too_many_values(sender, receiver)
+  size = Size.of(messages.sum(message => i128(message.size)))
+    else fail :too_many_values(sender, receiver)
+  starts = starts_of(messages)
   incoming = list_incoming(messages)
-  Bundle { sender, receiver, size: starts[messages.size], messages, starts, incoming }
+  Bundle { sender, receiver, size, cell_count: starts[messages.size], messages, starts, incoming }
 }
 
-// Returns none if no list could hold them all.
-fn starts_of(messages: [Message]) -> List<Int>? {
-  claim (result is none) == (messages.sum(message => message.size) > max_values)
-  claim if result is some(starts) {
-    are_starts(starts, messages) and starts[messages.size] == messages.sum(message => message.size)
-  }
-
+fn starts_of(messages: [Message]) -> List<Int> {
+  proved require messages.sum(message => message.size) <= max_values
+  claim are_starts(result, messages)
+  claim result[messages.size] == messages.sum(message => message.cell_count)
   claim never panics
 
   var starts: List<Int> = [0]
   for number, message in messages {
     invariant are_starts(starts, messages[..number])
-      and starts[number] == messages[..number].sum(each => each.size)
+      and starts[number] == messages[..number].sum(each => each.cell_count)
 
-    starts.push(try Size.of(starts[number] + message.size))
+    starts.push(starts[number] + message.cell_count)
   }
 
   starts
@@ -86,45 +90,74 @@ fn list_incoming(messages: [Message]) -> Map<Int, List<Int>> {
   incoming
 }
 
-internal fn Bundle.check_size(self, found: Size) fails StepError {
-  if found != @size { fail :bundle_size(@sender, @receiver, @size, found) }
+// It has one value for each chosen field of each of its cells.
+internal fn Bundle.size_for(self, choice: Choice) -> Size {
+  proved require @allows(choice)
+  claim result == choice.count * @cell_count
+  claim never panics
+
+  choice.count * @cell_count
+}
+
+internal fn Bundle.check_size(self, choice: Choice, found: Size) fails StepError {
+  proved require @allows(choice)
+
+  expected = @size_for(choice)
+  if found != expected { fail :bundle_size(@sender, @receiver, expected, found) }
 }
 
 // Gathers the values from the sender's blocks. `places` has each one's position in that list.
-internal fn Bundle.pack<T: Plain>(self, blocks: [List<T>], places: [Int], edit values: [T]) {
-  proved require values.size == @size, @has_senders_in(blocks, places)
-  claim @has_packed(@messages.size, blocks, places, values)
+internal fn Bundle.pack<T: Plain>(
+  self,
+  choice: Choice,
+  blocks: [List<T>],
+  places: [Int],
+  edit values: [T],
+) {
+  proved require @fits(choice, values), @has_senders_in(blocks, places)
+  claim @has_packed(choice, @messages.size, blocks, places, values)
   claim never panics
 
-  @each_piece(edit values, (number, edit piece) => {
-    invariant @has_packed(number, blocks, places, values)
+  @each_piece(choice, edit values, (number, edit piece) => {
+    invariant @has_packed(choice, number, blocks, places, values)
 
     message = @messages[number]
-    message.pack_parts(message.all_fields(), blocks[places[message.sender]], edit piece)
+    message.pack_parts(choice, blocks[places[message.sender]], edit piece)
   })
 }
 
-inline fn Bundle.each_piece<T: Plain>(self, edit values: [T], visit: pure fn(Int, edit [T])) {
-  if @size >= min_values_for_threads {
-    parallel.parts(edit values, @starts, visit)
+inline fn Bundle.each_piece<T: Plain>(
+  self,
+  choice: Choice,
+  edit values: [T],
+  visit: pure fn(Int, edit [T]),
+) {
+  if values.size >= min_values_for_threads {
+    parallel.parts(edit values, @starts.map(start => choice.count * start), visit)
   } else {
     for number in 0..@messages.size {
-      visit(number, edit values[@starts[number]..@starts[number + 1]])
+      visit(number, edit values[@start_of(choice, number)..@start_of(choice, number + 1)])
     }
   }
+}
+
+// Where a message starts among the values.
+inline fn Bundle.start_of(self, choice: Choice, number: Int) -> Int {
+  choice.count * @starts[number]
 }
 
 // Fills the borders of the receiver's blocks. `names` has the grid's number for each of them, and
 // `places` leads back from that number.
 internal fn Bundle.unpack<T: Plain>(
   self,
+  choice: Choice,
   values: [T],
   names: [Int],
   places: [Int],
   layouts: ProofOnly<List<Layout>>,
   edit blocks: [List<T>],
 ) {
-  proved require values.size == @size, names.size == blocks.size, layouts.size == blocks.size
+  proved require @fits(choice, values), names.size == blocks.size, layouts.size == blocks.size
   proved require @has_receivers_in(names, places)
   proved require every place, layout in layouts {
     blocks[place].size == layout.list_size() and @suits(names[place], layout)
@@ -132,42 +165,43 @@ internal fn Bundle.unpack<T: Plain>(
 
   claim every place, layout in layouts {
     blocks[place].size == layout.list_size()
-      and @has_filled(names[place], values, blocks[place])
-      and @has_kept(names[place], layout, (old blocks)[place], blocks[place])
+      and @has_filled(choice, names[place], values, blocks[place])
+      and @has_kept(choice, names[place], layout, (old blocks)[place], blocks[place])
   }
 
   claim never panics
 
-  if @size >= min_values_for_threads {
+  if values.size >= min_values_for_threads {
     return blocks.parallel_each(
-      (place, edit block) => @unpack_into(place, names, layouts, values, edit block)
+      (place, edit block) => @unpack_into(choice, place, names, layouts, values, edit block)
     )
   }
 
   // A process may get a great many small bundles, so each visits only the blocks that it fills.
   prove every place, layout in layouts {
-    @has_kept(names[place], layout, blocks[place], blocks[place])
+    @has_kept(choice, names[place], layout, blocks[place], blocks[place])
   } by {
-    nothing_has_changed(self, names[place], layout, blocks[place])
+    nothing_has_changed(self, choice, names[place], layout, blocks[place])
   }
 
   for name, _ in @incoming {
     invariant every place, layout in layouts {
       if @incoming.has(names[place]) and not _rest.has(names[place]) {
         blocks[place].size == layout.list_size()
-          and @has_filled(names[place], values, blocks[place])
-          and @has_kept(names[place], layout, (old blocks)[place], blocks[place])
+          and @has_filled(choice, names[place], values, blocks[place])
+          and @has_kept(choice, names[place], layout, (old blocks)[place], blocks[place])
       } else {
         identical(blocks[place], (old blocks)[place])
       }
     }
 
-    @unpack_into(places[name], names, layouts, values, edit blocks[places[name]])
+    @unpack_into(choice, places[name], names, layouts, values, edit blocks[places[name]])
   }
 }
 
 inline fn Bundle.unpack_into<T: Plain>(
   self,
+  choice: Choice,
   place: Int,
   names: [Int],
   layouts: ProofOnly<List<Layout>>,
@@ -178,11 +212,12 @@ inline fn Bundle.unpack_into<T: Plain>(
 
   spec name = names[place]
   spec layout = layouts[place]
-  proved require values.size == @size, block.size == layout.list_size(), @suits(name, layout)
-  claim @has_filled(name, values, block) and @has_kept(name, layout, old block, block)
+  proved require @fits(choice, values), block.size == layout.list_size(), @suits(name, layout)
+  claim @has_filled(choice, name, values, block)
+    and @has_kept(choice, name, layout, old block, block)
   claim never panics
 
-  proof nothing_has_changed(self, name, layout, block)
+  proof nothing_has_changed(self, choice, name, layout, block)
   numbers = @incoming.get(names[place]) else return
 
   // A block's messages are far apart in these lists.
@@ -193,16 +228,17 @@ inline fn Bundle.unpack_into<T: Plain>(
 
   for done, number in numbers {
     // No message undoes an earlier one.
-    invariant @has_kept(name, layout, old block, block) and every earlier in numbers[..done] {
-      is_filled(@messages[earlier], @piece(earlier, values), block)
-    }
+    invariant @has_kept(choice, name, layout, old block, block)
+      and every earlier in numbers[..done] {
+        is_filled(choice, @messages[earlier], @piece(choice, earlier, values), block)
+      }
 
     spec before = block
     @messages[number].unpack_parts(
-      @messages[number].all_fields(),
-      values[@starts[number]..@starts[number + 1]],
+      choice,
+      values[@start_of(choice, number)..@start_of(choice, number + 1)],
       edit block,
     )
-    proof one_more_unpacked(self, number, values, old block, before, block)
+    proof one_more_unpacked(self, choice, number, values, old block, before, block)
   }
 }

@@ -2,7 +2,8 @@
 //
 // `whole` stands for all of the grid's blocks, each as it was at its own process's start. No
 // process holds it. `start` makes a share's borders fresh for it, and packs bundles that have its
-// values. `receive` keeps them fresh, and so does a change to the interiors.
+// values. `receive` keeps them fresh, and so does a change to the interiors. All of that is about
+// the step's chosen fields.
 
 part of share
 
@@ -22,7 +23,17 @@ spec fn have_same_cells<T: Exact>(layout: Layout, region: Region, a: [T], b: [T]
 }
 
 spec fn have_same_cell<T: Exact>(layout: Layout, cell: Cell, a: [T], b: [T]) -> Bool {
-  every field in 0..layout.fields {
+  have_same_fields(layout, Choice.all(layout.fields), cell, a, b)
+}
+
+spec fn have_same_fields<T: Exact>(
+  layout: Layout,
+  choice: Choice,
+  cell: Cell,
+  a: [T],
+  b: [T],
+) -> Bool {
+  every field in choice.first..choice.end() {
     same_at(a, layout.position(field, cell), b, layout.position(field, cell))
   }
 }
@@ -44,7 +55,7 @@ spec fn Share.has_copy<T: Exact>(self, link: Link, whole: [List<T>], blocks: [Li
   0 <= link.sender < min(whole.size, @plan.layouts.size)
     and @places.get(link.receiver) is some(place)
     and 0 <= place < min(blocks.size, @layouts.size)
-    and every field in 0..@plan.grid.fields {
+    and every field in @choice.first..@choice.end() {
       same_at(
         blocks[place],
         @layouts[place].position(field, link.target),
@@ -84,6 +95,7 @@ pub proof fn bundles_agree<T: Exact>(
   ours: Share,
   theirs: Share,
   number: Int,
+  choice: Choice,
   whole: [List<T>],
   values: [T],
 ) {
@@ -98,7 +110,9 @@ pub proof fn bundles_agree<T: Exact>(
   claim any bundle in ours.receives {
     bundle.sender == theirs.process
       and bundle.size == sent.size
-      and (bundle.has_values_of(whole, values) or not sent.has_values_of(whole, values))
+      and bundle.cell_count == sent.cell_count
+      and (bundle.has_values_of(choice, whole, values)
+        or not sent.has_values_of(choice, whole, values))
   }
 
   (a, b) = (theirs.plan.messages, ours.plan.messages)
@@ -109,7 +123,7 @@ pub proof fn bundles_agree<T: Exact>(
   }
 
   if ours.receives.first_where(each => each.sender == theirs.process) is some(bundle) {
-    matching_bundles_agree(sent, bundle, whole, values)
+    matching_bundles_agree(sent, bundle, choice, whole, values)
   }
 }
 
@@ -158,13 +172,19 @@ pub proof fn ready_borders_are_as_exchanged<T: Exact>(
 
   claim place < blocks.size
     and block < exchanged.size
-    and have_same_cell(share.layouts[place], cell, blocks[place], exchanged[block])
+    and have_same_fields(share.layouts[place], share.choice, cell, blocks[place], exchanged[block])
 
   prove every link: Link {
     if has_link(share.plan.grid, link) and link.receiver == block and link.target == cell {
       place < blocks.size
         and block < exchanged.size
-        and have_same_cell(share.layouts[place], cell, blocks[place], exchanged[block])
+        and have_same_fields(
+          share.layouts[place],
+          share.choice,
+          cell,
+          blocks[place],
+          exchanged[block],
+        )
     }
   } by {
     link_ends_in_border(share.plan, link)

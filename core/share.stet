@@ -3,6 +3,7 @@
 part freshness, proofs/share, proofs/freshness
 
 import ./bundle { Bundle, are_ascending, is_filled, matching_bundles_agree }
+import ./choice { Choice }
 import ./fingerprint { fingerprint_of }
 import ./grid { Grid, PlanError }
 import ./layout { Layout }
@@ -44,10 +45,12 @@ pub type Share {
 
   // One for each block of the grid.
   places: List<Int>,
-  is_worth_threads: Bool,
+  fields: Int,
 
-  // The step that it last started, and whether each of `receives` has yet to arrive in that step.
+  // The step that it last started, that step's fields, and whether each of `receives` has yet to
+  // arrive in it.
   pub readonly step: Int?,
+  choice: Choice,
   is_awaited: List<Bool>,
 
   // The number of every step that it has started.
@@ -70,6 +73,7 @@ pub type Share {
   claim are_receives(@receives, @plan.messages, @owners, @process)
   claim is_bundle_of(@local, @plan.messages, @owners, @process, @process)
   claim @is_awaited.size == @receives.size
+  claim @fields == @plan.grid.fields and @choice.is_within(@fields)
 
   // It never starts the same step number twice.
   claim are_ascending(@started) and @step == @started.last()
@@ -104,7 +108,6 @@ pub fn Share.new(grid: Grid, processes: Int, owners: [Int], process: Int) -> Sha
   layouts = blocks.map(block => plan.layouts[block])
   sizes = layouts.map(layout => layout.value_count())
   Traffic { sends, receives, local } = Traffic(plan.messages, owners, process)
-  is_worth_threads = sends.sum(bundle => i128(bundle.size)) >= min_values_for_threads - local.size
   is_awaited = List.filled(receives.size, true)
   fingerprint = fingerprint_of(grid, plan.layouts, processes, owners)
   Share {
@@ -117,8 +120,9 @@ pub fn Share.new(grid: Grid, processes: Int, owners: [Int], process: Int) -> Sha
     local,
     sizes,
     places,
-    is_worth_threads,
+    fields: grid.fields,
     step: none,
+    choice: Choice.all(grid.fields),
     is_awaited,
     started: proof_only([]),
     plan: proof_only(plan),
@@ -149,11 +153,18 @@ pub fn Share.place_of(self, block: Int) -> Int? {
   if place == elsewhere { none } else { place }
 }
 
+fn Share.all_fields(self) -> Choice { Choice.all(@fields) }
+
+fn Share.is_worth_threads(self, choice: Choice) -> Bool {
+  cells = @sends.sum(bundle => i128(bundle.cell_count))
+  cells >= min_values_for_threads.ceil_div(choice.count) - @local.cell_count
+}
+
 // Makes a list of the right size for each of its blocks.
 pub fn Share.new_blocks<T: Plain>(self, fill: T) -> List<List<T>> {
   claim @fits_blocks(result)
 
-  new_lists(@sizes, fill, @is_worth_threads)
+  new_lists(@sizes, fill, @is_worth_threads(@all_fields()))
 }
 
 // The lists that `start` packs. Keep them from one step to the next.
@@ -166,9 +177,9 @@ pub data Outbox<T: Plain> {
 }
 
 pub fn Share.new_outbox<T: Plain>(self, fill: T) -> Outbox<T> {
-  claim @fits_outbox(result)
+  claim @fits_outbox(@all_fields(), result)
 
-  bundles = new_lists(@sends.map(bundle => bundle.size), fill, @is_worth_threads)
+  bundles = new_lists(@sends.map(bundle => bundle.size), fill, @is_worth_threads(@all_fields()))
   Outbox { bundles, scratch: List.filled(@local.size, fill) }
 }
 
@@ -177,7 +188,7 @@ pub fn Share.new_inbox<T: Plain>(self, fill: T) -> List<List<T>> {
   claim result.size == @receives.size
     and every number, bundle in @receives { result[number].size == bundle.size }
 
-  new_lists(@receives.map(bundle => bundle.size), fill, @is_worth_threads)
+  new_lists(@receives.map(bundle => bundle.size), fill, @is_worth_threads(@all_fields()))
 }
 
 // Begins a step afresh: packs the outbox, and fills the borders between the share's own blocks.
@@ -190,7 +201,9 @@ pub fn Share.start<T: Plain>(
   edit outbox: Outbox<T>,
 ) -> List<Label> fails StepError {
   claim succeeds
-    == ((old self).may_start(step) and @fits_blocks(old blocks) and @fits_outbox(old outbox))
+    == ((old self).may_start(step)
+      and @fits_blocks(old blocks)
+      and @fits_outbox(@choice, old outbox))
   claim if succeeds {
     not (old @started).has(step) and @started == old @started + [step]
   }
@@ -200,7 +213,7 @@ pub fn Share.start<T: Plain>(
   }
 
   claim @is_made_like(old self)
-  claim if succeeds { @fits_blocks(blocks) and @fits_outbox(outbox) }
+  claim if succeeds { @fits_blocks(blocks) and @fits_outbox(@choice, outbox) }
   claim if succeeds {
     @step == step and every bundle in @receives { @awaits(bundle.sender) }
   }
@@ -219,8 +232,9 @@ pub fn Share.start<T: Plain>(
   claim if succeeds {
     every whole: List<List<T>> {
       if @has_interiors_of(whole, old blocks) {
-        @is_fresh(whole, blocks)
-          and every number, bundle in @sends { bundle.has_values_of(whole, outbox.bundles[number]) }
+        @is_fresh(whole, blocks) and every number, bundle in @sends {
+          bundle.has_values_of(@choice, whole, outbox.bundles[number])
+        }
       }
     }
   }
@@ -230,12 +244,12 @@ pub fn Share.start<T: Plain>(
 
   if @step is some(last) and step <= last { fail :step_not_higher(last, step) }
   @check_blocks(blocks)
-  @check_outbox(outbox)
+  @check_outbox(@choice, outbox)
 
   proof bundle_suits_blocks(self, @local, blocks)
   @pack_sends(blocks, edit outbox.bundles)
-  @local.pack(blocks, @places, edit outbox.scratch)
-  @local.unpack(outbox.scratch, @blocks, @places, proof_only(@layouts), edit blocks)
+  @local.pack(@choice, blocks, @places, edit outbox.scratch)
+  @local.unpack(@choice, outbox.scratch, @blocks, @places, proof_only(@layouts), edit blocks)
 
   @step = step
   @started = proof_only(@started + [step])
@@ -250,8 +264,8 @@ pub fn Share.start<T: Plain>(
 }
 
 fn Share.pack_sends<T: Plain>(self, blocks: [List<T>], edit bundles: [List<T>]) {
-  proved require @fits_blocks(blocks), @fits_bundles(bundles)
-  claim @fits_bundles(bundles)
+  proved require @fits_blocks(blocks), @fits_bundles(@choice, bundles)
+  claim @fits_bundles(@choice, bundles)
   claim every number, bundle in @sends { @has_packed(bundle, blocks, bundles[number]) }
   claim never panics
 
@@ -259,8 +273,8 @@ fn Share.pack_sends<T: Plain>(self, blocks: [List<T>], edit bundles: [List<T>]) 
     bundle_suits_blocks(self, bundle, blocks)
   }
 
-  each_list(edit bundles, @is_worth_threads, (number, edit values) => {
-    @sends[number].pack(blocks, @places, edit values)
+  each_list(edit bundles, @is_worth_threads(@choice), (number, edit values) => {
+    @sends[number].pack(@choice, blocks, @places, edit values)
   })
 }
 
@@ -273,10 +287,15 @@ pub fn Share.receive<T: Plain>(edit self, label: Label, values: [T], edit blocks
       and label.receiver == @process
       and label.step == old @step
       and (old self).awaits(label.sender)
-      and (any bundle in @receives { bundle.sender == label.sender and bundle.size == values.size })
+      and (any bundle in @receives {
+        bundle.sender == label.sender and @choice.count * bundle.cell_count == values.size
+      })
       and @fits_blocks(old blocks))
   claim if fails { identical(self, old self) and identical(blocks, old blocks) }
-  claim @is_made_like(old self) and @step == old @step and @started == old @started
+  claim @is_made_like(old self)
+    and @step == old @step
+    and @choice == old @choice
+    and @started == old @started
   claim if succeeds { @fits_blocks(blocks) }
 
   // So the same bundle is refused from now on, until the next start.
@@ -291,7 +310,7 @@ pub fn Share.receive<T: Plain>(edit self, label: Label, values: [T], edit blocks
   claim if succeeds {
     every whole: List<List<T>> {
       if (old self).is_fresh(whole, old blocks) and any bundle in @receives {
-        bundle.sender == label.sender and bundle.has_values_of(whole, values)
+        bundle.sender == label.sender and bundle.has_values_of(@choice, whole, values)
       } {
         @is_fresh(whole, blocks)
       }
@@ -302,15 +321,16 @@ pub fn Share.receive<T: Plain>(edit self, label: Label, values: [T], edit blocks
   claim terminates
 
   number = @check_label(label)
-  @receives[number].check_size(values.size)
+  @receives[number].check_size(@choice, values.size)
   @check_blocks(blocks)
 
   proof bundle_suits_blocks(self, @receives[number], blocks)
-  @receives[number].unpack(values, @blocks, @places, proof_only(@layouts), edit blocks)
+  @receives[number].unpack(@choice, values, @blocks, @places, proof_only(@layouts), edit blocks)
   @is_awaited[number] = false
   proof nothing_else_is_filled(self, @receives[number], values, old blocks, blocks)
   prove every whole: List<List<T>> {
-    if (old self).is_fresh(whole, old blocks) and @receives[number].has_values_of(whole, values) {
+    if (old self).is_fresh(whole, old blocks)
+        and @receives[number].has_values_of(@choice, whole, values) {
       @is_fresh(whole, blocks)
     }
   } by {
@@ -424,13 +444,15 @@ fn Share.check_blocks<T: Plain>(self, blocks: [List<T>]) fails StepError {
   }
 }
 
-fn Share.check_outbox<T: Plain>(self, outbox: Outbox<T>) fails StepError {
-  claim succeeds == @fits_outbox(outbox)
+fn Share.check_outbox<T: Plain>(self, choice: Choice, outbox: Outbox<T>) fails StepError {
+  proved require choice.is_within(@fields)
+  claim succeeds == @fits_outbox(choice, outbox)
   claim never panics
 
   if outbox.bundles.size != @sends.size { fail :bundle_count(@sends.size, outbox.bundles.size) }
-  for number, bundle in @sends { bundle.check_size(outbox.bundles[number].size) }
-  if outbox.scratch.size != @local.size { fail :scratch_size(@local.size, outbox.scratch.size) }
+  for number, bundle in @sends { bundle.check_size(choice, outbox.bundles[number].size) }
+  expected = @local.size_for(choice)
+  if outbox.scratch.size != expected { fail :scratch_size(expected, outbox.scratch.size) }
 }
 
 spec fn Share.may_start(self, step: Int) -> Bool {
@@ -442,13 +464,13 @@ spec fn Share.fits_blocks<T: Exact>(self, blocks: [List<T>]) -> Bool {
     and every place, layout in @layouts { blocks[place].size == layout.list_size() }
 }
 
-spec fn Share.fits_outbox<T: Plain>(self, outbox: Outbox<T>) -> Bool {
-  @fits_bundles(outbox.bundles) and outbox.scratch.size == @local.size
+spec fn Share.fits_outbox<T: Plain>(self, choice: Choice, outbox: Outbox<T>) -> Bool {
+  @fits_bundles(choice, outbox.bundles) and outbox.scratch.size == choice.count * @local.cell_count
 }
 
-spec fn Share.fits_bundles<T: Exact>(self, bundles: [List<T>]) -> Bool {
+spec fn Share.fits_bundles<T: Exact>(self, choice: Choice, bundles: [List<T>]) -> Bool {
   bundles.size == @sends.size
-    and every number, bundle in @sends { bundles[number].size == bundle.size }
+    and every number, bundle in @sends { bundles[number].size == choice.count * bundle.cell_count }
 }
 
 // Whether the grid has this link, from a block that `sender` owns to one that `receiver` owns.

@@ -11,7 +11,9 @@ pub spec fn are_ascending(numbers: [Int]) -> Bool {
 spec fn are_starts(starts: [Int], messages: [Message]) -> Bool {
   starts.size == messages.size + 1
     and starts[0] == 0
-    and (every number, message in messages { starts[number + 1] == starts[number] + message.size })
+    and (every number, message in messages {
+      starts[number + 1] == starts[number] + message.cell_count
+    })
     and every second, start in starts {
       0 <= start <= max_values and every first in 0..second { starts[first] <= start }
     }
@@ -28,11 +30,21 @@ spec fn are_incoming(incoming: Map<Int, List<Int>>, messages: [Message]) -> Bool
     }
 }
 
-// One message's values.
-internal spec fn Bundle.piece<T: Exact>(self, number: Int, values: [T]) -> [T] {
-  require 0 <= number < @messages.size, values.size == @size
+internal spec fn Bundle.allows(self, choice: Choice) -> Bool {
+  choice.count >= 1
+    and choice.count * @cell_count <= @size
+    and every message in @messages { message.allows(choice) }
+}
 
-  values[@starts[number]..@starts[number + 1]]
+internal spec fn Bundle.fits<T: Exact>(self, choice: Choice, values: [T]) -> Bool {
+  @allows(choice) and values.size == choice.count * @cell_count
+}
+
+// One message's values.
+internal spec fn Bundle.piece<T: Exact>(self, choice: Choice, number: Int, values: [T]) -> [T] {
+  require 0 <= number < @messages.size, @fits(choice, values)
+
+  values[choice.count * @starts[number]..choice.count * @starts[number + 1]]
 }
 
 internal spec fn Bundle.has_senders_in<T: Exact>(self, blocks: [List<T>], places: [Int]) -> Bool {
@@ -52,30 +64,32 @@ internal spec fn Bundle.has_receivers_in(self, names: [Int], places: [Int]) -> B
 // Whether the first `count` messages have been packed.
 internal spec fn Bundle.has_packed<T: Exact>(
   self,
+  choice: Choice,
   count: Int,
   blocks: [List<T>],
   places: [Int],
   values: [T],
 ) -> Bool {
-  require values.size == @size, @has_senders_in(blocks, places)
+  require @fits(choice, values), @has_senders_in(blocks, places)
 
   every number, message in @messages {
     if number < count {
-      message.is_packed(
-        message.all_fields(),
-        blocks[places[message.sender]],
-        @piece(number, values),
-      )
+      message.is_packed(choice, blocks[places[message.sender]], @piece(choice, number, values))
     }
   }
 }
 
 // Whether these are the values that it would pack from a list of all the grid's blocks.
-internal spec fn Bundle.has_values_of<T: Exact>(self, whole: [List<T>], values: [T]) -> Bool {
+internal spec fn Bundle.has_values_of<T: Exact>(
+  self,
+  choice: Choice,
+  whole: [List<T>],
+  values: [T],
+) -> Bool {
   opaque
-  values.size == @size and every number, message in @messages {
+  @fits(choice, values) and every number, message in @messages {
     0 <= message.sender < whole.size
-      and message.is_packed(message.all_fields(), whole[message.sender], @piece(number, values))
+      and message.is_packed(choice, whole[message.sender], @piece(choice, number, values))
   }
 }
 
@@ -90,17 +104,22 @@ internal spec fn Bundle.fills(self, block: Int, cell: Cell) -> Bool {
   any message in @messages { message.receiver == block and message.fills(cell) }
 }
 
-// Whether the cells that a message fills have the buffer's values.
-internal spec fn is_filled<T: Exact>(message: Message, buffer: [T], block: [T]) -> Bool {
+// Whether the cells that a message fills have the buffer's values in the chosen fields.
+internal spec fn is_filled<T: Exact>(
+  choice: Choice,
+  message: Message,
+  buffer: [T],
+  block: [T],
+) -> Bool {
   opaque
   every cell: Cell {
-    every field in 0..message.receiver_layout.fields {
+    every field in choice.first..choice.end() {
       if message.fills(cell) {
         same_at(
           block,
           message.receiver_layout.position(field, cell),
           buffer,
-          message.slot(message.all_fields(), field, cell),
+          message.slot(choice, field, cell),
         )
       }
     }
@@ -108,16 +127,25 @@ internal spec fn is_filled<T: Exact>(message: Message, buffer: [T], block: [T]) 
 }
 
 // Whether the block that has this number has all of its messages' values.
-internal spec fn Bundle.has_filled<T: Exact>(self, name: Int, values: [T], block: [T]) -> Bool {
+internal spec fn Bundle.has_filled<T: Exact>(
+  self,
+  choice: Choice,
+  name: Int,
+  values: [T],
+  block: [T],
+) -> Bool {
   opaque
-  values.size == @size and every number, message in @messages {
-    if message.receiver == name { is_filled(message, @piece(number, values), block) }
+  @fits(choice, values) and every number, message in @messages {
+    if message.receiver == name {
+      is_filled(choice, message, @piece(choice, number, values), block)
+    }
   }
 }
 
-// Whether the block's other cells are unchanged.
+// Whether the block's other cells are unchanged, and its other fields.
 internal spec fn Bundle.has_kept<T: Exact>(
   self,
+  choice: Choice,
   name: Int,
   layout: Layout,
   before: [T],
@@ -127,14 +155,22 @@ internal spec fn Bundle.has_kept<T: Exact>(
   every cell: Cell {
     every field in 0..layout.fields {
       at = layout.position(field, cell)
-      if layout.has(field, cell) and not @fills(name, cell) { same_at(after, at, before, at) }
+      if layout.has(field, cell) and not (@fills(name, cell) and choice.has(field)) {
+        same_at(after, at, before, at)
+      }
     }
   }
 }
 
-proof fn nothing_has_changed<T: Exact>(bundle: Bundle, name: Int, layout: Layout, block: [T]) {
+proof fn nothing_has_changed<T: Exact>(
+  bundle: Bundle,
+  choice: Choice,
+  name: Int,
+  layout: Layout,
+  block: [T],
+) {
   require block.size == layout.list_size()
-  claim bundle.has_kept(name, layout, block, block)
+  claim bundle.has_kept(choice, name, layout, block, block)
 
   prove every cell: Cell {
     every field in 0..layout.fields {
@@ -147,33 +183,36 @@ proof fn nothing_has_changed<T: Exact>(bundle: Bundle, name: Int, layout: Layout
 
 proof fn one_more_unpacked<T: Exact>(
   bundle: Bundle,
+  choice: Choice,
   number: Int,
   values: [T],
   start: [T],
   before: [T],
   after: [T],
 ) {
-  require 0 <= number < bundle.messages.size, values.size == bundle.size
+  require 0 <= number < bundle.messages.size, bundle.fits(choice, values)
 
   spec message = bundle.messages[number]
   spec (name, layout) = (message.receiver, message.receiver_layout)
 
-  require bundle.suits(name, layout), bundle.has_kept(name, layout, start, before)
-  require message.is_unpacked(message.all_fields(), bundle.piece(number, values), before, after)
+  require bundle.suits(name, layout), bundle.has_kept(choice, name, layout, start, before)
+  require message.is_unpacked(choice, bundle.piece(choice, number, values), before, after)
 
-  claim bundle.has_kept(name, layout, start, after)
-  claim is_filled(message, bundle.piece(number, values), after)
+  claim bundle.has_kept(choice, name, layout, start, after)
+  claim is_filled(choice, message, bundle.piece(choice, number, values), after)
   claim every earlier, other in bundle.messages {
-    if other.receiver == name and is_filled(other, bundle.piece(earlier, values), before) {
-      is_filled(other, bundle.piece(earlier, values), after)
+    if other.receiver == name
+        and is_filled(choice, other, bundle.piece(choice, earlier, values), before) {
+      is_filled(choice, other, bundle.piece(choice, earlier, values), after)
     }
   } by {
     if earlier != number {
       filled_cells_stay(
+        choice,
         message,
-        bundle.piece(number, values),
+        bundle.piece(choice, number, values),
         other,
-        bundle.piece(earlier, values),
+        bundle.piece(choice, earlier, values),
         before,
         after,
       )
@@ -182,6 +221,7 @@ proof fn one_more_unpacked<T: Exact>(
 }
 
 proof fn filled_cells_stay<T: Exact>(
+  choice: Choice,
   message: Message,
   buffer: [T],
   other: Message,
@@ -189,11 +229,12 @@ proof fn filled_cells_stay<T: Exact>(
   before: [T],
   after: [T],
 ) {
-  require other.receiver_layout == message.receiver_layout,
+  require message.allows(choice),
+    other.receiver_layout == message.receiver_layout,
     every cell: Cell { not (message.fills(cell) and other.fills(cell)) }
-  require is_filled(other, others, before),
-    message.is_unpacked(message.all_fields(), buffer, before, after)
-  claim is_filled(other, others, after)
+  require is_filled(choice, other, others, before),
+    message.is_unpacked(choice, buffer, before, after)
+  claim is_filled(choice, other, others, after)
 
   prove every cell: Cell {
     if other.fills(cell) { other.receiver_layout.is_border(cell) }
@@ -207,23 +248,27 @@ pub spec fn all_match(a: [Message], b: [Message]) -> Bool {
 internal proof fn matching_bundles_agree<T: Exact>(
   a: Bundle,
   b: Bundle,
+  choice: Choice,
   whole: [List<T>],
   values: [T],
 ) {
   require all_match(a.messages, b.messages)
-  claim a.size == b.size and (b.has_values_of(whole, values) or not a.has_values_of(whole, values))
+  claim a.size == b.size
+    and a.cell_count == b.cell_count
+    and (b.has_values_of(choice, whole, values) or not a.has_values_of(choice, whole, values))
 
   starts_agree(a, b, a.messages.size)
-  if a.has_values_of(whole, values) {
+  if a.has_values_of(choice, whole, values) {
     prove every number, message in b.messages {
       0 <= message.sender < whole.size
-        and message.is_packed(message.all_fields(), whole[message.sender], b.piece(number, values))
+        and message.is_packed(choice, whole[message.sender], b.piece(choice, number, values))
     } by {
       matching_messages_pack_alike(
+        choice,
         a.messages[number],
         message,
         whole[message.sender],
-        a.piece(number, values),
+        a.piece(choice, number, values),
       )
     }
   }
@@ -237,7 +282,13 @@ proof fn starts_agree(a: Bundle, b: Bundle, count: Int) {
   if count > 0 { starts_agree(a, b, count - 1) }
 }
 
-proof fn matching_messages_pack_alike<T: Exact>(a: Message, b: Message, block: [T], buffer: [T]) {
-  require a.matches(b), a.is_packed(a.all_fields(), block, buffer)
-  claim b.is_packed(b.all_fields(), block, buffer)
+proof fn matching_messages_pack_alike<T: Exact>(
+  choice: Choice,
+  a: Message,
+  b: Message,
+  block: [T],
+  buffer: [T],
+) {
+  require a.matches(b), a.allows(choice), a.is_packed(choice, block, buffer)
+  claim b.is_packed(choice, block, buffer)
 }

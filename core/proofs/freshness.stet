@@ -31,9 +31,9 @@ proof fn copy_is_kept<T: Exact>(
 
 // What `Bundle.pack` leaves.
 spec fn Share.has_packed<T: Exact>(self, bundle: Bundle, blocks: [List<T>], values: [T]) -> Bool {
-  values.size == bundle.size
+  bundle.fits(@choice, values)
     and bundle.has_senders_in(blocks, @places)
-    and bundle.has_packed(bundle.messages.size, blocks, @places, values)
+    and bundle.has_packed(@choice, bundle.messages.size, blocks, @places, values)
 }
 
 // A bundle is packed from interior cells alone.
@@ -47,27 +47,29 @@ proof fn bundle_has_values_of_whole<T: Exact>(
   require has_its_messages(bundle, share.plan.messages, share.owners),
     bundle.sender == share.process
   require share.has_interiors_of(whole, blocks), share.has_packed(bundle, blocks, values)
-  claim bundle.has_values_of(whole, values)
+  claim bundle.has_values_of(share.choice, whole, values)
 
   prove every number, message in bundle.messages {
     0 <= message.sender < whole.size
       and message.is_packed(
-        message.all_fields(),
+        share.choice,
         whole[message.sender],
-        bundle.piece(number, values),
+        bundle.piece(share.choice, number, values),
       )
   } by {
     message_is_planned(share, bundle, message)
     same_interiors_pack_alike(
+      share.choice,
       message,
       whole[message.sender],
       blocks[share.places[message.sender]],
-      bundle.piece(number, values),
+      bundle.piece(share.choice, number, values),
     )
   }
 }
 
 proof fn same_interiors_pack_alike<T: Exact>(
+  choice: Choice,
   message: Message,
   other: [T],
   block: [T],
@@ -75,10 +77,11 @@ proof fn same_interiors_pack_alike<T: Exact>(
 ) {
   spec layout = message.sender_layout
 
-  require message.is_packed(message.all_fields(), block, buffer),
+  require message.allows(choice),
+    message.is_packed(choice, block, buffer),
     have_same_cells(layout, layout.interior(), other, block)
 
-  claim message.is_packed(message.all_fields(), other, buffer)
+  claim message.is_packed(choice, other, buffer)
 
   prove message.parts[0].transfer.is_whole()
   prove every link: Link {
@@ -101,8 +104,8 @@ spec fn Share.has_unpacked<T: Exact>(
     and @fits_blocks(before)
     and @fits_blocks(after)
     and every place, layout in @layouts {
-      bundle.has_filled(@blocks[place], values, after[place])
-        and bundle.has_kept(@blocks[place], layout, before[place], after[place])
+      bundle.has_filled(@choice, @blocks[place], values, after[place])
+        and bundle.has_kept(@choice, @blocks[place], layout, before[place], after[place])
     }
 }
 
@@ -115,19 +118,20 @@ proof fn link_is_copied<T: Exact>(
   before: [List<T>],
   after: [List<T>],
 ) {
-  require share.has_unpacked(bundle, values, before, after), bundle.has_values_of(whole, values)
+  require share.has_unpacked(bundle, values, before, after),
+    bundle.has_values_of(share.choice, whole, values)
   require share.crosses(link, bundle.sender, share.process)
   claim share.has_copy(link, whole, after)
 
   bundle_has_its_links(share, bundle, link)
   if bundle.messages.find_where(each => each.carries(link)) is some(number) {
-    (message, piece) = (bundle.messages[number], bundle.piece(number, values))
+    (message, piece) = (bundle.messages[number], bundle.piece(share.choice, number, values))
     link_fills_its_target(message, link)
     message_is_planned(share, bundle, message)
     block = after[share.places[link.receiver]]
-    prove is_filled(message, piece, block)
-      and message.is_packed(message.all_fields(), whole[link.sender], piece)
-    prove every field in 0..message.receiver_layout.fields {
+    prove is_filled(share.choice, message, piece, block)
+      and message.is_packed(share.choice, whole[link.sender], piece)
+    prove every field in share.choice.first..share.choice.end() {
       same_at(
         block,
         message.receiver_layout.position(field, link.target),
@@ -180,7 +184,7 @@ proof fn nothing_else_is_filled<T: Exact>(
     }
   } by {
     filled_cell_is_linked(share, bundle, place, cell)
-    prove bundle.has_kept(share.blocks[place], layout, before[place], after[place])
+    prove bundle.has_kept(share.choice, share.blocks[place], layout, before[place], after[place])
   }
 }
 
@@ -215,8 +219,9 @@ proof fn one_more_is_fresh<T: Exact>(
   after: [List<T>],
 ) {
   require share.has_unpacked(bundle, values, before, after),
-    bundle.has_values_of(whole, values),
-    next.is_made_like(share)
+    bundle.has_values_of(share.choice, whole, values),
+    next.is_made_like(share),
+    next.choice == share.choice
   require share.is_fresh(whole, before),
     every sender: Int {
       if share.awaits(sender) and sender != bundle.sender { next.awaits(sender) }
@@ -248,7 +253,7 @@ proof fn start_is_fresh<T: Exact>(
   after: [List<T>],
 ) {
   require share.has_unpacked(share.local, scratch, before, after),
-    share.local.has_values_of(whole, scratch)
+    share.local.has_values_of(share.choice, whole, scratch)
   require every bundle in share.receives { share.awaits(bundle.sender) }
   claim share.is_fresh(whole, after)
 
@@ -271,22 +276,26 @@ proof fn start_is_done<T: Plain>(
   before: [List<T>],
   after: [List<T>],
 ) {
-  require share.has_unpacked(share.local, scratch, before, after), share.fits_bundles(bundles)
+  require share.has_unpacked(share.local, scratch, before, after),
+    share.fits_bundles(share.choice, bundles)
   require share.has_packed(share.local, before, scratch),
     every number, bundle in share.sends { share.has_packed(bundle, before, bundles[number]) }
   require every bundle in share.receives { share.awaits(bundle.sender) }
   claim share.has_filled_only(share.process, before, after)
   claim every whole: List<List<T>> {
     if share.has_interiors_of(whole, before) {
-      share.is_fresh(whole, after)
-        and every number, bundle in share.sends { bundle.has_values_of(whole, bundles[number]) }
+      share.is_fresh(whole, after) and every number, bundle in share.sends {
+        bundle.has_values_of(share.choice, whole, bundles[number])
+      }
     }
   } by {
     bundle_has_values_of_whole(share, share.local, whole, before, scratch)
     start_is_fresh(share, whole, scratch, before, after)
 
     // The bundles that leave were packed from the same interiors.
-    prove every number, bundle in share.sends { bundle.has_values_of(whole, bundles[number]) } by {
+    prove every number, bundle in share.sends {
+      bundle.has_values_of(share.choice, whole, bundles[number])
+    } by {
       bundle_has_values_of_whole(share, bundle, whole, before, bundles[number])
     }
   }
