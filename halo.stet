@@ -8,6 +8,7 @@
 pub module
 
 import ./core/bundle
+import ./core/choice
 import ./core/grid
 import ./core/lattice
 import ./core/layout
@@ -39,6 +40,7 @@ pub type SizeError = message.SizeError
 // Sharing a grid among processes.
 pub type Share = share.Share
 pub type ShareError = owners.ShareError
+pub type Choice = choice.Choice
 pub type Bundle = bundle.Bundle
 pub type Outbox<T: Plain> = share.Outbox<T>
 pub type Label = step.Label

@@ -83,6 +83,21 @@ spec fn Share.has_filled_only<T: Exact>(
   }
 }
 
+// Whether each field that the step didn't choose is as it was, in the interior and in the border.
+spec fn Share.has_kept_other_fields<T: Exact>(self, before: [List<T>], after: [List<T>]) -> Bool {
+  opaque
+  @fits_blocks(before) and @fits_blocks(after) and every place, layout in @layouts {
+    every cell: Cell {
+      every field in 0..layout.fields {
+        at = layout.position(field, cell)
+        if layout.has(field, cell) and not @choice.has(field) {
+          same_at(before[place], at, after[place], at)
+        }
+      }
+    }
+  }
+}
+
 spec fn Share.is_filled_by(self, sender: Int, block: Int, cell: Cell) -> Bool {
   any link: Link {
     @crosses(link, sender, @process) and link.receiver == block and link.target == cell

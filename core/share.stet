@@ -191,19 +191,60 @@ pub fn Share.new_inbox<T: Plain>(self, fill: T) -> List<List<T>> {
   new_lists(@receives.map(bundle => bundle.size), fill, @is_worth_threads(@all_fields()))
 }
 
+// How many values each of its `sends` has in a step with this choice.
+pub fn Share.send_sizes(self, choice: Choice) -> List<Size> fails StepError {
+  claim succeeds == choice.is_within(@fields)
+  claim if succeeds { are_sizes_of(result, @sends, choice) }
+  claim never panics
+
+  @check_choice(choice)
+  @sends.map(bundle => bundle.size_for(choice))
+}
+
+pub fn Share.receive_sizes(self, choice: Choice) -> List<Size> fails StepError {
+  claim succeeds == choice.is_within(@fields)
+  claim if succeeds { are_sizes_of(result, @receives, choice) }
+  claim never panics
+
+  @check_choice(choice)
+  @receives.map(bundle => bundle.size_for(choice))
+}
+
+// These two make storage for steps with this choice, or with another that has as many fields.
+pub fn Share.new_outbox_for<T: Plain>(self, choice: Choice, fill: T) -> Outbox<T> fails StepError {
+  claim succeeds == choice.is_within(@fields)
+  claim if succeeds { @fits_outbox(choice, result) }
+
+  bundles = new_lists(@send_sizes(choice), fill, @is_worth_threads(choice))
+  Outbox { bundles, scratch: List.filled(@local.size_for(choice), fill) }
+}
+
+pub fn Share.new_inbox_for<T: Plain>(self, choice: Choice, fill: T) -> List<List<T>>
+    fails StepError {
+  claim succeeds == choice.is_within(@fields)
+  claim if succeeds {
+    are_sizes_of(result.map(values => values.size), @receives, choice)
+  }
+
+  new_lists(@receive_sizes(choice), fill, @is_worth_threads(choice))
+}
+
 // Begins a step afresh: packs the outbox, and fills the borders between the share's own blocks.
 // Returns a label for each of the outbox's bundles. The interiors may then be changed.
-// `step` has to be higher than the last start's.
+// `step` has to be higher than the last start's. With a choice, the step copies only those fields.
 pub fn Share.start<T: Plain>(
   edit self,
   step: Int,
   edit blocks: [List<T>],
   edit outbox: Outbox<T>,
+  choice: Choice? = none,
 ) -> List<Label> fails StepError {
+  spec wanted = choice else Choice { first: 0, count: old @fields }
   claim succeeds
     == ((old self).may_start(step)
+      and wanted.is_within(@fields)
       and @fits_blocks(old blocks)
-      and @fits_outbox(@choice, old outbox))
+      and @fits_outbox(wanted, old outbox))
   claim if succeeds {
     not (old @started).has(step) and @started == old @started + [step]
   }
@@ -215,7 +256,7 @@ pub fn Share.start<T: Plain>(
   claim @is_made_like(old self)
   claim if succeeds { @fits_blocks(blocks) and @fits_outbox(@choice, outbox) }
   claim if succeeds {
-    @step == step and every bundle in @receives { @awaits(bundle.sender) }
+    @step == step and @choice == wanted and every bundle in @receives { @awaits(bundle.sender) }
   }
 
   claim if succeeds {
@@ -228,6 +269,7 @@ pub fn Share.start<T: Plain>(
   }
 
   // freshness.stet explains these.
+  claim if succeeds { @has_kept_other_fields(old blocks, blocks) }
   claim if succeeds { @has_filled_only(@process, old blocks, blocks) }
   claim if succeeds {
     every whole: List<List<T>> {
@@ -243,9 +285,12 @@ pub fn Share.start<T: Plain>(
   claim terminates
 
   if @step is some(last) and step <= last { fail :step_not_higher(last, step) }
+  chosen = choice else @all_fields()
+  @check_choice(chosen)
   @check_blocks(blocks)
-  @check_outbox(@choice, outbox)
+  @check_outbox(chosen, outbox)
 
+  @choice = chosen
   proof bundle_suits_blocks(self, @local, blocks)
   @pack_sends(blocks, edit outbox.bundles)
   @local.pack(@choice, blocks, @places, edit outbox.scratch)
@@ -306,6 +351,7 @@ pub fn Share.receive<T: Plain>(edit self, label: Label, values: [T], edit blocks
   }
 
   // freshness.stet explains these.
+  claim if succeeds { @has_kept_other_fields(old blocks, blocks) }
   claim if succeeds { @has_filled_only(label.sender, old blocks, blocks) }
   claim if succeeds {
     every whole: List<List<T>> {
@@ -433,6 +479,16 @@ pub fn Share.finish(self) fails StepError {
   }
 }
 
+fn Share.check_choice(self, choice: Choice) fails StepError {
+  claim succeeds == choice.is_within(@fields)
+  claim never panics
+
+  Choice { first, count } = choice
+  if first < 0 or count < 1 or count > @fields - first {
+    fail :invalid_choice(first, count, @fields)
+  }
+}
+
 fn Share.check_blocks<T: Plain>(self, blocks: [List<T>]) fails StepError {
   claim succeeds == @fits_blocks(blocks)
   claim never panics
@@ -471,6 +527,11 @@ spec fn Share.fits_outbox<T: Plain>(self, choice: Choice, outbox: Outbox<T>) -> 
 spec fn Share.fits_bundles<T: Exact>(self, choice: Choice, bundles: [List<T>]) -> Bool {
   bundles.size == @sends.size
     and every number, bundle in @sends { bundles[number].size == choice.count * bundle.cell_count }
+}
+
+spec fn are_sizes_of(sizes: [Size], bundles: [Bundle], choice: Choice) -> Bool {
+  sizes.size == bundles.size
+    and every number, bundle in bundles { sizes[number] == choice.count * bundle.cell_count }
 }
 
 // Whether the grid has this link, from a block that `sender` owns to one that `receiver` owns.

@@ -5,8 +5,10 @@ pub data Label { sender: Int, receiver: Int, step: Int, fingerprint: Int }
 
 // A sender, a receiver or a process is a process's number. A block has its number in the grid.
 pub type StepError =
-  // A start was refused, before its lists were looked at.
+  // A start was refused. They're checked in this order, and before the lists.
   | step_not_higher(last: Int, found: Int)
+  // The choice has no fields, or reaches outside the grid's. `fields` is how many the grid has.
+  | invalid_choice(first: Int, count: Int, fields: Int)
   // A label was refused. They're checked in this order, and before the lists.
   | other_fingerprint(expected: Int, found: Int)
   | other_receiver(expected: Int, found: Int)
@@ -28,6 +30,7 @@ pub StepError is Shown {
     match self {
       :step_not_higher(last, found) =>
         "the step's number has to be higher than {last}, but is {found}"
+      :invalid_choice(first, count, fields) => "can't choose {count.with_noun("field", "fields")} from field {first}, in a grid that has {fields}"
       :other_fingerprint(expected, found) => "the bundle has the fingerprint {found} and not {expected}, so its grid or its owners differ"
       :other_receiver(expected, found) => "the bundle is for process {found}, and not {expected}"
       :unknown_sender(sender) => "process {sender} has nothing for this share"

@@ -284,6 +284,7 @@ test "processes with other owners or another turn refuse each other's bundles" {
 }
 
 const words: List<(StepError, Text)> = [
+  (:invalid_choice(1, 4, 3), "can't choose 4 fields from field 1, in a grid that has 3"),
   (
     :other_fingerprint(5, 6),
     "the bundle has the fingerprint 6 and not 5, so its grid or its owners differ",

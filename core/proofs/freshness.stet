@@ -172,7 +172,8 @@ proof fn nothing_else_is_filled<T: Exact>(
   after: [List<T>],
 ) {
   require share.has_unpacked(bundle, values, before, after)
-  claim share.has_filled_only(bundle.sender, before, after)
+  claim share.has_filled_only(bundle.sender, before, after),
+    share.has_kept_other_fields(before, after)
 
   prove every place, layout in share.layouts {
     every cell: Cell {
@@ -281,7 +282,8 @@ proof fn start_is_done<T: Plain>(
   require share.has_packed(share.local, before, scratch),
     every number, bundle in share.sends { share.has_packed(bundle, before, bundles[number]) }
   require every bundle in share.receives { share.awaits(bundle.sender) }
-  claim share.has_filled_only(share.process, before, after)
+  claim share.has_filled_only(share.process, before, after),
+    share.has_kept_other_fields(before, after)
   claim every whole: List<List<T>> {
     if share.has_interiors_of(whole, before) {
       share.is_fresh(whole, after) and every number, bundle in share.sends {
