@@ -265,6 +265,7 @@ pub fn Share.start<T: Plain>(
         and label.receiver == @sends[number].receiver
         and label.step == step
         and label.fingerprint == @fingerprint
+        and label.first_field == wanted.first
     }
   }
 
@@ -305,6 +306,7 @@ pub fn Share.start<T: Plain>(
     receiver: bundle.receiver,
     step,
     fingerprint: @fingerprint,
+    first_field: chosen.first,
   })
 }
 
@@ -331,6 +333,7 @@ pub fn Share.receive<T: Plain>(edit self, label: Label, values: [T], edit blocks
     == (label.fingerprint == @fingerprint
       and label.receiver == @process
       and label.step == old @step
+      and label.first_field == (old @choice).first
       and (old self).awaits(label.sender)
       and (any bundle in @receives {
         bundle.sender == label.sender and @choice.count * bundle.cell_count == values.size
@@ -390,6 +393,7 @@ fn Share.check_label(self, label: Label) -> Int fails StepError {
     == (label.fingerprint == @fingerprint
       and label.receiver == @process
       and label.step == @step
+      and label.first_field == @choice.first
       and @awaits(label.sender))
   claim if succeeds {
     0 <= result < @receives.size and @receives[result].sender == label.sender
@@ -397,7 +401,7 @@ fn Share.check_label(self, label: Label) -> Int fails StepError {
 
   claim never panics
 
-  Label { sender, receiver, step, fingerprint } = label
+  Label { sender, receiver, step, fingerprint, first_field } = label
   if fingerprint != @fingerprint { fail :other_fingerprint(@fingerprint, fingerprint) }
   if receiver != @process { fail :other_receiver(@process, receiver) }
 
@@ -405,6 +409,7 @@ fn Share.check_label(self, label: Label) -> Int fails StepError {
   if @receives.get(number)?.sender != sender { fail :unknown_sender(sender) }
   if @step != step { fail :other_step(@step, step) }
   if not @is_awaited[number] { fail :already_received(sender, step) }
+  if first_field != @choice.first { fail :other_first_field(@choice.first, first_field) }
   number
 }
 

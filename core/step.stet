@@ -1,7 +1,15 @@
 // What travels beside a bundle's values, and why a call in a step may be refused.
 
 // A transport may carry these numbers in any way, and build the label again from them.
-pub data Label { sender: Int, receiver: Int, step: Int, fingerprint: Int }
+pub data Label {
+  sender: Int,
+  receiver: Int,
+  step: Int,
+  fingerprint: Int,
+
+  // The first field that the sender chose. The number of values tells how many it chose.
+  first_field: Int = 0,
+}
 
 // A sender, a receiver or a process is a process's number. A block has its number in the grid.
 pub type StepError =
@@ -16,6 +24,7 @@ pub type StepError =
   // `expected` is none before the first start.
   | other_step(expected: Int?, found: Int)
   | already_received(sender: Int, step: Int)
+  | other_first_field(expected: Int, found: Int)
   // A list wasn't the size that the share calls for.
   | block_count(expected: Int, found: Int)
   | block_size(block: Int, expected: Int, found: Int)
@@ -38,6 +47,8 @@ pub StepError is Shown {
       :other_step(none, found) => "the bundle is for step {found}, but no step has started"
       :already_received(sender, step) =>
         "the bundle from process {sender} has already been received in step {step}"
+      :other_first_field(expected, found) =>
+        "the bundle starts at field {found}, but this step starts at field {expected}"
       :block_count(expected, found) =>
         "the share needs {expected.with_noun("block", "blocks")}, but was given {found}"
       :block_size(block, expected, found) =>

@@ -157,6 +157,20 @@ test "a refused start leaves the step as it was, and doesn't use up its number" 
   expect fresh.start(-5)[0].label.step == -5
 }
 
+test "a bundle from a process that chose other fields is refused, even if it has the right size" {
+  (choice, error) = each<(Choice?, StepError)>(
+    (Choice { first: 2, count: 1 }, :other_first_field(1, 2)),
+    (Choice { first: 0, count: 1 }, :other_first_field(1, 0)),
+    (Choice { first: 1, count: 2 }, :bundle_size(1, 0, 32, 64)),
+    (none, :other_first_field(1, 0)),
+  )
+  var ours = on_ring(0), theirs = on_ring(1)
+  _ = ours.start(7, field_1)
+  before = ours.state()
+  expect ours.receive(theirs.start(7, choice)[0]) fails found and found == error
+  expect ours.state() == before
+}
+
 test "an outbox has to be the size for the step's choice" {
   var process = on_ring(0)
   var outbox = process.share.new_outbox(0)

@@ -236,7 +236,7 @@ test "a bundle with every fault is refused for the first of them" {
   fingerprint = process.share.fingerprint
   stranger = each(Int.min_value(), -1, 0, 3, 4)
   var parcel = Parcel {
-    label: Label { sender: stranger, receiver: 1, step: 6, fingerprint: -1 },
+    label: Label { sender: stranger, receiver: 1, step: 6, fingerprint: -1, first_field: 1 },
     values: [],
   }
 
@@ -250,6 +250,8 @@ test "a bundle with every fault is refused for the first of them" {
   parcel.label.step = 7
   process.expect_refused(parcel, :already_received(2, 7))
   parcel.label.sender = 1
+  process.expect_refused(parcel, :other_first_field(0, 1))
+  parcel.label.first_field = 0
   process.expect_refused(parcel, :bundle_size(1, 0, 16, 0))
   parcel.values = List.filled(16, 5)
   process.expect_refused(parcel, :block_size(3, 216, 215))
@@ -294,6 +296,7 @@ const words: List<(StepError, Text)> = [
   (:other_step(7, 8), "the bundle is for step 8, and not 7"),
   (:other_step(none, 8), "the bundle is for step 8, but no step has started"),
   (:already_received(2, 7), "the bundle from process 2 has already been received in step 7"),
+  (:other_first_field(1, 2), "the bundle starts at field 2, but this step starts at field 1"),
   (:still_awaited(1), "the bundle from process 1 is still awaited"),
 ]
 
