@@ -1,7 +1,8 @@
 // Random grids, shared at random among processes that each list them in their own way. They take
-// turns in any order, run ahead of each other, and are offered bundles that don't belong.
+// turns in any order, run ahead of each other, and are offered bundles that don't belong. Each
+// step may have a choice of fields.
 
-import halo { Grid, Label, Outbox, Share }
+import halo { Choice, Grid, Label, Outbox, Share }
 import sim
 import ./model { Link }
 import ./random { any_grid, any_small_lattice, any_tiled_face, relisted }
@@ -21,7 +22,12 @@ data Process {
   heard: List<Int> = [],
 }
 
-data World { grid: Grid, owners: List<Int>, links: List<Link> }
+data World { grid: Grid, owners: List<Int>, links: List<Link>, choices: List<Choice?> }
+
+fn World.fields_in(self, step: Int) -> List<Int> {
+  choice = @choices[step] else Choice { first: 0, count: @grid.fields }
+  List.filled_by(choice.count, at => choice.first + at)
+}
 
 // No two interior values are the same. A step of -1 stands for what's written between two starts.
 fn value_at(block: Int, position: Int, step: Int) -> Int {
@@ -49,7 +55,7 @@ fn World.hear(self, edit process: Process, sender: Int) {
   process.heard.push(sender)
   for link in @links_between(sender, process.share.process) {
     place = @owners[..link.to_block].count(owner => owner == process.share.process)
-    for field in 0..@grid.fields {
+    for field in @fields_in(process.step) {
       from = model.position(@grid, link.from_block, field, link.from_cell)
       to = model.position(@grid, link.to_block, field, link.to_cell)
       process.expected[place][to] = value_at(link.from_block, from, process.step)
@@ -78,7 +84,18 @@ fn World.expect_as_modeled(self, process: Process) {
 fn World.start(self, edit process: Process) -> List<Parcel> {
   (process.step, process.heard) = (process.step + 1, [])
   @write_interiors(edit process, process.step)
-  labels = process.share.start(process.step, edit process.blocks, edit process.outbox)
+  choice = @choices[process.step]
+  process.outbox = match choice {
+    some(chosen) => process.share.new_outbox_for(chosen, -2)
+    none => process.share.new_outbox(-2)
+  }
+
+  labels = process.share.start(process.step, edit process.blocks, edit process.outbox, choice)
+  for number, label in labels {
+    cells = @links_between(label.sender, label.receiver).size
+    expect process.outbox.bundles[number].size == cells * @fields_in(process.step).size
+  }
+
   @hear(edit process, process.share.process)
   @expect_as_modeled(process)
 
@@ -126,6 +143,12 @@ fn World.process(self, count: Int, number: Int) -> Process {
 
 type Shape = loose | tiled | lattice
 
+fn any_choice(fields: Int) -> Choice? {
+  if Sim.below(2) == 0 { return none }
+  first = Sim.below(fields)
+  Choice { first, count: 1 + Sim.below(fields - first) }
+}
+
 fn any_world(shape: Shape, count: Int) -> World {
   var grid = match shape {
     :loose => any_grid()
@@ -139,6 +162,7 @@ fn any_world(shape: Shape, count: Int) -> World {
     grid,
     owners,
     links: grid.connections.flat_map(connection => model.links(grid, connection)),
+    choices: List.filled_by(last_step + 1, _ => any_choice(grid.fields)),
   }
 }
 
