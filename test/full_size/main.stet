@@ -1,7 +1,7 @@
 // Checks exchanges in the built program, since ordinary tests use neither vector instructions nor
 // threads. Every value is judged by where its cell is in the whole box.
 
-import halo { Cell, Grid, Label, Lattice, Layout, Orientation, Plan, Share }
+import halo { Cell, Choice, Grid, Label, Lattice, Layout, Orientation, Plan, Share }
 
 // A wrapped box of 4 x 4 x 4 blocks, which between them are turned in all 48 ways.
 data Case { widths: [Int; 4], depth: Int, fields: Int }
@@ -89,8 +89,10 @@ fn check_shared_plan() {
   if runs != expected { panic("threads that share a plan got other values") }
 }
 
-// Runs a step in every process, and compares their blocks with one exchange of the whole grid.
-fn check_shares(grid: Grid, processes: Int, owners: [Int]) {
+// Runs a step in every process, and compares their blocks with one exchange of the whole grid. The
+// fields that weren't chosen have to stay as they were.
+fn check_shares(grid: Grid, processes: Int, owners: [Int], choice: Choice? = none) {
+  chosen = choice else Choice { first: 0, count: grid.fields }
   plan = Plan(grid)
   var whole = plan.new_blocks(u64(0)), buffers = plan.new_buffers(u64(0)), next = u64(0)
   for edit block in whole {
@@ -101,8 +103,8 @@ fn check_shares(grid: Grid, processes: Int, owners: [Int]) {
   var held = shares.map(share => share.blocks.map(block => whole[block]))
   var parcels = List<(Label, List<u64>)>()
   for process, edit share in shares {
-    var outbox = share.new_outbox(u64(0))
-    labels = share.start(7, edit held[process], edit outbox)
+    var outbox = share.new_outbox_for(chosen, u64(0))
+    labels = share.start(7, edit held[process], edit outbox, choice)
     for number, label in labels { parcels.push((label, outbox.bundles[number])) }
   }
 
@@ -111,6 +113,16 @@ fn check_shares(grid: Grid, processes: Int, owners: [Int]) {
   }
 
   plan.exchange(edit whole, edit buffers)
+  next = 0
+  for block, edit values in whole {
+    stride = plan.layouts[block].field_stride()
+    (start, end) = (chosen.first * stride, (chosen.first + chosen.count) * stride)
+    for at, edit value in values {
+      if not start <= at < end { value = next }
+      next += 1
+    }
+  }
+
   for process, share in shares {
     share.finish()
     if share.ready() != share.blocks { panic("process {process} has a block that isn't ready") }
@@ -121,19 +133,20 @@ fn check_shares(grid: Grid, processes: Int, owners: [Int]) {
 }
 
 // 4,096 blocks on 8 processes, each of which has one corner of the box.
-fn check_eight_corners() {
+fn check_eight_corners(fields: Int, choice: Choice?, sizes: (Int, Int, Int)) {
+  chosen = choice else Choice { first: 0, count: fields }
   widths = List.filled(16, 16)
-  grid = Lattice { widths: [widths, widths, widths], wraps: [true; 3] }.grid(3, 3)
+  grid = Lattice { widths: [widths, widths, widths], wraps: [true; 3] }.grid(3, fields)
   owners = List.filled_by(
     4096,
     block => block % 16 / 8 + 2 * (block / 16 % 16 / 8) + 4 * (block / 256 / 8),
   )
   var share = Share(grid, 8, owners, 0)
-  var blocks = share.new_blocks(u8(0)), outbox = share.new_outbox(u8(0))
-  _ = share.start(7, edit blocks, edit outbox)
+  var blocks = share.new_blocks(u8(0)), outbox = share.new_outbox_for(chosen, u8(0))
+  labels = share.start(7, edit blocks, edit outbox, choice)
 
-  sends = share.sends.map(bundle => (bundle.receiver, Int(bundle.size)))
-  (face, edge, corner) = (520_200, 18_360, 648)
+  sends = List.filled_by(labels.size, at => (labels[at].receiver, Int(outbox.bundles[at].size)))
+  (face, edge, corner) = sizes
   if sends != [(1, face), (2, face), (3, edge), (4, face), (5, edge), (6, edge), (7, corner)] {
     panic("process 0 sends {sends}")
   }
@@ -142,17 +155,23 @@ fn check_eight_corners() {
     panic("{share.ready().size} of {share.blocks.size} blocks are ready")
   }
 
-  for number, values in share.new_inbox(u8(0)) {
+  for number, values in share.new_inbox_for(chosen, u8(0)) {
     sender = share.receives[number].sender
     share.receive(
-      Label { sender, receiver: 0, step: 7, fingerprint: share.fingerprint },
+      Label {
+        sender,
+        receiver: 0,
+        step: 7,
+        fingerprint: share.fingerprint,
+        first_field: chosen.first,
+      },
       values,
       edit blocks,
     )
   }
 
   share.finish()
-  check_shares(grid, 8, owners)
+  check_shares(grid, 8, owners, choice)
 }
 
 // Every bundle is large enough for threads, and has messages of many sizes and turns.
@@ -160,13 +179,18 @@ fn check_scattered_shares() {
   widths: List<Int> = [24, 21, 9, 40]
   grid = Lattice { widths: [widths, widths, widths], wraps: [true; 3] }.turned_grid(3, 5, turn_of)
   for processes in 1..=3 {
-    check_shares(grid, processes, List.filled_by(64, block => block * 7 / 3 % processes))
+    owners = List.filled_by(64, block => block * 7 / 3 % processes)
+    check_shares(grid, processes, owners)
+    for count in 1..=4 {
+      check_shares(grid, processes, owners, Choice { first: 1, count })
+    }
   }
 }
 
 fn main() {
   check_shared_plan()
-  check_eight_corners()
+  check_eight_corners(3, none, (520_200, 18_360, 648))
+  check_eight_corners(5, Choice { first: 4, count: 1 }, (173_400, 6_120, 216))
   check_scattered_shares()
   for depth in 1..=4 {
     for fields in 1..=5 {
