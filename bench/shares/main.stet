@@ -1,7 +1,8 @@
-// Times a step of three large simulations: as one exchange, as the only process's share, and as the
-// first of eight processes' shares. Each time is the best of several.
+// Times a step of four large simulations: as one exchange, as the only process's share, and as the
+// first of eight processes' shares. A share also steps with just its last field. Each time is the
+// best of several.
 
-import halo { Grid, Label, Lattice, Orientation, Plan, Share }
+import halo { Choice, Grid, Label, Lattice, Orientation, Plan, Share }
 
 // A wrapped box of `count` blocks along each axis, each `width` cells wide.
 data Simulation { count: Int, width: Int, depth: Int, fields: Int }
@@ -41,18 +42,25 @@ fn time_exchange<T: Plain>(plan: Plan, fill: T) {
 }
 
 // No other process runs, so the bundles that arrive are made up.
-fn time_share<T: Plain>(name: Str, take share: Share, fill: T) {
-  var blocks = share.new_blocks(fill), outbox = share.new_outbox(fill)
+fn time_share<T: Plain>(name: Str, take share: Share, choice: Choice, fill: T) {
+  var blocks = share.new_blocks(fill), outbox = share.new_outbox_for(choice, fill)
   var starting = F64.infinity(), receiving = F64.infinity()
-  inbox = share.new_inbox(fill)
+  inbox = share.new_inbox_for(choice, fill)
   for step in 0..tries {
     start = Clock.monotonic()
-    _ = share.start(step, edit blocks, edit outbox)
+    _ = share.start(step, edit blocks, edit outbox, choice)
     starting = min(starting, ms_since(start))
 
     started = Clock.monotonic()
     for number, sender in share.awaited() {
-      label = Label { sender, receiver: share.process, step, fingerprint: share.fingerprint }
+      label = Label {
+        sender,
+        receiver: share.process,
+        step,
+        fingerprint: share.fingerprint,
+        first_field: choice.first,
+      }
+
       share.receive(label, inbox[number], edit blocks)
     }
 
@@ -66,12 +74,19 @@ fn time_share<T: Plain>(name: Str, take share: Share, fill: T) {
 fn run<T: Plain>(simulation: Simulation, fill: T) {
   Console.print("{simulation}")
   time_exchange(Plan(simulation.grid()), fill)
-  time_share("one process", simulation.share(1), fill)
-  time_share("one of eight", simulation.share(2), fill)
+  fields = simulation.fields
+  for (name, cuts) in [("one process", 1), ("one of eight", 2)] {
+    share = simulation.share(cuts)
+    time_share(name, share, Choice { first: 0, count: fields }, fill)
+    if fields > 1 {
+      time_share("  one field", share, Choice { first: fields - 1, count: 1 }, fill)
+    }
+  }
 }
 
 fn main() {
   run(Simulation { count: 8, width: 32, depth: 2, fields: 5 }, 1.0)
   run(Simulation { count: 16, width: 16, depth: 3, fields: 3 }, F32(1))
+  run(Simulation { count: 16, width: 16, depth: 3, fields: 5 }, F32(1))
   run(Simulation { count: 4, width: 128, depth: 1, fields: 1 }, 1.0)
 }
