@@ -352,7 +352,7 @@ internal fn Message.pack_parts<T: Plain>(self, choice: Choice, block: [T], edit 
     spec before = buffer
     proof part_fits_lists(self, choice, number)
     end: Size = start + choice.count * part.packing.cell_count
-    kernels.pack(part.packing.narrowed(choice), block, edit buffer[start..end])
+    part.packing.with_only(choice, walk => kernels.pack(walk, block, edit buffer[start..end]))
     proof one_more_packed(self, choice, number, block, before, buffer)
     start = end
   }
@@ -373,7 +373,7 @@ internal fn Message.unpack_parts<T: Plain>(self, choice: Choice, buffer: [T], ed
     spec before = block
     proof part_fits_lists(self, choice, number)
     end: Size = start + choice.count * part.unpacking.cell_count
-    kernels.unpack(part.unpacking.narrowed(choice), buffer[start..end], edit block)
+    part.unpacking.with_only(choice, walk => kernels.unpack(walk, buffer[start..end], edit block))
     proof one_more_unpacked(self, choice, number, buffer, old block, before, block)
     start = end
   }

@@ -234,7 +234,13 @@ pub fn Walk.new(pairing: Pairing, max_tiles: Int = max_patch_tiles) -> Walk {
   }
 }
 
-// Returns the walk for just the chosen fields. It has the same tiles and patches.
+// Lends the walk for just the chosen fields.
+internal inline fn Walk.with_only(self, choice: Choice, visit: fn(Walk)) {
+  // Making another walk would be much of a small region's time.
+  if choice.count == @fields { visit(self) } else { visit(@narrowed(choice)) }
+}
+
+// The fields don't affect the tiles or the patches.
 internal inline fn Walk.narrowed(self, choice: Choice) -> Walk {
   proved require choice.is_within(@pairing.fields)
   claim result.pairing == @pairing.narrowed(choice)
