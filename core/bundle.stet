@@ -55,13 +55,14 @@ internal fn Bundle.new(sender: Int, receiver: Int, all: [Message], numbers: [Int
   messages = numbers.map(number => all[number])
   size = Size.of(messages.sum(message => i128(message.size)))
     else fail :too_many_values(sender, receiver)
+  proof cells_are_no_more_than_values(messages)
   starts = starts_of(messages)
   incoming = list_incoming(messages)
   Bundle { sender, receiver, size, cell_count: starts[messages.size], messages, starts, incoming }
 }
 
 fn starts_of(messages: [Message]) -> List<Int> {
-  proved require messages.sum(message => message.size) <= max_values
+  proved require messages.sum(message => message.cell_count) <= max_values
   claim are_starts(result, messages)
   claim result[messages.size] == messages.sum(message => message.cell_count)
   claim never panics
@@ -71,6 +72,7 @@ fn starts_of(messages: [Message]) -> List<Int> {
     invariant are_starts(starts, messages[..number])
       and starts[number] == messages[..number].sum(each => each.cell_count)
 
+    prove messages[..number + 1].sum(each => each.cell_count) <= max_values
     starts.push(starts[number] + message.cell_count)
   }
 

@@ -142,6 +142,23 @@ pub proof fn bundles_agree<T: Exact>(
   }
 }
 
+// `receive` checks a label's first field and a bundle's size, which is enough to tell that the two
+// processes chose the same fields.
+pub proof fn size_settles_the_choice(share: Share, number: Int, theirs: Choice) {
+  require 0 <= number < share.receives.size
+
+  spec (ours, cells) = (share.choice, share.receives[number].cell_count)
+  claim if theirs.first == ours.first and theirs.count * cells == ours.count * cells {
+    theirs == ours
+  }
+
+  prove every message in share.receives[number].messages { message.cell_count >= 1 } by {
+    has_a_cell(message)
+  }
+
+  prove cells >= 1
+}
+
 // The caller may compute while the bundles travel.
 pub proof fn interiors_may_change<T: Exact>(
   share: Share,

@@ -2,14 +2,14 @@
 
 part freshness, proofs/share, proofs/freshness
 
-import ./bundle { Bundle, are_ascending, is_filled, matching_bundles_agree }
+import ./bundle { Bundle, are_ascending, is_filled, matching_bundles_agree, size_is_by_cells }
 import ./choice { Choice }
 import ./fingerprint { fingerprint_of }
 import ./grid { Grid, PlanError }
 import ./layout { Layout }
 import ./lists { each_list, min_values_for_threads, new_lists }
 import ./meaning { Link, has_link, is_connected, is_relisting, valid_grids_have_one_source }
-import ./message { Message, filled_cell_has_a_link, link_fills_its_target }
+import ./message { Message, filled_cell_has_a_link, has_a_cell, link_fills_its_target }
 import ./owners { ShareError, are_valid_owners, check_owners }
 import ./plan { Plan, relisted_plans_match }
 import ./proofs/copying { same_at }
@@ -179,6 +179,7 @@ pub data Outbox<T: Plain> {
 pub fn Share.new_outbox<T: Plain>(self, fill: T) -> Outbox<T> {
   claim @fits_outbox(@all_fields(), result)
 
+  proof bundles_allow_choice(self, @all_fields())
   bundles = new_lists(@sends.map(bundle => bundle.size), fill, @is_worth_threads(@all_fields()))
   Outbox { bundles, scratch: List.filled(@local.size, fill) }
 }
@@ -198,6 +199,7 @@ pub fn Share.send_sizes(self, choice: Choice) -> List<Size> fails StepError {
   claim never panics
 
   @check_choice(choice)
+  proof bundles_allow_choice(self, choice)
   @sends.map(bundle => bundle.size_for(choice))
 }
 
@@ -207,6 +209,7 @@ pub fn Share.receive_sizes(self, choice: Choice) -> List<Size> fails StepError {
   claim never panics
 
   @check_choice(choice)
+  proof bundles_allow_choice(self, choice)
   @receives.map(bundle => bundle.size_for(choice))
 }
 
@@ -216,6 +219,7 @@ pub fn Share.new_outbox_for<T: Plain>(self, choice: Choice, fill: T) -> Outbox<T
   claim if succeeds { @fits_outbox(choice, result) }
 
   bundles = new_lists(@send_sizes(choice), fill, @is_worth_threads(choice))
+  proof bundles_allow_choice(self, choice)
   Outbox { bundles, scratch: List.filled(@local.size_for(choice), fill) }
 }
 
@@ -292,6 +296,7 @@ pub fn Share.start<T: Plain>(
   @check_outbox(chosen, outbox)
 
   @choice = chosen
+  proof bundles_allow_choice(self, @choice)
   proof bundle_suits_blocks(self, @local, blocks)
   @pack_sends(blocks, edit outbox.bundles)
   @local.pack(@choice, blocks, @places, edit outbox.scratch)
@@ -316,6 +321,7 @@ fn Share.pack_sends<T: Plain>(self, blocks: [List<T>], edit bundles: [List<T>]) 
   claim every number, bundle in @sends { @has_packed(bundle, blocks, bundles[number]) }
   claim never panics
 
+  proof bundles_allow_choice(self, @choice)
   prove every bundle in @sends { bundle.has_senders_in(blocks, @places) } by {
     bundle_suits_blocks(self, bundle, blocks)
   }
@@ -369,6 +375,7 @@ pub fn Share.receive<T: Plain>(edit self, label: Label, values: [T], edit blocks
   claim never panics
   claim terminates
 
+  proof bundles_allow_choice(self, @choice)
   number = @check_label(label)
   @receives[number].check_size(@choice, values.size)
   @check_blocks(blocks)
@@ -510,6 +517,7 @@ fn Share.check_outbox<T: Plain>(self, choice: Choice, outbox: Outbox<T>) fails S
   claim succeeds == @fits_outbox(choice, outbox)
   claim never panics
 
+  proof bundles_allow_choice(self, choice)
   if outbox.bundles.size != @sends.size { fail :bundle_count(@sends.size, outbox.bundles.size) }
   for number, bundle in @sends { bundle.check_size(choice, outbox.bundles[number].size) }
   expected = @local.size_for(choice)
@@ -578,6 +586,15 @@ spec fn Share.is_made_like(self, other: Share) -> Bool {
       other.owners,
     ),
   )
+}
+
+// A bundle's `size` is what `start` and `receive` call for in a step with no choice.
+pub proof fn sizes_are_for_every_field(share: Share) {
+  spec fields = share.plan.grid.fields
+  claim every bundle in share.sends { bundle.size == fields * bundle.cell_count }
+  claim every bundle in share.receives { bundle.size == fields * bundle.cell_count }
+
+  bundles_allow_choice(share, share.choice)
 }
 
 // In the grid's own terms, a process has one bundle for each other that needs its cells, and one

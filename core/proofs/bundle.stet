@@ -40,6 +40,21 @@ internal spec fn Bundle.fits<T: Exact>(self, choice: Choice, values: [T]) -> Boo
   @allows(choice) and values.size == choice.count * @cell_count
 }
 
+proof fn cells_are_no_more_than_values(messages: [Message]) {
+  claim messages.sum(message => message.cell_count) <= messages.sum(message => message.size)
+
+  prove every message in messages { message.cell_count <= message.size }
+}
+
+internal proof fn size_is_by_cells(bundle: Bundle, fields: Int) {
+  require every message in bundle.messages { message.receiver_layout.fields == fields }
+  claim bundle.size == fields * bundle.cell_count
+
+  messages = bundle.messages
+  sum_same(messages, message => message.size, message => fields * message.cell_count)
+  prove messages.sum(message => fields * message.cell_count) == fields * bundle.cell_count
+}
+
 // One message's values.
 internal spec fn Bundle.piece<T: Exact>(self, choice: Choice, number: Int, values: [T]) -> [T] {
   require 0 <= number < @messages.size, @fits(choice, values)
@@ -258,7 +273,12 @@ internal proof fn matching_bundles_agree<T: Exact>(
     and (b.has_values_of(choice, whole, values) or not a.has_values_of(choice, whole, values))
 
   starts_agree(a, b, a.messages.size)
+  prove a.size == b.size and a.cell_count == b.cell_count
   if a.has_values_of(choice, whole, values) {
+    prove every number, message in b.messages { message.allows(choice) } by {
+      prove a.messages[number].joins_same_blocks(message)
+    }
+
     prove every number, message in b.messages {
       0 <= message.sender < whole.size
         and message.is_packed(choice, whole[message.sender], b.piece(choice, number, values))
@@ -278,6 +298,7 @@ proof fn starts_agree(a: Bundle, b: Bundle, count: Int) {
   require all_match(a.messages, b.messages), 0 <= count <= a.messages.size
   decreases count
   claim every number in 0..=count { a.starts[number] == b.starts[number] }
+  claim a.messages[..count].sum(each => each.size) == b.messages[..count].sum(each => each.size)
 
   if count > 0 { starts_agree(a, b, count - 1) }
 }

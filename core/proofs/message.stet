@@ -77,6 +77,12 @@ proof fn part_ends_before(parts: [Part], number: Int, later: Int) {
   part_has_its_size(parts[number])
 }
 
+internal proof fn has_a_cell(message: Message) {
+  claim message.cell_count >= 1
+
+  part_ends_before(message.parts, 0, message.parts.size)
+}
+
 // Where a part's values start in its message.
 spec fn Message.start_of(self, choice: Choice, number: Int) -> Int {
   opaque

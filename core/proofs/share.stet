@@ -62,6 +62,39 @@ proof fn bundle_suits_blocks<T: Exact>(share: Share, bundle: Bundle, blocks: [Li
   }
 }
 
+// Whether the bundle can be packed for this choice, and has its whole size for all of the fields.
+spec fn Share.can_narrow(self, bundle: Bundle, choice: Choice) -> Bool {
+  bundle.allows(choice) and bundle.size == @fields * bundle.cell_count
+}
+
+proof fn bundles_allow_choice(share: Share, choice: Choice) {
+  require choice.is_within(share.fields)
+  claim share.can_narrow(share.local, choice) by {
+    bundle_allows_choice(share, share.local, choice)
+  }
+
+  claim every bundle in share.sends { share.can_narrow(bundle, choice) } by {
+    bundle_allows_choice(share, bundle, choice)
+  }
+
+  claim every bundle in share.receives { share.can_narrow(bundle, choice) } by {
+    bundle_allows_choice(share, bundle, choice)
+  }
+}
+
+proof fn bundle_allows_choice(share: Share, bundle: Bundle, choice: Choice) {
+  require has_its_messages(bundle, share.plan.messages, share.owners),
+    choice.is_within(share.fields)
+  claim share.can_narrow(bundle, choice)
+
+  prove every message in bundle.messages { message.receiver_layout.fields == share.fields } by {
+    message_is_planned(share, bundle, message)
+  }
+
+  size_is_by_cells(bundle, share.fields)
+  mul_monotonic(choice.count, share.fields, bundle.cell_count)
+}
+
 spec fn Share.is_planned(self, message: Message, bundle: Bundle) -> Bool {
   @owners.get(message.sender) == bundle.sender
     and @owners.get(message.receiver) == bundle.receiver
