@@ -114,17 +114,18 @@ sent, for the cells that go between the share's own blocks.
 
 | Call | What it does |
 |-|-|
-| `start(step, edit blocks, edit outbox)` | Packs the bundles, returns a `Label` for each, and fills the borders between your own blocks. You may then change any interior. |
+| `start(step, edit blocks, edit outbox)` | Packs the bundles, returns a `Label` for each, and fills the borders between your own blocks. You may then change any interior. A fourth argument [chooses fields](#sending-only-some-fields). |
 | `receive(label, values, edit blocks)` | Fills the borders that one bundle is for. Senders may come in any order. |
 | `awaited()` | Lists the processes whose bundles haven't been received in this step. |
 | `ready()` | Lists the blocks whose connected borders are wholly filled in this step. |
 | `finish()` | Fails if a bundle is still awaited, and names the lowest such process. The step can go on. |
 
-A label is four `Int`s: the sender, the receiver, the step and a fingerprint. Carry them beside the
-values in any way, and build it again on arrival. `receive` fails with a `StepError` for, in this
-order, another fingerprint, another receiver, a sender that has nothing for this share, another step,
-a sender that was already received, and a list of the wrong size. A refusal changes nothing. So if a
-neighbor runs a step ahead, keep its bundle and offer it again after your next `start`.
+A label is five `Int`s: the sender, the receiver, the step, a fingerprint and the first chosen field,
+which is 0 if you leave it out. Carry them beside the values in any way, and build it again on
+arrival. `receive` fails with a `StepError` for, in this order, another fingerprint, another receiver,
+a sender that has nothing for this share, another step, a sender that was already received, another
+first field, and a list of the wrong size. A refusal changes nothing. So if a neighbor runs a step
+ahead, keep its bundle and offer it again after your next `start`.
 
 Each `start` begins afresh, and overwrites the outbox. The first may have any number. After that,
 `start` refuses one that isn't higher than the last, so a late bundle can't pass for a new one. A
@@ -140,6 +141,41 @@ order, ends or partial marks. **It only guards against mistakes.** It's a 63-bit
 that differ have about one chance in 10¹⁹ of matching, and anyone who wants to can forge one. It
 doesn't cover the values or their type, so it won't notice a damaged bundle, or one from another run
 of the same setup.
+
+## Sending only some fields
+
+Give `start` a `Choice` of consecutive fields, and that step packs and fills only those. The blocks
+keep all their fields, and the others aren't touched. With the `processes` above, on a grid that has
+five fields, and with `Choice` imported:
+
+```stet
+// Field 4 is the pressure. Make its outbox once, and keep it beside the one for whole steps.
+pressure = Choice { first: 4, count: 1 }
+var outboxes = processes.map(process => process.share.new_outbox_for(pressure, 0.0))
+Console.print("{processes[0].share.send_sizes(pressure)}")  // [4096], and not [20480]
+
+for step in 8..40 {
+  var parcels = List<(Label, List<F64>)>()
+  for at, edit process in processes {
+    labels = process.share.start(step, edit process.blocks, edit outboxes[at], pressure)
+    for number, label in labels { parcels.push((label, outboxes[at].bundles[number])) }
+  }
+
+  for (label, values) in parcels {
+    edit receiver = processes[label.receiver]
+    receiver.share.receive(label, values, edit receiver.blocks)
+  }
+}
+```
+
+A choice lasts for one step, and a block is ready once its chosen fields are filled. Every process
+has to make the same choice in that step, or `receive` refuses the bundle, for its label's
+`first_field` or for its size.
+
+A bundle's `size`, `new_outbox` and `new_inbox` are for steps with every field. For a choice, use
+`send_sizes`, `receive_sizes`, `new_outbox_for` and `new_inbox_for`. Those four and `start` fail with
+`invalid_choice` if it has no fields, or reaches outside the grid's. `start` checks the step number,
+then the choice, and then the lists.
 
 ## Carrying the messages yourself
 
@@ -207,9 +243,10 @@ Most of that memory is the blocks and buffers. A plan takes about 550 bytes for 
 An exchange of fewer than 100,000 values stays on one core.
 
 With one process, a share's step takes about as long as `exchange`. With eight, each one's takes about
-a tenth of that, apart from the transport. bench/shares/main.stet times both. `start` spreads its
-messages over the cores, and `receive` its blocks, if there are 100,000 values to copy. `receive` also
-checks the size of each of the share's blocks, which takes about a nanosecond each.
+a tenth of that, apart from the transport. A large step of one field in five takes about a third of a
+whole step's time. bench/shares/main.stet times all three. `start` spreads its messages over the
+cores, and `receive` its blocks, if there are 100,000 values to copy. `receive` also checks the size
+of each of the share's blocks, which takes about a nanosecond each.
 
 A share keeps the messages of its own blocks, and one number for each other block. For the second
 grid above on eight processes, that's 10 MB. **Making one makes the whole plan first, and then frees
@@ -243,19 +280,24 @@ without calling the code that plans. In those terms, these are proved for every 
 
 And these are proved for every share:
 
-- **A ready block's connected border is what one whole-grid exchange would give it,** from the
-  interiors as they were at each process's start, in any order of arrival and whatever you've written
-  to the interiors since. That takes for granted that the processes have the same grid and owners,
-  however they list the connections, and that a bundle arrives with the values that were packed for
-  that step. [core/freshness.stet](core/freshness.stet) has the argument, call by call.
+- **A ready block's connected border is what one whole-grid exchange would give it,** in the step's
+  chosen fields, from the interiors as they were at each process's start, in any order of arrival and
+  whatever you've written to the interiors since. That takes for granted that the processes have the
+  same grid and owners, however they list the connections, and that a bundle arrives with the label
+  and the values that were made for that step. [core/freshness.stet](core/freshness.stet) has the argument, call by call.
 - `start` and `receive` change no interior cell, and no border cell but those that they're to fill.
-- **`receive` takes a bundle exactly when** it has the share's fingerprint, process and step, its
-  sender is still awaited and the lists are the right size. That sender is then no longer awaited,
-  until the next start. `start` fails exactly when a list is the wrong size. A refusal changes nothing.
+- **A step never changes a field that it didn't choose.**
+- **`receive` takes a bundle exactly when** it has the share's fingerprint, process, step and first
+  field, its sender is still awaited and the lists are the right size for the step's choice. That
+  sender is then no longer awaited, until the next start. A refusal changes nothing.
+- **A share never starts the same step number twice.** `start` fails exactly when the number isn't
+  higher than all its earlier ones, the choice is empty or reaches outside the grid's fields, or a
+  list is the wrong size for the choice. Then it has changed nothing.
 - A block is ready exactly when a step has started, and none of its border comes from a process
   that's awaited. `finish` fails exactly when one is awaited, and names the lowest.
 - **A process sends one bundle to each other process that needs its cells,** with just one value for
-  each field of each of those cells, and none to itself.
+  each chosen field of each of those cells, and none to itself. The sizes and the storage that a share
+  gives for a choice are those that `start` and `receive` call for.
 - A faulty grid gets the error that a plan gives. Otherwise a share is refused exactly when the
   processes or the owners are out of range, there isn't one owner for each block, or no list could
   hold a bundle or the scratch. It has just the blocks that its process owns.
@@ -278,8 +320,8 @@ Only tested:
 - That carrying all the messages yourself, in any order, does what `exchange` does.
 - Which fault an error names, how many cells it says are unfilled, and which method is chosen.
 - What a fingerprint covers, and that it's the same however the connections are listed or marked.
-- Whole steps among several processes, against the model on random grids, and against `exchange` on
-  4,096 blocks in the optimized build.
+- Whole steps among several processes, with a choice and without, against the model on random grids,
+  and against `exchange` on 4,096 blocks in the optimized build.
 - That a share keeps just one number for a block that isn't its own or a neighbor.
 - That `Lattice` connects the right blocks.
 - That planning stays quick when one block has tens of thousands of neighbors.
