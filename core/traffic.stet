@@ -75,7 +75,11 @@ fn bundle_between(
 
   claim never panics
 
-  Bundle(sender, receiver, messages, groups.get((sender, receiver)) else [])
+  numbers = groups.get((sender, receiver)) else []
+  prove is_group(numbers, messages, owners, sender, receiver)
+  prove numbers.sum(number => messages[number].size)
+    == messages_between(messages, owners, sender, receiver).sum(message => message.size)
+  Bundle(sender, receiver, messages, numbers)
 }
 
 // Returns the numbers of the process's messages, by the owners of their sender and their receiver.
