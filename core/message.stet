@@ -375,12 +375,6 @@ internal fn Message.unpack_parts<T: Plain>(self, choice: Choice, buffer: [T], ed
     end: Size = start + choice.count * part.unpacking.cell_count
     values = buffer[start..end]
     part.unpacking.with_only(choice, walk => kernels.unpack(walk, values, edit block))
-
-    // This step keeps the proof quick.
-    prove every at in 0..block.size {
-      part.received(choice).owns(at) or identical(block[at], before[at])
-    }
-
     proof one_more_unpacked(self, choice, number, buffer, old block, before, block)
     start = end
   }

@@ -110,6 +110,8 @@ proof fn part_fits_lists(message: Message, choice: Choice, number: Int) {
   claim end == start + choice.count * part.packing.cell_count
   claim part.unpacking.cell_count == part.packing.cell_count
   claim sent.message_size() == end - start, received.message_size() == end - start
+  claim if choice.count == part.packing.fields { sent == part.packing.pairing }
+  claim if choice.count == part.unpacking.fields { received == part.unpacking.pairing }
   claim sent.is_outgoing(), 0 < sent.block_end() < message.sender_layout.list_size()
   claim received.block_end() <= message.receiver_layout.list_size()
 
