@@ -72,7 +72,6 @@ fn starts_of(messages: [Message]) -> List<Int> {
     invariant are_starts(starts, messages[..number])
       and starts[number] == messages[..number].sum(each => each.cell_count)
 
-    prove messages[..number + 1].sum(each => each.cell_count) <= max_values
     starts.push(starts[number] + message.cell_count)
   }
 

@@ -155,8 +155,6 @@ pub proof fn size_settles_the_choice(share: Share, number: Int, theirs: Choice) 
   prove every message in share.receives[number].messages { message.cell_count >= 1 } by {
     has_a_cell(message)
   }
-
-  prove cells >= 1
 }
 
 // The caller may compute while the bundles travel.

@@ -164,8 +164,6 @@ fn count_cells(parts: [Part]) -> Size {
 
   var total: Size = 0
   for number, part in parts {
-    invariant total == cells_before(parts, number)
-
     proof part_ends_before(parts, number, parts.size)
     total += part.packing.cell_count
   }
@@ -194,7 +192,6 @@ internal fn Message.all_fields(self) -> Choice {
   claim result.first == 0 and result.count == @receiver_layout.fields
   claim never panics
 
-  proof part_has_its_size(@parts[0])
   Choice.all(@parts[0].packing.fields)
 }
 

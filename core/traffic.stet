@@ -76,7 +76,6 @@ fn bundle_between(
   claim never panics
 
   numbers = groups.get((sender, receiver)) else []
-  prove is_group(numbers, messages, owners, sender, receiver)
   prove numbers.sum(number => messages[number].size)
     == messages_between(messages, owners, sender, receiver).sum(message => message.size)
   Bundle(sender, receiver, messages, numbers)

@@ -42,8 +42,6 @@ internal spec fn Bundle.fits<T: Exact>(self, choice: Choice, values: [T]) -> Boo
 
 proof fn cells_are_no_more_than_values(messages: [Message]) {
   claim messages.sum(message => message.cell_count) <= messages.sum(message => message.size)
-
-  prove every message in messages { message.cell_count <= message.size }
 }
 
 internal proof fn size_is_by_cells(bundle: Bundle, fields: Int) {
@@ -52,7 +50,6 @@ internal proof fn size_is_by_cells(bundle: Bundle, fields: Int) {
 
   messages = bundle.messages
   sum_same(messages, message => message.size, message => fields * message.cell_count)
-  prove messages.sum(message => fields * message.cell_count) == fields * bundle.cell_count
 }
 
 // One message's values.
@@ -275,9 +272,7 @@ internal proof fn matching_bundles_agree<T: Exact>(
   starts_agree(a, b, a.messages.size)
   prove a.size == b.size and a.cell_count == b.cell_count
   if a.has_values_of(choice, whole, values) {
-    prove every number, message in b.messages { message.allows(choice) } by {
-      prove a.messages[number].joins_same_blocks(message)
-    }
+    prove every number, message in b.messages { message.allows(choice) }
 
     prove every number, message in b.messages {
       0 <= message.sender < whole.size

@@ -101,5 +101,4 @@ proof fn values_end_before(message: Message, choice: Choice, number: Int, later:
 
   parts = message.parts
   part_ends_before(parts, number, later)
-  mul_monotonic(cells_before(parts, number + 1), cells_before(parts, later), choice.count)
 }

@@ -69,6 +69,8 @@ spec fn Share.can_narrow(self, bundle: Bundle, choice: Choice) -> Bool {
 
 proof fn bundles_allow_choice(share: Share, choice: Choice) {
   require choice.is_within(share.fields)
+
+  // The same reason holds for each of the three.
   claim share.can_narrow(share.local, choice) by {
     bundle_allows_choice(share, share.local, choice)
   }
@@ -92,7 +94,6 @@ proof fn bundle_allows_choice(share: Share, bundle: Bundle, choice: Choice) {
   }
 
   size_is_by_cells(bundle, share.fields)
-  mul_monotonic(choice.count, share.fields, bundle.cell_count)
 }
 
 spec fn Share.is_planned(self, message: Message, bundle: Bundle) -> Bool {
