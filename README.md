@@ -281,10 +281,14 @@ without calling the code that plans. In those terms, these are proved for every 
 And these are proved for every share:
 
 - **A ready block's connected border is what one whole-grid exchange would give it,** in the step's
-  chosen fields, from the interiors as they were at each process's start, in any order of arrival and
-  whatever you've written to the interiors since. That takes for granted that the processes have the
-  same grid and owners, however they list the connections, and that a bundle arrives with the label
-  and the values that were made for that step. [core/freshness.stet](core/freshness.stet) has the argument, call by call.
+  chosen fields, from the interiors as they were at each process's start. Bundles may arrive in any
+  order, and you may write to the interiors meanwhile. [core/freshness.stet](core/freshness.stet) has
+  the argument. It relies on you for three things:
+  - The processes have the same grid and owners, however they list the connections.
+  - A bundle arrives with its values and all five numbers of its label, from this run and this set of
+    blocks. If you drop `first_field`, one field's values can land in another's border.
+  - `receive` gets the blocks that `start` got, and you haven't written to their borders since. Only
+    their sizes are checked, so don't swap two sets of blocks in the middle of a step.
 - `start` and `receive` change no interior cell, and no border cell but those that they're to fill.
 - **A step never changes a field that it didn't choose.**
 - **`receive` takes a bundle exactly when** it has the share's fingerprint, process, step and first
@@ -292,12 +296,15 @@ And these are proved for every share:
   sender is then no longer awaited, until the next start. A refusal changes nothing.
 - **A share never starts the same step number twice.** `start` fails exactly when the number isn't
   higher than all its earlier ones, the choice is empty or reaches outside the grid's fields, or a
-  list is the wrong size for the choice. Then it has changed nothing.
+  list is the wrong size for the choice. Then it has changed nothing. A copy of a share, or one that's
+  made again after a restart, keeps its own count, so the two can each start the same number.
 - A block is ready exactly when a step has started, and none of its border comes from a process
   that's awaited. `finish` fails exactly when one is awaited, and names the lowest.
-- **A process sends one bundle to each other process that needs its cells,** with just one value for
-  each chosen field of each of those cells, and none to itself. The sizes and the storage that a share
-  gives for a choice are those that `start` and `receive` call for.
+- **A process sends one bundle to each other process that needs its cells,** and none to itself. A
+  bundle has just one value for each chosen field of each border cell that it fills. So an interior
+  cell that several of those mirror is sent once for each.
+- The sizes and the storage that a share gives for a choice are those that `start` and `receive` call
+  for.
 - A faulty grid gets the error that a plan gives. Otherwise a share is refused exactly when the
   processes or the owners are out of range, there isn't one owner for each block, or no list could
   hold a bundle or the scratch. It has just the blocks that its process owns.
