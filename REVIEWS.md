@@ -52,3 +52,41 @@ ring. All but the third are named in README.md or NOTES.md, and look deliberate.
    blocks of 16³, with a depth of 2 and 5 fields, on 4,096 processes. One share took 9 s and 7 GB to
    make, though its 64 blocks hold 20 MB of F64s. A few such processes would fill one machine. Is that
    size meant to work?
+
+## 2027-01-08, second review, at 8f7870b
+
+No new bug was found. The code hasn't changed, so the bug and the gaps above still stand.
+
+### Tried
+This review looked where the first didn't, in optimized builds of a caller that added the package.
+- 1,850 random lattices with turned blocks, walls and flat axes, at depths to 12. Each ran an
+  exchange, single messages in a random order, and a step with a choice, and every value was judged by
+  its place in the uncut box. The values were Bool, u16, i128, two variants, an empty record and
+  `[F64; 19]`. Values of 128 KB also build and run.
+- Three blocks of more than 2³² values each, a depth of 129, and 3,001 fields.
+- 20 runs of 12 steps on 2 to 7 processes that act at the same time, with a new choice in each step.
+  Bundles came early, late, twice and to the wrong process, and each block was computed on as soon as
+  it was ready. All ended as whole-grid exchanges did.
+- README.md's four samples, a caller's release, and a plan and a share as constants.
+- Times as the depth, fields, turns, block shape and owners change. With one process, a share's step
+  kept up with `exchange` in all 30 grids.
+- Planning up to 640,000 neighbors of one block. If they're bunched or are long slabs, the time grows
+  with the square of their number: 160,000 in one corner took 67 s, and 80,000 slabs took 13 s. That
+  isn't counted as a bug, since those faces had 10¹² and 6 × 10⁹ cells. Spread evenly, 640,000 took 3 s.
+
+### Gaps for the owner to decide
+Neither gives a wrong value.
+1. **A caller can't prove that its own call of `exchange` never panics,** though README.md lists that
+   as proved, and says only that a caller's claim may take a few minutes. In a project that added the
+   package, put `claim never panics` on a function whose body is just
+   `plan.exchange(edit blocks, edit buffers)`, for F64. After 7.5 minutes, `stet prove` says "it may
+   panic", and points into message.stet and walk.stet. `--thorough` and `stet prove deps` don't help.
+   Wrappers of `Plan(grid)` and `unpack` fail a plain `stet prove` too, and one of `pack` passes. The
+   `exchange` wrapper is proved in 6 s inside this project, so the toolchain may be at fault. A caller's
+   claim that a failed exchange changes no block is proved. Should callers be able to claim both?
+2. **With one large block in each process, `receive` uses one core.** The ticket on shares said that
+   "a large step should use all the cores", and README.md says that `receive` spreads its blocks. Take
+   a wrapped box of 3³ blocks of 256³, with a depth of 3 and 5 F64 fields, on 27 processes. Process 0's
+   26 `receive`s take 25 ms on four cores, and 25 ms on one, while `start` drops from 26 ms to 11 ms.
+   Likewise, `exchange` on one wrapped block of 320³ takes 79 ms, and one core's `pack` and `unpack`
+   take 80 ms. Should one block's border be spread over the cores?
