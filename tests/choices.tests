@@ -4,21 +4,21 @@ import halo { Cell, Choice, Connection, Grid, Label, Orientation, Outbox, Plan, 
 import ./grids { fork, ring, ring_owners }
 import ./model
 
-data Process { share: Share, blocks: List<List<Int>> }
-data Parcel { label: Label, values: List<Int> }
+pub data Process { share: Share, blocks: List<List<Int>> }
+pub data Parcel { label: Label, values: List<Int> }
 
 const field_1 = Choice { first: 1, count: 1 }
 
 // The ring has three fields. Field f of block b's interior holds 100 f + 10 + b, and borders
 // hold 0.
-fn on_ring(number: Int) -> Process {
+pub fn on_ring(number: Int) -> Process {
   share = Share(Grid { ..ring, fields: 3 }, 2, ring_owners, number)
   var process = Process { share, blocks: share.new_blocks(0) }
   process.add_to_interiors((block, field) => 100 * field + 10 + block)
   process
 }
 
-fn Process.add_to_interiors(edit self, amount: fn(Int, Int) -> Int) {
+pub fn Process.add_to_interiors(edit self, amount: fn(Int, Int) -> Int) {
   for place, layout in @share.layouts {
     for cell in layout.interior().cells() {
       for field in 0..layout.fields {
@@ -29,24 +29,24 @@ fn Process.add_to_interiors(edit self, amount: fn(Int, Int) -> Int) {
 }
 
 // Every field of a cell of the process's first block.
-fn Process.at(self, cell: Cell) -> List<Int> {
+pub fn Process.at(self, cell: Cell) -> List<Int> {
   layout = @share.layouts[0]
   List.filled_by(layout.fields, field => @blocks[0][layout.index(field, cell)])
 }
 
-fn Process.start(edit self, step: Int, choice: Choice? = none) -> List<Parcel> {
+pub fn Process.start(edit self, step: Int, choice: Choice? = none) -> List<Parcel> {
   var outbox = @share.new_outbox(-1)
   if choice is some(chosen) { outbox = @share.new_outbox_for(chosen, -1) }
   labels = @share.start(step, edit @blocks, edit outbox, choice)
   List.filled_by(labels.size, at => Parcel { label: labels[at], values: outbox.bundles[at] })
 }
 
-fn Process.receive(edit self, parcel: Parcel) {
+pub fn Process.receive(edit self, parcel: Parcel) {
   @share.receive(parcel.label, parcel.values, edit @blocks)
 }
 
 // Runs a whole step, and returns what each process sent.
-fn run_step(edit processes: [Process], step: Int, choice: Choice?) -> List<Parcel> {
+pub fn run_step(edit processes: [Process], step: Int, choice: Choice?) -> List<Parcel> {
   var parcels = List<Parcel>()
   for edit process in processes { parcels.append(process.start(step, choice)) }
   for parcel in parcels { processes[parcel.label.receiver].receive(parcel) }
@@ -57,7 +57,7 @@ fn run_step(edit processes: [Process], step: Int, choice: Choice?) -> List<Parce
 fn sizes(parcels: [Parcel]) -> List<Int> { parcels.map(parcel => Int(parcel.values.size)) }
 
 // All that a caller can see.
-fn Process.state(self) -> (Int?, List<Int>, List<Int>, List<List<Int>>) {
+pub fn Process.state(self) -> (Int?, List<Int>, List<Int>, List<List<Int>>) {
   (@share.step, @share.awaited(), @share.ready(), @blocks)
 }
 
