@@ -1,8 +1,10 @@
 // Bundles from another run of the same setup, or for a second set of blocks.
 
 import halo { Grid, Share }
+import sim
 import ./choices { Process, on_ring }
 import ./grids { ring, ring_owners }
+import ./random { any_small_lattice, relisted }
 
 // There's no way to tell a share its run yet.
 fn share_in_run(grid: Grid, processes: Int, owners: [Int], process: Int, _run: Int) -> Share {
@@ -43,4 +45,35 @@ test "two sets of blocks with their own run numbers can be in the same step" {
   }
 
   expect ours.map(process => process.at([-1, 0, 0])[0]) == [13, 1013]
+}
+
+// Each value is its own place in its block's list.
+fn numbered(take share: Share) -> Process {
+  blocks = share.layouts.map(layout => List.filled_by(layout.value_count(), at => Int(at)))
+  Process { share, blocks }
+}
+
+// The other run is this one, any other, or one that differs from it in a single bit.
+test "a bundle is taken just when it's from this run, and has the same values in any" (
+  run: Int,
+  any_run: Int,
+  _seed: u64,
+) {
+  other_run = sim.one_of([run, any_run, Int.wrap(u64.wrap(run) ^ (u64(1) << Sim.below(64)))])
+  grid = any_small_lattice()
+  owners = grid.blocks.map(_ => Int(Sim.below(2)))
+  var ours = numbered(share_in_run(grid, 2, owners, 0, run))
+  var theirs = numbered(share_in_run(grid, 2, owners, 1, run))
+  var other = numbered(share_in_run(relisted(grid), 2, owners, 1, other_run))
+  _ = ours.start(7)
+  (before, expected) = (ours.state(), theirs.start(7))
+  for at, parcel in other.start(7) {
+    expect parcel.values == expected[at].values and parcel.label.fingerprint >= 0
+    if other_run == run {
+      ours.receive(parcel)
+    } else {
+      expect ours.receive(parcel) fails :other_fingerprint(_, _)
+      expect ours.state() == before
+    }
+  }
 }
