@@ -129,18 +129,26 @@ ahead, keep its bundle and offer it again after your next `start`.
 
 Each `start` begins afresh, and overwrites the outbox. The first may have any number. After that,
 `start` refuses one that isn't higher than the last, so a late bundle can't pass for a new one. A
-refused start doesn't use up its number. A share keeps track of one step at a time, so use a copy of
-it, and other step numbers, for a second set of blocks.
+refused start doesn't use up its number.
+
+A share takes only bundles that have its **run number**, as in `Share(grid, 2, owners, 0, run: 5)`. It
+may be any `Int`, and is 0 if you leave it out. Give every process in a run the same one, and change it:
+- whenever the shares are made again, as after a restart from a checkpoint, since step numbers may then
+  repeat while old bundles are still on their way. A count of restarts or a job's number will do.
+- for each set of blocks. A share keeps track of one step at a time, so a second set needs its own.
+
+**Runs that have the same number can't be told apart,** and nor can a share and a copy of it. One's
+bundle then passes for the other's in the same step, and fills the border with the wrong values.
 
 Every process refuses a faulty grid with the `PlanError` that a plan gives. After that comes a
 `ShareError`, for the number of processes, the owners or your own number.
 
-The fingerprint covers the blocks, depth, fields, processes, owners and which cells each connection
-mirrors. It's the same on every run. Neither it nor a bundle's values depend on the connections'
-order, ends or partial marks. **It only guards against mistakes.** It's a 63-bit hash, so two setups
-that differ have about one chance in 10¹⁹ of matching, and anyone who wants to can forge one. It
-doesn't cover the values or their type, so it won't notice a damaged bundle, or one from another run
-of the same setup.
+The fingerprint covers the blocks, depth, fields, processes, owners, run number and which cells each
+connection mirrors, and nothing else. Neither it nor a bundle's values depend on the connections'
+order, ends or partial marks, and the values don't depend on the run number. **It only guards against
+mistakes.** It has 63 bits, so two setups that differ have about one chance in 10¹⁹ of matching, and
+anyone who wants to can forge one. Two runs of one setup never match, unless their numbers are more
+than 9 × 10¹⁸ apart. It doesn't cover the values or their type, so it won't notice a damaged bundle.
 
 ## Sending only some fields
 

@@ -1,4 +1,4 @@
-// A number on which processes agree if they share the same grid in the same way.
+// A number on which processes agree if they share the same grid in the same way, in the same run.
 
 import splitmix
 import ./grid { Grid, PlanError }
@@ -7,8 +7,25 @@ import ./meaning { is_valid }
 import ./transfer { Transfer, are_layouts_of, resolve }
 
 // It has 63 bits and isn't negative, so a signed or an unsigned integer can carry it.
-internal fn fingerprint_of(grid: Grid, layouts: [Layout], processes: Int, owners: [Int]) -> Int
-    fails PlanError {
+pub type Fingerprint = Int where it >= 0
+
+// There are twice as many run numbers as fingerprints, so those that are this far apart have to
+// share one. It's a little over 9 * 10^18, and isn't round, so that no caller will happen on it.
+const run_period = 0x7f4a_7c15_9e37_79b9
+
+// Takes the fingerprint for run 0, and returns that for this run. A hash could give any two runs
+// the same one, so the run is added instead.
+internal fn in_run(setup: Fingerprint, run: Int) -> Fingerprint {
+  Int((i128(setup) + run.floor_mod(run_period)) % (1 << 63))
+}
+
+// Returns the fingerprint for run 0.
+internal fn fingerprint_of(
+  grid: Grid,
+  layouts: [Layout],
+  processes: Int,
+  owners: [Int],
+) -> Fingerprint fails PlanError {
   proved require is_valid(grid), are_layouts_of(grid, layouts)
   claim succeeds
   claim never panics

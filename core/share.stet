@@ -4,7 +4,7 @@ part freshness, proofs/share, proofs/freshness
 
 import ./bundle { Bundle, are_ascending, is_filled, matching_bundles_agree, size_is_by_cells }
 import ./choice { Choice }
-import ./fingerprint { fingerprint_of }
+import ./fingerprint { fingerprint_of, in_run }
 import ./grid { Grid, PlanError }
 import ./layout { Layout }
 import ./lists { each_list, min_values_for_threads, new_lists }
@@ -25,7 +25,7 @@ import ./traffic {
 pub type Share {
   pub readonly process: Int,
 
-  // The same in every process that was given the same grid, number of processes and owners.
+  // The same in every process that was given the same grid, number of processes, owners and run.
   pub readonly fingerprint: Int,
 
   // The grid's numbers for its blocks, in ascending order, and a layout for each.
@@ -82,7 +82,8 @@ pub type Share {
 const elsewhere = -1
 
 // Checks the whole grid, and keeps what `process` needs. `owners` has a process for each block.
-pub fn Share.new(grid: Grid, processes: Int, owners: [Int], process: Int) -> Share
+// It only takes bundles from shares that have the same `run`, which may be any number.
+pub fn Share.new(grid: Grid, processes: Int, owners: [Int], process: Int, run: Int = 0) -> Share
     fails PlanError | ShareError {
   claim if Plan(grid) fails error { fails PlanError(found) and found == error }
   claim if Plan(grid) returns whole {
@@ -109,7 +110,7 @@ pub fn Share.new(grid: Grid, processes: Int, owners: [Int], process: Int) -> Sha
   sizes = layouts.map(layout => layout.value_count())
   Traffic { sends, receives, local } = Traffic(plan.messages, owners, process)
   is_awaited = List.filled(receives.size, true)
-  fingerprint = fingerprint_of(grid, plan.layouts, processes, owners)
+  fingerprint = in_run(fingerprint_of(grid, plan.layouts, processes, owners), run)
   Share {
     process,
     fingerprint,

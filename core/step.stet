@@ -40,7 +40,7 @@ pub StepError is Shown {
       :step_not_higher(last, found) =>
         "the step's number has to be higher than {last}, but is {found}"
       :invalid_choice(first, count, fields) => "can't choose {count.with_noun("field", "fields")} from field {first}, in a grid that has {fields}"
-      :other_fingerprint(expected, found) => "the bundle has the fingerprint {found} and not {expected}, so its grid or its owners differ"
+      :other_fingerprint(expected, found) => "the bundle has the fingerprint {found} and not {expected}, so it's from another run, or its grid or its owners differ"
       :other_receiver(expected, found) => "the bundle is for process {found}, and not {expected}"
       :unknown_sender(sender) => "process {sender} has nothing for this share"
       :other_step(some(expected), found) => "the bundle is for step {found}, and not {expected}"

@@ -4,9 +4,11 @@ import ./grids { ring, ring_owners }
 import ./model { Link }
 import ./random { any_grid, any_small_lattice, relisted }
 
-// This was worked out once. If it changes, processes on different versions refuse each other.
-test "a fingerprint is the same on every run, and in every process" {
-  expect Share(ring, 2, ring_owners, each(0, 1)).fingerprint == 4_451_343_371_271_352_166
+// These were worked out once. If they change, processes on different versions refuse each other.
+test "a fingerprint is the same each time, and in every process" {
+  process = each(0, 1)
+  expect Share(ring, 2, ring_owners, process).fingerprint == 4_451_343_371_271_352_166
+  expect Share(ring, 2, ring_owners, process, run: -1).fingerprint == 4400251357800605982
 }
 
 test "a fingerprint covers the blocks, depth, fields, processes and owners" {

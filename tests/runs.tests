@@ -2,19 +2,14 @@
 
 import halo { Grid, Share }
 import sim
-import ./choices { Process, on_ring }
+import ./choices { Process, on_ring, run_step }
 import ./grids { ring, ring_owners }
 import ./random { any_small_lattice, relisted }
-
-// There's no way to tell a share its run yet.
-fn share_in_run(grid: Grid, processes: Int, owners: [Int], process: Int, _run: Int) -> Share {
-  Share(grid, processes, owners, process)
-}
 
 // A process of the ring, with `extra` added to every interior value.
 fn in_run(run: Int, number: Int, extra: Int = 0) -> Process {
   var process = on_ring(number)
-  process.share = share_in_run(Grid { ..ring, fields: 3 }, 2, ring_owners, number, run)
+  process.share = Share(Grid { ..ring, fields: 3 }, 2, ring_owners, number, run)
   process.add_to_interiors((_, _) => extra)
   process
 }
@@ -47,6 +42,24 @@ test "two sets of blocks with their own run numbers can be in the same step" {
   expect ours.map(process => process.at([-1, 0, 0])[0]) == [13, 1013]
 }
 
+test "a share that's given no run number is in run 0" {
+  var both = [on_ring(0), in_run(0, 1)]
+  expect both[0].share.fingerprint == both[1].share.fingerprint
+  _ = run_step(edit both, 7, none)
+}
+
+test "even the lowest and highest run numbers have fingerprints of their own" {
+  var prints = Set<Int>(), bundles = Set<List<Int>>()
+  for run in [0, 1, -1, Int.min_value(), Int.max_value()] {
+    var process = in_run(run, 1)
+    prints.add(process.share.fingerprint)
+    bundles.add(process.start(7)[0].values)
+  }
+
+  expect prints.size == 5 and prints.all(number => number >= 0)
+  expect bundles.map(values => Int(values.size)) == [96]
+}
+
 // Each value is its own place in its block's list.
 fn numbered(take share: Share) -> Process {
   blocks = share.layouts.map(layout => List.filled_by(layout.value_count(), at => Int(at)))
@@ -62,9 +75,9 @@ test "a bundle is taken just when it's from this run, and has the same values in
   other_run = sim.one_of([run, any_run, Int.wrap(u64.wrap(run) ^ (u64(1) << Sim.below(64)))])
   grid = any_small_lattice()
   owners = grid.blocks.map(_ => Int(Sim.below(2)))
-  var ours = numbered(share_in_run(grid, 2, owners, 0, run))
-  var theirs = numbered(share_in_run(grid, 2, owners, 1, run))
-  var other = numbered(share_in_run(relisted(grid), 2, owners, 1, other_run))
+  var ours = numbered(Share(grid, 2, owners, 0, run))
+  var theirs = numbered(Share(grid, 2, owners, 1, run))
+  var other = numbered(Share(relisted(grid), 2, owners, 1, other_run))
   _ = ours.start(7)
   (before, expected) = (ours.state(), theirs.start(7))
   for at, parcel in other.start(7) {

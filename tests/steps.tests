@@ -289,7 +289,7 @@ const words: List<(StepError, Text)> = [
   (:invalid_choice(1, 4, 3), "can't choose 4 fields from field 1, in a grid that has 3"),
   (
     :other_fingerprint(5, 6),
-    "the bundle has the fingerprint 6 and not 5, so its grid or its owners differ",
+    "the bundle has the fingerprint 6 and not 5, so it's from another run, or its grid or its owners differ",
   ),
   (:other_receiver(0, 1), "the bundle is for process 1, and not 0"),
   (:unknown_sender(3), "process 3 has nothing for this share"),
