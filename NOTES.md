@@ -1,12 +1,7 @@
 # Notes
 
 ## Open questions
-1. May a label have a fifth number? The ticket doesn't say what happens if two processes choose
-   different fields in one step. With as many fields on each side, the bundle has the right size, and
-   would put one field's values in another's border, against rule 8. So a label now has the first
-   chosen field, and `receive` refuses another. It's 0 if it's left out, so a transport that carries
-   just the old four numbers still works for steps with no choice.
-2. Is it enough that run numbers less than 9 × 10¹⁸ apart are always told apart? A run may be any of
+1. Is it enough that run numbers less than 9 × 10¹⁸ apart are always told apart? A run may be any of
    2⁶⁴ numbers, and a fingerprint is one of 2⁶³, so rule 16 can't hold for every pair without a sixth
    number in the label. Two runs share a fingerprint just when they differ by a multiple of
    9,172,280,023,384,029,625.
@@ -35,6 +30,8 @@
 14. A step never changes a field that it didn't choose.
 15. A share never starts the same step number twice.
 16. A bundle from a run with another number is refused, and changes nothing.
+17. A label can't be built without all five of its numbers, and a bundle that has another first field
+    is refused.
 
 ## Other rules
 - "One message for each neighboring pair" means one in each direction. A block that wraps onto itself

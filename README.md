@@ -120,9 +120,9 @@ sent, for the cells that go between the share's own blocks.
 | `ready()` | Lists the blocks whose connected borders are wholly filled in this step. |
 | `finish()` | Fails if a bundle is still awaited, and names the lowest such process. The step can go on. |
 
-A label is five `Int`s: the sender, the receiver, the step, a fingerprint and the first chosen field,
-which is 0 if you leave it out. Carry them beside the values in any way, and build it again on
-arrival. `receive` fails with a `StepError` for, in this order, another fingerprint, another receiver,
+A label is five `Int`s: the sender, the receiver, the step, a fingerprint and the first chosen field.
+Carry them beside the values in any way, and build it again on arrival, which takes all five.
+`receive` fails with a `StepError` for, in this order, another fingerprint, another receiver,
 a sender that has nothing for this share, another step, a sender that was already received, another
 first field, and a list of the wrong size. A refusal changes nothing. So if a neighbor runs a step
 ahead, keep its bundle and offer it again after your next `start`.
@@ -293,8 +293,8 @@ And these are proved for every share:
   order, and you may write to the interiors meanwhile. [core/freshness.stet](core/freshness.stet) has
   the argument. It relies on you for three things:
   - The processes have the same grid and owners, however they list the connections.
-  - A bundle arrives with its values and all five numbers of its label, from this run and this set of
-    blocks. If you drop `first_field`, one field's values can land in another's border.
+  - A bundle arrives with its values and its label as they were sent, and no other run or set of
+    blocks has the same run number.
   - `receive` gets the blocks that `start` got, and you haven't written to their borders since. Only
     their sizes are checked, so don't swap two sets of blocks in the middle of a step.
 - `start` and `receive` change no interior cell, and no border cell but those that they're to fill.

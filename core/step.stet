@@ -1,6 +1,7 @@
 // What travels beside a bundle's values, and why a call in a step may be refused.
 
-// A transport may carry these numbers in any way, and build the label again from them.
+// A transport may carry these numbers in any way, and build the label again from them. None has
+// a default, since a wrong guess at one would let a bundle fill the wrong border.
 pub data Label {
   sender: Int,
   receiver: Int,
@@ -8,7 +9,7 @@ pub data Label {
   fingerprint: Int,
 
   // The first field that the sender chose. The number of values tells how many it chose.
-  first_field: Int = 0,
+  first_field: Int,
 }
 
 // A sender, a receiver or a process is a process's number. A block has its number in the grid.

@@ -171,6 +171,16 @@ test "a bundle from a process that chose other fields is refused, even if it has
   expect ours.state() == before
 }
 
+test "a label that's built again from its five numbers still says which field was chosen" {
+  var ours = on_ring(0), theirs = on_ring(1)
+  _ = ours.start(7, Choice { first: 0, count: 1 })
+  Parcel { label: sent, values } = theirs.start(7, field_1)[0]
+  Label { sender, receiver, step, fingerprint, first_field } = sent
+  label = Label { sender, receiver, step, fingerprint, first_field }
+  expect ours.receive(Parcel { label, values }) fails :other_first_field(0, 1)
+  expect ours.at([-1, 0, 0]) == [0, 0, 0]
+}
+
 test "an outbox has to be the size for the step's choice" {
   var process = on_ring(0)
   var outbox = process.share.new_outbox(0)

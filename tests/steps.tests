@@ -48,8 +48,9 @@ fn Process.state(self) -> (Int?, List<Int>, List<Int>, List<List<Int>>, Outbox<I
 test "a start packs the bundles, and fills the borders between the process's own blocks" {
   var process = on_ring(0)
   parcels = process.start(7)
+  fingerprint = process.share.fingerprint
   expect parcels.map(parcel => parcel.label)
-    == [Label { sender: 0, receiver: 1, step: 7, fingerprint: process.share.fingerprint }]
+    == [Label { sender: 0, receiver: 1, step: 7, fingerprint, first_field: 0 }]
   expect parcels[0].values == List.filled(16, 10) + List.filled(16, 11)
   expect process.at(0, [4, 0, 0]) == 11 and process.at(0, [-1, 0, 0]) == 0
   expect process.at(1, [-1, 0, 0]) == 10
