@@ -26,7 +26,7 @@
 11. Every process refuses a faulty grid with the error that a plan gives, whoever owns the fault.
 12. Neither a fingerprint nor a bundle's values depend on the connections' order, ends or marks.
 13. Once it's made, a share's memory follows its own blocks and their neighbors, plus a few numbers
-    at most for every other block.
+    at most for every other block. Making it takes only a few hundred bytes for each other connection.
 14. A step never changes a field that it didn't choose.
 15. A share never starts the same step number twice.
 16. A bundle from a run with another number is refused, and changes nothing.

@@ -257,9 +257,11 @@ cores, and `receive` its blocks, if there are 100,000 values to copy. `receive` 
 of each of the share's blocks, which takes about a nanosecond each.
 
 A share keeps the messages of its own blocks, and one number for each other block. For the second
-grid above on eight processes, that's 10 MB. **Making one makes the whole plan first, and then frees
-it,** which there takes 115 MB and 0.15 s. A program that has threads keeps that memory for its
-later lists, rather than giving it back to the system, so make the share before the blocks.
+grid above on eight processes, that's 10 MB. Making one checks the whole grid, but plans only its own
+messages. The check takes 150 to 200 bytes for each connection, beside the 72 that describe it, and
+then frees them. So a program that describes 64³ blocks, and makes a share of 64 of them, peaks at
+740 MB and takes a second. A program that has threads keeps that memory for its later lists, rather
+than giving it back to the system, so make the share before the blocks.
 
 ## What's proved, and what's tested
 
@@ -338,6 +340,7 @@ Only tested:
 - Whole steps among several processes, with a choice and without, against the model on random grids,
   and against `exchange` on 4,096 blocks in the optimized build.
 - That a share keeps just one number for a block that isn't its own or a neighbor.
+- How much memory it takes to make a share.
 - That `Lattice` connects the right blocks.
 - That planning stays quick when one block has tens of thousands of neighbors.
 

@@ -130,10 +130,8 @@ pub proof fn bundles_agree<T: Exact>(
         or not sent.has_values_of(choice, whole, values))
   }
 
-  (a, b) = (theirs.plan.messages, ours.plan.messages)
-  relisted_plans_match(theirs.plan, ours.plan)
-  chosen_messages_match(a, b, a.size, ours.owners, theirs.process, ours.process)
-  prove any message in b {
+  chosen_messages_match(theirs.plan, ours.plan, ours.owners, theirs.process, ours.process)
+  prove any message in ours.plan.messages {
     goes_between(message, ours.owners, theirs.process, ours.process)
   }
 
@@ -178,14 +176,15 @@ pub proof fn interiors_may_change<T: Exact>(
       share.has_copy(link, whole, after)
     }
   } by {
-    link_ends_in_border(share.plan, link)
+    link_ends_in_border(share, link)
     copy_is_kept(share, link, whole, before, after)
   }
 }
 
-// `exchanged` is what `Plan.exchange` makes of `whole`.
+// `exchanged` is what the plan's `exchange` makes of `whole`.
 pub proof fn ready_borders_are_as_exchanged<T: Exact>(
   share: Share,
+  plan: Plan,
   whole: [List<T>],
   exchanged: [List<T>],
   blocks: [List<T>],
@@ -193,7 +192,8 @@ pub proof fn ready_borders_are_as_exchanged<T: Exact>(
   cell: Cell,
 ) {
   require share.is_fresh(whole, blocks),
-    share.plan.are_borders_fresh(whole, exchanged),
+    plan.grid == share.plan.grid,
+    plan.are_borders_fresh(whole, exchanged),
     0 <= place < share.blocks.size
 
   spec block = share.blocks[place]
@@ -217,8 +217,10 @@ pub proof fn ready_borders_are_as_exchanged<T: Exact>(
         )
     }
   } by {
-    link_ends_in_border(share.plan, link)
+    link_ends_in_border(share, link)
     prove share.has_copy(link, whole, blocks)
-    prove share.plan.same_cell(exchanged, block, cell, whole, link.sender, link.source)
+    prove plan.layouts[block] == share.plan.layouts[block]
+      and plan.layouts[link.sender] == share.plan.layouts[link.sender]
+    prove plan.same_cell(exchanged, block, cell, whole, link.sender, link.source)
   }
 }

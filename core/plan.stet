@@ -1,8 +1,10 @@
 // Plans a whole grid's messages, and exchanges them between blocks that are all in one process.
 
-part proofs/plan, proofs/relisting
+part proofs/plan
 
-import ./border { connect }
+import ./excerpt {
+  Excerpt, check_grid, message_has_its_links, relisting_keeps_links, same_links_mean_same_messages,
+}
 import ./grid { Grid, PlanError }
 import ./layout { Layout, position_is_in_list }
 import ./lists { each_list, min_values_for_threads, new_lists }
@@ -52,6 +54,7 @@ pub type Plan {
 // Checks a grid, and plans its messages.
 pub fn Plan.new(grid: Grid) -> Plan fails PlanError {
   claim succeeds == is_valid(grid)
+  claim if check_grid(grid) fails error { fails found and found == error }
   claim if succeeds { result.grid == grid and not has_two_sources(grid) }
   claim never panics
   claim terminates
@@ -70,19 +73,22 @@ pub fn Plan.new(grid: Grid) -> Plan fails PlanError {
   }
 
   proof valid_grids_have_one_source(grid)
-  layouts = lay_out(grid)
-  borders = connect(grid, layouts)
-  check_sides(grid, layouts, borders)
+  checked = check_grid(grid)
   prove every number, connection in grid.connections {
     connection.is_partial or has_full_sides(grid, number)
   } by {
     unmarked_sides_are_filled(grid, number)
   }
 
-  messages = plan_messages(borders, proof_only(layouts))
+  is_wanted = List.filled(checked.size, true)
+  Excerpt { layouts, messages, .. } = take Excerpt(grid, checked, is_wanted)
   incoming = list_incoming(messages, layouts.size)
   is_worth_threads = messages.sum(message => i128(message.size)) >= min_values_for_threads
   Plan { layouts, messages, incoming, is_worth_threads, grid: proof_only(grid) }
+}
+
+internal spec fn Plan.as_excerpt(self) -> Excerpt {
+  Excerpt { layouts: @layouts, messages: @messages, grid: @grid }
 }
 
 // However two processes list their connections, they plan the same messages in the same order.
@@ -91,14 +97,11 @@ pub proof fn relisted_plans_match(ours: Plan, theirs: Plan) {
   claim ours.messages.size == theirs.messages.size
   claim every number, message in ours.messages { message.matches(theirs.messages[number]) }
 
-  same_pairs_have_messages(ours, theirs)
-
-  // Each message has all of the other's parts, and the parts settle the layout.
-  prove every number, message in ours.messages { message.matches(theirs.messages[number]) } by {
-    same_pair_has_same_parts(ours, number, theirs, number)
-    same_pair_has_same_parts(theirs, number, ours, number)
-    same_parts_match(message, theirs.messages[number])
+  prove every link: Link { has_link(ours.grid, link) == has_link(theirs.grid, link) } by {
+    relisting_keeps_links(ours.grid, theirs.grid, link)
   }
+
+  same_links_mean_same_messages(ours.as_excerpt(), theirs.as_excerpt())
 }
 
 // So if one plan packs a message and the other unpacks it, each cell gets the one that it mirrors.
@@ -134,7 +137,7 @@ pub proof fn either_plan_may_unpack<T: Exact>(
     }
   } by {
     relisted_plans_match(ours, theirs)
-    message_has_its_links(ours, number, link)
+    message_has_its_links(ours.as_excerpt(), number, link)
     link_fills_its_target(theirs.messages[number], link)
   }
 }

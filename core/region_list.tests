@@ -6,7 +6,7 @@ fn any_region() -> Region {
 }
 
 test "the first region that shares a cell is found, whatever the cubes' width" (_seed: u64) {
-  var list = RegionList(sim.one_of([1, 2, 3, 4, 7, 100, Int.max_value()]))
+  var list = RegionList(sim.one_of<Width?>([none, 1, 2, 3, 4, 7, 100, Int.max_value()]), 8)
   for _ in 0..30 {
     region = any_region()
     expect list.find_overlap(region)

@@ -4,6 +4,7 @@ part freshness, proofs/share, proofs/freshness
 
 import ./bundle { Bundle, are_ascending, is_filled, matching_bundles_agree, size_is_by_cells }
 import ./choice { Choice }
+import ./excerpt { Excerpt, check_grid }
 import ./fingerprint { fingerprint_of, in_run }
 import ./grid { Grid, PlanError }
 import ./layout { Layout }
@@ -11,14 +12,15 @@ import ./lists { each_list, min_values_for_threads, new_lists }
 import ./meaning { Link, has_link, is_connected, is_relisting, valid_grids_have_one_source }
 import ./message { Message, filled_cell_has_a_link, has_a_cell, link_fills_its_target }
 import ./owners { ShareError, are_valid_owners, check_owners }
-import ./plan { Plan, relisted_plans_match }
+import ./plan { Plan }
 import ./proofs/copying { same_at }
 import ./region { Cell, Region }
 import ./routing { carry }
 import ./step { Label, StepError }
 import ./traffic {
-  Traffic, are_receives, are_sends, chosen_messages_match, fit_in_lists, goes_between,
-  has_its_messages, is_bundle_of, messages_between,
+  Traffic, are_receives, are_sends, chosen_messages_carry, chosen_messages_match,
+  own_messages_fit_alike, fit_in_lists, goes_between, has_its_messages, is_bundle_of,
+  messages_between,
 }
 
 // A process holds only its own blocks, in a list. A block's *place* is its position in that list.
@@ -57,7 +59,7 @@ pub type Share {
   started: ProofOnly<List<Int>>,
 
   // What it was made from.
-  plan: ProofOnly<Plan>,
+  plan: ProofOnly<Excerpt>,
   owners: ProofOnly<List<Int>>,
 }
   // It has just the blocks that its process owns.
@@ -67,6 +69,12 @@ pub type Share {
 
   claim @sizes.size == @layouts.size
     and every place, layout in @layouts { @sizes[place] == layout.list_size() }
+
+  // Its part of the plan carries every link to or from its blocks, and no other.
+  claim @plan.is_sound() and every link: Link {
+    carry(@plan.messages, link)
+      == (has_link(@plan.grid, link) and involves(link, @owners, @process))
+  }
 
   // Each bundle has just the plan's messages between its processes. None is empty or missing.
   claim are_sends(@sends, @plan.messages, @owners, @process)
@@ -102,8 +110,17 @@ pub fn Share.new(grid: Grid, processes: Int, owners: [Int], process: Int, run: I
   claim never panics
   claim terminates
 
-  plan = Plan(grid)
+  checked = check_grid(grid)
   check_owners(grid.blocks.size, processes, owners, process)
+
+  plan = Excerpt(grid, checked, owners.map(owner => owner == process))
+  prove every whole: Plan {
+    if whole.grid == grid {
+      fit_in_lists(whole.messages, owners, process) == fit_in_lists(plan.messages, owners, process)
+    }
+  } by {
+    own_messages_fit_alike(whole.as_excerpt(), plan, owners, process)
+  }
 
   (blocks, places) = place_blocks(owners, process)
   layouts = blocks.map(block => plan.layouts[block])
@@ -548,6 +565,11 @@ spec fn are_sizes_of(sizes: [Size], bundles: [Bundle], choice: Choice) -> Bool {
     and every number, bundle in bundles { sizes[number] == choice.count * bundle.cell_count }
 }
 
+// Whether a link is to or from a block that the process owns.
+spec fn involves(link: Link, owners: [Int], process: Int) -> Bool {
+  owners.get(link.sender) == process or owners.get(link.receiver) == process
+}
+
 // Whether the grid has this link, from a block that `sender` owns to one that `receiver` owns.
 spec fn Share.crosses(self, link: Link, sender: Int, receiver: Int) -> Bool {
   has_link(@plan.grid, link)
@@ -609,6 +631,8 @@ pub proof fn bundles_carry_what_is_needed(share: Share, other: Int, link: Link) 
 
   claim every bundle in share.receives {
     carry(bundle.messages, link) == share.crosses(link, bundle.sender, share.process)
+  } by {
+    bundle_has_its_links(share, bundle, link)
   }
 
   claim share.sends.any(bundle => bundle.receiver == other)
@@ -629,12 +653,12 @@ pub proof fn bundles_carry_what_is_needed(share: Share, other: Int, link: Link) 
   }
 
   prove every each: Link {
-    if has_link(share.plan.grid, each) {
+    if has_link(share.plan.grid, each) and involves(each, share.owners, share.process) {
       any message in share.plan.messages {
         message.sender == each.sender and message.receiver == each.receiver
       }
     }
   } by {
-    link_has_a_message(share.plan, each)
+    link_has_a_message(share, each)
   }
 }

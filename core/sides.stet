@@ -2,29 +2,33 @@
 
 part proofs/sides
 
-import ./border { Border, are_borders_of, is_carried }
 import ./grid { Grid, PlanError }
 import ./layout { Layout, counts_fit }
 import ./meaning {
   Link, can_add, has_allowed_sides, has_link, is_connected, is_on_side, is_side_filled,
 }
 import ./region { Cell, Region, volumes_add_up }
+import ./targets { Targets, are_targets_of }
 import ./transfer { are_layouts_of }
 
 // One face, edge or corner of one block, in that block's own axes.
 data BlockSide { block: Int, side: [Int; 3] }
 
+// Which of its block's sides it is, from 0 to 26.
+fn BlockSide.number(self) -> Int { 9 * (@side[0] + 1) + 3 * (@side[1] + 1) + @side[2] + 1 }
+
 // Any connection may fill part of a side, so this has to wait until they've all been added.
-internal fn check_sides(grid: Grid, layouts: [Layout], borders: [Border]) fails PlanError {
-  proved require are_borders_in(grid, layouts, borders),
+internal fn check_sides(grid: Grid, layouts: [Layout], targets: [Targets]) fails PlanError {
+  proved require are_layouts_of(grid, layouts),
+    are_targets_of(targets, grid),
     every number in 0..grid.connections.size { can_add(grid, number) }
   claim succeeds == every number in 0..grid.connections.size { has_allowed_sides(grid, number) }
   claim never panics
 
   // A side may have a great many neighbors, so it's only counted for the first of them.
-  var full = Set<BlockSide>()
+  var is_full = List.filled(layouts.size, [false; 27])
   for number, connection in grid.connections {
-    invariant are_filled(grid, full)
+    invariant are_filled(grid, is_full)
       and every earlier in 0..number { has_allowed_sides(grid, earlier) }
 
     // Without an offset, a connection fills both of its sides by itself.
@@ -38,13 +42,13 @@ internal fn check_sides(grid: Grid, layouts: [Layout], borders: [Border]) fails 
     }
 
     for joined in [ours, theirs] {
-      if full.has(joined) { continue }
-      cells = count_unfilled(joined, layouts, borders, proof_only(grid))
+      if is_full[joined.block][joined.number()] { continue }
+      cells = count_unfilled(joined, layouts, targets, proof_only(grid))
       if cells > 0 {
         fail :unfilled_side(number, joined.block, joined.side, cells)
       }
 
-      full.add(joined)
+      is_full[joined.block][joined.number()] = true
     }
   }
 }
@@ -52,10 +56,10 @@ internal fn check_sides(grid: Grid, layouts: [Layout], borders: [Border]) fails 
 fn count_unfilled(
   joined: BlockSide,
   layouts: [Layout],
-  borders: [Border],
+  targets: [Targets],
   grid: ProofOnly<Grid>,
 ) -> Size {
-  proved require are_borders_in(grid, layouts, borders), joined.is_in(grid)
+  proved require are_layouts_of(grid, layouts), are_targets_of(targets, grid), joined.is_in(grid)
   claim (result == 0) == is_side_filled(grid, joined.block, joined.side)
   claim never panics
 
@@ -66,11 +70,5 @@ fn count_unfilled(
     region.has(cell) == is_on_side(cell, grid.blocks[block], grid.depth, side)
   }
 
-  prove every cell: Cell {
-    borders[block].fills(cell) == is_connected(grid, block, cell)
-  } by {
-    filled_cells_are_connected(grid, layouts, borders, block, cell)
-  }
-
-  borders[block].count_unfilled(region)
+  targets[block].count_unfilled(region)
 }

@@ -3,10 +3,14 @@
 part proofs/traffic
 
 import ./bundle { Bundle, all_match, are_ascending }
+import ./excerpt {
+  Excerpt, is_its_own_listing, relisting_keeps_links, same_links_mean_same_messages,
+}
 import ./layout { max_values }
+import ./meaning { Link, has_link, is_relisting }
 import ./message { Message }
 import ./owners { ShareError }
-import ./routing { have_no_second_source }
+import ./routing { carry, have_no_second_source }
 
 // What one process sends and receives, each in order of the other process.
 pub data Traffic {

@@ -2,15 +2,12 @@
 
 part of share
 
-proof fn link_ends_in_border(plan: Plan, link: Link) {
-  require has_link(plan.grid, link)
-  claim 0 <= link.sender < plan.layouts.size and 0 <= link.receiver < plan.layouts.size
-  claim plan.layouts[link.receiver].is_border(link.target)
+proof fn link_ends_in_border(share: Share, link: Link) {
+  require has_link(share.plan.grid, link)
 
-  if plan.messages.first_where(each => each.carries(link)) is some(message) {
-    link_fills_its_target(message, link)
-    filled_cell_has_a_link(message, link.target)
-  }
+  spec layouts = share.plan.layouts
+  claim 0 <= link.sender < layouts.size and 0 <= link.receiver < layouts.size
+  claim layouts[link.receiver].is_border(link.target)
 }
 
 proof fn copy_is_kept<T: Exact>(
@@ -203,7 +200,7 @@ proof fn other_copies_stay<T: Exact>(
   claim share.has_copy(link, whole, after)
 
   valid_grids_have_one_source(share.plan.grid)
-  link_ends_in_border(share.plan, link)
+  link_ends_in_border(share, link)
 
   prove not share.is_filled_by(sender, link.receiver, link.target)
   copy_is_kept(share, link, whole, before, after)

@@ -11,7 +11,7 @@ pub proof fn volumes_add_up(regions: [Region], outer: Region) {
   sum_same(regions, region => region.volume(), region => shared_cells(region, outer))
 }
 
-spec fn are_apart(regions: [Region]) -> Bool {
+internal spec fn are_apart(regions: [Region]) -> Bool {
   every second in 0..regions.size {
     every first in 0..second { regions[first].is_apart_from(regions[second]) }
   }

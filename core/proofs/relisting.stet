@@ -1,40 +1,38 @@
 // Two listings of one grid give messages whose parts carry the same links.
 
-part of plan
+part of excerpt
 
-spec fn pair_of(message: Message) -> (Int, Int) { (message.sender, message.receiver) }
+internal spec fn pair_of(message: Message) -> (Int, Int) { (message.sender, message.receiver) }
 
-proof fn message_has_its_links(plan: Plan, number: Int, link: Link) {
-  require 0 <= number < plan.messages.size
+internal proof fn message_has_its_links(excerpt: Excerpt, number: Int, link: Link) {
+  require excerpt.is_sound(), 0 <= number < excerpt.messages.size
 
-  spec message = plan.messages[number]
+  spec message = excerpt.messages[number]
   claim message.carries(link)
-    == (has_link(plan.grid, link) and pair_of(message) == (link.sender, link.receiver))
+    == (carry(excerpt.messages, link) and pair_of(message) == (link.sender, link.receiver))
 
-  prove every other in plan.messages {
+  prove every other in excerpt.messages {
     if other.carries(link) { pair_of(other) == (link.sender, link.receiver) }
   }
-
-  prove carry(plan.messages, link) == has_link(plan.grid, link)
 }
 
-proof fn relisting_keeps_links(a: Grid, b: Grid, link: Link) {
-  require is_relisting(a, b), has_link(a, link)
-  claim has_link(b, link)
+internal proof fn relisting_keeps_links(a: Grid, b: Grid, link: Link) {
+  require is_relisting(a, b)
+  claim has_link(a, link) == has_link(b, link)
 }
 
-proof fn pair_has_a_message(ours: Plan, number: Int, theirs: Plan) {
-  require is_relisting(ours.grid, theirs.grid), 0 <= number < ours.messages.size
+proof fn pair_has_a_message(ours: Excerpt, number: Int, theirs: Excerpt) {
+  require are_same_links(ours, theirs), 0 <= number < ours.messages.size
   claim any other in theirs.messages { pair_of(other) == pair_of(ours.messages[number]) }
 
   transfer = ours.messages[number].parts[0].transfer
   link = transfer.link_to(transfer.target.start)
   message_has_its_links(ours, number, link)
-  relisting_keeps_links(ours.grid, theirs.grid, link)
+  prove carry(theirs.messages, link)
 }
 
-proof fn same_pairs_have_messages(ours: Plan, theirs: Plan) {
-  require is_relisting(ours.grid, theirs.grid)
+proof fn same_pairs_have_messages(ours: Excerpt, theirs: Excerpt) {
+  require are_same_links(ours, theirs)
   claim ours.messages.size == theirs.messages.size
   claim every number, message in ours.messages {
     pair_of(message) == pair_of(theirs.messages[number])
@@ -95,8 +93,13 @@ proof fn one_link_settles_a_transfer(
   }
 }
 
-proof fn same_pair_has_same_parts(ours: Plan, our_number: Int, theirs: Plan, their_number: Int) {
-  require is_relisting(ours.grid, theirs.grid)
+proof fn same_pair_has_same_parts(
+  ours: Excerpt,
+  our_number: Int,
+  theirs: Excerpt,
+  their_number: Int,
+) {
+  require are_same_links(ours, theirs)
   require 0 <= our_number < ours.messages.size, 0 <= their_number < theirs.messages.size
 
   spec (message, other) = (ours.messages[our_number], theirs.messages[their_number])
@@ -110,12 +113,23 @@ proof fn same_pair_has_same_parts(ours: Plan, our_number: Int, theirs: Plan, the
   } by {
     link = part.transfer.link_to(part.target.start)
     message_has_its_links(ours, our_number, link)
-    relisting_keeps_links(ours.grid, theirs.grid, link)
+    message_has_its_links(theirs, their_number, link)
     prove other.carries(link)
     if other.parts.first_where(each => each.transfer.carries(link)) is some(again) {
       prove part.transfer.is_direction_in(ours.grid) and again.transfer.is_direction_in(theirs.grid)
       one_link_settles_a_transfer(part.transfer, ours.grid, again.transfer, theirs.grid, link)
       prove are_alike(again, part)
     }
+  }
+}
+
+// A grid is one way of listing itself.
+internal proof fn is_its_own_listing(grid: Grid) {
+  require is_valid(grid)
+  claim is_relisting(grid, grid)
+
+  prove every number in 0..grid.connections.size { is_listed_in(grid, grid, number) } by {
+    prove can_add(grid, number)
+    if joint_in(grid, number) is some(joint) { prove joint.is_same_joint(joint) }
   }
 }

@@ -15,30 +15,30 @@ spec fn are_places(blocks: [Int], places: [Int], owners: [Int], process: Int) ->
     }
 }
 
-proof fn link_has_a_message(plan: Plan, link: Link) {
-  require has_link(plan.grid, link)
-  claim any message in plan.messages {
+proof fn link_has_a_message(share: Share, link: Link) {
+  require has_link(share.plan.grid, link), involves(link, share.owners, share.process)
+  claim any message in share.plan.messages {
     message.carries(link) and message.sender == link.sender and message.receiver == link.receiver
   }
 
-  prove carry(plan.messages, link)
+  prove carry(share.plan.messages, link)
+}
+
+// Whether it's a bundle that the share's process sends or receives, or its local one.
+spec fn Share.has_bundle(self, bundle: Bundle) -> Bool {
+  has_its_messages(bundle, @plan.messages, @owners)
+    and (bundle.sender == @process or bundle.receiver == @process)
 }
 
 proof fn bundle_has_its_links(share: Share, bundle: Bundle, link: Link) {
-  require has_its_messages(bundle, share.plan.messages, share.owners)
+  require share.has_bundle(bundle)
   claim carry(bundle.messages, link) == share.crosses(link, bundle.sender, bundle.receiver)
 
-  prove carry(share.plan.messages, link) == has_link(share.plan.grid, link)
-  prove every message in share.plan.messages {
-    if message.carries(link) {
-      message.sender == link.sender and message.receiver == link.receiver
-    }
-  }
+  chosen_messages_carry(share.plan.messages, share.owners, bundle.sender, bundle.receiver)
 }
 
 proof fn message_has_a_link(share: Share, bundle: Bundle, number: Int) {
-  require has_its_messages(bundle, share.plan.messages, share.owners),
-    0 <= number < bundle.messages.size
+  require share.has_bundle(bundle), 0 <= number < bundle.messages.size
 
   spec message = bundle.messages[number]
   claim any link: Link {
@@ -116,7 +116,7 @@ spec fn Share.waits_for_first(self, count: Int, block: Int) -> Bool {
 }
 
 proof fn filled_blocks_are_linked(share: Share, bundle: Bundle, block: Int) {
-  require has_its_messages(bundle, share.plan.messages, share.owners)
+  require share.has_bundle(bundle)
   claim bundle.incoming.has(block) == any link: Link {
     share.crosses(link, bundle.sender, bundle.receiver) and link.receiver == block
   }

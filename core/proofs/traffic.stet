@@ -71,23 +71,102 @@ proof fn every_pair_fits(
   }
 }
 
+// Whether the excerpt has every link from one process's blocks to the other's, and only the grid's.
+pub spec fn has_links_between(excerpt: Excerpt, owners: [Int], sender: Int, receiver: Int) -> Bool {
+  excerpt.is_sound() and every link: Link {
+    if owners.get(link.sender) == sender and owners.get(link.receiver) == receiver {
+      carry(excerpt.messages, link) == has_link(excerpt.grid, link)
+    }
+  }
+}
+
+spec fn only_between(excerpt: Excerpt, owners: [Int], sender: Int, receiver: Int) -> Excerpt {
+  Excerpt { ..excerpt, messages: messages_between(excerpt.messages, owners, sender, receiver) }
+}
+
+pub proof fn chosen_messages_carry(messages: [Message], owners: [Int], sender: Int, receiver: Int) {
+  claim every link: Link {
+    carry(messages_between(messages, owners, sender, receiver), link)
+      == (carry(messages, link)
+        and owners.get(link.sender) == sender
+        and owners.get(link.receiver) == receiver)
+  } by {
+    prove every message in messages {
+      if message.carries(link) {
+        message.sender == link.sender and message.receiver == link.receiver
+      }
+    }
+  }
+}
+
+proof fn chosen_messages_are_sound(excerpt: Excerpt, owners: [Int], sender: Int, receiver: Int) {
+  require excerpt.is_sound()
+  claim only_between(excerpt, owners, sender, receiver).is_sound()
+}
+
+// Whatever else each has planned, two excerpts agree on the messages between two processes.
 pub proof fn chosen_messages_match(
-  a: [Message],
-  b: [Message],
-  count: Int,
+  a: Excerpt,
+  b: Excerpt,
   owners: [Int],
   sender: Int,
   receiver: Int,
 ) {
-  require all_match(a, b), 0 <= count <= a.size
-  decreases count
+  require is_relisting(a.grid, b.grid)
+  require has_links_between(a, owners, sender, receiver),
+    has_links_between(b, owners, sender, receiver)
   claim all_match(
-    messages_between(a[..count], owners, sender, receiver),
-    messages_between(b[..count], owners, sender, receiver),
+    messages_between(a.messages, owners, sender, receiver),
+    messages_between(b.messages, owners, sender, receiver),
   )
 
-  if count > 0 {
-    chosen_messages_match(a, b, count - 1, owners, sender, receiver)
-    prove a[count - 1].joins_same_blocks(b[count - 1])
+  chosen_messages_are_sound(a, owners, sender, receiver)
+  chosen_messages_are_sound(b, owners, sender, receiver)
+  chosen_messages_carry(a.messages, owners, sender, receiver)
+  chosen_messages_carry(b.messages, owners, sender, receiver)
+  prove every link: Link { has_link(a.grid, link) == has_link(b.grid, link) } by {
+    relisting_keeps_links(a.grid, b.grid, link)
   }
+
+  same_links_mean_same_messages(
+    only_between(a, owners, sender, receiver),
+    only_between(b, owners, sender, receiver),
+  )
+}
+
+// So a process's own messages tell it whether its bundles are too large, as the whole plan would.
+pub proof fn own_messages_fit_alike(whole: Excerpt, own: Excerpt, owners: [Int], process: Int) {
+  require whole.grid == own.grid
+  require every other: Int {
+    has_links_between(whole, owners, process, other)
+      and has_links_between(whole, owners, other, process)
+      and has_links_between(own, owners, process, other)
+      and has_links_between(own, owners, other, process)
+  }
+
+  claim fit_in_lists(whole.messages, owners, process) == fit_in_lists(own.messages, owners, process)
+
+  prove has_links_between(own, owners, process, process)
+
+  is_its_own_listing(own.grid)
+  prove every sender: Int {
+    every receiver: Int {
+      if sender == process or receiver == process {
+        fits_in_a_list(whole.messages, owners, sender, receiver)
+          == fits_in_a_list(own.messages, owners, sender, receiver)
+      }
+    }
+  } by {
+    chosen_messages_match(whole, own, owners, sender, receiver)
+    a = messages_between(whole.messages, owners, sender, receiver)
+    sizes_agree(a, messages_between(own.messages, owners, sender, receiver), a.size)
+  }
+}
+
+proof fn sizes_agree(a: [Message], b: [Message], count: Int) {
+  require all_match(a, b), 0 <= count <= a.size
+  decreases count
+  claim a[..count].sum(message => message.size) == b[..count].sum(message => message.size)
+
+  if count > 0 { sizes_agree(a, b, count - 1) }
 }

@@ -7,7 +7,7 @@ const east = Connection { block: 0, side: [1, 0, 0], neighbor: 1 }
 // Returns how many transfers go into each of three cubes.
 fn counts(connections: [Connection]) -> List<Int> {
   grid = Grid { blocks: List.filled(3, [4, 4, 4]), connections, depth: 1 }
-  connect(grid, lay_out(grid)).map(border => Int(border.transfers.size))
+  find_targets(grid, lay_out(grid)).map(targets => Int(targets.connections.size))
 }
 
 expect counts([]) == [0, 0, 0]
