@@ -304,6 +304,9 @@ And these are proved for every share:
 - **`receive` takes a bundle exactly when** it has the share's fingerprint, process, step and first
   field, its sender is still awaited and the lists are the right size for the step's choice. That
   sender is then no longer awaited, until the next start. A refusal changes nothing.
+- **Shares of one setup have different fingerprints in different runs,** if the run numbers are at
+  most 9 × 10¹⁸ apart. That's for processes that list the connections alike, and is only tested for
+  those that don't.
 - **A share never starts the same step number twice.** `start` fails exactly when the number isn't
   higher than all its earlier ones, the choice is empty or reaches outside the grid's fields, or a
   list is the wrong size for the choice. Then it has changed nothing. A copy of a share, or one that's

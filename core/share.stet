@@ -107,6 +107,10 @@ pub fn Share.new(grid: Grid, processes: Int, owners: [Int], process: Int, run: I
       and result.step is none
   }
 
+  claim if succeeds {
+    result.fingerprint == in_run(fingerprint_of(grid, result.plan.layouts, processes, owners), run)
+  }
+
   claim never panics
   claim terminates
 
@@ -609,6 +613,24 @@ spec fn Share.is_made_like(self, other: Share) -> Bool {
       other.owners,
     ),
   )
+}
+
+// `receive` takes only its own fingerprint, so it refuses the bundles of any other run of the
+// setup.
+pub proof fn runs_have_their_own_fingerprints(
+  grid: Grid,
+  processes: Int,
+  owners: [Int],
+  process: Int,
+  run: Int,
+  other_process: Int,
+  other_run: Int,
+) {
+  require run < other_run <= run + 9_000_000_000_000_000_000
+  claim if Share(grid, processes, owners, process, run) returns ours
+      and Share(grid, processes, owners, other_process, other_run) returns theirs {
+    ours.fingerprint != theirs.fingerprint
+  }
 }
 
 // A bundle's `size` is what `start` and `receive` call for in a step with no choice.
