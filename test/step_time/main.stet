@@ -1,6 +1,6 @@
 // Checks that a large step of one field in five takes well under half the time of a whole step.
 
-import halo { Choice, Grid, Label, Lattice, Outbox, Share }
+import halo { Choice, Grid, Label, Lattice, Orientation, Outbox, Share }
 
 const max_share_of_time = 0.45
 
@@ -47,6 +47,38 @@ fn box(count: Int, width: Int) -> Lattice {
   Lattice { widths: [widths, widths, widths], wraps: [true; 3] }
 }
 
+// Hardly any two messages have the same shape.
+fn uneven_grid() -> Grid {
+  (widths, turns) = (List.filled_by(14, at => 4 + at % 7), Orientation.all())
+  lattice = Lattice { widths: [widths, widths, widths], wraps: [true; 3] }
+  lattice.turned_grid(1, 5, block => turns[block * 13 % turns.size])
+}
+
+// It's one block thick, so each message has three parts.
+fn flat_grid() -> Grid {
+  widths = List.filled(50, 8)
+  Lattice { widths: [widths, widths, [8]], wraps: [true; 3] }.grid(1, 5)
+}
+
+// The first blocks along each axis are far wider than the rest.
+fn mixed_grid() -> Grid {
+  var lattice = box(16, 6)
+  for axis in 0..3 { lattice.widths[axis][0] = 40 }
+  lattice.grid(1, 5)
+}
+
 fn main() -> u8 {
-  if is_quick("blocks of 8", box(24, 8).grid(1, 5)) { 0 } else { 1 }
+  verdicts = [
+    is_quick("blocks of 8", box(24, 8).grid(1, 5)),
+    is_quick("blocks of 4", box(16, 4).grid(1, 5)),
+    is_quick("blocks of 12", box(10, 12).grid(1, 5)),
+    is_quick("blocks of 32", box(4, 32).grid(2, 5)),
+    is_quick("a deeper border", box(14, 6).grid(2, 5)),
+    is_quick("uneven, turned blocks", uneven_grid()),
+    is_quick("a flat box", flat_grid()),
+    is_quick("small blocks and large ones", mixed_grid()),
+    is_quick("one of three processes", box(16, 8).grid(1, 5), processes: 3),
+  ]
+
+  if verdicts.has(false) { 1 } else { 0 }
 }
