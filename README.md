@@ -251,13 +251,16 @@ Most of that memory is the blocks and buffers. A plan takes about 550 bytes for 
 An exchange of fewer than 100,000 values stays on one core.
 
 With one process, a share's step takes about as long as `exchange`. With eight, each one's takes about
-a tenth of that, apart from the transport. A large step of one field in five takes about a third of a
-whole step's time. bench/shares/main.stet times all three. `start` spreads its messages over the
+a tenth of that, apart from the transport. A large step of one field in five takes a fifth to two
+fifths of a whole step's time, whatever the blocks' size: about 28% with blocks of 8³, and 25% with
+blocks of 4³. For that, a share lists the cells of each message that has at most 100, in four bytes a
+cell. Steps of more fields don't use those lists, so with small blocks, two fields in five take two
+thirds to three quarters of a whole step's time. bench/shares/main.stet times exchanges, whole steps and single fields. `start` spreads its messages over the
 cores, and `receive` its blocks, if there are 100,000 values to copy. `receive` also checks the size
 of each of the share's blocks, which takes about a nanosecond each.
 
 A share keeps the messages of its own blocks, and one number for each other block. For the second
-grid above on eight processes, that's 10 MB. Making one checks the whole grid, but plans only its own
+grid above on eight processes, that's 11 MB. Making one checks the whole grid, but plans only its own
 messages. The check takes 150 to 200 bytes for each connection, beside the 72 that describe it, and
 then frees them. So a program that describes 64³ blocks, and makes a share of 64 of them, peaks at
 740 MB and takes a second. A program that has threads keeps that memory for its later lists, rather
@@ -343,7 +346,7 @@ Only tested:
 - Whole steps among several processes, with a choice and without, against the model on random grids,
   and against `exchange` on 4,096 blocks in the optimized build.
 - That a share keeps just one number for a block that isn't its own or a neighbor.
-- How much memory it takes to make a share.
+- How much memory it takes to make a share, and how much time a step of one field saves.
 - That `Lattice` connects the right blocks.
 - That planning stays quick when one block has tens of thousands of neighbors.
 

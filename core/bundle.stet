@@ -3,6 +3,7 @@
 part proofs/bundle
 
 import parallel
+import ./cell_table { CellTable }
 import ./choice { Choice }
 import ./layout { Layout, max_values, position_is_in_list }
 import ./lists { min_values_for_threads }
@@ -28,6 +29,7 @@ pub type Bundle {
 
   // Where each message starts among the cells, and then where the last one ends.
   starts: List<Int>,
+  table: CellTable,
 
   // For each block that it fills, the numbers of that block's messages.
   internal readonly incoming: Map<Int, List<Int>>,
@@ -36,29 +38,26 @@ pub type Bundle {
   claim @size == @messages.sum(message => message.size)
   claim @cell_count == @messages.sum(message => message.cell_count)
   claim are_starts(@starts, @messages) and @starts[@messages.size] == @cell_count
+  claim @table.messages == @messages
   claim have_no_second_source(@messages) and are_incoming(@incoming, @messages)
 
-// Copies the messages that have these numbers, so that the rest of the plan can be freed.
-internal fn Bundle.new(sender: Int, receiver: Int, all: [Message], numbers: [Int]) -> Bundle
+internal fn Bundle.new(sender: Int, receiver: Int, take messages: List<Message>) -> Bundle
     fails ShareError {
-  proved require have_no_second_source(all), are_ascending(numbers)
-  proved require every number in numbers { 0 <= number < all.size }
-  claim fails == (numbers.sum(number => all[number].size) > max_values)
+  proved require have_no_second_source(messages)
+  claim fails == ((old messages).sum(message => message.size) > max_values)
   claim if succeeds {
-    result.sender == sender
-      and result.receiver == receiver
-      and result.messages == numbers.map(number => all[number])
+    result.sender == sender and result.receiver == receiver and result.messages == old messages
   }
 
   claim never panics
 
-  messages = numbers.map(number => all[number])
   size = Size.of(messages.sum(message => i128(message.size)))
     else fail :too_many_values(sender, receiver)
   proof cells_are_no_more_than_values(messages)
   starts = starts_of(messages)
   incoming = list_incoming(messages)
-  Bundle { sender, receiver, size, cell_count: starts[messages.size], messages, starts, incoming }
+  (cell_count, table) = (starts[messages.size], CellTable(messages))
+  Bundle { sender, receiver, size, cell_count, messages, starts, table, incoming }
 }
 
 fn starts_of(messages: [Message]) -> List<Int> {
@@ -122,9 +121,29 @@ internal fn Bundle.pack<T: Plain>(
   @each_piece(choice, edit values, (number, edit piece) => {
     invariant @has_packed(choice, number, blocks, places, values)
 
+    @pack_message(choice, number, blocks, places, edit piece)
+  })
+}
+
+inline fn Bundle.pack_message<T: Plain>(
+  self,
+  choice: Choice,
+  number: Int,
+  blocks: [List<T>],
+  places: [Int],
+  edit piece: [T],
+) {
+  proved require 0 <= number < @messages.size, @allows(choice), @has_senders_in(blocks, places)
+  proved require piece.size == choice.count * @messages[number].cell_count
+  claim @messages[number].is_packed(choice, blocks[places[@messages[number].sender]], piece)
+  claim never panics
+
+  if @table.has(number, choice) {
+    @table.pack(number, choice, blocks[places[@table.sender(number)]], edit piece)
+  } else {
     message = @messages[number]
     message.pack_parts(choice, blocks[places[message.sender]], edit piece)
-  })
+  }
 }
 
 inline fn Bundle.each_piece<T: Plain>(
@@ -223,8 +242,13 @@ inline fn Bundle.unpack_into<T: Plain>(
 
   // A block's messages are far apart in these lists.
   for number in numbers {
-    @messages[number].prefetch()
-    @starts.prefetch(number)
+    if @table.has(number, choice) {
+      @table.prefetch_targets(number)
+      values.prefetch(@starts[number])
+    } else {
+      @messages[number].prefetch()
+      @starts.prefetch(number)
+    }
   }
 
   for done, number in numbers {
@@ -235,11 +259,30 @@ inline fn Bundle.unpack_into<T: Plain>(
       }
 
     spec before = block
-    @messages[number].unpack_parts(
-      choice,
-      values[@start_of(choice, number)..@start_of(choice, number + 1)],
-      edit block,
-    )
+    piece = values[@start_of(choice, number)..@start_of(choice, number + 1)]
+    @unpack_message(choice, number, piece, edit block)
     proof one_more_unpacked(self, choice, number, values, old block, before, block)
+  }
+}
+
+inline fn Bundle.unpack_message<T: Plain>(
+  self,
+  choice: Choice,
+  number: Int,
+  piece: [T],
+  edit block: [T],
+) {
+  proved require 0 <= number < @messages.size, @allows(choice)
+
+  spec message = @messages[number]
+  proved require block.size == message.receiver_layout.list_size()
+  proved require piece.size == choice.count * message.cell_count
+  claim message.is_unpacked(choice, piece, old block, block)
+  claim never panics
+
+  if @table.has(number, choice) {
+    @table.unpack(number, choice, piece, edit block)
+  } else {
+    @messages[number].unpack_parts(choice, piece, edit block)
   }
 }

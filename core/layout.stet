@@ -120,6 +120,7 @@ pub fn Layout.index(self, field: Int, cell: Cell) -> Size {
 }
 
 internal spec fn Layout.width(self, axis: Axis) -> Int { @size[axis] + 2 * @depth }
+internal spec fn Layout.field_size(self) -> Int { @width(0) * @width(1) * @width(2) }
 internal spec fn Layout.list_size(self) -> Int { values_in(@size, @depth, @fields) }
 
 internal spec fn Layout.has(self, field: Int, cell: Cell) -> Bool {

@@ -1,10 +1,12 @@
 // All that one block sends to one neighbor.
 
-part proofs/message, proofs/parts, proofs/order
+part proofs/message, proofs/parts, proofs/order, proofs/places
 
 import ./choice { Choice }
 import ./kernels
-import ./layout { Layout, counts_fit, max_values, position_is_in_list, positions_differ }
+import ./layout {
+  Layout, counts_fit, fields_are_alike, max_values, position_is_in_list, positions_differ,
+}
 import ./meaning { Link }
 import ./pairing { Pairing, Value, value_in }
 import ./proofs/copying { from_block, from_message, same_at }
@@ -377,6 +379,40 @@ internal fn Message.unpack_parts<T: Plain>(self, choice: Choice, buffer: [T], ed
   }
 
   proof unpacked_parts_add_up(self, choice, buffer, old block, block)
+}
+
+// How far apart one cell's fields are in the sender, and in the receiver.
+internal fn Message.field_strides(self) -> (Size, Size) {
+  claim result.0 == @sender_layout.field_size() and result.1 == @receiver_layout.field_size()
+  claim never panics
+
+  part = @parts[0]
+  proof walk.has_its_layouts_stride(part.packing, @sender_layout, part.source)
+  proof walk.has_its_layouts_stride(part.unpacking, @receiver_layout, part.target)
+  (part.packing.tile_steps.field, part.unpacking.tile_steps.field)
+}
+
+// Lists where each cell is in the sender's first field and in the receiver's, in the order that a
+// message of one field has them.
+internal fn Message.list_places(self, edit sources: [u16], edit targets: [u16]) {
+  proved require sources.size == @cell_count, targets.size == @cell_count
+  proved require max(@sender_layout.field_size(), @receiver_layout.field_size()) <= u16.max_value()
+  claim @has_places(sources, targets)
+  claim never panics
+
+  var start: Size = 0
+  for number, part in @parts {
+    invariant start == cells_before(@parts, number)
+      and every earlier in 0..number { @has_places_of(earlier, sources, targets) }
+
+    spec (old_sources, old_targets) = (sources, targets)
+    proof part_can_be_listed(self, number)
+    end: Size = start + part.packing.cell_count
+    part.packing.list_places(edit sources[start..end])
+    part.unpacking.list_places(edit targets[start..end])
+    proof one_more_listed(self, number, old_sources, old_targets, sources, targets)
+    start = end
+  }
 }
 
 internal fn Message.prefetch(self) { @parts.prefetch(0) }

@@ -1,9 +1,9 @@
 // The order of the values in a message.
 
-part proofs/pairing, proofs/goals
+part proofs/pairing, proofs/goals, proofs/numbering
 
 import ./choice { Choice }
-import ./layout { Layout, counts_fit, max_values, position_is_in_list }
+import ./layout { Layout, counts_fit, fields_are_alike, max_values, position_is_in_list }
 import ./orientation { Axis, Direction, Orientation }
 import ./proofs/copying { Source, from_block, from_message }
 import ./region { Cell, Placement, Region }

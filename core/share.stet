@@ -129,9 +129,10 @@ pub fn Share.new(grid: Grid, processes: Int, owners: [Int], process: Int, run: I
   (blocks, places) = place_blocks(owners, process)
   layouts = blocks.map(block => plan.layouts[block])
   sizes = layouts.map(layout => layout.value_count())
+  fingerprint = in_run(fingerprint_of(grid, plan.layouts, processes, owners), run)
+  spec planned = plan
   Traffic { sends, receives, local } = Traffic(plan.messages, owners, process)
   is_awaited = List.filled(receives.size, true)
-  fingerprint = in_run(fingerprint_of(grid, plan.layouts, processes, owners), run)
   Share {
     process,
     fingerprint,
@@ -147,7 +148,7 @@ pub fn Share.new(grid: Grid, processes: Int, owners: [Int], process: Int, run: I
     choice: Choice.all(grid.fields),
     is_awaited,
     started: proof_only([]),
-    plan: proof_only(plan),
+    plan: proof_only(planned),
     owners: proof_only(owners),
   }
 }

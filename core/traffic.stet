@@ -21,14 +21,16 @@ pub data Traffic {
   local: Bundle,
 }
 
-internal fn Traffic.new(messages: [Message], owners: [Int], process: Int) -> Traffic
+internal fn Traffic.new(take messages: List<Message>, owners: [Int], process: Int) -> Traffic
     fails ShareError {
   proved require have_no_second_source(messages), have_owners(messages, owners)
-  claim succeeds == fit_in_lists(messages, owners, process)
+
+  spec all = old messages
+  claim succeeds == fit_in_lists(all, owners, process)
   claim if succeeds {
-    are_sends(result.sends, messages, owners, process)
-      and are_receives(result.receives, messages, owners, process)
-      and is_bundle_of(result.local, messages, owners, process, process)
+    are_sends(result.sends, all, owners, process)
+      and are_receives(result.receives, all, owners, process)
+      and is_bundle_of(result.local, all, owners, process, process)
   }
 
   claim never panics
@@ -50,9 +52,13 @@ internal fn Traffic.new(messages: [Message], owners: [Int], process: Int) -> Tra
     )
   }
 
-  local =
-    bundle_between(process, process, groups, messages, proof_only(owners), proof_only(process))
-  proof every_pair_fits(groups, pairs, bundles, messages, owners, process)
+  // These are usually most of the messages, so they're moved and not copied.
+  messages.retain(
+    message => owners[message.sender] == process and owners[message.receiver] == process
+  )
+  prove messages == messages_between(all, owners, process, process)
+  local = Bundle(process, process, messages)
+  proof every_pair_fits(groups, pairs, bundles, all, owners, process)
   Traffic {
     sends: bundles.filter(bundle => bundle.sender == process),
     receives: bundles.filter(bundle => bundle.receiver == process),
@@ -82,7 +88,7 @@ fn bundle_between(
   numbers = groups.get((sender, receiver)) else []
   prove numbers.sum(number => messages[number].size)
     == messages_between(messages, owners, sender, receiver).sum(message => message.size)
-  Bundle(sender, receiver, messages, numbers)
+  Bundle(sender, receiver, numbers.map(number => messages[number]))
 }
 
 // Returns the numbers of the process's messages, by the owners of their sender and their receiver.

@@ -11,15 +11,16 @@
 part proofs/walk, proofs/tiles, proofs/coverage
 
 import ./choice { Choice }
-import ./layout { max_values }
+import ./layout { Layout, max_values }
 import ./orientation { Axis }
 import ./pairing {
   Offset, Pairing, Value, cell_is_in_lists, group_size, move_is_small, piece_starts_in_message,
-  value_is_in_lists, some_axis_is_fastest, steps_are_small,
+  value_is_in_lists, some_axis_is_fastest, steps_are_small, cell_has_its_number, cells_are_numbered,
 }
 import ./proofs/copying { Source, nears }
 import ./proofs/cover { Cover, Cuts }
 import ./proofs/tile_map { Spot, TileMap }
+import ./region { Region }
 
 // How many cells are in a vector. Four F64s fill one of AVX2's.
 pub const lanes = 4
@@ -254,6 +255,37 @@ internal inline fn Walk.narrowed(self, choice: Choice) -> Walk {
     pairing: proof_only(@pairing.narrowed(choice)),
   }
 }
+
+// Lists where each cell is in the block's first field, in the order of the message.
+internal fn Walk.list_places(self, edit places: [u16]) {
+  proved require places.size == @pairing.cells(), @pairing.fits_in_first(u16.max_value())
+  claim @pairing.has_places(places)
+  claim never panics
+
+  proof spans_cover_axes(self)
+  proof cells_are_numbered(@pairing)
+  proof cell_is_in_lists(@pairing, @pairing.last_cell())
+  [along, down, up] = @spans
+  first =
+    along.behind(along.cells() - 1) + down.behind(down.cells() - 1) + up.behind(up.cells() - 1)
+  for z in 0..up.cells() {
+    invariant @pairing.has_places_before(Offset { x: 0, y: 0, z }, places)
+
+    for y in 0..down.cells() {
+      invariant @pairing.has_places_before(Offset { x: 0, y, z }, places)
+
+      for x in 0..along.cells() {
+        invariant @pairing.has_places_before(Offset { x, y, z }, places)
+
+        proof cell_has_a_place(self, Offset { x, y, z })
+        number = first + x * along.message_step + y * down.message_step + z * up.message_step
+        places[number] = u16(@first_patch.block + x + y * down.block_step + z * up.block_step)
+      }
+    }
+  }
+}
+
+fn Span.cells(self) -> Int { @last_patch + Int(@patch_cells) }
 
 // Along a reversed axis, the first patch comes last in the message.
 fn first_patch(pairing: Pairing, spans: [Span; 3]) -> Position {

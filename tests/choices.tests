@@ -225,3 +225,28 @@ test "five fields of nine reach a turned neighbor, in another process or in the 
     expect values[..start] == before[block][..start] and values[end..] == before[block][end..]
   }
 }
+
+// The block wraps onto itself. The first four cases have a message of 100 cells or of 102, and the
+// rest have 65,535 values in a field, or a few more.
+test "one field is right on both sides of the limits on listing a message's cells" {
+  (size, side) = each(
+    ([3, 5, 10], [1, 0, 0]),
+    ([3, 3, 17], [1, 0, 0]),
+    ([50, 2, 2], [0, 1, 1]),
+    ([51, 2, 2], [0, 1, 1]),
+    ([13, 15, 255], [1, 1, 1]),
+    ([14, 14, 254], [1, 1, 1]),
+    ([14, 14, 255], [1, 1, 1]),
+  )
+  connection = Connection { block: 0, side, neighbor: 0 }
+  grid = Grid { blocks: [size], connections: [connection], depth: 1, fields: 2 }
+  plan = Plan(grid)
+  before = model.numbered_blocks(plan)
+  var exchanged = copy before, buffers = plan.new_buffers(0)
+  plan.exchange(edit exchanged, edit buffers)
+
+  var process = Process { share: Share(grid, 1, [0], 0), blocks: before }
+  _ = process.start(7, field_1)
+  stride = plan.layouts[0].field_stride()
+  expect process.blocks == [before[0][..stride] + exchanged[0][stride..]]
+}

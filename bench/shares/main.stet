@@ -1,4 +1,4 @@
-// Times a step of four large simulations: as one exchange, as the only process's share, and as the
+// Times a step of six large simulations: as one exchange, as the only process's share, and as the
 // first of eight processes' shares. A share also steps with just its last field. Each time is the
 // best of several.
 
@@ -89,4 +89,6 @@ fn main() {
   run(Simulation { count: 16, width: 16, depth: 3, fields: 3 }, F32(1))
   run(Simulation { count: 16, width: 16, depth: 3, fields: 5 }, F32(1))
   run(Simulation { count: 4, width: 128, depth: 1, fields: 1 }, 1.0)
+  run(Simulation { count: 24, width: 8, depth: 1, fields: 5 }, 1.0)
+  run(Simulation { count: 24, width: 4, depth: 1, fields: 5 }, 1.0)
 }

@@ -39,3 +39,30 @@ proof fn tile_fits(tile: Tile, pairing: Pairing) {
 pub proof fn has_its_pairings_size(walk: Walk) {
   claim walk.fields == walk.pairing.fields, walk.cell_count == walk.pairing.cells()
 }
+
+proof fn cell_has_a_place(walk: Walk, cell: Offset) {
+  require walk.pairing.has_cell(cell)
+
+  spec (pairing, number) = (walk.pairing, walk.pairing.cell_number(cell))
+  spec (steps, block_steps) = (pairing.message_steps, pairing.block_steps)
+  claim 0 <= number < pairing.cells() <= max_values, pairing.cell_at(number) == cell
+  claim number == pairing.reversed_reach(pairing.last_cell()) + cell.times(steps)
+  claim pairing.place_of(cell)
+    == walk.first_patch.block + cell.x + cell.y * block_steps[1] + cell.z * block_steps[2]
+  claim 0 <= cell.y * block_steps[1] <= max_values, 0 <= cell.z * block_steps[2] <= max_values
+  claim -max_values <= cell.x * steps[0] <= max_values
+  claim -max_values <= cell.y * steps[1] <= max_values
+  claim -max_values <= cell.z * steps[2] <= max_values
+
+  steps_are_small(pairing)
+  cell_is_in_lists(pairing, cell)
+  cell_has_its_number(pairing, cell)
+  move_is_small(pairing, 0, cell.x)
+  move_is_small(pairing, 1, cell.y)
+  move_is_small(pairing, 2, cell.z)
+}
+
+pub proof fn has_its_layouts_stride(walk: Walk, layout: Layout, region: Region) {
+  require walk.pairing.covers(layout, region)
+  claim walk.tile_steps.field == layout.field_size()
+}

@@ -174,6 +174,16 @@ fn check_eight_corners(fields: Int, choice: Choice?, sizes: (Int, Int, Int)) {
   check_shares(grid, 8, owners, choice)
 }
 
+// One process has 13,824 small blocks, and copies the last of five fields.
+fn check_small_blocks() {
+  (widths, choice) = (List.filled(24, 8), Choice { first: 4, count: 1 })
+  grid = Lattice { widths: [widths, widths, widths], wraps: [true; 3] }.grid(1, 5)
+  owners = List.filled(grid.blocks.size, 0)
+  values = Share(grid, 1, owners, 0).new_outbox_for(choice, u8(0)).scratch.size
+  if values != 6_746_112 { panic("a step of one field fills {values} values") }
+  check_shares(grid, 1, owners, choice)
+}
+
 // Every bundle is large enough for threads, and has messages of many sizes and turns.
 fn check_scattered_shares() {
   widths: List<Int> = [24, 21, 9, 40]
@@ -191,6 +201,7 @@ fn main() {
   check_shared_plan()
   check_eight_corners(3, none, (520_200, 18_360, 648))
   check_eight_corners(5, Choice { first: 4, count: 1 }, (173_400, 6_120, 216))
+  check_small_blocks()
   check_scattered_shares()
   for depth in 1..=4 {
     for fields in 1..=5 {

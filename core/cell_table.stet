@@ -1,0 +1,169 @@
+// Copies one field of a small message by a list of its cells.
+//
+// It takes as long to read a part's walk and list its tiles as to copy a hundred values. Several
+// fields share that cost, but it would be most of the time for one.
+
+part proofs/cell_table
+
+import ./choice { Choice }
+import ./layout { field_is_in_list }
+import ./message { Message, gathered_is_packed, places_are_apart, scattered_is_unpacked }
+import ./proofs/copying { same_at }
+
+// Listing larger messages would gain less, and would slow the making of a share.
+const max_listed_cells = 100
+
+// Where the cells of a bundle's small messages are, in one field of their senders and of their
+// receivers. They're in the order that they're sent.
+pub type CellTable {
+  // One for each message.
+  rows: List<Row>,
+  sources: List<u16>,
+  targets: List<u16>,
+  internal readonly messages: ProofOnly<List<Message>>,
+}
+  claim are_rows(@rows, @messages, @sources, @targets)
+
+// It repeats what a copy needs of the message, so that the message needn't be read. One that isn't
+// listed has no cells.
+data Row { sender: Int, start: Size, cells: u8, sender_stride: u16, receiver_stride: u16 }
+
+internal fn CellTable.new(messages: [Message]) -> CellTable {
+  claim result.messages == messages
+  claim never panics
+
+  var rows = List<Row>(), sources = List<u16>(), targets = List<u16>()
+  rows.reserve_exact(messages.size)
+  listed = messages.sum(message => Int(cells_to_list(message)))
+  sources.reserve_exact(listed)
+  targets.reserve_exact(listed)
+  for number, message in messages {
+    invariant are_rows(rows, messages[..number], sources, targets)
+
+    spec (old_sources, old_targets) = (sources, targets)
+    row = add_row(message, edit sources, edit targets)
+    proof rows_are_kept(rows, messages[..number], old_sources, old_targets, sources, targets)
+    rows.push(row)
+  }
+
+  CellTable { rows, sources, targets, messages: proof_only(messages) }
+}
+
+// Returns 0 for a message that's too large, or whose blocks are.
+fn cells_to_list(message: Message) -> u8 {
+  if message.cell_count > max_listed_cells { return 0 }
+  (sender_stride, receiver_stride) = message.field_strides()
+  if max(sender_stride, receiver_stride) > u16.max_value() { 0 } else { u8(message.cell_count) }
+}
+
+fn add_row(message: Message, edit sources: List<u16>, edit targets: List<u16>) -> Row {
+  proved require sources.size == targets.size
+  claim sources.size == targets.size and result.is_row_of(message, sources, targets)
+  claim (old sources).is_prefix_of(sources) and (old targets).is_prefix_of(targets)
+  claim never panics
+
+  (sender, start, cells) = (message.sender, sources.size, cells_to_list(message))
+  if cells == 0 {
+    return Row { sender, start, cells, sender_stride: 0, receiver_stride: 0 }
+  }
+
+  (sender_stride, receiver_stride) = message.field_strides()
+  sources.grow_by(cells, 0)
+  targets.grow_by(cells, 0)
+  message.list_places(edit sources[start..], edit targets[start..])
+  Row {
+    sender,
+    start,
+    cells,
+    sender_stride: u16(sender_stride),
+    receiver_stride: u16(receiver_stride),
+  }
+}
+
+// Whether it can copy the message that has this number, in a step with this choice.
+internal inline fn CellTable.has(self, number: Int, choice: Choice) -> Bool {
+  choice.count == 1 and @rows[number].cells > 0
+}
+
+internal inline fn CellTable.sender(self, number: Int) -> Int { @rows[number].sender }
+
+// These two do what the message's `pack_parts` and `unpack_parts` would.
+internal fn CellTable.pack<T: Plain>(
+  self,
+  number: Int,
+  choice: Choice,
+  block: [T],
+  edit buffer: [T],
+) {
+  proved require 0 <= number < @messages.size
+
+  spec message = @messages[number]
+  proved require @has(number, choice), message.allows(choice)
+  proved require block.size == message.sender_layout.list_size(), buffer.size == message.cell_count
+  claim message.is_packed(choice, block, buffer)
+  claim never panics
+
+  row = @rows[number]
+  proof row_fits_lists(self, number, choice)
+  sources = @sources[row.start..row.start + row.cells]
+  gather(sources, block[choice.first * row.sender_stride..], edit buffer)
+  proof gathered_is_packed(message, choice, sources, row.of(@targets), block, buffer)
+}
+
+internal fn CellTable.unpack<T: Plain>(
+  self,
+  number: Int,
+  choice: Choice,
+  buffer: [T],
+  edit block: [T],
+) {
+  proved require 0 <= number < @messages.size
+
+  spec message = @messages[number]
+  proved require @has(number, choice), message.allows(choice)
+  proved require block.size == message.receiver_layout.list_size(),
+    buffer.size == message.cell_count
+  claim message.is_unpacked(choice, buffer, old block, block)
+  claim never panics
+
+  row = @rows[number]
+  proof row_fits_lists(self, number, choice)
+  targets = @targets[row.start..row.start + row.cells]
+  scatter(targets, buffer, edit block[choice.first * row.receiver_stride..])
+  proof scattered_is_unpacked(message, choice, row.of(@sources), targets, buffer, old block, block)
+}
+
+fn gather<T: Plain>(places: [u16], field: [T], edit values: [T]) {
+  proved require values.size == places.size, every place in places { place < field.size }
+  claim every at, place in places { same_at(values, at, field, place) }
+  claim never panics
+
+  for at, place in places { values[at] = field[Int(place)] }
+}
+
+fn scatter<T: Plain>(places: [u16], values: [T], edit field: [T]) {
+  proved require values.size == places.size, every place in places { place < field.size }
+  proved require every second, place in places {
+    every first in 0..second { places[first] != place }
+  }
+
+  claim every at, place in places { same_at(field, place, values, at) }
+  claim every at in 0..field.size {
+    identical(field[at], (old field)[at]) or any place in places { place == at }
+  }
+
+  claim never panics
+
+  for done, place in places {
+    invariant every at in 0..done { same_at(field, places[at], values, at) }
+    invariant every at in 0..field.size {
+      identical(field[at], (old field)[at]) or any earlier in 0..done { places[earlier] == at }
+    }
+
+    field[Int(place)] = values[done]
+  }
+}
+
+internal inline fn CellTable.prefetch_targets(self, number: Int) {
+  @targets.prefetch(@rows[number].start)
+}
