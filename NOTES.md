@@ -32,6 +32,7 @@
 16. A bundle from a run with another number is refused, and changes nothing.
 17. A label can't be built without all five of its numbers, and a bundle that has another first field
     is refused.
+18. I can prove that my own calls to plan, pack, unpack, exchange or use a share never panic.
 
 ## Other rules
 - "One message for each neighboring pair" means one in each direction. A block that wraps onto itself

@@ -350,5 +350,18 @@ Only tested:
 - That `Lattice` connects the right blocks.
 - That planning stays quick when one block has tens of thousands of neighbors.
 
+### In your own proofs
+
 Your build doesn't repeat these proofs, and nor does your `stet prove`, unless you put a claim on a
-function that calls the package. Then its first run may take a few minutes for each type of value.
+function that calls the package. Then its first run may take five minutes for each type of value.
+
+You can prove `claim never panics` of a function that calls `Plan(grid)`, `pack`, `unpack`, `exchange`,
+`Share(…)` or any of a share's calls, or that makes their storage.
+[slow/never_panics/main.stet](slow/never_panics/main.stet) does, and `sh slow/never_panics.sh` checks
+it in a project of its own.
+
+**You can't prove that of these,** so call them outside the function that has the claim:
+- A `Lattice`'s `grid` and `turned_grid`, which aren't proved not to panic.
+- A `Region`'s `size` and `cell_count`, or an `Orientation`'s `own_vector`, for any numbers, since huge
+  ones overflow.
+- `Layout.index`, unless you show that the field and the cell are in the block.

@@ -118,6 +118,8 @@ internal fn Bundle.pack<T: Plain>(
   claim @has_packed(choice, @messages.size, blocks, places, values)
   claim never panics
 
+  // A caller's proof needs this to rule out a panic.
+  prove every start in @starts { 0 <= choice.count * start <= values.size }
   @each_piece(choice, edit values, (number, edit piece) => {
     invariant @has_packed(choice, number, blocks, places, values)
 

@@ -371,6 +371,9 @@ internal fn Message.unpack_parts<T: Plain>(self, choice: Choice, buffer: [T], ed
 
     spec before = block
     proof part_fits_lists(self, choice, number)
+
+    // A caller's proof needs this to rule out a panic.
+    prove start <= start + choice.count * part.unpacking.cell_count <= buffer.size
     end: Size = start + choice.count * part.unpacking.cell_count
     values = buffer[start..end]
     part.unpacking.with_only(choice, walk => kernels.unpack(walk, values, edit block))

@@ -158,7 +158,8 @@ pub spec fn Placement.matches(self, ours: Region, theirs: Region) -> Bool {
 }
 
 // Takes a region in the block's coordinates, and returns the same cells in the neighbor's.
-pub fn Placement.to_neighbor(self, region: Region) -> Region {
+// This, `span` and `inverse` are inline so that a caller's proof sees that their numbers are small.
+pub inline fn Placement.to_neighbor(self, region: Region) -> Region {
   claim @matches(region, result)
   claim every cell: Cell {
     region.has(cell)
@@ -171,7 +172,7 @@ pub fn Placement.to_neighbor(self, region: Region) -> Region {
 }
 
 // Returns where a region starts and ends on the neighbor's axis that points in this direction.
-fn Placement.span(self, region: Region, along: Direction) -> (Int, Int) {
+inline fn Placement.span(self, region: Region, along: Direction) -> (Int, Int) {
   axis = along.axis
   if along.is_backward {
     (@extent.end[axis] - region.end[axis], @extent.end[axis] - region.start[axis])
@@ -181,7 +182,7 @@ fn Placement.span(self, region: Region, along: Direction) -> (Int, Int) {
 }
 
 // Returns where the block, which has this interior, lies in the neighbor's coordinates.
-pub fn Placement.inverse(self, interior: Region) -> Placement {
+pub inline fn Placement.inverse(self, interior: Region) -> Placement {
   Placement { extent: @to_neighbor(interior), orientation: @orientation.inverse() }
 }
 

@@ -127,6 +127,9 @@ pub fn Share.new(grid: Grid, processes: Int, owners: [Int], process: Int, run: I
   }
 
   (blocks, places) = place_blocks(owners, process)
+
+  // A caller's proof needs this to rule out a panic.
+  prove every block in blocks { 0 <= block < plan.layouts.size }
   layouts = blocks.map(block => plan.layouts[block])
   sizes = layouts.map(layout => layout.value_count())
   fingerprint = in_run(fingerprint_of(grid, plan.layouts, processes, owners), run)
@@ -179,6 +182,8 @@ pub fn Share.place_of(self, block: Int) -> Int? {
 fn Share.all_fields(self) -> Choice { Choice.all(@fields) }
 
 fn Share.is_worth_threads(self, choice: Choice) -> Bool {
+  require choice.count >= 1
+
   cells = @sends.sum(bundle => i128(bundle.cell_count))
   cells >= min_values_for_threads.ceil_div(choice.count) - @local.cell_count
 }

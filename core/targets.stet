@@ -77,7 +77,13 @@ internal fn find_targets(grid: Grid, layouts: [Layout]) -> List<Targets> {
   claim never panics
 
   counts = count_connections(grid)
-  var targets = List.filled_by(layouts.size, block => Targets(layouts[block], counts[block]))
+  var targets = List<Targets>()
+  for block, layout in layouts {
+    invariant targets.size == block and every own in targets { own.list.regions == [] }
+
+    targets.push(Targets(layout, counts[block]))
+  }
+
   for number in 0..grid.connections.size {
     invariant have_first(targets, grid, number)
       and every earlier in 0..number { can_add(grid, earlier) }

@@ -247,6 +247,8 @@ internal inline fn Walk.narrowed(self, choice: Choice) -> Walk {
   claim result.pairing == @pairing.narrowed(choice)
   claim never panics
 
+  // A caller's proof needs this to rule out a panic.
+  proof first_field_is_in_list(self, choice)
   block = @first_patch.block + choice.first * @tile_steps.field
   Walk {
     ..self,

@@ -40,6 +40,16 @@ pub proof fn has_its_pairings_size(walk: Walk) {
   claim walk.fields == walk.pairing.fields, walk.cell_count == walk.pairing.cells()
 }
 
+proof fn first_field_is_in_list(walk: Walk, choice: Choice) {
+  require choice.is_within(walk.pairing.fields)
+
+  spec skipped = choice.first * walk.tile_steps.field
+  claim 0 <= skipped, walk.first_patch.block + skipped <= max_values, choice.count <= max_values
+
+  steps_are_small(walk.pairing)
+  value_is_in_lists(walk.pairing, Value { field: choice.first, cell: Offset { x: 0, y: 0, z: 0 } })
+}
+
 proof fn cell_has_a_place(walk: Walk, cell: Offset) {
   require walk.pairing.has_cell(cell)
 
