@@ -251,13 +251,17 @@ Most of that memory is the blocks and buffers. A plan takes about 550 bytes for 
 An exchange of fewer than 100,000 values stays on one core.
 
 With one process, a share's step takes about as long as `exchange`. With eight, each one's takes about
-a tenth of that, apart from the transport. A large step of one field in five takes a fifth to two
-fifths of a whole step's time, whatever the blocks' size: about 28% with blocks of 8³, and 25% with
-blocks of 4³. For that, a share lists the cells of each message that has at most 100, in four bytes a
-cell. Steps of more fields don't use those lists, so with small blocks, two fields in five take two
-thirds to three quarters of a whole step's time. bench/shares/main.stet times exchanges, whole steps and single fields. `start` spreads its messages over the
-cores, and `receive` its blocks, if there are 100,000 values to copy. `receive` also checks the size
-of each of the share's blocks, which takes about a nanosecond each.
+a tenth of that, apart from the transport. `start` spreads its messages over the cores, and `receive`
+its blocks, if there are 100,000 values to copy. **One block's border is filled by one core,** there
+and in `exchange`, so a process that has a single large block receives no faster on more cores.
+`receive` also checks the size of each of the share's blocks, which takes about a nanosecond each.
+
+A large step of one field in five takes a fifth to two fifths of a whole step's time: about 28% with
+blocks of 8³ and a depth of 1, and 25% with blocks of 4³. For that, a share lists the cells of each
+message that has at most 100, in four bytes a cell. **A step of several fields saves less on small
+blocks,** since it doesn't use those lists. Two fields in five take two thirds of a whole step's time
+with blocks of 8³, and three quarters with blocks of 4³. bench/shares/main.stet times exchanges, whole
+steps and single fields.
 
 A share keeps the messages of its own blocks, and one number for each other block. For the second
 grid above on eight processes, that's 11 MB. Making one checks the whole grid, but plans only its own
