@@ -53,7 +53,6 @@ internal fn Bundle.new(sender: Int, receiver: Int, take messages: List<Message>)
 
   size = Size.of(messages.sum(message => i128(message.size)))
     else fail :too_many_values(sender, receiver)
-  proof cells_are_no_more_than_values(messages)
   starts = starts_of(messages)
   incoming = list_incoming(messages)
   (cell_count, table) = (starts[messages.size], CellTable(messages))

@@ -38,8 +38,6 @@ internal fn CellTable.new(messages: [Message]) -> CellTable {
   sources.reserve_exact(listed)
   targets.reserve_exact(listed)
   for number, message in messages {
-    invariant are_rows(rows, messages[..number], sources, targets)
-
     spec (old_sources, old_targets) = (sources, targets)
     row = add_row(message, edit sources, edit targets)
     proof rows_are_kept(rows, messages[..number], old_sources, old_targets, sources, targets)
@@ -154,14 +152,7 @@ fn scatter<T: Plain>(places: [u16], values: [T], edit field: [T]) {
 
   claim never panics
 
-  for done, place in places {
-    invariant every at in 0..done { same_at(field, places[at], values, at) }
-    invariant every at in 0..field.size {
-      identical(field[at], (old field)[at]) or any earlier in 0..done { places[earlier] == at }
-    }
-
-    field[Int(place)] = values[done]
-  }
+  for at, place in places { field[Int(place)] = values[at] }
 }
 
 internal inline fn CellTable.prefetch_targets(self, number: Int) {

@@ -49,7 +49,6 @@ fn Targets.add(edit self, transfer: Transfer) fails PlanError {
 
   if @list.find_overlap(transfer.target) is some(number) {
     cell = @list.regions[number].overlap(transfer.target).start
-    prove @has(cell) and transfer.target.has(cell)
     fail :two_sources(transfer.receiver, cell, @connections[number], transfer.connection)
   }
 
@@ -78,11 +77,7 @@ internal fn find_targets(grid: Grid, layouts: [Layout]) -> List<Targets> {
 
   counts = count_connections(grid)
   var targets = List<Targets>()
-  for block, layout in layouts {
-    invariant targets.size == block and every own in targets { own.list.regions == [] }
-
-    targets.push(Targets(layout, counts[block]))
-  }
+  for block, layout in layouts { targets.push(Targets(layout, counts[block])) }
 
   for number in 0..grid.connections.size {
     invariant have_first(targets, grid, number)

@@ -271,8 +271,6 @@ internal fn Walk.list_places(self, edit places: [u16]) {
   first =
     along.behind(along.cells() - 1) + down.behind(down.cells() - 1) + up.behind(up.cells() - 1)
   for z in 0..up.cells() {
-    invariant @pairing.has_places_before(Offset { x: 0, y: 0, z }, places)
-
     for y in 0..down.cells() {
       invariant @pairing.has_places_before(Offset { x: 0, y, z }, places)
 

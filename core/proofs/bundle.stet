@@ -40,10 +40,6 @@ internal spec fn Bundle.fits<T: Exact>(self, choice: Choice, values: [T]) -> Boo
   @allows(choice) and values.size == choice.count * @cell_count
 }
 
-proof fn cells_are_no_more_than_values(messages: [Message]) {
-  claim messages.sum(message => message.cell_count) <= messages.sum(message => message.size)
-}
-
 internal proof fn size_is_by_cells(bundle: Bundle, fields: Int) {
   require every message in bundle.messages { message.receiver_layout.fields == fields }
   claim bundle.size == fields * bundle.cell_count

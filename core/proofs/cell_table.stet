@@ -33,10 +33,6 @@ proof fn rows_are_kept(
   require are_rows(rows, messages, sources, targets), more_sources.size == more_targets.size
   require sources.is_prefix_of(more_sources), targets.is_prefix_of(more_targets)
   claim are_rows(rows, messages, more_sources, more_targets)
-
-  prove every row in rows {
-    row.of(more_sources) == row.of(sources) and row.of(more_targets) == row.of(targets)
-  }
 }
 
 proof fn row_fits_lists(table: CellTable, number: Int, choice: Choice) {

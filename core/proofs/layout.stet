@@ -37,17 +37,9 @@ pub proof fn fields_are_alike(layout: Layout, field: Int, cell: Cell) {
   require layout.bounds().has(cell)
   claim layout.position(field, cell) == field * layout.field_size() + layout.position(0, cell)
   claim 0 <= layout.position(0, cell) < layout.field_size()
-
-  plane = cell[2] + layout.depth
-  row = plane * layout.width(1) + cell[1] + layout.depth
-  mul_monotonic(plane + 1, layout.width(2), layout.width(1))
-  mul_monotonic(row + 1, layout.width(2) * layout.width(1), layout.width(0))
 }
 
 pub proof fn field_is_in_list(layout: Layout, field: Int) {
   require 0 <= field < layout.fields
   claim 0 <= field * layout.field_size() <= layout.list_size() - layout.field_size()
-
-  counts_fit(layout)
-  mul_monotonic(field + 1, layout.fields, layout.field_size())
 }

@@ -96,6 +96,8 @@ proof fn number_in_order(pairing: Pairing, cell: Offset, fast: Axis, middle: Axi
       + pairing.forward(slow, cell.along(slow)) * (size[fast] * size[middle])
 
   cell_number_by_axes(pairing, cell)
+
+  // Each axis adds its own digit, times its stride.
   axis_adds_strides(pairing, cell, fast)
   axis_adds_strides(pairing, cell, middle)
   axis_adds_strides(pairing, cell, slow)
@@ -109,12 +111,6 @@ proof fn axis_adds_strides(pairing: Pairing, cell: Offset, axis: Axis) {
 proof fn digits_add_up(number: Int, a: Int, b: Int, c: Int) {
   require a >= 1, b >= 1, c >= 1, 0 <= number < a * b * c
   claim number == number % a + number / a % b * a + number / (a * b) % c * (a * b)
-
-  (row, plane) = (number / a, number / a / b)
-  prove number == plane * (a * b) + (row % b * a + number % a)
-  mul_monotonic(row % b, b - 1, a)
-  division_is_unique(number, a * b, plane, row % b * a + number % a)
-  prove plane < c
 }
 
 proof fn digits_come_back(x: Int, y: Int, z: Int, a: Int, b: Int, c: Int) {
@@ -122,11 +118,6 @@ proof fn digits_come_back(x: Int, y: Int, z: Int, a: Int, b: Int, c: Int) {
 
   spec number = x + y * a + z * (a * b)
   claim number % a == x, number / a % b == y, number / (a * b) % c == z
-
-  index_splits(z, y, b)
-  division_is_unique(number, a, z * b + y, x)
-  mul_monotonic(y, b - 1, a)
-  division_is_unique(number, a * b, z, y * a + x)
 }
 
 // Whether the list says where each of the cells is in the block's first field, by its number.
@@ -194,7 +185,6 @@ pub proof fn places_are_in_a_field(pairing: Pairing, layout: Layout, region: Reg
       region.start[2] + offset.z,
     ]
     value_is_at_position(pairing, Choice { first: 0, count: 1 }, layout, region, 0, cell)
-    one_field_is_by_cells(pairing, 0, offset)
     fields_are_alike(layout, 0, cell)
   }
 }

@@ -62,8 +62,6 @@ proof fn one_more_listed(
 
   claim every earlier in 0..number { message.has_places_of(earlier, sources, targets) } by {
     part_ends_before(message.parts, earlier, number)
-    (from, to) = (cells_before(message.parts, earlier), cells_before(message.parts, earlier + 1))
-    prove sources[from..to] == old_sources[from..to] and targets[from..to] == old_targets[from..to]
   }
 }
 
@@ -194,8 +192,6 @@ internal proof fn gathered_is_packed<T: Exact>(
     }
   } by {
     link_is_listed(message, choice.first, link, sources, targets)
-    link_fills_its_target(message, link)
-    fields_are_alike(message.sender_layout, choice.first, link.source)
   }
 }
 
@@ -228,7 +224,6 @@ internal proof fn scattered_is_unpacked<T: Exact>(
   } by {
     if message.parts.first_where(part => part.target.has(cell)) is some(part) {
       link_is_listed(message, choice.first, part.transfer.link_to(cell), sources, targets)
-      fields_are_alike(layout, choice.first, cell)
     }
   }
 

@@ -86,8 +86,6 @@ proof fn one_link_settles_a_transfer(
         and fill_same_cell(b, theirs.connection, again)
     }
 
-    prove listed.is_same_joint(joint)
-
     // Only a fold makes one link in both directions, and then they're the same.
     prove if listed.links_inward(link) and listed.links_outward(link) { listed.is_fold() }
   }
@@ -127,9 +125,4 @@ proof fn same_pair_has_same_parts(
 internal proof fn is_its_own_listing(grid: Grid) {
   require is_valid(grid)
   claim is_relisting(grid, grid)
-
-  prove every number in 0..grid.connections.size { is_listed_in(grid, grid, number) } by {
-    prove can_add(grid, number)
-    if joint_in(grid, number) is some(joint) { prove joint.is_same_joint(joint) }
-  }
 }

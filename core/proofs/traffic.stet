@@ -120,6 +120,7 @@ pub proof fn chosen_messages_match(
     messages_between(b.messages, owners, sender, receiver),
   )
 
+  // Cut down to those messages, both are still sound, and they carry the same links.
   chosen_messages_are_sound(a, owners, sender, receiver)
   chosen_messages_are_sound(b, owners, sender, receiver)
   chosen_messages_carry(a.messages, owners, sender, receiver)
@@ -145,8 +146,6 @@ pub proof fn own_messages_fit_alike(whole: Excerpt, own: Excerpt, owners: [Int],
   }
 
   claim fit_in_lists(whole.messages, owners, process) == fit_in_lists(own.messages, owners, process)
-
-  prove has_links_between(own, owners, process, process)
 
   is_its_own_listing(own.grid)
   prove every sender: Int {

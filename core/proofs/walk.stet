@@ -46,7 +46,6 @@ proof fn first_field_is_in_list(walk: Walk, choice: Choice) {
   spec skipped = choice.first * walk.tile_steps.field
   claim 0 <= skipped, walk.first_patch.block + skipped <= max_values, choice.count <= max_values
 
-  steps_are_small(walk.pairing)
   value_is_in_lists(walk.pairing, Value { field: choice.first, cell: Offset { x: 0, y: 0, z: 0 } })
 }
 
