@@ -362,7 +362,7 @@ function that calls the package. Then its first run may take five minutes for ea
 You can prove `claim never panics` of a function that calls `Plan(grid)`, `pack`, `unpack`, `exchange`,
 `Share(…)` or any of a share's calls, or that makes their storage.
 [slow/never_panics/main.stet](slow/never_panics/main.stet) does, and `sh slow/never_panics.sh` checks
-it in a project of its own.
+it for F64 in a project of its own. The same program has also been proved for F32 and for a record.
 
 **You can't prove that of these,** so call them outside the function that has the claim:
 - A `Lattice`'s `grid` and `turned_grid`, which aren't proved not to panic.
