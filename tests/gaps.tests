@@ -1,6 +1,7 @@
 // Connections with an offset, which may leave part of a side with no source.
 
 import halo { Connection, Grid, Orientation, Plan }
+import ./grids { fork }
 import ./model { expect_exchange_matches }
 
 const east = Connection { block: 0, side: [1, 0, 0], neighbor: 1, offset: [0, 0, 0] }
@@ -53,22 +54,13 @@ test "a neighbor's gap is given in its own axes, and in cells" {
   expect Plan(grid) fails :unfilled_side(0, 1, [0, 1, 0], 16)
 }
 
-// Two neighbors on one face, the second of which starts this far along y.
-fn shared_face(y: Int) -> Grid {
-  Grid {
-    blocks: [[8, 16, 8], [8, 8, 8], [8, 8, 8]],
-    connections: [east, Connection { ..east, neighbor: 2, offset: [0, y, 0] }],
-    depth: 2,
-  }
-}
-
 test "neighbors that fill a face between them need no mark" {
-  expect sizes(shared_face(8)) == [(0, 1, 160), (0, 2, 160), (1, 0, 128), (2, 0, 128)]
-  expect_exchange_matches(shared_face(8))
+  expect sizes(fork(8)) == [(0, 1, 160), (0, 2, 160), (1, 0, 128), (2, 0, 128)]
+  expect_exchange_matches(fork(8))
 }
 
 test "a mistyped offset is refused until every connection on that side is marked" {
-  grid = shared_face(9)
+  grid = fork(9)
   expect Plan(grid) fails :unfilled_side(0, 0, [1, 0, 0], 16)
   expect Plan(marked(grid, [0])) fails :unfilled_side(1, 0, [1, 0, 0], 16)
   expect_exchange_matches(marked(grid, [0, 1]))
@@ -76,7 +68,7 @@ test "a mistyped offset is refused until every connection on that side is marked
 
 test "the mark doesn't excuse two sources" {
   numbers: List<Int> = each([], [0], [1], [0, 1])
-  expect Plan(marked(shared_face(6), numbers)) fails :two_sources(0, [8, 6, 0], 0, 1)
+  expect Plan(marked(fork(6), numbers)) fails :two_sources(0, [8, 6, 0], 0, 1)
 }
 
 test "a sheared wrap needs both of its pieces" {

@@ -1,4 +1,4 @@
-// The grids that the tests of shares have in common.
+// The grids that several files of tests have in common.
 
 import halo { Connection, Grid }
 
@@ -23,12 +23,12 @@ pub const line = row(5, 4)
 pub const line_owners: List<Int> = [1, 0, 0, 0, 2]
 
 // A large block, with two small ones against one face. They cover it if the second starts at 8.
-pub fn fork(second_start: Int) -> Grid {
+pub fn fork(second_start: Int, fields: Int = 1) -> Grid {
   first = Connection { block: 0, side: [1, 0, 0], neighbor: 1, offset: [0, 0, 0] }
   Grid {
     blocks: [[8, 16, 8], [8, 8, 8], [8, 8, 8]],
     connections: [first, Connection { ..first, neighbor: 2, offset: [0, second_start, 0] }],
     depth: 2,
-    fields: 3,
+    fields,
   }
 }

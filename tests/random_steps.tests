@@ -5,13 +5,13 @@
 import halo { Choice, Grid, Label, Outbox, Share }
 import sim
 import ./model { Link }
+import ./processes { Parcel }
 import ./random { any_grid, any_small_lattice, any_tiled_face, relisted }
 
 const last_step = 2
 
-data Parcel { label: Label, values: List<Int> }
-
-data Process {
+// It carries the model's state too, so it isn't the Process of processes.tests.
+data ModeledProcess {
   share: Share,
   blocks: List<List<Int>>,
   outbox: Outbox<Int>,
@@ -34,7 +34,7 @@ fn value_at(block: Int, position: Int, step: Int) -> Int {
   (position * 100 + block) * 10 + step + 1
 }
 
-fn World.write_interiors(self, edit process: Process, step: Int) {
+fn World.write_interiors(self, edit process: ModeledProcess, step: Int) {
   for place, block in process.share.blocks {
     for cell in model.all_cells(@grid.blocks[block], 0) {
       for field in 0..@grid.fields {
@@ -51,7 +51,7 @@ fn World.links_between(self, sender: Int, receiver: Int) -> List<Link> {
 }
 
 // Copies each cell that comes from this sender, as it was when the sender started the same step.
-fn World.hear(self, edit process: Process, sender: Int) {
+fn World.hear(self, edit process: ModeledProcess, sender: Int) {
   process.heard.push(sender)
   for link in @links_between(sender, process.share.process) {
     place = @owners[..link.to_block].count(owner => owner == process.share.process)
@@ -63,7 +63,7 @@ fn World.hear(self, edit process: Process, sender: Int) {
   }
 }
 
-fn World.expect_as_modeled(self, process: Process) {
+fn World.expect_as_modeled(self, process: ModeledProcess) {
   number = process.share.process
   missing = @links.filter(link => {
     @owners[link.to_block] == number and not process.heard.has(@owners[link.from_block])
@@ -81,7 +81,7 @@ fn World.expect_as_modeled(self, process: Process) {
   }
 }
 
-fn World.start(self, edit process: Process) -> List<Parcel> {
+fn World.start(self, edit process: ModeledProcess) -> List<Parcel> {
   (process.step, process.heard) = (process.step + 1, [])
   @write_interiors(edit process, process.step)
   choice = @choices[process.step]
@@ -107,7 +107,7 @@ fn World.start(self, edit process: Process) -> List<Parcel> {
 }
 
 // Returns whether the process took the parcel.
-fn World.offer(self, edit process: Process, parcel: Parcel) -> Bool {
+fn World.offer(self, edit process: ModeledProcess, parcel: Parcel) -> Bool {
   Label { sender, receiver, step, .. } = parcel.label
   if receiver != process.share.process or step != process.step or process.heard.has(sender) {
     expect process.share.receive(parcel.label, parcel.values, edit process.blocks) fails _
@@ -121,7 +121,7 @@ fn World.offer(self, edit process: Process, parcel: Parcel) -> Bool {
   true
 }
 
-fn World.process(self, count: Int, number: Int) -> Process {
+fn World.process(self, count: Int, number: Int) -> ModeledProcess {
   share = Share(relisted(@grid), count, @owners, number)
   expect share.blocks
     == List.filled_by(@owners.size, block => Int(block)).filter(block => @owners[block] == number)
@@ -138,7 +138,7 @@ fn World.process(self, count: Int, number: Int) -> Process {
   expect share.sends.map(bundle => (bundle.receiver, Int(bundle.size))) == sends
   expect share.receives.map(bundle => (bundle.sender, Int(bundle.size))) == receives
   blocks = share.new_blocks(-1)
-  Process { share, blocks, outbox: share.new_outbox(-2), expected: blocks }
+  ModeledProcess { share, blocks, outbox: share.new_outbox(-2), expected: blocks }
 }
 
 type Shape = loose | tiled | lattice

@@ -2,36 +2,33 @@
 
 import halo { Grid, Share }
 import sim
-import ./choices { Process, on_ring, run_step }
 import ./grids { ring, ring_owners }
+import ./processes { Process, on_ring, run_step }
 import ./random { any_small_lattice, relisted }
 
-// A process of the ring, with `extra` added to every interior value.
-fn in_run(run: Int, number: Int, extra: Int = 0) -> Process {
-  var process = on_ring(number)
-  process.share = Share(Grid { ..ring, fields: 3 }, 2, ring_owners, number, run)
-  process.add_to_interiors((_, _) => extra)
-  process
-}
-
 test "after a restart, the old run's bundle is refused and the new one is taken" {
-  var stopped = in_run(1, 1)
+  var stopped = on_ring(1, fields: 3, run: 1)
   stale = stopped.start(7)[0]
 
-  var ours = in_run(2, 0, 1000), theirs = in_run(2, 1, 1000)
+  var ours = on_ring(0, fields: 3, run: 2), theirs = on_ring(1, fields: 3, run: 2)
+  ours.add_to_interiors(1000)
+  theirs.add_to_interiors(1000)
   _ = ours.start(7)
   parcel = theirs.start(7)[0]
   expect ours.receive(stale) fails :other_fingerprint(_, _)
   expect ours.share.awaited() == [1] and ours.share.ready() == []
-  expect ours.at([-1, 0, 0]) == [0, 0, 0]
+  expect ours.at(0, [-1, 0, 0]) == [0, 0, 0]
 
   ours.receive(parcel)
-  expect ours.at([-1, 0, 0]) == [1013, 1113, 1213]
+  expect ours.at(0, [-1, 0, 0]) == [1013, 1113, 1213]
   ours.share.finish()
 }
 
 test "two sets of blocks with their own run numbers can be in the same step" {
-  var ours = [in_run(1, 0), in_run(2, 0, 1000)], theirs = [in_run(1, 1), in_run(2, 1, 1000)]
+  var ours = [1, 2].map(run => on_ring(0, fields: 3, run: run))
+  var theirs = [1, 2].map(run => on_ring(1, fields: 3, run: run))
+  ours[1].add_to_interiors(1000)
+  theirs[1].add_to_interiors(1000)
   parcels = [theirs[0].start(9)[0], theirs[1].start(9)[0]]
   for edit process in ours { _ = process.start(9) }
   for set, edit process in ours {
@@ -39,11 +36,14 @@ test "two sets of blocks with their own run numbers can be in the same step" {
     process.receive(parcels[set])
   }
 
-  expect ours.map(process => process.at([-1, 0, 0])[0]) == [13, 1013]
+  expect ours.map(process => process.at(0, [-1, 0, 0])[0]) == [13, 1013]
 }
 
 test "a share that's given no run number is in run 0" {
-  var both = [on_ring(0), in_run(0, 1)]
+  var both = [
+    Process(Share(Grid { ..ring, fields: 3 }, 2, ring_owners, 0)),
+    on_ring(1, fields: 3, run: 0),
+  ]
   expect both[0].share.fingerprint == both[1].share.fingerprint
   _ = run_step(edit both, 7, none)
 }
@@ -51,7 +51,7 @@ test "a share that's given no run number is in run 0" {
 test "even the lowest and highest run numbers have fingerprints of their own" {
   var prints = Set<Int>(), bundles = Set<List<Int>>()
   for run in [0, 1, -1, Int.min_value(), Int.max_value()] {
-    var process = in_run(run, 1)
+    var process = on_ring(1, fields: 3, run: run)
     prints.add(process.share.fingerprint)
     bundles.add(process.start(7)[0].values)
   }
@@ -63,7 +63,7 @@ test "even the lowest and highest run numbers have fingerprints of their own" {
 // Each value is its own place in its block's list.
 fn numbered(take share: Share) -> Process {
   blocks = share.layouts.map(layout => List.filled_by(layout.value_count(), at => Int(at)))
-  Process { share, blocks }
+  Process.holding(share, blocks)
 }
 
 // The other run is this one, any other, or one that differs from it in a single bit.

@@ -25,7 +25,7 @@ test "a share has its own blocks, under the grid's numbers" {
 }
 
 test "a share has its own blocks' layouts" {
-  share = Share(fork(8), 2, [1, 0, 1], 1)
+  share = Share(fork(8, fields: 3), 2, [1, 0, 1], 1)
   expect share.layouts.map(layout => layout.size) == [[8, 16, 8], [8, 8, 8]]
   expect share.new_blocks(0).map(block => Int(block.size)) == [3 * 12 * 20 * 12, 3 * 12 * 12 * 12]
 }
@@ -49,7 +49,7 @@ test "bundles are in order of the other process, and not of their blocks" {
 }
 
 test "a process may send more than it receives" {
-  share = Share(fork(8), 3, [0, 1, 1], 0)
+  share = Share(fork(8, fields: 3), 3, [0, 1, 1], 0)
   expect sends(share) == [(1, 960)] and receives(share) == [(1, 768)]
 }
 
@@ -89,7 +89,7 @@ test "a share is refused if no list could hold a bundle" {
 
 test "every process refuses a faulty grid, before it looks at the owners" {
   owners = each<List<Int>>([0, 1, 1], [0, 1])
-  expect Share(fork(9), each(3, 0), owners, each(0..4)) fails PlanError.unfilled_side(
+  expect Share(fork(9, fields: 3), each(3, 0), owners, each(0..4)) fails PlanError.unfilled_side(
     0,
     0,
     [1, 0, 0],

@@ -1,49 +1,9 @@
-// The ticket's cases of a step, from start to finish.
+// A step from start to finish: what it sends, fills and refuses, and which blocks are ready.
 
-import halo { Cell, Connection, Grid, Label, Orientation, Outbox, Share, StepError }
-import ./grids { line, line_owners, ring, ring_owners }
+import halo { Connection, Grid, Label, Orientation, Share, StepError }
+import ./grids { ring, ring_owners }
 import ./model
-
-data Process { share: Share, blocks: List<List<Int>>, outbox: Outbox<Int> }
-data Parcel { label: Label, values: List<Int> }
-
-// Every interior cell of block b holds 10 + b, and every border cell holds 0.
-fn Process.new(grid: Grid, processes: Int, owners: [Int], number: Int) -> Process {
-  share = Share(grid, processes, owners, number)
-  var process = Process { share, blocks: share.new_blocks(0), outbox: share.new_outbox(0) }
-  process.set_interiors(block => 10 + block)
-  process
-}
-
-fn on_ring(number: Int) -> Process { Process(ring, 2, ring_owners, number) }
-fn on_line(number: Int) -> Process { Process(line, 4, line_owners, number) }
-
-fn Process.set_interiors(edit self, value_of: fn(Int) -> Int) {
-  for place, layout in @share.layouts {
-    for cell in layout.interior().cells() {
-      @blocks[place][layout.index(0, cell)] = value_of(@share.blocks[place])
-    }
-  }
-}
-
-fn Process.at(self, block: Int, cell: Cell) -> Int {
-  place = @share.place_of(block) else panic("it's another process's block")
-  @blocks[place][@share.layouts[place].index(0, cell)]
-}
-
-fn Process.start(edit self, step: Int) -> List<Parcel> {
-  labels = @share.start(step, edit @blocks, edit @outbox)
-  List.filled_by(labels.size, at => Parcel { label: labels[at], values: @outbox.bundles[at] })
-}
-
-fn Process.receive(edit self, parcel: Parcel) {
-  @share.receive(parcel.label, parcel.values, edit @blocks)
-}
-
-// All that a caller can see.
-fn Process.state(self) -> (Int?, List<Int>, List<Int>, List<List<Int>>, Outbox<Int>) {
-  (@share.step, @share.awaited(), @share.ready(), @blocks, @outbox)
-}
+import ./processes { Parcel, Process, on_line, on_ring }
 
 test "a start packs the bundles, and fills the borders between the process's own blocks" {
   var process = on_ring(0)
@@ -52,18 +12,18 @@ test "a start packs the bundles, and fills the borders between the process's own
   expect parcels.map(parcel => parcel.label)
     == [Label { sender: 0, receiver: 1, step: 7, fingerprint, first_field: 0 }]
   expect parcels[0].values == List.filled(16, 10) + List.filled(16, 11)
-  expect process.at(0, [4, 0, 0]) == 11 and process.at(0, [-1, 0, 0]) == 0
-  expect process.at(1, [-1, 0, 0]) == 10
+  expect process.at(0, [4, 0, 0]) == [11] and process.at(0, [-1, 0, 0]) == [0]
+  expect process.at(1, [-1, 0, 0]) == [10]
   expect process.share.awaited() == [1] and process.share.ready() == []
   expect process.share.finish() fails :still_awaited(1)
 }
 
 test "a process that owns every block is ready straight after its start" {
-  var process = Process(ring, 1, [0, 0, 0, 0], 0)
+  var process = Process(Share(ring, 1, [0, 0, 0, 0], 0))
   expect process.share.ready() == []
   expect process.start(7) == []
   expect process.share.ready() == [0, 1, 2, 3] and process.share.awaited() == []
-  expect process.at(0, [-1, 0, 0]) == 13 and process.at(3, [4, 0, 0]) == 10
+  expect process.at(0, [-1, 0, 0]) == [13] and process.at(3, [4, 0, 0]) == [10]
   process.share.finish()
 }
 
@@ -80,51 +40,34 @@ test "before the first start, nothing is ready and everything is awaited" {
   expect share.finish() fails :still_awaited(1)
 }
 
-fn Process.expect_start_refused(edit self, error: StepError, text: Str, step: Int = 8) {
-  before = @state()
-  expect @start(step) fails found and found == error
-  expect @state() == before and "{error}" == text
-}
-
 test "a start refuses lists of the wrong size, and changes nothing" {
   var process = on_line(0)
   _ = process.start(7)
-  process.set_interiors(_ => 99)
+  process.set_interiors(99)
 
   process.outbox.scratch.push(0)
-  process.expect_start_refused(
-    :scratch_size(64, 65),
-    "the scratch list needs 64 values, but has 65",
-  )
+  process.expect_start_refused(8, none, :scratch_size(64, 65))
   _ = process.outbox.bundles[1].pop()
-  process.expect_start_refused(
-    :bundle_size(0, 2, 16, 15),
-    "the bundle from process 0 to process 2 needs 16 values, but has 15",
-  )
+  process.expect_start_refused(8, none, :bundle_size(0, 2, 16, 15))
   process.outbox.bundles.push([])
-  process.expect_start_refused(
-    :bundle_count(2, 3),
-    "the share sends 2 bundles, but the outbox has 3",
-  )
+  process.expect_start_refused(8, none, :bundle_count(2, 3))
   process.blocks[2].push(0)
-  process.expect_start_refused(:block_size(3, 216, 217), "block 3 needs 216 values, but has 217")
+  process.expect_start_refused(8, none, :block_size(3, 216, 217))
   _ = process.blocks.pop()
-  process.expect_start_refused(:block_count(3, 2), "the share needs 3 blocks, but was given 2")
+  process.expect_start_refused(8, none, :block_count(3, 2))
 }
 
 test "a start's number has to be higher than the last one's, and is checked before the lists" {
   var ours = on_ring(0), theirs = on_ring(1)
   _ = ours.start(7)
   ours.receive(theirs.start(7)[0])
-  ours.set_interiors(_ => 99)
+  ours.set_interiors(99)
   if each(false, true) { ours.blocks.clear() }
 
   step = each(7, 6, -3, Int.min_value())
-  ours.expect_start_refused(
-    :step_not_higher(7, step),
-    "the step's number has to be higher than 7, but is {step}",
-    step,
-  )
+  error = StepError.step_not_higher(7, step)
+  ours.expect_start_refused(step, none, error)
+  expect "{error}" == "the step's number has to be higher than 7, but is {step}"
 }
 
 test "the first start may have any number, and later ones may skip some" {
@@ -152,24 +95,24 @@ fn relisted_ring() -> Grid {
 }
 
 test "a border gets what the interior had at the start, however the sender lists the ring" {
-  var ours = on_ring(0), theirs = Process(each(ring, relisted_ring()), 2, ring_owners, 1)
+  var ours = on_ring(0), theirs = Process(Share(each(ring, relisted_ring()), 2, ring_owners, 1))
   expect ours.share.fingerprint == theirs.share.fingerprint
   (sent, parcels) = (ours.start(7), theirs.start(7))
   expect sent[0].values.size == 32 and parcels[0].values.size == 32
-  ours.set_interiors(_ => 99)
-  theirs.set_interiors(_ => 99)
+  ours.set_interiors(99)
+  theirs.set_interiors(99)
 
   ours.receive(parcels[0])
-  expect ours.at(0, [-1, 0, 0]) == 13 and ours.at(0, [4, 0, 0]) == 11
-  expect ours.at(1, [-1, 0, 0]) == 10 and ours.at(1, [4, 0, 0]) == 12
+  expect ours.at(0, [-1, 0, 0]) == [13] and ours.at(0, [4, 0, 0]) == [11]
+  expect ours.at(1, [-1, 0, 0]) == [10] and ours.at(1, [4, 0, 0]) == [12]
   expect ours.share.ready() == [0, 1] and ours.share.awaited() == []
   expect ours.share.layouts[0].interior()
     .cells()
-    .all(cell => ours.at(0, cell) == 99 and ours.at(1, cell) == 99)
+    .all(cell => ours.at(0, cell) == [99] and ours.at(1, cell) == [99])
   ours.share.finish()
 
   theirs.receive(sent[0])
-  expect theirs.at(2, [-1, 0, 0]) == 11 and theirs.at(3, [4, 0, 0]) == 10
+  expect theirs.at(2, [-1, 0, 0]) == [11] and theirs.at(3, [4, 0, 0]) == [10]
 }
 
 test "blocks become ready as their bundles arrive, and a step goes on after a failed finish" {
@@ -185,19 +128,13 @@ test "blocks become ready as their bundles arrive, and a step goes on after a fa
   process.receive(first.start(7)[0])
   expect process.share.ready() == [1, 2, 3] and process.share.awaited() == []
   process.share.finish()
-  expect process.at(1, [-1, 0, 0]) == 10 and process.at(3, [4, 0, 0]) == 14
-}
-
-fn Process.expect_refused(edit self, parcel: Parcel, error: StepError) {
-  before = @state()
-  expect @receive(parcel) fails found and found == error
-  expect @state() == before
+  expect process.at(1, [-1, 0, 0]) == [10] and process.at(3, [4, 0, 0]) == [14]
 }
 
 test "a bundle that's misdirected, early, repeated or cut short is refused, and changes nothing" {
   var process = on_line(0), first = on_line(1), second = on_line(2)
   (own, from_first, from_second) = (process.start(7)[0], first.start(7)[0], second.start(7)[0])
-  first.set_interiors(_ => 80)
+  first.set_interiors(80)
   early = first.start(8)[0]
   process.receive(from_second)
 
@@ -219,13 +156,13 @@ test "a bundle that's misdirected, early, repeated or cut short is refused, and 
   process.receive(from_first)
   process.share.finish()
   process.expect_refused(from_first, :already_received(1, 7))
-  expect process.at(1, [-1, 0, 0]) == 10
+  expect process.at(1, [-1, 0, 0]) == [10]
 
   _ = process.start(8)
   expect process.share.awaited() == [1, 2] and process.share.ready() == [2]
   process.expect_refused(from_second, :other_step(8, 7))
   process.receive(early)
-  expect process.at(1, [-1, 0, 0]) == 80 and process.share.ready() == [1, 2]
+  expect process.at(1, [-1, 0, 0]) == [80] and process.share.ready() == [1, 2]
 }
 
 test "a bundle with every fault is refused for the first of them" {
@@ -277,7 +214,7 @@ test "processes with other owners or another turn refuse each other's bundles" {
   var twisted = copy ring
   twisted.connections[3].orientation = Orientation { y: :minus_y, z: :minus_z }
   var ours = on_ring(0)
-  var theirs = each(Process(ring, 2, [0, 1, 1, 0], 1), Process(twisted, 2, ring_owners, 1))
+  var theirs = Process(each(Share(ring, 2, [0, 1, 1, 0], 1), Share(twisted, 2, ring_owners, 1)))
   (sent, parcels) = (ours.start(7), theirs.start(7))
   expect sent[0].values.size == 32 and parcels[0].values.size == 32
 
@@ -298,6 +235,14 @@ const words: List<(StepError, Text)> = [
   (:other_step(none, 8), "the bundle is for step 8, but no step has started"),
   (:already_received(2, 7), "the bundle from process 2 has already been received in step 7"),
   (:other_first_field(1, 2), "the bundle starts at field 2, but this step starts at field 1"),
+  (:block_count(3, 2), "the share needs 3 blocks, but was given 2"),
+  (:block_size(3, 216, 217), "block 3 needs 216 values, but has 217"),
+  (:bundle_count(2, 3), "the share sends 2 bundles, but the outbox has 3"),
+  (
+    :bundle_size(0, 2, 16, 15),
+    "the bundle from process 0 to process 2 needs 16 values, but has 15",
+  ),
+  (:scratch_size(64, 65), "the scratch list needs 64 values, but has 65"),
   (:still_awaited(1), "the bundle from process 1 is still awaited"),
 ]
 
