@@ -2,12 +2,12 @@
 
 part proofs/border
 
-import ./grid { Grid, PlanError }
+import ./grid { Grid }
 import ./layout { Layout }
 import ./meaning { Link, can_add, has_link, is_valid, makes_link }
 import ./region { Cell }
 import ./targets { directions_settle_it, is_filled_before, is_second_source, share_a_cell }
-import ./transfer { Transfer, are_layouts_of, resolve }
+import ./transfer { Transfer, are_layouts_of, directions_of }
 
 // Transfers into one block.
 pub type Border { pub readonly block: Int, pub readonly transfers: List<Transfer> }
@@ -23,15 +23,11 @@ pub type Border { pub readonly block: Int, pub readonly transfers: List<Transfer
   }
 
 // Returns each block's border, with just the transfers that are to or from a wanted block.
-internal fn connect(grid: Grid, layouts: [Layout], is_wanted: [Bool]) -> List<Border>
-    fails PlanError {
+internal fn connect(grid: Grid, layouts: [Layout], is_wanted: [Bool]) -> List<Border> {
   proved require is_valid(grid), are_layouts_of(grid, layouts), is_wanted.size == layouts.size
-  claim succeeds
-    and are_borders_of(layouts, result)
-    and have_directions_of(result, grid)
-    and every link: Link {
-      is_carried(result, link) == (has_link(grid, link) and touches(link, is_wanted))
-    }
+  claim are_borders_of(layouts, result) and have_directions_of(result, grid) and every link: Link {
+    is_carried(result, link) == (has_link(grid, link) and touches(link, is_wanted))
+  }
 
   claim never panics
 
@@ -43,26 +39,25 @@ internal fn connect(grid: Grid, layouts: [Layout], is_wanted: [Bool]) -> List<Bo
 
     proof links_join_its_blocks(grid, number)
     if is_wanted[connection.block] or is_wanted[connection.neighbor] {
-      add_connection(edit borders, grid, number, layouts)
+      add_directions(edit borders, grid, number, layouts)
     }
   }
 
   borders
 }
 
-fn add_connection(edit borders: List<Border>, grid: Grid, number: Int, layouts: [Layout])
-    fails PlanError {
+fn add_directions(edit borders: List<Border>, grid: Grid, number: Int, layouts: [Layout]) {
   proved require can_add(grid, number), are_layouts_of(grid, layouts)
   proved require are_borders_of(layouts, borders), have_directions_of(borders, grid)
   proved require fill_only_first(borders, grid, number)
-  claim succeeds and are_borders_of(layouts, borders) and have_directions_of(borders, grid)
+  claim are_borders_of(layouts, borders) and have_directions_of(borders, grid)
   claim every link: Link {
     is_carried(borders, link) == (is_carried(old borders, link) or makes_link(grid, number, link))
   }
 
   claim never panics
 
-  transfers = resolve(number, grid.connections[number], layouts)
+  transfers = directions_of(grid, number, layouts)
   proof directions_settle_it(grid, number, transfers)
   add_transfer(edit borders, transfers[0], proof_only(grid), proof_only(layouts))
   if transfers.get(1) is some(way_back) {

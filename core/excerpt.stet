@@ -48,11 +48,10 @@ pub spec fn Excerpt.is_sound(self) -> Bool {
 }
 
 // Plans the messages that the wanted blocks send or receive, in a grid that's been checked.
-internal fn Excerpt.new(grid: Grid, take layouts: List<Layout>, is_wanted: [Bool]) -> Excerpt
-    fails PlanError {
+internal fn Excerpt.new(grid: Grid, take layouts: List<Layout>, is_wanted: [Bool]) -> Excerpt {
   proved require is_valid(grid), are_layouts_of(grid, layouts), is_wanted.size == layouts.size
-  claim succeeds and result.grid == grid and result.is_sound()
-  claim succeeds and every link: Link {
+  claim result.grid == grid and result.is_sound()
+  claim every link: Link {
     carry(result.messages, link) == (has_link(grid, link) and touches(link, is_wanted))
   }
 

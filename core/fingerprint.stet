@@ -1,10 +1,10 @@
 // A number on which processes agree if they share the same grid in the same way, in the same run.
 
 import splitmix
-import ./grid { Grid, PlanError }
+import ./grid { Grid }
 import ./layout { Layout }
 import ./meaning { is_valid }
-import ./transfer { Transfer, are_layouts_of, resolve }
+import ./transfer { Transfer, are_layouts_of, directions_of }
 
 // It has 63 bits and isn't negative, so a signed or an unsigned integer can carry it.
 pub type Fingerprint = Int where it >= 0
@@ -25,9 +25,8 @@ internal fn fingerprint_of(
   layouts: [Layout],
   processes: Int,
   owners: [Int],
-) -> Fingerprint fails PlanError {
+) -> Fingerprint {
   proved require is_valid(grid), are_layouts_of(grid, layouts)
-  claim succeeds
   claim never panics
 
   var hash = Hash {}
@@ -37,8 +36,8 @@ internal fn fingerprint_of(
 
   // A sum is the same for any order of the connections, and for either order of their directions.
   var copies = u64(0)
-  for number, connection in grid.connections {
-    for transfer in resolve(number, connection, layouts) { copies = copies +% hash_of(transfer) }
+  for number in 0..grid.connections.size {
+    for transfer in directions_of(grid, number, layouts) { copies = copies +% hash_of(transfer) }
   }
 
   Int(splitmix.mix(hash.state +% copies) >> 1)

@@ -83,7 +83,7 @@ internal fn find_targets(grid: Grid, layouts: [Layout]) -> List<Targets> {
     invariant have_first(targets, grid, number)
       and every earlier in 0..number { can_add(grid, earlier) }
 
-    add_connection(edit targets, grid, number, layouts)
+    check_connection(edit targets, grid, number, layouts)
   }
 
   targets
@@ -103,7 +103,8 @@ fn count_connections(grid: Grid) -> List<Size> {
   counts
 }
 
-fn add_connection(edit targets: List<Targets>, grid: Grid, number: Int, layouts: [Layout]) {
+// Fails if the connection is faulty or is a second source, and otherwise notes the cells it fills.
+fn check_connection(edit targets: List<Targets>, grid: Grid, number: Int, layouts: [Layout]) {
   proved require 0 <= number < grid.connections.size, are_layouts_of(grid, layouts)
   proved require have_first(targets, grid, number)
   claim succeeds == can_add(grid, number)

@@ -4,7 +4,7 @@ part proofs/transfer
 
 import ./grid { Connection, Grid, PlanError }
 import ./layout { Layout }
-import ./meaning { Joint, Link, has_valid_blocks, joint_in }
+import ./meaning { Joint, Link, can_add, has_valid_blocks, joint_in }
 import ./orientation { Axis }
 import ./region { Cell, Placement, Region }
 
@@ -110,7 +110,7 @@ pub fn lay_out(grid: Grid) -> List<Layout> {
   layouts
 }
 
-// Returns the two directions of the connection that has this number.
+// Returns the two directions of the connection that has this number, or fails for its fault.
 internal fn resolve(number: Int, connection: Connection, layouts: [Layout]) -> List<Transfer> {
   proved require are_alike(layouts)
   claim succeeds
@@ -142,6 +142,16 @@ internal fn resolve(number: Int, connection: Connection, layouts: [Layout]) -> L
 
   // A side that's folded onto itself, such as a mirror wall, is its own way back.
   if block == neighbor and pairs_same_cells(inward, outward) { [inward] } else { [inward, outward] }
+}
+
+// Returns the same, for a connection that has already been checked.
+internal fn directions_of(grid: Grid, number: Int, layouts: [Layout]) -> List<Transfer> {
+  proved require are_layouts_of(grid, layouts), can_add(grid, number)
+  claim joint_in(grid, number) is some(joint) and are_directions_of(joint, result)
+  claim every transfer in result { transfer.connection == number and transfer.is_among(layouts) }
+  claim never panics
+
+  resolve(number, grid.connections[number], layouts) catch _ { panic("the grid was checked") }
 }
 
 spec fn joint_of(connection: Connection, near: Layout, far: Layout) -> Joint {

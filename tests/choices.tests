@@ -3,7 +3,7 @@
 import halo { Choice, Connection, Grid, Label, Orientation, Outbox, Plan, Share, StepError }
 import ./grids { fork, ring, ring_owners }
 import ./model
-import ./processes { Parcel, Process, on_ring, run_step }
+import ./processes { Parcel, Process, finish_step, on_ring, run_step }
 
 const field_1 = Choice { first: 1, count: 1 }
 
@@ -41,6 +41,29 @@ test "choosing every field is the same as making no choice" {
   var plain = [on_ring(0, fields: 3), on_ring(1, fields: 3)]
   expect run_step(edit chosen, 7, Choice { first: 0, count: 3 }) == run_step(edit plain, 7, none)
   expect chosen.map(process => process.state()) == plain.map(process => process.state())
+}
+
+test "one process may choose every field while another makes no choice" {
+  var both = [on_ring(0, fields: 3), on_ring(1, fields: 3)]
+  parcels = both[0].start(7, Choice { first: 0, count: 3 }) + both[1].start(7)
+  finish_step(edit both, parcels)
+  expect sizes(parcels) == [96, 96]
+  expect both[0].at(0, [-1, 0, 0]) == [13, 113, 213]
+  expect both[1].at(2, [-1, 0, 0]) == [11, 111, 211]
+}
+
+test "one outbox serves every choice that has as many fields" {
+  (field_0, field_2) = (Choice { first: 0, count: 1 }, Choice { first: 2, count: 1 })
+  var both = [on_ring(0, fields: 3), on_ring(1, fields: 3)]
+  for edit process in both { process.renew_outbox(field_0) }
+
+  first = both[0].start(7, field_2) + both[1].start(7, field_2)
+  finish_step(edit both, first)
+  expect both[0].at(0, [-1, 0, 0]) == [0, 0, 213]
+
+  second = both[0].start(8, field_0) + both[1].start(8, field_0)
+  finish_step(edit both, second)
+  expect both[0].at(0, [-1, 0, 0]) == [13, 0, 213]
 }
 
 test "a choice that has no fields, or reaches outside the grid's, is refused before the lists" {
@@ -159,6 +182,24 @@ test "five fields of nine reach a turned neighbor, in another process or in the 
     expect values[start..end] == exchanged[block][start..end]
     expect values[..start] == before[block][..start] and values[end..] == before[block][end..]
   }
+}
+
+test "a side that's joined to its own mirror image gets only the chosen field" {
+  orientation = Orientation { x: :minus_x }
+  fold = Connection { block: 0, side: [1, 0, 0], neighbor: 0, orientation }
+  share = Share(Grid { blocks: [[4, 4, 4]], connections: [fold], depth: 2, fields: 2 }, 1, [0], 0)
+  var before = share.new_blocks(-1)
+  for cell in share.layouts[0].interior().cells() {
+    for field in 0..2 {
+      before[0][share.layouts[0].index(field, cell)] = 100 * field + cell[0]
+    }
+  }
+
+  var process = Process.holding(share, before)
+  expect process.start_choosing(7, field_1) == [] and process.share.ready() == [0]
+  is_changed = List.filled_by(before[0].size, at => process.blocks[0][at] != before[0][at])
+  expect is_changed.count(changed => changed) == 32
+  expect process.at(0, [4, 0, 0]) == [-1, 103] and process.at(0, [5, 0, 0]) == [-1, 102]
 }
 
 // The block wraps onto itself. The first four cases have a message of 100 cells or of 102, and the

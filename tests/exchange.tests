@@ -1,5 +1,6 @@
 import halo { Connection, Grid, Lattice, Orientation, Plan }
 import random
+import ./grids
 import ./model { expect_exchange_matches }
 
 const east = Connection { block: 0, side: [1, 0, 0], neighbor: 1 }
@@ -62,6 +63,26 @@ test "an exchange refuses lists that don't fit the plan" {
 
   blocks[1].clear()
   expect plan.exchange(edit blocks, edit buffers) fails :block_size(1, 504, 0)
+}
+
+test "an exchange names the first list that doesn't fit, and counts the lists before that" {
+  plan = Plan(Grid { ..grids.ring, fields: 3 })
+  var blocks = plan.new_blocks(0), buffers = plan.new_buffers(0)
+  _ = buffers[0].pop()
+  expect plan.exchange(edit blocks, edit buffers) fails error
+    and "{error}" == "the message from block 0 to block 1 needs 48 values, but has 47"
+
+  _ = blocks[3].pop()
+  expect plan.exchange(edit blocks, edit buffers) fails error
+    and "{error}" == "block 3 needs 648 values, but has 647"
+
+  _ = buffers.pop()
+  expect plan.exchange(edit blocks, edit buffers) fails error
+    and "{error}" == "the plan needs 8 buffers, but was given 7"
+
+  _ = blocks.pop()
+  expect plan.exchange(edit blocks, edit buffers) fails error
+    and "{error}" == "the plan needs 4 blocks, but was given 3"
 }
 
 test "a face of one cell may be folded onto itself with a quarter turn" {

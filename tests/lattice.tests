@@ -51,5 +51,12 @@ test "in a wrapped 2 x 2 x 2 box, a block's 26 sides travel in 7 messages" {
   expect plan.messages.sum(message => message.parts.size) == 8 * 26
 }
 
+test "a flat box may wrap along every axis but the one that's thinner than its border" {
+  flat = Lattice { widths: [[4], [4], [1]], wraps: [true, true, false] }
+  expect Plan(flat.grid(2)).messages.map(message => Int(message.size)) == [48]
+  expect Plan(Lattice { ..flat, wraps: [true; 3] }.grid(2)) fails error
+    and "{error}" == "connection 4 needs more layers of cells than block 0 has"
+}
+
 expect Lattice { widths: [[4], [], [4]], wraps: [true; 3] }.grid(1).blocks == []
 expect Plan(Lattice { widths: [[4, -1], [4], [4]] }.grid(1)) fails :invalid_block(1)

@@ -60,7 +60,15 @@ test "even the lowest and highest run numbers have fingerprints of their own" {
   expect bundles.map(values => Int(values.size)) == [96]
 }
 
-// Each value is its own place in its block's list.
+// Processes on different versions have to agree on these.
+test "runs have the same fingerprint when they're a whole period apart" {
+  period = 9_172_280_023_384_029_625
+  run = each(0, period, -period)
+  expect on_ring(0, fields: 3, run: run).share.fingerprint == 4_161_107_651_290_179_094
+  expect on_ring(0, fields: 3, run: period - 1).share.fingerprint == 4_110_015_637_819_432_910
+}
+
+// Each value is its own position in its block's list.
 fn numbered(take share: Share) -> Process {
   blocks = share.layouts.map(layout => List.filled_by(layout.value_count(), at => Int(at)))
   Process.holding(share, blocks)

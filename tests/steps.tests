@@ -34,6 +34,17 @@ test "a process with no blocks can start and finish at once" {
   process.share.finish()
 }
 
+test "a block with no connections is ready straight after the start, and is left alone" {
+  grid = Grid { ..ring, blocks: ring.blocks + [[2, 3, 5]], fields: 3 }
+  var process = Process(Share(grid, 2, ring_owners + [0], 0))
+  expect process.share.blocks == [0, 1, 4] and process.share.ready() == []
+
+  before = copy process.blocks[2]
+  _ = process.start(7)
+  expect process.share.ready() == [4] and process.share.awaited() == [1]
+  expect before.size == 420 and process.blocks[2] == before
+}
+
 test "before the first start, nothing is ready and everything is awaited" {
   share = on_line(0).share
   expect share.step is none and share.ready() == [] and share.awaited() == [1, 2]

@@ -2,31 +2,11 @@
 // first of eight processes' shares. A share also steps with just its last field. Each time is the
 // best of several.
 
-import halo { Choice, Grid, Label, Lattice, Orientation, Plan, Share }
-
-// A wrapped box of `count` blocks along each axis, each `width` cells wide.
-data Simulation { count: Int, width: Int, depth: Int, fields: Int }
+import halo { Choice, Plan, Share }
+import /setup/arrivals { receive_inbox }
+import /setup/boxes { Simulation, owners_of_cubes }
 
 const tries = 15
-
-// Every other block is unturned, and the rest go through the 48 orientations.
-fn Simulation.grid(self) -> Grid {
-  widths = List.filled(@count, @width)
-  turns = Orientation.all()
-  lattice = Lattice { widths: [widths, widths, widths], wraps: [true; 3] }
-  lattice.turned_grid(@depth, @fields, block => {
-    if block % 2 == 0 { Orientation {} } else { turns[block / 2 * 13 % turns.size] }
-  })
-}
-
-// Cuts the box into `cuts` equal parts along each axis.
-fn Simulation.share(self, cuts: Int) -> Share {
-  owners = List.filled_by(@count.pow(3), block => {
-    [0, 1, 2].sum(axis => block / @count.pow(axis) % @count * cuts / @count * cuts.pow(axis))
-  })
-
-  Share(@grid(), cuts.pow(3), owners, 0)
-}
 
 fn ms_since(start: MonotonicTime) -> F64 { (Clock.monotonic() - start).float_seconds() * 1000.0 }
 
@@ -41,7 +21,6 @@ fn time_exchange<T: Plain>(plan: Plan, fill: T) {
   Console.print("  exchange: {best.to_fixed(1)} ms")
 }
 
-// No other process runs, so the bundles that arrive are made up.
 fn time_share<T: Plain>(name: Str, take share: Share, choice: Choice, fill: T) {
   var blocks = share.new_blocks(fill), outbox = share.new_outbox_for(choice, fill)
   var starting = F64.infinity(), receiving = F64.infinity()
@@ -52,18 +31,7 @@ fn time_share<T: Plain>(name: Str, take share: Share, choice: Choice, fill: T) {
     starting = min(starting, ms_since(start))
 
     started = Clock.monotonic()
-    for number, sender in share.awaited() {
-      label = Label {
-        sender,
-        receiver: share.process,
-        step,
-        fingerprint: share.fingerprint,
-        first_field: choice.first,
-      }
-
-      share.receive(label, inbox[number], edit blocks)
-    }
-
+    receive_inbox(edit share, choice, inbox, edit blocks)
     share.finish()
     receiving = min(receiving, ms_since(started))
   }
@@ -73,10 +41,11 @@ fn time_share<T: Plain>(name: Str, take share: Share, choice: Choice, fill: T) {
 
 fn run<T: Plain>(simulation: Simulation, fill: T) {
   Console.print("{simulation}")
-  time_exchange(Plan(simulation.grid()), fill)
+  time_exchange(Plan(simulation.half_turned_grid()), fill)
   fields = simulation.fields
   for (name, cuts) in [("one process", 1), ("one of eight", 2)] {
-    share = simulation.share(cuts)
+    owners = owners_of_cubes(simulation.count, cuts)
+    share = Share(simulation.half_turned_grid(), cuts.pow(3), owners, 0)
     time_share(name, share, Choice { first: 0, count: fields }, fill)
     if fields > 1 {
       time_share("  one field", share, Choice { first: fields - 1, count: 1 }, fill)

@@ -4,22 +4,10 @@
 // Each message is unpacked as soon as it's packed. With the argument `batched`, all the messages
 // are packed before any is unpacked.
 
-import halo { Lattice, Orientation, Plan }
-
-// A wrapped box of `count` blocks along each axis, each `width` cells wide.
-data Simulation { count: Int, width: Int, depth: Int, fields: Int }
+import halo { Plan }
+import /setup/boxes { Simulation }
 
 const steps = 20
-
-// Every other block is unturned, and the rest go through the 48 orientations.
-fn Simulation.plan(self) -> Plan {
-  widths = List.filled(@count, @width)
-  turns = Orientation.all()
-  lattice = Lattice { widths: [widths, widths, widths], wraps: [true; 3] }
-  Plan(lattice.turned_grid(@depth, @fields, block => {
-    if block % 2 == 0 { Orientation {} } else { turns[block / 2 * 13 % turns.size] }
-  }))
-}
 
 fn carry<T: Plain>(plan: Plan, is_batched: Bool, edit blocks: [List<T>], edit buffers: [List<T>]) {
   for number, message in plan.messages {
@@ -51,7 +39,7 @@ fn run<T: Plain>(
   bits_of: fn(T) -> u64,
 ) {
   var watch = Stopwatch { last: Clock.monotonic() }
-  plan = simulation.plan()
+  plan = Plan(simulation.half_turned_grid())
   watch.lap("plan")
 
   var blocks = plan.new_blocks(value_of(0)), buffers = plan.new_buffers(value_of(0))

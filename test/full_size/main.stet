@@ -1,16 +1,14 @@
 // Checks exchanges in the built program, since ordinary tests use neither vector instructions nor
 // threads. Every value is judged by where its cell is in the whole box.
 
-import halo { Cell, Choice, Grid, Label, Lattice, Layout, Orientation, Plan, Share }
+import halo { Cell, Choice, Grid, Label, Lattice, Layout, Plan, Share }
+import /setup/arrivals { receive_inbox }
+import /setup/boxes { even_box, owners_of_cubes, turn_of, wrapped_box }
 
 // A wrapped box of 4 x 4 x 4 blocks, which between them are turned in all 48 ways.
 data Case { widths: [Int; 4], depth: Int, fields: Int }
 
-const turns = Orientation.all()
-
-fn turn_of(block: Int) -> Orientation { turns[block * 13 % turns.size] }
-
-// Returns bits that depend only on the field, and on the cell's place in the box. As floats, some
+// Returns bits that depend only on the field, and on where the cell is in the box. As floats, some
 // of them are NaNs with payloads.
 fn bits_at(case: Case, block: Int, size: [Int; 3], field: Int, cell: Cell) -> u64 {
   var number = field
@@ -33,12 +31,7 @@ fn each_value(layout: Layout, visit: fn(Int, Int, Cell)) {
 }
 
 fn check<T: Plain>(case: Case, from_bits: fn(u64) -> T, to_bits: fn(T) -> u64) {
-  lattice = Lattice {
-    widths: [copy case.widths[..], copy case.widths[..], copy case.widths[..]],
-    wraps: [true; 3],
-  }
-
-  plan = Plan(lattice.turned_grid(case.depth, case.fields, turn_of))
+  plan = Plan(wrapped_box(case.widths).turned_grid(case.depth, case.fields, turn_of))
   var blocks = plan.new_blocks(from_bits(0)), buffers = plan.new_buffers(from_bits(0))
   for block, layout in plan.layouts {
     each_value(layout, (at, field, cell) => {
@@ -135,12 +128,7 @@ fn check_shares(grid: Grid, processes: Int, owners: [Int], choice: Choice? = non
 // 4,096 blocks on 8 processes, each of which has one corner of the box.
 fn check_eight_corners(fields: Int, choice: Choice?, sizes: (Int, Int, Int)) {
   chosen = choice else Choice { first: 0, count: fields }
-  widths = List.filled(16, 16)
-  grid = Lattice { widths: [widths, widths, widths], wraps: [true; 3] }.grid(3, fields)
-  owners = List.filled_by(
-    4096,
-    block => block % 16 / 8 + 2 * (block / 16 % 16 / 8) + 4 * (block / 256 / 8),
-  )
+  (grid, owners) = (even_box(16, 16).grid(3, fields), owners_of_cubes(16, 2))
   var share = Share(grid, 8, owners, 0)
   var blocks = share.new_blocks(u8(0)), outbox = share.new_outbox_for(chosen, u8(0))
   labels = share.start(7, edit blocks, edit outbox, choice)
@@ -155,29 +143,14 @@ fn check_eight_corners(fields: Int, choice: Choice?, sizes: (Int, Int, Int)) {
     panic("{share.ready().size} of {share.blocks.size} blocks are ready")
   }
 
-  for number, values in share.new_inbox_for(chosen, u8(0)) {
-    sender = share.receives[number].sender
-    share.receive(
-      Label {
-        sender,
-        receiver: 0,
-        step: 7,
-        fingerprint: share.fingerprint,
-        first_field: chosen.first,
-      },
-      values,
-      edit blocks,
-    )
-  }
-
+  receive_inbox(edit share, chosen, share.new_inbox_for(chosen, u8(0)), edit blocks)
   share.finish()
   check_shares(grid, 8, owners, choice)
 }
 
 // One process has 13,824 small blocks, and copies the last of five fields.
 fn check_small_blocks() {
-  (widths, choice) = (List.filled(24, 8), Choice { first: 4, count: 1 })
-  grid = Lattice { widths: [widths, widths, widths], wraps: [true; 3] }.grid(1, 5)
+  (grid, choice) = (even_box(24, 8).grid(1, 5), Choice { first: 4, count: 1 })
   owners = List.filled(grid.blocks.size, 0)
   values = Share(grid, 1, owners, 0).new_outbox_for(choice, u8(0)).scratch.size
   if values != 6_746_112 { panic("a step of one field fills {values} values") }
@@ -186,8 +159,7 @@ fn check_small_blocks() {
 
 // Every bundle is large enough for threads, and has messages of many sizes and turns.
 fn check_scattered_shares() {
-  widths: List<Int> = [24, 21, 9, 40]
-  grid = Lattice { widths: [widths, widths, widths], wraps: [true; 3] }.turned_grid(3, 5, turn_of)
+  grid = wrapped_box([24, 21, 9, 40]).turned_grid(3, 5, turn_of)
   for processes in 1..=3 {
     owners = List.filled_by(64, block => block * 7 / 3 % processes)
     check_shares(grid, processes, owners)

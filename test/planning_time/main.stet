@@ -1,8 +1,9 @@
 // Checks that the time to plan a grid follows the number of its connections, even where they crowd
 // onto a few blocks. Each grid is compared with a lattice, so the machine's speed doesn't matter.
 
-import halo { Connection, Grid, Lattice, Orientation, Plan }
+import halo { Connection, Grid, Orientation, Plan }
 import random
+import /setup/boxes { even_box }
 
 // This leaves room for a busy machine. Work for every pair of neighbors goes far past it.
 const max_slowdown = 20.0
@@ -44,8 +45,8 @@ fn Crowd.grid(self, turn: Orientation) -> Grid {
   }
 
   for neighbor in 0..@large_blocks {
-    for place in 0..@columns * @rows {
-      offset = [-(place % @columns) * width, -(place / @columns) * height, 0]
+    for number in 0..@columns * @rows {
+      offset = [-(number % @columns) * width, -(number / @columns) * height, 0]
       block = grid.blocks.size
       grid.blocks.push([width, height, @depth])
       grid.connections.push(Connection {
@@ -81,8 +82,7 @@ fn is_accepted(grid: Grid) -> Bool {
 
 // Prints how much slower the grid is than a lattice, and returns whether that's allowed.
 fn is_quick(name: Str, grid: Grid, is_valid: Bool = true) -> Bool {
-  widths = List.filled(14, 8)
-  lattice = Lattice { widths: [widths, widths, widths], wraps: [true; 3] }.grid(2)
+  lattice = even_box(14, 8).grid(2)
   slowdown = seconds_a_connection(grid, is_valid) / seconds_a_connection(lattice, true)
   Console.print("{name}: {slowdown.to_fixed(1)} times a lattice's time")
   slowdown <= max_slowdown

@@ -1,33 +1,28 @@
 // Checks the peak memory of a program that describes a large grid, and makes one process's share.
 
-import halo { Connection, Grid, Lattice, Orientation, PlanError, Share }
+import halo { Connection, Grid, Orientation, PlanError, Share }
 import random
 import unix
+import /setup/boxes { even_box, owners_of_cubes, turn_of }
 
 type Case = box | repeated_connection | turned | offsets | gap | crossed
 
 // That's 1 GB for 64 x 64 x 64 blocks. The grid's own description takes 72 of them.
 const max_bytes_a_connection = 293
 
-// A wrapped box of `count` blocks along each axis.
-fn lattice(count: Int) -> Lattice {
-  widths = List.filled(count, 16)
-  Lattice { widths: [widths, widths, widths], wraps: [true; 3] }
-}
-
 // Each process has a cube of 4 x 4 x 4 blocks.
 fn share_of(grid: Grid, count: Int, process: Int) -> Share {
   cuts = count / 4
-  owners = List.filled_by(grid.blocks.size, block => {
-    [0, 1, 2].sum(axis => block / count.pow(axis) % count / 4 * cuts.pow(axis))
-  })
+  var owners = owners_of_cubes(count, cuts)
 
+  // A block that was added to the box belongs to process 0.
+  owners.grow_to(grid.blocks.size, 0)
   Share(grid, cuts.pow(3), owners, process)
 }
 
 // Each check returns how many connections its grid had.
 fn check_box() -> Size {
-  grid = lattice(64).grid(2, 5)
+  grid = even_box(64, 16).grid(2, 5)
   share = share_of(grid, 64, 0)
   sent = [57_760, 1520, 40].map(size => {
     share.sends.filter(bundle => bundle.size == size).map(bundle => bundle.receiver)
@@ -48,7 +43,7 @@ fn error_in(grid: Grid, count: Int) -> PlanError? {
 
 // The fault is between two blocks that aren't process 1's.
 fn check_repeated_connection() -> Size {
-  var grid = lattice(64).grid(2, 5)
+  var grid = even_box(64, 16).grid(2, 5)
   grid.connections.push(grid.connections[3_407_871])
   if error_in(grid, 64) != :two_sources(262_143, [16, 16, 16], 3_407_871, 3_407_872) {
     panic("process 1 didn't name the repeated connection")
@@ -60,8 +55,7 @@ fn check_repeated_connection() -> Size {
 // A block's connections are anywhere in the list.
 fn check_turned() -> Size {
   var rng = random.new(1)
-  turns = Orientation.all()
-  var grid = lattice(32).turned_grid(2, 5, block => turns[block * 13 % turns.size])
+  var grid = even_box(32, 16).turned_grid(2, 5, turn_of)
   rng.shuffle(edit grid.connections)
   _ = share_of(grid, 32, rng.below(512))
   grid.connections.size
@@ -69,7 +63,7 @@ fn check_turned() -> Size {
 
 // With offsets, every side has to be checked for a gap.
 fn check_offsets(has_gap: Bool) -> Size {
-  var grid = lattice(32).grid(2, 5)
+  var grid = even_box(32, 16).grid(2, 5)
   for edit connection in grid.connections { connection.offset = [0; 3] }
   if has_gap {
     // The last block gets a neighbor that covers half of its side [1, 0, 0].
