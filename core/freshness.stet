@@ -52,7 +52,7 @@ spec fn Share.is_fresh<T: Exact>(self, whole: [List<T>], blocks: [List<T>]) -> B
 
 spec fn Share.has_copy<T: Exact>(self, link: Link, whole: [List<T>], blocks: [List<T>]) -> Bool {
   opaque
-  0 <= link.sender < min(whole.size, @plan.layouts.size)
+  0 <= link.sender < min(whole.size, @grid_layouts.size)
     and @places.get(link.receiver) is some(place)
     and 0 <= place < min(blocks.size, @layouts.size)
     and every field in @choice.first..@choice.end() {
@@ -60,7 +60,7 @@ spec fn Share.has_copy<T: Exact>(self, link: Link, whole: [List<T>], blocks: [Li
         blocks[place],
         @layouts[place].position(field, link.target),
         whole[link.sender],
-        @plan.layouts[link.sender].position(field, link.source),
+        @grid_layouts[link.sender].position(field, link.source),
       )
     }
 }
@@ -114,7 +114,7 @@ pub proof fn bundles_agree<T: Exact>(
   whole: [List<T>],
   values: [T],
 ) {
-  require is_relisting(theirs.plan.grid, ours.plan.grid),
+  require is_relisting(theirs.grid, ours.grid),
     ours.owners == theirs.owners,
     0 <= number < theirs.sends.size
 
@@ -130,8 +130,11 @@ pub proof fn bundles_agree<T: Exact>(
         or not sent.has_values_of(choice, whole, values))
   }
 
-  chosen_messages_match(theirs.plan, ours.plan, ours.owners, theirs.process, ours.process)
-  prove any message in ours.plan.messages {
+  chosen_messages_match(
+    theirs.messages, theirs.grid, ours.messages, ours.grid, ours.owners, theirs.process,
+    ours.process,
+  )
+  prove any message in ours.messages {
     goes_between(message, ours.owners, theirs.process, ours.process)
   }
 
@@ -172,7 +175,7 @@ pub proof fn interiors_may_change<T: Exact>(
   claim share.is_fresh(whole, after)
 
   prove every link: Link {
-    if has_link(share.plan.grid, link) and share.has_copy(link, whole, before) {
+    if has_link(share.grid, link) and share.has_copy(link, whole, before) {
       share.has_copy(link, whole, after)
     }
   } by {
@@ -192,20 +195,20 @@ pub proof fn ready_borders_are_as_exchanged<T: Exact>(
   cell: Cell,
 ) {
   require share.is_fresh(whole, blocks),
-    plan.grid == share.plan.grid,
+    plan.grid == share.grid,
     plan.are_borders_fresh(whole, exchanged),
     0 <= place < share.blocks.size
 
   spec block = share.blocks[place]
 
-  require share.is_ready(block), is_connected(share.plan.grid, block, cell)
+  require share.is_ready(block), is_connected(share.grid, block, cell)
 
   claim place < blocks.size
     and block < exchanged.size
     and have_same_fields(share.layouts[place], share.choice, cell, blocks[place], exchanged[block])
 
   prove every link: Link {
-    if has_link(share.plan.grid, link) and link.receiver == block and link.target == cell {
+    if has_link(share.grid, link) and link.receiver == block and link.target == cell {
       place < blocks.size
         and block < exchanged.size
         and have_same_fields(
@@ -219,8 +222,8 @@ pub proof fn ready_borders_are_as_exchanged<T: Exact>(
   } by {
     link_ends_in_border(share, link)
     prove share.has_copy(link, whole, blocks)
-    prove plan.layouts[block] == share.plan.layouts[block]
-      and plan.layouts[link.sender] == share.plan.layouts[link.sender]
+    prove plan.layouts[block] == share.grid_layouts[block]
+      and plan.layouts[link.sender] == share.grid_layouts[link.sender]
     prove plan.same_cell(exchanged, block, cell, whole, link.sender, link.source)
   }
 }

@@ -2,8 +2,9 @@
 
 part proofs/plan
 
-import ./excerpt {
-  Excerpt, check_grid, message_has_its_links, relisting_keeps_links, same_links_mean_same_messages,
+import ./planning {
+  check_grid, messages_for, message_has_its_links, relisting_keeps_links,
+  same_links_mean_same_messages,
 }
 import ./grid { Grid, PlanError }
 import ./layout { Layout, position_is_in_list }
@@ -73,22 +74,17 @@ pub fn Plan.new(grid: Grid) -> Plan fails PlanError {
   }
 
   proof valid_grids_have_one_source(grid)
-  checked = check_grid(grid)
+  layouts = check_grid(grid)
   prove every number, connection in grid.connections {
     connection.is_partial or has_full_sides(grid, number)
   } by {
     unmarked_sides_are_filled(grid, number)
   }
 
-  is_wanted = List.filled(checked.size, true)
-  Excerpt { layouts, messages, .. } = take Excerpt(grid, checked, is_wanted)
+  messages = messages_for(grid, layouts, List.filled(layouts.size, true))
   incoming = list_incoming(messages, layouts.size)
   is_worth_threads = messages.sum(message => i128(message.size)) >= min_values_for_threads
   Plan { layouts, messages, incoming, is_worth_threads, grid: proof_only(grid) }
-}
-
-internal spec fn Plan.as_excerpt(self) -> Excerpt {
-  Excerpt { layouts: @layouts, messages: @messages, grid: @grid }
 }
 
 // However two processes list their connections, they plan the same messages in the same order.
@@ -101,7 +97,7 @@ pub proof fn relisted_plans_match(ours: Plan, theirs: Plan) {
     relisting_keeps_links(ours.grid, theirs.grid, link)
   }
 
-  same_links_mean_same_messages(ours.as_excerpt(), theirs.as_excerpt())
+  same_links_mean_same_messages(ours.messages, ours.grid, theirs.messages, theirs.grid)
 }
 
 // So if one plan packs a message and the other unpacks it, each cell gets the one that it mirrors.
@@ -137,7 +133,7 @@ pub proof fn either_plan_may_unpack<T: Exact>(
     }
   } by {
     relisted_plans_match(ours, theirs)
-    message_has_its_links(ours.as_excerpt(), number, link)
+    message_has_its_links(ours.messages, number, link)
     link_fills_its_target(theirs.messages[number], link)
   }
 }

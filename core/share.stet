@@ -4,7 +4,7 @@ part freshness, proofs/share, proofs/freshness
 
 import ./bundle { Bundle, are_ascending, is_filled, matching_bundles_agree, size_is_by_cells }
 import ./choice { Choice }
-import ./excerpt { Excerpt, check_grid }
+import ./planning { are_planned, check_grid, messages_for }
 import ./fingerprint { fingerprint_of, in_run }
 import ./grid { Grid, PlanError }
 import ./layout { Layout }
@@ -15,13 +15,14 @@ import ./owners { ShareError, are_valid_owners, check_owners }
 import ./plan { Plan }
 import ./proofs/copying { same_at }
 import ./region { Cell, Region }
-import ./routing { carry }
+import ./routing { are_among, carry }
 import ./step { Label, StepError }
 import ./traffic {
   Traffic, are_receives, are_sends, chosen_messages_carry, chosen_messages_match,
   own_messages_fit_alike, fit_in_lists, goes_between, has_its_messages, is_bundle_of,
   messages_between,
 }
+import ./transfer { are_layouts_of }
 
 // A process holds only its own blocks, in a list. A block's *place* is its position in that list.
 pub type Share {
@@ -59,29 +60,33 @@ pub type Share {
   started: ProofOnly<List<Int>>,
 
   // What it was made from.
-  plan: ProofOnly<Excerpt>,
+  grid: ProofOnly<Grid>,
   owners: ProofOnly<List<Int>>,
+
+  // A layout for each block of the grid, and the messages that were sorted into its bundles.
+  grid_layouts: ProofOnly<List<Layout>>,
+  messages: ProofOnly<List<Message>>,
 }
   // It has just the blocks that its process owns.
-  claim @owners.size == @plan.layouts.size and are_places(@blocks, @places, @owners, @process)
+  claim @owners.size == @grid_layouts.size and are_places(@blocks, @places, @owners, @process)
   claim @layouts.size == @blocks.size
-    and every place, block in @blocks { @layouts[place] == @plan.layouts[block] }
+    and every place, block in @blocks { @layouts[place] == @grid_layouts[block] }
 
   claim @sizes.size == @layouts.size
     and every place, layout in @layouts { @sizes[place] == layout.list_size() }
 
-  // Its part of the plan carries every link to or from its blocks, and no other.
-  claim @plan.is_sound() and every link: Link {
-    carry(@plan.messages, link)
-      == (has_link(@plan.grid, link) and involves(link, @owners, @process))
+  // Its messages are as a plan's, and carry every link to or from its blocks, and no other.
+  claim are_layouts_of(@grid, @grid_layouts) and are_among(@messages, @grid_layouts)
+  claim are_planned(@messages, @grid) and every link: Link {
+    carry(@messages, link) == (has_link(@grid, link) and involves(link, @owners, @process))
   }
 
-  // Each bundle has just the plan's messages between its processes. None is empty or missing.
-  claim are_sends(@sends, @plan.messages, @owners, @process)
-  claim are_receives(@receives, @plan.messages, @owners, @process)
-  claim is_bundle_of(@local, @plan.messages, @owners, @process, @process)
+  // Each bundle has just the messages between its processes. None is empty or missing.
+  claim are_sends(@sends, @messages, @owners, @process)
+  claim are_receives(@receives, @messages, @owners, @process)
+  claim is_bundle_of(@local, @messages, @owners, @process, @process)
   claim @is_awaited.size == @receives.size
-  claim @fields == @plan.grid.fields and @choice.is_within(@fields)
+  claim @fields == @grid.fields and @choice.is_within(@fields)
 
   // It never starts the same step number twice.
   claim are_ascending(@started) and @step == @started.last()
@@ -101,40 +106,40 @@ pub fn Share.new(grid: Grid, processes: Int, owners: [Int], process: Int, run: I
   }
 
   claim if succeeds {
-    result.plan.grid == grid
+    result.grid == grid
       and result.owners == owners
       and result.process == process
       and result.step is none
   }
 
   claim if succeeds {
-    result.fingerprint == in_run(fingerprint_of(grid, result.plan.layouts, processes, owners), run)
+    result.fingerprint == in_run(fingerprint_of(grid, result.grid_layouts, processes, owners), run)
   }
 
   claim never panics
   claim terminates
 
-  checked = check_grid(grid)
+  grid_layouts = check_grid(grid)
   check_owners(grid.blocks.size, processes, owners, process)
 
-  plan = Excerpt(grid, checked, owners.map(owner => owner == process))
+  messages = messages_for(grid, grid_layouts, owners.map(owner => owner == process))
   prove every whole: Plan {
     if whole.grid == grid {
-      fit_in_lists(whole.messages, owners, process) == fit_in_lists(plan.messages, owners, process)
+      fit_in_lists(whole.messages, owners, process) == fit_in_lists(messages, owners, process)
     }
   } by {
-    own_messages_fit_alike(whole.as_excerpt(), plan, owners, process)
+    own_messages_fit_alike(whole.messages, messages, grid, owners, process)
   }
 
   (blocks, places) = place_blocks(owners, process)
 
   // A caller's proof needs this to rule out a panic.
-  prove every block in blocks { 0 <= block < plan.layouts.size }
-  layouts = blocks.map(block => plan.layouts[block])
+  prove every block in blocks { 0 <= block < grid_layouts.size }
+  layouts = blocks.map(block => grid_layouts[block])
   sizes = layouts.map(layout => layout.value_count())
-  fingerprint = in_run(fingerprint_of(grid, plan.layouts, processes, owners), run)
-  spec planned = plan
-  Traffic { sends, receives, local } = Traffic(plan.messages, owners, process)
+  fingerprint = in_run(fingerprint_of(grid, grid_layouts, processes, owners), run)
+  spec planned = messages
+  Traffic { sends, receives, local } = Traffic(messages, owners, process)
   is_awaited = List.filled(receives.size, true)
   Share {
     process,
@@ -151,8 +156,10 @@ pub fn Share.new(grid: Grid, processes: Int, owners: [Int], process: Int, run: I
     choice: Choice.all(grid.fields),
     is_awaited,
     started: proof_only([]),
-    plan: proof_only(planned),
+    grid: proof_only(grid),
     owners: proof_only(owners),
+    grid_layouts: proof_only(grid_layouts),
+    messages: proof_only(planned),
   }
 }
 
@@ -582,7 +589,7 @@ spec fn involves(link: Link, owners: [Int], process: Int) -> Bool {
 
 // Whether the grid has this link, from a block that `sender` owns to one that `receiver` owns.
 spec fn Share.crosses(self, link: Link, sender: Int, receiver: Int) -> Bool {
-  has_link(@plan.grid, link)
+  has_link(@grid, link)
     and @owners.get(link.sender) == sender
     and @owners.get(link.receiver) == receiver
 }
@@ -596,7 +603,7 @@ spec fn Share.awaits(self, sender: Int) -> Bool {
 spec fn Share.is_ready(self, block: Int) -> Bool {
   opaque
   @step is not none and @owners.get(block) == @process and every link: Link {
-    if has_link(@plan.grid, link) and link.receiver == block {
+    if has_link(@grid, link) and link.receiver == block {
       not (@owners.get(link.sender) is some(sender) and @awaits(sender))
     }
   }
@@ -604,21 +611,13 @@ spec fn Share.is_ready(self, block: Int) -> Bool {
 
 // Whether the two differ in nothing but how far their steps have got.
 spec fn Share.is_made_like(self, other: Share) -> Bool {
-  identical(
-    (@process, @fingerprint, @blocks, @layouts, @sends, @receives, @local, @places, @plan, @owners),
-    (
-      other.process,
-      other.fingerprint,
-      other.blocks,
-      other.layouts,
-      other.sends,
-      other.receives,
-      other.local,
-      other.places,
-      other.plan,
-      other.owners,
-    ),
-  )
+  identical(self, Share {
+    ..other,
+    step: @step,
+    choice: @choice,
+    is_awaited: @is_awaited,
+    started: @started,
+  })
 }
 
 // `receive` takes only its own fingerprint, so it refuses the bundles of any other run of the
@@ -641,7 +640,7 @@ pub proof fn runs_have_their_own_fingerprints(
 
 // A bundle's `size` is what `start` and `receive` call for in a step with no choice.
 pub proof fn sizes_are_for_every_field(share: Share) {
-  spec fields = share.plan.grid.fields
+  spec fields = share.grid.fields
   claim every bundle in share.sends { bundle.size == fields * bundle.cell_count }
   claim every bundle in share.receives { bundle.size == fields * bundle.cell_count }
 
@@ -681,8 +680,8 @@ pub proof fn bundles_carry_what_is_needed(share: Share, other: Int, link: Link) 
   }
 
   prove every each: Link {
-    if has_link(share.plan.grid, each) and involves(each, share.owners, share.process) {
-      any message in share.plan.messages {
+    if has_link(share.grid, each) and involves(each, share.owners, share.process) {
+      any message in share.messages {
         message.sender == each.sender and message.receiver == each.receiver
       }
     }

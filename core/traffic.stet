@@ -3,9 +3,10 @@
 part proofs/traffic
 
 import ./bundle { Bundle, all_match, are_ascending }
-import ./excerpt {
-  Excerpt, is_its_own_listing, relisting_keeps_links, same_links_mean_same_messages,
+import ./planning {
+  are_planned, is_its_own_listing, relisting_keeps_links, same_links_mean_same_messages,
 }
+import ./grid { Grid }
 import ./layout { max_values }
 import ./meaning { Link, has_link, is_relisting }
 import ./message { Message }

@@ -3,9 +3,9 @@
 part of share
 
 proof fn link_ends_in_border(share: Share, link: Link) {
-  require has_link(share.plan.grid, link)
+  require has_link(share.grid, link)
 
-  spec layouts = share.plan.layouts
+  spec layouts = share.grid_layouts
   claim 0 <= link.sender < layouts.size and 0 <= link.receiver < layouts.size
   claim layouts[link.receiver].is_border(link.target)
 }
@@ -41,8 +41,7 @@ proof fn bundle_has_values_of_whole<T: Exact>(
   blocks: [List<T>],
   values: [T],
 ) {
-  require has_its_messages(bundle, share.plan.messages, share.owners),
-    bundle.sender == share.process
+  require has_its_messages(bundle, share.messages, share.owners), bundle.sender == share.process
   require share.has_interiors_of(whole, blocks), share.has_packed(bundle, blocks, values)
   claim bundle.has_values_of(share.choice, whole, values)
 
@@ -96,7 +95,7 @@ spec fn Share.has_unpacked<T: Exact>(
   before: [List<T>],
   after: [List<T>],
 ) -> Bool {
-  has_its_messages(bundle, @plan.messages, @owners)
+  has_its_messages(bundle, @messages, @owners)
     and bundle.receiver == @process
     and @fits_blocks(before)
     and @fits_blocks(after)
@@ -140,7 +139,7 @@ proof fn link_is_copied<T: Exact>(
 }
 
 proof fn filled_cell_is_linked(share: Share, bundle: Bundle, place: Int, cell: Cell) {
-  require has_its_messages(bundle, share.plan.messages, share.owners),
+  require has_its_messages(bundle, share.messages, share.owners),
     bundle.receiver == share.process,
     0 <= place < share.blocks.size
 
@@ -196,10 +195,10 @@ proof fn other_copies_stay<T: Exact>(
   after: [List<T>],
 ) {
   require share.has_filled_only(sender, before, after), share.has_copy(link, whole, before)
-  require has_link(share.plan.grid, link), share.owners.get(link.sender) != sender
+  require has_link(share.grid, link), share.owners.get(link.sender) != sender
   claim share.has_copy(link, whole, after)
 
-  valid_grids_have_one_source(share.plan.grid)
+  valid_grids_have_one_source(share.grid)
   link_ends_in_border(share, link)
 
   prove not share.is_filled_by(sender, link.receiver, link.target)

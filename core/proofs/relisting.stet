@@ -1,17 +1,17 @@
 // Two listings of one grid give messages whose parts carry the same links.
 
-part of excerpt
+part of planning
 
 internal spec fn pair_of(message: Message) -> (Int, Int) { (message.sender, message.receiver) }
 
-internal proof fn message_has_its_links(excerpt: Excerpt, number: Int, link: Link) {
-  require excerpt.is_sound(), 0 <= number < excerpt.messages.size
+internal proof fn message_has_its_links(messages: [Message], number: Int, link: Link) {
+  require are_in_order(messages), 0 <= number < messages.size
 
-  spec message = excerpt.messages[number]
+  spec message = messages[number]
   claim message.carries(link)
-    == (carry(excerpt.messages, link) and pair_of(message) == (link.sender, link.receiver))
+    == (carry(messages, link) and pair_of(message) == (link.sender, link.receiver))
 
-  prove every other in excerpt.messages {
+  prove every other in messages {
     if other.carries(link) { pair_of(other) == (link.sender, link.receiver) }
   }
 }
@@ -21,39 +21,37 @@ internal proof fn relisting_keeps_links(a: Grid, b: Grid, link: Link) {
   claim has_link(a, link) == has_link(b, link)
 }
 
-proof fn pair_has_a_message(ours: Excerpt, number: Int, theirs: Excerpt) {
-  require are_same_links(ours, theirs), 0 <= number < ours.messages.size
-  claim any other in theirs.messages { pair_of(other) == pair_of(ours.messages[number]) }
+proof fn pair_has_a_message(ours: [Message], a: Grid, number: Int, theirs: [Message], b: Grid) {
+  require are_same_links(ours, a, theirs, b), 0 <= number < ours.size
+  claim any other in theirs { pair_of(other) == pair_of(ours[number]) }
 
-  transfer = ours.messages[number].parts[0].transfer
+  transfer = ours[number].parts[0].transfer
   link = transfer.link_to(transfer.target.start)
   message_has_its_links(ours, number, link)
-  prove carry(theirs.messages, link)
+  prove carry(theirs, link)
 }
 
-proof fn same_pairs_have_messages(ours: Excerpt, theirs: Excerpt) {
-  require are_same_links(ours, theirs)
-  claim ours.messages.size == theirs.messages.size
-  claim every number, message in ours.messages {
-    pair_of(message) == pair_of(theirs.messages[number])
+proof fn same_pairs_have_messages(ours: [Message], a: Grid, theirs: [Message], b: Grid) {
+  require are_same_links(ours, a, theirs, b)
+  claim ours.size == theirs.size
+  claim every number, message in ours { pair_of(message) == pair_of(theirs[number]) }
+
+  (our_pairs, their_pairs) = (ours.map(pair_of), theirs.map(pair_of))
+  prove every number in 0..our_pairs.size {
+    any pair in their_pairs { pair == our_pairs[number] }
+  } by {
+    pair_has_a_message(ours, a, number, theirs, b)
   }
 
-  (a, b) = (ours.messages.map(pair_of), theirs.messages.map(pair_of))
-  prove every number in 0..a.size {
-    any pair in b { pair == a[number] }
+  prove every number in 0..their_pairs.size {
+    any pair in our_pairs { pair == their_pairs[number] }
   } by {
-    pair_has_a_message(ours, number, theirs)
-  }
-
-  prove every number in 0..b.size {
-    any pair in a { pair == b[number] }
-  } by {
-    pair_has_a_message(theirs, number, ours)
+    pair_has_a_message(theirs, b, number, ours, a)
   }
 
   same_members_sorted(
-    a,
-    b,
+    our_pairs,
+    their_pairs,
     (first, second) => first.0 < second.0 or (first.0 == second.0 and first.1 < second.1),
   )
 }
@@ -92,15 +90,17 @@ proof fn one_link_settles_a_transfer(
 }
 
 proof fn same_pair_has_same_parts(
-  ours: Excerpt,
+  ours: [Message],
+  a: Grid,
   our_number: Int,
-  theirs: Excerpt,
+  theirs: [Message],
+  b: Grid,
   their_number: Int,
 ) {
-  require are_same_links(ours, theirs)
-  require 0 <= our_number < ours.messages.size, 0 <= their_number < theirs.messages.size
+  require are_same_links(ours, a, theirs, b)
+  require 0 <= our_number < ours.size, 0 <= their_number < theirs.size
 
-  spec (message, other) = (ours.messages[our_number], theirs.messages[their_number])
+  spec (message, other) = (ours[our_number], theirs[their_number])
 
   require pair_of(message) == pair_of(other)
 
@@ -114,8 +114,8 @@ proof fn same_pair_has_same_parts(
     message_has_its_links(theirs, their_number, link)
     prove other.carries(link)
     if other.parts.first_where(each => each.transfer.carries(link)) is some(again) {
-      prove part.transfer.is_direction_in(ours.grid) and again.transfer.is_direction_in(theirs.grid)
-      one_link_settles_a_transfer(part.transfer, ours.grid, again.transfer, theirs.grid, link)
+      prove part.transfer.is_direction_in(a) and again.transfer.is_direction_in(b)
+      one_link_settles_a_transfer(part.transfer, a, again.transfer, b, link)
       prove are_alike(again, part)
     }
   }

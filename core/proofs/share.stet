@@ -16,17 +16,17 @@ spec fn are_places(blocks: [Int], places: [Int], owners: [Int], process: Int) ->
 }
 
 proof fn link_has_a_message(share: Share, link: Link) {
-  require has_link(share.plan.grid, link), involves(link, share.owners, share.process)
-  claim any message in share.plan.messages {
+  require has_link(share.grid, link), involves(link, share.owners, share.process)
+  claim any message in share.messages {
     message.carries(link) and message.sender == link.sender and message.receiver == link.receiver
   }
 
-  prove carry(share.plan.messages, link)
+  prove carry(share.messages, link)
 }
 
 // Whether it's a bundle that the share's process sends or receives, or its local one.
 spec fn Share.has_bundle(self, bundle: Bundle) -> Bool {
-  has_its_messages(bundle, @plan.messages, @owners)
+  has_its_messages(bundle, @messages, @owners)
     and (bundle.sender == @process or bundle.receiver == @process)
 }
 
@@ -34,7 +34,7 @@ proof fn bundle_has_its_links(share: Share, bundle: Bundle, link: Link) {
   require share.has_bundle(bundle)
   claim carry(bundle.messages, link) == share.crosses(link, bundle.sender, bundle.receiver)
 
-  chosen_messages_carry(share.plan.messages, share.owners, bundle.sender, bundle.receiver)
+  chosen_messages_carry(share.messages, share.owners, bundle.sender, bundle.receiver)
 }
 
 proof fn message_has_a_link(share: Share, bundle: Bundle, number: Int) {
@@ -52,7 +52,7 @@ proof fn message_has_a_link(share: Share, bundle: Bundle, number: Int) {
 }
 
 proof fn bundle_suits_blocks<T: Exact>(share: Share, bundle: Bundle, blocks: [List<T>]) {
-  require has_its_messages(bundle, share.plan.messages, share.owners), share.fits_blocks(blocks)
+  require has_its_messages(bundle, share.messages, share.owners), share.fits_blocks(blocks)
   claim if bundle.sender == share.process { bundle.has_senders_in(blocks, share.places) }
   claim if bundle.receiver == share.process { bundle.has_receivers_in(share.blocks, share.places) }
   claim every place, layout in share.layouts { bundle.suits(share.blocks[place], layout) }
@@ -85,8 +85,7 @@ proof fn bundles_allow_choice(share: Share, choice: Choice) {
 }
 
 proof fn bundle_allows_choice(share: Share, bundle: Bundle, choice: Choice) {
-  require has_its_messages(bundle, share.plan.messages, share.owners),
-    choice.is_within(share.fields)
+  require has_its_messages(bundle, share.messages, share.owners), choice.is_within(share.fields)
   claim share.can_narrow(bundle, choice)
 
   prove every message in bundle.messages { message.receiver_layout.fields == share.fields } by {
@@ -99,12 +98,12 @@ proof fn bundle_allows_choice(share: Share, bundle: Bundle, choice: Choice) {
 spec fn Share.is_planned(self, message: Message, bundle: Bundle) -> Bool {
   @owners.get(message.sender) == bundle.sender
     and @owners.get(message.receiver) == bundle.receiver
-    and @plan.layouts.get(message.sender) == message.sender_layout
-    and @plan.layouts.get(message.receiver) == message.receiver_layout
+    and @grid_layouts.get(message.sender) == message.sender_layout
+    and @grid_layouts.get(message.receiver) == message.receiver_layout
 }
 
 proof fn message_is_planned(share: Share, bundle: Bundle, message: Message) {
-  require has_its_messages(bundle, share.plan.messages, share.owners), bundle.messages.has(message)
+  require has_its_messages(bundle, share.messages, share.owners), bundle.messages.has(message)
   claim share.is_planned(message, bundle)
 }
 

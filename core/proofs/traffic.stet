@@ -71,17 +71,20 @@ proof fn every_pair_fits(
   }
 }
 
-// Whether the excerpt has every link from one process's blocks to the other's, and only the grid's.
-pub spec fn has_links_between(excerpt: Excerpt, owners: [Int], sender: Int, receiver: Int) -> Bool {
-  excerpt.is_sound() and every link: Link {
+// Whether the messages have every link from one process's blocks to the other's, and only the
+// grid's.
+pub spec fn have_links_between(
+  messages: [Message],
+  grid: Grid,
+  owners: [Int],
+  sender: Int,
+  receiver: Int,
+) -> Bool {
+  are_planned(messages, grid) and every link: Link {
     if owners.get(link.sender) == sender and owners.get(link.receiver) == receiver {
-      carry(excerpt.messages, link) == has_link(excerpt.grid, link)
+      carry(messages, link) == has_link(grid, link)
     }
   }
-}
-
-spec fn only_between(excerpt: Excerpt, owners: [Int], sender: Int, receiver: Int) -> Excerpt {
-  Excerpt { ..excerpt, messages: messages_between(excerpt.messages, owners, sender, receiver) }
 }
 
 pub proof fn chosen_messages_carry(messages: [Message], owners: [Int], sender: Int, receiver: Int) {
@@ -99,66 +102,81 @@ pub proof fn chosen_messages_carry(messages: [Message], owners: [Int], sender: I
   }
 }
 
-proof fn chosen_messages_are_sound(excerpt: Excerpt, owners: [Int], sender: Int, receiver: Int) {
-  require excerpt.is_sound()
-  claim only_between(excerpt, owners, sender, receiver).is_sound()
-}
-
-// Whatever else each has planned, two excerpts agree on the messages between two processes.
-pub proof fn chosen_messages_match(
-  a: Excerpt,
-  b: Excerpt,
+proof fn chosen_messages_are_sound(
+  messages: [Message],
+  grid: Grid,
   owners: [Int],
   sender: Int,
   receiver: Int,
 ) {
-  require is_relisting(a.grid, b.grid)
-  require has_links_between(a, owners, sender, receiver),
-    has_links_between(b, owners, sender, receiver)
+  require are_planned(messages, grid)
+  claim are_planned(messages_between(messages, owners, sender, receiver), grid)
+}
+
+// Whatever else each has planned, two listings agree on the messages between two processes.
+pub proof fn chosen_messages_match(
+  ours: [Message],
+  a: Grid,
+  theirs: [Message],
+  b: Grid,
+  owners: [Int],
+  sender: Int,
+  receiver: Int,
+) {
+  require is_relisting(a, b)
+  require have_links_between(ours, a, owners, sender, receiver),
+    have_links_between(theirs, b, owners, sender, receiver)
   claim all_match(
-    messages_between(a.messages, owners, sender, receiver),
-    messages_between(b.messages, owners, sender, receiver),
+    messages_between(ours, owners, sender, receiver),
+    messages_between(theirs, owners, sender, receiver),
   )
 
-  // Cut down to those messages, both are still sound, and they carry the same links.
-  chosen_messages_are_sound(a, owners, sender, receiver)
-  chosen_messages_are_sound(b, owners, sender, receiver)
-  chosen_messages_carry(a.messages, owners, sender, receiver)
-  chosen_messages_carry(b.messages, owners, sender, receiver)
-  prove every link: Link { has_link(a.grid, link) == has_link(b.grid, link) } by {
-    relisting_keeps_links(a.grid, b.grid, link)
+  // Cut down to those messages, both are still as planned, and they carry the same links.
+  chosen_messages_are_sound(ours, a, owners, sender, receiver)
+  chosen_messages_are_sound(theirs, b, owners, sender, receiver)
+  chosen_messages_carry(ours, owners, sender, receiver)
+  chosen_messages_carry(theirs, owners, sender, receiver)
+  prove every link: Link { has_link(a, link) == has_link(b, link) } by {
+    relisting_keeps_links(a, b, link)
   }
 
   same_links_mean_same_messages(
-    only_between(a, owners, sender, receiver),
-    only_between(b, owners, sender, receiver),
+    messages_between(ours, owners, sender, receiver),
+    a,
+    messages_between(theirs, owners, sender, receiver),
+    b,
   )
 }
 
 // So a process's own messages tell it whether its bundles are too large, as the whole plan would.
-pub proof fn own_messages_fit_alike(whole: Excerpt, own: Excerpt, owners: [Int], process: Int) {
-  require whole.grid == own.grid
+pub proof fn own_messages_fit_alike(
+  whole: [Message],
+  own: [Message],
+  grid: Grid,
+  owners: [Int],
+  process: Int,
+) {
   require every other: Int {
-    has_links_between(whole, owners, process, other)
-      and has_links_between(whole, owners, other, process)
-      and has_links_between(own, owners, process, other)
-      and has_links_between(own, owners, other, process)
+    have_links_between(whole, grid, owners, process, other)
+      and have_links_between(whole, grid, owners, other, process)
+      and have_links_between(own, grid, owners, process, other)
+      and have_links_between(own, grid, owners, other, process)
   }
 
-  claim fit_in_lists(whole.messages, owners, process) == fit_in_lists(own.messages, owners, process)
+  claim fit_in_lists(whole, owners, process) == fit_in_lists(own, owners, process)
 
-  is_its_own_listing(own.grid)
+  is_its_own_listing(grid)
   prove every sender: Int {
     every receiver: Int {
       if sender == process or receiver == process {
-        fits_in_a_list(whole.messages, owners, sender, receiver)
-          == fits_in_a_list(own.messages, owners, sender, receiver)
+        fits_in_a_list(whole, owners, sender, receiver)
+          == fits_in_a_list(own, owners, sender, receiver)
       }
     }
   } by {
-    chosen_messages_match(whole, own, owners, sender, receiver)
-    a = messages_between(whole.messages, owners, sender, receiver)
-    sizes_agree(a, messages_between(own.messages, owners, sender, receiver), a.size)
+    chosen_messages_match(whole, grid, own, grid, owners, sender, receiver)
+    a = messages_between(whole, owners, sender, receiver)
+    sizes_agree(a, messages_between(own, owners, sender, receiver), a.size)
   }
 }
 
