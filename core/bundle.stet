@@ -5,6 +5,7 @@ part proofs/bundle
 import parallel
 import ./cell_table { CellTable }
 import ./choice { Choice }
+import ./incoming { incoming_map, is_incoming_map }
 import ./layout { Layout, max_values, position_is_in_list }
 import ./lists { min_values_for_threads }
 import ./meaning { Link }
@@ -39,7 +40,7 @@ pub type Bundle {
   claim @cell_count == @messages.sum(message => message.cell_count)
   claim are_starts(@starts, @messages) and @starts[@messages.size] == @cell_count
   claim @table.messages == @messages
-  claim have_no_second_source(@messages) and are_incoming(@incoming, @messages)
+  claim have_no_second_source(@messages) and is_incoming_map(@incoming, @messages)
 
 internal fn Bundle.new(sender: Int, receiver: Int, take messages: List<Message>) -> Bundle
     fails ShareError {
@@ -54,7 +55,7 @@ internal fn Bundle.new(sender: Int, receiver: Int, take messages: List<Message>)
   size = Size.of(messages.sum(message => i128(message.size)))
     else fail :too_many_values(sender, receiver)
   starts = starts_of(messages)
-  incoming = list_incoming(messages)
+  incoming = incoming_map(messages)
   (cell_count, table) = (starts[messages.size], CellTable(messages))
   Bundle { sender, receiver, size, cell_count, messages, starts, table, incoming }
 }
@@ -74,19 +75,6 @@ fn starts_of(messages: [Message]) -> List<Int> {
   }
 
   starts
-}
-
-fn list_incoming(messages: [Message]) -> Map<Int, List<Int>> {
-  claim are_incoming(result, messages)
-
-  var incoming = Map<Int, List<Int>>()
-  for number, message in messages {
-    invariant are_incoming(incoming, messages[..number])
-
-    incoming.get_or_insert(message.receiver, []).push(number)
-  }
-
-  incoming
 }
 
 // It has one value for each chosen field of each of its cells.

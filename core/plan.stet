@@ -7,6 +7,7 @@ import ./planning {
   same_links_mean_same_messages,
 }
 import ./grid { Grid, PlanError }
+import ./incoming { incoming_list, is_incoming_list }
 import ./layout { Layout, position_is_in_list }
 import ./lists { each_list, min_values_for_threads, new_lists }
 import ./meaning {
@@ -50,7 +51,7 @@ pub type Plan {
   // A block sends each neighbor one message, and no two messages fill the same cell.
   claim are_in_order(@messages) and have_no_second_source(@messages)
   claim are_layouts_of(@grid, @layouts) and are_among(@messages, @layouts)
-  claim @incoming.size == @layouts.size and are_incoming(@incoming, @messages)
+  claim @incoming.size == @layouts.size and is_incoming_list(@incoming, @messages)
 
 // Checks a grid, and plans its messages.
 pub fn Plan.new(grid: Grid) -> Plan fails PlanError {
@@ -82,7 +83,7 @@ pub fn Plan.new(grid: Grid) -> Plan fails PlanError {
   }
 
   messages = messages_for(grid, layouts, List.filled(layouts.size, true))
-  incoming = list_incoming(messages, layouts.size)
+  incoming = incoming_list(messages, layouts.size)
   is_worth_threads = messages.sum(message => i128(message.size)) >= min_values_for_threads
   Plan { layouts, messages, incoming, is_worth_threads, grid: proof_only(grid) }
 }
@@ -136,27 +137,6 @@ pub proof fn either_plan_may_unpack<T: Exact>(
     message_has_its_links(ours.messages, number, link)
     link_fills_its_target(theirs.messages[number], link)
   }
-}
-
-fn list_incoming(messages: [Message], block_count: Size) -> List<List<Int>> {
-  proved require every message in messages { 0 <= message.receiver < block_count }
-  claim result.size == block_count and are_incoming(result, messages)
-
-  var incoming = List.filled(block_count, List<Int>())
-  for number, message in messages { incoming[message.receiver].push(number) }
-
-  incoming
-}
-
-spec fn are_incoming(incoming: [List<Int>], messages: [Message]) -> Bool {
-  (every receiver, numbers in incoming {
-    every number in numbers {
-      0 <= number < messages.size and messages[number].receiver == receiver
-    }
-  })
-    and every number, message in messages {
-      0 <= message.receiver < incoming.size and incoming[message.receiver].has(number)
-    }
 }
 
 // Makes a list of the right size for each block.

@@ -19,17 +19,6 @@ spec fn are_starts(starts: [Int], messages: [Message]) -> Bool {
     }
 }
 
-spec fn are_incoming(incoming: Map<Int, List<Int>>, messages: [Message]) -> Bool {
-  (every receiver, numbers in incoming {
-    numbers.size > 0 and every number in numbers {
-      0 <= number < messages.size and messages[number].receiver == receiver
-    }
-  })
-    and every number, message in messages {
-      incoming.get(message.receiver) is some(numbers) and numbers.has(number)
-    }
-}
-
 internal spec fn Bundle.allows(self, choice: Choice) -> Bool {
   choice.count >= 1
     and choice.count * @cell_count <= @size
