@@ -3,8 +3,8 @@
 part proofs/bundle
 
 import parallel
-import ./cell_table { CellTable }
 import ./choice { Choice }
+import ./copier { Copier, has_sender_in }
 import ./incoming { incoming_map, is_incoming_map }
 import ./layout { Layout, max_values, position_is_in_list }
 import ./lists { min_values_for_threads }
@@ -26,11 +26,13 @@ pub type Bundle {
   // How many values it has in a step with every field.
   pub readonly size: Size,
   internal readonly cell_count: Size,
-  internal readonly messages: List<Message>,
+
+  // The copier holds the messages, and this is the claims' name for them.
+  copier: Copier,
+  internal readonly messages: ProofOnly<List<Message>>,
 
   // Where each message starts among the cells, and then where the last one ends.
   starts: List<Int>,
-  table: CellTable,
 
   // For each block that it fills, the numbers of that block's messages.
   internal readonly incoming: Map<Int, List<Int>>,
@@ -39,7 +41,7 @@ pub type Bundle {
   claim @size == @messages.sum(message => message.size)
   claim @cell_count == @messages.sum(message => message.cell_count)
   claim are_starts(@starts, @messages) and @starts[@messages.size] == @cell_count
-  claim @table.messages == @messages
+  claim @copier.messages == @messages
   claim have_no_second_source(@messages) and is_incoming_map(@incoming, @messages)
 
 internal fn Bundle.new(sender: Int, receiver: Int, take messages: List<Message>) -> Bundle
@@ -56,8 +58,18 @@ internal fn Bundle.new(sender: Int, receiver: Int, take messages: List<Message>)
     else fail :too_many_values(sender, receiver)
   starts = starts_of(messages)
   incoming = incoming_map(messages)
-  (cell_count, table) = (starts[messages.size], CellTable(messages))
-  Bundle { sender, receiver, size, cell_count, messages, starts, table, incoming }
+  cell_count = starts[messages.size]
+  copier = Copier(messages)
+  Bundle {
+    sender,
+    receiver,
+    size,
+    cell_count,
+    messages: proof_only(copier.messages),
+    copier,
+    starts,
+    incoming,
+  }
 }
 
 fn starts_of(messages: [Message]) -> List<Int> {
@@ -110,29 +122,8 @@ internal fn Bundle.pack<T: Plain>(
   @each_piece(choice, edit values, (number, edit piece) => {
     invariant @has_packed(choice, number, blocks, places, values)
 
-    @pack_message(choice, number, blocks, places, edit piece)
+    @copier.pack(number, choice, blocks, places, edit piece)
   })
-}
-
-inline fn Bundle.pack_message<T: Plain>(
-  self,
-  choice: Choice,
-  number: Int,
-  blocks: [List<T>],
-  places: [Int],
-  edit piece: [T],
-) {
-  proved require 0 <= number < @messages.size, @allows(choice), @has_senders_in(blocks, places)
-  proved require piece.size == choice.count * @messages[number].cell_count
-  claim @messages[number].is_packed(choice, blocks[places[@messages[number].sender]], piece)
-  claim never panics
-
-  if @table.has(number, choice) {
-    @table.pack(number, choice, blocks[places[@table.sender(number)]], edit piece)
-  } else {
-    message = @messages[number]
-    message.pack_parts(choice, blocks[places[message.sender]], edit piece)
-  }
 }
 
 inline fn Bundle.each_piece<T: Plain>(
@@ -144,7 +135,7 @@ inline fn Bundle.each_piece<T: Plain>(
   if values.size >= min_values_for_threads {
     parallel.parts(edit values, @starts.map(start => choice.count * start), visit)
   } else {
-    for number in 0..@messages.size {
+    for number in 0..@copier.messages.size {
       visit(number, edit values[@start_of(choice, number)..@start_of(choice, number + 1)])
     }
   }
@@ -230,15 +221,7 @@ inline fn Bundle.unpack_into<T: Plain>(
   numbers = @incoming.get(names[place]) else return
 
   // A block's messages are far apart in these lists.
-  for number in numbers {
-    if @table.has(number, choice) {
-      @table.prefetch_targets(number)
-      values.prefetch(@starts[number])
-    } else {
-      @messages[number].prefetch()
-      @starts.prefetch(number)
-    }
-  }
+  for number in numbers { @copier.prefetch(number, choice, @starts, values) }
 
   for done, number in numbers {
     // No message undoes an earlier one.
@@ -249,29 +232,7 @@ inline fn Bundle.unpack_into<T: Plain>(
 
     spec before = block
     piece = values[@start_of(choice, number)..@start_of(choice, number + 1)]
-    @unpack_message(choice, number, piece, edit block)
+    @copier.unpack(number, choice, piece, edit block)
     proof one_more_unpacked(self, choice, number, values, old block, before, block)
-  }
-}
-
-inline fn Bundle.unpack_message<T: Plain>(
-  self,
-  choice: Choice,
-  number: Int,
-  piece: [T],
-  edit block: [T],
-) {
-  proved require 0 <= number < @messages.size, @allows(choice)
-
-  spec message = @messages[number]
-  proved require block.size == message.receiver_layout.list_size()
-  proved require piece.size == choice.count * message.cell_count
-  claim message.is_unpacked(choice, piece, old block, block)
-  claim never panics
-
-  if @table.has(number, choice) {
-    @table.unpack(number, choice, piece, edit block)
-  } else {
-    @messages[number].unpack_parts(choice, piece, edit block)
   }
 }

@@ -45,11 +45,7 @@ internal spec fn Bundle.piece<T: Exact>(self, choice: Choice, number: Int, value
 }
 
 internal spec fn Bundle.has_senders_in<T: Exact>(self, blocks: [List<T>], places: [Int]) -> Bool {
-  every message in @messages {
-    0 <= message.sender < places.size
-      and 0 <= places[message.sender] < blocks.size
-      and blocks[places[message.sender]].size == message.sender_layout.list_size()
-  }
+  every message in @messages { has_sender_in(message, blocks, places) }
 }
 
 internal spec fn Bundle.has_receivers_in(self, names: [Int], places: [Int]) -> Bool {

@@ -1,9 +1,11 @@
-// Copies one field of a small message by a list of its cells.
+// Copies each of a bundle's messages in the quicker of two ways: by its parts' walks, or by a list
+// of its cells.
 //
 // It takes as long to read a part's walk and list its tiles as to copy a hundred values. Several
-// fields share that cost, but it would be most of the time for one.
+// fields share that cost, but it would be most of the time for one. So one field of a small message
+// is copied by its list.
 
-part proofs/cell_table
+part proofs/copier
 
 import ./choice { Choice }
 import ./layout { field_is_in_list }
@@ -13,23 +15,25 @@ import ./proofs/copying { same_at }
 // Listing larger messages would gain less, and would slow the making of a share.
 const max_listed_cells = 100
 
-// Where the cells of a bundle's small messages are, in one field of their senders and of their
-// receivers. They're in the order that they're sent.
-pub type CellTable {
+// Its methods take a message's number, so that a message that's listed needn't be read at all.
+pub type Copier {
+  internal readonly messages: List<Message>,
+
   // One for each message.
   rows: List<Row>,
+
+  // Where the listed messages' cells are, in one field of their senders and of their receivers.
+  // They're in the order that they're sent.
   sources: List<u16>,
   targets: List<u16>,
-  internal readonly messages: ProofOnly<List<Message>>,
 }
   claim are_rows(@rows, @messages, @sources, @targets)
 
-// It repeats what a copy needs of the message, so that the message needn't be read. One that isn't
-// listed has no cells.
+// It repeats what a copy by lists needs of the message. One that isn't listed has no cells.
 data Row { sender: Int, start: Size, cells: u8, sender_stride: u16, receiver_stride: u16 }
 
-internal fn CellTable.new(messages: [Message]) -> CellTable {
-  claim result.messages == messages
+internal fn Copier.new(take messages: List<Message>) -> Copier {
+  claim result.messages == old messages
   claim never panics
 
   var rows = List<Row>(), sources = List<u16>(), targets = List<u16>()
@@ -44,7 +48,7 @@ internal fn CellTable.new(messages: [Message]) -> CellTable {
     rows.push(row)
   }
 
-  CellTable { rows, sources, targets, messages: proof_only(messages) }
+  Copier { messages, rows, sources, targets }
 }
 
 // Returns 0 for a message that's too large, or whose blocks are.
@@ -78,25 +82,81 @@ fn add_row(message: Message, edit sources: List<u16>, edit targets: List<u16>) -
   }
 }
 
-// Whether it can copy the message that has this number, in a step with this choice.
-internal inline fn CellTable.has(self, number: Int, choice: Choice) -> Bool {
+inline fn Copier.uses_list(self, number: Int, choice: Choice) -> Bool {
   choice.count == 1 and @rows[number].cells > 0
 }
 
-internal inline fn CellTable.sender(self, number: Int) -> Int { @rows[number].sender }
-
-// These two do what the message's `pack_parts` and `unpack_parts` would.
-internal fn CellTable.pack<T: Plain>(
+// `places` says where each of the grid's blocks is among the `blocks`.
+internal inline fn Copier.pack<T: Plain>(
   self,
   number: Int,
   choice: Choice,
-  block: [T],
+  blocks: [List<T>],
+  places: [Int],
   edit buffer: [T],
 ) {
   proved require 0 <= number < @messages.size
 
   spec message = @messages[number]
-  proved require @has(number, choice), message.allows(choice)
+  proved require message.allows(choice), has_sender_in(message, blocks, places)
+  proved require buffer.size == choice.count * message.cell_count
+  claim message.is_packed(choice, blocks[places[message.sender]], buffer)
+  claim never panics
+
+  if @uses_list(number, choice) {
+    @pack_by_list(number, choice, blocks[places[@rows[number].sender]], edit buffer)
+  } else {
+    @messages[number].pack_parts(choice, blocks[places[@messages[number].sender]], edit buffer)
+  }
+}
+
+internal inline fn Copier.unpack<T: Plain>(
+  self,
+  number: Int,
+  choice: Choice,
+  buffer: [T],
+  edit block: [T],
+) {
+  proved require 0 <= number < @messages.size
+
+  spec message = @messages[number]
+  proved require message.allows(choice), block.size == message.receiver_layout.list_size()
+  proved require buffer.size == choice.count * message.cell_count
+  claim message.is_unpacked(choice, buffer, old block, block)
+  claim never panics
+
+  if @uses_list(number, choice) {
+    @unpack_by_list(number, choice, buffer, edit block)
+  } else {
+    @messages[number].unpack_parts(choice, buffer, edit block)
+  }
+}
+
+// Prefetches what `unpack` will read first. `starts` has each message's start in the bundle's
+// `values`, counted in cells.
+internal inline fn Copier.prefetch<T: Plain>(
+  self,
+  number: Int,
+  choice: Choice,
+  starts: [Int],
+  values: [T],
+) {
+  if @uses_list(number, choice) {
+    @targets.prefetch(@rows[number].start)
+
+    // With one field, a count of cells is a count of values. Multiplying would only slow this.
+    values.prefetch(starts[number])
+  } else {
+    @messages[number].prefetch()
+    starts.prefetch(number)
+  }
+}
+
+fn Copier.pack_by_list<T: Plain>(self, number: Int, choice: Choice, block: [T], edit buffer: [T]) {
+  proved require 0 <= number < @messages.size
+
+  spec message = @messages[number]
+  proved require @uses_list(number, choice), message.allows(choice)
   proved require block.size == message.sender_layout.list_size(), buffer.size == message.cell_count
   claim message.is_packed(choice, block, buffer)
   claim never panics
@@ -108,7 +168,7 @@ internal fn CellTable.pack<T: Plain>(
   proof gathered_is_packed(message, choice, sources, row.of(@targets), block, buffer)
 }
 
-internal fn CellTable.unpack<T: Plain>(
+fn Copier.unpack_by_list<T: Plain>(
   self,
   number: Int,
   choice: Choice,
@@ -118,7 +178,7 @@ internal fn CellTable.unpack<T: Plain>(
   proved require 0 <= number < @messages.size
 
   spec message = @messages[number]
-  proved require @has(number, choice), message.allows(choice)
+  proved require @uses_list(number, choice), message.allows(choice)
   proved require block.size == message.receiver_layout.list_size(),
     buffer.size == message.cell_count
   claim message.is_unpacked(choice, buffer, old block, block)
@@ -153,8 +213,4 @@ fn scatter<T: Plain>(places: [u16], values: [T], edit field: [T]) {
   claim never panics
 
   for at, place in places { field[Int(place)] = values[at] }
-}
-
-internal inline fn CellTable.prefetch_targets(self, number: Int) {
-  @targets.prefetch(@rows[number].start)
 }

@@ -1,4 +1,10 @@
-part of cell_table
+part of copier
+
+pub spec fn has_sender_in<T: Exact>(message: Message, blocks: [List<T>], places: [Int]) -> Bool {
+  0 <= message.sender < places.size
+    and 0 <= places[message.sender] < blocks.size
+    and blocks[places[message.sender]].size == message.sender_layout.list_size()
+}
 
 spec fn Row.of(self, places: [u16]) -> [u16] {
   require @start + @cells <= places.size
@@ -35,27 +41,27 @@ proof fn rows_are_kept(
   claim are_rows(rows, messages, more_sources, more_targets)
 }
 
-proof fn row_fits_lists(table: CellTable, number: Int, choice: Choice) {
-  require 0 <= number < table.messages.size
+proof fn row_fits_lists(copier: Copier, number: Int, choice: Choice) {
+  require 0 <= number < copier.messages.size
 
-  spec (row, message) = (table.rows[number], table.messages[number])
+  spec (row, message) = (copier.rows[number], copier.messages[number])
 
   require row.cells > 0, message.allows(choice)
 
-  claim row.is_row_of(message, table.sources, table.targets), row.cells == message.cell_count
+  claim row.is_row_of(message, copier.sources, copier.targets), row.cells == message.cell_count
   claim 0
     <= choice.first * row.sender_stride
     <= message.sender_layout.list_size() - row.sender_stride
   claim 0
     <= choice.first * row.receiver_stride
     <= message.receiver_layout.list_size() - row.receiver_stride
-  claim every place in row.of(table.sources) { place < row.sender_stride }
-  claim every second, place in row.of(table.targets) {
+  claim every place in row.of(copier.sources) { place < row.sender_stride }
+  claim every second, place in row.of(copier.targets) {
     place < row.receiver_stride
-      and every first in 0..second { row.of(table.targets)[first] != place }
+      and every first in 0..second { row.of(copier.targets)[first] != place }
   }
 
-  places_are_apart(message, row.of(table.sources), row.of(table.targets))
+  places_are_apart(message, row.of(copier.sources), row.of(copier.targets))
   prove message.parts[0].transfer.is_whole()
   field_is_in_list(message.sender_layout, choice.first)
   field_is_in_list(message.receiver_layout, choice.first)
