@@ -105,24 +105,25 @@ internal fn Bundle.check_size(self, choice: Choice, found: Size) fails StepError
   if found != expected { fail :bundle_size(@sender, @receiver, expected, found) }
 }
 
-// Gathers the values from the sender's blocks. `places` has each one's position in that list.
+// Gathers the values from the sender's blocks. `lists` has their values, in the order of their
+// places.
 internal fn Bundle.pack<T: Plain>(
   self,
   choice: Choice,
-  blocks: [List<T>],
+  lists: [List<T>],
   places: [Int],
   edit values: [T],
 ) {
-  proved require @fits(choice, values), @has_senders_in(blocks, places)
-  claim @has_packed(choice, @messages.size, blocks, places, values)
+  proved require @fits(choice, values), @has_senders_in(lists, places)
+  claim @has_packed(choice, @messages.size, lists, places, values)
   claim never panics
 
   // A caller's proof needs this to rule out a panic.
   prove every start in @starts { 0 <= choice.count * start <= values.size }
   @each_piece(choice, edit values, (number, edit piece) => {
-    invariant @has_packed(choice, number, blocks, places, values)
+    invariant @has_packed(choice, number, lists, places, values)
 
-    @copier.pack(number, choice, blocks, places, edit piece)
+    @copier.pack(number, choice, lists, places, edit piece)
   })
 }
 
@@ -146,56 +147,56 @@ inline fn Bundle.start_of(self, choice: Choice, number: Int) -> Int {
   choice.count * @starts[number]
 }
 
-// Fills the borders of the receiver's blocks. `names` has the grid's number for each of them, and
-// `places` leads back from that number.
+// Fills the borders of the receiver's blocks, whose values are in `lists`. `blocks`, `places` and
+// `layouts` are the share's fields of those names.
 internal fn Bundle.unpack<T: Plain>(
   self,
   choice: Choice,
   values: [T],
-  names: [Int],
+  blocks: [Int],
   places: [Int],
   layouts: ProofOnly<List<Layout>>,
-  edit blocks: [List<T>],
+  edit lists: [List<T>],
 ) {
-  proved require @fits(choice, values), names.size == blocks.size, layouts.size == blocks.size
-  proved require @has_receivers_in(names, places)
+  proved require @fits(choice, values), blocks.size == lists.size, layouts.size == lists.size
+  proved require @has_receivers_in(blocks, places)
   proved require every place, layout in layouts {
-    blocks[place].size == layout.list_size() and @suits(names[place], layout)
+    lists[place].size == layout.list_size() and @suits(blocks[place], layout)
   }
 
   claim every place, layout in layouts {
-    blocks[place].size == layout.list_size()
-      and @has_filled(choice, names[place], values, blocks[place])
-      and @has_kept(choice, names[place], layout, (old blocks)[place], blocks[place])
+    lists[place].size == layout.list_size()
+      and @has_filled(choice, blocks[place], values, lists[place])
+      and @has_kept(choice, blocks[place], layout, (old lists)[place], lists[place])
   }
 
   claim never panics
 
   if values.size >= min_values_for_threads {
-    return blocks.parallel_each(
-      (place, edit block) => @unpack_into(choice, place, names, layouts, values, edit block)
+    return lists.parallel_each(
+      (place, edit list) => @unpack_into(choice, place, blocks, layouts, values, edit list)
     )
   }
 
   // A process may get a great many small bundles, so each visits only the blocks that it fills.
   prove every place, layout in layouts {
-    @has_kept(choice, names[place], layout, blocks[place], blocks[place])
+    @has_kept(choice, blocks[place], layout, lists[place], lists[place])
   } by {
-    nothing_has_changed(self, choice, names[place], layout, blocks[place])
+    nothing_has_changed(self, choice, blocks[place], layout, lists[place])
   }
 
-  for name, _ in @incoming {
+  for block, _ in @incoming {
     invariant every place, layout in layouts {
-      if @incoming.has(names[place]) and not _rest.has(names[place]) {
-        blocks[place].size == layout.list_size()
-          and @has_filled(choice, names[place], values, blocks[place])
-          and @has_kept(choice, names[place], layout, (old blocks)[place], blocks[place])
+      if @incoming.has(blocks[place]) and not _rest.has(blocks[place]) {
+        lists[place].size == layout.list_size()
+          and @has_filled(choice, blocks[place], values, lists[place])
+          and @has_kept(choice, blocks[place], layout, (old lists)[place], lists[place])
       } else {
-        identical(blocks[place], (old blocks)[place])
+        identical(lists[place], (old lists)[place])
       }
     }
 
-    @unpack_into(choice, places[name], names, layouts, values, edit blocks[places[name]])
+    @unpack_into(choice, places[block], blocks, layouts, values, edit lists[places[block]])
   }
 }
 
@@ -203,36 +204,36 @@ inline fn Bundle.unpack_into<T: Plain>(
   self,
   choice: Choice,
   place: Int,
-  names: [Int],
+  blocks: [Int],
   layouts: ProofOnly<List<Layout>>,
   values: [T],
-  edit block: [T],
+  edit list: [T],
 ) {
-  proved require 0 <= place < names.size, layouts.size == names.size
+  proved require 0 <= place < blocks.size, layouts.size == blocks.size
 
-  spec name = names[place]
+  spec block = blocks[place]
   spec layout = layouts[place]
-  proved require @fits(choice, values), block.size == layout.list_size(), @suits(name, layout)
-  claim @has_filled(choice, name, values, block)
-    and @has_kept(choice, name, layout, old block, block)
+  proved require @fits(choice, values), list.size == layout.list_size(), @suits(block, layout)
+  claim @has_filled(choice, block, values, list)
+    and @has_kept(choice, block, layout, old list, list)
   claim never panics
 
-  proof nothing_has_changed(self, choice, name, layout, block)
-  numbers = @incoming.get(names[place]) else return
+  proof nothing_has_changed(self, choice, block, layout, list)
+  numbers = @incoming.get(blocks[place]) else return
 
   // A block's messages are far apart in these lists.
   for number in numbers { @copier.prefetch(number, choice, @starts, values) }
 
   for done, number in numbers {
     // No message undoes an earlier one.
-    invariant @has_kept(choice, name, layout, old block, block)
+    invariant @has_kept(choice, block, layout, old list, list)
       and every earlier in numbers[..done] {
-        is_filled(choice, @messages[earlier], @piece(choice, earlier, values), block)
+        is_filled(choice, @messages[earlier], @piece(choice, earlier, values), list)
       }
 
-    spec before = block
+    spec before = list
     piece = values[@start_of(choice, number)..@start_of(choice, number + 1)]
-    @copier.unpack(number, choice, piece, edit block)
-    proof one_more_unpacked(self, choice, number, values, old block, before, block)
+    @copier.unpack(number, choice, piece, edit list)
+    proof one_more_unpacked(self, choice, number, values, old list, before, list)
   }
 }

@@ -9,7 +9,7 @@ part proofs/copier
 
 import ./choice { Choice }
 import ./layout { field_is_in_list }
-import ./message { Message, gathered_is_packed, places_are_apart, scattered_is_unpacked }
+import ./message { Message, reading_cells_packs, positions_are_apart, writing_cells_unpacks }
 import ./proofs/copying { same_at }
 
 // Listing larger messages would gain less, and would slow the making of a share.
@@ -72,7 +72,7 @@ fn add_row(message: Message, edit sources: List<u16>, edit targets: List<u16>) -
   (sender_stride, receiver_stride) = message.field_strides()
   sources.grow_by(cells, 0)
   targets.grow_by(cells, 0)
-  message.list_places(edit sources[start..], edit targets[start..])
+  message.list_positions(edit sources[start..], edit targets[start..])
   Row {
     sender,
     start,
@@ -86,27 +86,27 @@ inline fn Copier.uses_list(self, number: Int, choice: Choice) -> Bool {
   choice.count == 1 and @rows[number].cells > 0
 }
 
-// `places` says where each of the grid's blocks is among the `blocks`.
+// `lists` has the values of the process's blocks, and `places` says which list is each block's.
 internal inline fn Copier.pack<T: Plain>(
   self,
   number: Int,
   choice: Choice,
-  blocks: [List<T>],
+  lists: [List<T>],
   places: [Int],
   edit buffer: [T],
 ) {
   proved require 0 <= number < @messages.size
 
   spec message = @messages[number]
-  proved require message.allows(choice), has_sender_in(message, blocks, places)
+  proved require message.allows(choice), has_sender_in(message, lists, places)
   proved require buffer.size == choice.count * message.cell_count
-  claim message.is_packed(choice, blocks[places[message.sender]], buffer)
+  claim message.is_packed(choice, lists[places[message.sender]], buffer)
   claim never panics
 
   if @uses_list(number, choice) {
-    @pack_by_list(number, choice, blocks[places[@rows[number].sender]], edit buffer)
+    @pack_by_list(number, choice, lists[places[@rows[number].sender]], edit buffer)
   } else {
-    @messages[number].pack_parts(choice, blocks[places[@messages[number].sender]], edit buffer)
+    @messages[number].pack_parts(choice, lists[places[@messages[number].sender]], edit buffer)
   }
 }
 
@@ -164,8 +164,8 @@ fn Copier.pack_by_list<T: Plain>(self, number: Int, choice: Choice, block: [T], 
   row = @rows[number]
   proof row_fits_lists(self, number, choice)
   sources = @sources[row.start..row.start + row.cells]
-  gather(sources, block[choice.first * row.sender_stride..], edit buffer)
-  proof gathered_is_packed(message, choice, sources, row.of(@targets), block, buffer)
+  read_cells(sources, block[choice.first * row.sender_stride..], edit buffer)
+  proof reading_cells_packs(message, choice, sources, row.of(@targets), block, buffer)
 }
 
 fn Copier.unpack_by_list<T: Plain>(
@@ -187,30 +187,32 @@ fn Copier.unpack_by_list<T: Plain>(
   row = @rows[number]
   proof row_fits_lists(self, number, choice)
   targets = @targets[row.start..row.start + row.cells]
-  scatter(targets, buffer, edit block[choice.first * row.receiver_stride..])
-  proof scattered_is_unpacked(message, choice, row.of(@sources), targets, buffer, old block, block)
+  write_cells(targets, buffer, edit block[choice.first * row.receiver_stride..])
+  proof writing_cells_unpacks(message, choice, row.of(@sources), targets, buffer, old block, block)
 }
 
-fn gather<T: Plain>(places: [u16], field: [T], edit values: [T]) {
-  proved require values.size == places.size, every place in places { place < field.size }
-  claim every at, place in places { same_at(values, at, field, place) }
+fn read_cells<T: Plain>(positions: [u16], field: [T], edit values: [T]) {
+  proved require values.size == positions.size,
+    every position in positions { position < field.size }
+  claim every at, position in positions { same_at(values, at, field, position) }
   claim never panics
 
-  for at, place in places { values[at] = field[Int(place)] }
+  for at, position in positions { values[at] = field[Int(position)] }
 }
 
-fn scatter<T: Plain>(places: [u16], values: [T], edit field: [T]) {
-  proved require values.size == places.size, every place in places { place < field.size }
-  proved require every second, place in places {
-    every first in 0..second { places[first] != place }
+fn write_cells<T: Plain>(positions: [u16], values: [T], edit field: [T]) {
+  proved require values.size == positions.size,
+    every position in positions { position < field.size }
+  proved require every second, position in positions {
+    every first in 0..second { positions[first] != position }
   }
 
-  claim every at, place in places { same_at(field, place, values, at) }
+  claim every at, position in positions { same_at(field, position, values, at) }
   claim every at in 0..field.size {
-    identical(field[at], (old field)[at]) or any place in places { place == at }
+    identical(field[at], (old field)[at]) or any position in positions { position == at }
   }
 
   claim never panics
 
-  for at, place in places { field[Int(place)] = values[at] }
+  for at, position in positions { field[Int(position)] = values[at] }
 }

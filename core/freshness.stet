@@ -104,8 +104,8 @@ spec fn Share.is_filled_by(self, sender: Int, block: Int, cell: Cell) -> Bool {
   }
 }
 
-// A bundle that one process sends is one that the other expects, with each value in the same place,
-// however the two have listed their connections.
+// A bundle that one process sends is one that the other expects, with each value at the same
+// position, however the two have listed their connections.
 pub proof fn bundles_agree<T: Exact>(
   ours: Share,
   theirs: Share,
@@ -130,7 +130,7 @@ pub proof fn bundles_agree<T: Exact>(
         or not sent.has_values_of(choice, whole, values))
   }
 
-  chosen_messages_match(
+  messages_between_match(
     theirs.messages, theirs.grid, ours.messages, ours.grid, ours.owners, theirs.process,
     ours.process,
   )

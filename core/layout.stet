@@ -135,7 +135,7 @@ internal spec fn Layout.position(self, field: Int, cell: Cell) -> Int {
   row * @width(0) + cell[0] + @depth
 }
 
-// No two values share a place in the list.
+// No two values share a position in the list.
 pub proof fn positions_differ(
   layout: Layout,
   field: Int,

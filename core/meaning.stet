@@ -53,8 +53,8 @@ spec fn Joint.far_step(self, own_axis: Axis) -> Int {
   if direction.is_backward { step } else { -step }
 }
 
-// Whether the block's name for a cell and the neighbor's name for one mean the same place.
-pub spec fn Joint.is_same_place(self, ours: Cell, theirs: Cell) -> Bool {
+// Whether the block's name for a cell and the neighbor's name for one mean the same cell.
+pub spec fn Joint.is_same_cell(self, ours: Cell, theirs: Cell) -> Bool {
   every own_axis in 0..3 {
     direction = @connection.orientation.direction(own_axis)
     distance = if direction.is_backward {
@@ -74,7 +74,7 @@ pub spec fn Joint.links_inward(self, link: Link) -> Bool {
     and is_border(link.target, @near, @depth)
     and link.sender == @connection.neighbor
     and is_within(link.source, @far, 0)
-    and @is_same_place(link.target, link.source)
+    and @is_same_cell(link.target, link.source)
 }
 
 // Whether this is a link from the block to the neighbor.
@@ -84,7 +84,7 @@ pub spec fn Joint.links_outward(self, link: Link) -> Bool {
     and is_border(link.target, @far, @depth)
     and link.sender == @connection.block
     and is_within(link.source, @near, 0)
-    and @is_same_place(link.source, link.target)
+    and @is_same_cell(link.source, link.target)
 }
 
 pub spec fn Joint.links(self, link: Link) -> Bool { @links_inward(link) or @links_outward(link) }
@@ -270,7 +270,7 @@ pub proof fn either_end_will_do(joint: Joint, other: Joint) {
 
   prove every ours: Cell {
     every theirs: Cell {
-      joint.is_same_place(ours, theirs) == other.is_same_place(theirs, ours)
+      joint.is_same_cell(ours, theirs) == other.is_same_cell(theirs, ours)
     }
   }
 }

@@ -1,6 +1,6 @@
 // All that one block sends to one neighbor.
 
-part proofs/message, proofs/parts, proofs/order, proofs/places
+part proofs/message, proofs/parts, proofs/order, proofs/positions
 
 import ./choice { Choice }
 import ./kernels
@@ -269,7 +269,8 @@ internal spec fn Message.is_unpacked<T: Exact>(
   }
 }
 
-// Whether both carry the same links between the same blocks, and put each value in the same place.
+// Whether both carry the same links between the same blocks, and put each value at the same
+// position.
 internal spec fn Message.matches(self, other: Message) -> Bool {
   opaque
   @joins_same_blocks(other)
@@ -397,22 +398,22 @@ internal fn Message.field_strides(self) -> (Size, Size) {
 
 // Lists where each cell is in the sender's first field and in the receiver's, in the order that a
 // message of one field has them.
-internal fn Message.list_places(self, edit sources: [u16], edit targets: [u16]) {
+internal fn Message.list_positions(self, edit sources: [u16], edit targets: [u16]) {
   proved require sources.size == @cell_count, targets.size == @cell_count
   proved require max(@sender_layout.field_size(), @receiver_layout.field_size()) <= u16.max_value()
-  claim @has_places(sources, targets)
+  claim @has_positions(sources, targets)
   claim never panics
 
   var start: Size = 0
   for number, part in @parts {
     invariant start == cells_before(@parts, number)
-      and every earlier in 0..number { @has_places_of(earlier, sources, targets) }
+      and every earlier in 0..number { @has_positions_of(earlier, sources, targets) }
 
     spec (old_sources, old_targets) = (sources, targets)
     proof part_can_be_listed(self, number)
     end: Size = start + part.packing.cell_count
-    part.packing.list_places(edit sources[start..end])
-    part.unpacking.list_places(edit targets[start..end])
+    part.packing.list_positions(edit sources[start..end])
+    part.unpacking.list_positions(edit targets[start..end])
     proof one_more_listed(self, number, old_sources, old_targets, sources, targets)
     start = end
   }

@@ -171,7 +171,7 @@ pub spec fn Pairing.agrees_at<T: Exact>(self, value: Value, source: Source<T>, t
   source.agrees(to, @in_block(value), @in_message(value))
 }
 
-// Whether this place in the block's list is one of the region's.
+// Whether this position in the block's list is one of the region's.
 pub spec fn Pairing.owns(self, at: Int) -> Bool {
   opaque
   any value: Value { @has(value) and @in_block(value) == at }

@@ -18,7 +18,7 @@ import ./region { Cell, Region }
 import ./routing { are_among, carry }
 import ./step { Label, StepError }
 import ./traffic {
-  Traffic, are_receives, are_sends, chosen_messages_carry, chosen_messages_match,
+  Traffic, are_receives, are_sends, messages_between_carry, messages_between_match,
   own_messages_fit_alike, fit_in_lists, goes_between, has_its_messages, is_bundle_of,
   messages_between,
 }

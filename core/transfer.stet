@@ -130,9 +130,9 @@ internal fn resolve(number: Int, connection: Connection, layouts: [Layout]) -> L
   near = layouts.get(block) else fail PlanError.unknown_block(number, block)
   far = layouts.get(neighbor) else fail PlanError.unknown_block(number, neighbor)
 
-  there = place(number, connection, near, far)
+  there = locate_neighbor(number, connection, near, far)
   inward = Transfer(number, neighbor, block, far, near, there)
-  outward = Transfer(number, block, neighbor, near, far, place_back(there, near, far))
+  outward = Transfer(number, block, neighbor, near, far, locate_block(there, near, far))
   spec joint = joint_of(connection, near, far)
   prove every link: Link { inward.carries(link) == joint.links_inward(link) }
   prove every link: Link { outward.carries(link) == joint.links_outward(link) }
@@ -215,7 +215,7 @@ fn Transfer.new(
   }
 }
 
-// Whether a neighbor that's placed here has a cell within the block's border.
+// Whether a neighbor that lies here has a cell within the block's border.
 spec fn reaches(placement: Placement, block: Layout) -> Bool {
   every axis in 0..3 {
     placement.extent.length(axis) >= 1
@@ -231,7 +231,7 @@ spec fn mirrors(placement: Placement, ours: Cell, theirs: Cell) -> Bool {
 
 // Takes where the neighbor (far) lies beside the block (near), and returns where the block lies
 // beside the neighbor.
-fn place_back(there: Placement, near: Layout, far: Layout) -> Placement {
+fn locate_block(there: Placement, near: Layout, far: Layout) -> Placement {
   proved require there.fits_beside(near.size, far.size),
     reaches(there, near),
     near.depth == far.depth
@@ -248,7 +248,7 @@ fn place_back(there: Placement, near: Layout, far: Layout) -> Placement {
 }
 
 // Puts the neighbor (far) against the block (near).
-fn place(number: Int, connection: Connection, near: Layout, far: Layout) -> Placement {
+fn locate_neighbor(number: Int, connection: Connection, near: Layout, far: Layout) -> Placement {
   spec joint = joint_of(connection, near, far)
   claim succeeds == joint.fits()
   claim if succeeds {
@@ -258,7 +258,7 @@ fn place(number: Int, connection: Connection, near: Layout, far: Layout) -> Plac
   claim if succeeds {
     every ours: Cell {
       every theirs: Cell {
-        mirrors(result, ours, theirs) == joint.is_same_place(ours, theirs)
+        mirrors(result, ours, theirs) == joint.is_same_cell(ours, theirs)
       }
     }
   }

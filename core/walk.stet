@@ -49,7 +49,7 @@ pub type Method =
 pub data TileSteps { field: Size, row: Step }
 pub type Step = Int where -(1 << 56) <= it <= 1 << 56
 
-// A place, counted in the block's values and in the message's cells.
+// Where something is, counted in the block's values and in the message's cells.
 pub data Position { block: Size, message: Size }
 
 pub type Walk {
@@ -74,7 +74,7 @@ pub type Walk {
 }
   claim @patch_tiles <= max_patch_tiles and @is_sound()
 
-// Whether the walk's tiles and patches cover its pairing, and start in the right places.
+// Whether the walk's tiles and patches cover its pairing, and start in the right positions.
 spec fn Walk.is_sound(self) -> Bool {
   opaque
   @tile.suits(@pairing)
@@ -259,9 +259,9 @@ internal inline fn Walk.narrowed(self, choice: Choice) -> Walk {
 }
 
 // Lists where each cell is in the block's first field, in the order of the message.
-internal fn Walk.list_places(self, edit places: [u16]) {
-  proved require places.size == @pairing.cells(), @pairing.fits_in_first(u16.max_value())
-  claim @pairing.has_places(places)
+internal fn Walk.list_positions(self, edit positions: [u16]) {
+  proved require positions.size == @pairing.cells(), @pairing.fits_in_first(u16.max_value())
+  claim @pairing.has_positions(positions)
   claim never panics
 
   proof spans_cover_axes(self)
@@ -272,14 +272,14 @@ internal fn Walk.list_places(self, edit places: [u16]) {
     along.behind(along.cells() - 1) + down.behind(down.cells() - 1) + up.behind(up.cells() - 1)
   for z in 0..up.cells() {
     for y in 0..down.cells() {
-      invariant @pairing.has_places_before(Offset { x: 0, y, z }, places)
+      invariant @pairing.has_positions_before(Offset { x: 0, y, z }, positions)
 
       for x in 0..along.cells() {
-        invariant @pairing.has_places_before(Offset { x, y, z }, places)
+        invariant @pairing.has_positions_before(Offset { x, y, z }, positions)
 
-        proof cell_has_a_place(self, Offset { x, y, z })
+        proof cell_has_a_position(self, Offset { x, y, z })
         number = first + x * along.message_step + y * down.message_step + z * up.message_step
-        places[number] = u16(@first_patch.block + x + y * down.block_step + z * up.block_step)
+        positions[number] = u16(@first_patch.block + x + y * down.block_step + z * up.block_step)
       }
     }
   }

@@ -44,13 +44,13 @@ internal spec fn Bundle.piece<T: Exact>(self, choice: Choice, number: Int, value
   values[choice.count * @starts[number]..choice.count * @starts[number + 1]]
 }
 
-internal spec fn Bundle.has_senders_in<T: Exact>(self, blocks: [List<T>], places: [Int]) -> Bool {
-  every message in @messages { has_sender_in(message, blocks, places) }
+internal spec fn Bundle.has_senders_in<T: Exact>(self, lists: [List<T>], places: [Int]) -> Bool {
+  every message in @messages { has_sender_in(message, lists, places) }
 }
 
-internal spec fn Bundle.has_receivers_in(self, names: [Int], places: [Int]) -> Bool {
-  (every place, name in names { places.get(name) == place }) and every message in @messages {
-    places.get(message.receiver) is some(place) and names.get(place) == message.receiver
+internal spec fn Bundle.has_receivers_in(self, blocks: [Int], places: [Int]) -> Bool {
+  (every place, block in blocks { places.get(block) == place }) and every message in @messages {
+    places.get(message.receiver) is some(place) and blocks.get(place) == message.receiver
   }
 }
 
@@ -59,15 +59,15 @@ internal spec fn Bundle.has_packed<T: Exact>(
   self,
   choice: Choice,
   count: Int,
-  blocks: [List<T>],
+  lists: [List<T>],
   places: [Int],
   values: [T],
 ) -> Bool {
-  require @fits(choice, values), @has_senders_in(blocks, places)
+  require @fits(choice, values), @has_senders_in(lists, places)
 
   every number, message in @messages {
     if number < count {
-      message.is_packed(choice, blocks[places[message.sender]], @piece(choice, number, values))
+      message.is_packed(choice, lists[places[message.sender]], @piece(choice, number, values))
     }
   }
 }
@@ -102,14 +102,14 @@ internal spec fn is_filled<T: Exact>(
   choice: Choice,
   message: Message,
   buffer: [T],
-  block: [T],
+  list: [T],
 ) -> Bool {
   opaque
   every cell: Cell {
     every field in choice.first..choice.end() {
       if message.fills(cell) {
         same_at(
-          block,
+          list,
           message.receiver_layout.position(field, cell),
           buffer,
           message.slot(choice, field, cell),
@@ -119,18 +119,18 @@ internal spec fn is_filled<T: Exact>(
   }
 }
 
-// Whether the block that has this number has all of its messages' values.
+// Whether the block's list has all of its messages' values.
 internal spec fn Bundle.has_filled<T: Exact>(
   self,
   choice: Choice,
-  name: Int,
+  block: Int,
   values: [T],
-  block: [T],
+  list: [T],
 ) -> Bool {
   opaque
   @fits(choice, values) and every number, message in @messages {
-    if message.receiver == name {
-      is_filled(choice, message, @piece(choice, number, values), block)
+    if message.receiver == block {
+      is_filled(choice, message, @piece(choice, number, values), list)
     }
   }
 }
@@ -139,7 +139,7 @@ internal spec fn Bundle.has_filled<T: Exact>(
 internal spec fn Bundle.has_kept<T: Exact>(
   self,
   choice: Choice,
-  name: Int,
+  block: Int,
   layout: Layout,
   before: [T],
   after: [T],
@@ -148,7 +148,7 @@ internal spec fn Bundle.has_kept<T: Exact>(
   every cell: Cell {
     every field in 0..layout.fields {
       at = layout.position(field, cell)
-      if layout.has(field, cell) and not (@fills(name, cell) and choice.has(field)) {
+      if layout.has(field, cell) and not (@fills(block, cell) and choice.has(field)) {
         same_at(after, at, before, at)
       }
     }
@@ -158,16 +158,16 @@ internal spec fn Bundle.has_kept<T: Exact>(
 proof fn nothing_has_changed<T: Exact>(
   bundle: Bundle,
   choice: Choice,
-  name: Int,
+  block: Int,
   layout: Layout,
-  block: [T],
+  list: [T],
 ) {
-  require block.size == layout.list_size()
-  claim bundle.has_kept(choice, name, layout, block, block)
+  require list.size == layout.list_size()
+  claim bundle.has_kept(choice, block, layout, list, list)
 
   prove every cell: Cell {
     every field in 0..layout.fields {
-      if layout.has(field, cell) { 0 <= layout.position(field, cell) < block.size }
+      if layout.has(field, cell) { 0 <= layout.position(field, cell) < list.size }
     }
   } by {
     position_is_in_list(layout, field, cell)
@@ -186,15 +186,15 @@ proof fn one_more_unpacked<T: Exact>(
   require 0 <= number < bundle.messages.size, bundle.fits(choice, values)
 
   spec message = bundle.messages[number]
-  spec (name, layout) = (message.receiver, message.receiver_layout)
+  spec (block, layout) = (message.receiver, message.receiver_layout)
 
-  require bundle.suits(name, layout), bundle.has_kept(choice, name, layout, start, before)
+  require bundle.suits(block, layout), bundle.has_kept(choice, block, layout, start, before)
   require message.is_unpacked(choice, bundle.piece(choice, number, values), before, after)
 
-  claim bundle.has_kept(choice, name, layout, start, after)
+  claim bundle.has_kept(choice, block, layout, start, after)
   claim is_filled(choice, message, bundle.piece(choice, number, values), after)
   claim every earlier, other in bundle.messages {
-    if other.receiver == name
+    if other.receiver == block
         and is_filled(choice, other, bundle.piece(choice, earlier, values), before) {
       is_filled(choice, other, bundle.piece(choice, earlier, values), after)
     }
@@ -283,9 +283,9 @@ proof fn matching_messages_pack_alike<T: Exact>(
   choice: Choice,
   a: Message,
   b: Message,
-  block: [T],
+  list: [T],
   buffer: [T],
 ) {
-  require a.matches(b), a.allows(choice), a.is_packed(choice, block, buffer)
-  claim b.is_packed(choice, block, buffer)
+  require a.matches(b), a.allows(choice), a.is_packed(choice, list, buffer)
+  claim b.is_packed(choice, list, buffer)
 }

@@ -1,15 +1,15 @@
 part of copier
 
-pub spec fn has_sender_in<T: Exact>(message: Message, blocks: [List<T>], places: [Int]) -> Bool {
+pub spec fn has_sender_in<T: Exact>(message: Message, lists: [List<T>], places: [Int]) -> Bool {
   0 <= message.sender < places.size
-    and 0 <= places[message.sender] < blocks.size
-    and blocks[places[message.sender]].size == message.sender_layout.list_size()
+    and 0 <= places[message.sender] < lists.size
+    and lists[places[message.sender]].size == message.sender_layout.list_size()
 }
 
-spec fn Row.of(self, places: [u16]) -> [u16] {
-  require @start + @cells <= places.size
+spec fn Row.of(self, positions: [u16]) -> [u16] {
+  require @start + @cells <= positions.size
 
-  places[@start..@start + @cells]
+  positions[@start..@start + @cells]
 }
 
 spec fn Row.is_row_of(self, message: Message, sources: [u16], targets: [u16]) -> Bool {
@@ -18,7 +18,7 @@ spec fn Row.is_row_of(self, message: Message, sources: [u16], targets: [u16]) ->
     and if @cells > 0 {
       @sender_stride == message.sender_layout.field_size()
         and @receiver_stride == message.receiver_layout.field_size()
-        and message.has_places(@of(sources), @of(targets))
+        and message.has_positions(@of(sources), @of(targets))
     }
 }
 
@@ -55,13 +55,13 @@ proof fn row_fits_lists(copier: Copier, number: Int, choice: Choice) {
   claim 0
     <= choice.first * row.receiver_stride
     <= message.receiver_layout.list_size() - row.receiver_stride
-  claim every place in row.of(copier.sources) { place < row.sender_stride }
-  claim every second, place in row.of(copier.targets) {
-    place < row.receiver_stride
-      and every first in 0..second { row.of(copier.targets)[first] != place }
+  claim every position in row.of(copier.sources) { position < row.sender_stride }
+  claim every second, position in row.of(copier.targets) {
+    position < row.receiver_stride
+      and every first in 0..second { row.of(copier.targets)[first] != position }
   }
 
-  places_are_apart(message, row.of(copier.sources), row.of(copier.targets))
+  positions_are_apart(message, row.of(copier.sources), row.of(copier.targets))
   prove message.parts[0].transfer.is_whole()
   field_is_in_list(message.sender_layout, choice.first)
   field_is_in_list(message.receiver_layout, choice.first)

@@ -1,5 +1,5 @@
 // The lists that the plain copy would leave. They exist because no two of a pairing's values share
-// a place, in the block or in the message.
+// a position, in the block or in the message.
 
 part of pairing
 

@@ -32,7 +32,7 @@ proof fn position_splits(layout: Layout, field: Int, cell: Cell) {
   index_splits(rows, cell[0] + layout.depth, layout.width(0))
 }
 
-// Each field is an array of its own, with its cells in the same places.
+// Each field is an array of its own, with its cells in the same positions.
 pub proof fn fields_are_alike(layout: Layout, field: Int, cell: Cell) {
   require layout.bounds().has(cell)
   claim layout.position(field, cell) == field * layout.field_size() + layout.position(0, cell)

@@ -121,18 +121,19 @@ proof fn digits_come_back(x: Int, y: Int, z: Int, a: Int, b: Int, c: Int) {
 }
 
 // Whether the list says where each of the cells is in the block's first field, by its number.
-pub spec fn Pairing.has_places(self, places: [u16]) -> Bool {
+pub spec fn Pairing.has_positions(self, positions: [u16]) -> Bool {
   opaque
-  places.size == @cells() and every number, place in places { place == @place_of(@cell_at(number)) }
+  positions.size == @cells()
+    and every number, position in positions { position == @position_of(@cell_at(number)) }
 }
 
-pub spec fn Pairing.place_of(self, cell: Offset) -> Int { @in_block(Value { field: 0, cell }) }
+pub spec fn Pairing.position_of(self, cell: Offset) -> Int { @in_block(Value { field: 0, cell }) }
 
-pub proof fn cell_has_its_place(pairing: Pairing, cell: Offset, places: [u16]) {
-  require pairing.has_cell(cell), pairing.has_places(places)
+pub proof fn cell_has_its_position(pairing: Pairing, cell: Offset, positions: [u16]) {
+  require pairing.has_cell(cell), pairing.has_positions(positions)
 
   spec number = pairing.cell_number(cell)
-  claim 0 <= number < places.size and places[number] == pairing.place_of(cell)
+  claim 0 <= number < positions.size and positions[number] == pairing.position_of(cell)
 
   cell_is_in_lists(pairing, cell)
   cell_has_its_number(pairing, cell)
@@ -144,14 +145,14 @@ pub proof fn one_field_is_by_cells(pairing: Pairing, field: Int, cell: Offset) {
   spec (narrowed, value) =
     (pairing.narrowed(Choice { first: field, count: 1 }), Value { field: 0, cell })
   claim narrowed.in_message(value) == pairing.cell_number(cell)
-  claim if field == 0 { narrowed.in_block(value) == pairing.place_of(cell) }
+  claim if field == 0 { narrowed.in_block(value) == pairing.position_of(cell) }
 }
 
-// Whether it has the places of the cells that come before this one in the block.
-pub spec fn Pairing.has_places_before(self, next: Offset, places: [u16]) -> Bool {
-  every number, place in places {
+// Whether it has the positions of the cells that come before this one in the block.
+pub spec fn Pairing.has_positions_before(self, next: Offset, positions: [u16]) -> Bool {
+  every number, position in positions {
     cell = @cell_at(number)
-    if (cell.z, cell.y, cell.x) < (next.z, next.y, next.x) { place == @place_of(cell) }
+    if (cell.z, cell.y, cell.x) < (next.z, next.y, next.x) { position == @position_of(cell) }
   }
 }
 
@@ -164,20 +165,25 @@ pub proof fn cells_are_numbered(pairing: Pairing) {
   }
 }
 
-// Whether all of its cells' places are among the block's first `count`.
+// Whether all of its cells' positions are among the block's first `count`.
 pub spec fn Pairing.fits_in_first(self, count: Int) -> Bool {
   opaque
   every cell: Offset {
-    if @has_cell(cell) { @place_of(cell) < count }
+    if @has_cell(cell) { @position_of(cell) < count }
   }
 }
 
-pub proof fn places_are_in_a_field(pairing: Pairing, layout: Layout, region: Region, count: Int) {
+pub proof fn positions_are_in_a_field(
+  pairing: Pairing,
+  layout: Layout,
+  region: Region,
+  count: Int,
+) {
   require pairing.covers(layout, region), layout.field_size() <= count
   claim pairing.fits_in_first(count)
 
   prove every offset: Offset {
-    if pairing.has_cell(offset) { pairing.place_of(offset) < count }
+    if pairing.has_cell(offset) { pairing.position_of(offset) < count }
   } by {
     cell: Cell = [
       region.start[0] + offset.x,

@@ -44,7 +44,7 @@ internal proof fn same_parts_match(a: Message, b: Message) {
   prove every link: Link { a.carries(link) == b.carries(link) }
 }
 
-// Whether their first `count` parts are alike, one for one, and start in the same places.
+// Whether their first `count` parts are alike, one for one, and start in the same positions.
 spec fn are_lined_up(a: Message, b: Message, count: Int) -> Bool {
   opaque
   0 <= count <= min(a.parts.size, b.parts.size)

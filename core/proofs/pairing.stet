@@ -78,7 +78,7 @@ pub proof fn value_is_at_position(
   claim narrowed.in_block(value) == layout.position(field, cell)
 }
 
-// A cell and the one that it mirrors have the same place in the message.
+// A cell and the one that it mirrors have the same position in the message.
 pub proof fn mirrored_cells_meet(
   sent: Pairing,
   source: Region,

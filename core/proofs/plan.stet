@@ -44,24 +44,24 @@ spec fn Plan.has_received<T: Exact>(
   @layouts.get(receiver) is some(layout) and every cell: Cell {
     every field in 0..layout.fields {
       if layout.has(field, cell) {
-        @has_value(Place { layout, field, cell }, numbers, buffers, start, now)
+        @has_value(BlockValue { layout, field, cell }, numbers, buffers, start, now)
       }
     }
   }
 }
 
-data Place { layout: Layout, field: Int, cell: Cell }
+data BlockValue { layout: Layout, field: Int, cell: Cell }
 
 spec fn Plan.has_value<T: Exact>(
   self,
-  place: Place,
+  value: BlockValue,
   numbers: [Int],
   buffers: [List<T>],
   start: [T],
   now: [T],
 ) -> Bool {
   opaque
-  Place { layout, field, cell } = place
+  BlockValue { layout, field, cell } = value
   at = layout.position(field, cell)
   (same_at(now, at, start, at) or any number in numbers { @fills(number, cell) })
     and every number in numbers {
@@ -89,7 +89,7 @@ proof fn nothing_is_received<T: Exact>(plan: Plan, receiver: Int, buffers: [List
   prove every cell: Cell {
     every field in 0..layout.fields {
       if layout.has(field, cell) {
-        plan.has_value(Place { layout, field, cell }, [], buffers, block, block)
+        plan.has_value(BlockValue { layout, field, cell }, [], buffers, block, block)
       }
     }
   } by {
@@ -123,11 +123,23 @@ proof fn one_more_received<T: Exact>(
   prove every cell: Cell {
     every field in 0..layout.fields {
       if layout.has(field, cell) {
-        plan.has_value(Place { layout, field, cell }, numbers[..done + 1], buffers, start, after)
+        plan.has_value(
+          BlockValue { layout, field, cell },
+          numbers[..done + 1],
+          buffers,
+          start,
+          after,
+        )
       }
     }
   } by {
-    prove plan.has_value(Place { layout, field, cell }, numbers[..done], buffers, start, before)
+    prove plan.has_value(
+      BlockValue { layout, field, cell },
+      numbers[..done],
+      buffers,
+      start,
+      before,
+    )
     prove every other in numbers {
       if plan.fills(other, cell) and plan.fills(numbers[done], cell) { other == numbers[done] }
     }
@@ -205,7 +217,7 @@ proof fn link_is_delivered<T: Exact>(
     )
   } by {
     prove plan.has_value(
-      Place { layout, field, cell },
+      BlockValue { layout, field, cell },
       plan.incoming[receiver],
       buffers,
       before[receiver],
@@ -245,7 +257,7 @@ proof fn cell_is_kept<T: Exact>(
     same_at(after[block], layout.position(field, cell), before[block], layout.position(field, cell))
   } by {
     prove plan.has_value(
-      Place { layout, field, cell },
+      BlockValue { layout, field, cell },
       plan.incoming[block],
       buffers,
       before[block],

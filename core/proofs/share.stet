@@ -34,7 +34,7 @@ proof fn bundle_has_its_links(share: Share, bundle: Bundle, link: Link) {
   require share.has_bundle(bundle)
   claim carry(bundle.messages, link) == share.crosses(link, bundle.sender, bundle.receiver)
 
-  chosen_messages_carry(share.messages, share.owners, bundle.sender, bundle.receiver)
+  messages_between_carry(share.messages, share.owners, bundle.sender, bundle.receiver)
 }
 
 proof fn message_has_a_link(share: Share, bundle: Bundle, number: Int) {

@@ -124,7 +124,7 @@ pub proof fn one_more_row<T: Exact>(
   }
 }
 
-// Which of a tile's values is at this place in its run of the message.
+// Which of a tile's values is at this position in its run of the message.
 spec fn TileMap.spot_at(self, at: Int) -> Spot {
   require @fields >= 1, @width >= 1
 
@@ -156,13 +156,13 @@ pub proof fn run_is_the_tile<T: Exact>(
   prove every at in 0..after.size {
     identical(after[at], before[at]) or identical(after[at], goal[at])
   } by {
-    if first <= at < first + count { place_has_spot(map, tile, at - first) }
+    if first <= at < first + count { position_has_spot(map, tile, at - first) }
   }
 
   prove every spot: Spot {
     if map.has(spot) { map.agrees_at(tile, spot, source, after) }
   } by {
-    spot_has_place(map, tile, spot)
+    spot_has_position(map, tile, spot)
   }
 }
 
@@ -170,13 +170,13 @@ spec fn TileMap.is_one_run(self) -> Bool {
   @fields >= 1 and @width >= 1 and self == TileMap.by_rows(@fields, @width, @height, @steps, false)
 }
 
-proof fn place_has_spot(map: TileMap, tile: Position, at: Int) {
+proof fn position_has_spot(map: TileMap, tile: Position, at: Int) {
   require map.is_one_run(), 0 <= at < map.fields * map.width * map.height
   claim map.has(map.spot_at(at)),
     map.in_message(tile, map.spot_at(at)) == tile.message * map.fields + at
 }
 
-proof fn spot_has_place(map: TileMap, tile: Position, spot: Spot) {
+proof fn spot_has_position(map: TileMap, tile: Position, spot: Spot) {
   spec at = map.in_message(tile, spot) - tile.message * map.fields
 
   require map.is_one_run(), map.has(spot)

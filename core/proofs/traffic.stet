@@ -87,7 +87,12 @@ pub spec fn have_links_between(
   }
 }
 
-pub proof fn chosen_messages_carry(messages: [Message], owners: [Int], sender: Int, receiver: Int) {
+pub proof fn messages_between_carry(
+  messages: [Message],
+  owners: [Int],
+  sender: Int,
+  receiver: Int,
+) {
   claim every link: Link {
     carry(messages_between(messages, owners, sender, receiver), link)
       == (carry(messages, link)
@@ -102,7 +107,7 @@ pub proof fn chosen_messages_carry(messages: [Message], owners: [Int], sender: I
   }
 }
 
-proof fn chosen_messages_are_sound(
+proof fn messages_between_are_planned(
   messages: [Message],
   grid: Grid,
   owners: [Int],
@@ -114,7 +119,7 @@ proof fn chosen_messages_are_sound(
 }
 
 // Whatever else each has planned, two listings agree on the messages between two processes.
-pub proof fn chosen_messages_match(
+pub proof fn messages_between_match(
   ours: [Message],
   a: Grid,
   theirs: [Message],
@@ -132,10 +137,10 @@ pub proof fn chosen_messages_match(
   )
 
   // Cut down to those messages, both are still as planned, and they carry the same links.
-  chosen_messages_are_sound(ours, a, owners, sender, receiver)
-  chosen_messages_are_sound(theirs, b, owners, sender, receiver)
-  chosen_messages_carry(ours, owners, sender, receiver)
-  chosen_messages_carry(theirs, owners, sender, receiver)
+  messages_between_are_planned(ours, a, owners, sender, receiver)
+  messages_between_are_planned(theirs, b, owners, sender, receiver)
+  messages_between_carry(ours, owners, sender, receiver)
+  messages_between_carry(theirs, owners, sender, receiver)
   prove every link: Link { has_link(a, link) == has_link(b, link) } by {
     relisting_keeps_links(a, b, link)
   }
@@ -174,7 +179,7 @@ pub proof fn own_messages_fit_alike(
       }
     }
   } by {
-    chosen_messages_match(whole, grid, own, grid, owners, sender, receiver)
+    messages_between_match(whole, grid, own, grid, owners, sender, receiver)
     a = messages_between(whole, owners, sender, receiver)
     sizes_agree(a, messages_between(own, owners, sender, receiver), a.size)
   }

@@ -49,14 +49,14 @@ proof fn first_field_is_in_list(walk: Walk, choice: Choice) {
   value_is_in_lists(walk.pairing, Value { field: choice.first, cell: Offset { x: 0, y: 0, z: 0 } })
 }
 
-proof fn cell_has_a_place(walk: Walk, cell: Offset) {
+proof fn cell_has_a_position(walk: Walk, cell: Offset) {
   require walk.pairing.has_cell(cell)
 
   spec (pairing, number) = (walk.pairing, walk.pairing.cell_number(cell))
   spec (steps, block_steps) = (pairing.message_steps, pairing.block_steps)
   claim 0 <= number < pairing.cells() <= max_values, pairing.cell_at(number) == cell
   claim number == pairing.reversed_reach(pairing.last_cell()) + cell.times(steps)
-  claim pairing.place_of(cell)
+  claim pairing.position_of(cell)
     == walk.first_patch.block + cell.x + cell.y * block_steps[1] + cell.z * block_steps[2]
   claim 0 <= cell.y * block_steps[1] <= max_values, 0 <= cell.z * block_steps[2] <= max_values
   claim -max_values <= cell.x * steps[0] <= max_values

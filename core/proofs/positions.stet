@@ -6,20 +6,20 @@ part of message
 spec fn Message.number_of(self, cell: Cell) -> Int { @slot(Choice { first: 0, count: 1 }, 0, cell) }
 
 // Whether the lists say where each cell comes from and goes to, in the blocks' first fields.
-internal spec fn Message.has_places(self, sources: [u16], targets: [u16]) -> Bool {
+internal spec fn Message.has_positions(self, sources: [u16], targets: [u16]) -> Bool {
   opaque
   sources.size == @cell_count
     and targets.size == @cell_count
-    and every number in 0..@parts.size { @has_places_of(number, sources, targets) }
+    and every number in 0..@parts.size { @has_positions_of(number, sources, targets) }
 }
 
-spec fn Message.has_places_of(self, number: Int, sources: [u16], targets: [u16]) -> Bool {
+spec fn Message.has_positions_of(self, number: Int, sources: [u16], targets: [u16]) -> Bool {
   require 0 <= number < @parts.size
 
   (start, end) = (cells_before(@parts, number), cells_before(@parts, number + 1))
   0 <= start <= end <= min(sources.size, targets.size)
-    and @parts[number].packing.pairing.has_places(sources[start..end])
-    and @parts[number].unpacking.pairing.has_places(targets[start..end])
+    and @parts[number].packing.pairing.has_positions(sources[start..end])
+    and @parts[number].unpacking.pairing.has_positions(targets[start..end])
 }
 
 proof fn part_can_be_listed(message: Message, number: Int) {
@@ -37,8 +37,8 @@ proof fn part_can_be_listed(message: Message, number: Int) {
 
   part_has_its_size(part)
   part_ends_before(message.parts, number, message.parts.size)
-  pairing.places_are_in_a_field(sent, ours, part.source, u16.max_value())
-  pairing.places_are_in_a_field(received, theirs, part.target, u16.max_value())
+  pairing.positions_are_in_a_field(sent, ours, part.source, u16.max_value())
+  pairing.positions_are_in_a_field(received, theirs, part.target, u16.max_value())
 }
 
 proof fn one_more_listed(
@@ -50,7 +50,7 @@ proof fn one_more_listed(
   targets: [u16],
 ) {
   require 0 <= number < message.parts.size,
-    every earlier in 0..number { message.has_places_of(earlier, old_sources, old_targets) }
+    every earlier in 0..number { message.has_positions_of(earlier, old_sources, old_targets) }
 
   spec start = cells_before(message.parts, number)
 
@@ -60,14 +60,14 @@ proof fn one_more_listed(
     sources[at] == old_sources[at] and targets[at] == old_targets[at]
   }
 
-  claim every earlier in 0..number { message.has_places_of(earlier, sources, targets) } by {
+  claim every earlier in 0..number { message.has_positions_of(earlier, sources, targets) } by {
     part_ends_before(message.parts, earlier, number)
   }
 }
 
 // A link's cells are in the lists, under the number that it has for any one field.
 proof fn link_is_listed(message: Message, field: Int, link: Link, sources: [u16], targets: [u16]) {
-  require message.has_places(sources, targets), message.carries(link)
+  require message.has_positions(sources, targets), message.carries(link)
   require 0 <= field < message.receiver_layout.fields
 
   spec at = message.number_of(link.target)
@@ -80,7 +80,7 @@ proof fn link_is_listed(message: Message, field: Int, link: Link, sources: [u16]
     (part, one) = (message.parts[number], Choice { first: 0, count: 1 })
     (sent, received) = (part.packing.pairing, part.unpacking.pairing)
     (from, to) = (value_in(part.source, 0, link.source), value_in(part.target, 0, link.target))
-    prove message.has_places_of(number, sources, targets)
+    prove message.has_positions_of(number, sources, targets)
     part_fits_lists(message, one, number)
     slot_is_a_number(message, 0, number, link.target)
     slot_is_a_number(message, field, number, link.target)
@@ -89,8 +89,8 @@ proof fn link_is_listed(message: Message, field: Int, link: Link, sources: [u16]
     pairing.one_field_is_by_cells(sent, 0, from.cell)
     pairing.one_field_is_by_cells(received, 0, to.cell)
     (start, end) = (cells_before(message.parts, number), cells_before(message.parts, number + 1))
-    pairing.cell_has_its_place(sent, from.cell, sources[start..end])
-    pairing.cell_has_its_place(received, to.cell, targets[start..end])
+    pairing.cell_has_its_position(sent, from.cell, sources[start..end])
+    pairing.cell_has_its_position(received, to.cell, targets[start..end])
   }
 }
 
@@ -134,7 +134,7 @@ spec fn Message.link_at(self, at: Int, count: Int) -> Link {
 }
 
 proof fn number_is_listed(message: Message, at: Int, sources: [u16], targets: [u16]) {
-  require message.has_places(sources, targets), 0 <= at < message.cell_count
+  require message.has_positions(sources, targets), 0 <= at < message.cell_count
   claim cells_before(message.parts, message.parts.size) == message.cell_count
 
   spec link = message.link_at(at, message.parts.size)
@@ -150,8 +150,8 @@ proof fn number_is_listed(message: Message, at: Int, sources: [u16], targets: [u
   fields_are_alike(message.receiver_layout, 0, link.target)
 }
 
-internal proof fn places_are_apart(message: Message, sources: [u16], targets: [u16]) {
-  require message.has_places(sources, targets)
+internal proof fn positions_are_apart(message: Message, sources: [u16], targets: [u16]) {
+  require message.has_positions(sources, targets)
   claim sources.size == message.cell_count, targets.size == message.cell_count
   claim every at in 0..message.cell_count {
     sources[at] < message.sender_layout.field_size()
@@ -160,8 +160,8 @@ internal proof fn places_are_apart(message: Message, sources: [u16], targets: [u
     number_is_listed(message, at, sources, targets)
   }
 
-  claim every second, place in targets {
-    every first in 0..second { targets[first] != place }
+  claim every second, position in targets {
+    every first in 0..second { targets[first] != position }
   } by {
     number_is_listed(message, first, sources, targets)
     number_is_listed(message, second, sources, targets)
@@ -171,7 +171,7 @@ internal proof fn places_are_apart(message: Message, sources: [u16], targets: [u
   }
 }
 
-internal proof fn gathered_is_packed<T: Exact>(
+internal proof fn reading_cells_packs<T: Exact>(
   message: Message,
   choice: Choice,
   sources: [u16],
@@ -181,8 +181,8 @@ internal proof fn gathered_is_packed<T: Exact>(
 ) {
   spec start = choice.first * message.sender_layout.field_size()
 
-  require message.has_places(sources, targets), message.allows(choice), choice.count == 1
-  require every at, place in sources { same_at(buffer, at, block, start + place) }
+  require message.has_positions(sources, targets), message.allows(choice), choice.count == 1
+  require every at, position in sources { same_at(buffer, at, block, start + position) }
 
   claim message.is_packed(choice, block, buffer)
 
@@ -195,7 +195,7 @@ internal proof fn gathered_is_packed<T: Exact>(
   }
 }
 
-internal proof fn scattered_is_unpacked<T: Exact>(
+internal proof fn writing_cells_unpacks<T: Exact>(
   message: Message,
   choice: Choice,
   sources: [u16],
@@ -207,11 +207,11 @@ internal proof fn scattered_is_unpacked<T: Exact>(
   spec layout = message.receiver_layout
   spec start = choice.first * layout.field_size()
 
-  require message.has_places(sources, targets), message.allows(choice), choice.count == 1
+  require message.has_positions(sources, targets), message.allows(choice), choice.count == 1
   require before.size == layout.list_size(), after.size == before.size
-  require every at, place in targets { same_at(after, start + place, buffer, at) }
+  require every at, position in targets { same_at(after, start + position, buffer, at) }
   require every at in 0..after.size {
-    identical(after[at], before[at]) or any place in targets { start + place == at }
+    identical(after[at], before[at]) or any position in targets { start + position == at }
   }
 
   claim message.is_unpacked(choice, buffer, before, after)
@@ -236,7 +236,9 @@ internal proof fn scattered_is_unpacked<T: Exact>(
     }
   } by {
     position_is_in_list(layout, field, cell)
-    prove every number, place in targets { start + place != layout.position(field, cell) } by {
+    prove every number, position in targets {
+      start + position != layout.position(field, cell)
+    } by {
       number_is_listed(message, number, sources, targets)
       filled = message.link_at(number, message.parts.size).target
       fields_are_alike(layout, choice.first, filled)
