@@ -299,7 +299,7 @@ And these are proved for every share:
 
 - **A ready block's connected border is what one whole-grid exchange would give it,** in the step's
   chosen fields, from the interiors as they were at each process's start. Bundles may arrive in any
-  order, and you may write to the interiors meanwhile. [core/freshness.stet](core/freshness.stet) has
+  order, and you may write to the interiors meanwhile. [core/share/freshness.stet](core/share/freshness.stet) has
   the argument. It relies on you for three things:
   - The processes have the same grid and owners, however they list the connections.
   - A bundle arrives with its values and its label as they were sent, and no other run or set of
