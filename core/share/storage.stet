@@ -18,12 +18,11 @@ pub data Outbox<T: Plain> {
   scratch: List<T>,
 }
 
+// Makes an outbox for steps with every field.
 pub fn Share.new_outbox<T: Plain>(self, fill: T) -> Outbox<T> {
   claim @fits_outbox(@all_fields(), result)
 
-  proof bundles_allow_choice(self, @all_fields())
-  bundles = new_lists(@sends.map(bundle => bundle.size), fill, @is_worth_threads(@all_fields()))
-  Outbox { bundles, scratch: List.filled(@local.size, fill) }
+  @make_outbox(@all_fields(), fill)
 }
 
 // Makes a list of the right size for each of its `receives`, for a transport to fill.
@@ -31,7 +30,8 @@ pub fn Share.new_inbox<T: Plain>(self, fill: T) -> List<List<T>> {
   claim result.size == @receives.size
     and every number, bundle in @receives { result[number].size == bundle.size }
 
-  new_lists(@receives.map(bundle => bundle.size), fill, @is_worth_threads(@all_fields()))
+  proof bundles_allow_choice(self, @all_fields())
+  @make_lists(@receives, @all_fields(), fill)
 }
 
 // How many values each of its `sends` has in a step with this choice.
@@ -42,7 +42,7 @@ pub fn Share.send_sizes(self, choice: Choice) -> List<Size> fails StepError {
 
   @check_choice(choice)
   proof bundles_allow_choice(self, choice)
-  @sends.map(bundle => bundle.size_for(choice))
+  sizes_of(@sends, choice)
 }
 
 pub fn Share.receive_sizes(self, choice: Choice) -> List<Size> fails StepError {
@@ -52,7 +52,7 @@ pub fn Share.receive_sizes(self, choice: Choice) -> List<Size> fails StepError {
 
   @check_choice(choice)
   proof bundles_allow_choice(self, choice)
-  @receives.map(bundle => bundle.size_for(choice))
+  sizes_of(@receives, choice)
 }
 
 // These two make storage for steps with this choice, or with another that has as many fields.
@@ -60,9 +60,8 @@ pub fn Share.new_outbox_for<T: Plain>(self, choice: Choice, fill: T) -> Outbox<T
   claim succeeds == choice.is_within(@fields)
   claim if succeeds { @fits_outbox(choice, result) }
 
-  bundles = new_lists(@send_sizes(choice), fill, @is_worth_threads(choice))
-  proof bundles_allow_choice(self, choice)
-  Outbox { bundles, scratch: List.filled(@local.size_for(choice), fill) }
+  @check_choice(choice)
+  @make_outbox(choice, fill)
 }
 
 pub fn Share.new_inbox_for<T: Plain>(self, choice: Choice, fill: T) -> List<List<T>>
@@ -72,7 +71,35 @@ pub fn Share.new_inbox_for<T: Plain>(self, choice: Choice, fill: T) -> List<List
     are_sizes_of(result.map(values => values.size), @receives, choice)
   }
 
-  new_lists(@receive_sizes(choice), fill, @is_worth_threads(choice))
+  @check_choice(choice)
+  proof bundles_allow_choice(self, choice)
+  @make_lists(@receives, choice, fill)
+}
+
+fn Share.make_outbox<T: Plain>(self, choice: Choice, fill: T) -> Outbox<T> {
+  proved require choice.is_within(@fields)
+  claim @fits_outbox(choice, result)
+
+  proof bundles_allow_choice(self, choice)
+  bundles = @make_lists(@sends, choice, fill)
+  Outbox { bundles, scratch: List.filled(@local.size_for(choice), fill) }
+}
+
+// Makes a list for each bundle's values.
+fn Share.make_lists<T: Plain>(self, bundles: [Bundle], choice: Choice, fill: T) -> List<List<T>> {
+  proved require choice.is_within(@fields), every bundle in bundles { bundle.allows(choice) }
+  claim result.size == bundles.size
+    and every number, bundle in bundles { result[number].size == choice.count * bundle.cell_count }
+
+  new_lists(sizes_of(bundles, choice), fill, @is_worth_threads(choice))
+}
+
+fn sizes_of(bundles: [Bundle], choice: Choice) -> List<Size> {
+  proved require every bundle in bundles { bundle.allows(choice) }
+  claim are_sizes_of(result, bundles, choice)
+  claim never panics
+
+  bundles.map(bundle => bundle.size_for(choice))
 }
 
 spec fn are_sizes_of(sizes: [Size], bundles: [Bundle], choice: Choice) -> Bool {
