@@ -6,7 +6,7 @@ import ./grid { Grid }
 import ./layout { Layout }
 import ./meaning { Link, can_add, has_link, is_valid, makes_link }
 import ./region { Cell }
-import ./targets { directions_settle_it, is_filled_before, is_second_source, share_a_cell }
+import ./targets { directions_settle_it, is_filled_before }
 import ./transfer { Transfer, are_layouts_of, directions_of }
 
 // Transfers into one block.

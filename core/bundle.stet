@@ -8,8 +8,7 @@ import ./copier { Copier, has_sender_in }
 import ./incoming { incoming_map, is_incoming_map }
 import ./layout { Layout, max_values, position_is_in_list }
 import ./lists { min_values_for_threads }
-import ./meaning { Link }
-import ./message { Message, filled_cell_has_a_link }
+import ./message { Message }
 import ./owners { ShareError }
 import ./proofs/copying { same_at }
 import ./region { Cell }

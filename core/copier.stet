@@ -9,7 +9,7 @@ part proofs/copier
 
 import ./choice { Choice }
 import ./layout { field_is_in_list }
-import ./message { Message, reading_cells_packs, positions_are_apart, writing_cells_unpacks }
+import ./message { Message, positions_are_apart, reading_cells_packs, writing_cells_unpacks }
 import ./proofs/copying { same_at }
 
 // Listing larger messages would gain less, and would slow the making of a share.

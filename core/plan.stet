@@ -2,30 +2,23 @@
 
 part proofs/plan
 
-import ./planning {
-  check_grid, messages_for, message_has_its_links, relisting_keeps_links,
-  same_links_mean_same_messages,
-}
 import ./grid { Grid, PlanError }
 import ./incoming { incoming_list, is_incoming_list }
 import ./layout { Layout, position_is_in_list }
 import ./lists { each_list, min_values_for_threads, new_lists }
 import ./meaning {
-  Link, can_add, fill_same_cell, has_full_sides, has_link, has_two_sources, is_connected,
-  is_listed_in, is_relisting, is_valid, joint_in, makes_link, unmarked_sides_are_filled,
-  valid_grids_have_one_source,
+  Link, has_full_sides, has_link, has_two_sources, is_connected, is_relisting, is_valid,
+  unmarked_sides_are_filled, valid_grids_have_one_source,
 }
-import ./message {
-  Message, SizeError, are_alike, check_block, filled_cell_has_a_link, link_fills_its_target,
-  same_parts_match,
+import ./message { Message, SizeError, check_block, filled_cell_has_a_link, link_fills_its_target }
+import ./planning {
+  check_grid, message_has_its_links, messages_for, relisting_keeps_links,
+  same_links_mean_same_messages,
 }
 import ./proofs/copying { same_at }
 import ./region { Cell }
-import ./routing {
-  are_among, are_in_order, are_parts_of, carry, have_no_second_source, plan_messages,
-}
-import ./sides { check_sides }
-import ./transfer { Transfer, are_layouts_of, carry_same_links, has_mismatch, lay_out }
+import ./routing { are_among, are_in_order, are_parts_of, carry, have_no_second_source }
+import ./transfer { are_layouts_of, has_mismatch }
 
 // A plan holds no values and never changes, so one serves every step, thread and type of value.
 pub type Plan {

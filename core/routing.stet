@@ -6,9 +6,8 @@ import ./border { Border, are_borders_of, is_carried }
 import ./grid { Grid }
 import ./layout { Layout }
 import ./meaning { Link }
-import ./message { Message, are_one_message }
+import ./message { Message }
 import ./region { Cell }
-import ./transfer { Transfer }
 
 // A block's faces share cache lines, so its messages are packed one after another. They're made in
 // that order too, so that their parts are read in the order that they're stored.

@@ -8,7 +8,6 @@ part proofs/share, proofs/freshness
 
 import ./bundle { Bundle, are_ascending, is_filled, matching_bundles_agree, size_is_by_cells }
 import ./choice { Choice }
-import ./planning { are_planned, check_grid, messages_for }
 import ./fingerprint { fingerprint_of, in_run }
 import ./grid { Grid, PlanError }
 import ./layout { Layout }
@@ -17,14 +16,14 @@ import ./meaning { Link, has_link, is_connected, is_relisting, valid_grids_have_
 import ./message { Message, filled_cell_has_a_link, has_a_cell, link_fills_its_target }
 import ./owners { ShareError, are_valid_owners, check_owners }
 import ./plan { Plan }
+import ./planning { are_planned, check_grid, messages_for }
 import ./proofs/copying { same_at }
 import ./region { Cell, Region }
 import ./routing { are_among, carry }
 import ./step { Label, StepError }
 import ./traffic {
-  Traffic, are_receives, are_sends, messages_between_carry, messages_between_match,
-  own_messages_fit_alike, fit_in_lists, goes_between, has_its_messages, is_bundle_of,
-  messages_between,
+  Traffic, are_receives, are_sends, fit_in_lists, goes_between, has_its_messages, is_bundle_of,
+  messages_between_carry, messages_between_match, own_messages_fit_alike,
 }
 import ./transfer { are_layouts_of }
 

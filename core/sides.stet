@@ -4,9 +4,7 @@ part proofs/sides
 
 import ./grid { Grid, PlanError }
 import ./layout { Layout, counts_fit }
-import ./meaning {
-  Link, can_add, has_allowed_sides, has_link, is_connected, is_on_side, is_side_filled,
-}
+import ./meaning { can_add, has_allowed_sides, is_on_side, is_side_filled }
 import ./region { Cell, Region, volumes_add_up }
 import ./targets { Targets, are_targets_of }
 import ./transfer { are_layouts_of }

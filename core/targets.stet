@@ -6,7 +6,7 @@ part proofs/targets
 
 import ./grid { Connection, Grid, PlanError }
 import ./layout { Layout }
-import ./meaning { Link, can_add, fill_same_cell, has_link, is_connected, joint_in, makes_link }
+import ./meaning { Link, can_add, fill_same_cell, is_connected, joint_in, makes_link }
 import ./region { Cell, Region, are_apart }
 import ./region_list { RegionList }
 import ./transfer { Transfer, are_directions_of, are_layouts_of, resolve }

@@ -3,14 +3,14 @@
 part proofs/traffic
 
 import ./bundle { Bundle, all_match, are_ascending }
-import ./planning {
-  are_planned, is_its_own_listing, relisting_keeps_links, same_links_mean_same_messages,
-}
 import ./grid { Grid }
 import ./layout { max_values }
 import ./meaning { Link, has_link, is_relisting }
 import ./message { Message }
 import ./owners { ShareError }
+import ./planning {
+  are_planned, is_its_own_listing, relisting_keeps_links, same_links_mean_same_messages,
+}
 import ./routing { carry, have_no_second_source }
 
 // What one process sends and receives, each in order of the other process.

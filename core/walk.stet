@@ -14,8 +14,8 @@ import ./choice { Choice }
 import ./layout { Layout, max_values }
 import ./orientation { Axis }
 import ./pairing {
-  Offset, Pairing, Value, cell_is_in_lists, group_size, move_is_small, piece_starts_in_message,
-  value_is_in_lists, some_axis_is_fastest, steps_are_small, cell_has_its_number, cells_are_numbered,
+  Offset, Pairing, Value, cell_has_its_number, cell_is_in_lists, cells_are_numbered, group_size,
+  move_is_small, piece_starts_in_message, steps_are_small, value_is_in_lists,
 }
 import ./proofs/copying { Source, nears }
 import ./proofs/cover { Cover, Cuts }

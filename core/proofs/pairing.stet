@@ -145,14 +145,6 @@ proof fn axes_agree(
   claim cells_along(sent, theirs, axis) == cells_along(received, ours, direction.axis)
 }
 
-pub proof fn some_axis_is_fastest(pairing: Pairing) {
-  spec (size, steps) = (pairing.size, pairing.message_steps)
-  claim size[0] == 1 or any axis in 0..3 { size[axis] > 1 and max(steps[axis], -steps[axis]) == 1 }
-  claim if pairing.is_outgoing() {
-    steps[0] == 1 and steps[1] >= size[0] and steps[2] >= size[0]
-  }
-}
-
 pub proof fn cell_is_in_lists(pairing: Pairing, cell: Offset) {
   require pairing.has_cell(cell)
 
