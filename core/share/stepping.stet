@@ -96,6 +96,9 @@ fn Share.pack_sends<T: Plain>(self, blocks: [List<T>], edit bundles: [List<T>]) 
   }
 
   each_list(edit bundles, @is_worth_threads(@choice), (number, edit values) => {
+    invariant @fits_bundles(@choice, bundles)
+      and every earlier in 0..number { @has_packed(@sends[earlier], blocks, bundles[earlier]) }
+
     @sends[number].pack(@choice, blocks, @places, edit values)
   })
 }
