@@ -241,7 +241,6 @@ internal proof fn writing_cells_unpacks<T: Exact>(
     } by {
       number_is_listed(message, number, sources, targets)
       filled = message.link_at(number, message.parts.size).target
-      fields_are_alike(layout, choice.first, filled)
       positions_differ(layout, choice.first, filled, field, cell)
     }
   }

@@ -109,6 +109,7 @@ proof fn same_pair_has_same_parts(
   prove every part in message.parts {
     any again in other.parts { are_alike(again, part) }
   } by {
+    // In both lists, any one of the part's links is in the message for this pair.
     link = part.transfer.link_to(part.target.start)
     message_has_its_links(ours, our_number, link)
     message_has_its_links(theirs, their_number, link)

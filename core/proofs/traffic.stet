@@ -170,6 +170,7 @@ pub proof fn own_messages_fit_alike(
 
   claim fit_in_lists(whole, owners, process) == fit_in_lists(own, owners, process)
 
+  // This is the case of two listings in which they're the same.
   is_its_own_listing(grid)
   prove every sender: Int {
     every receiver: Int {
